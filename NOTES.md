@@ -1,0 +1,15 @@
+# Notes
+
+## Open questions
+- Can an opening take several people? The spec speaks of pairings, so each opening takes one. A store with three seats lists three openings.
+- Can a ranking have ties? We assume not. With ties, the stable plans don't form the graph of rotations that the spec asks for.
+- Which plan should be returned when several honor the placements? We return the applicants' favorite, unless the caller asks for the managers'.
+
+## Rules that must always hold
+1. In a plan that I'm given, no applicant and manager would both rather have each other.
+2. Nobody is given two openings, and no opening is given to two people.
+3. Nobody is paired with a choice that they left off their list.
+4. The plan that I'm given has every placement that I asked for.
+5. My placements are refused only when no stable plan contains them all.
+6. The people who could fill my opening are exactly those who fill it in some stable plan.
+7. I never wait for the plans to be listed, however many there are.
