@@ -2,14 +2,28 @@ fn unpack(rows: Rows<u8>) -> List<List<u8>> {
   List.filled_by(rows.count(), index => copy rows.row(index))
 }
 
-test "rows read back as they were pushed" (lists: List<List<u8>>) {
+fn pack(lists: [List<u8>]) -> Rows<u8> {
   var rows = Rows<u8>.new()
   for list in lists {
     for item in list { rows.push(item) }
     rows.end_row()
   }
 
-  expect unpack(rows) == lists
+  rows
+}
+
+test "rows read back as they were pushed" (lists: List<List<u8>>) {
+  expect unpack(pack(lists)) == lists
+}
+
+test "rewritten rows close up" (lists: List<List<u8>>) {
+  var rows = pack(lists)
+  rows.rewrite_each((_, edit row) => {
+    row.reverse()
+    min(row.size, 2)
+  })
+
+  expect unpack(rows) == lists.map(list => list.last_items(2).reversed())
 }
 
 test "buckets keep the order of each row's items" (items: List<u8>) {

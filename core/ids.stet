@@ -1,0 +1,13 @@
+// Applicants and openings are each numbered from 0, by the position of their own ranking.
+
+pub type Applicant = distinct u32
+pub type Opening = distinct u32
+
+// Stands for "none" in a packed table. No applicant has this number.
+pub const nobody: Applicant = 0xffff_ffff
+
+pub data Placement { applicant: Applicant, opening: Opening }
+
+Placement is Shown {
+  fn text(self) -> Text { "applicant {@applicant} in opening {@opening}" }
+}
