@@ -2,3 +2,34 @@
 // rotations, and answers questions about those plans without listing them.
 
 pub module
+
+import ./core/ids { nobody }
+import ./core/market { Market }
+import ./core/plan { empty_plan, hire }
+import ./core/proposals { propose_all }
+
+pub type Applicant = ids.Applicant
+pub type Opening = ids.Opening
+pub type Placement = ids.Placement
+pub type Plan = plan.Plan
+pub type RankingError = market.RankingError
+
+// Every stable plan for one set of rankings.
+pub type StablePlans {
+  // The stable plan that is best for every applicant.
+  pub readonly starting_plan: Plan,
+}
+
+// `applicants[a]` lists the openings that applicant a would take, and `managers[o]` the applicants
+// that opening o's manager would hire, both best first. A list may be short, or empty.
+pub fn StablePlans.new(applicants: [List<Opening>], managers: [List<Applicant>]) -> StablePlans
+    fails RankingError {
+  merged = Market.new(applicants, managers)
+  start = propose_all(merged)
+  var starting_plan = empty_plan(applicants.size, managers.size)
+  for opening, holder in start.holders {
+    if holder.applicant != nobody { hire(edit starting_plan, holder.applicant, Opening(opening)) }
+  }
+
+  StablePlans { starting_plan }
+}

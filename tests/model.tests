@@ -1,0 +1,92 @@
+// The spec's words as slow, plain code. It lists every stable plan, and calls none of the package.
+import hiring { Applicant, Opening, Placement }
+import ./samples { Rankings }
+
+// Whether the owner of a ranking would rather have `other` than what they have.
+pub fn prefers<T: Plain + Equal>(ranking: [T], other: T, current: T?) -> Bool {
+  position = ranking.find(other) else return false
+  held = current else return true
+  ranking[position + 1..].has(held)
+}
+
+pub fn opening_of(plan: [Placement], applicant: Applicant) -> Opening? {
+  plan.first_where(placement => placement.applicant == applicant)?.opening
+}
+
+pub fn applicant_in(plan: [Placement], opening: Opening) -> Applicant? {
+  plan.first_where(placement => placement.opening == opening)?.applicant
+}
+
+pub fn all_placements(rankings: Rankings) -> List<Placement> {
+  var placements = List<Placement>()
+  for a in 0..rankings.applicants.size {
+    for o in 0..rankings.managers.size {
+      placements.push(Placement { applicant: Applicant(a), opening: Opening(o) })
+    }
+  }
+
+  placements
+}
+
+fn both_would_rather(rankings: Rankings, plan: [Placement], a: Applicant, o: Opening) -> Bool {
+  prefers(rankings.applicants[Int(a)], o, opening_of(plan, a))
+    and prefers(rankings.managers[Int(o)], a, applicant_in(plan, o))
+}
+
+fn is_on_both_lists(rankings: Rankings, placement: Placement) -> Bool {
+  rankings.applicants[Int(placement.applicant)].has(placement.opening)
+    and rankings.managers[Int(placement.opening)].has(placement.applicant)
+}
+
+pub fn is_stable(rankings: Rankings, plan: [Placement]) -> Bool {
+  for placement in plan {
+    if not is_on_both_lists(rankings, placement) { return false }
+    if plan.count(other => other.applicant == placement.applicant) > 1 { return false }
+    if plan.count(other => other.opening == placement.opening) > 1 { return false }
+  }
+
+  for a, ranking in rankings.applicants {
+    if ranking.any(o => both_would_rather(rankings, plan, Applicant(a), o)) { return false }
+  }
+
+  true
+}
+
+// Each plan's placements are in order of applicant.
+pub fn stable_plans(rankings: Rankings) -> List<List<Placement>> {
+  var plan = List<Placement>(), found = List<List<Placement>>()
+  complete(rankings, edit plan, 0, edit found)
+  found
+}
+
+// Tries each way to place the applicants from `next` on.
+fn complete(
+  rankings: Rankings,
+  edit plan: List<Placement>,
+  next: Int,
+  edit found: List<List<Placement>>,
+) {
+  // Later placements can't mend a pair whose fates are both decided.
+  for a in 0..next {
+    if plan.any(made => both_would_rather(rankings, plan, Applicant(a), made.opening)) { return }
+  }
+
+  if next == rankings.applicants.size {
+    if is_stable(rankings, plan) { found.push(plan) }
+    return
+  }
+
+  complete(rankings, edit plan, next + 1, edit found)
+  for opening in rankings.applicants[next] {
+    placement = Placement { applicant: Applicant(next), opening }
+    if applicant_in(plan, opening) is none and is_on_both_lists(rankings, placement) {
+      plan.push(placement)
+      complete(rankings, edit plan, next + 1, edit found)
+      _ = plan.pop()
+    }
+  }
+}
+
+test "the model finds as many plans as Irving and Leather did" {
+  expect [1, 2, 4, 8].map(n => stable_plans(samples.tangled(n)).size) == [1, 2, 10, 268]
+}

@@ -1,0 +1,81 @@
+// Rankings of several shapes, for tests and timings.
+import hiring { Applicant, Opening }
+import random
+
+pub data Rankings { applicants: List<List<Opening>>, managers: List<List<Applicant>> }
+
+// Irving and Leather's family, which has the most rotations possible: n (n - 1) / 2.
+pub fn tangled(n: Size) -> Rankings {
+  require n.is_power_of_two()
+
+  Rankings {
+    applicants: List.filled_by(n, a => List.filled_by(n, k => Opening(a ^ k))),
+    managers: List.filled_by(n, o => List.filled_by(n, k => Applicant(o ^ (n - 1 - k)))),
+  }
+}
+
+// Complete lists in which managers like best those who like them least, which makes many plans.
+pub fn opposed(edit rng: random.Rng, applicant_count: Size, opening_count: Size) -> Rankings {
+  scores =
+    List.filled_by(applicant_count, _ => List.filled_by(opening_count, _ => rng.below(1 << 30)))
+  var rankings = shuffled(edit rng, applicant_count, opening_count)
+  for a, edit list in rankings.applicants { list.sort_by_int(o => scores[a][Int(o)]) }
+  for o, edit list in rankings.managers { list.sort_by_int(a => -scores[Int(a)][o]) }
+  rankings
+}
+
+// Complete lists in random orders.
+pub fn shuffled(edit rng: random.Rng, applicant_count: Size, opening_count: Size) -> Rankings {
+  var applicants = List.filled(applicant_count, List.filled_by(opening_count, o => Opening(o)))
+  var managers = List.filled(opening_count, List.filled_by(applicant_count, a => Applicant(a)))
+  for edit list in applicants { rng.shuffle(edit list) }
+  for edit list in managers { rng.shuffle(edit list) }
+  Rankings { applicants, managers }
+}
+
+// Rankings that are small enough for their plans to be listed. Purely random ones seldom have more
+// than two plans, so most of these are a richer shape that has been disturbed.
+pub fn small(seed: Int) -> Rankings {
+  var rng = random.new(seed)
+  var rankings = match rng.below(8) {
+    0 => shuffled(edit rng, rng.below(7), rng.below(7))
+    1 | 2 => opposed(edit rng, rng.between(5, 7), rng.between(5, 7))
+    3 | 4 => opposed(edit rng, 7, 7)
+    5 => tangled(4)
+    else => tangled(8)
+  }
+
+  if rng.chance(0.3) { rankings.add_applicant(edit rng) }
+  if rng.chance(0.3) { rankings.add_opening(edit rng) }
+  rate = rng.float() * 0.6
+  for edit list in rankings.applicants { disturb(edit rng, edit list, rate) }
+  for edit list in rankings.managers { disturb(edit rng, edit list, rate) }
+  rankings
+}
+
+// Adds an applicant with one choice. They may never be hired, and still rule plans out.
+fn Rankings.add_applicant(edit self, edit rng: random.Rng) {
+  if @managers.is_empty() { return }
+  opening = rng.below(@managers.size)
+  @managers[opening].insert(rng.between(0, @managers[opening].size), Applicant(@applicants.size))
+  @applicants.push([Opening(opening)])
+}
+
+// Adds an opening with one candidate. It may never be filled, and still rule plans out.
+fn Rankings.add_opening(edit self, edit rng: random.Rng) {
+  if @applicants.is_empty() { return }
+  applicant = rng.below(@applicants.size)
+  @applicants[applicant].insert(
+    rng.between(0, @applicants[applicant].size),
+    Opening(@managers.size),
+  )
+  @managers.push([Applicant(applicant)])
+}
+
+// Swaps or drops a few entries.
+fn disturb<T: Plain>(edit rng: random.Rng, edit list: List<T>, rate: F64) {
+  while not list.is_empty() and rng.chance(rate) {
+    at = rng.below(list.size)
+    if at > 0 and rng.chance(0.6) { list.swap(at - 1, at) } else { _ = list.remove(at) }
+  }
+}
