@@ -7,17 +7,21 @@ import ./core/ids { nobody }
 import ./core/market { Market }
 import ./core/plan { empty_plan, hire }
 import ./core/proposals { propose_all }
+import ./core/rotations { find_rotations }
+import ./core/rows { Rows }
 
 pub type Applicant = ids.Applicant
 pub type Opening = ids.Opening
 pub type Placement = ids.Placement
 pub type Plan = plan.Plan
 pub type RankingError = market.RankingError
+pub type Rotation = ids.Rotation
 
 // Every stable plan for one set of rankings.
 pub type StablePlans {
   // The stable plan that is best for every applicant.
   pub readonly starting_plan: Plan,
+  moves_by_rotation: Rows<Placement>,
 }
 
 // `applicants[a]` lists the openings that applicant a would take, and `managers[o]` the applicants
@@ -31,5 +35,15 @@ pub fn StablePlans.new(applicants: [List<Opening>], managers: [List<Applicant>])
     if holder.applicant != nobody { hire(edit starting_plan, holder.applicant, Opening(opening)) }
   }
 
-  StablePlans { starting_plan }
+  StablePlans { starting_plan, moves_by_rotation: find_rotations(merged, start) }
+}
+
+pub fn StablePlans.rotation_count(self) -> Size { @moves_by_rotation.count() }
+
+// Returns the placements that a rotation makes. Each applicant takes the opening of the one after
+// them, and the last takes the first's.
+pub fn StablePlans.moves(self, rotation: Rotation) -> [Placement] {
+  require Int(rotation) < @rotation_count()
+
+  @moves_by_rotation.row(Int(rotation))
 }

@@ -17,3 +17,21 @@ test "either side may be empty" {
   expect StablePlans.new([[]], []).starting_plan.opening_of(0) is none
   expect StablePlans.new([], [[]]).starting_plan.applicant_in(0) is none
 }
+
+// This has three stable plans, in which every applicant gets their first, second or third choice.
+fn three_in_a_circle() -> StablePlans {
+  StablePlans.new([[0, 1, 2], [1, 2, 0], [2, 0, 1]], [[1, 2, 0], [2, 0, 1], [0, 1, 2]])
+}
+
+test "a rotation moves each of its applicants one place around the circle" {
+  plans = three_in_a_circle()
+  expect plans.rotation_count() == 2
+  expect plans.moves(0) == [place(0, 1), place(1, 2), place(2, 0)]
+  expect plans.moves(1) == [place(0, 2), place(1, 0), place(2, 1)]
+}
+
+test "a vacant opening or an applicant who isn't hired can rule a swap out" {
+  expect StablePlans.new([[0, 1], [1, 0]], [[1, 0], [0, 1]]).rotation_count() == 1
+  expect StablePlans.new([[0, 2, 1], [1, 0]], [[1, 0], [0, 1], [0]]).rotation_count() == 0
+  expect StablePlans.new([[0, 1], [1, 0], [0]], [[1, 2, 0], [0, 1]]).rotation_count() == 0
+}

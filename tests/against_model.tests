@@ -1,5 +1,5 @@
 // Compares the package's answers with a list of all the stable plans.
-import hiring { Applicant, Opening, Placement, StablePlans }
+import hiring { Applicant, Opening, Placement, Rotation, StablePlans }
 import ./model
 import ./samples { Rankings }
 
@@ -18,4 +18,27 @@ test "the starting plan is stable, and the best for every applicant" (seed: Int)
   start = StablePlans.new(rankings.applicants, rankings.managers).starting_plan.placements()
   expect model.is_stable(rankings, start)
   expect model.stable_plans(rankings).all(other => no_applicant_prefers(rankings, other, start))
+}
+
+fn rotated(plan: [Placement], moves: [Placement]) -> List<Placement> {
+  expect moves.size >= 2
+  for at, move in moves {
+    expect model.applicant_in(plan, move.opening) == moves[(at + 1) % moves.size].applicant
+  }
+
+  plan.map(held => moves.first_where(move => move.applicant == held.applicant) else held)
+}
+
+test "the rotations lead through stable plans, and meet every stable placement" (seed: Int) {
+  rankings = samples.small(seed)
+  plans = StablePlans.new(rankings.applicants, rankings.managers)
+  var plan = plans.starting_plan.placements()
+  var met = Set.of(plan)
+  for rotation in 0..plans.rotation_count() {
+    plan = rotated(plan, plans.moves(Rotation(rotation)))
+    expect model.is_stable(rankings, plan)
+    met.extend(plan)
+  }
+
+  expect model.stable_plans(rankings).all(other => met.has_all(Set.of(other)))
 }
