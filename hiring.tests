@@ -35,3 +35,19 @@ test "a vacant opening or an applicant who isn't hired can rule a swap out" {
   expect StablePlans.new([[0, 2, 1], [1, 0]], [[1, 0], [0, 1], [0]]).rotation_count() == 0
   expect StablePlans.new([[0, 1], [1, 0], [0]], [[1, 2, 0], [0, 1]]).rotation_count() == 0
 }
+
+test "candidates come in the manager's order" {
+  expect three_in_a_circle().candidates(0) == [1, 2, 0]
+}
+
+test "being on both lists doesn't make a candidate" {
+  plans = StablePlans.new([[0, 1], [0]], [[0, 1], [0]])
+  expect plans.candidates(0) == [0] and plans.candidates(1).is_empty()
+  expect plans.could_fill(0, 0) and not plans.could_fill(0, 1) and not plans.could_fill(1, 0)
+}
+
+test "an id that doesn't exist is in no plan" {
+  plans = three_in_a_circle()
+  expect not plans.could_fill(3, 0) and not plans.could_fill(0, 3)
+  expect not plans.could_fill(0xffff_ffff, 0xffff_ffff)
+}

@@ -42,3 +42,18 @@ test "the rotations lead through stable plans, and meet every stable placement" 
 
   expect model.stable_plans(rankings).all(other => met.has_all(Set.of(other)))
 }
+
+test "an opening's candidates are those who fill it in some stable plan" (seed: Int) {
+  rankings = samples.small(seed)
+  plans = StablePlans.new(rankings.applicants, rankings.managers)
+  listed = model.stable_plans(rankings)
+  for opening in 0..rankings.managers.size {
+    expect plans.candidates(Opening(opening))
+      == model.candidates(rankings, listed, Opening(opening))
+  }
+
+  for placement in model.all_placements(rankings) {
+    is_possible = listed.any(plan => plan.has(placement))
+    expect plans.could_fill(placement.applicant, placement.opening) == is_possible
+  }
+}

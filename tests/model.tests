@@ -52,6 +52,16 @@ pub fn is_stable(rankings: Rankings, plan: [Placement]) -> Bool {
   true
 }
 
+// Who fills the opening in any of these plans, in its manager's order.
+pub fn candidates(
+  rankings: Rankings,
+  plans: [List<Placement>],
+  opening: Opening,
+) -> List<Applicant> {
+  ranking = rankings.managers[Int(opening)]
+  ranking.filter(applicant => plans.any(plan => plan.has(Placement { applicant, opening })))
+}
+
 // Each plan's placements are in order of applicant.
 pub fn stable_plans(rankings: Rankings) -> List<List<Placement>> {
   var plan = List<Placement>(), found = List<List<Placement>>()
