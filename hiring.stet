@@ -7,6 +7,7 @@ import ./core/holders { Holders }
 import ./core/ids { nobody }
 import ./core/market { Market }
 import ./core/plan { empty_plan, hire }
+import ./core/precedence { find_prerequisites }
 import ./core/proposals { propose_all }
 import ./core/rotations { find_rotations }
 import ./core/rows { Rows }
@@ -26,6 +27,7 @@ pub type StablePlans {
   // The stable plan that is best for every applicant.
   pub readonly starting_plan: Plan,
   moves_by_rotation: Rows<Placement>,
+  earlier: Rows<Rotation>,
   holders: Holders,
 }
 
@@ -42,6 +44,7 @@ pub fn StablePlans.new(applicants: [List<Opening>], managers: [List<Applicant>])
   }
 
   moves_by_rotation = find_rotations(merged, start)
+  earlier = find_prerequisites(merged, start, moves_by_rotation)
   StablePlans {
     applicant_count,
     opening_count,
@@ -53,6 +56,7 @@ pub fn StablePlans.new(applicants: [List<Opening>], managers: [List<Applicant>])
     ),
     starting_plan,
     moves_by_rotation,
+    earlier,
   }
 }
 
@@ -77,4 +81,13 @@ pub fn StablePlans.moves(self, rotation: Rotation) -> [Placement] {
   require Int(rotation) < @rotation_count()
 
   @moves_by_rotation.row(Int(rotation))
+}
+
+// Returns rotations that have to be made before this one, and which may have prerequisites of their
+// own. Each set of rotations that has its members' prerequisites makes a different stable plan, and
+// there are no others.
+pub fn StablePlans.prerequisites(self, rotation: Rotation) -> [Rotation] {
+  require Int(rotation) < @rotation_count()
+
+  @earlier.row(Int(rotation))
 }

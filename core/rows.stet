@@ -6,6 +6,16 @@ pub type Rows<T: Plain> { pub readonly starts: List<u32>, pub readonly items: Li
 
 pub fn Rows.new() -> Rows<T> { Rows { starts: [0], items: [] } }
 
+pub fn Rows.filled(sizes: [u32], item: T) -> Rows<T> {
+  var starts: List<u32> = [0], total: u32 = 0
+  for size in sizes {
+    total += size
+    starts.push(total)
+  }
+
+  Rows { starts, items: List.filled(total, item) }
+}
+
 pub fn Rows.count(self) -> Size { @starts.size - 1 }
 
 pub fn Rows.row(self, index: Int) -> [T] { @items[@starts[index]..@starts[index + 1]] }
@@ -14,6 +24,11 @@ pub fn Rows.row(self, index: Int) -> [T] { @items[@starts[index]..@starts[index 
 pub fn Rows.push(edit self, item: T) { @items.push(item) }
 
 pub fn Rows.end_row(edit self) { @starts.push(u32(@items.size)) }
+
+// Sets the items from..to of one row.
+pub fn Rows.fill(edit self, index: Int, from: Int, to: Int, item: T) {
+  @items[@starts[index]..@starts[index + 1]][from..to].fill(item)
+}
 
 // Lets `rewrite` change each row in place, and keeps as many of the row's first items as it
 // returns. A failure leaves the rows partly moved, and only fit to be dropped.
@@ -37,14 +52,8 @@ pub type Buckets<T: Plain> { rows: Rows<T>, next: List<u32> }
 
 // Each row holds copies of `blank` until its items are added.
 pub fn Buckets.new(sizes: [u32], blank: T) -> Buckets<T> {
-  var starts: List<u32> = [0], total: u32 = 0
-  for size in sizes {
-    total += size
-    starts.push(total)
-  }
-
-  next = copy starts[..sizes.size]
-  Buckets { rows: Rows { starts, items: List.filled(total, blank) }, next }
+  rows = Rows.filled(sizes, blank)
+  Buckets { next: copy rows.starts[..sizes.size], rows }
 }
 
 pub fn Buckets.add(edit self, row: Int, item: T) {

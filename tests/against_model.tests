@@ -57,3 +57,24 @@ test "an opening's candidates are those who fill it in some stable plan" (seed: 
     expect plans.could_fill(placement.applicant, placement.opening) == is_possible
   }
 }
+
+data Reached { made: List<Rotation>, plan: List<Placement> }
+
+test "the graph holds every stable plan once, and no other plan" (seed: Int) {
+  rankings = samples.small(seed)
+  plans = StablePlans.new(rankings.applicants, rankings.managers)
+  var reached: List<Reached> = [Reached { made: [], plan: plans.starting_plan.placements() }]
+  for index in 0..plans.rotation_count() {
+    rotation = Rotation(index)
+    needed = plans.prerequisites(rotation)
+    expect Set.of(needed).size == needed.size
+    for ready in reached.filter(each => needed.all(other => each.made.has(other))) {
+      plan = rotated(ready.plan, plans.moves(rotation))
+      reached.push(Reached { made: ready.made + [rotation], plan })
+    }
+  }
+
+  listed = model.stable_plans(rankings)
+  expect reached.size == listed.size
+  expect Set.of(reached.map(each => each.plan)) == Set.of(listed)
+}
