@@ -3,9 +3,11 @@
 
 pub module
 
-import ./core/holders { Holders }
+import bitset { BitSet }
+import ./core/holders { Holders, Tenure }
 import ./core/ids { nobody }
 import ./core/market { Market }
+import ./core/order { Order }
 import ./core/plan { empty_plan, hire }
 import ./core/precedence { find_prerequisites }
 import ./core/proposals { propose_all }
@@ -19,6 +21,19 @@ pub type Plan = plan.Plan
 pub type RankingError = market.RankingError
 pub type Rotation = ids.Rotation
 
+// Why no stable plan has all the placements that were asked for. One or two of them are always
+// enough to show it.
+pub type Refusal = never_stable(Placement) | conflict(Placement, Placement)
+
+Refusal is Shown {
+  fn text(self) -> Text {
+    match self {
+      :never_stable(placement) => "no stable plan has {placement}"
+      :conflict(one, other) => "no stable plan has both {one} and {other}"
+    }
+  }
+}
+
 // Every stable plan for one set of rankings.
 pub type StablePlans {
   pub readonly applicant_count: Size,
@@ -27,7 +42,7 @@ pub type StablePlans {
   // The stable plan that is best for every applicant.
   pub readonly starting_plan: Plan,
   moves_by_rotation: Rows<Placement>,
-  earlier: Rows<Rotation>,
+  order: Order,
   holders: Holders,
 }
 
@@ -44,7 +59,7 @@ pub fn StablePlans.new(applicants: [List<Opening>], managers: [List<Applicant>])
   }
 
   moves_by_rotation = find_rotations(merged, start)
-  earlier = find_prerequisites(merged, start, moves_by_rotation)
+  prerequisites = find_prerequisites(merged, start, moves_by_rotation)
   StablePlans {
     applicant_count,
     opening_count,
@@ -56,7 +71,7 @@ pub fn StablePlans.new(applicants: [List<Opening>], managers: [List<Applicant>])
     ),
     starting_plan,
     moves_by_rotation,
-    earlier,
+    order: Order.new(prerequisites),
   }
 }
 
@@ -71,6 +86,48 @@ pub fn StablePlans.candidates(self, opening: Opening) -> [Applicant] {
 // Whether some stable plan gives this applicant this opening.
 pub fn StablePlans.could_fill(self, applicant: Applicant, opening: Opening) -> Bool {
   @holders.tenure(Placement { applicant, opening }) is not none
+}
+
+// Returns a stable plan that has all these placements. No such plan is better for any applicant.
+pub fn StablePlans.plan_with(self, placements: [Placement]) -> Plan fails Refusal {
+  needed = @check_request(placements).needed
+  @plan_after(rotation => needed.has(Int(rotation)))
+}
+
+// Placements that some stable plan has together. The plans that have them are those that make every
+// rotation in `needed` and none in `undoing`.
+type Request { needed: BitSet, undoing: List<Rotation> }
+
+fn StablePlans.check_request(self, placements: [Placement]) -> Request fails Refusal {
+  var tenures = List<Tenure>()
+  for placement in placements {
+    tenures.push(@holders.tenure(placement) else fail :never_stable(placement))
+  }
+
+  needed = @order.up_to(tenures.filter_map(tenure => tenure.begins))
+  for undone, tenure in tenures {
+    if tenure.ends is some(end) and needed.has(Int(end)) {
+      too_late = @order.onward_from([end])
+      culprit = tenures.find_where(
+        other => other.begins is some(start) and too_late.has(Int(start))
+      ) else panic("a rotation is only needed because some placement needs it")
+      fail :conflict(placements[min(undone, culprit)], placements[max(undone, culprit)])
+    }
+  }
+
+  Request { needed, undoing: tenures.filter_map(tenure => tenure.ends) }
+}
+
+fn StablePlans.plan_after(self, is_made: fn(Rotation) -> Bool) -> Plan {
+  var hired = empty_plan(@applicant_count, @opening_count)
+  for index in 0..@opening_count {
+    opening = Opening(index)
+    candidates = @holders.of(opening)
+    if candidates.is_empty() { continue }
+    hire(edit hired, candidates[@holders.position_after(opening, is_made)], opening)
+  }
+
+  hired
 }
 
 pub fn StablePlans.rotation_count(self) -> Size { @moves_by_rotation.count() }
@@ -89,5 +146,5 @@ pub fn StablePlans.moves(self, rotation: Rotation) -> [Placement] {
 pub fn StablePlans.prerequisites(self, rotation: Rotation) -> [Rotation] {
   require Int(rotation) < @rotation_count()
 
-  @earlier.row(Int(rotation))
+  @order.earlier.row(Int(rotation))
 }

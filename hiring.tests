@@ -51,3 +51,29 @@ test "an id that doesn't exist is in no plan" {
   expect not plans.could_fill(3, 0) and not plans.could_fill(0, 3)
   expect not plans.could_fill(0xffff_ffff, 0xffff_ffff)
 }
+
+test "one placement brings along the swaps that it needs" {
+  plans = three_in_a_circle()
+  expect plans.plan_with([]) == plans.starting_plan
+  expect plans.plan_with([place(1, 0)]).placements() == [place(0, 2), place(1, 0), place(2, 1)]
+  expect plans.plan_with([place(1, 0), place(1, 0)]) == plans.plan_with([place(1, 0)])
+}
+
+test "a refusal names the placements at fault, in the order that they were asked for" {
+  plans = three_in_a_circle()
+  (one, other) = each(
+    (place(0, 0), place(1, 2)),
+    (place(1, 2), place(0, 0)),
+    (place(0, 0), place(0, 1)),
+    (place(0, 0), place(1, 0)),
+  )
+
+  expect plans.plan_with([one, other]) fails Refusal.conflict(one, other)
+  expect plans.plan_with([one, place(3, 0)]) fails Refusal.never_stable(place(3, 0))
+}
+
+test "a refusal can be shown" {
+  expect "{Refusal.never_stable(place(1, 2))}" == "no stable plan has applicant 1 in opening 2"
+  expect "{Refusal.conflict(place(1, 2), place(3, 4))}"
+    == "no stable plan has both applicant 1 in opening 2 and applicant 3 in opening 4"
+}

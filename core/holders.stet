@@ -66,3 +66,9 @@ pub fn Holders.tenure(self, placement: Placement) -> Tenure? {
   handovers = @handovers.row(opening)
   Tenure { begins: handovers.get(at), ends: handovers.get(at - 1) }
 }
+
+// Returns where an opening's holder is in `of(opening)`, once some rotations have been made. Those
+// have to include their own prerequisites.
+pub fn Holders.position_after(self, opening: Opening, is_made: fn(Rotation) -> Bool) -> Size {
+  @handovers.row(Int(opening)).partition_point(rotation => not is_made(rotation))
+}

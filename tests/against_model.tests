@@ -1,5 +1,6 @@
 // Compares the package's answers with a list of all the stable plans.
 import hiring { Applicant, Opening, Placement, Rotation, StablePlans }
+import random
 import ./model
 import ./samples { Rankings }
 
@@ -77,4 +78,54 @@ test "the graph holds every stable plan once, and no other plan" (seed: Int) {
   listed = model.stable_plans(rankings)
   expect reached.size == listed.size
   expect Set.of(reached.map(each => each.plan)) == Set.of(listed)
+}
+
+// Most placements are drawn from stable plans, so that only their combination is in question.
+fn draw_request(
+  edit rng: random.Rng,
+  rankings: Rankings,
+  listed: [List<Placement>],
+) -> List<Placement> {
+  var request = List<Placement>()
+  for _ in 0..rng.below(5) {
+    pool = if rng.chance(0.1) {
+      model.all_placements(rankings)
+    } else {
+      listed[rng.below(listed.size)]
+    }
+
+    if rng.choice(pool) is some(placement) { request.push(placement) }
+  }
+
+  request
+}
+
+test "placements are honored if any stable plan has them, or refused for a true reason" (
+  seed: Int,
+) {
+  rankings = samples.small(seed)
+  plans = StablePlans.new(rankings.applicants, rankings.managers)
+  listed = model.stable_plans(rankings)
+  var rng = random.stream(seed, 1)
+  for _ in 0..30 {
+    request = draw_request(edit rng, rankings, listed)
+    fitting = model.plans_with(listed, request)
+    chosen = plans.plan_with(request).placements() catch refusal {
+      expect fitting.is_empty()
+      match refusal {
+        :never_stable(one) => expect request.has(one) and model.plans_with(listed, [one]).is_empty()
+        :conflict(one, other) => {
+          expect model.plans_with(listed, [one, other]).is_empty()
+          for blamed in [one, other] {
+            expect request.has(blamed) and not model.plans_with(listed, [blamed]).is_empty()
+          }
+        }
+      }
+
+      continue
+    }
+
+    expect fitting.has(chosen)
+    expect fitting.all(other => no_applicant_prefers(rankings, other, chosen))
+  }
 }

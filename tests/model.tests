@@ -52,6 +52,10 @@ pub fn is_stable(rankings: Rankings, plan: [Placement]) -> Bool {
   true
 }
 
+pub fn plans_with(plans: [List<Placement>], request: [Placement]) -> List<List<Placement>> {
+  plans.filter(plan => request.all(placement => plan.has(placement)))
+}
+
 // Who fills the opening in any of these plans, in its manager's order.
 pub fn candidates(
   rankings: Rankings,
