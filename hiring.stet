@@ -21,6 +21,8 @@ pub type Plan = plan.Plan
 pub type RankingError = market.RankingError
 pub type Rotation = ids.Rotation
 
+pub type Side = applicants | managers
+
 // Why no stable plan has all the placements that were asked for. One or two of them are always
 // enough to show it.
 pub type Refusal = never_stable(Placement) | conflict(Placement, Placement)
@@ -88,10 +90,35 @@ pub fn StablePlans.could_fill(self, applicant: Applicant, opening: Opening) -> B
   @holders.tenure(Placement { applicant, opening }) is not none
 }
 
-// Returns a stable plan that has all these placements. No such plan is better for any applicant.
-pub fn StablePlans.plan_with(self, placements: [Placement]) -> Plan fails Refusal {
-  needed = @check_request(placements).needed
-  @plan_after(rotation => needed.has(Int(rotation)))
+// Returns a stable plan that has all these placements. No other such plan is better for anyone on
+// the favored side.
+pub fn StablePlans.plan_with(self, placements: [Placement], favor: Side = :applicants) -> Plan
+    fails Refusal {
+  request = @check_request(placements)
+  match favor {
+    :applicants => @plan_after(rotation => request.needed.has(Int(rotation)))
+    :managers => {
+      barred = @order.onward_from(request.undoing)
+      @plan_after(rotation => not barred.has(Int(rotation)))
+    }
+  }
+}
+
+// Returns everyone who fills the opening in some stable plan that has all these placements, with
+// the manager's favorite first.
+pub fn StablePlans.candidates_with(self, opening: Opening, placements: [Placement]) -> [Applicant]
+    fails Refusal {
+  from self
+  require Int(opening) < @opening_count
+
+  request = @check_request(placements)
+  candidates = @holders.of(opening)
+  if candidates.is_empty() { return candidates }
+
+  barred = @order.onward_from(request.undoing)
+  best = @holders.position_after(opening, rotation => not barred.has(Int(rotation)))
+  worst = @holders.position_after(opening, rotation => request.needed.has(Int(rotation)))
+  candidates[best..worst + 1]
 }
 
 // Placements that some stable plan has together. The plans that have them are those that make every

@@ -77,3 +77,15 @@ test "a refusal can be shown" {
   expect "{Refusal.conflict(place(1, 2), place(3, 4))}"
     == "no stable plan has both applicant 1 in opening 2 and applicant 3 in opening 4"
 }
+
+test "managers get their first choices, unless a placement is in the way" {
+  plans = three_in_a_circle()
+  expect plans.plan_with([], favor: :managers).applicant_in(0) == 1
+  expect plans.plan_with([place(0, 1)], favor: :managers).applicant_in(0) == 2
+}
+
+test "a placement narrows another opening's candidates" {
+  plans = three_in_a_circle()
+  expect plans.candidates_with(0, []) == [1, 2, 0]
+  expect plans.candidates_with(0, [place(0, 1)]) == [2]
+}

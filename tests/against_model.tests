@@ -14,6 +14,16 @@ fn no_applicant_prefers(rankings: Rankings, other: [Placement], chosen: [Placeme
   )
 }
 
+fn no_manager_prefers(rankings: Rankings, other: [Placement], chosen: [Placement]) -> Bool {
+  not other.any(
+    offer => model.prefers(
+      rankings.managers[Int(offer.opening)],
+      offer.applicant,
+      model.applicant_in(chosen, offer.opening),
+    )
+  )
+}
+
 test "the starting plan is stable, and the best for every applicant" (seed: Int) {
   rankings = samples.small(seed)
   start = StablePlans.new(rankings.applicants, rankings.managers).starting_plan.placements()
@@ -127,5 +137,29 @@ test "placements are honored if any stable plan has them, or refused for a true 
 
     expect fitting.has(chosen)
     expect fitting.all(other => no_applicant_prefers(rankings, other, chosen))
+
+    for_managers = plans.plan_with(request, favor: :managers).placements()
+    expect fitting.has(for_managers)
+    expect fitting.all(other => no_manager_prefers(rankings, other, for_managers))
+  }
+}
+
+test "the candidates that placements leave are those of the plans that have them" (seed: Int) {
+  rankings = samples.small(seed)
+  plans = StablePlans.new(rankings.applicants, rankings.managers)
+  listed = model.stable_plans(rankings)
+  var rng = random.stream(seed, 1)
+  for _ in 0..10 {
+    request = draw_request(edit rng, rankings, listed)
+    fitting = model.plans_with(listed, request)
+    for index in 0..rankings.managers.size {
+      opening = Opening(index)
+      if fitting.is_empty() {
+        expect plans.candidates_with(opening, request) fails _
+      } else {
+        expect plans.candidates_with(opening, request)
+          == model.candidates(rankings, fitting, opening)
+      }
+    }
   }
 }
