@@ -33,6 +33,36 @@ pub fn shuffled(edit rng: random.Rng, applicant_count: Size, opening_count: Size
   Rankings { applicants, managers }
 }
 
+// Each of n applicants lists a few of n openings, whose managers rank just those who applied.
+pub fn short_lists(edit rng: random.Rng, n: Size, length: Size) -> Rankings {
+  require length <= n
+
+  var applicants = List.filled(n, List<Opening>()), managers = List.filled(n, List<Applicant>())
+  for a, edit list in applicants {
+    while list.size < length { list.push_unique(Opening(rng.below(n))) }
+    for opening in list { managers[Int(opening)].push(Applicant(a)) }
+  }
+
+  for edit list in managers { rng.shuffle(edit list) }
+  Rankings { applicants, managers }
+}
+
+// Separate circles of people that can each swap once, which makes 2^count plans. Applicant a starts
+// in opening a, and the swap moves them to the next opening of their circle.
+pub fn circles(count: Size, size: Size) -> Rankings {
+  Rankings {
+    applicants: List.filled_by(count * size, a => [Opening(a), Opening(around(a, 1, size))]),
+    managers: List.filled_by(count * size, o => [
+      Applicant(around(o, size - 1, size)),
+      Applicant(o),
+    ]),
+  }
+}
+
+fn around(member: Int, steps: Int, size: Int) -> Int {
+  member / size * size + (member + steps) % size
+}
+
 // Rankings that are small enough for their plans to be listed. Purely random ones seldom have more
 // than two plans, so most of these are a richer shape that has been disturbed.
 pub fn small(seed: Int) -> Rankings {
