@@ -35,7 +35,7 @@ pub data Market {
   // Each applicant's openings, best first, without those whose manager didn't list the applicant.
   choices: Rows<Choice>,
   opening_count: Size,
-}
+} where choices.count() <= max_count
 
 pub fn Market.new(applicants: [List<Opening>], managers: [List<Applicant>]) -> Market {
   if not fits(applicants, max_count) or not fits(managers, max_count) {
@@ -48,6 +48,16 @@ pub fn Market.new(applicants: [List<Opening>], managers: [List<Applicant>]) -> M
 }
 
 pub fn Market.applicant_count(self) -> Size { @choices.count() }
+
+// These two read `choices` for claims, which need a value even where an index is out of range.
+pub spec fn Market.choice_count(self, applicant: Int) -> Int {
+  Int(@choices.starts.get(applicant + 1) else 0) - Int(@choices.starts.get(applicant) else 0)
+}
+
+pub spec fn Market.choice(self, applicant: Int, at: Int) -> Choice {
+  @choices.items.get(Int(@choices.starts.get(applicant) else 0) + at)
+    else Choice { opening: 0, rank: unranked }
+}
 
 fn fits<T: Plain>(rankings: [List<T>], limit: Int) -> Bool {
   rankings.size <= limit and rankings.sum(ranking => ranking.size) <= limit
