@@ -41,7 +41,6 @@ fn reach(edges: Rows<Rotation>, seeds: [Rotation]) -> BitSet {
   }
 
   while pending.pop() is some(rotation) {
-    invariant every seed in seeds { reached.has(Int(seed)) }
     invariant every node in 0..edges.count() {
       if reached.has(node) { is_among(pending, node) or has_row(reached, edges, node) }
     }

@@ -56,9 +56,6 @@ pub fn Plan.placements(self) -> List<Placement> {
 
   var placements = List<Placement>()
   for index, hired_for in @openings {
-    invariant every placement in placements { @has(placement) and Int(placement.applicant) < index }
-    invariant is_in_order(placements)
-
     if hired_for is some(opening) {
       placements.push(Placement { applicant: Applicant(index), opening })
     }

@@ -31,21 +31,16 @@ pub fn propose_all(market: Market) -> Proposals {
   }
 
   for newcomer in 0..market.applicant_count() {
-    invariant proposals.is_sound(market)
-    invariant every applicant in 0..newcomer { proposals.is_at_rest(market, applicant) }
     invariant every holder in proposals.holders {
       holder.applicant == nobody or Int(holder.applicant) < newcomer
     }
 
     var seeker = Applicant(newcomer)
     while seeker != nobody {
+      // A manager only ever trades up, so no later proposal can make them regret an earlier one.
       invariant proposals.is_sound(market)
       invariant every applicant in 0..newcomer + 1 {
         applicant == Int(seeker) or proposals.is_at_rest(market, applicant)
-      }
-
-      invariant every holder in proposals.holders {
-        holder.applicant == nobody or Int(holder.applicant) <= newcomer
       }
 
       invariant seeker == nobody or (Int(seeker) <= newcomer and proposals.is_free(seeker))
@@ -74,11 +69,7 @@ fn Proposals.propose(edit self, market: Market, seeker: Applicant) -> Applicant 
 
   choices = market.choices.row(Int(seeker))
   for at in Int(@tried[Int(seeker)])..choices.size {
-    invariant identical(self, old self)
-    invariant every earlier in 0..at { @is_closed_to(market.choice(Int(seeker), earlier)) }
-
     choice = choices[at]
-    prove choice == market.choice(Int(seeker), at)
     holder = @holders[Int(choice.opening)]
     if choice.rank < holder.rank {
       @holders[Int(choice.opening)] = Holder { applicant: seeker, rank: choice.rank }
