@@ -53,6 +53,7 @@ pub fn Plan.applicant_in(self, opening: Opening) -> Applicant? {
 pub fn Plan.placements(self) -> List<Placement> {
   claim every placement in result { @has(placement) }
   claim is_in_order(result)
+  claim result.size == @openings.count(hired_for => hired_for is not none)
 
   var placements = List<Placement>()
   for index, hired_for in @openings {
