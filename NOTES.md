@@ -13,3 +13,10 @@
 5. My placements are refused only when no stable plan contains them all.
 6. The people who could fill my opening are exactly those who fill it in some stable plan.
 7. I never wait for the plans to be listed, however many there are.
+
+## Other rules
+- Someone who lists a choice that doesn't list them back is never paired with it, and that isn't an error.
+- Asking for the same placement twice is the same as asking once.
+- A placement with an unknown id is refused as never stable, and `could_fill` is false for it. Anywhere else, asking about an unknown id is the caller's bug, and panics as an index would.
+- If several things are wrong with a request, the refusal names its first placement that's never stable, or else one conflict, with its two placements in the order they were asked for.
+- Ids are packed into 32 bits, so a side with more than 2^32 - 2 lists, or entries in them, is refused as too large.
