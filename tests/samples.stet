@@ -15,13 +15,58 @@ pub fn tangled(n: Size) -> Rankings {
 }
 
 // Complete lists in which managers like best those who like them least, which makes many plans.
-pub fn opposed(edit rng: random.Rng, applicant_count: Size, opening_count: Size) -> Rankings {
+// `taste` is the weight that managers give to an opinion of their own.
+pub fn opposed(
+  edit rng: random.Rng,
+  applicant_count: Size,
+  opening_count: Size,
+  taste: F64 = 0.0,
+) -> Rankings {
   scores =
     List.filled_by(applicant_count, _ => List.filled_by(opening_count, _ => rng.below(1 << 30)))
   var rankings = shuffled(edit rng, applicant_count, opening_count)
   for a, edit list in rankings.applicants { list.sort_by_int(o => scores[a][Int(o)]) }
-  for o, edit list in rankings.managers { list.sort_by_int(a => -scores[Int(a)][o]) }
+  for o, edit list in rankings.managers {
+    rank_by(edit list, a => taste * rng.float() - F64(scores[Int(a)][o]) / F64(1 << 30))
+  }
+
   rankings
+}
+
+// Sorts a list by a cost that's drawn once for each item.
+fn rank_by<T: Plain>(edit list: List<T>, cost: fn(T) -> F64) {
+  var costs = list.map(item => (cost(item), item))
+  costs.sort_by(each => each.0)
+  for at, each in costs { list[at] = each.1 }
+}
+
+const store_size = 20
+
+// A chain whose stores lie on a square grid. Each of n applicants lives anywhere on it, and ranks
+// 10 to 40 openings at the nine nearest stores. Managers rank nine in ten of those who applied, by
+// a shared merit and by taste.
+pub fn chain(edit rng: random.Rng, n: Size) -> Rankings {
+  require n % store_size == 0, n >= 9 * store_size
+
+  store_count = n / store_size
+  width = store_count.isqrt()
+  var applicants = List.filled(n, List<Opening>()), managers = List.filled(n, List<Applicant>())
+  for a, edit list in applicants {
+    home = rng.below(store_count)
+    length = rng.between(10, 40)
+    while list.size < length {
+      store = (home + rng.between(-1, 1) * width + rng.between(-1, 1)).floor_mod(store_count)
+      list.push_unique(Opening(store * store_size + rng.below(store_size)))
+    }
+
+    for opening in list {
+      if rng.chance(0.9) { managers[Int(opening)].push(Applicant(a)) }
+    }
+  }
+
+  merits = List.filled_by(n, _ => rng.float())
+  for edit list in managers { rank_by(edit list, a => rng.float() - merits[Int(a)]) }
+  Rankings { applicants, managers }
 }
 
 // Complete lists in random orders.
