@@ -128,6 +128,99 @@ pub fn small(seed: Int) -> Rankings {
   rankings
 }
 
+// Rankings with up to a few hundred on each side. They're one or more markets side by side, which
+// a few people then join together.
+pub fn medium(seed: Int) -> Rankings {
+  var rng = random.new(seed)
+  var rankings = Rankings { applicants: [], managers: [] }
+  for _ in 0..if rng.chance(0.5) { 1 } else { rng.between(2, 6) } {
+    n = rng.between(2, 50)
+    rankings.add_market(match rng.below(8) {
+      0 => shuffled(edit rng, n, n + rng.between(-1, 1))
+      1 => opposed(edit rng, n, n + rng.between(-1, 1))
+      2 | 3 => opposed(edit rng, n, n, taste: rng.float())
+      4 => tangled(16)
+      5 => short_lists(edit rng, n, rng.between(1, min(n, 12)))
+      6 => circles(n, rng.between(2, 4))
+      else => small(rng.below(1 << 30))
+    })
+  }
+
+  for _ in 0..rng.below(10) { rankings.add_pair(edit rng) }
+  rate = rng.float() * 0.3
+  for edit list in rankings.applicants { disturb(edit rng, edit list, rate) }
+  for edit list in rankings.managers { disturb(edit rng, edit list, rate) }
+  if rng.chance(0.5) { rankings.renumbered(edit rng) } else { rankings }
+}
+
+// Adds another market's people, with new numbers.
+pub fn Rankings.add_market(edit self, other: Rankings) {
+  (first_applicant, first_opening) = (@applicants.size, @managers.size)
+  for list in other.applicants {
+    @applicants.push(list.map(o => Opening(first_opening + Int(o))))
+  }
+
+  for list in other.managers {
+    @managers.push(list.map(a => Applicant(first_applicant + Int(a))))
+  }
+}
+
+// Returns the same market, with both sides numbered in a random order.
+pub fn Rankings.renumbered(self, edit rng: random.Rng) -> Rankings {
+  var applicant_ids = List.filled_by(@applicants.size, a => Applicant(a))
+  var opening_ids = List.filled_by(@managers.size, o => Opening(o))
+  rng.shuffle(edit applicant_ids)
+  rng.shuffle(edit opening_ids)
+  var moved = copy self
+  for a, list in @applicants {
+    moved.applicants[Int(applicant_ids[a])] = list.map(o => opening_ids[Int(o)])
+  }
+
+  for o, list in @managers {
+    moved.managers[Int(opening_ids[o])] = list.map(a => applicant_ids[Int(a)])
+  }
+
+  moved
+}
+
+// Has some applicant and some manager list each other, if they don't yet.
+pub fn Rankings.add_pair(edit self, edit rng: random.Rng) {
+  if @applicants.is_empty() or @managers.is_empty() { return }
+  (a, o) = (rng.below(@applicants.size), rng.below(@managers.size))
+  if not @applicants[a].has(Opening(o)) {
+    insert_anywhere(edit rng, edit @applicants[a], Opening(o))
+  }
+
+  if not @managers[o].has(Applicant(a)) {
+    insert_anywhere(edit rng, edit @managers[o], Applicant(a))
+  }
+}
+
+// Adds an unknown or repeated id to some list.
+pub fn Rankings.spoil(edit self, edit rng: random.Rng) {
+  (applicant_count, opening_count) = (@applicants.size, @managers.size)
+  if applicant_count > 0 and rng.chance(0.5) {
+    edit list = @applicants[rng.below(applicant_count)]
+    spoil_list(edit rng, edit list, Opening(unknown_id(edit rng, opening_count)))
+  } else if opening_count > 0 {
+    edit list = @managers[rng.below(opening_count)]
+    spoil_list(edit rng, edit list, Applicant(unknown_id(edit rng, applicant_count)))
+  }
+}
+
+fn unknown_id(edit rng: random.Rng, count: Int) -> Int {
+  [count, count.round_up(1 << 16), 0x8000_0000, 0xffff_ffff][rng.below(4)]
+}
+
+fn spoil_list<T: Plain>(edit rng: random.Rng, edit list: List<T>, unknown: T) {
+  id = if rng.chance(0.6) { rng.choice(list) else unknown } else { unknown }
+  insert_anywhere(edit rng, edit list, id)
+}
+
+fn insert_anywhere<T: Plain>(edit rng: random.Rng, edit list: List<T>, item: T) {
+  list.insert(rng.between(0, list.size), item)
+}
+
 // Adds an applicant with one choice. They may never be hired, and still rule plans out.
 fn Rankings.add_applicant(edit self, edit rng: random.Rng) {
   if @managers.is_empty() { return }

@@ -1,0 +1,69 @@
+// Many short lists packed end to end, so that they take two allocations between them.
+
+// Row i is items[starts[i]..starts[i + 1]].
+pub type Rows<T: Plain> { pub readonly starts: List<u32>, pub readonly items: List<T> }
+  where starts.size >= 1
+
+pub fn Rows.new() -> Rows<T> { Rows { starts: [0], items: [] } }
+
+pub fn Rows.filled(sizes: [u32], item: T) -> Rows<T> {
+  var starts: List<u32> = [0], total: u32 = 0
+  for size in sizes {
+    total += size
+    starts.push(total)
+  }
+
+  Rows { starts, items: List.filled(total, item) }
+}
+
+pub fn Rows.count(self) -> Size { @starts.size - 1 }
+
+pub fn Rows.row(self, index: Int) -> [T] { @items[@starts[index]..@starts[index + 1]] }
+
+// Adds an item to the row that the next call of end_row completes.
+pub fn Rows.push(edit self, item: T) { @items.push(item) }
+
+pub fn Rows.end_row(edit self) { @starts.push(u32(@items.size)) }
+
+// Sets the items from..to of one row.
+pub fn Rows.fill(edit self, index: Int, from: Int, to: Int, item: T) {
+  @items[@starts[index]..@starts[index + 1]][from..to].fill(item)
+}
+
+// Lets `rewrite` change each row in place, and keeps as many of the row's first items as it
+// returns. A failure leaves the rows partly moved, and only fit to be dropped.
+pub fn Rows.rewrite_each<T: Plain, E>(edit self, rewrite: fn(Int, edit [T]) -> Size fails E)
+    fails E {
+  var size = 0
+  for index in 0..@count() {
+    start = @starts[index]
+    kept = rewrite(index, edit @items[start..@starts[index + 1]])
+    if size < start { @items.copy_items(start, size, kept) }
+    @starts[index] = u32(size)
+    size += kept
+  }
+
+  @starts[@count()] = u32(size)
+  @items.truncate(size)
+}
+
+// Builds rows whose sizes are known, from items that come in any order of rows.
+pub type Buckets<T: Plain> { rows: Rows<T>, next: List<u32> }
+
+// Each row holds copies of `blank` until its items are added.
+pub fn Buckets.new(sizes: [u32], blank: T) -> Buckets<T> {
+  rows = Rows.filled(sizes, blank)
+  Buckets { next: copy rows.starts[..sizes.size], rows }
+}
+
+pub fn Buckets.add(edit self, row: Int, item: T) {
+  @rows.items[@next[row]] = item
+  @next[row] += 1
+}
+
+pub fn Buckets.into_rows(take self) -> Rows<T> {
+  // Every row got exactly as many items as it had room for.
+  require @next == @rows.starts[1..]
+
+  take @rows
+}
