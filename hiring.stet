@@ -3,12 +3,12 @@
 
 pub module
 
-import bitset { BitSet }
+import ./core/checkpoints { Checkpoint, find_checkpoints, plan_at }
 import ./core/holders { Holders, Tenure }
-import ./core/ids { nobody }
+import ./core/ids
 import ./core/market { Market }
-import ./core/order { Order }
-import ./core/plan { empty_plan, hire }
+import ./core/order { Cut, Order }
+import ./core/plan { plan_of }
 import ./core/precedence { find_prerequisites }
 import ./core/proposals { propose_all }
 import ./core/rotations { find_rotations }
@@ -46,6 +46,7 @@ pub type StablePlans {
   moves_by_rotation: Rows<Placement>,
   order: Order,
   holders: Holders,
+  checkpoints: List<Checkpoint>,
 }
 
 // `applicants[a]` lists the openings that applicant a would take, and `managers[o]` the applicants
@@ -55,11 +56,7 @@ pub fn StablePlans.new(applicants: [List<Opening>], managers: [List<Applicant>])
   (applicant_count, opening_count) = (applicants.size, managers.size)
   merged = Market.new(applicants, managers)
   start = propose_all(merged)
-  var starting_plan = empty_plan(applicant_count, opening_count)
-  for opening, holder in start.holders {
-    if holder.applicant != nobody { hire(edit starting_plan, holder.applicant, Opening(opening)) }
-  }
-
+  starting_plan = plan_of(start.holders.map(holder => holder.applicant), applicant_count)
   moves_by_rotation = find_rotations(merged, start)
   prerequisites = find_prerequisites(merged, start, moves_by_rotation)
   StablePlans {
@@ -70,6 +67,11 @@ pub fn StablePlans.new(applicants: [List<Opening>], managers: [List<Applicant>])
       moves_by_rotation,
       applicant_count,
       opening_count,
+    ),
+    checkpoints: find_checkpoints(
+      starting_plan,
+      moves_by_rotation,
+      applicant_count + opening_count,
     ),
     starting_plan,
     moves_by_rotation,
@@ -95,13 +97,12 @@ pub fn StablePlans.could_fill(self, applicant: Applicant, opening: Opening) -> B
 pub fn StablePlans.plan_with(self, placements: [Placement], favor: Side = :applicants) -> Plan
     fails Refusal {
   request = @check_request(placements)
-  match favor {
-    :applicants => @plan_after(rotation => request.needed.has(Int(rotation)))
-    :managers => {
-      barred = @order.onward_from(request.undoing)
-      @plan_after(rotation => not barred.has(Int(rotation)))
-    }
+  cut = match favor {
+    :applicants => request.needed
+    :managers => @order.most_without(request.undoing)
   }
+
+  plan_at(@checkpoints, @moves_by_rotation, cut)
 }
 
 // Returns everyone who fills the opening in some stable plan that has all these placements, with
@@ -115,15 +116,15 @@ pub fn StablePlans.candidates_with(self, opening: Opening, placements: [Placemen
   candidates = @holders.of(opening)
   if candidates.is_empty() { return candidates }
 
-  barred = @order.onward_from(request.undoing)
-  best = @holders.position_after(opening, rotation => not barred.has(Int(rotation)))
-  worst = @holders.position_after(opening, rotation => request.needed.has(Int(rotation)))
+  allowed = @order.most_without(request.undoing)
+  best = @holders.position_after(opening, rotation => allowed.has(rotation))
+  worst = @holders.position_after(opening, rotation => request.needed.has(rotation))
   candidates[best..worst + 1]
 }
 
 // Placements that some stable plan has together. The plans that have them are those that make every
 // rotation in `needed` and none in `undoing`.
-type Request { needed: BitSet, undoing: List<Rotation> }
+type Request { needed: Cut, undoing: List<Rotation> }
 
 fn StablePlans.check_request(self, placements: [Placement]) -> Request fails Refusal {
   var tenures = List<Tenure>()
@@ -131,30 +132,17 @@ fn StablePlans.check_request(self, placements: [Placement]) -> Request fails Ref
     tenures.push(@holders.tenure(placement) else fail :never_stable(placement))
   }
 
-  needed = @order.up_to(tenures.filter_map(tenure => tenure.begins))
+  needed = @order.least_with(tenures.filter_map(tenure => tenure.begins))
   for undone, tenure in tenures {
-    if tenure.ends is some(end) and needed.has(Int(end)) {
-      too_late = @order.onward_from([end])
-      culprit = tenures.find_where(
-        other => other.begins is some(start) and too_late.has(Int(start))
-      ) else panic("a rotation is only needed because some placement needs it")
+    if tenure.ends is some(end) and needed.has(end) {
+      allowed = @order.most_without([end])
+      culprit = tenures.find_where(other => other.begins is some(start) and not allowed.has(start))
+        else panic("a rotation is only needed because some placement needs it")
       fail :conflict(placements[min(undone, culprit)], placements[max(undone, culprit)])
     }
   }
 
   Request { needed, undoing: tenures.filter_map(tenure => tenure.ends) }
-}
-
-fn StablePlans.plan_after(self, is_made: fn(Rotation) -> Bool) -> Plan {
-  var hired = empty_plan(@applicant_count, @opening_count)
-  for index in 0..@opening_count {
-    opening = Opening(index)
-    candidates = @holders.of(opening)
-    if candidates.is_empty() { continue }
-    hire(edit hired, candidates[@holders.position_after(opening, is_made)], opening)
-  }
-
-  hired
 }
 
 pub fn StablePlans.rotation_count(self) -> Size { @moves_by_rotation.count() }

@@ -59,6 +59,12 @@ test "one placement brings along the swaps that it needs" {
   expect plans.plan_with([place(1, 0), place(1, 0)]) == plans.plan_with([place(1, 0)])
 }
 
+test "plans are compared and hashed by their placements, wherever they came from" {
+  plans = three_in_a_circle()
+  same = StablePlans.new([[2], [0], [1]], [[1], [2], [0]]).starting_plan
+  expect Set.of([plans.starting_plan, plans.plan_with([], favor: :managers), same]).size == 2
+}
+
 test "a refusal names the placements at fault, in the order that they were asked for" {
   plans = three_in_a_circle()
   (one, other) = each(

@@ -1,76 +1,114 @@
 // The graph of rotations, packed so that it can be walked in either direction.
-import bitset { BitSet }
+import ./bits { Bits }
+import ./closures { Closures, Run, find_closures }
 import ./ids { Rotation }
 import ./rows { Buckets, Rows }
 
-// A row of `earlier` has a rotation's direct prerequisites, and `later` has the same edges
-// reversed.
-pub type Order { pub readonly earlier: Rows<Rotation>, later: Rows<Rotation> }
+pub type Order {
+  // Each rotation's direct prerequisites.
+  pub readonly earlier: Rows<Rotation>,
+  earlier_closures: Rows<Run>,
 
-pub fn Order.new(take earlier: Rows<Rotation>) -> Order {
-  var sizes = List.filled(earlier.count(), u32(0))
-  for prerequisite in earlier.items { sizes[Int(prerequisite)] += 1 }
-  var later = Buckets<Rotation>.new(sizes, 0)
-  for rotation in 0..earlier.count() {
-    for prerequisite in earlier.row(rotation) { later.add(Int(prerequisite), Rotation(rotation)) }
-  }
-
-  Order { earlier, later: later.into_rows() }
+  // Enough of those edges, reversed. Rotations are numbered from the last here, so that these edges
+  // lead to lower numbers too.
+  later: Rows<Rotation>,
+  later_closures: Rows<Run>,
 }
 
+pub fn Order.new(take earlier: Rows<Rotation>) -> Order {
+  // Each direction's closures may take a quarter as much memory as the edges.
+  budget = earlier.items.size / 8
+  Closures { runs: earlier_closures, thinned } = find_closures(earlier, budget)
+  later = mirrored(thinned)
+  Order { earlier, earlier_closures, later_closures: find_closures(later, budget).runs, later }
+}
+
+fn mirrored(edges: Rows<Rotation>) -> Rows<Rotation> {
+  last = edges.count() - 1
+  var sizes = List.filled(edges.count(), u32(0))
+  for next in edges.items { sizes[last - Int(next)] += 1 }
+  var reversed = Buckets<Rotation>.new(sizes, 0)
+  for node in 0..edges.count() {
+    for next in edges.row(node) { reversed.add(last - Int(next), Rotation(last - node)) }
+  }
+
+  reversed.into_rows()
+}
+
+// A set of rotations that has its members' prerequisites, and so stands for one stable plan.
+// If it's mirrored, `reached` has the rotations that are left out, numbered from the last.
+pub type Cut { reached: Bits, is_mirrored: Bool }
+
 // Returns these rotations, and all that have to be made before any of them.
-pub fn Order.up_to(self, rotations: [Rotation]) -> BitSet { reach(@earlier, rotations) }
+pub fn Order.least_with(self, rotations: [Rotation]) -> Cut {
+  Cut { reached: reach(@earlier, @earlier_closures, rotations), is_mirrored: false }
+}
 
-// Returns these rotations, and all that can only be made after one of them.
-pub fn Order.onward_from(self, rotations: [Rotation]) -> BitSet { reach(@later, rotations) }
+// Returns every rotation but these, and those that can only be made after one of them.
+pub fn Order.most_without(self, rotations: [Rotation]) -> Cut {
+  seeds = rotations.map(rotation => Rotation(@later.count() - 1 - Int(rotation)))
+  Cut { reached: reach(@later, @later_closures, seeds), is_mirrored: true }
+}
 
-fn reach(edges: Rows<Rotation>, seeds: [Rotation]) -> BitSet {
-  claim every seed in seeds { result.has(Int(seed)) }
-  claim every node in 0..edges.count() {
-    if result.has(node) { has_row(result, edges, node) }
+pub inline fn Cut.has(self, rotation: Rotation) -> Bool {
+  if @is_mirrored {
+    not @reached.has(@reached.limit - 1 - Int(rotation))
+  } else {
+    @reached.has(Int(rotation))
   }
+}
 
-  var reached = BitSet.new(), pending = List<Rotation>()
-  for at, seed in seeds {
-    invariant every done in 0..at { reached.has(Int(seeds[done])) }
-    invariant every node in 0..edges.count() {
-      if reached.has(node) { is_among(pending, node) }
-    }
+pub fn Cut.size(self) -> Size {
+  if @is_mirrored { @reached.limit - @reached.count() } else { @reached.count() }
+}
 
-    if reached.add(Int(seed)) { pending.push(seed) }
-  }
+// The cut has every rotation before this range, and none after it.
+pub fn Cut.mixed_range(self) -> (Size, Size) {
+  (start, end) = (@reached.first_missing(), @reached.end())
+  if @is_mirrored { (@reached.limit - end, @reached.limit - start) } else { (start, end) }
+}
 
-  while pending.pop() is some(rotation) {
-    invariant every node in 0..edges.count() {
-      if reached.has(node) { is_among(pending, node) or has_row(reached, edges, node) }
-    }
-
-    row = edges.row(Int(rotation))
-    for at, next in row {
-      invariant every seed in seeds { reached.has(Int(seed)) }
-      invariant every done in 0..at { reached.has(Int(row[done])) }
-      invariant every node in 0..edges.count() {
-        if reached.has(node) and node != Int(rotation) {
-          is_among(pending, node) or has_row(reached, edges, node)
-        }
+fn reach(edges: Rows<Rotation>, closures: Rows<Run>, seeds: [Rotation]) -> Bits {
+  tested claim every seed in seeds { result.has(Int(seed)) }
+  tested claim if are_closed(closures, edges) {
+    every node in 0..edges.count() {
+      if result.has(node) {
+        every next in edges.row(node) { result.has(Int(next)) }
       }
+    }
+  }
 
-      if reached.add(Int(next)) { pending.push(next) }
+  var reached = Bits.new(edges.count()), pending = copy seeds
+
+  // The greatest seed goes first, since its closure tends to have most of the others.
+  if pending.find_max_by(seed => seed) is some(at) { pending.swap(at, pending.size - 1) }
+  while pending.pop() is some(rotation) {
+    node = Int(rotation)
+    if reached.has(node) { continue }
+    reached.add(node)
+    runs = closures.row(node)
+    for run in runs { reached.add_range(run.start, run.end) }
+    if runs.is_empty() {
+      for next in edges.row(node) {
+        if not reached.has(Int(next)) { pending.push(next) }
+      }
     }
   }
 
   reached
 }
 
-// Whether the set has everything that a node's edges lead to.
-spec fn has_row(set: BitSet, edges: Rows<Rotation>, node: Int) -> Bool {
-  start = edges.starts.get(node) else return false
-  end = edges.starts.get(node + 1) else return false
-  every at, next in edges.items {
-    if start <= at < end { set.has(Int(next)) }
+// Whether no edge leads out of any node's runs.
+spec fn are_closed(closures: Rows<Run>, edges: Rows<Rotation>) -> Bool {
+  every owner in 0..closures.count() {
+    every node in 0..edges.count() {
+      if covers(closures.row(owner), node) {
+        every next in edges.row(node) { covers(closures.row(owner), Int(next)) }
+      }
+    }
   }
 }
 
-spec fn is_among(rotations: [Rotation], node: Int) -> Bool {
-  any rotation in rotations { Int(rotation) == node }
+spec fn covers(runs: [Run], node: Int) -> Bool {
+  any run in runs { run.start <= node < run.end }
 }

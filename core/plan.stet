@@ -1,73 +1,71 @@
 // One hiring plan, which can be read from either side.
-import ./ids { Applicant, Opening, Placement }
+import ./ids { Applicant, Opening, Placement, nobody, nowhere }
+import ./pages { Pages }
 
-pub type Plan { holders: List<Applicant?>, openings: List<Opening?> }
-  // The two sides agree, so nobody holds two openings and no opening has two holders.
-  claim every index, holder in @holders {
-    if holder is some(applicant) {
-      Int(applicant) < @openings.size
-        and @openings[Int(applicant)] is some(opening)
-        and Int(opening) == index
-    }
-  }
-  claim every index, hired_for in @openings {
-    if hired_for is some(opening) {
-      Int(opening) < @holders.size
-        and @holders[Int(opening)] is some(applicant)
-        and Int(applicant) == index
-    }
-  }
+pub type Plan { holders: Pages<Applicant>, openings: Pages<Opening> }
 
 pub Plan is Equal
 
-// Returns a plan in which nobody is hired.
-pub fn empty_plan(applicant_count: Size, opening_count: Size) -> Plan {
-  Plan { holders: List.filled(opening_count, none), openings: List.filled(applicant_count, none) }
+// These three aren't methods, so that the package's users can't make or change a plan.
+pub fn plan_of(holders: [Applicant], applicant_count: Size) -> Plan {
+  var openings = List.filled(applicant_count, nowhere)
+  for index, holder in holders {
+    if holder != nobody { openings[Int(holder)] = Opening(index) }
+  }
+
+  Plan { holders: Pages.of(holders), openings: Pages.of(openings) }
 }
 
-// This isn't a method, so that the package's users can't change a plan.
-pub fn hire(edit plan: Plan, applicant: Applicant, opening: Opening) {
-  require plan.opening_of(applicant) is none and plan.applicant_in(opening) is none
+pub fn make_rotation(edit plan: Plan, moves: [Placement]) {
+  for move in moves { plan.hire(move.applicant, move.opening) }
+}
 
-  plan.holders[Int(opening)] = applicant
-  plan.openings[Int(applicant)] = opening
+pub fn undo_rotation(edit plan: Plan, moves: [Placement]) {
+  var previous = moves[moves.size - 1]
+  for move in moves {
+    plan.hire(move.applicant, previous.opening)
+    previous = move
+  }
+}
+
+inline fn Plan.hire(edit self, applicant: Applicant, opening: Opening) {
+  @holders.set(Int(opening), applicant)
+  @openings.set(Int(applicant), opening)
 }
 
 // Returns none if the applicant isn't hired.
 pub fn Plan.opening_of(self, applicant: Applicant) -> Opening? {
   require Int(applicant) < @openings.size
-  claim if result is some(opening) { @applicant_in(opening) == applicant }
 
-  @openings[Int(applicant)]
+  opening = @openings.at(Int(applicant))
+  if opening == nowhere { none } else { opening }
 }
 
 // Returns none if the opening stays vacant.
 pub fn Plan.applicant_in(self, opening: Opening) -> Applicant? {
   require Int(opening) < @holders.size
-  claim if result is some(applicant) { @openings[Int(applicant)] == opening }
 
-  @holders[Int(opening)]
+  holder = @holders.at(Int(opening))
+  if holder == nobody { none } else { holder }
 }
 
 // Lists everyone who is hired, in order of applicant.
 pub fn Plan.placements(self) -> List<Placement> {
-  claim every placement in result { @has(placement) }
-  claim is_in_order(result)
-  claim result.size == @openings.count(hired_for => hired_for is not none)
+  tested claim every placement in result { @opening_of(placement.applicant) == placement.opening }
+  tested claim is_in_order(result)
+  tested claim result.size == List
+    .filled_by(@openings.size, index => @openings.at(index))
+    .count(opening => opening != nowhere)
 
   var placements = List<Placement>()
-  for index, hired_for in @openings {
-    if hired_for is some(opening) {
+  placements.reserve(min(@openings.size, @holders.size))
+  @openings.visit_each((index, opening) => {
+    if opening != nowhere {
       placements.push(Placement { applicant: Applicant(index), opening })
     }
-  }
+  })
 
   placements
-}
-
-spec fn Plan.has(self, placement: Placement) -> Bool {
-  Int(placement.applicant) < @openings.size
-    and @openings[Int(placement.applicant)] == placement.opening
 }
 
 // Whether the applicants ascend, so that none appears twice.

@@ -25,6 +25,11 @@ pub fn Rows.push(edit self, item: T) { @items.push(item) }
 
 pub fn Rows.end_row(edit self) { @starts.push(u32(@items.size)) }
 
+pub fn Rows.add_row(edit self, row: [T]) {
+  @items.extend(row)
+  @end_row()
+}
+
 // Sets the items from..to of one row.
 pub fn Rows.fill(edit self, index: Int, from: Int, to: Int, item: T) {
   @items[@starts[index]..@starts[index + 1]][from..to].fill(item)

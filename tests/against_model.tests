@@ -163,3 +163,22 @@ test "the candidates that placements leave are those of the plans that have them
     }
   }
 }
+
+test "a plan's two sides agree, so nobody is hired twice and no opening is shared" (seed: Int) {
+  rankings = samples.medium(seed)
+  plans = StablePlans.new(rankings.applicants, rankings.managers)
+  var rng = random.stream(seed, 1)
+  rotation = rng.below(plans.rotation_count() + 1)
+  var request = List<Placement>()
+  if rotation < plans.rotation_count() { request.extend(plans.moves(Rotation(rotation))) }
+  for favor in hiring.Side.all {
+    plan = plans.plan_with(request, favor)
+    hired = plan.placements()
+    expect hired.all(held => plan.opening_of(held.applicant) == held.opening)
+    expect hired.all(held => plan.applicant_in(held.opening) == held.applicant)
+    holders = List.filled_by(plans.opening_count, index => plan.applicant_in(Opening(index)))
+    openings = List.filled_by(plans.applicant_count, index => plan.opening_of(Applicant(index)))
+    expect holders.count(holder => holder is not none) == hired.size
+    expect openings.count(opening => opening is not none) == hired.size
+  }
+}

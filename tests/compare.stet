@@ -101,7 +101,8 @@ fn compare_answers(
     plan = plans.plan_with(request, favor)
     check(plan.placements() == wanted.placements(), "a plan")
     for index in 0..plans.opening_count {
-      check(plan.applicant_in(Opening(index)) == wanted.applicant_in(Opening(index)), "a holder")
+      opening = Opening(index)
+      check(plan.applicant_in(opening) == wanted.applicant_in(opening), "a holder")
     }
   }
 

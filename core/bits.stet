@@ -1,0 +1,42 @@
+// A set of the numbers below some limit. Unlike a BitSet it never grows, and it adds a range
+// without counting it.
+
+pub type Bits { pub readonly limit: Size, words: List<u64> }
+
+pub fn Bits.new(limit: Size) -> Bits { Bits { limit, words: List.filled(limit / 64 + 1, u64(0)) } }
+
+pub inline fn Bits.has(self, number: Size) -> Bool {
+  (@words[number / 64] >> (number % 64)) & 1 != 0
+}
+
+pub inline fn Bits.add(edit self, number: Size) { @words[number / 64] |= u64(1) << (number % 64) }
+
+pub fn Bits.add_range(edit self, start: Size, end: Size) {
+  require start <= end <= @limit
+
+  (first, last) = (start / 64, end / 64)
+  if first == last {
+    @words[first] |= bits_below(end) & ~bits_below(start)
+  } else {
+    @words[first] |= ~bits_below(start)
+    @words[first + 1..last].fill(u64.max_value())
+    @words[last] |= bits_below(end)
+  }
+}
+
+pub simd fn Bits.count(self) -> Size { @words.sum(word => word.count_ones()) }
+
+// Returns the least number that isn't in the set, which may be the limit.
+pub fn Bits.first_missing(self) -> Size {
+  at = @words.find_where(word => ~word != 0) else panic("the limit's own bit is never set")
+  at * 64 + (~@words[at]).trailing_zeros()
+}
+
+// Returns one more than the set's greatest number, or 0 if it's empty.
+pub fn Bits.end(self) -> Size {
+  at = @words.find_last_where(word => word != 0) else return 0
+  at * 64 + @words[at].bit_width()
+}
+
+// Returns the bits that come before this number's in its word.
+inline fn bits_below(number: Size) -> u64 { (u64(1) << (number % 64)) - 1 }
