@@ -6,7 +6,8 @@ pub module
 import ./core/checkpoints { Checkpoint, find_checkpoints, plan_at }
 import ./core/holders { Holders, Tenure }
 import ./core/ids
-import ./core/market { Market }
+import ./core/market { Choice, Holder, Market }
+import ./core/merged
 import ./core/order { Cut, Order }
 import ./core/plan { plan_of }
 import ./core/precedence { find_prerequisites }
@@ -18,7 +19,7 @@ pub type Applicant = ids.Applicant
 pub type Opening = ids.Opening
 pub type Placement = ids.Placement
 pub type Plan = plan.Plan
-pub type RankingError = market.RankingError
+pub type RankingError = merged.RankingError
 pub type Rotation = ids.Rotation
 
 pub type Side = applicants | managers
@@ -54,11 +55,20 @@ pub type StablePlans {
 pub fn StablePlans.new(applicants: [List<Opening>], managers: [List<Applicant>]) -> StablePlans
     fails RankingError {
   (applicant_count, opening_count) = (applicants.size, managers.size)
-  merged = Market.new(applicants, managers)
-  start = propose_all(merged)
+  table = merged.Market.new(applicants, managers)
+  start = propose_all(table)
   starting_plan = plan_of(start.holders.map(holder => holder.applicant), applicant_count)
-  moves_by_rotation = find_rotations(merged, start)
-  prerequisites = find_prerequisites(merged, start, moves_by_rotation)
+  holders = start.holders.map(holder => Holder { applicant: holder.applicant, rank: holder.rank })
+  shortlists = List.filled_by(applicant_count, applicant => {
+    table.choices.row(applicant)
+      .filter(choice => choice.rank < holders[Int(choice.opening)].rank)
+      .map(choice => Choice<u32> { opening: u32(choice.opening), rank: choice.rank })
+  })
+
+  left = Market { holders, shortlists }
+  found = find_rotations(left)
+  prerequisites = find_prerequisites(left, found)
+  moves_by_rotation = take found.moves
   StablePlans {
     applicant_count,
     opening_count,

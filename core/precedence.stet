@@ -3,74 +3,106 @@
 // A rotation that moves an applicant has to wait for the one that last moved them. It also has to
 // wait until each opening that they skip has a holder who outranks them, or else they and that
 // manager would rather have each other. So each entry of a ranking adds at most one edge.
-import ./ids { Placement, Rotation, nobody }
-import ./market { Choice, Market }
-import ./proposals { Holder, Proposals }
+import ./batches { map_batches }
+import ./ids { Rotation, nobody }
+import ./market { Choice, Market, Width }
+import ./rotations { Found }
 import ./rows { Rows }
+import ./subset { Subset, SubsetBuilder }
 
-// Makes the rotations again in order, and returns a row of direct prerequisites for each.
-pub fn find_prerequisites(
-  market: Market,
-  start: Proposals,
-  moves: Rows<Placement>,
+// Returns a row of direct prerequisites for each rotation.
+pub fn find_prerequisites<W: Width>(market: Market<W>, found: Found<W>) -> Rows<Rotation> {
+  history = History.new(market, found)
+  Rows.joined(
+    map_batches(found.moves.count(), market.shortlists.sum(list => list.size), (start, end) => {
+      prerequisites_of(market, found, history, start, end)
+    })
+  )
+}
+
+simd fn prerequisites_of<W: Width>(
+  market: Market<W>,
+  found: Found<W>,
+  history: History,
+  start: Size,
+  end: Size,
 ) -> Rows<Rotation> {
-  var edges = Edges { rows: Rows.new(), last_needed_by: List.filled(moves.count(), u32(0)) }
-  var history = History.new(start.holders)
-  var last_moved_by = List<Rotation?>.filled(market.applicant_count(), none)
-  var tried = copy start.tried
-  for index in 0..moves.count() {
-    rotation = Rotation(index)
-    for move in moves.row(index) {
-      applicant = Int(move.applicant)
-      edges.add(replace(edit last_moved_by[applicant], rotation))
-      for choice in market.choices.row(applicant)[tried[applicant]..] {
-        tried[applicant] += 1
-        if choice.opening == move.opening {
-          history.record(choice, rotation)
-          break
-        }
+  (moves, spans) = (found.moves.items[..], found.spans[..])
+  var rows = Rows<Rotation>.new(), passed = List<Choice<W>>(), row = List<Rotation>()
 
-        edges.add(history.outranked_by(choice))
+  // This keeps repeats out of a row. It can start at 0, since rotation 0 needs nothing.
+  var last_needed_by = List.filled(end, u32(0))
+  for rotation in start..end {
+    passed.clear()
+    for at in Int(found.moves.starts[rotation])..Int(found.moves.starts[rotation + 1]) {
+      if moves.get(at + 16) is some(soon) {
+        market.shortlists[Int(soon.applicant)].prefetch(spans[at + 16].to.unpack())
+        market.shortlists[Int(soon.applicant)].prefetch(spans[at + 16].to.unpack() + 16)
       }
+
+      span = spans[at]
+      passed.extend(
+        market.shortlists[Int(moves[at].applicant)][span.from.unpack()..span.to.unpack()]
+      )
     }
 
-    edges.rows.end_row()
+    row.grow_to(passed.size, 0)
+    for at, choice in passed { row[at] = history.first_to_match(choice) }
+    rows.add_row(row[..drop_repeats(edit row[..passed.size], edit last_needed_by, u32(rotation))])
   }
 
-  take edges.rows
+  rows
 }
 
-// `last_needed_by` keeps repeats out of a row. It can start at 0, since rotation 0 needs nothing.
-type Edges { rows: Rows<Rotation>, last_needed_by: List<u32> }
+// Moves the first of each prerequisite to the front, and returns how many that is.
+fn drop_repeats(edit row: [Rotation], edit last_needed_by: [u32], rotation: u32) -> Size {
+  var kept: Size = 0
+  for at in 0..row.size {
+    needed = row[at]
+    row[kept] = needed
+    kept += Int(replace(edit last_needed_by[Int(needed)], rotation) != rotation)
+  }
 
-fn Edges.add(edit self, prerequisite: Rotation?) {
-  rotation = prerequisite else return
-  current = u32(@rows.count())
-  if replace(edit @last_needed_by[Int(rotation)], current) != current { @rows.push(rotation) }
+  kept
 }
 
+// When each opening got each of its holders. Every opening has a slot for each rank that's better
+// than its starting holder's.
 type History {
-  // How each manager ranks their current holder.
-  ranks: List<u32>,
+  first_slots: List<u32>,
+  hired: Subset,
 
-  // For each opening and rank, the rotation that first gave the opening a holder better than that.
-  // A row stops at the starting holder's rank, and is only filled in beyond the current holder's.
-  outranked: Rows<Rotation>,
+  // The rotation that made each of those hires.
+  rotations: List<Rotation>,
 }
 
-fn History.new(start: [Holder]) -> History {
-  ranks = start.map(holder => if holder.applicant == nobody { u32(0) } else { holder.rank })
-  History { outranked: Rows<Rotation>.filled(ranks, 0), ranks }
+simd fn History.new<W: Width>(market: Market<W>, found: Found<W>) -> History {
+  var first_slots = List<u32>(), slot_count: u32 = 0
+  for holder in market.holders {
+    first_slots.push(slot_count)
+    if holder.applicant != nobody { slot_count += holder.rank }
+  }
+
+  moves = found.moves
+  var builder = SubsetBuilder.new(slot_count)
+  for at, move in moves.items {
+    builder.add(Int(first_slots[Int(move.opening)]) + found.spans[at].rank.unpack())
+  }
+
+  hired = builder.into_subset()
+  var made_by = List.filled(moves.items.size, Rotation(0))
+  for rotation in 0..moves.count() {
+    for at in moves.starts[rotation]..moves.starts[rotation + 1] {
+      slot = Int(first_slots[Int(moves.items[at].opening)]) + found.spans[at].rank.unpack()
+      made_by[hired.count_below(slot)] = Rotation(rotation)
+    }
+  }
+
+  History { first_slots, hired, rotations: made_by }
 }
 
-// Records that a rotation gave an opening a holder of this rank.
-fn History.record(edit self, hired: Choice, rotation: Rotation) {
-  opening = Int(hired.opening)
-  previous_rank = replace(edit @ranks[opening], hired.rank)
-  @outranked.fill(opening, hired.rank + 1, previous_rank, rotation)
-}
-
-// Returns none if the starting plan already gives the opening someone better.
-fn History.outranked_by(self, skipped: Choice) -> Rotation? {
-  @outranked.row(Int(skipped.opening)).get(skipped.rank)
+// Returns the rotation that first gave the choice's opening this applicant, or someone better.
+inline fn History.first_to_match<W: Width>(self, choice: Choice<W>) -> Rotation {
+  slot = Int(@first_slots[choice.opening.unpack()]) + choice.rank.unpack()
+  @rotations[@hired.count_below(slot + 1) - 1]
 }

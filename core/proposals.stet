@@ -1,6 +1,6 @@
 // Finds the starting plan by Gale and Shapley's deferred acceptance, with applicants proposing.
 import ./ids { Applicant, nobody }
-import ./market { Choice, Market, unranked }
+import ./merged { Choice, Market, unranked }
 
 // Who holds an opening, and how its manager ranks them. The defaults are a vacant opening.
 pub data Holder { applicant: Applicant = nobody, rank: u32 = unranked }

@@ -4,65 +4,82 @@
 // rather have them. Following each applicant to the holder of their next choice leads either to a
 // circle, which is a rotation, or to someone who can't move. Making rotations until nobody can move
 // meets each rotation once, whatever their order.
-import ./ids { Applicant, Placement, nobody }
-import ./market { Choice, Market }
-import ./proposals { Holder, Proposals }
+import ./ids { Applicant, Opening, Placement, nobody }
+import ./market { Choice, Holder, Market, Width }
 import ./rows { Rows }
+
+pub data Found<W: Width> {
+  // A row for each rotation, with the placements that it makes. Each applicant in a row takes the
+  // opening of the one after them, and the last takes the first's. The rotations can be made in the
+  // order of their rows.
+  moves: Rows<Placement>,
+
+  // One for each of those moves.
+  spans: List<Span<W>>,
+}
+
+// A move takes an applicant down their shortlist, to an opening whose manager gives them `rank`.
+// `from` is where their last move took them, or 0.
+pub data Span<W: Width> { from: W, to: W, rank: W }
 
 // Someone who is settled has reached their last opening in any stable plan.
 type Status = waiting | on_path | settled
 
-type Step { applicant: Applicant, next: Choice }
+type Mover<W: Width> {
+  shortlist: [Choice<W>],
 
-type Search {
-  holders: List<Holder>,
-
-  // How many of each applicant's choices can no longer be their next. A manager's holder only gets
-  // better, so this never goes back.
-  passed: List<u32>,
-  statuses: List<Status>,
-
-  // Each step's next choice is held by the applicant of the step after it.
-  path: List<Step> = [],
-  found: Rows<Placement>,
+  // How many of their choices can no longer be their next. A manager's holder only gets better, so
+  // this never goes back.
+  passed: u32 = 0,
+  held: u32 = 0,
+  status: Status = :waiting,
 }
 
-// Returns a row for each rotation, with the placements that it makes. Each applicant in a row takes
-// the opening of the one after them, and the last takes the first's. The rotations can be made in
-// the order of their rows.
-pub fn find_rotations(market: Market, start: Proposals) -> Rows<Placement> {
+type Search<W: Width> {
+  holders: List<Applicant>,
+  ranks: List<u32>,
+  movers: List<Mover<W>>,
+
+  // Each one's next choice is held by the one after them.
+  path: List<Applicant> = [],
+  found: Found<W>,
+}
+
+pub fn find_rotations<W: Width>(market: Market<W>) -> Found<W> {
   var search = Search {
-    holders: start.holders,
-    passed: start.tried,
-    statuses: List.filled(market.applicant_count(), Status.waiting),
-    found: Rows.new(),
+    holders: market.holders.map(holder => holder.applicant),
+    ranks: market.holders.map(holder => holder.rank),
+    movers: List.filled_by(market.shortlists.size, at => Mover {
+      shortlist: market.shortlists[at],
+    }),
+    found: Found<W> { moves: Rows.new(), spans: [] },
   }
 
-  for first in 0..market.applicant_count() {
-    while search.statuses[first] == :waiting { search.follow(market, Applicant(first)) }
+  for first in 0..market.shortlists.size {
+    while search.movers[first].status == :waiting { search.follow(Applicant(first)) }
   }
 
   take search.found
 }
 
 // Follows next choices from `first`, until the path is empty again.
-fn Search.follow(edit self, market: Market, first: Applicant) {
+fn Search.follow(edit self, first: Applicant) {
   var applicant = first
   while applicant != nobody {
-    match @statuses[Int(applicant)] {
+    edit mover = @movers[Int(applicant)]
+    match mover.status {
       :waiting => {
-        next = @next_choice(market, applicant) else break
-        @statuses[Int(applicant)] = :on_path
-        @path.push(Step { applicant, next })
-        applicant = @holders[Int(next.opening)].applicant
+        opening = mover.next_choice(@ranks) else break
+        mover.status = :on_path
+        @path.push(applicant)
+        applicant = @holders[opening]
       }
       :on_path => {
         @rotate(applicant)
 
         // Only the last step that's left led into the rotation, so only it is out of date.
-        step = @path.pop() else return
-        applicant = step.applicant
-        @statuses[Int(applicant)] = :waiting
+        applicant = @path.pop() else return
+        @movers[Int(applicant)].status = :waiting
       }
       :settled => break
     }
@@ -70,18 +87,20 @@ fn Search.follow(edit self, market: Market, first: Applicant) {
 
   // The path ends at someone who can't move, or at an opening that's vacant in every stable plan.
   // Nobody on it can take their next choice, and going past it would make the plan unstable.
-  if applicant != nobody { @statuses[Int(applicant)] = :settled }
-  for step in @path { @statuses[Int(step.applicant)] = :settled }
+  if applicant != nobody { @movers[Int(applicant)].status = :settled }
+  for stuck in @path { @movers[Int(stuck)].status = :settled }
   @path.clear()
 }
 
-fn Search.next_choice(edit self, market: Market, applicant: Applicant) -> Choice? {
-  choices = market.choices.row(Int(applicant))
-  for at in Int(@passed[Int(applicant)])..choices.size {
-    choice = choices[at]
-    if choice.rank < @holders[Int(choice.opening)].rank {
-      @passed[Int(applicant)] = u32(at)
-      return choice
+// Returns its opening. `ranks` has how each manager ranks their holder.
+inline fn Mover.next_choice(edit self, ranks: [u32]) -> u32? {
+  for at in Int(@passed)..@shortlist.size {
+    choice = @shortlist[at]
+    if choice.rank.unpack() < ranks[choice.opening.unpack()] {
+      @shortlist.prefetch(at + 16)
+      @shortlist.prefetch(at + 32)
+      @passed = u32(at)
+      return choice.opening.unpack()
     }
   }
 
@@ -90,15 +109,19 @@ fn Search.next_choice(edit self, market: Market, applicant: Applicant) -> Choice
 
 // Moves `first`, and everyone after them on the path, to their next choices.
 fn Search.rotate(edit self, first: Applicant) {
-  start = @path.find_last_where(step => step.applicant == first) else panic("first is on the path")
-  for step in @path[start..] {
-    Step { applicant, next } = step
-    @holders[Int(next.opening)] = Holder { applicant, rank: next.rank }
-    @passed[Int(applicant)] += 1
-    @statuses[Int(applicant)] = :waiting
-    @found.push(Placement { applicant, opening: next.opening })
+  start = @path.find_last(first) else panic("first is on the path")
+  for applicant in @path[start..] {
+    edit mover = @movers[Int(applicant)]
+    Choice { opening, rank } = mover.shortlist[mover.passed]
+    @holders[opening.unpack()] = applicant
+    @ranks[opening.unpack()] = rank.unpack()
+    @found.moves.push(Placement { applicant, opening: Opening(opening.unpack()) })
+    @found.spans.push(Span { from: W.pack(mover.held), to: W.pack(mover.passed), rank })
+    mover.held = mover.passed
+    mover.passed += 1
+    mover.status = :waiting
   }
 
-  @found.end_row()
+  @found.moves.end_row()
   @path.truncate(start)
 }

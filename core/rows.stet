@@ -16,6 +16,20 @@ pub fn Rows.filled(sizes: [u32], item: T) -> Rows<T> {
   Rows { starts, items: List.filled(total, item) }
 }
 
+// Returns the rows of each part in turn.
+pub fn Rows.joined(take parts: List<Rows<T>>) -> Rows<T> {
+  if parts.size == 1 { return parts.remove(0) }
+  var rows = Rows<T>.new()
+  rows.starts.reserve_exact(parts.sum(each => each.count()))
+  rows.items.reserve_exact(parts.sum(each => each.items.size))
+  for each in take parts {
+    for end in each.starts[1..] { rows.starts.push(u32(rows.items.size + end)) }
+    rows.items.extend(each.items)
+  }
+
+  rows
+}
+
 pub fn Rows.count(self) -> Size { @starts.size - 1 }
 
 pub fn Rows.row(self, index: Int) -> [T] { @items[@starts[index]..@starts[index + 1]] }
@@ -28,11 +42,6 @@ pub fn Rows.end_row(edit self) { @starts.push(u32(@items.size)) }
 pub fn Rows.add_row(edit self, row: [T]) {
   @items.extend(row)
   @end_row()
-}
-
-// Sets the items from..to of one row.
-pub fn Rows.fill(edit self, index: Int, from: Int, to: Int, item: T) {
-  @items[@starts[index]..@starts[index + 1]][from..to].fill(item)
 }
 
 // Lets `rewrite` change each row in place, and keeps as many of the row's first items as it
