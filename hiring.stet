@@ -4,14 +4,16 @@
 pub module
 
 import ./core/checkpoints { Checkpoint, find_checkpoints, plan_at }
+import ./core/dense/dense
 import ./core/holders { Holders, Tenure }
 import ./core/ids
-import ./core/market { Choice, Holder, Market }
+import ./core/market { Choice, Holder, Market, Width }
 import ./core/merged
 import ./core/order { Cut, Order }
 import ./core/plan { plan_of }
 import ./core/precedence { find_prerequisites }
 import ./core/proposals { propose_all }
+import ./core/rankings
 import ./core/rotations { find_rotations }
 import ./core/rows { Rows }
 
@@ -19,7 +21,7 @@ pub type Applicant = ids.Applicant
 pub type Opening = ids.Opening
 pub type Placement = ids.Placement
 pub type Plan = plan.Plan
-pub type RankingError = merged.RankingError
+pub type RankingError = rankings.RankingError
 pub type Rotation = ids.Rotation
 
 pub type Side = applicants | managers
@@ -54,18 +56,25 @@ pub type StablePlans {
 // that opening o's manager would hire, both best first. A list may be short, or empty.
 pub fn StablePlans.new(applicants: [List<Opening>], managers: [List<Applicant>]) -> StablePlans
     fails RankingError {
-  (applicant_count, opening_count) = (applicants.size, managers.size)
+  if dense.suits(applicants.size, managers) {
+    return StablePlans.of(dense.market_of(applicants, managers))
+  }
+
   table = merged.Market.new(applicants, managers)
   start = propose_all(table)
-  starting_plan = plan_of(start.holders.map(holder => holder.applicant), applicant_count)
   holders = start.holders.map(holder => Holder { applicant: holder.applicant, rank: holder.rank })
-  shortlists = List.filled_by(applicant_count, applicant => {
+  shortlists = List.filled_by(applicants.size, applicant => {
     table.choices.row(applicant)
       .filter(choice => choice.rank < holders[Int(choice.opening)].rank)
       .map(choice => Choice<u32> { opening: u32(choice.opening), rank: choice.rank })
   })
 
-  left = Market { holders, shortlists }
+  StablePlans.of(Market { holders, shortlists })
+}
+
+fn StablePlans.of<W: Width>(left: Market<W>) -> StablePlans {
+  (applicant_count, opening_count) = (left.shortlists.size, left.holders.size)
+  starting_plan = plan_of(left.holders.map(holder => holder.applicant), applicant_count)
   found = find_rotations(left)
   prerequisites = find_prerequisites(left, found)
   moves_by_rotation = take found.moves

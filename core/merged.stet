@@ -1,32 +1,10 @@
 // Checks both sides' rankings, and merges them into one table in time linear in their size.
 import ./ids { Applicant, Opening, nobody }
+import ./rankings { RankingError, max_count }
 import ./rows { Buckets, Rows }
-
-// Ids, ranks and positions are packed into 32 bits, and the largest value stands for "none".
-const max_count = 0xffff_fffe
 
 // This is worse than any rank that a manager gives.
 pub const unranked: u32 = 0xffff_ffff
-
-// The first id in each case says whose ranking is at fault.
-pub type RankingError =
-  | unknown_opening(Applicant, Opening)
-  | repeated_opening(Applicant, Opening)
-  | unknown_applicant(Opening, Applicant)
-  | repeated_applicant(Opening, Applicant)
-  | too_large
-
-RankingError is Shown {
-  fn text(self) -> Text {
-    match self {
-      :unknown_opening(owner, id) => "applicant {owner} ranks opening {id}, which doesn't exist"
-      :repeated_opening(owner, id) => "applicant {owner} ranks opening {id} twice"
-      :unknown_applicant(owner, id) => "opening {owner} ranks applicant {id}, who doesn't exist"
-      :repeated_applicant(owner, id) => "opening {owner} ranks applicant {id} twice"
-      :too_large => "one side has more than {max_count} rankings, or entries in them"
-    }
-  }
-}
 
 // An opening on an applicant's list, and where its manager ranks that applicant, with 0 for best.
 pub data Choice { opening: Opening, rank: u32 }

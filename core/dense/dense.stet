@@ -1,0 +1,76 @@
+// Finds the starting plan and the shortlists from a table of every rank.
+import hint
+import ../batches { map_batches }
+import ../ids { Applicant, Opening }
+import ../market { Choice, Market }
+import ../rankings { RankingError }
+import ./proposals { Preferences, propose_all }
+import ./rank_table { RankTable, max_side, tile_width }
+
+// Whether the table would take at most 8 bytes for each entry of the managers' rankings.
+pub fn suits(applicant_count: Size, managers: [List<Applicant>]) -> Bool {
+  0 < applicant_count <= max_side
+    and managers.size <= max_side
+    and applicant_count * managers.size <= 4 * managers.sum(ranking => ranking.size)
+}
+
+// Also checks both sides' rankings.
+pub fn market_of(applicants: [List<Opening>], managers: [List<Applicant>]) -> Market<u16> {
+  ranks = RankTable.new(managers, applicants.size)
+  holders = propose_all(Preferences { applicants, ranks, opening_count: managers.size }).holders
+  var to_beat = List.filled(managers.size.round_up(tile_width), closed)
+  for opening, holder in holders { to_beat[opening] = u16(min(holder.rank, closed)) }
+
+  var shortlists = List<List<Choice<u16>>>()
+  batches = map_batches(applicants.size, applicants.size * managers.size, (start, end) => {
+    var offers = List.filled(to_beat.size, closed)
+    var kept = List.filled(managers.size, Choice<u16> { opening: 0, rank: 0 })
+    List.filled_by(end - start, at => {
+      applicant = Applicant(start + at)
+      find_offers(edit offers, ranks, to_beat, start + at)
+      count =
+        keep_offered(edit kept, edit offers[..managers.size], applicant, applicants[start + at])
+      copy kept[..count]
+    })
+  })
+
+  for batch in take batches { shortlists.append(batch) }
+  Market { holders, shortlists }
+}
+
+// An applicant's offers have their rank at each opening, or else one of these.
+const closed: u16 = 0xfffe
+const already_listed: u16 = 0xffff
+
+simd fn find_offers(edit offers: [u16], ranks: RankTable, to_beat: [u16], applicant: Size) {
+  require offers.size == to_beat.size
+
+  for tile in 0..offers.size / tile_width {
+    cell = ranks.cell(tile, applicant)
+    ranks.prefetch(tile, applicant + 4)
+    for lane in 0..tile_width {
+      opening = tile * tile_width + lane
+      offers[opening] = if cell[lane] -% 1 < to_beat[opening] { cell[lane] -% 1 } else { closed }
+    }
+  }
+}
+
+// Puts the offers on an applicant's ranking at the front of `kept`, and returns how many that is.
+fn keep_offered(
+  edit kept: [Choice<u16>],
+  edit offers: [u16],
+  applicant: Applicant,
+  ranking: [Opening],
+) -> Size {
+  hint.no_inline()
+  var count: Size = 0
+  for opening in ranking {
+    edit offer = offers.get(Int(opening)) else fail RankingError.unknown_opening(applicant, opening)
+    rank = replace(edit offer, already_listed)
+    if rank == already_listed { fail RankingError.repeated_opening(applicant, opening) }
+    kept[count] = Choice { opening: u16(opening), rank }
+    count += Int(rank < closed)
+  }
+
+  count
+}
