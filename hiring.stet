@@ -7,15 +7,14 @@ import ./core/checkpoints { Checkpoint, find_checkpoints, plan_at }
 import ./core/dense/dense
 import ./core/holders { Holders, Tenure }
 import ./core/ids
-import ./core/market { Choice, Holder, Market, Width }
-import ./core/merged
+import ./core/market { Market, Width }
 import ./core/order { Cut, Order }
 import ./core/plan { plan_of }
 import ./core/precedence { find_prerequisites }
-import ./core/proposals { propose_all }
-import ./core/rankings
+import ./core/rankings { fits, max_count }
 import ./core/rotations { find_rotations }
 import ./core/rows { Rows }
+import ./core/sparse/sparse
 
 pub type Applicant = ids.Applicant
 pub type Opening = ids.Opening
@@ -56,20 +55,12 @@ pub type StablePlans {
 // that opening o's manager would hire, both best first. A list may be short, or empty.
 pub fn StablePlans.new(applicants: [List<Opening>], managers: [List<Applicant>]) -> StablePlans
     fails RankingError {
+  if not fits(applicants, max_count) or not fits(managers, max_count) { fail :too_large }
   if dense.suits(applicants.size, managers) {
-    return StablePlans.of(dense.market_of(applicants, managers))
+    StablePlans.of(dense.market_of(applicants, managers))
+  } else {
+    StablePlans.of(sparse.market_of(applicants, managers))
   }
-
-  table = merged.Market.new(applicants, managers)
-  start = propose_all(table)
-  holders = start.holders.map(holder => Holder { applicant: holder.applicant, rank: holder.rank })
-  shortlists = List.filled_by(applicants.size, applicant => {
-    table.choices.row(applicant)
-      .filter(choice => choice.rank < holders[Int(choice.opening)].rank)
-      .map(choice => Choice<u32> { opening: u32(choice.opening), rank: choice.rank })
-  })
-
-  StablePlans.of(Market { holders, shortlists })
 }
 
 fn StablePlans.of<W: Width>(left: Market<W>) -> StablePlans {

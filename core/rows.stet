@@ -44,22 +44,7 @@ pub fn Rows.add_row(edit self, row: [T]) {
   @end_row()
 }
 
-// Lets `rewrite` change each row in place, and keeps as many of the row's first items as it
-// returns. A failure leaves the rows partly moved, and only fit to be dropped.
-pub fn Rows.rewrite_each<T: Plain, E>(edit self, rewrite: fn(Int, edit [T]) -> Size fails E)
-    fails E {
-  var size = 0
-  for index in 0..@count() {
-    start = @starts[index]
-    kept = rewrite(index, edit @items[start..@starts[index + 1]])
-    if size < start { @items.copy_items(start, size, kept) }
-    @starts[index] = u32(size)
-    size += kept
-  }
-
-  @starts[@count()] = u32(size)
-  @items.truncate(size)
-}
+pub fn Rows.into_items(take self) -> List<T> { take @items }
 
 // Builds rows whose sizes are known, from items that come in any order of rows.
 pub type Buckets<T: Plain> { rows: Rows<T>, next: List<u32> }

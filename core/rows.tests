@@ -16,16 +16,6 @@ test "rows read back as they were pushed" (lists: List<List<u8>>) {
   expect unpack(pack(lists)) == lists
 }
 
-test "rewritten rows close up" (lists: List<List<u8>>) {
-  var rows = pack(lists)
-  rows.rewrite_each((_, edit row) => {
-    row.reverse()
-    min(row.size, 2)
-  })
-
-  expect unpack(rows) == lists.map(list => list.last_items(2).reversed())
-}
-
 test "buckets keep the order of each row's items" (items: List<u8>) {
   expected = List.filled_by(5, row => items.filter(item => item % 5 == row))
   var buckets = Buckets<u8>.new(expected.map(row => u32(row.size)), 0)

@@ -1,0 +1,127 @@
+// Finds the starting plan by deferred acceptance, whose result doesn't depend on the order of the
+// proposals. So they're made in the order that suits the cache, and on every core.
+//
+// The openings are split into regions. In a round, each region hears the proposals that were sent
+// to it in order of opening, and sends on those who next want an opening elsewhere.
+import parallel
+import ../batches { batch_size, map_batches }
+import ../ids { Applicant, Opening, nobody }
+import ../market { unranked }
+import ../rankings { prefetch_ranking }
+import ../rows { Buckets }
+import ./ranks { Ranks }
+
+// Who holds an opening, how its manager ranks them, and where it is on their own list.
+pub data Hire { applicant: Applicant = nobody, rank: u32 = unranked, at: u32 = 0 }
+
+type Proposal { applicant: Applicant = nobody, opening: u32 = 0, at: u32 = 0 }
+
+// The proposals that one sender has for each region.
+type Mail = List<List<Proposal>>
+
+// A round isn't worth starting for fewer proposals than this.
+const min_round = 256
+
+// Openings are put in order only as far as blocks of this many.
+const block_size = 16
+
+pub fn propose_in_rounds(
+  applicants: [List<Opening>],
+  ranks: Ranks,
+  region_bits: Int,
+) -> List<Hire> {
+  require 0 <= region_bits <= 32
+
+  var hires = List.filled(ranks.managers.size, Hire {})
+  region_count = hires.size.ceil_div(1 << region_bits)
+  bounds = List.filled_by(region_count + 1, region => min(region << region_bits, hires.size))
+  var sent = map_batches(applicants.size, 10 * applicants.size, (start, end) => {
+    var mail: Mail = List.filled(region_count, [])
+    for applicant in start..end {
+      if applicants.get(applicant + 16) is some(soon) { soon.prefetch(0) }
+      opening = u32(applicants[applicant].first() else continue)
+      mail[Int(opening) >> region_bits].push(Proposal { applicant: Applicant(applicant), opening })
+    }
+
+    mail
+  })
+
+  while sent.sum(mail => mail.sum(each => each.size)) >= min_round {
+    sent = parallel.map_parts(edit hires, bounds, (region, edit own) => {
+      var mail: Mail = List.filled(region_count, [])
+      inbox = sorted_inbox(sent, region, bounds[region], own.size)
+      hear(applicants, ranks, inbox, edit own, bounds[region], edit mail, region_bits)
+      mail
+    })
+  }
+
+  var no_mail: Mail = []
+  hear(applicants, ranks, sent.flatten().flatten(), edit hires, 0, edit no_mail, region_bits)
+  hires
+}
+
+fn sorted_inbox(sent: [Mail], region: Int, first: Size, size: Size) -> List<Proposal> {
+  var sizes = List.filled(size.ceil_div(block_size), u32(0))
+  for mail in sent {
+    for proposal in mail[region] { sizes[(proposal.opening - first) / block_size] += 1 }
+  }
+
+  var inbox = Buckets.new(sizes, Proposal { applicant: 0 })
+  for mail in sent {
+    for proposal in mail[region] { inbox.add((proposal.opening - first) / block_size, proposal) }
+  }
+
+  inbox.into_rows().into_items()
+}
+
+// `hires` is for the region's openings, which start at `first`.
+simd fn hear(
+  applicants: [List<Opening>],
+  ranks: Ranks,
+  inbox: [Proposal],
+  edit hires: [Hire],
+  first: Size,
+  edit mail: Mail,
+  region_bits: Int,
+) {
+  require 0 <= region_bits <= 32
+
+  // Seekers go in groups, so that all of a group's lists can be on their way from memory at once.
+  var seekers = List<Proposal>(), displaced = List<Proposal>(), heard: Size = 0
+  while heard < inbox.size or not displaced.is_empty() {
+    swap(edit seekers, edit displaced)
+    displaced.clear()
+    newcomers = inbox[heard..].first_items(64)
+    seekers.extend(newcomers)
+    heard += newcomers.size
+    for turn, seeker in seekers {
+      if inbox.get(heard + turn) is some(later) { applicants.prefetch(Int(later.applicant)) }
+      if seekers.get(turn + 6) is some(soon) {
+        applicants[Int(soon.applicant)].prefetch(soon.at)
+        applicants[Int(soon.applicant)].prefetch(Int(soon.at) + 6)
+        prefetch_ranking(ranks.managers[soon.opening])
+      }
+
+      applicant = seeker.applicant
+      ranking = applicants[Int(applicant)][..]
+      for at in Int(seeker.at)..ranking.size {
+        opening = u32(ranking[at])
+        edit hire = hires.get(opening - first) else {
+          mail[Int(opening) >> region_bits].push(Proposal { applicant, opening, at: u32(at) })
+          break
+        }
+
+        rank = ranks.rank(opening, applicant)
+        if rank < hire.rank {
+          if hire.applicant != nobody {
+            applicants.prefetch(Int(hire.applicant))
+            displaced.push(Proposal { applicant: hire.applicant, opening, at: hire.at + 1 })
+          }
+
+          hire = Hire { applicant, rank, at: u32(at) }
+          break
+        }
+      }
+    }
+  }
+}

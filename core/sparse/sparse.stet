@@ -1,0 +1,106 @@
+// Finds the starting plan and the shortlists without a table of every rank. In a large market with
+// short lists few people can ever move, so only they get a shortlist.
+import ../batches { batch_size, map_batches }
+import ../ids { Applicant, Opening, nobody, nowhere }
+import ../market { Choice, Holder, Market }
+import ../rankings { check_ids, prefetch_ranking }
+import ./ranks { Ranks }
+import ./rounds { Hire, propose_in_rounds }
+
+// Also checks both sides' rankings.
+pub fn market_of(applicants: [List<Opening>], managers: [List<Applicant>]) -> Market<u32> {
+  check_ids(applicants, managers)
+  lookup = Ranks.new(managers)
+  region_bits = (batch_size(managers.size, 10 * applicants.size) - 1).bit_width()
+  hires = propose_in_rounds(applicants, lookup, region_bits)
+  fates = find_fates(next_choices(applicants, lookup, hires))
+  var shortlists = List.filled(applicants.size, List<Choice<u32>>())
+  for opening, hire in hires {
+    if fates[opening] == :may_change {
+      shortlists[Int(hire.applicant)] = shortlist_of(hire, applicants, lookup, hires, fates)
+    }
+  }
+
+  Market {
+    holders: hires.map(hire => Holder { applicant: hire.applicant, rank: hire.rank }),
+    shortlists,
+  }
+}
+
+// Returns the next choice of each opening's holder, or `nowhere`.
+fn next_choices(applicants: [List<Opening>], lookup: Ranks, hires: [Hire]) -> List<Opening> {
+  var next = List.filled(hires.size, nowhere)
+  next.parallel_chunks(batch_size(hires.size, 10 * hires.size), (first, edit batch) => {
+    fill_next_choices(edit batch, first, applicants, lookup, hires)
+  })
+
+  next
+}
+
+simd fn fill_next_choices(
+  edit next: [Opening],
+  first: Size,
+  applicants: [List<Opening>],
+  lookup: Ranks,
+  hires: [Hire],
+) {
+  for held in first..first + next.size {
+    if hires.get(held + 16) is some(later) { applicants.prefetch(Int(later.applicant)) }
+    if hires.get(held + 8) is some(soon) and soon.applicant != nobody {
+      applicants[Int(soon.applicant)].prefetch(Int(soon.at) + 1)
+      applicants[Int(soon.applicant)].prefetch(Int(soon.at) + 10)
+    }
+
+    hire = hires[held]
+    if hire.applicant == nobody { continue }
+    for opening in applicants[Int(hire.applicant)][hire.at + 1..] {
+      if lookup.rank(Int(opening), hire.applicant) < hires[Int(opening)].rank {
+        next[held - first] = opening
+        break
+      }
+    }
+  }
+}
+
+// An opening can only change hands if next choices lead from it to a circle.
+type Fate = unknown | may_change | settled
+
+fn find_fates(next: [Opening]) -> List<Fate> {
+  var fates = List.filled(next.size, Fate.unknown)
+  for first in 0..next.size {
+    // The path is marked as it's followed, so one that meets itself is already marked correctly.
+    var end = Opening(first)
+    while end != nowhere and fates[Int(end)] == :unknown {
+      fates[Int(end)] = :may_change
+      end = next[Int(end)]
+    }
+
+    if end != nowhere and fates[Int(end)] == :may_change { continue }
+    var opening = Opening(first)
+    while opening != end {
+      fates[Int(opening)] = :settled
+      opening = next[Int(opening)]
+    }
+  }
+
+  fates
+}
+
+// It stops short of a settled opening, which the applicant can neither take nor pass.
+simd fn shortlist_of(
+  hire: Hire,
+  applicants: [List<Opening>],
+  lookup: Ranks,
+  hires: [Hire],
+  fates: [Fate],
+) -> List<Choice<u32>> {
+  var shortlist = List<Choice<u32>>()
+  for opening in applicants[Int(hire.applicant)][hire.at + 1..] {
+    rank = lookup.rank(Int(opening), hire.applicant)
+    if rank >= hires[Int(opening)].rank { continue }
+    if fates[Int(opening)] == :settled { break }
+    shortlist.push(Choice { opening: u32(opening), rank })
+  }
+
+  shortlist
+}
