@@ -3,13 +3,15 @@
 
 pub module
 
+import ./core/batches { run_both }
 import ./core/checkpoints { Checkpoint, find_checkpoints, plan_at }
 import ./core/dense/dense
-import ./core/holders { Holders, Tenure }
-import ./core/ids
-import ./core/market { Market, Width }
+import ./core/history { History }
+import ./core/holders { Holders }
+import ./core/ids { no_rotation }
+import ./core/market { Market, Roster, Width }
 import ./core/order { Cut, Order }
-import ./core/plan { plan_of }
+import ./core/plan
 import ./core/precedence { find_prerequisites }
 import ./core/rankings { fits, max_count }
 import ./core/rotations { find_rotations }
@@ -45,9 +47,13 @@ pub type StablePlans {
 
   // The stable plan that is best for every applicant.
   pub readonly starting_plan: Plan,
+  roster: Roster,
   moves_by_rotation: Rows<Placement>,
   order: Order,
   holders: Holders,
+
+  // The placement at position i begins with handover i + 1, and ends with handover i.
+  handovers: List<Rotation>,
   checkpoints: List<Checkpoint>,
 }
 
@@ -57,35 +63,50 @@ pub fn StablePlans.new(applicants: [List<Opening>], managers: [List<Applicant>])
     fails RankingError {
   if not fits(applicants, max_count) or not fits(managers, max_count) { fail :too_large }
   if dense.suits(applicants.size, managers) {
-    StablePlans.of(dense.market_of(applicants, managers))
+    (movers, roster) = dense.market_of(applicants, managers)
+    StablePlans.of(movers, roster, is_dense: true)
   } else {
-    StablePlans.of(sparse.market_of(applicants, managers))
+    (movers, roster) = sparse.market_of(applicants, managers)
+    StablePlans.of(movers, roster, is_dense: false)
   }
 }
 
-fn StablePlans.of<W: Width>(left: Market<W>) -> StablePlans {
-  (applicant_count, opening_count) = (left.shortlists.size, left.holders.size)
-  starting_plan = plan_of(left.holders.map(holder => holder.applicant), applicant_count)
-  found = find_rotations(left)
-  prerequisites = find_prerequisites(left, found)
-  moves_by_rotation = take found.moves
+fn StablePlans.of<W: Width>(
+  take movers: Market<W>,
+  take roster: Roster,
+  is_dense: Bool,
+) -> StablePlans {
+  (applicant_count, opening_count) = (roster.applicants.id_count, roster.openings.id_count)
+  found = find_rotations(movers)
+  work = 100 * (found.moves.items.size + opening_count)
+  ((order, handovers), (holders, checkpoints)) = run_both(
+    work,
+    () => {
+      past = History.new(movers.holders, found)
+      (Order.new(find_prerequisites(movers, found, past)), past.into_handovers())
+    },
+    () => run_both(
+      work,
+      () => Holders.new(roster, movers.holders, found.moves.items, is_dense),
+      () => find_checkpoints(roster, found.moves),
+    ),
+  )
+
+  var moves_by_rotation = take found.moves
+  if not is_dense {
+    moves_by_rotation.replace_each(move => roster.with_ids(move))
+  }
+
   StablePlans {
     applicant_count,
     opening_count,
-    holders: Holders.new(
-      starting_plan.placements(),
-      moves_by_rotation,
-      applicant_count,
-      opening_count,
-    ),
-    checkpoints: find_checkpoints(
-      starting_plan,
-      moves_by_rotation,
-      applicant_count + opening_count,
-    ),
-    starting_plan,
+    starting_plan: checkpoints[0].plan,
+    roster,
     moves_by_rotation,
-    order: Order.new(prerequisites),
+    order,
+    holders,
+    handovers,
+    checkpoints,
   }
 }
 
@@ -94,12 +115,12 @@ fn StablePlans.of<W: Width>(left: Market<W>) -> StablePlans {
 pub fn StablePlans.candidates(self, opening: Opening) -> [Applicant] {
   require Int(opening) < @opening_count
 
-  @holders.of(opening)
+  @holders.of(@roster, opening)
 }
 
 // Whether some stable plan gives this applicant this opening.
 pub fn StablePlans.could_fill(self, applicant: Applicant, opening: Opening) -> Bool {
-  @holders.tenure(Placement { applicant, opening }) is not none
+  @holders.has(@roster, Placement { applicant, opening })
 }
 
 // Returns a stable plan that has all these placements. No other such plan is better for anyone on
@@ -123,12 +144,15 @@ pub fn StablePlans.candidates_with(self, opening: Opening, placements: [Placemen
   require Int(opening) < @opening_count
 
   request = @check_request(placements)
-  candidates = @holders.of(opening)
-  if candidates.is_empty() { return candidates }
+  candidates = @candidates(opening)
+  if candidates.size <= 1 { return candidates }
 
+  // Handover i passes the opening from its candidate i + 1 to its candidate i.
+  (start, end) = @holders.positions_of(@roster, opening) else panic("it changes hands")
+  handovers = @handovers[start + 1..end]
   allowed = @order.most_without(request.undoing)
-  best = @holders.position_after(opening, rotation => allowed.has(rotation))
-  worst = @holders.position_after(opening, rotation => request.needed.has(rotation))
+  best = handovers.partition_point(rotation => not allowed.has(rotation))
+  worst = handovers.partition_point(rotation => not request.needed.has(rotation))
   candidates[best..worst + 1]
 }
 
@@ -136,23 +160,27 @@ pub fn StablePlans.candidates_with(self, opening: Opening, placements: [Placemen
 // rotation in `needed` and none in `undoing`.
 type Request { needed: Cut, undoing: List<Rotation> }
 
-fn StablePlans.check_request(self, placements: [Placement]) -> Request fails Refusal {
-  var tenures = List<Tenure>()
-  for placement in placements {
-    tenures.push(@holders.tenure(placement) else fail :never_stable(placement))
-  }
-
-  needed = @order.least_with(tenures.filter_map(tenure => tenure.begins))
-  for undone, tenure in tenures {
-    if tenure.ends is some(end) and needed.has(end) {
-      allowed = @order.most_without([end])
-      culprit = tenures.find_where(other => other.begins is some(start) and not allowed.has(start))
-        else panic("a rotation is only needed because some placement needs it")
-      fail :conflict(placements[min(undone, culprit)], placements[max(undone, culprit)])
+simd fn StablePlans.check_request(self, placements: [Placement]) -> Request fails Refusal {
+  // A plan has a placement if it has made the rotation that begins it, and not the one that ends
+  // it.
+  var begins = List.filled(placements.size, no_rotation), ends = copy begins
+  for at, placement in placements {
+    if @holders.position(@roster, placement) is some(position) {
+      (ends[at], begins[at]) = (@handovers[position], @handovers[position + 1])
+    } else if not @holders.has(@roster, placement) {
+      fail :never_stable(placement)
     }
   }
 
-  Request { needed, undoing: tenures.filter_map(tenure => tenure.ends) }
+  needed = @order.least_with(begins)
+  if ends.find_where(end => end != no_rotation and needed.has(end)) is some(undone) {
+    allowed = @order.most_without([ends[undone]])
+    culprit = begins.find_where(start => start != no_rotation and not allowed.has(start))
+      else panic("a rotation is only needed because some placement needs it")
+    fail :conflict(placements[min(undone, culprit)], placements[max(undone, culprit)])
+  }
+
+  Request { needed, undoing: ends }
 }
 
 pub fn StablePlans.rotation_count(self) -> Size { @moves_by_rotation.count() }

@@ -20,6 +20,16 @@ pub fn map_batches<T: Owned, E>(
   parallel.filled_by(count.ceil_div(size), at => run(at * size, min((at + 1) * size, count)))
 }
 
+pub fn flat_map_batches<T: Owned, E>(
+  count: Size,
+  work: Int,
+  run: pure fn(Size, Size) -> List<T> fails E,
+) -> List<T> fails E {
+  var items = List<T>()
+  for batch in take map_batches(count, work, run) { items.append(batch) }
+  items
+}
+
 pub fn run_both<A: Owned, B: Owned>(
   work: Int,
   one: pure fn() -> A,

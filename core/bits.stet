@@ -1,7 +1,8 @@
 // A set of the numbers below some limit. Unlike a BitSet it never grows, and it adds a range
 // without counting it.
+import masks
 
-pub type Bits { pub readonly limit: Size, words: List<u64> }
+pub type Bits { pub readonly limit: Size, pub readonly words: List<u64> }
 
 pub fn Bits.new(limit: Size) -> Bits { Bits { limit, words: List.filled(limit / 64 + 1, u64(0)) } }
 
@@ -26,6 +27,19 @@ pub fn Bits.add_range(edit self, start: Size, end: Size) {
 
 pub simd fn Bits.count(self) -> Size { @words.sum(word => word.count_ones()) }
 
+pub fn Bits.list(self) -> List<u32> {
+  var numbers = List<u32>()
+  for at, word in @words {
+    var rest = word
+    while rest != 0 {
+      numbers.push(u32(at * 64 + masks.first_set_bit(rest)))
+      rest = masks.clear_first_set_bit(rest)
+    }
+  }
+
+  numbers
+}
+
 // Returns the least number that isn't in the set, which may be the limit.
 pub fn Bits.first_missing(self) -> Size {
   at = @words.find_where(word => ~word != 0) else panic("the limit's own bit is never set")
@@ -39,4 +53,4 @@ pub fn Bits.end(self) -> Size {
 }
 
 // Returns the bits that come before this number's in its word.
-inline fn bits_below(number: Size) -> u64 { (u64(1) << (number % 64)) - 1 }
+pub inline fn bits_below(number: Size) -> u64 { (u64(1) << (number % 64)) - 1 }

@@ -1,18 +1,21 @@
 // Some of the plans on the way through all the rotations. Any other plan is made from a nearby one.
 import ./ids { Placement, Rotation }
+import ./market { Roster }
 import ./order { Cut }
-import ./plan { Plan, make_rotation, undo_rotation }
+import ./plan { Plan, hire, plan_of }
 import ./rows { Rows }
 
 // The plan that the first `made` rotations lead to.
-pub type Checkpoint { made: Size, plan: Plan }
+pub data Checkpoint { made: Size, plan: Plan }
 
-// Returns the first plan, the last, and one each time that `spacing` more moves have been made.
-pub fn find_checkpoints(start: Plan, moves: Rows<Placement>, spacing: Size) -> List<Checkpoint> {
-  var checkpoints: List<Checkpoint> = [Checkpoint { made: 0, plan: start }]
-  var current = copy start, since_last = 0
+// Returns the first plan, the last, and one after each stretch that has a move for every entry of a
+// plan. `moves` goes by the roster's numbers.
+pub fn find_checkpoints(roster: Roster, moves: Rows<Placement>) -> List<Checkpoint> {
+  spacing = roster.applicants.id_count + roster.openings.id_count
+  var current = plan_of(roster.hired, roster.applicants.id_count), since_last = 0
+  var checkpoints: List<Checkpoint> = [Checkpoint { made: 0, plan: current }]
   for rotation in 0..moves.count() {
-    make_rotation(edit current, moves.row(rotation))
+    for move in moves.row(rotation) { hire(edit current, roster.with_ids(move)) }
     since_last += moves.row(rotation).size
     if since_last >= spacing or rotation + 1 == moves.count() {
       checkpoints.push(Checkpoint { made: rotation + 1, plan: current })
@@ -28,14 +31,25 @@ pub fn plan_at(checkpoints: [Checkpoint], moves: Rows<Placement>, cut: Cut) -> P
   nearest = nearest_to(checkpoints, cut.size())
   var current = copy nearest.plan
   for rotation in reverse start..nearest.made {
-    if not cut.has(Rotation(rotation)) { undo_rotation(edit current, moves.row(rotation)) }
+    if not cut.has(Rotation(rotation)) { undo(edit current, moves.row(rotation)) }
   }
 
   for rotation in nearest.made..end {
-    if cut.has(Rotation(rotation)) { make_rotation(edit current, moves.row(rotation)) }
+    if cut.has(Rotation(rotation)) {
+      for move in moves.row(rotation) { hire(edit current, move) }
+    }
   }
 
   current
+}
+
+// Gives each applicant back the opening that the one before them took.
+fn undo(edit current: Plan, moves: [Placement]) {
+  var previous = moves[moves.size - 1]
+  for move in moves {
+    hire(edit current, Placement { applicant: move.applicant, opening: previous.opening })
+    previous = move
+  }
 }
 
 fn nearest_to(checkpoints: [Checkpoint], made: Size) -> read Checkpoint {

@@ -1,74 +1,90 @@
-// Who holds each opening in some stable plan, and which rotations pass it from one to the next.
-import ./ids { Applicant, Opening, Placement, Rotation }
+// Who holds each opening in some stable plan. Each such placement has a position, which is in order
+// of opening, and then of its manager's ranking.
+import ./bits { Bits }
+import ./ids { Applicant, Opening, Placement, nobody }
+import ./market { Holder, Roster }
 import ./rows { Buckets, Rows }
+import ./subset { Subset }
 
 pub type Holders {
-  // Each opening's holders, from the last to the first, which is also its manager's order.
+  // The holders of each of the market's openings by position, which is from the last to the first.
   by_opening: Rows<Applicant>,
 
-  // An opening's handover i is the rotation that passes it from its holder i + 1 to its holder i.
-  handovers: Rows<Rotation>,
-
-  // Where each applicant appears in by_opening.items, in ascending order.
+  // The positions of each of the market's applicants, in ascending order.
   positions: Rows<u32>,
+
+  // If the lists were mostly full, this has applicant * opening_count + opening for each of those.
+  pairs: Subset?,
 }
 
-// A placement is in the plans that have made the rotation `begins`, and not the rotation `ends`.
-// `begins` is none for a placement of the starting plan, and `ends` for one that is never undone.
-pub data Tenure { begins: Rotation?, ends: Rotation? }
+pub fn Holders.new(roster: Roster, start: [Holder], moves: [Placement], is_dense: Bool) -> Holders {
+  var holder_counts = List.filled(roster.openings.size, u32(0))
+  var held_counts = List.filled(roster.applicants.size, u32(0))
+  var pairs = Bits.new(if is_dense { roster.applicants.size * roster.openings.size } else { 0 })
+  visit_backward(start, moves, (applicant, opening) => {
+    holder_counts[opening] += 1
+    held_counts[Int(applicant)] += 1
+    if is_dense { pairs.add(Int(applicant) * start.size + opening) }
+  })
 
-pub fn Holders.new(
-  start: [Placement],
-  moves: Rows<Placement>,
-  applicant_count: Size,
-  opening_count: Size,
-) -> Holders {
-  var sizes = List.filled(opening_count, u32(0))
-  for move in moves.items { sizes[Int(move.opening)] += 1 }
-  var handovers = Buckets<Rotation>.new(sizes, 0)
-  for placement in start { sizes[Int(placement.opening)] += 1 }
-  var holders = Buckets<Applicant>.new(sizes, 0)
-
-  for rotation in reverse 0..moves.count() {
-    for move in moves.row(rotation) {
-      holders.add(Int(move.opening), move.applicant)
-      handovers.add(Int(move.opening), Rotation(rotation))
-    }
+  var holders = Buckets<Applicant>.new(holder_counts, 0)
+  visit_backward(start, moves, (applicant, opening) => holders.add(opening, applicant))
+  var by_opening = holders.into_rows(), positions = Buckets<u32>.new(held_counts, 0)
+  for position, applicant in by_opening.items { positions.add(Int(applicant), u32(position)) }
+  if not roster.applicants.has_all() {
+    by_opening.replace_each(number => Applicant(roster.applicants.id_of(Int(number))))
   }
 
-  for placement in start { holders.add(Int(placement.opening), placement.applicant) }
-  by_opening = holders.into_rows()
-  positions = positions_by_applicant(by_opening.items, applicant_count)
-  Holders { by_opening, handovers: handovers.into_rows(), positions }
+  Holders {
+    by_opening,
+    positions: positions.into_rows(),
+    pairs: if is_dense { Subset.of(pairs) } else { none },
+  }
 }
 
-fn positions_by_applicant(applicants: [Applicant], applicant_count: Size) -> Rows<u32> {
-  var sizes = List.filled(applicant_count, u32(0))
-  for applicant in applicants { sizes[Int(applicant)] += 1 }
-  var positions = Buckets<u32>.new(sizes, 0)
-  for position, applicant in applicants { positions.add(Int(applicant), u32(position)) }
-  positions.into_rows()
+inline fn visit_backward(start: [Holder], moves: [Placement], visit: fn(Applicant, Size)) {
+  for move in reverse moves { visit(move.applicant, Int(move.opening)) }
+  for opening, holder in start {
+    if holder.applicant != nobody { visit(holder.applicant, opening) }
+  }
 }
 
-pub fn Holders.of(self, opening: Opening) -> [Applicant] { @by_opening.row(Int(opening)) }
+pub inline fn Holders.of(self, roster: Roster, opening: Opening) -> [Applicant] {
+  at = Int(opening)
+  if roster.openings.number_of(at) is some(row) { return @by_opening.row(row) }
+  roster.hired[at..at + Int(roster.hired[at] != nobody)]
+}
 
-// Returns none if no stable plan has the placement, which includes one with an unknown id.
-pub fn Holders.tenure(self, placement: Placement) -> Tenure? {
+// Returns where an opening's positions start and end, or none if it isn't in the market.
+pub fn Holders.positions_of(self, roster: Roster, opening: Opening) -> (Size, Size)? {
+  row = try roster.openings.number_of(Int(opening))
+  (@by_opening.starts[row], @by_opening.starts[row + 1])
+}
+
+// Whether some stable plan has the placement. None has one with an unknown id.
+pub inline fn Holders.has(self, roster: Roster, placement: Placement) -> Bool {
   (applicant, opening) = (Int(placement.applicant), Int(placement.opening))
-  if applicant >= @positions.count() or opening >= @by_opening.count() { return none }
+  if applicant >= roster.applicants.id_count or opening >= roster.hired.size { return false }
+  if @pairs is some(pairs) { return pairs.has(applicant * roster.hired.size + opening) }
+  if roster.openings.number_of(opening) is none {
+    return roster.hired[opening] == placement.applicant
+  }
 
-  row_start = @by_opening.starts[opening]
-  positions = @positions.row(applicant)
-  position = try positions.get(positions.partition_point(each => each < row_start))
-  if position >= @by_opening.starts[opening + 1] { return none }
-
-  at = Int(position - row_start)
-  handovers = @handovers.row(opening)
-  Tenure { begins: handovers.get(at), ends: handovers.get(at - 1) }
+  @search_for(roster, placement) is not none
 }
 
-// Returns where an opening's holder is in `of(opening)`, once some rotations have been made. Those
-// have to include their own prerequisites.
-pub fn Holders.position_after(self, opening: Opening, is_made: fn(Rotation) -> Bool) -> Size {
-  @handovers.row(Int(opening)).partition_point(rotation => not is_made(rotation))
+// Returns none if no stable plan has the placement, or its opening isn't in the market.
+pub inline fn Holders.position(self, roster: Roster, placement: Placement) -> Size? {
+  pairs = @pairs else return @search_for(roster, placement)
+  if not @has(roster, placement) { return none }
+  @positions.items[
+    pairs.count_below(Int(placement.applicant) * roster.hired.size + Int(placement.opening))
+  ]
+}
+
+fn Holders.search_for(self, roster: Roster, placement: Placement) -> Size? {
+  positions = @positions.row(try roster.applicants.number_of(Int(placement.applicant)))
+  (start, end) = try @positions_of(roster, placement.opening)
+  position = try positions.get(positions.partition_point(each => each < start))
+  if position < end { position } else { none }
 }

@@ -6,9 +6,10 @@ pub type Opening = distinct u32
 // Rotations are numbered from 0, in an order in which they can all be made.
 pub type Rotation = distinct u32
 
-// These stand for "none" in a packed table. No applicant or opening has this number.
+// These stand for "none" in a packed table. Nothing else has this number.
 pub const nobody: Applicant = 0xffff_ffff
 pub const nowhere: Opening = 0xffff_ffff
+pub const no_rotation: Rotation = 0xffff_ffff
 
 pub data Placement { applicant: Applicant, opening: Opening }
 

@@ -1,5 +1,6 @@
 // What's left of the rankings once the starting plan is known.
-import ./ids { Applicant, nobody }
+import ./ids { Applicant, Opening, Placement, nobody }
+import ./numbering { Numbering }
 
 // This is worse than any rank that a manager gives.
 pub const unranked: u32 = 0xffff_ffff
@@ -26,10 +27,27 @@ pub data Choice<W: Width> { opening: W, rank: W }
 // Who holds an opening, and how its manager ranks them. The defaults are a vacant opening.
 pub data Holder { applicant: Applicant = nobody, rank: u32 = unranked }
 
+// Both sides go by their numbers in a roster here, and not by their ids.
 pub data Market<W: Width> {
   // The starting plan.
   holders: List<Holder>,
 
   // For each applicant, best first, the openings whose manager would rather have them.
   shortlists: List<List<Choice<W>>>,
+}
+
+// Who is in a market. Everyone else has the same placement in every stable plan, or none.
+pub data Roster {
+  applicants: Numbering,
+  openings: Numbering,
+
+  // Every opening's holder in the starting plan, by their ids.
+  hired: List<Applicant>,
+}
+
+pub fn Roster.with_ids(self, numbered: Placement) -> Placement {
+  Placement {
+    applicant: Applicant(@applicants.id_of(Int(numbered.applicant))),
+    opening: Opening(@openings.id_of(Int(numbered.opening))),
+  }
 }

@@ -1,7 +1,7 @@
 // The graph of rotations, packed so that it can be walked in either direction.
 import ./bits { Bits }
 import ./closures { Closures, Run, find_closures }
-import ./ids { Rotation }
+import ./ids { Rotation, no_rotation }
 import ./rows { Buckets, Rows }
 
 pub type Order {
@@ -41,12 +41,15 @@ pub type Cut { reached: Bits, is_mirrored: Bool }
 
 // Returns these rotations, and all that have to be made before any of them.
 pub fn Order.least_with(self, rotations: [Rotation]) -> Cut {
-  Cut { reached: reach(@earlier, @earlier_closures, rotations), is_mirrored: false }
+  seeds = rotations.filter(rotation => rotation != no_rotation)
+  Cut { reached: reach(@earlier, @earlier_closures, seeds), is_mirrored: false }
 }
 
 // Returns every rotation but these, and those that can only be made after one of them.
 pub fn Order.most_without(self, rotations: [Rotation]) -> Cut {
-  seeds = rotations.map(rotation => Rotation(@later.count() - 1 - Int(rotation)))
+  seeds = rotations
+    .filter(rotation => rotation != no_rotation)
+    .map(rotation => Rotation(@later.count() - 1 - Int(rotation)))
   Cut { reached: reach(@later, @later_closures, seeds), is_mirrored: true }
 }
 

@@ -6,7 +6,7 @@ pub type Plan { holders: Pages<Applicant>, openings: Pages<Opening> }
 
 pub Plan is Equal
 
-// These three aren't methods, so that the package's users can't make or change a plan.
+// These two aren't methods, so that the package's users can't make or change a plan.
 pub fn plan_of(holders: [Applicant], applicant_count: Size) -> Plan {
   var openings = List.filled(applicant_count, nowhere)
   for index, holder in holders {
@@ -16,21 +16,10 @@ pub fn plan_of(holders: [Applicant], applicant_count: Size) -> Plan {
   Plan { holders: Pages.of(holders), openings: Pages.of(openings) }
 }
 
-pub fn make_rotation(edit plan: Plan, moves: [Placement]) {
-  for move in moves { plan.hire(move.applicant, move.opening) }
-}
-
-pub fn undo_rotation(edit plan: Plan, moves: [Placement]) {
-  var previous = moves[moves.size - 1]
-  for move in moves {
-    plan.hire(move.applicant, previous.opening)
-    previous = move
-  }
-}
-
-inline fn Plan.hire(edit self, applicant: Applicant, opening: Opening) {
-  @holders.set(Int(opening), applicant)
-  @openings.set(Int(applicant), opening)
+// The plan's sides only agree again once all of a rotation's moves have been made.
+pub inline fn hire(edit plan: Plan, placement: Placement) {
+  plan.holders.set(Int(placement.opening), placement.applicant)
+  plan.openings.set(Int(placement.applicant), placement.opening)
 }
 
 // Returns none if the applicant isn't hired.

@@ -4,15 +4,18 @@
 // wait until each opening that they skip has a holder who outranks them, or else they and that
 // manager would rather have each other. So each entry of a ranking adds at most one edge.
 import ./batches { map_batches }
-import ./ids { Rotation, nobody }
+import ./history { History }
+import ./ids { Rotation }
 import ./market { Choice, Market, Width }
 import ./rotations { Found }
 import ./rows { Rows }
-import ./subset { Subset, SubsetBuilder }
 
 // Returns a row of direct prerequisites for each rotation.
-pub fn find_prerequisites<W: Width>(market: Market<W>, found: Found<W>) -> Rows<Rotation> {
-  history = History.new(market, found)
+pub fn find_prerequisites<W: Width>(
+  market: Market<W>,
+  found: Found<W>,
+  history: History,
+) -> Rows<Rotation> {
   Rows.joined(
     map_batches(found.moves.count(), market.shortlists.sum(list => list.size), (start, end) => {
       prerequisites_of(market, found, history, start, end)
@@ -47,7 +50,7 @@ simd fn prerequisites_of<W: Width>(
     }
 
     row.grow_to(passed.size, 0)
-    for at, choice in passed { row[at] = history.first_to_match(choice) }
+    history.find_firsts(passed, edit row[..passed.size])
     rows.add_row(row[..drop_repeats(edit row[..passed.size], edit last_needed_by, u32(rotation))])
   }
 
@@ -64,45 +67,4 @@ fn drop_repeats(edit row: [Rotation], edit last_needed_by: [u32], rotation: u32)
   }
 
   kept
-}
-
-// When each opening got each of its holders. Every opening has a slot for each rank that's better
-// than its starting holder's.
-type History {
-  first_slots: List<u32>,
-  hired: Subset,
-
-  // The rotation that made each of those hires.
-  rotations: List<Rotation>,
-}
-
-simd fn History.new<W: Width>(market: Market<W>, found: Found<W>) -> History {
-  var first_slots = List<u32>(), slot_count: u32 = 0
-  for holder in market.holders {
-    first_slots.push(slot_count)
-    if holder.applicant != nobody { slot_count += holder.rank }
-  }
-
-  moves = found.moves
-  var builder = SubsetBuilder.new(slot_count)
-  for at, move in moves.items {
-    builder.add(Int(first_slots[Int(move.opening)]) + found.spans[at].rank.unpack())
-  }
-
-  hired = builder.into_subset()
-  var made_by = List.filled(moves.items.size, Rotation(0))
-  for rotation in 0..moves.count() {
-    for at in moves.starts[rotation]..moves.starts[rotation + 1] {
-      slot = Int(first_slots[Int(moves.items[at].opening)]) + found.spans[at].rank.unpack()
-      made_by[hired.count_below(slot)] = Rotation(rotation)
-    }
-  }
-
-  History { first_slots, hired, rotations: made_by }
-}
-
-// Returns the rotation that first gave the choice's opening this applicant, or someone better.
-inline fn History.first_to_match<W: Width>(self, choice: Choice<W>) -> Rotation {
-  slot = Int(@first_slots[choice.opening.unpack()]) + choice.rank.unpack()
-  @rotations[@hired.count_below(slot + 1) - 1]
 }

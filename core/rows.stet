@@ -44,6 +44,10 @@ pub fn Rows.add_row(edit self, row: [T]) {
   @end_row()
 }
 
+pub fn Rows.replace_each(edit self, replacement: fn(T) -> T) {
+  for edit item in @items { item = replacement(item) }
+}
+
 pub fn Rows.into_items(take self) -> List<T> { take @items }
 
 // Builds rows whose sizes are known, from items that come in any order of rows.

@@ -1,8 +1,9 @@
 // Finds the starting plan and the shortlists from a table of every rank.
 import hint
-import ../batches { map_batches }
+import ../batches { flat_map_batches }
 import ../ids { Applicant, Opening }
-import ../market { Choice, Market }
+import ../market { Choice, Market, Roster }
+import ../numbering { Numbering }
 import ../rankings { RankingError }
 import ./proposals { Preferences, propose_all }
 import ./rank_table { RankTable, max_side, tile_width }
@@ -15,14 +16,16 @@ pub fn suits(applicant_count: Size, managers: [List<Applicant>]) -> Bool {
 }
 
 // Also checks both sides' rankings.
-pub fn market_of(applicants: [List<Opening>], managers: [List<Applicant>]) -> Market<u16> {
+pub fn market_of(
+  applicants: [List<Opening>],
+  managers: [List<Applicant>],
+) -> (Market<u16>, Roster) {
   ranks = RankTable.new(managers, applicants.size)
   holders = propose_all(Preferences { applicants, ranks, opening_count: managers.size }).holders
   var to_beat = List.filled(managers.size.round_up(tile_width), closed)
   for opening, holder in holders { to_beat[opening] = u16(min(holder.rank, closed)) }
 
-  var shortlists = List<List<Choice<u16>>>()
-  batches = map_batches(applicants.size, applicants.size * managers.size, (start, end) => {
+  shortlists = flat_map_batches(applicants.size, applicants.size * managers.size, (start, end) => {
     var offers = List.filled(to_beat.size, closed)
     var kept = List.filled(managers.size, Choice<u16> { opening: 0, rank: 0 })
     List.filled_by(end - start, at => {
@@ -34,8 +37,13 @@ pub fn market_of(applicants: [List<Opening>], managers: [List<Applicant>]) -> Ma
     })
   })
 
-  for batch in take batches { shortlists.append(batch) }
-  Market { holders, shortlists }
+  roster = Roster {
+    applicants: Numbering.of_all(applicants.size),
+    openings: Numbering.of_all(managers.size),
+    hired: holders.map(holder => holder.applicant),
+  }
+
+  (Market { holders, shortlists }, roster)
 }
 
 // An applicant's offers have their rank at each opening, or else one of these.

@@ -1,8 +1,9 @@
 // Looks ranks up in the managers' own lists. Few of them are ever needed, so that beats a table.
-import ../batches { map_batches }
+import ../batches { flat_map_batches }
+import ../bits { Bits }
 import ../ids { Applicant }
 import ../market { unranked }
-import ../subset { Subset, SubsetBuilder }
+import ../subset { Subset }
 
 // A longer list gets an index, so that a lookup takes constant time.
 const max_searched = 256
@@ -16,22 +17,20 @@ pub type Ranks {
 }
 
 pub fn Ranks.new(managers: [List<Applicant>]) -> Ranks {
-  var builder = SubsetBuilder.new(managers.size), long = List<[Applicant]>()
+  var indexed = Bits.new(managers.size), long = List<[Applicant]>()
   for opening, ranking in managers {
     if ranking.size > max_searched {
-      builder.add(opening)
+      indexed.add(opening)
       long.push(ranking)
     }
   }
 
-  var indexes = List<List<u32>>()
-  batches = map_batches(
+  indexes = flat_map_batches(
     long.size,
     long.sum(each => each.size),
     (start, end) => long[start..end].map(index_of),
   )
-  for batch in take batches { indexes.append(batch) }
-  Ranks { managers, indexed: builder.into_subset(), indexes }
+  Ranks { managers, indexed: Subset.of(indexed), indexes }
 }
 
 fn index_of(ranking: [Applicant]) -> List<u32> {

@@ -1,29 +1,52 @@
 // Finds the starting plan and the shortlists without a table of every rank. In a large market with
 // short lists few people can ever move, so only they get a shortlist.
-import ../batches { batch_size, map_batches }
+import ../batches { batch_size, flat_map_batches }
+import ../bits { Bits }
 import ../ids { Applicant, Opening, nobody, nowhere }
-import ../market { Choice, Holder, Market }
+import ../market { Choice, Holder, Market, Roster }
+import ../numbering { Numbering }
 import ../rankings { check_ids, prefetch_ranking }
 import ./ranks { Ranks }
 import ./rounds { Hire, propose_in_rounds }
 
 // Also checks both sides' rankings.
-pub fn market_of(applicants: [List<Opening>], managers: [List<Applicant>]) -> Market<u32> {
+pub fn market_of(
+  applicants: [List<Opening>],
+  managers: [List<Applicant>],
+) -> (Market<u32>, Roster) {
   check_ids(applicants, managers)
   lookup = Ranks.new(managers)
   region_bits = (batch_size(managers.size, 10 * applicants.size) - 1).bit_width()
   hires = propose_in_rounds(applicants, lookup, region_bits)
-  fates = find_fates(next_choices(applicants, lookup, hires))
-  var shortlists = List.filled(applicants.size, List<Choice<u32>>())
-  for opening, hire in hires {
-    if fates[opening] == :may_change {
-      shortlists[Int(hire.applicant)] = shortlist_of(hire, applicants, lookup, hires, fates)
+  roster = roster_of(hires, find_fates(next_choices(applicants, lookup, hires)), applicants.size)
+  var holders = List<Holder>(), movers = List.filled(roster.applicants.size, Hire {})
+  for number in 0..roster.openings.size {
+    hire = hires[roster.openings.id_of(number)]
+    mover = roster.applicants.number_of(Int(hire.applicant)) else panic("a holder is on the roster")
+    holders.push(Holder { applicant: Applicant(mover), rank: hire.rank })
+    movers[mover] = hire
+  }
+
+  shortlists = flat_map_batches(movers.size, 100 * movers.size, (start, end) => {
+    movers[start..end].map(hire => shortlist_of(hire, applicants, lookup, hires, roster.openings))
+  })
+
+  (Market { holders, shortlists }, roster)
+}
+
+fn roster_of(hires: [Hire], fates: [Fate], applicant_count: Size) -> Roster {
+  var applicants = Bits.new(applicant_count), openings = Bits.new(hires.size)
+  for opening, fate in fates {
+    if fate == :may_change {
+      applicants.add(Int(hires[opening].applicant))
+      openings.add(opening)
     }
   }
 
-  Market {
-    holders: hires.map(hire => Holder { applicant: hire.applicant, rank: hire.rank }),
-    shortlists,
+  Roster {
+    applicants: Numbering.of(applicants),
+    openings: Numbering.of(openings),
+    hired: hires.map(hire => hire.applicant),
   }
 }
 
@@ -92,14 +115,14 @@ simd fn shortlist_of(
   applicants: [List<Opening>],
   lookup: Ranks,
   hires: [Hire],
-  fates: [Fate],
+  openings: Numbering,
 ) -> List<Choice<u32>> {
   var shortlist = List<Choice<u32>>()
   for opening in applicants[Int(hire.applicant)][hire.at + 1..] {
     rank = lookup.rank(Int(opening), hire.applicant)
     if rank >= hires[Int(opening)].rank { continue }
-    if fates[Int(opening)] == :settled { break }
-    shortlist.push(Choice { opening: u32(opening), rank })
+    number = openings.number_of(Int(opening)) else break
+    shortlist.push(Choice { opening: u32(number), rank })
   }
 
   shortlist
