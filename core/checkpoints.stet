@@ -2,7 +2,7 @@
 import ./ids { Placement, Rotation }
 import ./market { Roster }
 import ./order { Cut }
-import ./plan { Plan, hire, plan_of }
+import ./plan { Plan, Revision, plan_of, revise }
 import ./rows { Rows }
 
 // The plan that the first `made` rotations lead to.
@@ -12,15 +12,15 @@ pub data Checkpoint { made: Size, plan: Plan }
 // plan. `moves` goes by the roster's numbers.
 pub fn find_checkpoints(roster: Roster, moves: Rows<Placement>) -> List<Checkpoint> {
   spacing = roster.applicants.id_count + roster.openings.id_count
-  var current = plan_of(roster.hired, roster.applicants.id_count), since_last = 0
-  var checkpoints: List<Checkpoint> = [Checkpoint { made: 0, plan: current }]
-  for rotation in 0..moves.count() {
-    for move in moves.row(rotation) { hire(edit current, roster.with_ids(move)) }
-    since_last += moves.row(rotation).size
-    if since_last >= spacing or rotation + 1 == moves.count() {
-      checkpoints.push(Checkpoint { made: rotation + 1, plan: current })
-      since_last = 0
-    }
+  start = plan_of(roster.hired, roster.applicants.id_count)
+  var checkpoints: List<Checkpoint> = [Checkpoint { made: 0, plan: start }], made: Size = 0
+  while made < moves.count() {
+    first_move = Int(moves.starts[made])
+    made = moves.starts[..moves.count()].partition_point(move => move < first_move + spacing)
+    var revision = revise(checkpoints[checkpoints.size - 1].plan)
+    for move in moves.items[first_move..moves.starts[made]] { revision.hire(roster.with_ids(move)) }
+    next = revision.into_plan()
+    checkpoints.push(Checkpoint { made, plan: next })
   }
 
   checkpoints
@@ -29,25 +29,25 @@ pub fn find_checkpoints(roster: Roster, moves: Rows<Placement>) -> List<Checkpoi
 pub fn plan_at(checkpoints: [Checkpoint], moves: Rows<Placement>, cut: Cut) -> Plan {
   (start, end) = cut.mixed_range()
   nearest = nearest_to(checkpoints, cut.size())
-  var current = copy nearest.plan
+  var revision = revise(nearest.plan)
   for rotation in reverse start..nearest.made {
-    if not cut.has(Rotation(rotation)) { undo(edit current, moves.row(rotation)) }
+    if not cut.has(Rotation(rotation)) { undo(edit revision, moves.row(rotation)) }
   }
 
   for rotation in nearest.made..end {
     if cut.has(Rotation(rotation)) {
-      for move in moves.row(rotation) { hire(edit current, move) }
+      for move in moves.row(rotation) { revision.hire(move) }
     }
   }
 
-  current
+  revision.into_plan()
 }
 
 // Gives each applicant back the opening that the one before them took.
-fn undo(edit current: Plan, moves: [Placement]) {
+fn undo(edit revision: Revision, moves: [Placement]) {
   var previous = moves[moves.size - 1]
   for move in moves {
-    hire(edit current, Placement { applicant: move.applicant, opening: previous.opening })
+    revision.hire(Placement { applicant: move.applicant, opening: previous.opening })
     previous = move
   }
 }

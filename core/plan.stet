@@ -1,6 +1,6 @@
 // One hiring plan, which can be read from either side.
 import ./ids { Applicant, Opening, Placement, nobody, nowhere }
-import ./pages { Pages }
+import ./pages { Draft, Pages }
 
 pub type Plan { holders: Pages<Applicant>, openings: Pages<Opening> }
 
@@ -16,10 +16,21 @@ pub fn plan_of(holders: [Applicant], applicant_count: Size) -> Plan {
   Plan { holders: Pages.of(holders), openings: Pages.of(openings) }
 }
 
-// The plan's sides only agree again once all of a rotation's moves have been made.
-pub inline fn hire(edit plan: Plan, placement: Placement) {
-  plan.holders.set(Int(placement.opening), placement.applicant)
-  plan.openings.set(Int(placement.applicant), placement.opening)
+pub fn revise(plan: Plan) -> Revision {
+  Revision { holders: plan.holders.draft(), openings: plan.openings.draft() }
+}
+
+// A plan that's being changed. Its sides only agree after whole rotations.
+pub type Revision { holders: Draft<Applicant>, openings: Draft<Opening> }
+
+pub inline fn Revision.hire(edit self, placement: Placement) {
+  @holders.set(Int(placement.opening), placement.applicant)
+  @openings.set(Int(placement.applicant), placement.opening)
+}
+
+pub fn Revision.into_plan(take self) -> Plan {
+  Revision { holders, openings } = take self
+  Plan { holders: holders.into_pages(), openings: openings.into_pages() }
 }
 
 // Returns none if the applicant isn't hired.
