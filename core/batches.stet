@@ -10,6 +10,11 @@ pub fn batch_count(work: Int) -> Int { (work / min_batch_work).clamp(1, max_batc
 // Returns how many of `count` items go in each batch.
 pub fn batch_size(count: Size, work: Int) -> Int { max(count.ceil_div(batch_count(work)), 1) }
 
+// Returns the logarithm of a batch size that's a power of two.
+pub fn batch_bits(count: Size, work: Int) -> Int {
+  if batch_count(work) == 1 { count.bit_width() } else { batch_size(count, work).bit_width() - 1 }
+}
+
 // Calls `run(start, end)` for each batch of 0..count.
 pub fn map_batches<T: Owned, E>(
   count: Size,

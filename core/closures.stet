@@ -2,6 +2,7 @@
 //
 // A node's closure is itself and all that its edges lead to. Rotations are numbered in an order in
 // which they can be made, so a closure is usually just a few runs of consecutive numbers.
+import ./batched_rows { BatchedRows }
 import ./ids { Rotation }
 import ./rows { Rows }
 
@@ -20,9 +21,9 @@ pub data Closures {
 const max_steps = 64
 
 // `budget` is about how many runs may be kept in all.
-pub fn find_closures(edges: Rows<Rotation>, budget: Size) -> Closures {
+pub fn find_closures(edges: BatchedRows<Rotation>, budget: Size) -> Closures {
   var runs = Rows<Run>.new(), thinned = Rows<Rotation>.new(), closure = Closure {}
-  for node in 0..edges.count() {
+  for node in 0..edges.count {
     row = edges.row(node)
     if runs.items.size < budget and closure.find(u32(node), row, runs) {
       runs.add_row(closure.runs)

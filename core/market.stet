@@ -1,4 +1,5 @@
 // What's left of the rankings once the starting plan is known.
+import ./batched_rows { BatchedRows }
 import ./ids { Applicant, Opening, Placement, nobody }
 import ./numbering { Numbering }
 
@@ -33,7 +34,7 @@ pub data Market<W: Width> {
   holders: List<Holder>,
 
   // For each applicant, best first, the openings whose manager would rather have them.
-  shortlists: List<List<Choice<W>>>,
+  shortlists: BatchedRows<Choice<W>>,
 }
 
 // Who is in a market. Everyone else has the same placement in every stable plan, or none.

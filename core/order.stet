@@ -1,4 +1,5 @@
 // The graph of rotations, packed so that it can be walked in either direction.
+import ./batched_rows { BatchedRows }
 import ./bits { Bits }
 import ./closures { Closures, Run, find_closures }
 import ./ids { Rotation, no_rotation }
@@ -6,20 +7,20 @@ import ./rows { Buckets, Rows }
 
 pub type Order {
   // Each rotation's direct prerequisites.
-  pub readonly earlier: Rows<Rotation>,
+  pub readonly earlier: BatchedRows<Rotation>,
   earlier_closures: Rows<Run>,
 
   // Enough of those edges, reversed. Rotations are numbered from the last here, so that these edges
   // lead to lower numbers too.
-  later: Rows<Rotation>,
+  later: BatchedRows<Rotation>,
   later_closures: Rows<Run>,
 }
 
-pub fn Order.new(take earlier: Rows<Rotation>) -> Order {
+pub fn Order.new(take earlier: BatchedRows<Rotation>) -> Order {
   // Each direction's closures may take a quarter as much memory as the edges.
-  budget = earlier.items.size / 8
+  budget = earlier.item_count() / 8
   Closures { runs: earlier_closures, thinned } = find_closures(earlier, budget)
-  later = mirrored(thinned)
+  later = BatchedRows.of(mirrored(thinned))
   Order { earlier, earlier_closures, later_closures: find_closures(later, budget).runs, later }
 }
 
@@ -49,7 +50,7 @@ pub fn Order.least_with(self, rotations: [Rotation]) -> Cut {
 pub fn Order.most_without(self, rotations: [Rotation]) -> Cut {
   seeds = rotations
     .filter(rotation => rotation != no_rotation)
-    .map(rotation => Rotation(@later.count() - 1 - Int(rotation)))
+    .map(rotation => Rotation(@later.count - 1 - Int(rotation)))
   Cut { reached: reach(@later, @later_closures, seeds), is_mirrored: true }
 }
 
@@ -71,17 +72,17 @@ pub fn Cut.mixed_range(self) -> (Size, Size) {
   if @is_mirrored { (@reached.limit - end, @reached.limit - start) } else { (start, end) }
 }
 
-fn reach(edges: Rows<Rotation>, closures: Rows<Run>, seeds: [Rotation]) -> Bits {
+fn reach(edges: BatchedRows<Rotation>, closures: Rows<Run>, seeds: [Rotation]) -> Bits {
   tested claim every seed in seeds { result.has(Int(seed)) }
   tested claim if are_closed(closures, edges) {
-    every node in 0..edges.count() {
+    every node in 0..edges.count {
       if result.has(node) {
         every next in edges.row(node) { result.has(Int(next)) }
       }
     }
   }
 
-  var reached = Bits.new(edges.count()), pending = copy seeds
+  var reached = Bits.new(edges.count), pending = copy seeds
 
   // The greatest seed goes first, since its closure tends to have most of the others.
   if pending.find_max_by(seed => seed) is some(at) { pending.swap(at, pending.size - 1) }
@@ -102,9 +103,9 @@ fn reach(edges: Rows<Rotation>, closures: Rows<Run>, seeds: [Rotation]) -> Bits 
 }
 
 // Whether no edge leads out of any node's runs.
-spec fn are_closed(closures: Rows<Run>, edges: Rows<Rotation>) -> Bool {
+spec fn are_closed(closures: Rows<Run>, edges: BatchedRows<Rotation>) -> Bool {
   every owner in 0..closures.count() {
-    every node in 0..edges.count() {
+    every node in 0..edges.count {
       if covers(closures.row(owner), node) {
         every next in edges.row(node) { covers(closures.row(owner), Int(next)) }
       }

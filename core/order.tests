@@ -19,7 +19,7 @@ fn any_graph(edit rng: random.Rng) -> Rows<Rotation> {
 test "a walk finds everything that its edges lead to, and nothing else" (seed: Int) {
   var rng = random.new(seed)
   edges = any_graph(edit rng)
-  order = Order.new(edges)
+  order = Order.new(BatchedRows.of(edges))
   count = edges.count()
   seeds = List.filled_by(rng.below(4), _ => Rotation(rng.below(count)))
   var needed = List.filled_by(count, node => seeds.has(Rotation(node)))

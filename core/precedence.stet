@@ -3,7 +3,7 @@
 // A rotation that moves an applicant has to wait for the one that last moved them. It also has to
 // wait until each opening that they skip has a holder who outranks them, or else they and that
 // manager would rather have each other. So each entry of a ranking adds at most one edge.
-import ./batches { map_batches }
+import ./batched_rows { BatchedRows }
 import ./history { History }
 import ./ids { Rotation }
 import ./market { Choice, Market, Width }
@@ -15,12 +15,10 @@ pub fn find_prerequisites<W: Width>(
   market: Market<W>,
   found: Found<W>,
   history: History,
-) -> Rows<Rotation> {
-  Rows.joined(
-    map_batches(found.moves.count(), market.shortlists.sum(list => list.size), (start, end) => {
-      prerequisites_of(market, found, history, start, end)
-    })
-  )
+) -> BatchedRows<Rotation> {
+  BatchedRows<Rotation>.build(found.moves.count(), market.shortlists.item_count(), (start, end) => {
+    prerequisites_of(market, found, history, start, end)
+  })
 }
 
 simd fn prerequisites_of<W: Width>(
@@ -31,7 +29,12 @@ simd fn prerequisites_of<W: Width>(
   end: Size,
 ) -> Rows<Rotation> {
   (moves, spans) = (found.moves.items[..], found.spans[..])
-  var rows = Rows<Rotation>.new(), passed = List<Choice<W>>(), row = List<Rotation>()
+  most_edges = spans[found.moves.starts[start]..found.moves.starts[end]].sum(
+    span => Int(span.to.unpack() - span.from.unpack())
+  )
+  var rows = Rows<Rotation>.with_room(most_edges)
+  var passed = List<Choice<W>>()
+  var row = List<Rotation>()
 
   // This keeps repeats out of a row. It can start at 0, since rotation 0 needs nothing.
   var last_needed_by = List.filled(end, u32(0))
@@ -39,13 +42,14 @@ simd fn prerequisites_of<W: Width>(
     passed.clear()
     for at in Int(found.moves.starts[rotation])..Int(found.moves.starts[rotation + 1]) {
       if moves.get(at + 16) is some(soon) {
-        market.shortlists[Int(soon.applicant)].prefetch(spans[at + 16].to.unpack())
-        market.shortlists[Int(soon.applicant)].prefetch(spans[at + 16].to.unpack() + 16)
+        shortlist = market.shortlists.row(Int(soon.applicant))
+        shortlist.prefetch(spans[at + 16].to.unpack())
+        shortlist.prefetch(Int(spans[at + 16].to.unpack()) + 16)
       }
 
       span = spans[at]
       passed.extend(
-        market.shortlists[Int(moves[at].applicant)][span.from.unpack()..span.to.unpack()]
+        market.shortlists.row(Int(moves[at].applicant))[span.from.unpack()..span.to.unpack()]
       )
     }
 

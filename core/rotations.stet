@@ -49,13 +49,13 @@ pub fn find_rotations<W: Width>(market: Market<W>) -> Found<W> {
   var search = Search {
     holders: market.holders.map(holder => holder.applicant),
     ranks: market.holders.map(holder => holder.rank),
-    movers: List.filled_by(market.shortlists.size, at => Mover {
-      shortlist: market.shortlists[at],
+    movers: List.filled_by(market.shortlists.count, at => Mover {
+      shortlist: market.shortlists.row(at),
     }),
     found: Found<W> { moves: Rows.new(), spans: [] },
   }
 
-  for first in 0..market.shortlists.size {
+  for first in 0..market.shortlists.count {
     while search.movers[first].status == :waiting { search.follow(Applicant(first)) }
   }
 

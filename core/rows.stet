@@ -6,6 +6,12 @@ pub type Rows<T: Plain> { pub readonly starts: List<u32>, pub readonly items: Li
 
 pub fn Rows.new() -> Rows<T> { Rows { starts: [0], items: [] } }
 
+pub fn Rows.with_room(items: Size) -> Rows<T> {
+  var rows = Rows<T>.new()
+  rows.items.reserve_exact(items)
+  rows
+}
+
 pub fn Rows.filled(sizes: [u32], item: T) -> Rows<T> {
   var starts: List<u32> = [0], total: u32 = 0
   for size in sizes {
@@ -14,20 +20,6 @@ pub fn Rows.filled(sizes: [u32], item: T) -> Rows<T> {
   }
 
   Rows { starts, items: List.filled(total, item) }
-}
-
-// Returns the rows of each part in turn.
-pub fn Rows.joined(take parts: List<Rows<T>>) -> Rows<T> {
-  if parts.size == 1 { return parts.remove(0) }
-  var rows = Rows<T>.new()
-  rows.starts.reserve_exact(parts.sum(each => each.count()))
-  rows.items.reserve_exact(parts.sum(each => each.items.size))
-  for each in take parts {
-    for end in each.starts[1..] { rows.starts.push(u32(rows.items.size + end)) }
-    rows.items.extend(each.items)
-  }
-
-  rows
 }
 
 pub fn Rows.count(self) -> Size { @starts.size - 1 }
@@ -42,6 +34,13 @@ pub fn Rows.end_row(edit self) { @starts.push(u32(@items.size)) }
 pub fn Rows.add_row(edit self, row: [T]) {
   @items.extend(row)
   @end_row()
+}
+
+// Adds a row of copies of `item`, and returns it.
+pub fn Rows.add_filled(edit self, size: Size, item: T) -> edit [T] {
+  @items.grow_by(size, item)
+  @end_row()
+  @items.last_items(size)
 }
 
 pub fn Rows.replace_each(edit self, replacement: fn(T) -> T) {

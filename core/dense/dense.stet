@@ -1,10 +1,11 @@
 // Finds the starting plan and the shortlists from a table of every rank.
 import hint
-import ../batches { flat_map_batches }
+import ../batched_rows { BatchedRows }
 import ../ids { Applicant, Opening }
 import ../market { Choice, Market, Roster }
 import ../numbering { Numbering }
 import ../rankings { RankingError }
+import ../rows { Rows }
 import ./proposals { Preferences, propose_all }
 import ./rank_table { RankTable, max_side, tile_width }
 
@@ -25,16 +26,19 @@ pub fn market_of(
   var to_beat = List.filled(managers.size.round_up(tile_width), closed)
   for opening, holder in holders { to_beat[opening] = u16(min(holder.rank, closed)) }
 
-  shortlists = flat_map_batches(applicants.size, applicants.size * managers.size, (start, end) => {
+  work = applicants.size * managers.size
+  shortlists = BatchedRows<Choice<u16>>.build(applicants.size, work, (start, end) => {
     var offers = List.filled(to_beat.size, closed)
     var kept = List.filled(managers.size, Choice<u16> { opening: 0, rank: 0 })
-    List.filled_by(end - start, at => {
-      applicant = Applicant(start + at)
-      find_offers(edit offers, ranks, to_beat, start + at)
+    var batch = Rows<Choice<u16>>.with_room(applicants[start..end].sum(ranking => ranking.size))
+    for applicant in start..end {
+      find_offers(edit offers, ranks, to_beat, applicant)
       count =
-        keep_offered(edit kept, edit offers[..managers.size], applicant, applicants[start + at])
-      copy kept[..count]
-    })
+        keep_offered(edit kept, edit offers[..managers.size], applicants, Applicant(applicant))
+      batch.add_row(kept[..count])
+    }
+
+    batch
   })
 
   roster = Roster {
@@ -53,12 +57,19 @@ const already_listed: u16 = 0xffff
 simd fn find_offers(edit offers: [u16], ranks: RankTable, to_beat: [u16], applicant: Size) {
   require offers.size == to_beat.size
 
-  for tile in 0..offers.size / tile_width {
-    cell = ranks.cell(tile, applicant)
-    ranks.prefetch(tile, applicant + 4)
-    for lane in 0..tile_width {
-      opening = tile * tile_width + lane
-      offers[opening] = if cell[lane] -% 1 < to_beat[opening] { cell[lane] -% 1 } else { closed }
+  var first: Size = 0
+  for batch in ranks.tiles.batches {
+    cells = batch.items[applicant..]
+    for tile in 0..batch.count() {
+      cell = cells[tile * ranks.tile_size]
+      cells.prefetch(tile * ranks.tile_size + 4 + tile % 4)
+      limits = to_beat[first..first + tile_width]
+      edit ranked = offers[first..first + tile_width]
+      for lane in 0..tile_width {
+        ranked[lane] = if cell[lane] -% 1 < limits[lane] { cell[lane] -% 1 } else { closed }
+      }
+
+      first += tile_width
     }
   }
 }
@@ -67,12 +78,16 @@ simd fn find_offers(edit offers: [u16], ranks: RankTable, to_beat: [u16], applic
 fn keep_offered(
   edit kept: [Choice<u16>],
   edit offers: [u16],
+  applicants: [List<Opening>],
   applicant: Applicant,
-  ranking: [Opening],
 ) -> Size {
+  require offers.size <= max_side
+
   hint.no_inline()
   var count: Size = 0
-  for opening in ranking {
+  next = applicants[min(Int(applicant) + 1, applicants.size - 1)][..]
+  for at, opening in applicants[Int(applicant)] {
+    next.prefetch(at)
     edit offer = offers.get(Int(opening)) else fail RankingError.unknown_opening(applicant, opening)
     rank = replace(edit offer, already_listed)
     if rank == already_listed { fail RankingError.repeated_opening(applicant, opening) }

@@ -1,11 +1,13 @@
 // Finds the starting plan and the shortlists without a table of every rank. In a large market with
 // short lists few people can ever move, so only they get a shortlist.
-import ../batches { batch_size, flat_map_batches }
+import ../batched_rows { BatchedRows }
+import ../batches { batch_size }
 import ../bits { Bits }
 import ../ids { Applicant, Opening, nobody, nowhere }
 import ../market { Choice, Holder, Market, Roster }
 import ../numbering { Numbering }
 import ../rankings { check_ids, prefetch_ranking }
+import ../rows { Rows }
 import ./ranks { Ranks }
 import ./rounds { Hire, propose_in_rounds }
 
@@ -27,8 +29,8 @@ pub fn market_of(
     movers[mover] = hire
   }
 
-  shortlists = flat_map_batches(movers.size, 100 * movers.size, (start, end) => {
-    movers[start..end].map(hire => shortlist_of(hire, applicants, lookup, hires, roster.openings))
+  shortlists = BatchedRows<Choice<u32>>.build(movers.size, 100 * movers.size, (start, end) => {
+    shortlists_of(movers[start..end], applicants, lookup, hires, roster.openings)
   })
 
   (Market { holders, shortlists }, roster)
@@ -109,21 +111,25 @@ fn find_fates(next: [Opening]) -> List<Fate> {
   fates
 }
 
-// It stops short of a settled opening, which the applicant can neither take nor pass.
-simd fn shortlist_of(
-  hire: Hire,
+// Each stops short of a settled opening, which its applicant can neither take nor pass.
+simd fn shortlists_of(
+  movers: [Hire],
   applicants: [List<Opening>],
   lookup: Ranks,
   hires: [Hire],
   openings: Numbering,
-) -> List<Choice<u32>> {
-  var shortlist = List<Choice<u32>>()
-  for opening in applicants[Int(hire.applicant)][hire.at + 1..] {
-    rank = lookup.rank(Int(opening), hire.applicant)
-    if rank >= hires[Int(opening)].rank { continue }
-    number = openings.number_of(Int(opening)) else break
-    shortlist.push(Choice { opening: u32(number), rank })
+) -> Rows<Choice<u32>> {
+  var shortlists = Rows<Choice<u32>>.new()
+  for mover in movers {
+    for opening in applicants[Int(mover.applicant)][mover.at + 1..] {
+      rank = lookup.rank(Int(opening), mover.applicant)
+      if rank >= hires[Int(opening)].rank { continue }
+      number = openings.number_of(Int(opening)) else break
+      shortlists.push(Choice { opening: u32(number), rank })
+    }
+
+    shortlists.end_row()
   }
 
-  shortlist
+  shortlists
 }

@@ -1,0 +1,35 @@
+// Rows that are built in batches on every core, and then stay in those batches.
+import parallel
+import ./batches { batch_bits }
+import ./rows { Rows }
+
+// Each batch but the last has 2^bits rows.
+pub type BatchedRows<T: Plain> {
+  pub readonly count: Size,
+  bits: Int where 0 <= it <= 32,
+  pub readonly batches: List<Rows<T>>,
+}
+
+// `build(start, end)` returns those rows.
+pub fn BatchedRows.build<T: Plain, E>(
+  count: Size,
+  work: Int,
+  build: pure fn(Size, Size) -> Rows<T> fails E,
+) -> BatchedRows<T> fails E {
+  bits = batch_bits(count, work)
+  batches = parallel.filled_by(
+    count.ceil_div(1 << bits),
+    at => build(at << bits, min((at + 1) << bits, count)),
+  )
+  BatchedRows { count, bits, batches }
+}
+
+pub fn BatchedRows.of(take rows: Rows<T>) -> BatchedRows<T> {
+  BatchedRows { count: rows.count(), bits: 32, batches: [rows] }
+}
+
+pub inline fn BatchedRows.row(self, index: Size) -> [T] {
+  @batches[index >> @bits].row(index & ((1 << @bits) - 1))
+}
+
+pub fn BatchedRows.item_count(self) -> Size { @batches.sum(rows => rows.items.size) }
