@@ -12,6 +12,10 @@ pub inline fn Bits.has(self, number: Size) -> Bool {
 
 pub inline fn Bits.add(edit self, number: Size) { @words[number / 64] |= u64(1) << (number % 64) }
 
+pub inline fn Bits.remove(edit self, number: Size) {
+  @words[number / 64] &= ~(u64(1) << (number % 64))
+}
+
 pub fn Bits.add_range(edit self, start: Size, end: Size) {
   require start <= end <= @limit
 

@@ -7,6 +7,9 @@ import ./rows { Buckets, Rows }
 import ./subset { Subset }
 
 pub type Holders {
+  // The ids of the openings that have several. The roster has the answers for the others.
+  contested: Bits,
+
   // The holders of each of the market's openings by position, which is from the last to the first.
   by_opening: Rows<Applicant>,
 
@@ -35,7 +38,13 @@ pub fn Holders.new(roster: Roster, start: [Holder], moves: [Placement], is_dense
     by_opening.replace_each(number => Applicant(roster.applicants.id_of(Int(number))))
   }
 
+  var contested = Bits.new(roster.hired.size)
+  for number, count in holder_counts {
+    if count > 1 { contested.add(roster.openings.id_of(number)) }
+  }
+
   Holders {
+    contested,
     by_opening,
     positions: positions.into_rows(),
     pairs: if is_dense { Subset.of(pairs) } else { none },
@@ -51,7 +60,10 @@ inline fn visit_backward(start: [Holder], moves: [Placement], visit: fn(Applican
 
 pub inline fn Holders.of(self, roster: Roster, opening: Opening) -> [Applicant] {
   at = Int(opening)
-  if roster.openings.number_of(at) is some(row) { return @by_opening.row(row) }
+  if @contested.has(at) and roster.openings.number_of(at) is some(row) {
+    return @by_opening.row(row)
+  }
+
   roster.hired[at..at + Int(roster.hired[at] != nobody)]
 }
 
@@ -64,22 +76,20 @@ pub fn Holders.positions_of(self, roster: Roster, opening: Opening) -> (Size, Si
 // Whether some stable plan has the placement. None has one with an unknown id.
 pub inline fn Holders.has(self, roster: Roster, placement: Placement) -> Bool {
   (applicant, opening) = (Int(placement.applicant), Int(placement.opening))
-  if applicant >= roster.applicants.id_count or opening >= roster.hired.size { return false }
+  if not roster.knows(placement) { return false }
   if @pairs is some(pairs) { return pairs.has(applicant * roster.hired.size + opening) }
-  if roster.openings.number_of(opening) is none {
-    return roster.hired[opening] == placement.applicant
-  }
+  if not @contested.has(opening) { return roster.hired[opening] == placement.applicant }
 
   @search_for(roster, placement) is not none
 }
 
-// Returns none if no stable plan has the placement, or its opening isn't in the market.
+// Returns none if no stable plan has the placement, or if every one does.
 pub inline fn Holders.position(self, roster: Roster, placement: Placement) -> Size? {
+  (applicant, opening) = (Int(placement.applicant), Int(placement.opening))
+  if not roster.knows(placement) or not @contested.has(opening) { return none }
   pairs = @pairs else return @search_for(roster, placement)
-  if not @has(roster, placement) { return none }
-  @positions.items[
-    pairs.count_below(Int(placement.applicant) * roster.hired.size + Int(placement.opening))
-  ]
+  pair = applicant * roster.hired.size + opening
+  if pairs.has(pair) { @positions.items[pairs.count_below(pair)] } else { none }
 }
 
 fn Holders.search_for(self, roster: Roster, placement: Placement) -> Size? {

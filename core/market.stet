@@ -52,3 +52,7 @@ pub fn Roster.with_ids(self, numbered: Placement) -> Placement {
     opening: Opening(@openings.id_of(Int(numbered.opening))),
   }
 }
+
+pub inline fn Roster.knows(self, placement: Placement) -> Bool {
+  Int(placement.applicant) < @applicants.id_count and Int(placement.opening) < @hired.size
+}

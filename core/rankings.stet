@@ -1,5 +1,6 @@
 // What can be wrong with the rankings.
 import ./batches { map_batches }
+import ./bits { Bits }
 import ./ids { Applicant, Opening }
 
 // Ids, ranks and positions are packed into 32 bits, and the largest value stands for "none".
@@ -37,41 +38,81 @@ pub fn fits<T: Plain>(rankings: [List<T>], limit: Int) -> Bool {
   rankings.size <= limit and entry_count(rankings) <= limit
 }
 
-// Fails with the managers' first fault, or else the applicants'.
-pub fn check_ids(applicants: [List<Opening>], managers: [List<Applicant>]) {
-  check_side(managers, applicants.size, id => u32(id)) catch fault {
-    (owner, id) = (Opening(fault.owner), Applicant(fault.id))
-    if fault.id < applicants.size { fail RankingError.repeated_applicant(owner, id) }
-    fail RankingError.unknown_applicant(owner, id)
-  }
-
-  check_side(applicants, managers.size, id => u32(id)) catch fault {
-    (owner, id) = (Applicant(fault.owner), Opening(fault.id))
-    if fault.id < managers.size { fail RankingError.repeated_opening(owner, id) }
-    fail RankingError.unknown_opening(owner, id)
+// Fails with the first fault in these managers' rankings.
+pub fn check_managers(managers: [List<Applicant>], start: Size, end: Size, applicant_count: Size) {
+  var checker = Checker.new(applicant_count)
+  for owner in start..end {
+    id = checker.first_fault(managers, owner, id => u32(id)) else continue
+    if Int(id) < applicant_count { fail RankingError.repeated_applicant(Opening(owner), id) }
+    fail RankingError.unknown_applicant(Opening(owner), id)
   }
 }
 
-type Fault { owner: Size, id: u32 }
-
-fn check_side<T: Plain>(rankings: [List<T>], id_count: Size, number: pure fn(T) -> u32) {
-  _ = map_batches(rankings.size, 10 * rankings.size, (start, end) => {
-    // Each ranking marks its ids with a stamp of its own, so these are seldom cleared.
-    var stamps = List.filled(id_count, u16(0)), stamp: u16 = 0
-    for owner in start..end {
-      if rankings.get(owner + 8) is some(soon) { prefetch_ranking(soon) }
-      if stamp == u16.max_value() {
-        stamps.fill(0)
-        stamp = 0
-      }
-
-      stamp += 1
-      for id in rankings[owner] {
-        edit last = stamps.get(number(id)) else fail Fault { owner, id: number(id) }
-        if replace(edit last, stamp) == stamp { fail Fault { owner, id: number(id) } }
-      }
+// Fails with the first fault in these applicants' rankings. Each good one is passed to `visit`,
+// while it's still in the cache.
+pub fn check_applicants(
+  applicants: [List<Opening>],
+  start: Size,
+  end: Size,
+  opening_count: Size,
+  visit: fn(Applicant, [Opening]),
+) {
+  var checker = Checker.new(opening_count)
+  for owner in start..end {
+    if checker.first_fault(applicants, owner, id => u32(id)) is some(id) {
+      if Int(id) < opening_count { fail RankingError.repeated_opening(Applicant(owner), id) }
+      fail RankingError.unknown_opening(Applicant(owner), id)
     }
-  })
+
+    visit(Applicant(owner), applicants[owner])
+  }
+}
+
+// This many stamps stay in the nearest cache. Ids share them, so a repeated stamp is only a
+// suspicion.
+const stamp_count = 1 << 15
+
+// Each ranking marks its ids with a new stamp, so that those seldom have to be cleared.
+type Checker { stamps: List<u8>, stamp: u8 = 0, listed: Bits }
+
+fn Checker.new(id_count: Size) -> Checker {
+  Checker { stamps: List.filled(min(id_count, stamp_count), 0), listed: Bits.new(id_count) }
+}
+
+// Returns the first id on a ranking that's unknown or repeated.
+inline fn Checker.first_fault<T: Plain>(
+  edit self,
+  rankings: [List<T>],
+  owner: Size,
+  number: pure fn(T) -> u32,
+) -> T? {
+  rankings.prefetch(owner + 48)
+  if rankings.get(owner + 12) is some(soon) { prefetch_ranking(soon) }
+  if @stamp == u8.max_value() {
+    @stamps.fill(0)
+    @stamp = 0
+  }
+
+  @stamp += 1
+  for id in rankings[owner] {
+    if number(id) >= @listed.limit
+        or replace(edit @stamps[number(id) % stamp_count], @stamp) == @stamp {
+      return look_closely(edit @listed, rankings[owner], number)
+    }
+  }
+
+  none
+}
+
+// `listed` is left clear if there's no fault.
+fn look_closely<T: Plain>(edit listed: Bits, ranking: [T], number: pure fn(T) -> u32) -> T? {
+  for id in ranking {
+    if number(id) >= listed.limit or listed.has(number(id)) { return id }
+    listed.add(number(id))
+  }
+
+  for id in ranking { listed.remove(number(id)) }
+  none
 }
 
 // Starts to load a ranking of the usual length into the cache.

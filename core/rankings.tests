@@ -1,15 +1,17 @@
+import ./sparse/sparse
+
 test "an id that doesn't exist is refused" {
-  expect check_ids([[0], [1]], [[0]]) fails :unknown_opening(1, 1)
-  expect check_ids([[0]], [[0], [1]]) fails :unknown_applicant(1, 1)
-  expect check_ids([[0xffff_ffff]], [[]]) fails :unknown_opening(0, 0xffff_ffff)
-  expect check_ids([[]], [[0xffff_ffff]]) fails :unknown_applicant(0, 0xffff_ffff)
+  expect sparse.market_of([[0], [1]], [[0]]) fails :unknown_opening(1, 1)
+  expect sparse.market_of([[0]], [[0], [1]]) fails :unknown_applicant(1, 1)
+  expect sparse.market_of([[0xffff_ffff]], [[]]) fails :unknown_opening(0, 0xffff_ffff)
+  expect sparse.market_of([[]], [[0xffff_ffff]]) fails :unknown_applicant(0, 0xffff_ffff)
 }
 
 test "a repeat is refused, even if the other side didn't list its owner" {
-  expect check_ids([[1, 0, 1]], [[0], [0]]) fails :repeated_opening(0, 1)
-  expect check_ids([[1, 0, 1]], [[], []]) fails :repeated_opening(0, 1)
-  expect check_ids([[0], [0]], [[1, 0, 1]]) fails :repeated_applicant(0, 1)
-  expect check_ids([[], []], [[1, 0, 1]]) fails :repeated_applicant(0, 1)
+  expect sparse.market_of([[1, 0, 1]], [[0], [0]]) fails :repeated_opening(0, 1)
+  expect sparse.market_of([[1, 0, 1]], [[], []]) fails :repeated_opening(0, 1)
+  expect sparse.market_of([[0], [0]], [[1, 0, 1]]) fails :repeated_applicant(0, 1)
+  expect sparse.market_of([[], []], [[1, 0, 1]]) fails :repeated_applicant(0, 1)
 }
 
 test "the size limit counts both rankings and their entries" {

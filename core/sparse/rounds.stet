@@ -7,8 +7,9 @@ import parallel
 import ../batches { batch_size, map_batches }
 import ../ids { Applicant, Opening, nobody }
 import ../market { unranked }
-import ../rankings { prefetch_ranking }
+import ../rankings { check_applicants }
 import ../rows { Buckets }
+import ./crowd { Crowd, Seeker }
 import ./ranks { Ranks }
 
 // Who holds an opening, how its manager ranks them, and where it is on their own list.
@@ -25,6 +26,7 @@ const min_round = 256
 // Openings are put in order only as far as blocks of this many.
 const block_size = 16
 
+// Also checks the applicants' rankings. A region has 2^region_bits openings.
 pub fn propose_in_rounds(
   applicants: [List<Opening>],
   ranks: Ranks,
@@ -37,11 +39,10 @@ pub fn propose_in_rounds(
   bounds = List.filled_by(region_count + 1, region => min(region << region_bits, hires.size))
   var sent = map_batches(applicants.size, 10 * applicants.size, (start, end) => {
     var mail: Mail = List.filled(region_count, [])
-    for applicant in start..end {
-      if applicants.get(applicant + 16) is some(soon) { soon.prefetch(0) }
-      opening = u32(applicants[applicant].first() else continue)
-      mail[Int(opening) >> region_bits].push(Proposal { applicant: Applicant(applicant), opening })
-    }
+    check_applicants(applicants, start, end, hires.size, (applicant, ranking) => {
+      opening = u32(ranking.first() else return)
+      mail[Int(opening) >> region_bits].push(Proposal { applicant, opening })
+    })
 
     mail
   })
@@ -86,42 +87,33 @@ simd fn hear(
 ) {
   require 0 <= region_bits <= 32
 
-  // Seekers go in groups, so that all of a group's lists can be on their way from memory at once.
-  var seekers = List<Proposal>(), displaced = List<Proposal>(), heard: Size = 0
-  while heard < inbox.size or not displaced.is_empty() {
-    swap(edit seekers, edit displaced)
-    displaced.clear()
-    newcomers = inbox[heard..].first_items(64)
-    seekers.extend(newcomers)
-    heard += newcomers.size
-    for turn, seeker in seekers {
-      if inbox.get(heard + turn) is some(later) { applicants.prefetch(Int(later.applicant)) }
-      if seekers.get(turn + 6) is some(soon) {
-        applicants[Int(soon.applicant)].prefetch(soon.at)
-        applicants[Int(soon.applicant)].prefetch(Int(soon.at) + 6)
-        prefetch_ranking(ranks.managers[soon.opening])
-      }
-
-      applicant = seeker.applicant
-      ranking = applicants[Int(applicant)][..]
-      for at in Int(seeker.at)..ranking.size {
-        opening = u32(ranking[at])
-        edit hire = hires.get(opening - first) else {
-          mail[Int(opening) >> region_bits].push(Proposal { applicant, opening, at: u32(at) })
-          break
-        }
-
-        rank = ranks.rank(opening, applicant)
-        if rank < hire.rank {
-          if hire.applicant != nobody {
-            applicants.prefetch(Int(hire.applicant))
-            displaced.push(Proposal { applicant: hire.applicant, opening, at: hire.at + 1 })
-          }
-
-          hire = Hire { applicant, rank, at: u32(at) }
-          break
-        }
-      }
+  var seekers = Crowd.new(applicants, ranks), displaced = List<Hire>(), heard: Size = 0
+  while heard < inbox.size or not seekers.is_empty() {
+    while heard < inbox.size and seekers.has_room() {
+      seekers.admit(Seeker { applicant: inbox[heard].applicant, at: inbox[heard].at })
+      heard += 1
     }
+
+    seekers.aim(seeker => {
+      Seeker { applicant, opening, at, .. } = seeker
+      hires.prefetch(opening - first)
+      if 0 <= opening - first < hires.size { return true }
+      mail[Int(opening) >> region_bits].push(Proposal { applicant, opening, at })
+      false
+    })
+
+    seekers.ask((seeker, rank) => {
+      edit hire = hires[seeker.opening - first]
+      if rank >= hire.rank { return true }
+      if hire.applicant != nobody { displaced.push(hire) }
+      hire = Hire { applicant: seeker.applicant, rank, at: seeker.at }
+      false
+    })
+
+    for hire in displaced {
+      seekers.admit(Seeker { applicant: hire.applicant, at: hire.at + 1 })
+    }
+
+    displaced.clear()
   }
 }

@@ -1,13 +1,14 @@
 // Finds the starting plan and the shortlists without a table of every rank. In a large market with
 // short lists few people can ever move, so only they get a shortlist.
 import ../batched_rows { BatchedRows }
-import ../batches { batch_size }
+import ../batches { batch_size, map_batches }
 import ../bits { Bits }
 import ../ids { Applicant, Opening, nobody, nowhere }
 import ../market { Choice, Holder, Market, Roster }
 import ../numbering { Numbering }
-import ../rankings { check_ids, prefetch_ranking }
+import ../rankings { check_managers, prefetch_ranking }
 import ../rows { Rows }
+import ./crowd { Crowd, Seeker }
 import ./ranks { Ranks }
 import ./rounds { Hire, propose_in_rounds }
 
@@ -16,11 +17,17 @@ pub fn market_of(
   applicants: [List<Opening>],
   managers: [List<Applicant>],
 ) -> (Market<u32>, Roster) {
-  check_ids(applicants, managers)
+  _ = map_batches(managers.size, 10 * managers.size, (start, end) => {
+    check_managers(managers, start, end, applicants.size)
+  })
+
   lookup = Ranks.new(managers)
-  region_bits = (batch_size(managers.size, 10 * applicants.size) - 1).bit_width()
+
+  // Regions are larger than other batches, so that fewer proposals have to cross between them.
+  region_bits = min(batch_size(managers.size, 10 * applicants.size).bit_width() + 1, 32)
   hires = propose_in_rounds(applicants, lookup, region_bits)
-  roster = roster_of(hires, find_fates(next_choices(applicants, lookup, hires)), applicants.size)
+  roster =
+    roster_of(hires, unsettled_openings(next_choices(applicants, lookup, hires)), applicants.size)
   var holders = List<Holder>(), movers = List.filled(roster.applicants.size, Hire {})
   for number in 0..roster.openings.size {
     hire = hires[roster.openings.id_of(number)]
@@ -36,13 +43,11 @@ pub fn market_of(
   (Market { holders, shortlists }, roster)
 }
 
-fn roster_of(hires: [Hire], fates: [Fate], applicant_count: Size) -> Roster {
+fn roster_of(hires: [Hire], unsettled: [u32], applicant_count: Size) -> Roster {
   var applicants = Bits.new(applicant_count), openings = Bits.new(hires.size)
-  for opening, fate in fates {
-    if fate == :may_change {
-      applicants.add(Int(hires[opening].applicant))
-      openings.add(opening)
-    }
+  for opening in unsettled {
+    applicants.add(Int(hires[opening].applicant))
+    openings.add(opening)
   }
 
   Roster {
@@ -53,7 +58,7 @@ fn roster_of(hires: [Hire], fates: [Fate], applicant_count: Size) -> Roster {
 }
 
 // Returns the next choice of each opening's holder, or `nowhere`.
-fn next_choices(applicants: [List<Opening>], lookup: Ranks, hires: [Hire]) -> List<Opening> {
+pub fn next_choices(applicants: [List<Opening>], lookup: Ranks, hires: [Hire]) -> List<Opening> {
   var next = List.filled(hires.size, nowhere)
   next.parallel_chunks(batch_size(hires.size, 10 * hires.size), (first, edit batch) => {
     fill_next_choices(edit batch, first, applicants, lookup, hires)
@@ -69,46 +74,48 @@ simd fn fill_next_choices(
   lookup: Ranks,
   hires: [Hire],
 ) {
-  for held in first..first + next.size {
-    if hires.get(held + 16) is some(later) { applicants.prefetch(Int(later.applicant)) }
-    if hires.get(held + 8) is some(soon) and soon.applicant != nobody {
-      applicants[Int(soon.applicant)].prefetch(Int(soon.at) + 1)
-      applicants[Int(soon.applicant)].prefetch(Int(soon.at) + 10)
+  var seekers = Crowd.new(applicants, lookup), admitted: Size = 0
+  while admitted < next.size or not seekers.is_empty() {
+    while admitted < next.size and seekers.has_room() {
+      Hire { applicant, at, .. } = hires[first + admitted]
+      if applicant != nobody {
+        seekers.admit(Seeker { applicant, at: at + 1, tag: u32(admitted) })
+      }
+
+      admitted += 1
     }
 
-    hire = hires[held]
-    if hire.applicant == nobody { continue }
-    for opening in applicants[Int(hire.applicant)][hire.at + 1..] {
-      if lookup.rank(Int(opening), hire.applicant) < hires[Int(opening)].rank {
-        next[held - first] = opening
-        break
-      }
-    }
+    seekers.aim(seeker => {
+      hires.prefetch(seeker.opening)
+      true
+    })
+
+    seekers.ask((seeker, rank) => {
+      is_refused = rank >= hires[seeker.opening].rank
+      next[seeker.tag] = if is_refused { nowhere } else { Opening(seeker.opening) }
+      is_refused
+    })
   }
 }
 
-// An opening can only change hands if next choices lead from it to a circle.
-type Fate = unknown | may_change | settled
-
-fn find_fates(next: [Opening]) -> List<Fate> {
-  var fates = List.filled(next.size, Fate.unknown)
-  for first in 0..next.size {
-    // The path is marked as it's followed, so one that meets itself is already marked correctly.
-    var end = Opening(first)
-    while end != nowhere and fates[Int(end)] == :unknown {
-      fates[Int(end)] = :may_change
-      end = next[Int(end)]
+// An opening can only change hands if next choices lead from it to a circle. Each pass has every
+// opening look twice as far along its path, and drops those that see the end of it.
+pub fn unsettled_openings(take ahead: List<Opening>) -> List<u32> {
+  var unsettled = List.filled_by(ahead.size, opening => u32(opening))
+  loop {
+    var kept: Size = 0
+    for at in 0..unsettled.size {
+      opening = unsettled[at]
+      near = ahead[opening]
+      far = ahead[if near == nowhere { opening } else { u32(near) }]
+      ahead[opening] = far
+      unsettled[kept] = opening
+      kept += Int(far != nowhere)
     }
 
-    if end != nowhere and fates[Int(end)] == :may_change { continue }
-    var opening = Opening(first)
-    while opening != end {
-      fates[Int(opening)] = :settled
-      opening = next[Int(opening)]
-    }
+    if kept == unsettled.size { return unsettled }
+    unsettled.truncate(kept)
   }
-
-  fates
 }
 
 // Each stops short of a settled opening, which its applicant can neither take nor pass.
@@ -120,8 +127,16 @@ simd fn shortlists_of(
   openings: Numbering,
 ) -> Rows<Choice<u32>> {
   var shortlists = Rows<Choice<u32>>.new()
-  for mover in movers {
-    for opening in applicants[Int(mover.applicant)][mover.at + 1..] {
+  for turn, mover in movers {
+    if movers.get(turn + 2) is some(later) { applicants.prefetch(Int(later.applicant)) }
+    if movers.get(turn + 1) is some(soon) { prefetch_ranking(applicants[Int(soon.applicant)]) }
+    rest = applicants[Int(mover.applicant)][mover.at + 1..]
+    for opening in rest {
+      hires.prefetch(Int(opening))
+      prefetch_ranking(lookup.managers[Int(opening)])
+    }
+
+    for opening in rest {
       rank = lookup.rank(Int(opening), mover.applicant)
       if rank >= hires[Int(opening)].rank { continue }
       number = openings.number_of(Int(opening)) else break
