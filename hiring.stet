@@ -78,21 +78,21 @@ fn StablePlans.of<W: Width>(
 ) -> StablePlans {
   (applicant_count, opening_count) = (roster.applicants.id_count, roster.openings.id_count)
   found = find_rotations(movers)
-  work = 100 * (found.moves.items.size + opening_count)
-  ((order, handovers), (holders, checkpoints)) = run_both(
+  work = 10 * (found.moves.items.size + opening_count)
+  (holders, (past, checkpoints)) = run_both(
     work,
-    () => {
-      past = History.new(movers.holders, found)
-      (Order.new(find_prerequisites(movers, found, past)), past.into_handovers())
-    },
+    () => Holders.new(roster, movers.holders, found.moves.items, is_dense),
     () => run_both(
       work,
-      () => Holders.new(roster, movers.holders, found.moves.items, is_dense),
+      () => History.new(movers.holders, found),
       () => find_checkpoints(roster, found.moves),
     ),
   )
 
+  // The shortlists and the spans are freed here, before the graph's other tables are made.
   var moves_by_rotation = take found.moves
+  prerequisites =
+    find_prerequisites(take movers.shortlists, moves_by_rotation, take found.spans, past)
   if not is_dense {
     moves_by_rotation.replace_each(move => roster.with_ids(move))
   }
@@ -103,9 +103,9 @@ fn StablePlans.of<W: Width>(
     starting_plan: checkpoints[0].plan,
     roster,
     moves_by_rotation,
-    order,
+    order: Order.new(prerequisites),
     holders,
-    handovers,
+    handovers: past.into_handovers(),
     checkpoints,
   }
 }

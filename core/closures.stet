@@ -9,12 +9,22 @@ import ./rows { Rows }
 // The nodes start..end.
 pub data Run { start: u32, end: u32 }
 
-pub data Closures {
-  // Each node's runs in ascending order, or none if its closure wasn't worth keeping.
+// A node has an empty row, or none, if its closure wasn't worth keeping.
+pub type Closures {
   runs: Rows<Run>,
 
-  // The graph's edges, without those that the closures show to be implied by others.
-  thinned: Rows<Rotation>,
+  // The node's edges, without those that its others imply.
+  direct: Rows<Rotation>,
+}
+
+// Returns a node's closure in ascending order, or nothing if it isn't known.
+pub fn Closures.of(self, node: Size) -> [Run] {
+  if node < @runs.count() { @runs.row(node) } else { [] }
+}
+
+// Returns enough of a node's edges to lead to all that they do.
+pub fn Closures.thinned(self, edges: BatchedRows<Rotation>, node: Size) -> [Rotation] {
+  if @of(node).is_empty() { edges.row(node) } else { @direct.row(node) }
 }
 
 // This keeps the work for each edge constant. A node that needs more is left to be walked.
@@ -22,19 +32,19 @@ const max_steps = 64
 
 // `budget` is about how many runs may be kept in all.
 pub fn find_closures(edges: BatchedRows<Rotation>, budget: Size) -> Closures {
-  var runs = Rows<Run>.new(), thinned = Rows<Rotation>.new(), closure = Closure {}
+  var runs = Rows<Run>.new(), direct = Rows<Rotation>.new(), closure = Closure {}
   for node in 0..edges.count {
-    row = edges.row(node)
-    if runs.items.size < budget and closure.find(u32(node), row, runs) {
+    if runs.items.size >= budget { break }
+    if closure.find(u32(node), edges.row(node), runs) {
       runs.add_row(closure.runs)
-      thinned.add_row(closure.edges)
+      direct.add_row(closure.edges)
     } else {
       runs.end_row()
-      thinned.add_row(row)
+      direct.end_row()
     }
   }
 
-  Closures { runs, thinned }
+  Closures { runs, direct }
 }
 
 // `edges` are those that added something to the runs.

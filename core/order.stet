@@ -8,29 +8,34 @@ import ./rows { Buckets, Rows }
 pub type Order {
   // Each rotation's direct prerequisites.
   pub readonly earlier: BatchedRows<Rotation>,
-  earlier_closures: Rows<Run>,
+  earlier_closures: Closures,
 
   // Enough of those edges, reversed. Rotations are numbered from the last here, so that these edges
   // lead to lower numbers too.
   later: BatchedRows<Rotation>,
-  later_closures: Rows<Run>,
+  later_closures: Closures,
 }
 
 pub fn Order.new(take earlier: BatchedRows<Rotation>) -> Order {
   // Each direction's closures may take a quarter as much memory as the edges.
   budget = earlier.item_count() / 8
-  Closures { runs: earlier_closures, thinned } = find_closures(earlier, budget)
-  later = BatchedRows.of(mirrored(thinned))
-  Order { earlier, earlier_closures, later_closures: find_closures(later, budget).runs, later }
+  earlier_closures = find_closures(earlier, budget)
+  later = BatchedRows.of(mirrored(earlier, earlier_closures))
+  Order { earlier, earlier_closures, later_closures: find_closures(later, budget), later }
 }
 
-fn mirrored(edges: Rows<Rotation>) -> Rows<Rotation> {
-  last = edges.count() - 1
-  var sizes = List.filled(edges.count(), u32(0))
-  for next in edges.items { sizes[last - Int(next)] += 1 }
+fn mirrored(edges: BatchedRows<Rotation>, closures: Closures) -> Rows<Rotation> {
+  last = edges.count - 1
+  var sizes = List.filled(edges.count, u32(0))
+  for node in 0..edges.count {
+    for next in closures.thinned(edges, node) { sizes[last - Int(next)] += 1 }
+  }
+
   var reversed = Buckets<Rotation>.new(sizes, 0)
-  for node in 0..edges.count() {
-    for next in edges.row(node) { reversed.add(last - Int(next), Rotation(last - node)) }
+  for node in 0..edges.count {
+    for next in closures.thinned(edges, node) {
+      reversed.add(last - Int(next), Rotation(last - node))
+    }
   }
 
   reversed.into_rows()
@@ -72,7 +77,7 @@ pub fn Cut.mixed_range(self) -> (Size, Size) {
   if @is_mirrored { (@reached.limit - end, @reached.limit - start) } else { (start, end) }
 }
 
-fn reach(edges: BatchedRows<Rotation>, closures: Rows<Run>, seeds: [Rotation]) -> Bits {
+fn reach(edges: BatchedRows<Rotation>, closures: Closures, seeds: [Rotation]) -> Bits {
   tested claim every seed in seeds { result.has(Int(seed)) }
   tested claim if are_closed(closures, edges) {
     every node in 0..edges.count {
@@ -90,7 +95,7 @@ fn reach(edges: BatchedRows<Rotation>, closures: Rows<Run>, seeds: [Rotation]) -
     node = Int(rotation)
     if reached.has(node) { continue }
     reached.add(node)
-    runs = closures.row(node)
+    runs = closures.of(node)
     for run in runs { reached.add_range(run.start, run.end) }
     if runs.is_empty() {
       for next in edges.row(node) {
@@ -103,11 +108,11 @@ fn reach(edges: BatchedRows<Rotation>, closures: Rows<Run>, seeds: [Rotation]) -
 }
 
 // Whether no edge leads out of any node's runs.
-spec fn are_closed(closures: Rows<Run>, edges: BatchedRows<Rotation>) -> Bool {
-  every owner in 0..closures.count() {
+spec fn are_closed(closures: Closures, edges: BatchedRows<Rotation>) -> Bool {
+  every owner in 0..edges.count {
     every node in 0..edges.count {
-      if covers(closures.row(owner), node) {
-        every next in edges.row(node) { covers(closures.row(owner), Int(next)) }
+      if covers(closures.of(owner), node) {
+        every next in edges.row(node) { covers(closures.of(owner), Int(next)) }
       }
     }
   }

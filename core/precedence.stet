@@ -5,60 +5,61 @@
 // manager would rather have each other. So each entry of a ranking adds at most one edge.
 import ./batched_rows { BatchedRows }
 import ./history { History }
-import ./ids { Rotation }
-import ./market { Choice, Market, Width }
-import ./rotations { Found }
+import ./ids { Placement, Rotation }
+import ./market { Choice, Width }
+import ./rankings { prefetch_ranking }
+import ./rotations { Span }
 import ./rows { Rows }
 
 // Returns a row of direct prerequisites for each rotation.
 pub fn find_prerequisites<W: Width>(
-  market: Market<W>,
-  found: Found<W>,
+  take shortlists: BatchedRows<Choice<W>>,
+  moves: Rows<Placement>,
+  take spans: List<Span<W>>,
   history: History,
 ) -> BatchedRows<Rotation> {
-  BatchedRows<Rotation>.build(found.moves.count(), market.shortlists.item_count(), (start, end) => {
-    prerequisites_of(market, found, history, start, end)
+  trail = Trail { shortlists, moves: moves.items, spans }
+  BatchedRows<Rotation>.build(moves.count(), shortlists.item_count(), (start, end) => {
+    most_edges = spans[moves.starts[start]..moves.starts[end]].sum(span => span.size())
+    var rows = Rows<Rotation>.with_room(most_edges)
+    var passed = List<Choice<W>>(), row = List<Rotation>()
+
+    // This keeps repeats out of a row. It can start at 0, since rotation 0 needs nothing.
+    var last_needed_by = List.filled(end, u32(0))
+    for rotation in start..end {
+      passed.clear()
+      for move in moves.starts[rotation]..moves.starts[rotation + 1] {
+        trail.prefetch(Int(move) + 24)
+        passed.extend(trail.passed_by(move))
+      }
+
+      row.grow_to(passed.size, 0)
+      edit needed = row[..passed.size]
+      history.find_firsts(passed, edit needed)
+      count = drop_repeats(edit needed, edit last_needed_by, u32(rotation))
+      rows.add_row(needed[..count])
+    }
+
+    rows.release_room(most_edges)
+    rows
   })
 }
 
-simd fn prerequisites_of<W: Width>(
-  market: Market<W>,
-  found: Found<W>,
-  history: History,
-  start: Size,
-  end: Size,
-) -> Rows<Rotation> {
-  (moves, spans) = (found.moves.items[..], found.spans[..])
-  most_edges = spans[found.moves.starts[start]..found.moves.starts[end]].sum(
-    span => Int(span.to.unpack() - span.from.unpack())
-  )
-  var rows = Rows<Rotation>.with_room(most_edges)
-  var passed = List<Choice<W>>()
-  var row = List<Rotation>()
+// Where each move took its applicant on their shortlist.
+type Trail<W: Width> {
+  shortlists: read BatchedRows<Choice<W>>,
+  moves: [Placement],
+  spans: [Span<W>],
+}
 
-  // This keeps repeats out of a row. It can start at 0, since rotation 0 needs nothing.
-  var last_needed_by = List.filled(end, u32(0))
-  for rotation in start..end {
-    passed.clear()
-    for at in Int(found.moves.starts[rotation])..Int(found.moves.starts[rotation + 1]) {
-      if moves.get(at + 16) is some(soon) {
-        shortlist = market.shortlists.row(Int(soon.applicant))
-        shortlist.prefetch(spans[at + 16].to.unpack())
-        shortlist.prefetch(Int(spans[at + 16].to.unpack()) + 16)
-      }
+// Returns the choice that a move leaves, unless that's the starting one, and those that it skips.
+inline fn Trail.passed_by(self, move: Size) -> [Choice<W>] {
+  span = @spans[move]
+  @shortlists.row(Int(@moves[move].applicant))[span.from.unpack()..span.to.unpack()]
+}
 
-      span = spans[at]
-      passed.extend(
-        market.shortlists.row(Int(moves[at].applicant))[span.from.unpack()..span.to.unpack()]
-      )
-    }
-
-    row.grow_to(passed.size, 0)
-    history.find_firsts(passed, edit row[..passed.size])
-    rows.add_row(row[..drop_repeats(edit row[..passed.size], edit last_needed_by, u32(rotation))])
-  }
-
-  rows
+inline fn Trail.prefetch(self, move: Size) {
+  if move < @moves.size { prefetch_ranking(@passed_by(move)) }
 }
 
 // Moves the first of each prerequisite to the front, and returns how many that is.

@@ -22,6 +22,8 @@ pub data Found<W: Width> {
 // `from` is where their last move took them, or 0.
 pub data Span<W: Width> { from: W, to: W, rank: W }
 
+pub fn Span.size(self) -> Size { @to.unpack() - @from.unpack() }
+
 // Someone who is settled has reached their last opening in any stable plan.
 type Status = waiting | on_path | settled
 

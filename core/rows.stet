@@ -14,6 +14,7 @@ pub fn Rows.with_room(items: Size) -> Rows<T> {
 
 pub fn Rows.filled(sizes: [u32], item: T) -> Rows<T> {
   var starts: List<u32> = [0], total: u32 = 0
+  starts.reserve_exact(sizes.size)
   for size in sizes {
     total += size
     starts.push(total)
@@ -41,6 +42,11 @@ pub fn Rows.add_filled(edit self, size: Size, item: T) -> edit [T] {
   @items.grow_by(size, item)
   @end_row()
   @items.last_items(size)
+}
+
+// Gives back the room that was reserved, if little enough of it was used to be worth a copy.
+pub fn Rows.release_room(edit self, reserved: Size) {
+  if @items.size < reserved / 2 { @items.shrink_to_fit() }
 }
 
 pub fn Rows.replace_each(edit self, replacement: fn(T) -> T) {

@@ -1,10 +1,12 @@
 // Applicants who go down their lists side by side. One step takes several loads from memory, each
 // of which needs the last, so each load is started for the whole crowd before any is waited for.
 import ../ids { Applicant, Opening }
-import ../rankings { prefetch_ranking }
 import ./ranks { Ranks }
 
 const capacity = 96
+
+// How many members ahead a manager's list starts to load.
+const lead = 20
 
 // `opening` is the one at `at` on the applicant's list. The caller can use `tag` for anything.
 pub data Seeker { applicant: Applicant, at: u32, tag: u32 = 0, opening: u32 = 0 }
@@ -46,17 +48,19 @@ pub inline fn Crowd.aim(edit self, stays: fn(Seeker) -> Bool) {
   @members.truncate(kept)
 }
 
-// Tells `goes_on` how that opening's manager ranks each of them. They leave if it returns false.
-pub inline fn Crowd.ask(edit self, goes_on: fn(Seeker, u32) -> Bool) {
-  for member in @members { prefetch_ranking(@ranks.managers[member.seeker.opening]) }
+// Calls `goes_on` for each of them, once their rank at that opening is quick to look up. They leave
+// if it returns false.
+pub inline fn Crowd.ask(edit self, goes_on: fn(Seeker) -> Bool) {
+  for index in 0..min(lead, @members.size) { @prefetch_rank(index) }
+  for index in @members.size..@arriving.size { @prefetch_arrival(index) }
   var kept: Size = 0
-  for seeker in @arriving { @applicants[Int(seeker.applicant)].prefetch(seeker.at) }
   for index in 0..@members.size {
+    @prefetch_rank(index + lead)
+    @prefetch_arrival(index)
     var member = @members[index]
-    seeker = member.seeker
-    is_kept = goes_on(seeker, @ranks.rank(seeker.opening, seeker.applicant))
+    is_kept = goes_on(member.seeker)
     member.seeker.at += 1
-    member.ranking.prefetch(Int(seeker.at) + 2)
+    member.ranking.prefetch(Int(member.seeker.at) + 1)
     @members[kept] = member
     kept += Int(is_kept)
   }
@@ -67,4 +71,14 @@ pub inline fn Crowd.ask(edit self, goes_on: fn(Seeker, u32) -> Bool) {
   }
 
   @arriving.clear()
+}
+
+inline fn Crowd.prefetch_rank(self, index: Size) {
+  seeker = (@members.get(index) else return).seeker
+  @ranks.prefetch(seeker.opening, seeker.applicant)
+}
+
+inline fn Crowd.prefetch_arrival(self, index: Size) {
+  seeker = @arriving.get(index) else return
+  @applicants[Int(seeker.applicant)].prefetch(seeker.at)
 }

@@ -26,22 +26,20 @@ const min_round = 256
 // Openings are put in order only as far as blocks of this many.
 const block_size = 16
 
-// Also checks the applicants' rankings. A region has 2^region_bits openings.
+// Also checks the applicants' rankings.
 pub fn propose_in_rounds(
   applicants: [List<Opening>],
   ranks: Ranks,
-  region_bits: Int,
+  region_size: u32,
 ) -> List<Hire> {
-  require 0 <= region_bits <= 32
-
   var hires = List.filled(ranks.managers.size, Hire {})
-  region_count = hires.size.ceil_div(1 << region_bits)
-  bounds = List.filled_by(region_count + 1, region => min(region << region_bits, hires.size))
+  region_count = hires.size.ceil_div(region_size)
+  bounds = List.filled_by(region_count + 1, region => min(region * region_size, hires.size))
   var sent = map_batches(applicants.size, 10 * applicants.size, (start, end) => {
     var mail: Mail = List.filled(region_count, [])
     check_applicants(applicants, start, end, hires.size, (applicant, ranking) => {
       opening = u32(ranking.first() else return)
-      mail[Int(opening) >> region_bits].push(Proposal { applicant, opening })
+      mail[opening / region_size].push(Proposal { applicant, opening })
     })
 
     mail
@@ -51,13 +49,13 @@ pub fn propose_in_rounds(
     sent = parallel.map_parts(edit hires, bounds, (region, edit own) => {
       var mail: Mail = List.filled(region_count, [])
       inbox = sorted_inbox(sent, region, bounds[region], own.size)
-      hear(applicants, ranks, inbox, edit own, bounds[region], edit mail, region_bits)
+      hear(applicants, ranks, inbox, edit own, bounds[region], edit mail, region_size)
       mail
     })
   }
 
   var no_mail: Mail = []
-  hear(applicants, ranks, sent.flatten().flatten(), edit hires, 0, edit no_mail, region_bits)
+  hear(applicants, ranks, sent.flatten().flatten(), edit hires, 0, edit no_mail, region_size)
   hires
 }
 
@@ -83,10 +81,8 @@ simd fn hear(
   edit hires: [Hire],
   first: Size,
   edit mail: Mail,
-  region_bits: Int,
+  region_size: u32,
 ) {
-  require 0 <= region_bits <= 32
-
   var seekers = Crowd.new(applicants, ranks), displaced = List<Hire>(), heard: Size = 0
   while heard < inbox.size or not seekers.is_empty() {
     while heard < inbox.size and seekers.has_room() {
@@ -98,12 +94,13 @@ simd fn hear(
       Seeker { applicant, opening, at, .. } = seeker
       hires.prefetch(opening - first)
       if 0 <= opening - first < hires.size { return true }
-      mail[Int(opening) >> region_bits].push(Proposal { applicant, opening, at })
+      mail[opening / region_size].push(Proposal { applicant, opening, at })
       false
     })
 
-    seekers.ask((seeker, rank) => {
+    seekers.ask(seeker => {
       edit hire = hires[seeker.opening - first]
+      rank = ranks.rank(seeker.opening, seeker.applicant, to_beat: hire.rank)
       if rank >= hire.rank { return true }
       if hire.applicant != nobody { displaced.push(hire) }
       hire = Hire { applicant: seeker.applicant, rank, at: seeker.at }

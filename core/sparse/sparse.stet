@@ -1,7 +1,7 @@
 // Finds the starting plan and the shortlists without a table of every rank. In a large market with
 // short lists few people can ever move, so only they get a shortlist.
 import ../batched_rows { BatchedRows }
-import ../batches { batch_size, map_batches }
+import ../batches { batch_count, batch_size, map_batches }
 import ../bits { Bits }
 import ../ids { Applicant, Opening, nobody, nowhere }
 import ../market { Choice, Holder, Market, Roster }
@@ -11,6 +11,9 @@ import ../rows { Rows }
 import ./crowd { Crowd, Seeker }
 import ./ranks { Ranks }
 import ./rounds { Hire, propose_in_rounds }
+
+// With more regions than this, too many proposals have to cross between them.
+const max_regions = 4
 
 // Also checks both sides' rankings.
 pub fn market_of(
@@ -22,10 +25,8 @@ pub fn market_of(
   })
 
   lookup = Ranks.new(managers)
-
-  // Regions are larger than other batches, so that fewer proposals have to cross between them.
-  region_bits = min(batch_size(managers.size, 10 * applicants.size).bit_width() + 1, 32)
-  hires = propose_in_rounds(applicants, lookup, region_bits)
+  region_count = min(batch_count(10 * applicants.size), max_regions)
+  hires = propose_in_rounds(applicants, lookup, u32(max(managers.size.ceil_div(region_count), 1)))
   roster =
     roster_of(hires, unsettled_openings(next_choices(applicants, lookup, hires)), applicants.size)
   var holders = List<Holder>(), movers = List.filled(roster.applicants.size, Hire {})
@@ -58,7 +59,7 @@ fn roster_of(hires: [Hire], unsettled: [u32], applicant_count: Size) -> Roster {
 }
 
 // Returns the next choice of each opening's holder, or `nowhere`.
-pub fn next_choices(applicants: [List<Opening>], lookup: Ranks, hires: [Hire]) -> List<Opening> {
+fn next_choices(applicants: [List<Opening>], lookup: Ranks, hires: [Hire]) -> List<Opening> {
   var next = List.filled(hires.size, nowhere)
   next.parallel_chunks(batch_size(hires.size, 10 * hires.size), (first, edit batch) => {
     fill_next_choices(edit batch, first, applicants, lookup, hires)
@@ -90,8 +91,9 @@ simd fn fill_next_choices(
       true
     })
 
-    seekers.ask((seeker, rank) => {
-      is_refused = rank >= hires[seeker.opening].rank
+    seekers.ask(seeker => {
+      to_beat = hires[seeker.opening].rank
+      is_refused = lookup.rank(seeker.opening, seeker.applicant, to_beat) >= to_beat
       next[seeker.tag] = if is_refused { nowhere } else { Opening(seeker.opening) }
       is_refused
     })
@@ -100,7 +102,7 @@ simd fn fill_next_choices(
 
 // An opening can only change hands if next choices lead from it to a circle. Each pass has every
 // opening look twice as far along its path, and drops those that see the end of it.
-pub fn unsettled_openings(take ahead: List<Opening>) -> List<u32> {
+fn unsettled_openings(take ahead: List<Opening>) -> List<u32> {
   var unsettled = List.filled_by(ahead.size, opening => u32(opening))
   loop {
     var kept: Size = 0
@@ -133,12 +135,13 @@ simd fn shortlists_of(
     rest = applicants[Int(mover.applicant)][mover.at + 1..]
     for opening in rest {
       hires.prefetch(Int(opening))
-      prefetch_ranking(lookup.managers[Int(opening)])
+      lookup.prefetch(Int(opening), mover.applicant)
     }
 
     for opening in rest {
-      rank = lookup.rank(Int(opening), mover.applicant)
-      if rank >= hires[Int(opening)].rank { continue }
+      to_beat = hires[Int(opening)].rank
+      rank = lookup.rank(Int(opening), mover.applicant, to_beat)
+      if rank >= to_beat { continue }
       number = openings.number_of(Int(opening)) else break
       shortlists.push(Choice { opening: u32(number), rank })
     }

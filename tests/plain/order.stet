@@ -26,13 +26,13 @@ pub fn Order.onward_from(self, rotations: [Rotation]) -> BitSet { reach(@later, 
 
 fn reach(edges: Rows<Rotation>, seeds: [Rotation]) -> BitSet {
   var reached = BitSet.new(), pending = List<Rotation>()
-  for at, seed in seeds {
+  for seed in seeds {
     if reached.add(Int(seed)) { pending.push(seed) }
   }
 
   while pending.pop() is some(rotation) {
     row = edges.row(Int(rotation))
-    for at, next in row {
+    for next in row {
       if reached.add(Int(next)) { pending.push(next) }
     }
   }
