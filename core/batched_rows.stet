@@ -33,3 +33,8 @@ pub inline fn BatchedRows.row(self, index: Size) -> [T] {
 }
 
 pub fn BatchedRows.item_count(self) -> Size { @batches.sum(rows => rows.items.size) }
+
+// This is for claims, which need a value even where an index is out of range.
+pub spec fn BatchedRows.item(self, index: Size, at: Int) -> T? {
+  @batches.get(index >> @bits)?.item(index & ((1 << @bits) - 1), at)
+}

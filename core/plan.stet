@@ -51,11 +51,9 @@ pub fn Plan.applicant_in(self, opening: Opening) -> Applicant? {
 
 // Lists everyone who is hired, in order of applicant.
 pub fn Plan.placements(self) -> List<Placement> {
-  tested claim every placement in result { @opening_of(placement.applicant) == placement.opening }
-  tested claim is_in_order(result)
-  tested claim result.size == List
-    .filled_by(@openings.size, index => @openings.at(index))
-    .count(opening => opening != nowhere)
+  claim every placement in result { @opening_of(placement.applicant) == placement.opening }
+  claim is_in_order(result)
+  tested claim result.size == @hired_count()
 
   var placements = List<Placement>()
   placements.reserve(min(@openings.size, @holders.size))
@@ -66,6 +64,11 @@ pub fn Plan.placements(self) -> List<Placement> {
   })
 
   placements
+}
+
+spec fn Plan.hired_count(self) -> Int {
+  openings = List.filled_by(@openings.size, index => @openings.at(index))
+  openings.count(opening => opening != nowhere)
 }
 
 // Whether the applicants ascend, so that none appears twice.

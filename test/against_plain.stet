@@ -8,11 +8,15 @@ fn main() {
   compare_variants(edit rng, samples.chain(edit rng, 70_000))
   compare_variants(edit rng, samples.circles(40_000, 2))
   compare_variants(edit rng, samples.shuffled(edit rng, 1100, 1100))
-  compare_variants(edit rng, samples.shuffled(edit rng, 70_000, 3))
-  compare_variants(edit rng, samples.shuffled(edit rng, 3, 70_000))
   compare_variants(edit rng, samples.opposed(edit rng, 501, 501))
   compare_variants(edit rng, samples.opposed(edit rng, 700, 699, taste: 0.1))
   compare_variants(edit rng, samples.tangled(256))
+
+  // These are on either side of the most that fit in 16 bits.
+  for many in [65_534, 65_535, 70_000] {
+    compare_variants(edit rng, samples.shuffled(edit rng, many, 3))
+    compare_variants(edit rng, samples.shuffled(edit rng, 3, many))
+  }
 
   var mixed = samples.opposed(edit rng, 400, 400, taste: 0.1)
   for seed in 0..200 { mixed.add_market(samples.medium(seed)) }

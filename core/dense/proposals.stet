@@ -1,10 +1,11 @@
 // Finds the starting plan by Gale and Shapley's deferred acceptance, with applicants proposing.
 import ../ids { Applicant, Opening, nobody }
 import ../market { Choice, Holder, unranked }
-import ./rank_table { RankTable }
+import ./rank_table { RankTable, max_side }
 
 // The applicants' rankings haven't been checked yet. An opening that doesn't exist is passed over.
 pub data Preferences { applicants: [List<Opening>], ranks: read RankTable, opening_count: Size }
+  where applicants.size <= max_side
 
 fn Preferences.applicant_count(self) -> Size { @applicants.size }
 
@@ -15,7 +16,7 @@ spec fn Preferences.choice_count(self, applicant: Int) -> Int {
 
 spec fn Preferences.choice(self, applicant: Int, at: Int) -> Choice<u32> {
   opening = @applicants.get(applicant)?.get(at) else return Choice { opening: 0, rank: unranked }
-  Choice { opening: u32(opening), rank: @ranks.rank(opening, applicant) }
+  Choice { opening: u32(opening), rank: @ranks.stored_rank(opening, applicant) }
 }
 
 pub data Proposals {
@@ -27,13 +28,13 @@ pub data Proposals {
 
 // Returns the stable plan that is best for every applicant.
 pub fn propose_all(preferences: Preferences) -> Proposals {
-  tested claim result.is_sound(preferences)
-  tested claim every applicant in 0..preferences.applicant_count() {
+  claim result.is_sound(preferences)
+  claim every applicant in 0..preferences.applicant_count() {
     result.is_at_rest(preferences, applicant)
   }
 
   // If a manager would rather have an applicant, that applicant holds an opening they like better.
-  tested claim every applicant in 0..preferences.applicant_count() {
+  claim every applicant in 0..preferences.applicant_count() {
     every at in 0..preferences.choice_count(applicant) {
       result.is_closed_to(preferences.choice(applicant, at)) or any better in 0..at {
         result.holds(applicant, preferences.choice(applicant, better))
@@ -71,13 +72,13 @@ pub fn propose_all(preferences: Preferences) -> Proposals {
 // Has the seeker go down their list until a manager takes them, and returns who that displaced.
 fn Proposals.propose(edit self, preferences: Preferences, seeker: Applicant) -> Applicant {
   proved require @is_sound(preferences) and seeker != nobody and @is_free(seeker)
-  tested claim @is_sound(preferences)
-  tested claim result == nobody or (@is_free(result) and not (old self).is_free(result))
-  tested claim every opening, holder in @holders {
+  claim @is_sound(preferences)
+  claim result == nobody or (@is_free(result) and not (old self).is_free(result))
+  claim every opening, holder in @holders {
     holder.applicant == seeker or holder == (old self).holders[opening]
   }
 
-  tested claim every applicant in 0..preferences.applicant_count() {
+  claim every applicant in 0..preferences.applicant_count() {
     if applicant == Int(seeker) or (old self).is_at_rest(preferences, applicant) {
       applicant == Int(result) or @is_at_rest(preferences, applicant)
     }

@@ -57,6 +57,14 @@ fn fill_tile(edit tile: [Cell], managers: [List<Applicant>], first: Size) {
 
 // Returns `unranked` if the manager left the applicant off.
 pub fn RankTable.rank(self, opening: Opening, applicant: Int) -> u32 {
+  claim result == @stored_rank(opening, applicant)
+
   stored = @tiles.row(Int(opening) / tile_width)[applicant][Int(opening) % tile_width]
+  if stored == 0 { unranked } else { stored - 1 }
+}
+
+pub spec fn RankTable.stored_rank(self, opening: Opening, applicant: Int) -> u32 {
+  cell = @tiles.item(Int(opening) / tile_width, applicant) else return unranked
+  stored = cell[Int(opening) % tile_width]
   if stored == 0 { unranked } else { stored - 1 }
 }

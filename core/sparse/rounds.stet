@@ -4,7 +4,7 @@
 // The openings are split into regions. In a round, each region hears the proposals that were sent
 // to it in order of opening, and sends on those who next want an opening elsewhere.
 import parallel
-import ../batches { batch_size, map_batches }
+import ../batches { map_batches }
 import ../ids { Applicant, Opening, nobody }
 import ../market { unranked }
 import ../rankings { check_applicants }
@@ -60,6 +60,11 @@ pub fn propose_in_rounds(
 }
 
 fn sorted_inbox(sent: [Mail], region: Int, first: Size, size: Size) -> List<Proposal> {
+  // Sorting takes time for every block, which a few proposals wouldn't repay.
+  if sent.sum(mail => mail[region].size) < size / (4 * block_size) {
+    return sent.flat_map(mail => mail[region])
+  }
+
   var sizes = List.filled(size.ceil_div(block_size), u32(0))
   for mail in sent {
     for proposal in mail[region] { sizes[(proposal.opening - first) / block_size] += 1 }
