@@ -161,8 +161,7 @@ pub fn StablePlans.candidates_with(self, opening: Opening, placements: [Placemen
 type Request { needed: Cut, undoing: List<Rotation> }
 
 simd fn StablePlans.check_request(self, placements: [Placement]) -> Request fails Refusal {
-  // A plan has a placement if it has made the rotation that begins it, and not the one that ends
-  // it.
+  // A plan has a placement from the rotation that begins it until the one that ends it.
   var begins = List.filled(placements.size, no_rotation), ends = copy begins
   for at, placement in placements {
     if @holders.position(@roster, placement) is some(position) {

@@ -65,6 +65,12 @@ test "plans are compared and hashed by their placements, wherever they came from
   expect Set.of([plans.starting_plan, plans.plan_with([], favor: :managers), same]).size == 2
 }
 
+const built_early: StablePlans = three_in_a_circle() catch _ { panic("its rankings are good") }
+
+test "a constant can hold the plans" {
+  expect built_early.plan_with([place(0, 1)]).applicant_in(0) == 2
+}
+
 test "a refusal names the placements at fault, in the order that they were asked for" {
   plans = three_in_a_circle()
   (one, other) = each(

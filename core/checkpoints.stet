@@ -2,7 +2,7 @@
 import ./ids { Placement, Rotation }
 import ./market { Roster }
 import ./order { Cut }
-import ./plan { Plan, Revision, plan_of, revise }
+import ./plan { Plan, copy_of, hire, plan_of }
 import ./rows { Rows }
 
 // The plan that the first `made` rotations lead to.
@@ -17,10 +17,12 @@ pub fn find_checkpoints(roster: Roster, moves: Rows<Placement>) -> List<Checkpoi
   while made < moves.count() {
     first_move = Int(moves.starts[made])
     made = moves.starts[..moves.count()].partition_point(move => move < first_move + spacing)
-    var revision = revise(checkpoints[checkpoints.size - 1].plan)
-    for move in moves.items[first_move..moves.starts[made]] { revision.hire(roster.with_ids(move)) }
-    next = revision.into_plan()
-    checkpoints.push(Checkpoint { made, plan: next })
+    var current = copy_of(checkpoints[checkpoints.size - 1].plan)
+    for move in moves.items[first_move..moves.starts[made]] {
+      hire(edit current, roster.with_ids(move))
+    }
+
+    checkpoints.push(Checkpoint { made, plan: current })
   }
 
   checkpoints
@@ -29,25 +31,25 @@ pub fn find_checkpoints(roster: Roster, moves: Rows<Placement>) -> List<Checkpoi
 pub fn plan_at(checkpoints: [Checkpoint], moves: Rows<Placement>, cut: Cut) -> Plan {
   (start, end) = cut.mixed_range()
   nearest = nearest_to(checkpoints, cut.size())
-  var revision = revise(nearest.plan)
+  var current = copy_of(nearest.plan)
   for rotation in reverse start..nearest.made {
-    if not cut.has(Rotation(rotation)) { undo(edit revision, moves.row(rotation)) }
+    if not cut.has(Rotation(rotation)) { undo(edit current, moves.row(rotation)) }
   }
 
   for rotation in nearest.made..end {
     if cut.has(Rotation(rotation)) {
-      for move in moves.row(rotation) { revision.hire(move) }
+      for move in moves.row(rotation) { hire(edit current, move) }
     }
   }
 
-  revision.into_plan()
+  current
 }
 
 // Gives each applicant back the opening that the one before them took.
-fn undo(edit revision: Revision, moves: [Placement]) {
+fn undo(edit current: Plan, moves: [Placement]) {
   var previous = moves[moves.size - 1]
   for move in moves {
-    revision.hire(Placement { applicant: move.applicant, opening: previous.opening })
+    hire(edit current, Placement { applicant: move.applicant, opening: previous.opening })
     previous = move
   }
 }

@@ -45,7 +45,8 @@ fn mirrored(edges: BatchedRows<Rotation>, closures: Closures) -> Rows<Rotation> 
 // If it's mirrored, `reached` has the rotations that are left out, numbered from the last.
 pub type Cut { reached: Bits, is_mirrored: Bool }
 
-// Returns these rotations, and all that have to be made before any of them.
+// Returns these rotations, and all that have to be made before any of them. Like `most_without`, it
+// ignores `no_rotation`.
 pub fn Order.least_with(self, rotations: [Rotation]) -> Cut {
   seeds = rotations.filter(rotation => rotation != no_rotation)
   Cut { reached: reach(@earlier, @earlier_closures, seeds), is_mirrored: false }

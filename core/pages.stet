@@ -1,52 +1,60 @@
-// A list whose copies share each page until one of them changes it. Equal lists have equal pages,
-// so it can be compared and hashed as a List can.
+// A list of ids that's quick to copy. It has no more bits than they need, and every core can copy
+// some of its pages. Sharing pages by Frozen would be quicker still, but no constant could hold a
+// plan.
+import parallel
 
-// A copy pays for each page that it shares, and for the size of each that it changes.
-const page_size = 1024
+const page_size = 1 << 15
 
-pub type Pages<T: Plain> { pub readonly size: Size, pages: List<Frozen<List<T>>> }
-  claim @pages.size == (@size + page_size - 1) / page_size
-  claim every number, page in @pages { page.size == min(page_size, @size - number * page_size) }
+type BitWidth = Int where 0 <= it <= 32
+
+// Each entry has one more than its id, or 0 for none.
+pub type Pages { pub readonly size: Size, width: BitWidth, pages: List<List<u8>> }
 
 Pages is Equal
 
-pub fn Pages.of(items: [T]) -> Pages<T> {
-  Pages { size: items.size, pages: items.chunks(page_size).map(page => Frozen.of(copy page)) }
-}
+pub fn Pages.filled_by(size: Size, id_count: u32, id_at: pure fn(Size) -> u32?) -> Pages {
+  width = id_count.bit_width()
+  pages = parallel.filled_by(size.ceil_div(page_size), number => {
+    first = number * page_size
+    count = min(page_size, size - first)
 
-pub fn Pages.at(self, index: Size) -> T { @pages[index / page_size][index % page_size] }
-
-pub inline fn Pages.visit_each(self, visit: fn(Int, T)) {
-  for number, page in @pages {
-    for at, item in page { visit(number * page_size + at, item) }
-  }
-}
-
-// Changes to some pages. `changed` has a copy of each page that was set, and is empty elsewhere.
-pub type Draft<T: Plain> { original: read Pages<T>, changed: List<List<T>> }
-  claim @changed.size == @original.pages.size
-  claim every number, page in @changed {
-    page.is_empty() or page.size == @original.pages[number].size
-  }
-
-pub fn Pages.draft(self) -> Draft<T> {
-  Draft { original: self, changed: List.filled_by(@pages.size, _ => List<T>()) }
-}
-
-pub inline fn Draft.set(edit self, index: Size, item: T) {
-  edit page = @changed[index / page_size]
-  if page.is_empty() { page = copy @original.pages[index / page_size].value }
-  page[index % page_size] = item
-}
-
-pub fn Draft.into_pages(take self) -> Pages<T> {
-  pages = List.filled_by(@changed.size, number => {
-    if @changed[number].is_empty() {
-      @original.pages[number]
-    } else {
-      Frozen.of(@changed[number].take())
+    // The spare bytes let the last entry be read as part of a whole word.
+    var page = List.filled(count * width / 8 + 8, u8(0)), word: u64 = 0
+    for at in 0..count {
+      bit = at * width
+      word |= entry_for(id_at(first + at)) << (bit % 8)
+      page.store_le64(bit / 8, word)
+      word >>= (bit % 8 + width) / 8 * 8
     }
+
+    page
   })
 
-  Pages { size: @original.size, pages }
+  Pages { size, width, pages }
+}
+
+inline fn entry_for(id: u32?) -> u64 {
+  if id is some(known) { u64(known) + 1 } else { 0 }
+}
+
+inline fn Pages.mask(self) -> u64 { (u64(1) << @width) - 1 }
+
+pub fn Pages.copied(self) -> Pages {
+  if @pages.size <= 1 { return self }
+  Pages { size: @size, width: @width, pages: parallel.map(@pages, page => copy page) }
+}
+
+pub fn Pages.at(self, index: Size) -> u32? {
+  bit = index % page_size * @width
+  entry = (@pages[index / page_size].load_le64(bit / 8) >> (bit % 8)) & @mask()
+  if entry == 0 { none } else { u32(entry - 1) }
+}
+
+pub inline fn Pages.set(edit self, index: Size, id: u32) {
+  require id < @mask()
+
+  (bit, mask) = (index % page_size * @width, @mask())
+  edit page = @pages[index / page_size]
+  others = page.load_le64(bit / 8) & ~(mask << (bit % 8))
+  page.store_le64(bit / 8, others | (entry_for(id) << (bit % 8)))
 }

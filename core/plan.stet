@@ -1,74 +1,71 @@
 // One hiring plan, which can be read from either side.
 import ./ids { Applicant, Opening, Placement, nobody, nowhere }
-import ./pages { Draft, Pages }
+import ./pages { Pages }
 
-pub type Plan { holders: Pages<Applicant>, openings: Pages<Opening> }
+pub type Plan { holders: Pages, openings: Pages }
 
 pub Plan is Equal
 
-// These two aren't methods, so that the package's users can't make or change a plan.
+// These three aren't methods, so that the package's users can't make or change a plan.
 pub fn plan_of(holders: [Applicant], applicant_count: Size) -> Plan {
   var openings = List.filled(applicant_count, nowhere)
   for index, holder in holders {
     if holder != nobody { openings[Int(holder)] = Opening(index) }
   }
 
-  Plan { holders: Pages.of(holders), openings: Pages.of(openings) }
+  Plan {
+    holders: Pages.filled_by(holders.size, u32(applicant_count), at => {
+      if holders[at] == nobody { none } else { u32(holders[at]) }
+    }),
+    openings: Pages.filled_by(applicant_count, u32(holders.size), at => {
+      if openings[at] == nowhere { none } else { u32(openings[at]) }
+    }),
+  }
 }
 
-pub fn revise(plan: Plan) -> Revision {
-  Revision { holders: plan.holders.draft(), openings: plan.openings.draft() }
+pub fn copy_of(plan: Plan) -> Plan {
+  Plan { holders: plan.holders.copied(), openings: plan.openings.copied() }
 }
 
-// A plan that's being changed. Its sides only agree after whole rotations.
-pub type Revision { holders: Draft<Applicant>, openings: Draft<Opening> }
-
-pub inline fn Revision.hire(edit self, placement: Placement) {
-  @holders.set(Int(placement.opening), placement.applicant)
-  @openings.set(Int(placement.applicant), placement.opening)
-}
-
-pub fn Revision.into_plan(take self) -> Plan {
-  Revision { holders, openings } = take self
-  Plan { holders: holders.into_pages(), openings: openings.into_pages() }
+// The plan's sides only agree again once all of a rotation's moves have been made.
+pub inline fn hire(edit plan: Plan, placement: Placement) {
+  plan.holders.set(Int(placement.opening), u32(placement.applicant))
+  plan.openings.set(Int(placement.applicant), u32(placement.opening))
 }
 
 // Returns none if the applicant isn't hired.
 pub fn Plan.opening_of(self, applicant: Applicant) -> Opening? {
   require Int(applicant) < @openings.size
 
-  opening = @openings.at(Int(applicant))
-  if opening == nowhere { none } else { opening }
+  Opening(try @openings.at(Int(applicant)))
 }
 
 // Returns none if the opening stays vacant.
 pub fn Plan.applicant_in(self, opening: Opening) -> Applicant? {
   require Int(opening) < @holders.size
 
-  holder = @holders.at(Int(opening))
-  if holder == nobody { none } else { holder }
+  Applicant(try @holders.at(Int(opening)))
 }
 
 // Lists everyone who is hired, in order of applicant.
 pub fn Plan.placements(self) -> List<Placement> {
   claim every placement in result { @opening_of(placement.applicant) == placement.opening }
   claim is_in_order(result)
-  tested claim result.size == @hired_count()
+  claim result.size == @hired_count()
 
   var placements = List<Placement>()
   placements.reserve(min(@openings.size, @holders.size))
-  @openings.visit_each((index, opening) => {
-    if opening != nowhere {
-      placements.push(Placement { applicant: Applicant(index), opening })
-    }
-  })
+  for index in 0..@openings.size {
+    opening = Opening(@openings.at(index) else continue)
+    placements.push(Placement { applicant: Applicant(index), opening })
+  }
 
   placements
 }
 
 spec fn Plan.hired_count(self) -> Int {
   openings = List.filled_by(@openings.size, index => @openings.at(index))
-  openings.count(opening => opening != nowhere)
+  openings.count(opening => opening is not none)
 }
 
 // Whether the applicants ascend, so that none appears twice.
