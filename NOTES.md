@@ -4,6 +4,8 @@
 - Can an opening take several people? The spec speaks of pairings, so each opening takes one. A store with three seats lists three openings.
 - Can a ranking have ties? We assume not. With ties, the stable plans don't form the graph of rotations that the spec asks for.
 - Which plan should be returned when several honor the placements? We return the applicants' favorite, unless the caller asks for the managers'.
+- Does any caller keep the plans, or one plan, in a `const`? We assume that one might. If not, plans could share pages by `Frozen`, and a large chain's requests would take under half the time.
+- Does `prerequisites` have to list edges that its others imply? We assume that callers may rely on them. They're over half of the memory that's kept for an opposed fair.
 
 ## Rules that must always hold
 1. In a plan that I'm given, no applicant and manager would both rather have each other.

@@ -32,9 +32,9 @@ Each opening takes one person, and rankings have no ties. Lists may be short or 
 
 | Call | What it returns |
 |-|-|
-| `StablePlans.new(applicants, managers)` | All the stable plans, in time linear in the rankings. It fails with a `RankingError` if a list has an unknown or repeated id. |
+| `StablePlans.new(applicants, managers)` | All the stable plans, in time about linear in the rankings, using every core if they're large. It fails with a `RankingError` if a list has an unknown or repeated id. |
 | `candidates(opening)` | Everyone who fills the opening in some stable plan, with the manager's favorite first, in constant time. |
-| `could_fill(applicant, opening)` | Whether some stable plan has that placement, by one binary search. |
+| `could_fill(applicant, opening)` | Whether some stable plan has that placement, by one lookup, or at worst a binary search. |
 | `plan_with(placements, favor)` | The stable plan with those placements that's best for `:applicants` (the default) or `:managers`. Read it with `opening_of`, `applicant_in` or `placements`. |
 | `candidates_with(opening, placements)` | Who could still fill the opening, given those placements. |
 | `starting_plan`, `rotation_count()`, `moves(rotation)`, `prerequisites(rotation)` | The graph itself. |
@@ -43,25 +43,30 @@ If no stable plan has all the placements, `plan_with` and `candidates_with` fail
 
 ## Speed
 
-These are from one core. To repeat them, run `stet build test/large.stet -o tmp/large && tmp/large 8`.
+bench/main.stet runs the three seasons of TICKET.md: `stet build bench/main.stet -o tmp/bench && tmp/bench 20`. A request there is five calls of `candidates_with` and one of `plan_with`. These times are from four shared cores, and vary by a third from run to run.
 
-| Rankings | People on each side | Rotations | `new` | `could_fill` | `plan_with`, 3 placements |
-|-|-:|-:|-:|-:|-:|
-| Random lists of 10 | 1,000,000 | 0 | 1.5 s | 30 ns | 25 ms |
-| Separate swaps (2^500,000 plans) | 1,000,000 | 500,000 | 0.15 s | 10 ns | 10 ms |
-| Full random lists | 4,096 | 416 | 0.5 s | 20 ns | 0.15 ms |
-| Full lists, with the sides opposed | 4,096 | 185,250 | 2.5 s | 700 ns | 20 to 50 ms |
-| Full lists, with the most rotations possible | 4,096 | 8,386,560 | 2 s | 500 ns | 20 to 60 ms |
+| Season | Rotations | `new` | A million `could_fill` | 500 requests | In all | On one core | Memory that's kept |
+|-|-:|-:|-:|-:|-:|-:|-:|
+| A chain, 500,000 a side | 629 | 78 ms | 5 ms | 37 ms | 123 ms | 310 ms | 10 MB |
+| A fair, 3,000 a side | 306 | 15 ms | 2.5 ms | 3.5 ms | 21 ms | 45 ms | 2.4 MB |
+| An opposed fair, 2,000 a side | 9,251 | 34 ms | 2 ms | 6 ms | 42 ms | 77 ms | 19 MB |
+
+Requests are slower if many rotations are independent of each other and still have many prerequisites. With the most rotations that 4,096 a side can have, 8,386,560, `new` takes under 2 s and a plan up to about 120 ms. To time such shapes, build test/large.stet and pass it 8, or build bench/unusual.stet.
 
 ## What's proved, checked and tested
 
 **Proved,** for calls that return:
-- A plan never gives an applicant two openings, or an opening two people. That rests on a check that runs on every hire, and would panic rather than return such a plan.
-- The search for the starting plan leaves no applicant and manager who would both rather have each other, and only makes pairs that are in its table of choices. Building that table from the rankings, and copying the result into a plan, are only tested.
-- A walk of the graph includes the rotations that it starts from, and everything that their edges lead to. That it includes no others, and that the edges are right, is only tested.
+- If the lists are mostly full, the search for the starting plan leaves no applicant and manager who would both rather have each other, going by its table of the managers' ranks. Filling that table, and copying the result into a plan, are only tested. So is the other search, which is used if managers list under a quarter of the applicants on average, or a side has over 65,534 people.
+- A plan's `placements` lists exactly the hires that its `opening_of` gives, in order of applicant.
 
-**Only tested:** that every returned plan is stable, has the requested placements and pairs nobody with a choice they left off; that placements are refused only when no stable plan has them all; that candidates are exact; and that the graph holds each stable plan once. These are compared with a plain search that lists every plan, on generated rankings of up to nine a side (tests/). test/large.stet checks the plans that are returned for large rankings.
+**Only tested:** that every returned plan is stable, gives no applicant two openings and no opening two people, has the requested placements and pairs nobody with a choice they left off; that placements are refused only when no stable plan has them all; that candidates are exact; that a walk of the graph misses no prerequisite; and that the graph holds each stable plan once.
+
+These are compared with a search that lists every plan, on generated rankings of up to nine a side (tests/). Every kind of answer and error is also compared with the untuned package's (tests/plain/), on generated rankings, and on ones large enough to use every core (test/against_plain.stet). test/large.stet checks the plans that are returned for large rankings.
 
 ## The code
 
-hiring.stet is the interface. In core/, `market` merges the rankings, `proposals` finds the starting plan, `rotations` the graph's nodes and `precedence` its edges. Questions are answered from `holders` and `order`, and `rows` packs them all.
+hiring.stet is the interface, and the rest is in core/.
+- `dense/` or `sparse/` checks the rankings, finds the starting plan and leaves a `market` of the choices that still matter.
+- `rotations` finds the graph's nodes, and `precedence` its edges, from each opening's `history`.
+- Questions are answered from `holders`, from `order` and its `closures`, and from `checkpoints`, which are some of the plans.
+- `rows`, `batched_rows`, `pages`, `bits`, `subset` and `numbering` pack them all, and `batches` shares out the work.
