@@ -1,5 +1,4 @@
 // Finds the starting plan and the shortlists from a table of every rank.
-import hint
 import ../batched_rows { BatchedRows }
 import ../ids { Applicant, Opening }
 import ../market { Choice, Market, Roster }
@@ -83,7 +82,6 @@ fn keep_offered(
 ) -> Size {
   require offers.size <= max_side
 
-  hint.no_inline()
   var count: Size = 0
   next = applicants[min(Int(applicant) + 1, applicants.size - 1)][..]
   for at, opening in applicants[Int(applicant)] {
