@@ -1,7 +1,8 @@
 // Checks and times each call on rankings whose plans are far too many, or too large, to list.
 // An argument multiplies the number of people, and has to be a power of two.
-import hiring { Applicant, Opening, Placement, Plan, Rotation, StablePlans }
+import hiring { Applicant, Opening, Placement, Rotation, StablePlans }
 import random
+import ../tests/direct
 import ../tests/samples { Rankings }
 
 fn main() {
@@ -39,6 +40,8 @@ fn exercise(name: Str, rankings: Rankings, rotations: Int? = none) {
   for request in [halfway[..0], halfway[..3], halfway[..]] {
     exercise_request(rankings, plans, request)
   }
+
+  exercise_refusals(rankings, plans, halfway)
 }
 
 fn exercise_request(rankings: Rankings, plans: StablePlans, request: [Placement]) {
@@ -53,7 +56,13 @@ fn exercise_request(rankings: Rankings, plans: StablePlans, request: [Placement]
     plan = plans.plan_with(request, favor)
     line.add(", plan for {favor.name} {Clock.monotonic() - start}")
 
-    check_stable(rankings, plan)
+    hired = plan.placements()
+    if not direct.is_stable(rankings, hired) { panic("a plan isn't stable") }
+    holders = Map.of(hired, held => (Int(held.opening), held.applicant))
+    for index in 0..plans.opening_count {
+      if plan.applicant_in(Opening(index)) != holders.get(index) { panic("a plan's sides differ") }
+    }
+
     if request.any(asked => plan.opening_of(asked.applicant) != asked.opening) {
       panic("a placement wasn't honored")
     }
@@ -75,31 +84,21 @@ fn halfway_placements(plans: StablePlans) -> List<Placement> {
   by_opening.values()
 }
 
-// This takes linear time, where the model's check would take hours.
-fn check_stable(rankings: Rankings, plan: Plan) {
-  var admirers = List.filled(rankings.managers.size, List<Applicant>())
-  for index, ranking in rankings.applicants {
-    applicant = Applicant(index)
-    held = plan.opening_of(applicant)
-    if held is some(opening) and plan.applicant_in(opening) != applicant {
-      panic("a shared opening")
-    }
-
-    for opening in better_than(ranking, held) { admirers[Int(opening)].push(applicant) }
-  }
-
-  for index, ranking in rankings.managers {
-    opening = Opening(index)
-    holder = plan.applicant_in(opening)
-    if holder is some(applicant) and plan.opening_of(applicant) != opening { panic("hired twice") }
-    willing = Set.of(admirers[index])
-    if better_than(ranking, holder).any(applicant => willing.has(applicant)) {
-      panic("an applicant and a manager would both rather have each other")
+// Asks for two placements that one rotation begins and ends, and for one that's out of reach.
+fn exercise_refusals(rankings: Rankings, plans: StablePlans, halfway: [Placement]) {
+  if plans.rotation_count() > 0 {
+    [made, next, ..] = plans.moves(0) else panic("a rotation moves at least two")
+    left = Placement { applicant: next.applicant, opening: made.opening }
+    for request in [[made, left][..], halfway + [left]] {
+      if direct.check_request(rankings, plans, request) != :conflict { panic("a missed conflict") }
     }
   }
-}
 
-fn better_than<T: Plain + Equal>(ranking: [T], current: T?) -> [T] {
-  held = current else return ranking
-  ranking[..ranking.find(held) else panic("paired with a choice that they left off")]
+  // Nobody does better than in the starting plan.
+  for held in plans.starting_plan.placements() {
+    favorite = Placement { ..held, opening: rankings.applicants[Int(held.applicant)][0] }
+    if favorite == held { continue }
+    if direct.check_request(rankings, plans, halfway + [favorite]) == :never_stable { break }
+    panic("a placement that's never stable wasn't named")
+  }
 }
