@@ -10,6 +10,17 @@ pub type BatchedRows<T: Plain> {
   pub readonly batches: List<Rows<T>>,
 }
 
+// The rows as plain lists, for claims.
+pub spec fn BatchedRows.lists(self) -> [List<T>] {
+  opaque
+
+  claim result.size == @count
+
+  range_list(0, @count).map(index => {
+    @batches.get(index >> @bits)?.lists().get(index & ((1 << @bits) - 1)) else []
+  })
+}
+
 // `build(start, end)` returns those rows.
 pub fn BatchedRows.build<T: Plain, E>(
   count: Size,
@@ -25,10 +36,16 @@ pub fn BatchedRows.build<T: Plain, E>(
 }
 
 pub fn BatchedRows.of(take rows: Rows<T>) -> BatchedRows<T> {
+  require rows.count() <= 1 << 32
+  claim identical(result.lists(), (old rows).lists())
+
   BatchedRows { count: rows.count(), bits: 32, batches: [rows] }
 }
 
 pub inline fn BatchedRows.row(self, index: Size) -> [T] {
+  require index < @count
+  claim identical(result, @lists()[index])
+
   @batches[index >> @bits].row(index & ((1 << @bits) - 1))
 }
 
