@@ -29,6 +29,8 @@ pub fn copy_of(plan: Plan) -> Plan {
 
 // The plan's sides only agree again once all of a rotation's moves have been made.
 pub inline fn hire(edit plan: Plan, placement: Placement) {
+  require Int(placement.opening) < plan.holders.size, Int(placement.applicant) < plan.openings.size
+
   plan.holders.set(Int(placement.opening), u32(placement.applicant))
   plan.openings.set(Int(placement.applicant), u32(placement.opening))
 }
