@@ -3,12 +3,17 @@ import parallel
 import ./batches { batch_bits }
 import ./rows { Rows }
 
+part proofs/batched_rows
+
+type BitCount = Int where 0 <= it <= 32
+
 // Each batch but the last has 2^bits rows.
 pub type BatchedRows<T: Plain> {
   pub readonly count: Size,
-  bits: Int where 0 <= it <= 32,
+  bits: BitCount,
   pub readonly batches: List<Rows<T>>,
 }
+  claim are_batches(@batches, @count, @bits)
 
 // The rows as plain lists, for claims.
 pub spec fn BatchedRows.lists(self) -> [List<T>] {
@@ -16,22 +21,40 @@ pub spec fn BatchedRows.lists(self) -> [List<T>] {
 
   claim result.size == @count
 
-  range_list(0, @count).map(index => {
-    @batches.get(index >> @bits)?.lists().get(index & ((1 << @bits) - 1)) else []
-  })
+  range_list(0, @count).map(index => row_in(@batches, index >> @bits, index & ((1 << @bits) - 1)))
 }
 
 // `build(start, end)` returns those rows.
-pub fn BatchedRows.build<T: Plain, E>(
+pub inline fn BatchedRows.build<T: Plain, E>(
   count: Size,
   work: Int,
   build: pure fn(Size, Size) -> Rows<T> fails E,
 ) -> BatchedRows<T> fails E {
   bits = batch_bits(count, work)
-  batches = parallel.filled_by(
-    count.ceil_div(1 << bits),
-    at => build(at << bits, min((at + 1) << bits, count)),
-  )
+  batches = parallel.filled_by(count.ceil_div(1 << bits), at => {
+    (start, end) = bounds_of(at, count, bits)
+    build(start, end)
+  })
+
+  joined(batches, count, bits)
+}
+
+fn bounds_of(batch: Size, count: Size, bits: BitCount) -> (Size, Size) {
+  claim result.0 == batch_start(batch, count, bits)
+    and result.1 == batch_start(batch + 1, count, bits)
+  claim result.0 <= result.1 <= count
+
+  (min(batch << bits, count), min((batch + 1) << bits, count))
+}
+
+fn joined<T: Plain>(take batches: List<Rows<T>>, count: Size, bits: BitCount) -> BatchedRows<T> {
+  require batches.size << bits >= count
+  require every at, batch in batches {
+    batch.count() == min((at + 1) << bits, count) - min(at << bits, count)
+  }
+
+  claim result.count == count and result.bits == bits and identical(result.batches, old batches)
+
   BatchedRows { count, bits, batches }
 }
 
@@ -50,8 +73,3 @@ pub inline fn BatchedRows.row(self, index: Size) -> [T] {
 }
 
 pub fn BatchedRows.item_count(self) -> Size { @batches.sum(rows => rows.items.size) }
-
-// This is for claims, which need a value even where an index is out of range.
-pub spec fn BatchedRows.item(self, index: Size, at: Int) -> T? {
-  @batches.get(index >> @bits)?.item(index & ((1 << @bits) - 1), at)
-}

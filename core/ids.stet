@@ -11,6 +11,9 @@ pub const nobody: Applicant = 0xffff_ffff
 pub const nowhere: Opening = 0xffff_ffff
 pub const no_rotation: Rotation = 0xffff_ffff
 
+// This is worse than any rank that a manager gives.
+pub const unranked: u32 = 0xffff_ffff
+
 pub data Placement { applicant: Applicant, opening: Opening }
 
 Placement is Shown {

@@ -1,10 +1,7 @@
 // What's left of the rankings once the starting plan is known.
 import ./batched_rows { BatchedRows }
-import ./ids { Applicant, Opening, Placement, nobody }
+import ./ids { Applicant, Opening, Placement, nobody, unranked }
 import ./numbering { Numbering }
-
-// This is worse than any rank that a manager gives.
-pub const unranked: u32 = 0xffff_ffff
 
 // The largest tables use 16 bits for each number if they can, and otherwise 32.
 pub trait Width: Plain {
@@ -27,6 +24,8 @@ pub data Choice<W: Width> { opening: W, rank: W }
 
 // Who holds an opening, and how its manager ranks them. The defaults are a vacant opening.
 pub data Holder { applicant: Applicant = nobody, rank: u32 = unranked }
+
+pub spec fn pairing_of(holders: [Holder]) -> [Applicant] { holders.map(holder => holder.applicant) }
 
 // Both sides go by their numbers in a roster here, and not by their ids.
 pub data Market<W: Width> {

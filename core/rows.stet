@@ -58,11 +58,6 @@ pub fn Rows.row(self, index: Int) -> [T] {
   @items[@starts[index]..@starts[index + 1]]
 }
 
-// This is for claims, which need a value even where an index is out of range.
-pub spec fn Rows.item(self, index: Int, at: Int) -> T? {
-  @items.get(Int(try @starts.get(index)) + at)
-}
-
 // Adds an item to the row that the next call of end_row completes.
 pub fn Rows.push(edit self, item: T) {
   claim identical(@lists(), (old self).lists())

@@ -1,6 +1,8 @@
 // Finds the starting plan by Gale and Shapley's deferred acceptance, with applicants proposing.
-import ../ids { Applicant, Opening, nobody }
-import ../market { Choice, Holder, unranked }
+import ../ids { Applicant, Opening, nobody, unranked }
+import ../market { Holder, pairing_of }
+import ../stability { Rankings }
+import ../theory/acceptance { has_passed, is_at_rest, is_provisional, is_start }
 import ./rank_table { RankTable, max_side }
 
 // The applicants' rankings haven't been checked yet. An opening that doesn't exist is passed over.
@@ -9,14 +11,12 @@ pub data Preferences { applicants: [List<Opening>], ranks: read RankTable, openi
 
 fn Preferences.applicant_count(self) -> Size { @applicants.size }
 
-// These two are for claims, which need a value even where an index is out of range.
-spec fn Preferences.choice_count(self, applicant: Int) -> Int {
-  @applicants.get(applicant)?.size else 0
+pub spec fn Preferences.rankings(self) -> Rankings {
+  Rankings { applicants: @applicants, managers: @ranks.managers }
 }
 
-spec fn Preferences.choice(self, applicant: Int, at: Int) -> Choice<u32> {
-  opening = @applicants.get(applicant)?.get(at) else return Choice { opening: 0, rank: unranked }
-  Choice { opening: u32(opening), rank: @ranks.stored_rank(opening, applicant) }
+pub spec fn Preferences.is_whole(self) -> Bool {
+  @ranks.applicant_count == @applicants.size and @ranks.managers.size == @opening_count
 }
 
 pub data Proposals {
@@ -28,18 +28,11 @@ pub data Proposals {
 
 // Returns the stable plan that is best for every applicant.
 pub fn propose_all(preferences: Preferences) -> Proposals {
-  claim result.is_sound(preferences)
-  claim every applicant in 0..preferences.applicant_count() {
-    result.is_at_rest(preferences, applicant)
-  }
-
-  // If a manager would rather have an applicant, that applicant holds an opening they like better.
-  claim every applicant in 0..preferences.applicant_count() {
-    every at in 0..preferences.choice_count(applicant) {
-      result.is_closed_to(preferences.choice(applicant, at)) or any better in 0..at {
-        result.holds(applicant, preferences.choice(applicant, better))
-      }
-    }
+  spec rankings = preferences.rankings()
+  proved require preferences.is_whole()
+  claim is_start(rankings, pairing_of(result.holders))
+  claim every opening, holder in result.holders {
+    holder.rank == rankings.rank(opening, holder.applicant)
   }
 
   var proposals = Proposals {
@@ -48,50 +41,51 @@ pub fn propose_all(preferences: Preferences) -> Proposals {
   }
 
   for newcomer in 0..preferences.applicant_count() {
-    invariant every holder in proposals.holders {
-      holder.applicant == nobody or Int(holder.applicant) < newcomer
-    }
+    invariant proposals.is_sound(rankings) and proposals.has_heard(rankings, newcomer, but: nobody)
 
     var seeker = Applicant(newcomer)
     while seeker != nobody {
-      // A manager only ever trades up, so no later proposal can make them regret an earlier one.
-      invariant proposals.is_sound(preferences)
-      invariant every applicant in 0..newcomer + 1 {
-        applicant == Int(seeker) or proposals.is_at_rest(preferences, applicant)
-      }
-
-      invariant seeker == nobody or (Int(seeker) <= newcomer and proposals.is_free(seeker))
+      invariant proposals.is_sound(rankings)
+        and proposals.has_heard(rankings, newcomer + 1, but: seeker)
+      invariant seeker == nobody
+        or (Int(seeker) <= newcomer and proposals.is_seeking(rankings, seeker))
 
       seeker = proposals.propose(preferences, seeker)
     }
   }
 
+  proof acceptance.rest_is_start(rankings, pairing_of(proposals.holders))
   proposals
 }
 
 // Has the seeker go down their list until a manager takes them, and returns who that displaced.
 fn Proposals.propose(edit self, preferences: Preferences, seeker: Applicant) -> Applicant {
-  proved require @is_sound(preferences) and seeker != nobody and @is_free(seeker)
-  claim @is_sound(preferences)
-  claim result == nobody or (@is_free(result) and not (old self).is_free(result))
-  claim every opening, holder in @holders {
-    holder.applicant == seeker or holder == (old self).holders[opening]
-  }
-
-  claim every applicant in 0..preferences.applicant_count() {
-    if applicant == Int(seeker) or (old self).is_at_rest(preferences, applicant) {
-      applicant == Int(result) or @is_at_rest(preferences, applicant)
+  spec rankings = preferences.rankings()
+  proved require preferences.is_whole() and @is_sound(rankings) and @is_seeking(rankings, seeker)
+  claim @is_sound(rankings)
+  claim result == nobody or (@is_seeking(rankings, result) and (old @tried)[Int(result)] > 0)
+  claim every other, tried in @tried { other == Int(seeker) or tried == (old @tried)[other] }
+  claim every other: Applicant {
+    if other == seeker or is_at_rest(rankings, pairing_of(old @holders), other) {
+      other == result or is_at_rest(rankings, pairing_of(@holders), other)
     }
   }
 
+  spec before = pairing_of(@holders)
   choices = preferences.applicants[Int(seeker)]
   for at in Int(@tried[Int(seeker)])..choices.size {
+    invariant has_passed(rankings, before, seeker, at)
+
     opening = choices[at]
+    proof stability.wish_at(rankings, seeker, at)
     holder = @holders.get(Int(opening)) else continue
     rank = preferences.ranks.rank(opening, Int(seeker))
+    prove rank == rankings.rank(Int(opening), seeker)
     if rank < holder.rank {
       @holders[Int(opening)] = Holder { applicant: seeker, rank }
       @tried[Int(seeker)] = u32(at + 1)
+      prove pairing_of(@holders) == before.with_item_at(Int(opening), seeker)
+      proof acceptance.accept(rankings, before, seeker, Int(opening))
       return holder.applicant
     }
   }
@@ -100,49 +94,28 @@ fn Proposals.propose(edit self, preferences: Preferences, seeker: Applicant) -> 
   nobody
 }
 
-// Whether the choice's manager holds this applicant, or someone better.
-spec fn Proposals.is_closed_to(self, choice: Choice<u32>) -> Bool {
-  Int(choice.opening) >= @holders.size or @holders[Int(choice.opening)].rank <= choice.rank
-}
-
 // Every holder has the last choice that they tried, and no manager regrets turning anyone away.
-spec fn Proposals.is_sound(self, preferences: Preferences) -> Bool {
-  @tried.size == preferences.applicant_count()
-    and @holders.size == preferences.opening_count
-    and (every applicant, tried in @tried {
-      every at in 0..Int(tried) { @is_closed_to(preferences.choice(applicant, at)) }
-    })
+spec fn Proposals.is_sound(self, rankings: Rankings) -> Bool {
+  @tried.size == rankings.applicants.size
+    and is_provisional(rankings, pairing_of(@holders))
     and every opening, holder in @holders {
-      holder.applicant == nobody
-        or @is_last_tried(preferences, Int(holder.applicant), opening, holder.rank)
+      holder.rank == rankings.rank(opening, holder.applicant)
+        and (holder.applicant == nobody
+          or (@tried.get(Int(holder.applicant)) is some(tried)
+            and tried == rankings.wish(holder.applicant, opening) + 1))
     }
 }
 
-spec fn Proposals.is_last_tried(
-  self,
-  preferences: Preferences,
-  applicant: Int,
-  opening: Int,
-  rank: u32,
-) -> Bool {
-  tried = @tried.get(applicant) else return false
-  last = preferences.choice(applicant, Int(tried) - 1)
-  1 <= tried <= preferences.choice_count(applicant)
-    and Int(last.opening) == opening
-    and last.rank == rank
+spec fn Proposals.is_seeking(self, rankings: Rankings, seeker: Applicant) -> Bool {
+  @tried.get(Int(seeker)) is some(tried)
+    and has_passed(rankings, pairing_of(@holders), seeker, tried)
 }
 
-// Whether an applicant holds the last choice that they tried, or has none left to try.
-spec fn Proposals.is_at_rest(self, preferences: Preferences, applicant: Int) -> Bool {
-  tried = @tried.get(applicant) else return false
-  last = preferences.choice(applicant, Int(tried) - 1)
-  tried == preferences.choice_count(applicant) or (tried > 0 and @holds(applicant, last))
-}
-
-spec fn Proposals.holds(self, applicant: Int, choice: Choice<u32>) -> Bool {
-  @holders.get(Int(choice.opening)) is some(holder) and Int(holder.applicant) == applicant
-}
-
-spec fn Proposals.is_free(self, applicant: Applicant) -> Bool {
-  every holder in @holders { holder.applicant != applicant }
+// Whether the first `count` applicants are at rest, but for one, and the others haven't begun.
+spec fn Proposals.has_heard(self, rankings: Rankings, count: Int, but: Applicant) -> Bool {
+  (every later, tried in @tried { later < count or tried == 0 }) and every applicant: Applicant {
+    Int(applicant) >= count
+      or applicant == but
+      or is_at_rest(rankings, pairing_of(@holders), applicant)
+  }
 }

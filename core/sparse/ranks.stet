@@ -1,8 +1,7 @@
 // Looks ranks up in the managers' own lists. Few of them are ever needed, so that beats a table.
 import ../batches { flat_map_batches }
 import ../bits { Bits }
-import ../ids { Applicant, nobody }
-import ../market { unranked }
+import ../ids { Applicant, nobody, unranked }
 import ../rankings { prefetch_ranking }
 import ../subset { Subset }
 

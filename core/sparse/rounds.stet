@@ -5,8 +5,7 @@
 // to it in order of opening, and sends on those who next want an opening elsewhere.
 import parallel
 import ../batches { map_batches }
-import ../ids { Applicant, Opening, nobody }
-import ../market { unranked }
+import ../ids { Applicant, Opening, nobody, unranked }
 import ../rankings { check_applicants }
 import ../rows { Buckets }
 import ./crowd { Crowd, Seeker }
