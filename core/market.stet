@@ -2,6 +2,7 @@
 import ./batched_rows { BatchedRows }
 import ./ids { Applicant, Opening, Placement, nobody, unranked }
 import ./numbering { Numbering }
+import ./stability { Rankings }
 
 // The largest tables use 16 bits for each number if they can, and otherwise 32.
 pub trait Width: Plain {
@@ -44,6 +45,12 @@ pub data Roster {
   // Every opening's holder in the starting plan, by their ids.
   hired: List<Applicant>,
 }
+
+pub spec fn Roster.is_for(self, rankings: Rankings) -> Bool {
+  @applicants.id_count == rankings.applicants.size and @openings.id_count == rankings.managers.size
+}
+
+pub spec fn Roster.has_all(self) -> Bool { @applicants.has_all() and @openings.has_all() }
 
 pub fn Roster.with_ids(self, numbered: Placement) -> Placement {
   Placement {

@@ -101,6 +101,17 @@ pub fn Rows.replace_each(edit self, replacement: fn(T) -> T) {
 
 pub fn Rows.into_items(take self) -> List<T> { take @items }
 
+pub proof fn even_rows<T: Plain>(rows: Rows<T>, size: Int, index: Int) {
+  require 0 <= index < rows.lists().size, every row in rows.lists() { row.size == size }
+  decreases index
+  claim rows.starts[index] == index * size and rows.starts[index + 1] == index * size + size
+  claim every at, item in rows.lists()[index] { identical(item, rows.items[index * size + at]) }
+
+  if index > 0 { even_rows(rows, size, index - 1) }
+  unfold rows.lists()
+  prove rows.lists()[index].size == size
+}
+
 // Builds rows whose sizes are known, from items that come in any order of rows.
 pub type Buckets<T: Plain> {
   rows: Rows<T>,

@@ -5,6 +5,26 @@ part proofs/stability
 
 pub spec data Rankings { applicants: [List<Opening>], managers: [List<Applicant>] }
 
+// Whether no list has an unknown or repeated id.
+pub spec fn Rankings.are_valid(self) -> Bool {
+  (every ranking in @applicants { is_ranking_of_openings(ranking, @managers.size) })
+    and every ranking in @managers { is_ranking_of_applicants(ranking, @applicants.size) }
+}
+
+pub spec fn is_ranking_of_openings(ranking: [Opening], count: Int) -> Bool {
+  has_no_repeats(ranking) and every id in ranking { Int(id) < count }
+}
+
+pub spec fn is_ranking_of_applicants(ranking: [Applicant], count: Int) -> Bool {
+  has_no_repeats(ranking) and every id in ranking { Int(id) < count }
+}
+
+pub spec fn has_no_repeats<T: Plain + Equal>(ranking: [T]) -> Bool {
+  every j in 0..ranking.size {
+    every i in 0..j { ranking[i] != ranking[j] }
+  }
+}
+
 // Who fills each opening, or `nobody`.
 pub type Pairing = [Applicant]
 

@@ -1,12 +1,16 @@
 // Finds the starting plan and the shortlists from a table of every rank.
 import ../batched_rows { BatchedRows }
-import ../ids { Applicant, Opening }
-import ../market { Choice, Market, Roster }
+import ../ids { Applicant, Opening, unranked }
+import ../market { Choice, Market, Roster, pairing_of }
 import ../numbering { Numbering }
 import ../rankings { RankingError }
 import ../rows { Rows }
+import ../stability { Rankings, is_ranking_of_openings }
+import ../theory/origin { Origin, stops_within }
 import ./proposals { Preferences, propose_all }
-import ./rank_table { RankTable, max_side, tile_width }
+import ./rank_table { Cell, RankTable, max_side, tile_width }
+
+part proofs/dense
 
 // Whether the table would take at most 8 bytes for each entry of the managers' rankings.
 pub fn suits(applicant_count: Size, managers: [List<Applicant>]) -> Bool {
@@ -20,33 +24,65 @@ pub fn market_of(
   applicants: [List<Opening>],
   managers: [List<Applicant>],
 ) -> (Market<u16>, Roster) {
+  spec rankings = Rankings { applicants, managers }
+  require managers.size <= max_side
+  claim if succeeds { Origin.of(rankings, result.1).gave(result.0) }
+  claim if succeeds { result.1.has_all() and result.1.is_for(rankings) }
+
   ranks = RankTable.new(managers, applicants.size)
   holders = propose_all(Preferences { applicants, ranks, opening_count: managers.size }).holders
-  var to_beat = List.filled(managers.size.round_up(tile_width), closed)
-  for opening, holder in holders { to_beat[opening] = u16(min(holder.rank, closed)) }
-
-  work = applicants.size * managers.size
-  shortlists = BatchedRows<Choice<u16>>.build(applicants.size, work, (start, end) => {
-    var offers = List.filled(to_beat.size, closed)
-    var kept = List.filled(managers.size, Choice<u16> { opening: 0, rank: 0 })
-    var batch = Rows<Choice<u16>>.with_room(applicants[start..end].sum(ranking => ranking.size))
-    for applicant in start..end {
-      find_offers(edit offers, ranks, to_beat, applicant)
-      count =
-        keep_offered(edit kept, edit offers[..managers.size], applicants, Applicant(applicant))
-      batch.add_row(kept[..count])
-    }
-
-    batch
-  })
-
   roster = Roster {
     applicants: Numbering.of_all(applicants.size),
     openings: Numbering.of_all(managers.size),
     hired: holders.map(holder => holder.applicant),
   }
 
+  var to_beat = List.filled(managers.size.round_up(tile_width), closed)
+  for opening, holder in holders { to_beat[opening] = u16(min(holder.rank, closed)) }
+
+  source: ProofOnly<Origin> = proof_only(Origin.of(rankings, roster))
+  prove is_table_for(source, applicants, ranks, to_beat)
+  work = applicants.size * managers.size
+  shortlists = BatchedRows<Choice<u16>>.build(applicants.size, work, (start, end) => {
+    shortlists_of(start, end, applicants, managers.size, ranks, to_beat, source)
+  })
+
+  prove every at, batch in shortlists.batches {
+    source.are_shortlists(batch.lists(), shortlists.start_of(at))
+  }
+
+  proof batched_rows.rows_are_in_batches(shortlists)
   (Market { holders, shortlists }, roster)
+}
+
+fn shortlists_of(
+  start: Size,
+  end: Size,
+  applicants: [List<Opening>],
+  opening_count: Size,
+  ranks: RankTable,
+  to_beat: [u16],
+  source: ProofOnly<Origin>,
+) -> Rows<Choice<u16>> {
+  proved require is_table_for(source, applicants, ranks, to_beat)
+  proved require end <= applicants.size and opening_count == source.start.size
+  claim if succeeds { source.are_shortlists(result.lists(), start) }
+
+  var offers = List.filled(to_beat.size, closed)
+  var kept = List.filled(opening_count, Choice<u16> { opening: 0, rank: 0 })
+  var batch = Rows<Choice<u16>>.with_room(applicants[start..end].sum(ranking => ranking.size))
+  for applicant in start..end {
+    invariant batch.lists().size == applicant - start and batch.open_row().is_empty()
+    invariant source.are_shortlists(batch.lists(), start)
+
+    find_offers(edit offers, ranks, to_beat, applicant)
+    spec offered = offers[..opening_count]
+    count = keep_offered(edit kept, edit offers[..opening_count], applicants, Applicant(applicant))
+    proof offers_are_shortlist(source, ranks, to_beat, Applicant(applicant), offered, kept[..count])
+    batch.add_row(kept[..count])
+  }
+
+  batch
 }
 
 // An applicant's offers have their rank at each opening, or else one of these.
@@ -55,21 +91,39 @@ const already_listed: u16 = 0xffff
 
 simd fn find_offers(edit offers: [u16], ranks: RankTable, to_beat: [u16], applicant: Size) {
   require offers.size == to_beat.size
+  proved require applicant < ranks.applicant_count
+  claim are_offers(offers, ranks, to_beat, applicant, ranks.managers.size)
 
   var first: Size = 0
-  for batch in ranks.tiles.batches {
+  for at, batch in ranks.tiles.batches {
+    invariant first == tile_width * ranks.tiles.start_of(at)
+    invariant are_offers(offers, ranks, to_beat, applicant, first)
+
     cells = batch.items[applicant..]
     for tile in 0..batch.count() {
+      invariant first == tile_width * (ranks.tiles.start_of(at) + tile)
+      invariant are_offers(offers, ranks, to_beat, applicant, first)
+
       cell = cells[tile * ranks.tile_size]
-      cells.prefetch(tile * ranks.tile_size + 4 + tile % 4)
-      limits = to_beat[first..first + tile_width]
-      edit ranked = offers[first..first + tile_width]
-      for lane in 0..tile_width {
-        ranked[lane] = if cell[lane] -% 1 < limits[lane] { cell[lane] -% 1 } else { closed }
+      prove ranks.is_cell(cell, first, applicant) by {
+        rank_table.cell_in_batch(ranks, at, tile, applicant)
       }
 
+      cells.prefetch(tile * ranks.tile_size + 4 + tile % 4)
+      offer_cell(edit offers[first..first + tile_width], cell, to_beat[first..first + tile_width])
       first += tile_width
     }
+  }
+}
+
+inline fn offer_cell(edit offers: [u16], cell: Cell, limits: [u16]) {
+  require offers.size == tile_width, limits.size == tile_width
+  claim every lane in 0..tile_width {
+    offers[lane] == if 0 < cell[lane] <= limits[lane] { cell[lane] - 1 } else { closed }
+  }
+
+  for lane in 0..tile_width {
+    offers[lane] = if cell[lane] -% 1 < limits[lane] { cell[lane] -% 1 } else { closed }
   }
 }
 
@@ -80,15 +134,29 @@ fn keep_offered(
   applicants: [List<Opening>],
   applicant: Applicant,
 ) -> Size {
+  spec ranking = applicants.get(Int(applicant)) else []
   require offers.size <= max_side
+  claim if succeeds { is_ranking_of_openings(ranking, offers.size) }
+  claim if succeeds {
+    result <= kept.size and are_kept(kept[..result], ranking, ranking.size, old offers)
+  }
 
   var count: Size = 0
   next = applicants[min(Int(applicant) + 1, applicants.size - 1)][..]
   for at, opening in applicants[Int(applicant)] {
+    invariant is_ranking_of_openings(ranking[..at], offers.size)
+    invariant every earlier in 0..at { offers[Int(ranking[earlier])] == already_listed }
+    invariant every other, offer in offers {
+      offer == already_listed or offer == (old offers)[other]
+    }
+
+    invariant count <= kept.size and are_kept(kept[..count], ranking, at, old offers)
+
     next.prefetch(at)
     edit offer = offers.get(Int(opening)) else fail RankingError.unknown_opening(applicant, opening)
     rank = replace(edit offer, already_listed)
     if rank == already_listed { fail RankingError.repeated_opening(applicant, opening) }
+    prove index_in(ranking, Int(opening)) == at
     kept[count] = Choice { opening: u16(opening), rank }
     count += Int(rank < closed)
   }

@@ -143,11 +143,74 @@ fn fill_tile(edit tile: [Cell], managers: [List<Applicant>], first: Size) {
   }
 }
 
+pub spec fn RankTable.knows(self, opening: Int, applicant: Int) -> Bool {
+  0 <= opening < @managers.size and 0 <= applicant < min(@applicant_count, max_side)
+}
+
+pub spec fn RankTable.place(self, opening: Int, applicant: Int) -> Int {
+  opaque
+  if @knows(opening, applicant) {
+    place_on(@managers[opening], Applicant(applicant))
+  } else {
+    unranked
+  }
+}
+
+// Whether this is the applicant's cell for the openings that start at `first`.
+pub spec fn RankTable.is_cell(self, cell: Cell, first: Int, applicant: Int) -> Bool {
+  every lane in 0..tile_width {
+    not @knows(first + lane, applicant)
+      or @place(first + lane, applicant)
+        == if cell[lane] == 0 { Int(unranked) } else { Int(cell[lane]) - 1 }
+  }
+}
+
+pub proof fn list_is_valid(table: RankTable, opening: Int) {
+  spec ranking = table.managers[opening]
+
+  require 0 <= opening < table.managers.size
+
+  claim stability.is_ranking_of_applicants(ranking, table.applicant_count)
+    and ranking.size <= table.applicant_count
+
+  tile = table.tiles.lists()[opening / tile_width]
+  unfold is_tile(tile, table.applicant_count, table.managers, opening / tile_width * tile_width)
+  prove is_lane(tile, table.applicant_count, opening % tile_width, ranking) by {
+    cases opening % tile_width
+  }
+
+  pigeonhole_in_range(ranking, id => Int(id), 0, table.applicant_count)
+}
+
+pub proof fn cell_in_batch(table: RankTable, batch: Int, tile: Int, applicant: Int) {
+  spec tiles = table.tiles.batches[batch]
+  spec number = table.tiles.start_of(batch) + tile
+
+  require 0 <= batch < table.tiles.batches.size,
+    0 <= tile < tiles.lists().size,
+    0 <= applicant < table.applicant_count
+
+  claim tiles.items.get(tile * table.tile_size + applicant) is some(cell)
+    and table.is_cell(cell, number * tile_width, applicant)
+
+  prove every at, row in tiles.lists() { row.size == table.tile_size } by {
+    batched_rows.row_of_batch(table.tiles, batch, at)
+  }
+
+  rows.even_rows(tiles, table.tile_size, tile)
+  batched_rows.row_of_batch(table.tiles, batch, tile)
+  unfold is_tile(
+    table.tiles.lists()[number],
+    table.applicant_count,
+    table.managers,
+    number * tile_width,
+  )
+  prove table.is_cell(tiles.lists()[tile][applicant], number * tile_width, applicant)
+}
+
 // Returns `unranked` if the manager left the applicant off.
 pub fn RankTable.rank(self, opening: Opening, applicant: Int) -> u32 {
-  claim if Int(opening) < @managers.size and applicant < min(@applicant_count, max_side) {
-    result == place_on(@managers[Int(opening)], Applicant(applicant))
-  }
+  claim if @knows(Int(opening), applicant) { result == @place(Int(opening), applicant) }
 
   stored = @tiles.row(Int(opening) / tile_width)[applicant][Int(opening) % tile_width]
   if stored == 0 { unranked } else { stored - 1 }

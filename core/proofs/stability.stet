@@ -24,3 +24,21 @@ pub proof fn wish_at(rankings: Rankings, applicant: Applicant, at: Int) {
     if rankings.wish(applicant, opening) == at < unranked { opening == Int(choices[at]) }
   }
 }
+
+pub proof fn wishes_are_places(rankings: Rankings, applicant: Applicant) {
+  spec choices = rankings.applicants[Int(applicant)]
+
+  require applicant != nobody,
+    Int(applicant) < rankings.applicants.size,
+    rankings.managers.size < unranked
+  require is_ranking_of_openings(choices, rankings.managers.size)
+
+  claim choices.size < unranked
+    and every at, opening in choices { rankings.wish(applicant, Int(opening)) == at }
+  claim every opening in 0..rankings.managers.size {
+    at = rankings.wish(applicant, opening)
+    at == unranked or Int(choices[at]) == opening
+  }
+
+  pigeonhole_in_range(choices, id => Int(id), 0, rankings.managers.size)
+}

@@ -1,0 +1,130 @@
+// How a market, which goes by its roster's numbers, stands for the caller's rankings.
+import ../bits { ascends }
+import ../ids { Applicant, Opening, Placement, nobody, unranked }
+import ../market { Choice, Holder, Market, Roster, Width }
+import ../stability { Pairing, Rankings }
+import ./acceptance { is_start }
+
+// `applicants` and `openings` have the id for each number.
+pub spec data Origin { rankings: Rankings, start: Pairing, applicants: [Int], openings: [Int] }
+
+pub spec fn Origin.of(rankings: Rankings, roster: Roster) -> Origin {
+  Origin {
+    rankings,
+    start: roster.hired,
+    applicants: roster.applicants.all(),
+    openings: roster.openings.all(),
+  }
+}
+
+pub spec fn Origin.applicant(self, number: Applicant) -> Applicant {
+  id = @applicants.get(Int(number)) else return nobody
+  Applicant(u32.of(id) else u32(nobody))
+}
+
+pub spec fn Origin.opening(self, number: Int) -> Int { @openings.get(number) else -1 }
+
+pub spec fn Origin.is_sound(self) -> Bool {
+  is_start(@rankings, @start)
+    and @applicants.size <= @rankings.applicants.size < unranked
+    and @openings.size <= @start.size < unranked
+    and ascends(@applicants)
+    and (every id in @applicants { 0 <= id < @rankings.applicants.size })
+    and ascends(@openings)
+    and every id in @openings { 0 <= id < @start.size }
+}
+
+// Whether this is who has the opening with that number in the pairing.
+pub spec fn Origin.is_holder(
+  self,
+  pairing: Pairing,
+  number: Int,
+  holder: Applicant,
+  rank: u32,
+) -> Bool {
+  (holder == nobody or Int(holder) < @applicants.size)
+    and pairing.get(@opening(number)) == @applicant(holder)
+    and rank == @rankings.rank(@opening(number), @applicant(holder))
+}
+
+// Whether the applicant would take the opening, and its manager would rather have them.
+pub spec fn is_open(
+  rankings: Rankings,
+  pairing: Pairing,
+  applicant: Applicant,
+  opening: Int,
+) -> Bool {
+  rankings.wish(applicant, opening) < unranked
+    and rankings.manager_would_rather(pairing, applicant, opening)
+}
+
+pub spec fn Origin.opening_in<W: Width>(self, choice: Choice<W>) -> Int {
+  @opening(choice.opening.unpack())
+}
+
+// Whether these are, in order, all the applicant's first `count` choices that start out open.
+pub spec fn Origin.lists_open<W: Width>(
+  self,
+  applicant: Applicant,
+  choices: [Choice<W>],
+  count: Int,
+) -> Bool {
+  (every at, choice in choices {
+    opening = @opening_in(choice)
+    is_open(@rankings, @start, applicant, opening)
+      and choice.rank.unpack() == @rankings.rank(opening, applicant)
+      and @rankings.wish(applicant, opening) < count
+      and every earlier in 0..at {
+        @rankings.wish(applicant, @opening_in(choices[earlier]))
+          < @rankings.wish(applicant, opening)
+      }
+  })
+    and every opening in 0..@start.size {
+      if is_open(@rankings, @start, applicant, opening)
+          and @rankings.wish(applicant, opening) < count {
+        any choice in choices { @opening_in(choice) == opening }
+      }
+    }
+}
+
+// Whether no stable plan gives the applicant a later choice than their first `count`.
+pub spec fn stops_within(rankings: Rankings, applicant: Applicant, count: Int) -> Bool {
+  opaque
+  every other: List<Applicant> {
+    not rankings.is_stable(other) or every opening, holder in other {
+      holder == nobody or holder != applicant or rankings.wish(applicant, opening) < count
+    }
+  }
+}
+
+pub spec fn Origin.is_shortlist<W: Width>(
+  self,
+  applicant: Applicant,
+  choices: [Choice<W>],
+) -> Bool {
+  opaque
+  any count: u32 {
+    @lists_open(applicant, choices, count) and stops_within(@rankings, applicant, count)
+  }
+}
+
+// Whether these are the shortlists of the applicants whose numbers start at `first`.
+pub spec fn Origin.are_shortlists<W: Width>(
+  self,
+  shortlists: [List<Choice<W>>],
+  first: Int,
+) -> Bool {
+  every at, choices in shortlists {
+    0 <= first + at < unranked and @is_shortlist(@applicant(Applicant(first + at)), choices)
+  }
+}
+
+pub spec fn Origin.gave<W: Width>(self, market: Market<W>) -> Bool {
+  @is_sound()
+    and market.holders.size == @openings.size
+    and (every number, holder in market.holders {
+      @is_holder(@start, number, holder.applicant, holder.rank)
+    })
+    and market.shortlists.count == @applicants.size
+    and @are_shortlists(market.shortlists.lists(), 0)
+}
