@@ -94,23 +94,36 @@ simd fn hear(
       heard += 1
     }
 
-    seekers.aim(seeker => {
-      Seeker { applicant, opening, at, .. } = seeker
-      hires.prefetch(opening - first)
-      if 0 <= opening - first < hires.size { return true }
-      mail[opening / region_size].push(Proposal { applicant, opening, at })
-      false
-    })
+    while seekers.next_up() is some(Seeker { applicant, at, .. }) {
+      var is_here = false
+      if seekers.aim() is some(opening) {
+        is_here = 0 <= opening - first < hires.size
+        if is_here {
+          hires.prefetch(opening - first)
+          ranks.managers.prefetch(opening)
+        } else {
+          mail[opening / region_size].push(Proposal { applicant, opening, at })
+        }
+      }
 
-    seekers.ask(seeker => {
-      edit hire = hires[seeker.opening - first]
-      rank = ranks.rank(seeker.opening, seeker.applicant, to_beat: hire.rank)
-      if rank >= hire.rank { return true }
-      if hire.applicant != nobody { displaced.push(hire) }
-      hire = Hire { applicant: seeker.applicant, rank, at: seeker.at }
-      false
-    })
+      seekers.end_turn(stays: is_here)
+    }
 
+    seekers.start_asking()
+    while seekers.next_up() is some(seeker) {
+      opening = seekers.ask()
+      edit hire = hires[opening - first]
+      rank = ranks.rank(opening, seeker.applicant, to_beat: hire.rank)
+      is_refused = rank >= hire.rank
+      if not is_refused {
+        if hire.applicant != nobody { displaced.push(hire) }
+        hire = Hire { applicant: seeker.applicant, rank, at: seeker.at }
+      }
+
+      seekers.move_on(stays: is_refused)
+    }
+
+    seekers.regroup()
     for hire in displaced {
       seekers.admit(Seeker { applicant: hire.applicant, at: hire.at + 1 })
     }

@@ -86,17 +86,26 @@ simd fn fill_next_choices(
       admitted += 1
     }
 
-    seekers.aim(seeker => {
-      hires.prefetch(seeker.opening)
-      true
-    })
+    while seekers.next_up() is not none {
+      aimed = seekers.aim()
+      if aimed is some(opening) {
+        hires.prefetch(opening)
+        lookup.managers.prefetch(opening)
+      }
 
-    seekers.ask(seeker => {
-      to_beat = hires[seeker.opening].rank
-      is_refused = lookup.rank(seeker.opening, seeker.applicant, to_beat) >= to_beat
-      next[seeker.tag] = if is_refused { nowhere } else { Opening(seeker.opening) }
-      is_refused
-    })
+      seekers.end_turn(stays: aimed is not none)
+    }
+
+    seekers.start_asking()
+    while seekers.next_up() is some(seeker) {
+      opening = seekers.ask()
+      to_beat = hires[opening].rank
+      is_refused = lookup.rank(opening, seeker.applicant, to_beat) >= to_beat
+      next[seeker.tag] = if is_refused { nowhere } else { Opening(opening) }
+      seekers.move_on(stays: is_refused)
+    }
+
+    seekers.regroup()
   }
 }
 
