@@ -15,27 +15,55 @@ pub fn batch_bits(count: Size, work: Int) -> Int {
   if batch_count(work) == 1 { count.bit_width() } else { batch_size(count, work).bit_width() - 1 }
 }
 
+// Where a batch of `map_batches` starts.
+pub spec fn batch_start(batch: Int, count: Size, work: Int) -> Int {
+  opaque
+  min(batch * max(count.ceil_div((work / min_batch_work).clamp(1, max_batches)), 1), count)
+}
+
+fn bounds_of(batch: Size, count: Size, work: Int) -> (Size, Size) {
+  claim result.0 == batch_start(batch, count, work)
+    and result.1 == batch_start(batch + 1, count, work)
+  claim result.0 <= result.1 <= count
+
+  size = batch_size(count, work)
+  (min(batch * size, count), min((batch + 1) * size, count))
+}
+
+fn batches_needed(count: Size, work: Int) -> Size {
+  claim every index in 0..count {
+    any batch in 0..result {
+      batch_start(batch, count, work) <= index < batch_start(batch + 1, count, work)
+    }
+  }
+
+  size = batch_size(count, work)
+  prove every index in 0..count {
+    batch = index / size
+    batch < count.ceil_div(size)
+      and batch_start(batch, count, work) <= index < batch_start(batch + 1, count, work)
+  }
+
+  count.ceil_div(size)
+}
+
 // Calls `run(start, end)` for each batch of 0..count.
-pub fn map_batches<T: Owned, E>(
+pub inline fn map_batches<T: Owned, E>(
   count: Size,
   work: Int,
   run: pure fn(Size, Size) -> T fails E,
 ) -> List<T> fails E {
-  size = batch_size(count, work)
-  parallel.filled_by(count.ceil_div(size), at => run(at * size, min((at + 1) * size, count)))
+  parallel.filled_by(batches_needed(count, work), at => {
+    (start, end) = bounds_of(at, count, work)
+    run(start, end)
+  })
 }
 
-pub fn flat_map_batches<T: Owned, E>(
-  count: Size,
-  work: Int,
-  run: pure fn(Size, Size) -> List<T> fails E,
-) -> List<T> fails E {
-  var items = List<T>()
-  for batch in take map_batches(count, work, run) { items.append(batch) }
-  items
+pub inline fn map_each<T: Plain, U: Owned>(items: [T], work: Int, run: pure fn(T) -> U) -> List<U> {
+  if batch_count(work) == 1 { items.map(run) } else { parallel.map(items, item => run(item)) }
 }
 
-pub fn run_both<A: Owned, B: Owned>(
+pub inline fn run_both<A: Owned, B: Owned>(
   work: Int,
   one: pure fn() -> A,
   other: pure fn() -> B,

@@ -1,7 +1,8 @@
 // What can be wrong with the rankings.
-import ./batches { map_batches }
+import ./batches { batch_start, map_batches }
 import ./bits { Bits }
 import ./ids { Applicant, Opening }
+import ./stability { is_ranking_of_applicants, is_ranking_of_openings }
 
 // Ids, ranks and positions are packed into 32 bits, and the largest value stands for "none".
 pub const max_count = 0xffff_fffe
@@ -38,34 +39,61 @@ pub fn fits<T: Plain>(rankings: [List<T>], limit: Int) -> Bool {
   rankings.size <= limit and entry_count(rankings) <= limit
 }
 
-// Fails with the first fault in these managers' rankings.
-pub fn check_managers(managers: [List<Applicant>], start: Size, end: Size, applicant_count: Size) {
+// Fails with the first fault in the managers' rankings.
+pub fn check_managers(managers: [List<Applicant>], applicant_count: Size) {
+  claim succeeds == every ranking in managers { is_ranking_of_applicants(ranking, applicant_count) }
+
+  work = 10 * managers.size
+  _checked = map_batches(managers.size, work, (start, end) => {
+    check_some_managers(managers, start, end, applicant_count)
+  })
+
+  prove every at in 0.._checked.size {
+    are_good(
+      managers,
+      batch_start(at, managers.size, work),
+      batch_start(at + 1, managers.size, work),
+      applicant_count,
+    )
+  }
+}
+
+spec fn are_good(managers: [List<Applicant>], start: Int, end: Int, applicant_count: Int) -> Bool {
+  opaque
+  every owner, ranking in managers {
+    not (start <= owner < end) or is_ranking_of_applicants(ranking, applicant_count)
+  }
+}
+
+fn check_some_managers(managers: [List<Applicant>], start: Size, end: Size, applicant_count: Size) {
+  claim succeeds == are_good(managers, start, end, applicant_count)
+
   var checker = Checker.new(applicant_count)
   for owner in start..end {
+    invariant checker.is_ready(applicant_count)
+      and are_good(managers, start, owner, applicant_count)
+
     id = checker.first_fault(managers, owner, id => u32(id)) else continue
     if Int(id) < applicant_count { fail RankingError.repeated_applicant(Opening(owner), id) }
     fail RankingError.unknown_applicant(Opening(owner), id)
   }
 }
 
-// Fails with the first fault in these applicants' rankings. Each good one is passed to `visit`,
-// while it's still in the cache.
-pub fn check_applicants(
+// Fails with the first fault in one applicant's ranking. Call it for each of them in order.
+pub inline fn Checker.check_applicant(
+  edit self,
   applicants: [List<Opening>],
-  start: Size,
-  end: Size,
+  owner: Size,
   opening_count: Size,
-  visit: fn(Applicant, [Opening]),
 ) {
-  var checker = Checker.new(opening_count)
-  for owner in start..end {
-    if checker.first_fault(applicants, owner, id => u32(id)) is some(id) {
-      if Int(id) < opening_count { fail RankingError.repeated_opening(Applicant(owner), id) }
-      fail RankingError.unknown_opening(Applicant(owner), id)
-    }
+  proved require @is_ready(opening_count)
+  claim owner < applicants.size
+    and succeeds == is_ranking_of_openings(applicants[owner], opening_count)
+  claim if succeeds { @is_ready(opening_count) }
 
-    visit(Applicant(owner), applicants[owner])
-  }
+  id = @first_fault(applicants, owner, id => u32(id)) else return
+  if Int(id) < opening_count { fail RankingError.repeated_opening(Applicant(owner), id) }
+  fail RankingError.unknown_opening(Applicant(owner), id)
 }
 
 // This many stamps stay in the nearest cache. Ids share them, so a repeated stamp is only a
@@ -73,9 +101,25 @@ pub fn check_applicants(
 const stamp_count = 1 << 15
 
 // Each ranking marks its ids with a new stamp, so that those seldom have to be cleared.
-type Checker { stamps: List<u8>, stamp: u8 = 0, listed: Bits }
+pub type Checker { stamps: List<u8>, stamp: u8 = 0, listed: Bits }
 
-fn Checker.new(id_count: Size) -> Checker {
+pub spec fn Checker.is_ready(self, id_count: Int) -> Bool {
+  @listed.limit == id_count and is_clear(@listed)
+}
+
+spec fn is_clear(listed: Bits) -> Bool {
+  every id: u32 { not listed.holds(id) }
+}
+
+spec fn is_good(ids: [u32], count: Int, limit: Int) -> Bool {
+  every at, id in ids {
+    at >= count or (id < limit and every earlier in 0..at { ids[earlier] != id })
+  }
+}
+
+pub fn Checker.new(id_count: Size) -> Checker {
+  claim result.is_ready(id_count)
+
   Checker { stamps: List.filled(min(id_count, stamp_count), 0), listed: Bits.new(id_count) }
 }
 
@@ -86,6 +130,12 @@ inline fn Checker.first_fault<T: Plain>(
   owner: Size,
   number: pure fn(T) -> u32,
 ) -> T? {
+  spec ids = (rankings.get(owner) else []).map(id => number(id))
+  proved require is_clear(@listed)
+  claim owner < rankings.size and @listed.limit == old @listed.limit
+  claim (result is none) == is_good(ids, ids.size, @listed.limit)
+  claim if result is none { is_clear(@listed) }
+
   rankings.prefetch(owner + 48)
   if rankings.get(owner + 12) is some(soon) { prefetch_ranking(soon) }
   if @stamp == u8.max_value() {
@@ -94,7 +144,10 @@ inline fn Checker.first_fault<T: Plain>(
   }
 
   @stamp += 1
-  for id in rankings[owner] {
+  for at, id in rankings[owner] {
+    invariant is_good(ids, at, @listed.limit)
+    invariant every earlier in 0..at { @stamps.get(ids[earlier] % stamp_count) == @stamp }
+
     if number(id) >= @listed.limit
         or replace(edit @stamps[number(id) % stamp_count], @stamp) == @stamp {
       return look_closely(edit @listed, rankings[owner], number)
@@ -106,12 +159,31 @@ inline fn Checker.first_fault<T: Plain>(
 
 // `listed` is left clear if there's no fault.
 fn look_closely<T: Plain>(edit listed: Bits, ranking: [T], number: pure fn(T) -> u32) -> T? {
-  for id in ranking {
+  spec ids = ranking.map(id => number(id))
+  proved require is_clear(listed)
+  claim listed.limit == old listed.limit
+    and (result is none) == is_good(ids, ids.size, listed.limit)
+  claim if result is none { is_clear(listed) }
+
+  for at, id in ranking {
+    invariant listed.limit == old listed.limit and is_good(ids, at, listed.limit)
+    invariant every other: u32 {
+      listed.holds(other) == any earlier in 0..at { ids[earlier] == other }
+    }
+
     if number(id) >= listed.limit or listed.has(number(id)) { return id }
     listed.add(number(id))
   }
 
-  for id in ranking { listed.remove(number(id)) }
+  for at, id in ranking {
+    invariant listed.limit == old listed.limit
+    invariant every other: u32 {
+      not listed.holds(other) or any later in at..ids.size { ids[later] == other }
+    }
+
+    listed.remove(number(id))
+  }
+
   none
 }
 

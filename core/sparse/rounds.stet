@@ -6,7 +6,7 @@
 import parallel
 import ../batches { map_batches }
 import ../ids { Applicant, Opening, nobody, unranked }
-import ../rankings { check_applicants }
+import ../rankings { Checker }
 import ../rows { Buckets }
 import ./crowd { Crowd, Seeker }
 import ./ranks { Ranks }
@@ -35,13 +35,7 @@ pub fn propose_in_rounds(
   region_count = hires.size.ceil_div(region_size)
   bounds = List.filled_by(region_count + 1, region => min(region * region_size, hires.size))
   var sent = map_batches(applicants.size, 10 * applicants.size, (start, end) => {
-    var mail: Mail = List.filled(region_count, [])
-    check_applicants(applicants, start, end, hires.size, (applicant, ranking) => {
-      opening = u32(ranking.first() else return)
-      mail[opening / region_size].push(Proposal { applicant, opening })
-    })
-
-    mail
+    first_proposals(applicants, start, end, hires.size, region_count, region_size)
   })
 
   while sent.sum(mail => mail.sum(each => each.size)) >= min_round {
@@ -56,6 +50,27 @@ pub fn propose_in_rounds(
   var no_mail: Mail = []
   hear(applicants, ranks, sent.flatten().flatten(), edit hires, 0, edit no_mail, region_size)
   hires
+}
+
+// Reads each ranking's first choice while checking it has it in the cache.
+fn first_proposals(
+  applicants: [List<Opening>],
+  start: Size,
+  end: Size,
+  opening_count: Size,
+  region_count: Size,
+  region_size: u32,
+) -> Mail {
+  var mail: Mail = List.filled(region_count, []), checker = Checker.new(opening_count)
+  for owner in start..end {
+    invariant checker.is_ready(opening_count)
+
+    checker.check_applicant(applicants, owner, opening_count)
+    opening = u32(applicants[owner].first() else continue)
+    mail[opening / region_size].push(Proposal { applicant: Applicant(owner), opening })
+  }
+
+  mail
 }
 
 fn sorted_inbox(sent: [Mail], region: Int, first: Size, size: Size) -> List<Proposal> {

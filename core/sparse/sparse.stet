@@ -1,12 +1,12 @@
 // Finds the starting plan and the shortlists without a table of every rank. In a large market with
 // short lists few people can ever move, so only they get a shortlist.
 import ../batched_rows { BatchedRows }
-import ../batches { batch_count, batch_size, map_batches }
+import ../batches { batch_count, batch_size }
 import ../bits { Bits }
 import ../ids { Applicant, Opening, nobody, nowhere }
 import ../market { Choice, Holder, Market, Roster }
 import ../numbering { Numbering }
-import ../rankings { check_managers, prefetch_ranking }
+import ../rankings { check_managers, max_count, prefetch_ranking }
 import ../rows { Rows }
 import ./crowd { Crowd, Seeker }
 import ./ranks { Ranks }
@@ -20,10 +20,9 @@ pub fn market_of(
   applicants: [List<Opening>],
   managers: [List<Applicant>],
 ) -> (Market<u32>, Roster) {
-  _ = map_batches(managers.size, 10 * managers.size, (start, end) => {
-    check_managers(managers, start, end, applicants.size)
-  })
+  require applicants.size <= max_count, managers.size <= max_count
 
+  check_managers(managers, applicants.size)
   lookup = Ranks.new(managers)
   region_count = min(batch_count(10 * applicants.size), max_regions)
   hires = propose_in_rounds(applicants, lookup, u32(max(managers.size.ceil_div(region_count), 1)))
