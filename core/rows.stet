@@ -99,7 +99,24 @@ pub fn Rows.replace_each(edit self, replacement: fn(T) -> T) {
   for edit item in @items { item = replacement(item) }
 }
 
-pub fn Rows.into_items(take self) -> List<T> { take @items }
+// The row that has the item at this position.
+pub spec fn Rows.row_at(self, position: Int) -> Int {
+  opaque
+
+  claim if 0 <= position < @starts[@starts.size - 1] {
+    0 <= result < @starts.size - 1 and @starts[result] <= position < @starts[result + 1]
+  }
+
+  (@starts.find_where(start => start > position) else 0) - 1
+}
+
+pub proof fn rows_are_slices<T: Plain>(rows: Rows<T>) {
+  claim every index, row in rows.lists() {
+    identical(row, rows.items[rows.starts[index]..rows.starts[index + 1]])
+  }
+
+  claim rows.open_row().is_empty() == (rows.starts[rows.starts.size - 1] == rows.items.size)
+}
 
 pub proof fn even_rows<T: Plain>(rows: Rows<T>, size: Int, index: Int) {
   require 0 <= index < rows.lists().size, every row in rows.lists() { row.size == size }
@@ -128,8 +145,16 @@ pub type Buckets<T: Plain> {
     }
   }
 
+pub spec fn Buckets.has(self, item: T) -> Bool {
+  opaque
+  any row in @added {
+    any other in row { identical(other, item) }
+  }
+}
+
 // Each row holds copies of `blank` until its items are added.
 pub fn Buckets.new(sizes: [u32], blank: T) -> Buckets<T> {
+  claim every item: T { not result.has(item) }
   claim result.added.size == sizes.size and every row in result.added { row.is_empty() }
 
   rows = Rows.filled(sizes, blank)
@@ -142,6 +167,10 @@ pub fn Buckets.new(sizes: [u32], blank: T) -> Buckets<T> {
 
 pub fn Buckets.add(edit self, row: Int, item: T) {
   claim 0 <= row < old @added.size
+  claim every other: T {
+    @has(other) == (identical(other, item) or (old self).has(other))
+  }
+
   claim identical(@added, (old @added).with_item_at(row, (old @added)[row] + [item]))
 
   @rows.items[@next[row]] = item
@@ -155,4 +184,24 @@ pub fn Buckets.into_rows(take self) -> Rows<T> {
   claim identical(result.lists(), old @added) and result.open_row().is_empty()
 
   take @rows
+}
+
+pub fn Buckets.into_items(take self) -> List<T> {
+  claim every item: T {
+    (old self).has(item) == any other in result { identical(other, item) }
+  }
+
+  spec added = @added
+  rows = @into_rows()
+  proof rows_are_slices(rows)
+  prove every position, item in rows.items {
+    row = rows.row_at(position)
+    identical(item, added[row][position - rows.starts[row]])
+  }
+
+  prove every row, items in added {
+    every at, item in items { identical(item, rows.items[rows.starts[row] + at]) }
+  }
+
+  take rows.items
 }

@@ -4,20 +4,19 @@
 // The openings are split into regions. In a round, each region hears the proposals that were sent
 // to it in order of opening, and sends on those who next want an opening elsewhere.
 import parallel
-import ../batches { map_batches }
+import ../batches { batch_start, map_batches }
 import ../ids { Applicant, Opening, nobody, unranked }
 import ../rankings { Checker }
 import ../rows { Buckets }
-import ./crowd { Crowd, Seeker }
+import ../stability { Pairing, Rankings, is_ranking_of_openings }
+import ../theory/acceptance { is_earned, is_provisional, is_start }
+import ./hearing {
+  Hire, Mail, Proposal, are_checked, are_due, are_hires, has_heard, hear, improves_on,
+  is_dealt_with, is_in_mail, is_mail_due, is_posted, is_ready_to_hear, is_resting, overlay, post,
+}
 import ./ranks { Ranks }
 
-// Who holds an opening, how its manager ranks them, and where it is on their own list.
-pub data Hire { applicant: Applicant = nobody, rank: u32 = unranked, at: u32 = 0 }
-
-type Proposal { applicant: Applicant = nobody, opening: u32 = 0, at: u32 = 0 }
-
-// The proposals that one sender has for each region.
-type Mail = List<List<Proposal>>
+part proofs/rounds
 
 // A round isn't worth starting for fewer proposals than this.
 const min_round = 256
@@ -31,28 +30,60 @@ pub fn propose_in_rounds(
   ranks: Ranks,
   region_size: u32,
 ) -> List<Hire> {
-  var hires = List.filled(ranks.managers.size, Hire {})
-  region_count = hires.size.ceil_div(region_size)
-  bounds = List.filled_by(region_count + 1, region => min(region * region_size, hires.size))
-  var sent = map_batches(applicants.size, 10 * applicants.size, (start, end) => {
-    first_proposals(applicants, start, end, hires.size, region_count, region_size)
-  })
-
-  while sent.sum(mail => mail.sum(each => each.size)) >= min_round {
-    sent = parallel.map_parts(edit hires, bounds, (region, edit own) => {
-      var mail: Mail = List.filled(region_count, [])
-      inbox = sorted_inbox(sent, region, bounds[region], own.size)
-      hear(applicants, ranks, inbox, edit own, bounds[region], edit mail, region_size)
-      mail
-    })
+  spec rankings = Rankings { applicants, managers: ranks.managers }
+  proved require applicants.size < unranked and ranks.managers.size < unranked
+  proved require every ranking in ranks.managers {
+    stability.is_ranking_of_applicants(ranking, applicants.size)
   }
 
-  var no_mail: Mail = []
-  hear(applicants, ranks, sent.flatten().flatten(), edit hires, 0, edit no_mail, region_size)
+  claim succeeds == rankings.are_valid()
+  claim if succeeds {
+    is_start(rankings, holders_of(result)) and are_hires(rankings, result, 0)
+  }
+
+  var hires = List.filled(ranks.managers.size, Hire {})
+  region_count = hires.size.ceil_div(region_size)
+  var sent = first_mail(applicants, hires.size, region_count, region_size)
+  proof first_round(rankings, hires, sent, region_count)
+  while sent.sum(mail => mail.sum(each => each.size)) >= min_round {
+    invariant is_between_rounds(rankings, hires, sent, region_count)
+
+    sent = run_round(applicants, ranks, edit hires, sent, region_count, region_size)
+  }
+
+  board: ProofOnly<Pairing> = proof_only(holders_of(hires))
+  spec before = hires
+  inbox = all_proposals(sent)
+  _no_mail = hear(applicants, ranks, inbox, edit hires, 0, 0, region_size, board)
+  proof last_round(rankings, before, sent, region_count, inbox, hires, _no_mail)
   hires
 }
 
-// Reads each ranking's first choice while checking it has it in the cache.
+fn first_mail(
+  applicants: [List<Opening>],
+  opening_count: Size,
+  region_count: Size,
+  region_size: u32,
+) -> List<Mail> {
+  proved require applicants.size < unranked
+  claim succeeds == every ranking in applicants { is_ranking_of_openings(ranking, opening_count) }
+  claim if succeeds { is_first_mail(applicants, result, region_count) }
+
+  work = 10 * applicants.size
+  sent = map_batches(applicants.size, work, (start, end) => {
+    first_proposals(applicants, start, end, opening_count, region_count, region_size)
+  })
+
+  prove every at, mail in sent {
+    (start, end) =
+      (batch_start(at, applicants.size, work), batch_start(at + 1, applicants.size, work))
+    is_fresh(mail, region_count) and has_first_choices(mail, applicants, start, end, opening_count)
+  }
+
+  sent
+}
+
+// Reads each first choice while the check of its ranking has it in the cache.
 fn first_proposals(
   applicants: [List<Opening>],
   start: Size,
@@ -61,19 +92,119 @@ fn first_proposals(
   region_count: Size,
   region_size: u32,
 ) -> Mail {
+  proved require applicants.size < unranked
+  claim if succeeds {
+    is_fresh(result, region_count)
+      and has_first_choices(result, applicants, start, end, opening_count)
+  }
+
+  claim if fails {
+    any ranking in applicants { not is_ranking_of_openings(ranking, opening_count) }
+  }
+
   var mail: Mail = List.filled(region_count, []), checker = Checker.new(opening_count)
   for owner in start..end {
-    invariant checker.is_ready(opening_count)
+    invariant checker.is_ready(opening_count) and is_fresh(mail, region_count)
+    invariant has_first_choices(mail, applicants, start, owner, opening_count)
 
     checker.check_applicant(applicants, owner, opening_count)
     opening = u32(applicants[owner].first() else continue)
-    mail[opening / region_size].push(Proposal { applicant: Applicant(owner), opening })
+    post(edit mail, opening / region_size, Proposal { applicant: Applicant(owner), opening })
   }
 
   mail
 }
 
+// Returns what each region sends on.
+fn run_round(
+  applicants: [List<Opening>],
+  ranks: Ranks,
+  edit hires: [Hire],
+  sent: [Mail],
+  region_count: Size,
+  region_size: u32,
+) -> List<Mail> {
+  spec rankings = Rankings { applicants, managers: ranks.managers }
+  proved require region_size > 0 and region_count == hires.size.ceil_div(region_size)
+  proved require is_between_rounds(rankings, hires, sent, region_count)
+  claim is_between_rounds(rankings, hires, result, region_count)
+
+  board: ProofOnly<Pairing> = proof_only(holders_of(hires))
+  bounds = bounds_of(hires.size, region_size)
+  proof regions_are_ready(rankings, hires, sent, bounds)
+  next = parallel.map_parts(edit hires, bounds, (region, edit own) => {
+    hear_region(
+      applicants,
+      ranks,
+      sent,
+      region,
+      edit own,
+      bounds[region],
+      region_count,
+      region_size,
+      board,
+    )
+  })
+
+  prove every region, mail in next {
+    mail.size == region_count
+      and is_done(
+        rankings,
+        board,
+        sent,
+        region,
+        bounds[region],
+        hires[bounds[region]..bounds[region + 1]],
+        mail,
+      )
+  }
+
+  proof regions_combine(rankings, old hires, sent, bounds, hires, next)
+  next
+}
+
+fn bounds_of(opening_count: Size, region_size: u32) -> List<Int> {
+  require region_size > 0
+  claim result.size == opening_count.ceil_div(region_size) + 1 and are_bounds(result, opening_count)
+
+  List.filled_by(
+    opening_count.ceil_div(region_size) + 1,
+    region => min(region * region_size, opening_count),
+  )
+}
+
+fn hear_region(
+  applicants: [List<Opening>],
+  ranks: Ranks,
+  sent: [Mail],
+  region: Size,
+  edit hires: [Hire],
+  first: Size,
+  region_count: Size,
+  region_size: u32,
+  board: ProofOnly<Pairing>,
+) -> Mail {
+  spec rankings = Rankings { applicants, managers: ranks.managers }
+  claim result.size == region_count
+  claim if is_ready(rankings, board, sent, first, old hires) {
+    is_done(rankings, board, sent, region, first, hires, result)
+  }
+
+  inbox = sorted_inbox(sent, region, first, hires.size)
+  hear(applicants, ranks, inbox, edit hires, first, region_count, region_size, board)
+}
+
+fn all_proposals(sent: [Mail]) -> List<Proposal> {
+  claim every proposal: Proposal {
+    result.has(proposal) == any mail in sent { is_posted(mail, proposal) }
+  }
+
+  sent.flatten().flatten()
+}
+
 fn sorted_inbox(sent: [Mail], region: Int, first: Size, size: Size) -> List<Proposal> {
+  claim every proposal: Proposal { result.has(proposal) == is_sent_to(sent, region, proposal) }
+
   // Sorting takes time for every block, which a few proposals wouldn't repay.
   if sent.sum(mail => mail[region].size) < size / (4 * block_size) {
     return sent.flat_map(mail => mail[region])
@@ -85,64 +216,20 @@ fn sorted_inbox(sent: [Mail], region: Int, first: Size, size: Size) -> List<Prop
   }
 
   var inbox = Buckets.new(sizes, Proposal { applicant: 0 })
-  for mail in sent {
-    for proposal in mail[region] { inbox.add((proposal.opening - first) / block_size, proposal) }
-  }
-
-  inbox.into_rows().into_items()
-}
-
-// `hires` is for the region's openings, which start at `first`.
-simd fn hear(
-  applicants: [List<Opening>],
-  ranks: Ranks,
-  inbox: [Proposal],
-  edit hires: [Hire],
-  first: Size,
-  edit mail: Mail,
-  region_size: u32,
-) {
-  var seekers = Crowd.new(applicants, ranks), displaced = List<Hire>(), heard: Size = 0
-  while heard < inbox.size or not seekers.is_empty() {
-    while heard < inbox.size and seekers.has_room() {
-      seekers.admit(Seeker { applicant: inbox[heard].applicant, at: inbox[heard].at })
-      heard += 1
+  for sender, mail in sent {
+    invariant every other: Proposal {
+      inbox.has(other) == is_sent_to(sent[..sender], region, other)
     }
 
-    while seekers.next_up() is some(Seeker { applicant, at, .. }) {
-      var is_here = false
-      if seekers.aim() is some(opening) {
-        is_here = 0 <= opening - first < hires.size
-        if is_here {
-          hires.prefetch(opening - first)
-          ranks.managers.prefetch(opening)
-        } else {
-          mail[opening / region_size].push(Proposal { applicant, opening, at })
-        }
+    for at, proposal in mail[region] {
+      invariant every other: Proposal {
+        inbox.has(other)
+          == (is_sent_to(sent[..sender], region, other) or mail[region][..at].has(other))
       }
 
-      seekers.end_turn(stays: is_here)
+      inbox.add((proposal.opening - first) / block_size, proposal)
     }
-
-    seekers.start_asking()
-    while seekers.next_up() is some(seeker) {
-      opening = seekers.ask()
-      edit hire = hires[opening - first]
-      rank = ranks.rank(opening, seeker.applicant, to_beat: hire.rank)
-      is_refused = rank >= hire.rank
-      if not is_refused {
-        if hire.applicant != nobody { displaced.push(hire) }
-        hire = Hire { applicant: seeker.applicant, rank, at: seeker.at }
-      }
-
-      seekers.move_on(stays: is_refused)
-    }
-
-    seekers.regroup()
-    for hire in displaced {
-      seekers.admit(Seeker { applicant: hire.applicant, at: hire.at + 1 })
-    }
-
-    displaced.clear()
   }
+
+  inbox.into_items()
 }

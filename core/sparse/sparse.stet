@@ -10,7 +10,8 @@ import ../rankings { check_managers, max_count, prefetch_ranking }
 import ../rows { Rows }
 import ./crowd { Crowd, Seeker }
 import ./ranks { Ranks }
-import ./rounds { Hire, propose_in_rounds }
+import ./hearing { Hire }
+import ./rounds { propose_in_rounds }
 
 // With more regions than this, too many proposals have to cross between them.
 const max_regions = 4

@@ -28,12 +28,12 @@ spec fn has_no_gaps(index: [Entry]) -> Bool {
   }
 }
 
-// Whether a search for the applicant meets no free slot on its way to this one.
+// Whether a search for the applicant doesn't stop before it gets to this slot.
 spec fn is_within_reach(index: [Entry], applicant: Applicant, slot: Int) -> Bool {
   home = home_of(index.size, applicant)
   0 <= home < index.size and every at, entry in index {
     is_passed = if home <= slot { home <= at < slot } else { home <= at or at < slot }
-    not is_passed or entry.applicant != nobody
+    not is_passed or (entry.applicant != nobody and entry.applicant != applicant)
   }
 }
 
