@@ -6,7 +6,8 @@ import ../numbering { Numbering }
 import ../rankings { RankingError }
 import ../rows { Rows }
 import ../stability { Rankings, is_ranking_of_openings }
-import ../theory/origin { Origin, stops_within }
+import ../theory/opposition { stops_within }
+import ../theory/origin { Origin }
 import ./proposals { Preferences, propose_all }
 import ./rank_table { Cell, RankTable, max_side, tile_width }
 

@@ -1,17 +1,22 @@
 // Finds the starting plan and the shortlists without a table of every rank. In a large market with
 // short lists few people can ever move, so only they get a shortlist.
 import ../batched_rows { BatchedRows }
-import ../batches { batch_count, batch_size }
+import ../batches { batch_count }
 import ../bits { Bits }
-import ../ids { Applicant, Opening, nobody, nowhere }
+import ../ids { Applicant, Opening, nobody, unranked }
 import ../market { Choice, Holder, Market, Roster }
 import ../numbering { Numbering }
 import ../rankings { check_managers, max_count, prefetch_ranking }
 import ../rows { Rows }
-import ./crowd { Crowd, Seeker }
-import ./ranks { Ranks }
+import ../stability { Rankings }
+import ../theory/opposition { has_none_open, is_open, stops_within }
+import ../theory/origin { Origin }
 import ./hearing { Hire }
-import ./rounds { propose_in_rounds }
+import ./ranks { Ranks }
+import ./rounds { holders_of, propose_in_rounds }
+import ./unsettled { are_stable, find_unsettled }
+
+part proofs/sparse
 
 // With more regions than this, too many proposals have to cross between them.
 const max_regions = 4
@@ -21,32 +26,40 @@ pub fn market_of(
   applicants: [List<Opening>],
   managers: [List<Applicant>],
 ) -> (Market<u32>, Roster) {
+  spec given = Rankings { applicants, managers }
   require applicants.size <= max_count, managers.size <= max_count
+  claim succeeds == given.are_valid()
+  claim if succeeds {
+    Origin.of(given, result.1).gave(result.0) and result.1.is_for(given)
+  }
 
   check_managers(managers, applicants.size)
   lookup = Ranks.new(managers)
   region_count = min(batch_count(10 * applicants.size), max_regions)
   hires = propose_in_rounds(applicants, lookup, u32(max(managers.size.ceil_div(region_count), 1)))
-  roster =
-    roster_of(hires, unsettled_openings(next_choices(applicants, lookup, hires)), applicants.size)
-  var holders = List<Holder>(), movers = List.filled(roster.applicants.size, Hire {})
-  for number in 0..roster.openings.size {
-    hire = hires[roster.openings.id_of(number)]
-    mover = roster.applicants.number_of(Int(hire.applicant)) else panic("a holder is on the roster")
-    holders.push(Holder { applicant: Applicant(mover), rank: hire.rank })
-    movers[mover] = hire
-  }
-
+  roster = roster_of(hires, find_unsettled(applicants, lookup, hires), applicants.size)
+  source: ProofOnly<Origin> = proof_only(Origin.of(given, roster))
+  prove is_origin_of(source, applicants, lookup, hires, roster.openings)
+  (holders, movers) = renumbered(hires, roster, source)
   shortlists = BatchedRows<Choice<u32>>.build(movers.size, 100 * movers.size, (start, end) => {
-    shortlists_of(movers[start..end], applicants, lookup, hires, roster.openings)
+    shortlists_of(movers[..end], start, applicants, lookup, hires, roster.openings, source)
   })
 
+  prove every at, batch in shortlists.batches {
+    source.are_shortlists(batch.lists(), shortlists.start_of(at))
+  }
+
+  proof batched_rows.rows_are_in_batches(shortlists)
   (Market { holders, shortlists }, roster)
 }
 
-fn roster_of(hires: [Hire], unsettled: [u32], applicant_count: Size) -> Roster {
+fn roster_of(hires: [Hire], changing: [u32], applicant_count: Size) -> Roster {
+  claim result.hired == holders_of(hires)
+  claim result.applicants.id_count == applicant_count and result.openings.id_count == hires.size
+  claim every opening in changing { result.openings.all().has(opening) }
+
   var applicants = Bits.new(applicant_count), openings = Bits.new(hires.size)
-  for opening in unsettled {
+  for opening in changing {
     applicants.add(Int(hires[opening].applicant))
     openings.add(opening)
   }
@@ -58,105 +71,106 @@ fn roster_of(hires: [Hire], unsettled: [u32], applicant_count: Size) -> Roster {
   }
 }
 
-// Returns the next choice of each opening's holder, or `nowhere`.
-fn next_choices(applicants: [List<Opening>], lookup: Ranks, hires: [Hire]) -> List<Opening> {
-  var next = List.filled(hires.size, nowhere)
-  next.parallel_chunks(batch_size(hires.size, 10 * hires.size), (first, edit batch) => {
-    fill_next_choices(edit batch, first, applicants, lookup, hires)
-  })
+// Returns the roster's hires twice: by their openings' numbers, and by their applicants'.
+fn renumbered(
+  hires: [Hire],
+  roster: Roster,
+  source: ProofOnly<Origin>,
+) -> (List<Holder>, List<Hire>) {
+  proved require source == Origin.of(source.rankings, roster) and source.is_sound()
+  proved require source.start == holders_of(hires) and are_stable(source.rankings, hires)
+  claim result.0.size == roster.openings.size and result.1.size == roster.applicants.size
+  claim every number, holder in result.0 {
+    source.is_holder(source.start, number, holder.applicant, holder.rank)
+  }
 
-  next
+  claim are_movers(source, result.1)
+
+  var holders = List<Holder>(), movers = List.filled(roster.applicants.size, Hire {})
+  for number in 0..roster.openings.size {
+    hire = hires[roster.openings.id_of(number)]
+    proof unsettled.nothing_better_is_open(source.rankings, hires, source.opening(number))
+    mover = roster.applicants.number_of(Int(hire.applicant)) else panic("a holder is on the roster")
+    holders.push(Holder { applicant: Applicant(mover), rank: hire.rank })
+    movers[mover] = hire
+  }
+
+  (holders, movers)
 }
 
-simd fn fill_next_choices(
-  edit next: [Opening],
+// Returns a row for each mover from `first` on.
+simd fn shortlists_of(
+  movers: [Hire],
   first: Size,
   applicants: [List<Opening>],
   lookup: Ranks,
   hires: [Hire],
-) {
-  var seekers = Crowd.new(applicants, lookup), admitted: Size = 0
-  while admitted < next.size or not seekers.is_empty() {
-    while admitted < next.size and seekers.has_room() {
-      Hire { applicant, at, .. } = hires[first + admitted]
-      if applicant != nobody {
-        seekers.admit(Seeker { applicant, at: at + 1, tag: u32(admitted) })
-      }
-
-      admitted += 1
-    }
-
-    while seekers.next_up() is not none {
-      aimed = seekers.aim()
-      if aimed is some(opening) {
-        hires.prefetch(opening)
-        lookup.managers.prefetch(opening)
-      }
-
-      seekers.end_turn(stays: aimed is not none)
-    }
-
-    seekers.start_asking()
-    while seekers.next_up() is some(seeker) {
-      opening = seekers.ask()
-      to_beat = hires[opening].rank
-      is_refused = lookup.rank(opening, seeker.applicant, to_beat) >= to_beat
-      next[seeker.tag] = if is_refused { nowhere } else { Opening(opening) }
-      seekers.move_on(stays: is_refused)
-    }
-
-    seekers.regroup()
-  }
-}
-
-// An opening can only change hands if next choices lead from it to a circle. Each pass has every
-// opening look twice as far along its path, and drops those that see the end of it.
-fn unsettled_openings(take ahead: List<Opening>) -> List<u32> {
-  var unsettled = List.filled_by(ahead.size, opening => u32(opening))
-  loop {
-    var kept: Size = 0
-    for at in 0..unsettled.size {
-      opening = unsettled[at]
-      near = ahead[opening]
-      far = ahead[if near == nowhere { opening } else { u32(near) }]
-      ahead[opening] = far
-      unsettled[kept] = opening
-      kept += Int(far != nowhere)
-    }
-
-    if kept == unsettled.size { return unsettled }
-    unsettled.truncate(kept)
-  }
-}
-
-// Each stops short of a settled opening, which its applicant can neither take nor pass.
-simd fn shortlists_of(
-  movers: [Hire],
-  applicants: [List<Opening>],
-  lookup: Ranks,
-  hires: [Hire],
   openings: Numbering,
+  source: ProofOnly<Origin>,
 ) -> Rows<Choice<u32>> {
+  proved require is_origin_of(source, applicants, lookup, hires, openings)
+    and are_movers(source, movers)
+  claim source.are_shortlists(result.lists(), first)
+
   var shortlists = Rows<Choice<u32>>.new()
-  for turn, mover in movers {
+  for turn in first..movers.size {
+    invariant shortlists.lists().size == turn - first and shortlists.open_row().is_empty()
+    invariant source.are_shortlists(shortlists.lists(), first)
+
     if movers.get(turn + 2) is some(later) { applicants.prefetch(Int(later.applicant)) }
     if movers.get(turn + 1) is some(soon) { prefetch_ranking(applicants[Int(soon.applicant)]) }
-    rest = applicants[Int(mover.applicant)][mover.at + 1..]
-    for opening in rest {
-      hires.prefetch(Int(opening))
-      lookup.prefetch(Int(opening), mover.applicant)
-    }
-
-    for opening in rest {
-      to_beat = hires[Int(opening)].rank
-      rank = lookup.rank(Int(opening), mover.applicant, to_beat)
-      if rank >= to_beat { continue }
-      number = openings.number_of(Int(opening)) else break
-      shortlists.push(Choice { opening: u32(number), rank })
-    }
-
+    push_shortlist(edit shortlists, movers[turn], applicants, lookup, hires, openings, source)
     shortlists.end_row()
   }
 
   shortlists
+}
+
+// It stops short of a settled opening, which its applicant can neither take nor pass.
+inline fn push_shortlist(
+  edit shortlists: Rows<Choice<u32>>,
+  mover: Hire,
+  applicants: [List<Opening>],
+  lookup: Ranks,
+  hires: [Hire],
+  openings: Numbering,
+  source: ProofOnly<Origin>,
+) {
+  proved require is_origin_of(source, applicants, lookup, hires, openings)
+    and shortlists.open_row().is_empty()
+  proved require has_none_open(source.rankings, source.start, mover.applicant, mover.at + 1)
+  claim shortlists.lists() == (old shortlists).lists()
+  claim mover.applicant != nobody and source.is_shortlist(mover.applicant, shortlists.open_row())
+
+  rest = applicants[Int(mover.applicant)][mover.at + 1..]
+  for opening in rest {
+    hires.prefetch(Int(opening))
+    lookup.prefetch(Int(opening), mover.applicant)
+  }
+
+  proof stability.wishes_are_places(source.rankings, mover.applicant)
+  for at, opening in rest {
+    invariant shortlists.lists() == (old shortlists).lists()
+    invariant source.lists_open(mover.applicant, shortlists.open_row(), mover.at + 1 + at)
+
+    to_beat = hires[Int(opening)].rank
+    rank = lookup.rank(Int(opening), mover.applicant, to_beat)
+    prove source.rankings.wish(mover.applicant, Int(opening)) == mover.at + 1 + at
+    prove min(rank, to_beat) == min(source.rankings.rank(Int(opening), mover.applicant), to_beat)
+    if rank >= to_beat { continue }
+    number = openings.number_of(Int(opening)) else {
+      proof opposition.nobody_passes_ceiling(
+        source.rankings,
+        source.start,
+        mover.applicant,
+        Int(opening),
+      )
+      return
+    }
+
+    shortlists.push(Choice { opening: u32(number), rank })
+  }
+
+  prove source.lists_open(mover.applicant, shortlists.open_row(), unranked)
+    and stops_within(source.rankings, mover.applicant, unranked)
 }

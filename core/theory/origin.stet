@@ -4,6 +4,7 @@ import ../ids { Applicant, Opening, Placement, nobody, unranked }
 import ../market { Choice, Holder, Market, Roster, Width }
 import ../stability { Pairing, Rankings }
 import ./acceptance { is_start }
+import ./opposition { is_ceiling, is_open, stops_within }
 
 // `applicants` and `openings` have the id for each number.
 pub spec data Origin { rankings: Rankings, start: Pairing, applicants: [Int], openings: [Int] }
@@ -26,12 +27,20 @@ pub spec fn Origin.opening(self, number: Int) -> Int { @openings.get(number) els
 
 pub spec fn Origin.is_sound(self) -> Bool {
   is_start(@rankings, @start)
+    and @has_all_unsettled(@start)
     and @applicants.size <= @rankings.applicants.size < unranked
     and @openings.size <= @start.size < unranked
     and ascends(@applicants)
     and (every id in @applicants { 0 <= id < @rankings.applicants.size })
     and ascends(@openings)
     and every id in @openings { 0 <= id < @start.size }
+}
+
+// Whether the openings that aren't on the roster can do no better than in this pairing.
+pub spec fn Origin.has_all_unsettled(self, pairing: Pairing) -> Bool {
+  every opening, holder in pairing {
+    @openings.has(opening) or is_ceiling(@rankings, opening, holder)
+  }
 }
 
 // Whether this is who has the opening with that number in the pairing.
@@ -45,17 +54,6 @@ pub spec fn Origin.is_holder(
   (holder == nobody or Int(holder) < @applicants.size)
     and pairing.get(@opening(number)) == @applicant(holder)
     and rank == @rankings.rank(@opening(number), @applicant(holder))
-}
-
-// Whether the applicant would take the opening, and its manager would rather have them.
-pub spec fn is_open(
-  rankings: Rankings,
-  pairing: Pairing,
-  applicant: Applicant,
-  opening: Int,
-) -> Bool {
-  rankings.wish(applicant, opening) < unranked
-    and rankings.manager_would_rather(pairing, applicant, opening)
 }
 
 pub spec fn Origin.opening_in<W: Width>(self, choice: Choice<W>) -> Int {
@@ -85,16 +83,6 @@ pub spec fn Origin.lists_open<W: Width>(
         any choice in choices { @opening_in(choice) == opening }
       }
     }
-}
-
-// Whether no stable plan gives the applicant a later choice than their first `count`.
-pub spec fn stops_within(rankings: Rankings, applicant: Applicant, count: Int) -> Bool {
-  opaque
-  every other: List<Applicant> {
-    not rankings.is_stable(other) or every opening, holder in other {
-      holder == nobody or holder != applicant or rankings.wish(applicant, opening) < count
-    }
-  }
 }
 
 pub spec fn Origin.is_shortlist<W: Width>(
