@@ -17,6 +17,8 @@ import ./core/rankings { fits, max_count }
 import ./core/rotations { find_rotations }
 import ./core/rows { Rows }
 import ./core/sparse/sparse
+import ./core/stability { Rankings }
+import ./core/theory/origin { Origin }
 
 pub type Applicant = ids.Applicant
 pub type Opening = ids.Opening
@@ -62,12 +64,13 @@ pub type StablePlans {
 pub fn StablePlans.new(applicants: [List<Opening>], managers: [List<Applicant>]) -> StablePlans
     fails RankingError {
   if not fits(applicants, max_count) or not fits(managers, max_count) { fail :too_large }
+  given: ProofOnly<Rankings> = proof_only(Rankings { applicants, managers })
   if dense.suits(applicants.size, managers) {
     (movers, roster) = dense.market_of(applicants, managers)
-    StablePlans.of(movers, roster, is_dense: true)
+    StablePlans.of(movers, roster, is_dense: true, given: given)
   } else {
     (movers, roster) = sparse.market_of(applicants, managers)
-    StablePlans.of(movers, roster, is_dense: false)
+    StablePlans.of(movers, roster, is_dense: false, given: given)
   }
 }
 
@@ -75,9 +78,13 @@ fn StablePlans.of<W: Width>(
   take movers: Market<W>,
   take roster: Roster,
   is_dense: Bool,
+  given: ProofOnly<Rankings>,
 ) -> StablePlans {
+  proved require Origin.of(given, roster).gave(movers)
+
+  source: ProofOnly<Origin> = proof_only(Origin.of(given, roster))
   (applicant_count, opening_count) = (roster.applicants.id_count, roster.openings.id_count)
-  found = find_rotations(movers)
+  found = find_rotations(movers, source)
   work = 10 * (found.moves.items.size + opening_count)
   (holders, (past, checkpoints)) = run_both(
     work,

@@ -4,9 +4,16 @@
 // rather have them. Following each applicant to the holder of their next choice leads either to a
 // circle, which is a rotation, or to someone who can't move. Making rotations until nobody can move
 // meets each rotation once, whatever their order.
-import ./ids { Applicant, Opening, Placement, nobody }
+import ./ids { Applicant, Opening, Placement, nobody, nowhere }
 import ./market { Choice, Holder, Market, Width }
 import ./rows { Rows }
+import ./stability { Pairing, Rankings, job_of }
+import ./theory/course { Course }
+import ./theory/opposition { is_ceiling, is_next, stops_within }
+import ./theory/origin { Origin }
+import ./theory/rotation { are_apart, is_circle, is_rotation, next_around }
+
+part proofs/rotations
 
 pub data Found<W: Width> {
   // A row for each rotation, with the placements that it makes. Each applicant in a row takes the
@@ -16,6 +23,36 @@ pub data Found<W: Width> {
 
   // One for each of those moves.
   spans: List<Span<W>>,
+  course: ProofOnly<Course>,
+}
+
+// Whether the moves and the spans record the course.
+pub spec fn Found.is_from(self, source: Origin, shortlists: [List<Choice<W>>]) -> Bool {
+  opaque
+
+  claim if result {
+    @course.is_sound() and @course.rankings == source.rankings and @course.stage(0) == source.start
+  }
+
+  claim if result {
+    @moves.starts.size == @course.size() + 1
+      and @moves.starts[@course.size()] == @moves.items.size == @spans.size
+  }
+
+  @course.is_sound()
+    and @course.rankings == source.rankings
+    and @course.stage(0) == source.start
+    and @moves.starts.size == @course.size() + 1
+    and @moves.starts[@course.size()] == @moves.items.size == @spans.size
+    and every number, made in @course.rotations {
+      (start, end) = (Int(@moves.starts[number]), Int(@moves.starts[number + 1]))
+      made.size == end - start and every at in start..end {
+        move = @moves.items[at]
+        made[at - start] == source.placement(move)
+          and shortlists.get(Int(move.applicant)) is some(shortlist)
+          and is_span(source, @course.stage(number), shortlist, move, @spans[at])
+      }
+    }
 }
 
 // A move takes an applicant down their shortlist, to an opening whose manager gives them `rank`.
@@ -45,37 +82,71 @@ type Search<W: Width> {
   // Each one's next choice is held by the one after them.
   path: List<Applicant> = [],
   found: Found<W>,
+  source: ProofOnly<Origin>,
+  shortlists: ProofOnly<[List<Choice<W>>]>,
 }
 
-pub fn find_rotations<W: Width>(market: Market<W>) -> Found<W> {
+pub fn find_rotations<W: Width>(market: Market<W>, source: ProofOnly<Origin>) -> Found<W> {
+  proved require source.gave(market)
+  claim result.is_from(source, market.shortlists.lists()) and result.course.is_whole()
+
   var search = Search {
     holders: market.holders.map(holder => holder.applicant),
     ranks: market.holders.map(holder => holder.rank),
     movers: List.filled_by(market.shortlists.count, at => Mover {
       shortlist: market.shortlists.row(at),
     }),
-    found: Found<W> { moves: Rows.new(), spans: [] },
+    found: Found<W> {
+      moves: Rows.new(),
+      spans: [],
+      course: proof_only(
+        Course { rankings: source.rankings, stages: [source.start], rotations: [] }
+      ),
+    },
+    source,
+    shortlists: proof_only(market.shortlists.lists()),
+  }
+
+  prove search.found.is_from(source, search.shortlists) by {
+    unfold search.found.course.is_sound()
+    rows.rows_are_slices(search.found.moves)
+  }
+
+  prove every number, mover in search.movers { search.knows_way(Applicant(number), mover) } by {
+    unfold source.is_shortlist(source.applicant(Applicant(number)), mover.shortlist)
   }
 
   for first in 0..market.shortlists.count {
-    while search.movers[first].status == :waiting { search.follow(Applicant(first)) }
+    invariant search.is_sound()
+      and search.path.is_empty()
+      and search.is_about(source, market.shortlists.lists())
+    invariant every done in 0..first { search.movers[done].status == :settled }
+
+    while search.movers[first].status != :settled {
+      invariant search.is_sound()
+        and search.path.is_empty()
+        and search.is_about(source, market.shortlists.lists())
+      invariant every done in 0..first { search.movers[done].status == :settled }
+
+      search.follow(Applicant(first))
+    }
   }
 
+  proof settled_is_whole(search)
   take search.found
 }
 
 // Follows next choices from `first`, until the path is empty again.
 fn Search.follow(edit self, first: Applicant) {
+  proved require @is_sound() and @path.is_empty()
+  claim @is_sound() and @path.is_empty() and @continues(old self)
+
   var applicant = first
   while applicant != nobody {
-    edit mover = @movers[Int(applicant)]
-    match mover.status {
-      :waiting => {
-        opening = mover.next_choice(@ranks) else break
-        mover.status = :on_path
-        @path.push(applicant)
-        applicant = @holders[opening]
-      }
+    invariant @is_sound() and @leads_to(applicant) and @continues(old self)
+
+    match @movers[Int(applicant)].status {
+      :waiting => applicant = @step_from(applicant) else break
       :on_path => {
         @rotate(applicant)
 
@@ -87,16 +158,61 @@ fn Search.follow(edit self, first: Applicant) {
     }
   }
 
-  // The path ends at someone who can't move, or at an opening that's vacant in every stable plan.
-  // Nobody on it can take their next choice, and going past it would make the plan unstable.
-  if applicant != nobody { @movers[Int(applicant)].status = :settled }
-  for stuck in @path { @movers[Int(stuck)].status = :settled }
+  proof vacancies_stay(@source.rankings, @now())
+  @settle(applicant)
+}
+
+// Puts them on the path and returns who holds their next choice, if they have one.
+inline fn Search.step_from(edit self, applicant: Applicant) -> Applicant? {
+  proved require @is_sound()
+    and @leads_to(applicant)
+    and @movers.get(Int(applicant))?.status == Status.waiting
+  claim @is_sound() and @continues(old self) and @leads_to(result else applicant)
+  claim if result is none { @is_stuck(applicant) }
+
+  opening = @movers[Int(applicant)].next_choice(@ranks) else {
+    proof no_choice_is_stuck(self, applicant)
+    return none
+  }
+
+  @movers[Int(applicant)].status = :on_path
+  @path.push(applicant)
+  @holders[opening]
+}
+
+// The path ends at someone who can't move, or at an opening that's vacant in every stable plan.
+// Nobody on it can take their next choice, and going past it would make the plan unstable.
+inline fn Search.settle(edit self, end: Applicant) {
+  proved require @is_sound() and @leads_to(end) and @is_stuck(end)
+  claim @is_sound() and @path.is_empty() and @continues(old self)
+
+  prove every at, stuck in @path { @is_stuck(stuck) } by { path_is_stuck(self, end, at) }
+  if end != nobody { @movers[Int(end)].status = :settled }
+  for stuck in @path {
+    invariant @is_sound() and @continues(old self)
+
+    @movers[Int(stuck)].status = :settled
+  }
+
   @path.clear()
 }
 
 // Returns its opening. `ranks` has how each manager ranks their holder.
 inline fn Mover.next_choice(edit self, ranks: [u32]) -> u32? {
+  proved require are_closed(@shortlist, @passed, ranks)
+  claim identical(self, Mover { ..old self, passed: @passed })
+    and are_closed(@shortlist, @passed, ranks)
+  claim if result is some(opening) {
+    @shortlist.get(@passed) is some(choice)
+      and choice.opening.unpack() == opening
+      and not is_closed(choice, ranks)
+  } else {
+    are_closed(@shortlist, @shortlist.size, ranks)
+  }
+
   for at in Int(@passed)..@shortlist.size {
+    invariant are_closed(@shortlist, at, ranks)
+
     choice = @shortlist[at]
     if choice.rank.unpack() < ranks[choice.opening.unpack()] {
       @shortlist.prefetch(at + 16)
@@ -111,8 +227,37 @@ inline fn Mover.next_choice(edit self, ranks: [u32]) -> u32? {
 
 // Moves `first`, and everyone after them on the path, to their next choices.
 fn Search.rotate(edit self, first: Applicant) {
+  proved require @is_sound() and @leads_to(first)
+  claim @is_sound() and @continues(old self)
+  claim if @path.last() is some(last) {
+    rest = @path[..@path.size - 1]
+    Search { ..self, path: rest }.leads_to(last)
+      and not rest.has(last)
+      and @movers.get(Int(last))?.status == Status.on_path
+  }
+
   start = @path.find_last(first) else panic("first is on the path")
-  for applicant in @path[start..] {
+  spec moves = @path[start..].map(applicant => @move_of(applicant))
+  proof circle_is_rotation(self, start, moves)
+  @move_all(start, proof_only(moves))
+  spec moved = self
+  @found.moves.end_row()
+  @found.course = proof_only(@found.course.then(@source.placements(moves)))
+  @path.truncate(start)
+  proof rotation_keeps_sound(old self, moved, self, moves)
+  proof rest_of_path_stays(old self, moved, start, moves)
+}
+
+inline fn Search.move_all(edit self, start: Size, moves: ProofOnly<[Placement]>) {
+  proved require start <= @path.size
+    and moves == @path[start..].map(applicant => @move_of(applicant))
+  proved require are_apart(moves) and @holders.size == @ranks.size
+  claim @has_moved(old self, moves, moves.size)
+
+  for at, applicant in @path[start..] {
+    invariant @has_moved(old self, moves, at)
+
+    prove moves[at] == (old self).move_of(applicant)
     edit mover = @movers[Int(applicant)]
     Choice { opening, rank } = mover.shortlist[mover.passed]
     @holders[opening.unpack()] = applicant
@@ -123,7 +268,4 @@ fn Search.rotate(edit self, first: Applicant) {
     mover.passed += 1
     mover.status = :waiting
   }
-
-  @found.moves.end_row()
-  @path.truncate(start)
 }

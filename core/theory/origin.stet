@@ -1,6 +1,6 @@
 // How a market, which goes by its roster's numbers, stands for the caller's rankings.
 import ../bits { ascends }
-import ../ids { Applicant, Opening, Placement, nobody, unranked }
+import ../ids { Applicant, Opening, Placement, nobody, nowhere, unranked }
 import ../market { Choice, Holder, Market, Roster, Width }
 import ../stability { Pairing, Rankings }
 import ./acceptance { is_start }
@@ -24,6 +24,17 @@ pub spec fn Origin.applicant(self, number: Applicant) -> Applicant {
 }
 
 pub spec fn Origin.opening(self, number: Int) -> Int { @openings.get(number) else -1 }
+
+pub spec fn Origin.placement(self, numbered: Placement) -> Placement {
+  Placement {
+    applicant: @applicant(numbered.applicant),
+    opening: Opening(u32.of(@opening(Int(numbered.opening))) else u32(nowhere)),
+  }
+}
+
+pub spec fn Origin.placements(self, numbered: [Placement]) -> [Placement] {
+  numbered.map(each => @placement(each))
+}
 
 pub spec fn Origin.is_sound(self) -> Bool {
   is_start(@rankings, @start)

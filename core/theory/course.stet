@@ -1,0 +1,82 @@
+// The rotations in the order that they're found, and the plans that they lead through. This is only
+// for proofs, and is never built.
+import ../ids { Applicant, Placement, nobody, unranked }
+import ../stability { Pairing, Rankings, job_of }
+import ./acceptance { is_start }
+import ./opposition { is_ceiling, is_next }
+import ./rotation { is_result, is_rotation }
+
+// `rotations[r]` leads from `stages[r]` to `stages[r + 1]`.
+pub spec data Course { rankings: Rankings, stages: [List<Applicant>], rotations: [List<Placement>] }
+
+pub spec fn Course.size(self) -> Int { @rotations.size }
+
+pub spec fn Course.stage(self, made: Int) -> Pairing { @stages.get(made) else [] }
+
+pub spec fn Course.last(self) -> Pairing { @stage(@size()) }
+
+pub spec fn Course.is_sound(self) -> Bool {
+  opaque
+
+  claim if result { @stages.size == @size() + 1 }
+
+  @stages.size == @size() + 1
+    and @rankings.managers.size < unranked
+    and is_start(@rankings, @stage(0))
+    and every at, moves in @rotations {
+      is_rotation(@rankings, @stage(at), moves) and is_result(@stage(at + 1), @stage(at), moves)
+    }
+}
+
+// Whether it goes all the way, to the plan that's best for every manager.
+pub spec fn Course.is_whole(self) -> Bool {
+  opaque
+
+  claim if result { @is_sound() }
+
+  @is_sound() and every opening, holder in @last() { is_ceiling(@rankings, opening, holder) }
+}
+
+pub spec fn Course.then(self, moves: [Placement]) -> Course {
+  Course {
+    rankings: @rankings,
+    stages: @stages + [with_moves(@last(), moves)],
+    rotations: @rotations + [moves],
+  }
+}
+
+spec fn with_moves(pairing: Pairing, moves: [Placement]) -> Pairing {
+  opaque
+  range_list(0, pairing.size).map(opening => {
+    moves.first_where(move => Int(move.opening) == opening)?.applicant else pairing[opening]
+  })
+}
+
+pub proof fn one_more_rotation(course: Course, moves: [Placement]) {
+  require course.is_sound(), is_rotation(course.rankings, course.last(), moves)
+  claim course.then(moves).is_sound() and is_result(course.then(moves).last(), course.last(), moves)
+
+  prove is_result(with_moves(course.last(), moves), course.last(), moves) by {
+    unfold with_moves(course.last(), moves)
+  }
+
+  unfold course.is_sound()
+  unfold course.then(moves).is_sound()
+}
+
+pub proof fn stage_is_stable(course: Course, made: Int) {
+  require course.is_sound(), 0 <= made <= course.size()
+  decreases made
+  claim course.rankings.is_stable(course.stage(made))
+
+  unfold course.is_sound()
+  if made > 0 {
+    stage_is_stable(course, made - 1)
+    rotation.rotation_keeps_stable(
+      course.rankings,
+      course.stage(made - 1),
+      course.rotations[made - 1],
+      course.stage(made),
+    )
+  }
+}
