@@ -18,6 +18,7 @@ import ./core/rotations { find_rotations }
 import ./core/rows { Rows }
 import ./core/sparse/sparse
 import ./core/stability { Rankings }
+import ./core/theory/course { Course }
 import ./core/theory/origin { Origin }
 
 pub type Applicant = ids.Applicant
@@ -57,6 +58,7 @@ pub type StablePlans {
   // The placement at position i begins with handover i + 1, and ends with handover i.
   handovers: List<Rotation>,
   checkpoints: List<Checkpoint>,
+  course: ProofOnly<Course>,
 }
 
 // `applicants[a]` lists the openings that applicant a would take, and `managers[o]` the applicants
@@ -80,11 +82,12 @@ fn StablePlans.of<W: Width>(
   is_dense: Bool,
   given: ProofOnly<Rankings>,
 ) -> StablePlans {
-  proved require Origin.of(given, roster).gave(movers)
+  proved require Origin.of(given, roster).gave(movers) and roster.is_for(given)
 
   source: ProofOnly<Origin> = proof_only(Origin.of(given, roster))
   (applicant_count, opening_count) = (roster.applicants.id_count, roster.openings.id_count)
   found = find_rotations(movers, source)
+  proof rotations.rows_are_rotations(found, source, movers.shortlists.lists())
   work = 10 * (found.moves.items.size + opening_count)
   (holders, (past, checkpoints)) = run_both(
     work,
@@ -92,7 +95,7 @@ fn StablePlans.of<W: Width>(
     () => run_both(
       work,
       () => History.new(movers.holders, found),
-      () => find_checkpoints(roster, found.moves),
+      () => find_checkpoints(roster, found.moves, found.course),
     ),
   )
 
@@ -114,6 +117,7 @@ fn StablePlans.of<W: Width>(
     holders,
     handovers: past.into_handovers(),
     checkpoints,
+    course: found.course,
   }
 }
 
@@ -140,7 +144,7 @@ pub fn StablePlans.plan_with(self, placements: [Placement], favor: Side = :appli
     :managers => @order.most_without(request.undoing)
   }
 
-  plan_at(@checkpoints, @moves_by_rotation, cut)
+  plan_at(@checkpoints, @moves_by_rotation, cut, @course)
 }
 
 // Returns everyone who fills the opening in some stable plan that has all these placements, with

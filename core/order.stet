@@ -5,6 +5,7 @@ import ./closures { Closures, covers, find_closures }
 import ./graph { Graph, descends, is_mirror, leads_to, only_reverses, reverses_all }
 import ./ids { Rotation, no_rotation }
 import ./rows { Buckets, Rows }
+import ./theory/course { Course }
 
 pub type Order {
   // Each rotation's direct prerequisites.
@@ -81,6 +82,14 @@ pub spec fn Cut.limit(self) -> Int { @reached.limit }
 
 pub spec fn Cut.holds(self, rotation: Int) -> Bool {
   if @is_mirrored { not @reached.holds(@limit() - 1 - rotation) } else { @reached.holds(rotation) }
+}
+
+pub spec fn Cut.is_closed(self, course: Course) -> Bool {
+  @limit() == course.size() and every rotation in 0..course.size() {
+    every earlier in 0..course.size() {
+      if @holds(rotation) and course.needs(rotation, earlier) { @holds(earlier) }
+    }
+  }
 }
 
 // Returns these rotations, and all that have to be made before any of them. Like `most_without`, it

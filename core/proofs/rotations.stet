@@ -390,3 +390,27 @@ proof fn settled_is_whole<W: Width>(search: Search<W>) {
     unfold holds_only_ceilings(source.rankings, now, now[opening])
   }
 }
+
+pub proof fn rows_are_rotations<W: Width>(
+  found: Found<W>,
+  source: Origin,
+  shortlists: [List<Choice<W>>],
+) {
+  require source.is_sound(), found.is_from(source, shortlists)
+  claim source.numbers(found.course, found.moves.lists())
+
+  unfold found.is_from(source, shortlists)
+  rows.rows_are_slices(found.moves)
+  prove every number, moves in found.moves.lists() {
+    found.course.rotations[number] == source.placements(moves)
+  }
+
+  prove every number, moves in found.moves.lists() {
+    every at, move in moves {
+      Int(move.applicant) < source.applicants.size and Int(move.opening) < source.openings.size
+    }
+  } by {
+    course.one_step(found.course, number)
+    prove found.course.rotations[number][at] == source.placement(move)
+  }
+}

@@ -1,10 +1,13 @@
 // The rotations in the order that they're found, and the plans that they lead through. This is only
 // for proofs, and is never built.
-import ../ids { Applicant, Placement, nobody, unranked }
-import ../stability { Pairing, Rankings, job_of }
-import ./acceptance { is_start }
+import ../graph { Graph, descends, leads_to }
+import ../ids { Applicant, Placement, Rotation, no_rotation, nobody, unranked }
+import ../stability { Pairing, Rankings, has_placement, job_of }
+import ./acceptance { is_floor, is_start }
 import ./opposition { is_ceiling, is_next }
-import ./rotation { is_result, is_rotation }
+import ./rotation { is_circle, is_result, is_rotation, neighbors, previous_around }
+
+part lattice
 
 // `rotations[r]` leads from `stages[r]` to `stages[r + 1]`.
 pub spec data Course { rankings: Rankings, stages: [List<Applicant>], rotations: [List<Placement>] }
@@ -45,21 +48,26 @@ pub spec fn Course.then(self, moves: [Placement]) -> Course {
   }
 }
 
-spec fn with_moves(pairing: Pairing, moves: [Placement]) -> Pairing {
+pub spec fn with_moves(pairing: Pairing, moves: [Placement]) -> Pairing {
   opaque
   range_list(0, pairing.size).map(opening => {
     moves.first_where(move => Int(move.opening) == opening)?.applicant else pairing[opening]
   })
 }
 
+pub proof fn moves_apply(pairing: Pairing, moves: [Placement]) {
+  require rotation.is_circle(pairing, moves)
+  claim is_result(with_moves(pairing, moves), pairing, moves)
+
+  unfold with_moves(pairing, moves)
+  unfold rotation.is_circle(pairing, moves)
+}
+
 pub proof fn one_more_rotation(course: Course, moves: [Placement]) {
   require course.is_sound(), is_rotation(course.rankings, course.last(), moves)
   claim course.then(moves).is_sound() and is_result(course.then(moves).last(), course.last(), moves)
 
-  prove is_result(with_moves(course.last(), moves), course.last(), moves) by {
-    unfold with_moves(course.last(), moves)
-  }
-
+  moves_apply(course.last(), moves)
   unfold course.is_sound()
   unfold course.then(moves).is_sound()
 }

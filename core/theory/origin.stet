@@ -4,6 +4,7 @@ import ../ids { Applicant, Opening, Placement, nobody, nowhere, unranked }
 import ../market { Choice, Holder, Market, Roster, Width }
 import ../stability { Pairing, Rankings }
 import ./acceptance { is_start }
+import ./course { Course }
 import ./opposition { is_ceiling, is_open, stops_within }
 
 // `applicants` and `openings` have the id for each number.
@@ -126,4 +127,16 @@ pub spec fn Origin.gave<W: Width>(self, market: Market<W>) -> Bool {
     })
     and market.shortlists.count == @applicants.size
     and @are_shortlists(market.shortlists.lists(), 0)
+}
+
+// Whether these are the course's rotations, going by numbers.
+pub spec fn Origin.numbers(self, course: Course, rotations: [List<Placement>]) -> Bool {
+  course.is_sound()
+    and course.stage(0) == @start
+    and rotations.size == course.size()
+    and every at, moves in rotations {
+      course.rotations[at] == @placements(moves) and every move in moves {
+        Int(move.applicant) < @applicants.size and Int(move.opening) < @openings.size
+      }
+    }
 }
