@@ -4,7 +4,7 @@
 pub module
 
 import ./core/batches { run_both }
-import ./core/checkpoints { Checkpoint, find_checkpoints, plan_at }
+import ./core/checkpoints { Checkpoint, are_stages, find_checkpoints, plan_at }
 import ./core/dense/dense
 import ./core/history { History }
 import ./core/holders { Holders }
@@ -14,12 +14,14 @@ import ./core/order { Cut, Order }
 import ./core/plan
 import ./core/precedence { find_prerequisites }
 import ./core/rankings { fits, max_count }
-import ./core/rotations { find_rotations }
+import ./core/rotations { Found, find_rotations, rotations_with_ids }
 import ./core/rows { Rows }
 import ./core/sparse/sparse
-import ./core/stability { Rankings }
+import ./core/stability
 import ./core/theory/course { Course }
 import ./core/theory/origin { Origin }
+
+pub type Rankings = stability.Rankings
 
 pub type Applicant = ids.Applicant
 pub type Opening = ids.Opening
@@ -60,11 +62,19 @@ pub type StablePlans {
   checkpoints: List<Checkpoint>,
   course: ProofOnly<Course>,
 }
+  claim @course.has_graph(@order.earlier.lists())
+    and @moves_by_rotation.lists() == @course.rotations
+  claim are_stages(@checkpoints, @course)
+
+// The rankings that it was made from, for claims.
+pub spec fn StablePlans.rankings(self) -> Rankings { @course.rankings }
 
 // `applicants[a]` lists the openings that applicant a would take, and `managers[o]` the applicants
 // that opening o's manager would hire, both best first. A list may be short, or empty.
 pub fn StablePlans.new(applicants: [List<Opening>], managers: [List<Applicant>]) -> StablePlans
     fails RankingError {
+  claim if succeeds { result.rankings() == Rankings { applicants, managers } }
+
   if not fits(applicants, max_count) or not fits(managers, max_count) { fail :too_large }
   given: ProofOnly<Rankings> = proof_only(Rankings { applicants, managers })
   if dense.suits(applicants.size, managers) {
@@ -83,41 +93,42 @@ fn StablePlans.of<W: Width>(
   given: ProofOnly<Rankings>,
 ) -> StablePlans {
   proved require Origin.of(given, roster).gave(movers) and roster.is_for(given)
+  claim result.rankings() == given
 
   source: ProofOnly<Origin> = proof_only(Origin.of(given, roster))
   (applicant_count, opening_count) = (roster.applicants.id_count, roster.openings.id_count)
   found = find_rotations(movers, source)
   proof rotations.rows_are_rotations(found, source, movers.shortlists.lists())
+  proof rotations.moves_are_changes(found, source, movers.shortlists.lists())
   work = 10 * (found.moves.items.size + opening_count)
   (holders, (past, checkpoints)) = run_both(
     work,
     () => Holders.new(roster, movers.holders, found.moves.items, is_dense),
     () => run_both(
       work,
-      () => History.new(movers.holders, found),
+      () => History.new(movers.holders, found, source),
       () => find_checkpoints(roster, found.moves, found.course),
     ),
   )
 
   // The shortlists and the spans are freed here, before the graph's other tables are made.
-  var moves_by_rotation = take found.moves
+  record: ProofOnly<Found<W>> = proof_only(found)
+  moves = take found.moves
   prerequisites =
-    find_prerequisites(take movers.shortlists, moves_by_rotation, take found.spans, past)
-  if not is_dense {
-    moves_by_rotation.replace_each(move => roster.with_ids(move))
-  }
+    find_prerequisites(take movers.shortlists, moves, take found.spans, past, record, source)
+  prove record.course.has_graph(prerequisites.lists())
 
   StablePlans {
     applicant_count,
     opening_count,
     starting_plan: checkpoints[0].plan,
     roster,
-    moves_by_rotation,
+    moves_by_rotation: rotations_with_ids(moves, roster, proof_only(record.course)),
     order: Order.new(prerequisites),
     holders,
     handovers: past.into_handovers(),
     checkpoints,
-    course: found.course,
+    course: proof_only(record.course),
   }
 }
 
@@ -138,6 +149,9 @@ pub fn StablePlans.could_fill(self, applicant: Applicant, opening: Opening) -> B
 // the favored side.
 pub fn StablePlans.plan_with(self, placements: [Placement], favor: Side = :applicants) -> Plan
     fails Refusal {
+  claim if succeeds { @rankings().is_stable(result.pairing()) }
+
+  proof course.needs_are_paths(@course, @order.earlier.lists())
   request = @check_request(placements)
   cut = match favor {
     :applicants => request.needed
@@ -172,6 +186,10 @@ pub fn StablePlans.candidates_with(self, opening: Opening, placements: [Placemen
 type Request { needed: Cut, undoing: List<Rotation> }
 
 simd fn StablePlans.check_request(self, placements: [Placement]) -> Request fails Refusal {
+  claim if succeeds { result.needed.is_closed(@course) }
+
+  proof course.needs_are_paths(@course, @order.earlier.lists())
+
   // A plan has a placement from the rotation that begins it until the one that ends it.
   var begins = List.filled(placements.size, no_rotation), ends = copy begins
   for at, placement in placements {

@@ -1,9 +1,13 @@
 // When each opening got each of its holders.
 import ./bits { Bits }
-import ./ids { Rotation, no_rotation, nobody }
+import ./ids { Rotation, no_rotation, nobody, unranked }
 import ./market { Choice, Holder, Width }
 import ./rotations { Found }
 import ./subset { Subset }
+import ./theory/course { Course, bars_only_rise, raised_from_then_on, raiser_brings_rank }
+import ./theory/origin { Origin }
+
+part proofs/history
 
 // An opening has a slot for each rank up to its starting holder's, and `held` has its holders'
 // slots.
@@ -13,41 +17,136 @@ pub type History {
 
   // After one blank, the rotation that brings in each of those holders. Starting holders have a
   // blank.
-  handovers: List<Rotation>,
+  pub readonly handovers: List<Rotation>,
+  start: ProofOnly<[Holder]>,
 }
 
-pub simd fn History.new<W: Width>(start: [Holder], found: Found<W>) -> History {
+// How many holders come before this rank at the opening with this number.
+pub spec fn History.position(self, number: Int, rank: Int) -> Int {
+  @held.below(Int(@first_slots.get(number) else 0) + rank)
+}
+
+pub spec fn History.first_for<W: Width>(self, choice: Choice<W>) -> Rotation {
+  @handovers.get(@position(choice.opening.unpack(), choice.rank.unpack() + 1)) else no_rotation
+}
+
+// Whether it has just the course's holders, and the rotations that bring them in.
+pub spec fn History.tells(self, source: Origin, course: Course) -> Bool {
+  opaque
+  source.is_sound()
+    and source.starts(course)
+    and source.are_holders(@start)
+    and is_layout(@first_slots, @start, @held.members.limit)
+    and (every slot: Int {
+      not @held.members.holds(slot) or any number in 0..@start.size { @is_slot_of(number, slot) }
+    })
+    and every number, holder in @start {
+      opening = source.opening(number)
+      (every rank in 0..top_of(holder) + 1 {
+        @held.members.holds(@first_slots[number] + rank) == course.ever_has_rank(opening, rank)
+      })
+        and every rank in -1..top_of(holder) + 1 {
+          course.is_handover(
+            @handovers.get(@position(number, rank + 1)) else no_rotation,
+            opening,
+            rank,
+          )
+        }
+    }
+}
+
+pub fn History.new<W: Width>(
+  start: [Holder],
+  found: Found<W>,
+  source: ProofOnly<Origin>,
+) -> History {
+  proved require source.is_sound() and found.has_changes(source) and source.are_holders(start)
+  claim result.tells(source, found.course) and found.course.size() < unranked
+
+  (first_slots, slot_count) = lay_out(start)
+  held = Subset.of(held_slots(first_slots, slot_count, start, found))
+  handovers = find_handovers(first_slots, held, found)
+  past = History { first_slots, held, handovers, start: proof_only(start) }
+  proof record_is_true(past, found, source)
+  past
+}
+
+// Returns each opening's first slot, and how many there are in all.
+fn lay_out(start: [Holder]) -> (List<u32>, u32) {
+  claim is_layout(result.0, start, result.1)
+
   var first_slots = List<u32>(), slot_count: u32 = 0
-  for holder in start {
+  for number, holder in start {
+    invariant is_layout(first_slots, start[..number], slot_count)
+
     first_slots.push(slot_count)
     if holder.applicant != nobody { slot_count += holder.rank + 1 }
   }
 
+  (first_slots, slot_count)
+}
+
+simd fn held_slots<W: Width>(
+  first_slots: [u32],
+  slot_count: u32,
+  start: [Holder],
+  found: Found<W>,
+) -> Bits {
+  claim result.limit == slot_count
+    and are_held(result, first_slots, start, found, found.moves.items.size)
+
   var slots = Bits.new(slot_count)
   for opening, holder in start {
+    invariant are_held(slots, first_slots, start[..opening], found, 0)
+
     if holder.applicant != nobody { slots.add(first_slots[opening] + holder.rank) }
   }
 
-  moves = found.moves
-  for at, move in moves.items {
+  for at, move in found.moves.items {
+    invariant are_held(slots, first_slots, start, found, at)
+
+    proof unfold slot_of(first_slots, found, at)
     slots.add(Int(first_slots[Int(move.opening)]) + found.spans[at].rank.unpack())
   }
 
-  held = Subset.of(slots)
-  var handovers = List.filled(held.count_below(slot_count) + 1, no_rotation)
+  slots
+}
+
+simd fn find_handovers<W: Width>(
+  first_slots: [u32],
+  held: Subset,
+  found: Found<W>,
+) -> List<Rotation> {
+  require found.moves.count() < Int(no_rotation)
+  claim are_written(
+    result,
+    held,
+    first_slots,
+    found,
+    found.moves.starts[found.moves.starts.size - 1],
+  )
+
+  moves = found.moves
+  var handovers = List.filled(held.count_below(held.members.limit) + 1, no_rotation)
   for rotation in 0..moves.count() {
+    invariant are_written(handovers, held, first_slots, found, moves.starts[rotation])
+
     for at in moves.starts[rotation]..moves.starts[rotation + 1] {
+      invariant are_written(handovers, held, first_slots, found, at)
+
       slot = Int(first_slots[Int(moves.items[at].opening)]) + found.spans[at].rank.unpack()
+      prove slot == slot_of(first_slots, found, at)
       handovers[held.count_below(slot) + 1] = Rotation(rotation)
     }
   }
 
-  History { first_slots, held, handovers }
+  handovers
 }
 
 // Finds the rotation that first gave each choice's opening that applicant, or someone better.
 pub simd fn History.find_firsts<W: Width>(self, choices: [Choice<W>], edit firsts: [Rotation]) {
   require firsts.size == choices.size
+  claim every at, choice in choices { firsts[at] == @first_for(choice) }
 
   for at, choice in choices {
     slot = Int(@first_slots[choice.opening.unpack()]) + choice.rank.unpack()

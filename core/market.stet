@@ -50,7 +50,7 @@ pub spec fn Roster.is_for(self, rankings: Rankings) -> Bool {
   @applicants.id_count == rankings.applicants.size and @openings.id_count == rankings.managers.size
 }
 
-pub spec fn Roster.has_all(self) -> Bool { @applicants.has_all() and @openings.has_all() }
+pub fn Roster.has_all(self) -> Bool { @applicants.has_all() and @openings.has_all() }
 
 pub fn Roster.with_ids(self, numbered: Placement) -> Placement {
   Placement {

@@ -4,8 +4,8 @@
 // rather have them. Following each applicant to the holder of their next choice leads either to a
 // circle, which is a rotation, or to someone who can't move. Making rotations until nobody can move
 // meets each rotation once, whatever their order.
-import ./ids { Applicant, Opening, Placement, nobody, nowhere }
-import ./market { Choice, Holder, Market, Width }
+import ./ids { Applicant, Opening, Placement, nobody, nowhere, unranked }
+import ./market { Choice, Holder, Market, Roster, Width }
 import ./rows { Rows }
 import ./stability { Pairing, Rankings, job_of }
 import ./theory/course { Course }
@@ -134,6 +134,33 @@ pub fn find_rotations<W: Width>(market: Market<W>, source: ProofOnly<Origin>) ->
 
   proof settled_is_whole(search)
   take search.found
+}
+
+// Returns the same moves, with ids in place of the roster's numbers.
+pub fn rotations_with_ids(
+  take moves: Rows<Placement>,
+  roster: Roster,
+  course: ProofOnly<Course>,
+) -> Rows<Placement> {
+  spec source = Origin.of(course.rankings, roster)
+  proved require source.is_sound() and source.numbers(course, moves.lists())
+  claim result.lists() == course.rotations
+
+  proof rows.rows_are_slices(moves)
+  if not roster.has_all() { moves.replace_each(move => roster.with_ids(move)) }
+  proof rows.rows_are_slices(moves)
+  prove every at, move in (old moves).items {
+    if Int(move.applicant) < source.applicants.size and Int(move.opening) < source.openings.size {
+      moves.items[at] == source.placement(move)
+    }
+  }
+
+  prove every number, row in moves.lists() {
+    every at, move in row { move == source.placement((old moves).lists()[number][at]) }
+  }
+
+  prove every number, row in moves.lists() { row == course.rotations[number] }
+  moves
 }
 
 // Follows next choices from `first`, until the path is empty again.

@@ -95,8 +95,14 @@ pub fn Rows.release_room(edit self, reserved: Size) {
   if @items.size < reserved / 2 { @items.shrink_to_fit() }
 }
 
-pub fn Rows.replace_each(edit self, replacement: fn(T) -> T) {
+pub inline fn Rows.replace_each(edit self, replacement: fn(T) -> T) {
+  claim @starts == old @starts and @items.size == old @items.size
+
   for edit item in @items { item = replacement(item) }
+}
+
+pub spec fn Rows.is_in_row(self, position: Int, index: Int) -> Bool {
+  0 <= index < @starts.size - 1 and @starts[index] <= position < @starts[index + 1]
 }
 
 // The row that has the item at this position.

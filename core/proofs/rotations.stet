@@ -414,3 +414,81 @@ pub proof fn rows_are_rotations<W: Width>(
     prove found.course.rotations[number][at] == source.placement(move)
   }
 }
+
+// Whether the move at this position is one by which the rotation gives an opening someone better.
+pub spec fn Found.is_change(self, source: Origin, number: Int, at: Int) -> Bool {
+  move = @moves.items.get(at) else return false
+  span = @spans.get(at) else return false
+  opening = source.opening(Int(move.opening))
+  @course.stage(number + 1).get(opening) == source.applicant(move.applicant)
+    and span.rank.unpack() == @course.bar(number + 1, opening)
+    and @course.bar(number + 1, opening)
+      < @course.bar(number, opening)
+      <= @course.bar(0, opening)
+      < unranked
+}
+
+// Whether the moves are just the changes that the course makes.
+pub spec fn Found.has_changes(self, source: Origin) -> Bool {
+  opaque
+
+  claim if result {
+    source.starts(@course)
+      and @moves.starts.size == @course.size() + 1
+      and @moves.starts[@course.size()] == @moves.items.size
+  }
+
+  source.starts(@course)
+    and @moves.starts.size == @course.size() + 1
+    and @moves.starts[@course.size()] == @moves.items.size
+    and every number in 0..@course.size() {
+      (every at in 0..@moves.items.size {
+        not @moves.is_in_row(at, number) or @is_change(source, number, at)
+      })
+        and every opening in 0..source.start.size {
+          @course.bar(number + 1, opening) == @course.bar(number, opening)
+            or any at, move in @moves.items {
+              @moves.is_in_row(at, number) and source.opening(Int(move.opening)) == opening
+            }
+        }
+    }
+}
+
+pub proof fn moves_are_changes<W: Width>(
+  found: Found<W>,
+  source: Origin,
+  shortlists: [List<Choice<W>>],
+) {
+  require source.is_sound(), found.is_from(source, shortlists), source.are_shortlists(shortlists, 0)
+  claim found.has_changes(source)
+
+  unfold found.is_from(source, shortlists)
+  prove every number in 0..found.course.size() {
+    every at, move in found.moves.items {
+      not found.moves.is_in_row(at, number) or found.is_change(source, number, at)
+    }
+  } by {
+    shortlist = shortlists[Int(move.applicant)]
+    prove found.course.rotations[number][at - found.moves.starts[number]] == source.placement(move)
+    course.one_step(found.course, number)
+    course.bars_only_rise(found.course, 0, number, source.opening(Int(move.opening)))
+    course.bars_only_rise(found.course, 0, number + 1, source.opening(Int(move.opening)))
+    unfold is_span(source, found.course.stage(number), shortlist, move, found.spans[at])
+    unfold source.is_shortlist(source.applicant(move.applicant), shortlist)
+  }
+
+  prove every number, moves in found.course.rotations {
+    every opening in 0..source.start.size {
+      found.course.bar(number + 1, opening) == found.course.bar(number, opening)
+        or any at, move in found.moves.items {
+          found.moves.is_in_row(at, number) and source.opening(Int(move.opening)) == opening
+        }
+    }
+  } by {
+    course.one_step(found.course, number)
+    index = moves.find_where(move => Int(move.opening) == opening) else 0
+    prove moves[index] == source.placement(found.moves.items[found.moves.starts[number] + index])
+  }
+
+  unfold found.has_changes(source)
+}

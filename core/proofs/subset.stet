@@ -3,6 +3,9 @@ part of subset
 
 spec fn count_in_words(words: [u64], before_word: [u32], number: Int) -> Int {
   opaque
+
+  claim result >= 0
+
   word = words.get(number / 64) else 0
   Int(before_word.get(number / 64) else 0) + ones_below(word, number.floor_mod(64))
 }
@@ -32,7 +35,7 @@ proof fn one_more_bit(word: u64, bit: Int) {
   }
 }
 
-proof fn one_more_number(subset: Subset, number: Int) {
+pub proof fn one_more_number(subset: Subset, number: Int) {
   require 0 <= number < subset.members.limit
   claim subset.below(number + 1) == subset.below(number) + Int(subset.members.holds(number))
 
@@ -41,6 +44,22 @@ proof fn one_more_number(subset: Subset, number: Int) {
   unfold count_in_words(subset.members.words, subset.before_word, number)
   unfold count_in_words(subset.members.words, subset.before_word, number + 1)
   unfold subset.members.holds(number)
+}
+
+pub proof fn none_below_zero(subset: Subset) {
+  claim subset.below(0) == 0
+
+  one_more_bit(subset.members.words[0], 0)
+  unfold count_in_words(subset.members.words, subset.before_word, 0)
+}
+
+pub proof fn counts_grow(subset: Subset, member: Int, later: Int) {
+  require subset.members.holds(member), member < later <= subset.members.limit
+  decreases later
+  claim subset.below(member) < subset.below(later)
+
+  one_more_number(subset, later - 1)
+  if member < later - 1 { counts_grow(subset, member, later - 1) }
 }
 
 // The count below a number is where it would go in the list of members.
@@ -54,8 +73,7 @@ pub proof fn count_is_place(subset: Subset, members: [Int], number: Int) {
     and every at, member in members { (member < number) == (at < count) }
 
   if number == 0 {
-    one_more_bit(subset.members.words[0], 0)
-    unfold count_in_words(subset.members.words, subset.before_word, 0)
+    none_below_zero(subset)
   } else {
     count_is_place(subset, members, number - 1)
     one_more_number(subset, number - 1)

@@ -7,7 +7,7 @@ import ./acceptance { is_floor, is_start }
 import ./opposition { is_ceiling, is_next }
 import ./rotation { is_circle, is_result, is_rotation, neighbors, previous_around }
 
-part lattice
+part lattice, requests
 
 // `rotations[r]` leads from `stages[r]` to `stages[r + 1]`.
 pub spec data Course { rankings: Rankings, stages: [List<Applicant>], rotations: [List<Placement>] }

@@ -119,12 +119,19 @@ pub spec fn Origin.are_shortlists<W: Width>(
   }
 }
 
+pub spec fn Origin.are_holders(self, holders: [Holder]) -> Bool {
+  holders.size == @openings.size and every number, holder in holders {
+    @is_holder(@start, number, holder.applicant, holder.rank)
+  }
+}
+
+pub spec fn Origin.starts(self, course: Course) -> Bool {
+  course.is_sound() and course.rankings == @rankings and course.stage(0) == @start
+}
+
 pub spec fn Origin.gave<W: Width>(self, market: Market<W>) -> Bool {
   @is_sound()
-    and market.holders.size == @openings.size
-    and (every number, holder in market.holders {
-      @is_holder(@start, number, holder.applicant, holder.rank)
-    })
+    and @are_holders(market.holders)
     and market.shortlists.count == @applicants.size
     and @are_shortlists(market.shortlists.lists(), 0)
 }
