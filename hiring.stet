@@ -7,7 +7,7 @@ import ./core/batches { run_both }
 import ./core/checkpoints { Checkpoint, are_stages, find_checkpoints, plan_at }
 import ./core/dense/dense
 import ./core/history { History }
-import ./core/holders { Holders }
+import ./core/holders { Holders, moves_are_arrivals }
 import ./core/ids { no_rotation }
 import ./core/market { Market, Roster, Width }
 import ./core/order { Cut, Order }
@@ -65,6 +65,7 @@ pub type StablePlans {
   claim @course.has_graph(@order.earlier.lists())
     and @moves_by_rotation.lists() == @course.rotations
   claim are_stages(@checkpoints, @course)
+  claim @holders.course == @course and @holders.is_for(@roster)
 
 // The rankings that it was made from, for claims.
 pub spec fn StablePlans.rankings(self) -> Rankings { @course.rankings }
@@ -93,6 +94,7 @@ fn StablePlans.of<W: Width>(
   given: ProofOnly<Rankings>,
 ) -> StablePlans {
   proved require Origin.of(given, roster).gave(movers) and roster.is_for(given)
+  proved require roster.has_all() or not is_dense
   claim result.rankings() == given
 
   source: ProofOnly<Origin> = proof_only(Origin.of(given, roster))
@@ -100,10 +102,11 @@ fn StablePlans.of<W: Width>(
   found = find_rotations(movers, source)
   proof rotations.rows_are_rotations(found, source, movers.shortlists.lists())
   proof rotations.moves_are_changes(found, source, movers.shortlists.lists())
+  proof moves_are_arrivals(found, source)
   work = 10 * (found.moves.items.size + opening_count)
   (holders, (past, checkpoints)) = run_both(
     work,
-    () => Holders.new(roster, movers.holders, found.moves.items, is_dense),
+    () => Holders.new(roster, movers.holders, found.moves.items, is_dense, found.course),
     () => run_both(
       work,
       () => History.new(movers.holders, found, source),
@@ -136,12 +139,22 @@ fn StablePlans.of<W: Width>(
 // It's empty if the opening always stays vacant.
 pub fn StablePlans.candidates(self, opening: Opening) -> [Applicant] {
   require Int(opening) < @opening_count
+  claim every applicant: Applicant {
+    result.has(applicant) == @rankings().allow([Placement { applicant, opening }])
+  } by {
+    course.holders_are_candidates(@course, Placement { applicant, opening })
+  }
+
+  claim @rankings().are_best_first(Int(opening), result)
 
   @holders.of(@roster, opening)
 }
 
 // Whether some stable plan gives this applicant this opening.
 pub fn StablePlans.could_fill(self, applicant: Applicant, opening: Opening) -> Bool {
+  claim result == @rankings().allow([Placement { applicant, opening }])
+
+  proof course.holders_are_candidates(@course, Placement { applicant, opening })
   @holders.has(@roster, Placement { applicant, opening })
 }
 

@@ -127,3 +127,19 @@ pub spec fn Rankings.suits_applicants(self, pairing: Pairing, other: Pairing) ->
 pub spec fn has_placement(pairing: Pairing, placement: Placement) -> Bool {
   placement.applicant != nobody and pairing.get(Int(placement.opening)) == placement.applicant
 }
+
+pub spec fn Rankings.are_best_first(self, opening: Int, applicants: [Applicant]) -> Bool {
+  every j, later in applicants {
+    every i in 0..j { @rank(opening, applicants[i]) < @rank(opening, later) }
+  }
+}
+
+// Whether it's a stable plan that has all these placements.
+pub spec fn Rankings.honors(self, pairing: Pairing, placements: [Placement]) -> Bool {
+  @is_stable(pairing) and every placement in placements { has_placement(pairing, placement) }
+}
+
+// Whether some stable plan has all these placements.
+pub spec fn Rankings.allow(self, placements: [Placement]) -> Bool {
+  any pairing: List<Applicant> { @honors(pairing, placements) }
+}

@@ -421,6 +421,9 @@ pub spec fn Found.is_change(self, source: Origin, number: Int, at: Int) -> Bool 
   span = @spans.get(at) else return false
   opening = source.opening(Int(move.opening))
   @course.stage(number + 1).get(opening) == source.applicant(move.applicant)
+    and (every other in 0..at {
+      not @moves.is_in_row(other, number) or @moves.items[other].opening != move.opening
+    })
     and span.rank.unpack() == @course.bar(number + 1, opening)
     and @course.bar(number + 1, opening)
       < @course.bar(number, opening)
@@ -471,6 +474,11 @@ pub proof fn moves_are_changes<W: Width>(
     shortlist = shortlists[Int(move.applicant)]
     prove found.course.rotations[number][at - found.moves.starts[number]] == source.placement(move)
     course.one_step(found.course, number)
+    prove every other in found.moves.starts[number]..at {
+      found.course.rotations[number][other - found.moves.starts[number]]
+        == source.placement(found.moves.items[other])
+    }
+
     course.bars_only_rise(found.course, 0, number, source.opening(Int(move.opening)))
     course.bars_only_rise(found.course, 0, number + 1, source.opening(Int(move.opening)))
     unfold is_span(source, found.course.stage(number), shortlist, move, found.spans[at])
