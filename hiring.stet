@@ -6,9 +6,10 @@ pub module
 import ./core/batches { run_both }
 import ./core/checkpoints { Checkpoint, are_stages, find_checkpoints, plan_at }
 import ./core/dense/dense
-import ./core/history { History }
+import ./core/graph { leads_to }
+import ./core/history { History, are_handovers }
 import ./core/holders { Holders, moves_are_arrivals }
-import ./core/ids { no_rotation }
+import ./core/ids { no_rotation, nobody, unranked }
 import ./core/market { Market, Roster, Width }
 import ./core/order { Cut, Order }
 import ./core/plan
@@ -17,11 +18,11 @@ import ./core/rankings { fits, max_count }
 import ./core/rotations { Found, find_rotations, rotations_with_ids }
 import ./core/rows { Rows }
 import ./core/sparse/sparse
-import ./core/stability
-import ./core/theory/course { Course }
+import ./core/stability { Pairing, has_placement }
+import ./core/theory/course as theory { Course }
 import ./core/theory/origin { Origin }
 
-pub type Rankings = stability.Rankings
+part proofs/hiring
 
 pub type Applicant = ids.Applicant
 pub type Opening = ids.Opening
@@ -30,11 +31,22 @@ pub type Plan = plan.Plan
 pub type RankingError = rankings.RankingError
 pub type Rotation = ids.Rotation
 
+// This one is only for claims. core/stability.stet defines the words that they use.
+pub type Rankings = stability.Rankings
+
 pub type Side = applicants | managers
 
 // Why no stable plan has all the placements that were asked for. One or two of them are always
 // enough to show it.
 pub type Refusal = never_stable(Placement) | conflict(Placement, Placement)
+
+// Whether it names only placements that were asked for, and no stable plan has all that it names.
+pub spec fn Refusal.is_true(self, given: Rankings, asked: [Placement]) -> Bool {
+  match self {
+    :never_stable(one) => asked.has(one) and not given.allow([one])
+    :conflict(one, other) => asked.has(one) and asked.has(other) and not given.allow([one, other])
+  }
+}
 
 Refusal is Shown {
   fn text(self) -> Text {
@@ -62,10 +74,19 @@ pub type StablePlans {
   checkpoints: List<Checkpoint>,
   course: ProofOnly<Course>,
 }
+  claim @rankings().is_stable(@starting_plan.pairing())
+  claim every other: List<Applicant> {
+    if @rankings().is_stable(other) {
+      @rankings().suits_applicants(@starting_plan.pairing(), other)
+    }
+  }
+  claim @applicant_count == @rankings().applicants.size
+    and @opening_count == @rankings().managers.size
   claim @course.has_graph(@order.earlier.lists())
     and @moves_by_rotation.lists() == @course.rotations
   claim are_stages(@checkpoints, @course)
   claim @holders.course == @course and @holders.is_for(@roster)
+  claim are_handovers(@handovers, @holders.listed, @holders.source, @course)
 
 // The rankings that it was made from, for claims.
 pub spec fn StablePlans.rankings(self) -> Rankings { @course.rankings }
@@ -114,6 +135,9 @@ fn StablePlans.of<W: Width>(
     ),
   )
 
+  proof history.positions_agree(past, holders.listed, source, found.course)
+  proof theory.start_suits_applicants(found.course)
+
   // The shortlists and the spans are freed here, before the graph's other tables are made.
   record: ProofOnly<Found<W>> = proof_only(found)
   moves = take found.moves
@@ -142,7 +166,7 @@ pub fn StablePlans.candidates(self, opening: Opening) -> [Applicant] {
   claim every applicant: Applicant {
     result.has(applicant) == @rankings().allow([Placement { applicant, opening }])
   } by {
-    course.holders_are_candidates(@course, Placement { applicant, opening })
+    theory.holders_are_candidates(@course, Placement { applicant, opening })
   }
 
   claim @rankings().are_best_first(Int(opening), result)
@@ -154,7 +178,7 @@ pub fn StablePlans.candidates(self, opening: Opening) -> [Applicant] {
 pub fn StablePlans.could_fill(self, applicant: Applicant, opening: Opening) -> Bool {
   claim result == @rankings().allow([Placement { applicant, opening }])
 
-  proof course.holders_are_candidates(@course, Placement { applicant, opening })
+  proof theory.holders_are_candidates(@course, Placement { applicant, opening })
   @holders.has(@roster, Placement { applicant, opening })
 }
 
@@ -162,16 +186,39 @@ pub fn StablePlans.could_fill(self, applicant: Applicant, opening: Opening) -> B
 // the favored side.
 pub fn StablePlans.plan_with(self, placements: [Placement], favor: Side = :applicants) -> Plan
     fails Refusal {
-  claim if succeeds { @rankings().is_stable(result.pairing()) }
+  // It's refused just when no stable plan has them all.
+  claim succeeds == @rankings().allow(placements)
 
-  proof course.needs_are_paths(@course, @order.earlier.lists())
-  request = @check_request(placements)
-  cut = match favor {
-    :applicants => request.needed
-    :managers => @order.most_without(request.undoing)
+  // The plan is stable, hires nobody twice, pairs only people who list each other, and has them
+  // all.
+  claim if succeeds { @rankings().honors(result.pairing(), placements) }
+  claim every other: List<Applicant> {
+    if succeeds and @rankings().honors(other, placements) {
+      match favor {
+        :applicants => @rankings().suits_applicants(result.pairing(), other)
+        :managers => @rankings().suits_managers(result.pairing(), other)
+      }
+    }
   }
 
-  plan_at(@checkpoints, @moves_by_rotation, cut, @course)
+  claim if fails refusal { refusal.is_true(@rankings(), placements) }
+
+  request = @check_request(placements)
+  spec asked = request
+  cut = match favor {
+    :applicants => request.needed
+    :managers => @allowed_by(request.undoing)
+  }
+
+  chosen = plan_at(@checkpoints, @moves_by_rotation, cut, @course)
+  proof {
+    cut_has_plan(@course, asked.needed)
+    cuts_give_extremes(@course, cut, chosen.pairing())
+    prove makes_none(@course, chosen.pairing(), asked.undoing)
+      and makes_at_least(@course, chosen.pairing(), asked.needed)
+  }
+
+  chosen
 }
 
 // Returns everyone who fills the opening in some stable plan that has all these placements, with
@@ -180,48 +227,150 @@ pub fn StablePlans.candidates_with(self, opening: Opening, placements: [Placemen
     fails Refusal {
   from self
   require Int(opening) < @opening_count
+  claim succeeds == @rankings().allow(placements)
+  claim if succeeds {
+    every applicant: Applicant {
+      result.has(applicant) == @rankings().allow(placements + [Placement { applicant, opening }])
+    }
+  }
+
+  claim if succeeds { @rankings().are_best_first(Int(opening), result) }
+  claim if fails refusal { refusal.is_true(@rankings(), placements) }
 
   request = @check_request(placements)
-  candidates = @candidates(opening)
-  if candidates.size <= 1 { return candidates }
+  candidates = @holders.of(@roster, opening)
+  if candidates.size <= 1 {
+    proof sole_holder_fits(@course, placements, opening, candidates)
+    return candidates
+  }
+
+  allowed = @allowed_by(request.undoing)
+  best = @holder_at(allowed, opening, candidates)
+  worst = @holder_at(request.needed, opening, candidates)
+  proof cut_has_plan(@course, request.needed)
+  proof slice_is_exact(
+    @course, request.needed, allowed, placements, opening, candidates, best, worst,
+  )
+  candidates[best..worst + 1]
+}
+
+// Returns which of an opening's several candidates has it in the cut's plan.
+inline fn StablePlans.holder_at(self, cut: Cut, opening: Opening, candidates: [Applicant]) -> Size {
+  proved require cut.is_closed(@course)
+    and candidates.size > 0
+    and are_candidates(@course, Int(opening), candidates)
+  proved require @holders.are_placed_from(
+    @holders.first_position(Int(opening)),
+    opening,
+    candidates,
+  )
+  claim candidates.get(result) is some(holder)
+    and plan_of_cut(@course, cut).get(Int(opening)) == holder
 
   // Handover i passes the opening from its candidate i + 1 to its candidate i.
-  (start, end) = @holders.positions_of(@roster, opening) else panic("it changes hands")
-  handovers = @handovers[start + 1..end]
-  allowed = @order.most_without(request.undoing)
-  best = handovers.partition_point(rotation => not allowed.has(rotation))
-  worst = handovers.partition_point(rotation => not request.needed.has(rotation))
-  candidates[best..worst + 1]
+  (start, _) = @holders.positions_of(@roster, opening) else panic("it changes hands")
+  at = @handovers[start + 1..start + candidates.size].partition_point(
+    rotation => not cut.has(rotation)
+  )
+  proof {
+    held = Placement { applicant: candidates[at], opening }
+    (begin, end) =
+      (@handovers.get(start + at + 1) else no_rotation, @handovers.get(start + at) else no_rotation)
+    prove @course.is_tenure(held, begin, end)
+    cut_has_plan(@course, cut)
+    theory.tenure_has_neighbors(@course, held, begin, end)
+    theory.tenure_decides(@course, plan_of_cut(@course, cut), held, begin, end)
+  }
+
+  at
 }
 
 // Placements that some stable plan has together. The plans that have them are those that make every
 // rotation in `needed` and none in `undoing`.
 type Request { needed: Cut, undoing: List<Rotation> }
 
-simd fn StablePlans.check_request(self, placements: [Placement]) -> Request fails Refusal {
-  claim if succeeds { result.needed.is_closed(@course) }
+fn StablePlans.check_request(self, placements: [Placement]) -> Request fails Refusal {
+  claim succeeds == @rankings().allow(placements)
+  claim if succeeds { result.stands_for(@course, placements) }
+  claim if fails refusal { refusal.is_true(@rankings(), placements) }
 
-  proof course.needs_are_paths(@course, @order.earlier.lists())
+  (begins, ends) = @tenures_of(placements)
+  proof tenures_decide(@course, placements, begins, ends)
+  needed = @needed_by(begins)
+  if ends.find_where(end => end != no_rotation and needed.has(end)) is some(undone) {
+    allowed = @allowed_by([ends[undone]])
+    culprit = begins.find_where(start => start != no_rotation and not allowed.has(start))
+      else panic("a rotation is only needed because some placement needs it")
+    proof conflict_is_real(@course, placements, begins, ends, undone, culprit, allowed)
+    fail :conflict(placements[min(undone, culprit)], placements[max(undone, culprit)])
+  }
 
-  // A plan has a placement from the rotation that begins it until the one that ends it.
+  proof cut_has_plan(@course, needed)
+  prove makes_none(@course, plan_of_cut(@course, needed), ends)
+  prove @rankings().honors(plan_of_cut(@course, needed), placements)
+  Request { needed, undoing: ends }
+}
+
+// A plan has a placement from the rotation that begins it until the one that ends it. This returns
+// the beginnings, and then the ends.
+simd fn StablePlans.tenures_of(self, placements: [Placement]) -> (List<Rotation>, List<Rotation>)
+    fails Refusal {
+  claim if succeeds {
+    are_tenures(@course, placements, result.0, result.1, placements.size)
+  }
+
+  claim if fails refusal {
+    refusal.is_true(@rankings(), placements) and not @rankings().allow(placements)
+  }
+
   var begins = List.filled(placements.size, no_rotation), ends = copy begins
   for at, placement in placements {
+    invariant are_tenures(@course, placements, begins, ends, at)
+
     if @holders.position(@roster, placement) is some(position) {
       (ends[at], begins[at]) = (@handovers[position], @handovers[position + 1])
-    } else if not @holders.has(@roster, placement) {
+    } else if @could_fill(placement.applicant, placement.opening) {
+      proof theory.fixed_holder_stays(@course, placement)
+    } else {
       fail :never_stable(placement)
     }
   }
 
-  needed = @order.least_with(begins)
-  if ends.find_where(end => end != no_rotation and needed.has(end)) is some(undone) {
-    allowed = @order.most_without([ends[undone]])
-    culprit = begins.find_where(start => start != no_rotation and not allowed.has(start))
-      else panic("a rotation is only needed because some placement needs it")
-    fail :conflict(placements[min(undone, culprit)], placements[max(undone, culprit)])
+  (begins, ends)
+}
+
+// Returns the rotations that a stable plan has to make, if it makes these.
+fn StablePlans.needed_by(self, made: [Rotation]) -> Cut {
+  proved require are_known(@course, made)
+  claim result.is_closed(@course)
+  claim every pairing: List<Applicant> {
+    if @rankings().is_stable(pairing) {
+      makes_at_least(@course, pairing, result) == makes_all(@course, pairing, made)
+    }
+  } by {
+    plan_follows_paths(self, pairing)
+    unfold makes_all(@course, pairing, made)
   }
 
-  Request { needed, undoing: ends }
+  proof theory.needs_are_paths(@course, @order.earlier.lists())
+  @order.least_with(made)
+}
+
+// Returns the rotations that a stable plan can make, if it makes none of these.
+fn StablePlans.allowed_by(self, unmade: [Rotation]) -> Cut {
+  proved require are_known(@course, unmade)
+  claim result.is_closed(@course)
+  claim every pairing: List<Applicant> {
+    if @rankings().is_stable(pairing) {
+      makes_at_most(@course, pairing, result) == makes_none(@course, pairing, unmade)
+    }
+  } by {
+    plan_follows_paths(self, pairing)
+    unfold makes_none(@course, pairing, unmade)
+  }
+
+  proof theory.needs_are_paths(@course, @order.earlier.lists())
+  @order.most_without(unmade)
 }
 
 pub fn StablePlans.rotation_count(self) -> Size { @moves_by_rotation.count() }

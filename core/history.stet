@@ -1,10 +1,13 @@
 // When each opening got each of its holders.
 import ./bits { Bits }
-import ./ids { Rotation, no_rotation, nobody, unranked }
+import ./holders { lists_holders, rank_of }
+import ./ids { Placement, Rotation, no_rotation, nobody, unranked }
 import ./market { Choice, Holder, Width }
 import ./rotations { Found }
 import ./subset { Subset }
-import ./theory/course { Course, bars_only_rise, raised_from_then_on, raiser_brings_rank }
+import ./theory/course {
+  Course, bars_only_rise, holder_has_rank, raised_from_then_on, raiser_brings_rank, rank_has_holder,
+}
 import ./theory/origin { Origin }
 
 part proofs/history

@@ -271,3 +271,82 @@ pub proof fn first_alone_shuts<W: Width>(
     raised_from_then_on(course, Int(other), opening, rank, Int(first))
   }
 }
+
+// Whether the placement at position i begins with handover i + 1, and ends with handover i.
+pub spec fn are_handovers(
+  handovers: [Rotation],
+  listed: [Placement],
+  source: Origin,
+  course: Course,
+) -> Bool {
+  every at, held in listed {
+    course.is_tenure(
+      source.placement(held),
+      handovers.get(at + 1) else no_rotation,
+      handovers.get(at) else no_rotation,
+    )
+  }
+}
+
+// The held slots and the holders' positions are in the same order, so they count alike.
+pub proof fn positions_agree(past: History, listed: [Placement], source: Origin, course: Course) {
+  require past.tells(source, course), lists_holders(listed, source, course)
+  claim are_handovers(past.handovers, listed, source, course)
+
+  slots = listed.map(held => slot_for(past, held, source))
+  slots_are_listed(past, listed, source, course)
+  subset.members_are_counted(past.held, slots)
+  prove every at, held in listed {
+    course.is_tenure(
+      source.placement(held),
+      past.handovers.get(at + 1) else no_rotation,
+      past.handovers.get(at) else no_rotation,
+    )
+  } by {
+    (number, rank) = (Int(held.opening), rank_of(held, source))
+    holder_has_rank(course, source.opening(number), source.applicant(held.applicant))
+    subset.one_more_number(past.held, slots[at])
+    prove past.position(number, rank) == at and past.position(number, rank + 1) == at + 1
+    handover_at(past, source, course, number, rank)
+    handover_at(past, source, course, number, rank - 1)
+    unfold course.is_tenure(
+      source.placement(held),
+      past.handovers.get(at + 1) else no_rotation,
+      past.handovers.get(at) else no_rotation,
+    )
+  }
+}
+
+spec fn slot_for(past: History, held: Placement, source: Origin) -> Int {
+  Int(past.first_slots.get(Int(held.opening)) else 0) + rank_of(held, source)
+}
+
+proof fn slots_are_listed(past: History, listed: [Placement], source: Origin, course: Course) {
+  spec slots = listed.map(held => slot_for(past, held, source))
+
+  require past.tells(source, course), lists_holders(listed, source, course)
+
+  claim past.held.members.is_listed_by(slots)
+
+  unfold past.tells(source, course)
+  unfold lists_holders(listed, source, course)
+  prove every at, held in listed {
+    past.is_slot_of(Int(held.opening), slots[at]) and past.held.members.holds(slots[at])
+  } by {
+    holder_has_rank(course, source.opening(Int(held.opening)), source.applicant(held.applicant))
+  }
+
+  prove bits.ascends(slots)
+  prove every number in 0..past.start.size {
+    every slot in 0..past.held.members.limit {
+      if past.is_slot_of(number, slot) and past.held.members.holds(slot) { slots.has(slot) }
+    }
+  } by {
+    (opening, rank) = (source.opening(number), slot - past.first_slots[number])
+    prove course.ever_has_rank(opening, rank) and rank < unranked
+    rank_has_holder(course, opening, rank)
+    prove any held in listed {
+      Int(held.opening) == number and rank_of(held, source) == rank
+    }
+  }
+}

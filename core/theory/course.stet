@@ -21,7 +21,9 @@ pub spec fn Course.last(self) -> Pairing { @stage(@size()) }
 pub spec fn Course.is_sound(self) -> Bool {
   opaque
 
-  claim if result { @stages.size == @size() + 1 }
+  claim if result {
+    @stages.size == @size() + 1 and @rankings.managers.size < unranked
+  }
 
   @stages.size == @size() + 1
     and @rankings.managers.size < unranked

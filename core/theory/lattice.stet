@@ -200,6 +200,16 @@ pub proof fn more_suits_managers(course: Course, fewer: Pairing, more: Pairing) 
   }
 }
 
+pub proof fn start_suits_applicants(course: Course) {
+  require course.is_whole()
+  claim every other: List<Applicant> {
+    if course.rankings.is_stable(other) { course.rankings.suits_applicants(course.stage(0), other) }
+  } by {
+    stage_makes_the_first(course, 0)
+    more_suits_managers(course, course.stage(0), other)
+  }
+}
+
 pub proof fn needs_are_real(course: Course, pairing: Pairing, number: Int, earlier: Int) {
   require course.is_sound(),
     course.rankings.is_stable(pairing),
@@ -225,6 +235,19 @@ pub proof fn needs_are_real(course: Course, pairing: Pairing, number: Int, earli
         course.rankings.rank(opening, move.applicant),
       )
     }
+  }
+}
+
+proof fn plan_is_closed(course: Course, pairing: Pairing) {
+  require course.is_sound(), course.rankings.is_stable(pairing)
+  claim every later in 0..course.size() {
+    every earlier in 0..course.size() {
+      if course.makes(pairing, later) and course.needs(later, earlier) {
+        course.makes(pairing, earlier)
+      }
+    }
+  } by {
+    needs_are_real(course, pairing, later, earlier)
   }
 }
 
@@ -440,16 +463,7 @@ pub proof fn undoing_one(course: Course, after: Pairing, number: Int) {
   claim is_circle(before, course.rotations[number])
     and is_result(after, before, course.rotations[number])
 
-  prove every later in 0..course.size() {
-    every earlier in 0..course.size() {
-      if course.makes(after, later) and course.needs(later, earlier) {
-        course.makes(after, earlier)
-      }
-    }
-  } by {
-    needs_are_real(course, after, later, earlier)
-  }
-
+  plan_is_closed(course, after)
   closed_set_has_plan(course, course.made_except(after, number), course.size())
   prove every other in 0..course.size() {
     course.makes(before, other) == (other != number and course.makes(after, other))

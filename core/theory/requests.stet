@@ -106,8 +106,20 @@ pub proof fn holder_has_rank(course: Course, opening: Int, applicant: Applicant)
   unfold course.ever_has_rank(opening, rank)
 }
 
+pub proof fn rank_has_holder(course: Course, opening: Int, rank: Int) {
+  require course.ever_has_rank(opening, rank), rank < unranked
+  claim any applicant: Applicant {
+    course.ever_holds(opening, applicant) and course.rankings.rank(opening, applicant) == rank
+  }
+
+  unfold course.ever_has_rank(opening, rank)
+  prove every stage in course.stages {
+    course.rank_in(stage, opening) != rank or course.ever_holds(opening, stage[opening])
+  }
+}
+
 // The course meets every placement of every stable plan.
-proof fn stable_holder_is_met(course: Course, pairing: Pairing, opening: Int) {
+pub proof fn stable_holder_is_met(course: Course, pairing: Pairing, opening: Int) {
   require course.is_whole(), course.rankings.is_stable(pairing), 0 <= opening < pairing.size
   claim pairing[opening] == nobody or course.ever_holds(opening, pairing[opening])
 
@@ -131,7 +143,6 @@ pub proof fn holders_are_candidates(course: Course, placement: Placement) {
   if course.ever_holds(opening, placement.applicant) {
     holder_has_rank(course, opening, placement.applicant)
     stage_is_stable(course, course.stage_with(opening, placement.applicant))
-    prove course.rankings.managers.size < unranked by { unfold course.is_sound() }
     prove course.rankings.honors(course.stage(course.stage_with(opening, placement.applicant)), [
       placement,
     ])
@@ -139,5 +150,185 @@ pub proof fn holders_are_candidates(course: Course, placement: Placement) {
     prove every pairing: List<Applicant> { not course.rankings.honors(pairing, [placement]) } by {
       stable_holder_is_met(course, pairing, opening)
     }
+  }
+}
+
+pub proof fn paths_are_needed(
+  course: Course,
+  edges: Graph,
+  pairing: Pairing,
+  number: Int,
+  goal: Int,
+) {
+  require course.has_graph(edges),
+    course.rankings.is_stable(pairing),
+    course.makes(pairing, number),
+    leads_to(edges, number, goal)
+  decreases max(number, 0)
+  claim course.makes(pairing, goal)
+
+  unfold leads_to(edges, number, goal)
+  step = edges[number].first_where(next => Int(next) < number and leads_to(edges, Int(next), goal))
+  if step is some(next) {
+    unfold course.has_graph(edges)
+    unfold course.needs_just(number, edges[number])
+    needs_are_real(course, pairing, number, Int(next))
+    paths_are_needed(course, edges, pairing, Int(next), goal)
+  }
+}
+
+// Whether these rotations begin and end a placement. Either may be `no_rotation`.
+pub spec fn Course.is_tenure(self, placement: Placement, begin: Rotation, end: Rotation) -> Bool {
+  opaque
+
+  claim if result {
+    (begin == no_rotation or Int(begin) < @size()) and (end == no_rotation or Int(end) < @size())
+  }
+
+  opening = Int(placement.opening)
+  rank = @rankings.rank(opening, placement.applicant)
+  @ever_holds(opening, placement.applicant)
+    and @is_handover(begin, opening, rank)
+    and @is_handover(end, opening, rank - 1)
+}
+
+pub spec fn Course.is_during(self, pairing: Pairing, begin: Rotation, end: Rotation) -> Bool {
+  (begin == no_rotation or @makes(pairing, Int(begin)))
+    and (end == no_rotation or not @makes(pairing, Int(end)))
+}
+
+pub proof fn tenure_decides(
+  course: Course,
+  pairing: Pairing,
+  placement: Placement,
+  begin: Rotation,
+  end: Rotation,
+) {
+  require course.is_whole(),
+    course.rankings.is_stable(pairing),
+    course.is_tenure(placement, begin, end)
+  claim has_placement(pairing, placement) == course.is_during(pairing, begin, end)
+
+  opening = Int(placement.opening)
+  rank = course.rankings.rank(opening, placement.applicant)
+  unfold course.is_tenure(placement, begin, end)
+  holder_has_rank(course, opening, placement.applicant)
+  plan_is_between(course, pairing, opening)
+  if begin != no_rotation {
+    any_opening_tells(course, pairing, Int(begin), opening, rank)
+  }
+
+  if end != no_rotation {
+    any_opening_tells(course, pairing, Int(end), opening, rank - 1)
+  }
+}
+
+pub proof fn fixed_holder_stays(course: Course, placement: Placement) {
+  spec opening = Int(placement.opening)
+
+  require course.is_sound(),
+    course.is_fixed(opening),
+    course.ever_holds(opening, placement.applicant)
+
+  claim course.is_tenure(placement, no_rotation, no_rotation)
+
+  extremes_are_held(course, opening, placement.applicant)
+  unfold course.is_tenure(placement, no_rotation, no_rotation)
+}
+
+// An opening that's ever filled is filled at the start, and at the end.
+pub proof fn extremes_are_held(course: Course, opening: Int, applicant: Applicant) {
+  require course.is_sound(), course.ever_holds(opening, applicant)
+  claim course.ever_holds(opening, course.stage(0).get(opening) else nobody)
+  claim course.ever_holds(opening, course.last().get(opening) else nobody)
+
+  holder_has_rank(course, opening, applicant)
+  unfold course.ever_holds(opening, course.last().get(opening) else nobody)
+}
+
+// Only an opening's first holder has no beginning, and only its last has no end.
+pub proof fn tenure_has_neighbors(
+  course: Course,
+  placement: Placement,
+  begin: Rotation,
+  end: Rotation,
+) {
+  spec opening = Int(placement.opening)
+  spec rank = course.rankings.rank(opening, placement.applicant)
+
+  require course.is_sound(), course.is_tenure(placement, begin, end)
+
+  claim (begin != no_rotation) == any other: Applicant {
+    course.ever_holds(opening, other) and course.rankings.rank(opening, other) > rank
+  }
+
+  claim (end != no_rotation) == any other: Applicant {
+    course.ever_holds(opening, other) and course.rankings.rank(opening, other) < rank
+  }
+
+  unfold course.is_tenure(placement, begin, end)
+  extremes_are_held(course, opening, placement.applicant)
+  prove every other: Applicant {
+    if course.ever_holds(opening, other) {
+      course.bar(course.size(), opening)
+        <= course.rankings.rank(opening, other)
+        <= course.bar(0, opening)
+    }
+  } by {
+    holder_has_rank(course, opening, other)
+  }
+
+  if begin != no_rotation { bars_only_rise(course, 0, Int(begin), opening) }
+  if end != no_rotation { bars_only_rise(course, Int(end) + 1, course.size(), opening) }
+}
+
+// Makes all that `least` does, and those of the first `count` that `most` does.
+spec fn Course.made_between(self, least: Pairing, most: Pairing, count: Int) -> [Bool] {
+  range_list(0, @size())
+    .map(number => @makes(least, number) or (number < count and @makes(most, number)))
+}
+
+pub spec fn Course.plan_between(self, least: Pairing, most: Pairing, count: Int) -> Pairing {
+  @plan_for(@made_between(least, most, count), @size())
+}
+
+pub proof fn holder_fits_between(
+  course: Course,
+  least: Pairing,
+  most: Pairing,
+  placement: Placement,
+) {
+  spec opening = Int(placement.opening)
+  spec rank = course.rankings.rank(opening, placement.applicant)
+  spec made = course.stage_with(opening, placement.applicant)
+  spec pairing = course.plan_between(least, most, made)
+
+  require course.is_whole(), course.rankings.is_stable(least), course.rankings.is_stable(most)
+  require course.ever_holds(opening, placement.applicant),
+    course.rank_in(most, opening) <= rank <= course.rank_in(least, opening)
+
+  claim course.rankings.is_stable(pairing) and has_placement(pairing, placement)
+  claim every number in 0..course.size() {
+    course.makes(pairing, number)
+      == (course.makes(least, number) or (number < made and course.makes(most, number)))
+  }
+
+  plan_is_closed(course, least)
+  plan_is_closed(course, most)
+  closed_set_has_plan(course, course.made_between(least, most, made), course.size())
+  holder_has_rank(course, opening, placement.applicant)
+  plan_is_between(course, pairing, opening)
+  if rank < course.bar(0, opening) {
+    begin = course.raiser(opening, rank, course.size())
+    raised_from_then_on(course, begin, opening, rank, made)
+    any_opening_tells(course, most, begin, opening, rank)
+    any_opening_tells(course, pairing, begin, opening, rank)
+  }
+
+  if rank > course.bar(course.size(), opening) {
+    end = course.raiser(opening, rank - 1, course.size())
+    raised_from_then_on(course, end, opening, rank - 1, made)
+    any_opening_tells(course, least, end, opening, rank - 1)
+    any_opening_tells(course, pairing, end, opening, rank - 1)
   }
 }

@@ -1,0 +1,290 @@
+// Why a request comes down to two cuts of the graph.
+part of hiring
+
+// Whether each placement lasts from its rotation in `begins` to its rotation in `ends`.
+spec fn are_tenures(
+  course: Course,
+  placements: [Placement],
+  begins: [Rotation],
+  ends: [Rotation],
+  count: Int,
+) -> Bool {
+  begins.size == ends.size == placements.size and every at, placement in placements {
+    if at < count {
+      course.is_tenure(placement, begins[at], ends[at])
+    } else {
+      begins[at] == no_rotation and ends[at] == no_rotation
+    }
+  }
+}
+
+spec fn makes_all(course: Course, pairing: Pairing, rotations: [Rotation]) -> Bool {
+  opaque
+  every rotation in rotations {
+    rotation == no_rotation or course.makes(pairing, Int(rotation))
+  }
+}
+
+spec fn makes_none(course: Course, pairing: Pairing, rotations: [Rotation]) -> Bool {
+  opaque
+  every rotation in rotations {
+    rotation == no_rotation or not course.makes(pairing, Int(rotation))
+  }
+}
+
+spec fn makes_at_least(course: Course, pairing: Pairing, cut: Cut) -> Bool {
+  every rotation in 0..course.size() { course.makes(pairing, rotation) or not cut.holds(rotation) }
+}
+
+spec fn makes_at_most(course: Course, pairing: Pairing, cut: Cut) -> Bool {
+  every rotation in 0..course.size() { cut.holds(rotation) or not course.makes(pairing, rotation) }
+}
+
+spec fn are_known(course: Course, rotations: [Rotation]) -> Bool {
+  every rotation in rotations { rotation == no_rotation or Int(rotation) < course.size() }
+}
+
+spec fn Request.stands_for(self, course: Course, placements: [Placement]) -> Bool {
+  @needed.is_closed(course)
+    and are_known(course, @undoing)
+    and makes_none(course, plan_of_cut(course, @needed), @undoing)
+    and every pairing: List<Applicant> {
+      if course.rankings.is_stable(pairing) {
+        course.rankings.honors(pairing, placements)
+          == (makes_at_least(course, pairing, @needed) and makes_none(course, pairing, @undoing))
+      }
+    }
+}
+
+// Whether the plans that have the placements are just those between the two cuts.
+spec fn is_range(course: Course, needed: Cut, allowed: Cut, placements: [Placement]) -> Bool {
+  needed.is_closed(course)
+    and allowed.is_closed(course)
+    and makes_at_most(course, plan_of_cut(course, needed), allowed)
+    and every pairing: List<Applicant> {
+      if course.rankings.is_stable(pairing) {
+        course.rankings.honors(pairing, placements)
+          == (makes_at_least(course, pairing, needed) and makes_at_most(course, pairing, allowed))
+      }
+    }
+}
+
+spec fn plan_of_cut(course: Course, cut: Cut) -> Pairing {
+  opaque
+  course.plan_for(range_list(0, course.size()).map(rotation => cut.holds(rotation)), course.size())
+}
+
+proof fn cut_has_plan(course: Course, cut: Cut) {
+  spec pairing = plan_of_cut(course, cut)
+
+  require course.is_whole(), cut.is_closed(course)
+
+  claim course.rankings.is_stable(pairing) and pairing.size < unranked
+  claim every rotation in 0..course.size() {
+    course.makes(pairing, rotation) == cut.holds(rotation)
+  }
+
+  unfold plan_of_cut(course, cut)
+  theory.closed_set_has_plan(
+    course,
+    range_list(0, course.size()).map(rotation => cut.holds(rotation)),
+    course.size(),
+  )
+}
+
+proof fn tenures_decide(
+  course: Course,
+  placements: [Placement],
+  begins: [Rotation],
+  ends: [Rotation],
+) {
+  require course.is_whole(), are_tenures(course, placements, begins, ends, placements.size)
+  claim are_known(course, begins) and are_known(course, ends)
+  claim every pairing: List<Applicant> {
+    if course.rankings.is_stable(pairing) {
+      course.rankings.honors(pairing, placements)
+        == (makes_all(course, pairing, begins) and makes_none(course, pairing, ends))
+    }
+  } by {
+    prove every at, placement in placements {
+      has_placement(pairing, placement) == course.is_during(pairing, begins[at], ends[at])
+    } by {
+      theory.tenure_decides(course, pairing, placement, begins[at], ends[at])
+    }
+
+    unfold makes_all(course, pairing, begins)
+    unfold makes_none(course, pairing, ends)
+  }
+}
+
+proof fn conflict_is_real(
+  course: Course,
+  placements: [Placement],
+  begins: [Rotation],
+  ends: [Rotation],
+  undone: Int,
+  culprit: Int,
+  allowed: Cut,
+) {
+  require course.is_whole(), are_tenures(course, placements, begins, ends, placements.size)
+  require 0 <= undone < placements.size, 0 <= culprit < placements.size
+  require begins[culprit] != no_rotation, not allowed.holds(Int(begins[culprit]))
+  require every pairing: List<Applicant> {
+    if course.rankings.is_stable(pairing) {
+      makes_at_most(course, pairing, allowed) == makes_none(course, pairing, [ends[undone]])
+    }
+  }
+
+  claim every pairing: List<Applicant> {
+    if course.rankings.is_stable(pairing) {
+      not (has_placement(pairing, placements[undone])
+        and has_placement(pairing, placements[culprit]))
+    }
+  } by {
+    theory.tenure_decides(course, pairing, placements[undone], begins[undone], ends[undone])
+    theory.tenure_decides(course, pairing, placements[culprit], begins[culprit], ends[culprit])
+    unfold makes_none(course, pairing, [ends[undone]])
+  }
+}
+
+proof fn cuts_give_extremes(course: Course, cut: Cut, pairing: Pairing) {
+  require course.is_whole(), course.rankings.is_stable(pairing)
+  require every rotation in 0..course.size() {
+    course.makes(pairing, rotation) == cut.holds(rotation)
+  }
+
+  claim every other: List<Applicant> {
+    if course.rankings.is_stable(other) and makes_at_least(course, other, cut) {
+      course.rankings.suits_applicants(pairing, other)
+        and course.rankings.suits_managers(other, pairing)
+    }
+  } by {
+    theory.more_suits_managers(course, pairing, other)
+  }
+
+  claim every other: List<Applicant> {
+    if course.rankings.is_stable(other) and makes_at_most(course, other, cut) {
+      course.rankings.suits_managers(pairing, other)
+    }
+  } by {
+    theory.more_suits_managers(course, other, pairing)
+  }
+}
+
+// A candidate between the two cuts' holders has the opening in some plan between those cuts.
+proof fn candidates_lie_between(
+  course: Course,
+  needed: Cut,
+  allowed: Cut,
+  placements: [Placement],
+  extra: Placement,
+) {
+  spec opening = Int(extra.opening)
+  spec rank = course.rankings.rank(opening, extra.applicant)
+  spec least = plan_of_cut(course, needed)
+  spec most = plan_of_cut(course, allowed)
+  spec is_between = course.ever_holds(opening, extra.applicant)
+    and course.rank_in(most, opening) <= rank <= course.rank_in(least, opening)
+
+  require course.is_whole(), is_range(course, needed, allowed, placements)
+
+  claim course.rankings.allow(placements + [extra]) == is_between
+
+  cut_has_plan(course, needed)
+  cut_has_plan(course, allowed)
+  if is_between {
+    pairing = course.plan_between(least, most, course.stage_with(opening, extra.applicant))
+    theory.holder_fits_between(course, least, most, extra)
+    prove course.rankings.honors(pairing, placements)
+    prove course.rankings.honors(pairing, placements + [extra])
+  } else {
+    prove every pairing: List<Applicant> {
+      not course.rankings.honors(pairing, placements + [extra])
+    } by {
+      prove course.rankings.honors(pairing, placements) and has_placement(pairing, extra)
+      theory.stable_holder_is_met(course, pairing, opening)
+      theory.more_suits_managers(course, least, pairing)
+      theory.more_suits_managers(course, pairing, most)
+    }
+  }
+}
+
+spec fn are_candidates(course: Course, opening: Int, candidates: [Applicant]) -> Bool {
+  course.rankings.are_best_first(opening, candidates) and every applicant: Applicant {
+    candidates.has(applicant) == course.ever_holds(opening, applicant)
+  }
+}
+
+proof fn slice_is_exact(
+  course: Course,
+  needed: Cut,
+  allowed: Cut,
+  placements: [Placement],
+  opening: Opening,
+  candidates: [Applicant],
+  best: Int,
+  worst: Int,
+) {
+  require course.is_whole(),
+    is_range(course, needed, allowed, placements),
+    are_candidates(course, Int(opening), candidates)
+  require 0 <= best < candidates.size,
+    plan_of_cut(course, allowed).get(Int(opening)) == candidates[best]
+  require 0 <= worst < candidates.size,
+    plan_of_cut(course, needed).get(Int(opening)) == candidates[worst]
+  claim if best <= worst + 1 {
+    every applicant: Applicant {
+      candidates[best..worst + 1].has(applicant)
+        == course.rankings.allow(placements + [Placement { applicant, opening }])
+    }
+  }
+
+  prove every applicant: Applicant {
+    course.rankings.allow(placements + [Placement { applicant, opening }])
+      == any at in best..worst + 1 { candidates[at] == applicant }
+  } by {
+    candidates_lie_between(course, needed, allowed, placements, Placement { applicant, opening })
+  }
+}
+
+proof fn sole_holder_fits(
+  course: Course,
+  placements: [Placement],
+  opening: Opening,
+  candidates: [Applicant],
+) {
+  require course.is_whole(),
+    course.rankings.allow(placements),
+    are_candidates(course, Int(opening), candidates),
+    candidates.size <= 1
+  claim every applicant: Applicant {
+    candidates.has(applicant)
+      == course.rankings.allow(placements + [Placement { applicant, opening }])
+  }
+
+  prove every pairing: List<Applicant> {
+    if course.rankings.is_stable(pairing) {
+      (pairing.get(Int(opening)) else nobody) == (candidates.first() else nobody)
+    }
+  } by {
+    theory.plan_is_between(course, pairing, Int(opening))
+    if Int(opening) < pairing.size { theory.stable_holder_is_met(course, pairing, Int(opening)) }
+    if candidates.size == 1 { theory.holder_has_rank(course, Int(opening), candidates[0]) }
+  }
+}
+
+proof fn plan_follows_paths(plans: StablePlans, pairing: Pairing) {
+  spec edges = plans.order.earlier.lists()
+
+  require plans.rankings().is_stable(pairing)
+
+  claim every later in 0..edges.size {
+    every earlier in 0..edges.size {
+      if plans.course.makes(pairing, later) and leads_to(edges, later, earlier) {
+        plans.course.makes(pairing, earlier)
+      }
+    }
+  } by {
+    theory.paths_are_needed(plans.course, edges, pairing, later, earlier)
+  }
+}
