@@ -95,7 +95,9 @@ pub spec fn StablePlans.rankings(self) -> Rankings { @course.rankings }
 // that opening o's manager would hire, both best first. A list may be short, or empty.
 pub fn StablePlans.new(applicants: [List<Opening>], managers: [List<Applicant>]) -> StablePlans
     fails RankingError {
-  claim if succeeds { result.rankings() == Rankings { applicants, managers } }
+  spec lists = Rankings { applicants, managers }
+  claim if succeeds { result.rankings() == lists }
+  claim fails :too_large or succeeds == lists.are_valid()
 
   if not fits(applicants, max_count) or not fits(managers, max_count) { fail :too_large }
   given: ProofOnly<Rankings> = proof_only(Rankings { applicants, managers })

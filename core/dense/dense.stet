@@ -27,10 +27,17 @@ pub fn market_of(
 ) -> (Market<u16>, Roster) {
   spec rankings = Rankings { applicants, managers }
   require managers.size <= max_side
+  claim succeeds == rankings.are_valid()
   claim if succeeds { Origin.of(rankings, result.1).gave(result.0) }
   claim if succeeds { result.1.has_all() and result.1.is_for(rankings) }
 
   ranks = RankTable.new(managers, applicants.size)
+  prove every opening, ranking in managers {
+    stability.is_ranking_of_applicants(ranking, applicants.size)
+  } by {
+    rank_table.list_is_valid(ranks, opening)
+  }
+
   holders = propose_all(Preferences { applicants, ranks, opening_count: managers.size }).holders
   roster = Roster {
     applicants: Numbering.of_all(applicants.size),
@@ -42,18 +49,37 @@ pub fn market_of(
   for opening, holder in holders { to_beat[opening] = u16(min(holder.rank, closed)) }
 
   source: ProofOnly<Origin> = proof_only(Origin.of(rankings, roster))
-  prove is_table_for(source, applicants, ranks, to_beat)
-  work = applicants.size * managers.size
+  shortlists = find_shortlists(applicants, managers.size, ranks, to_beat, source)
+  (Market { holders, shortlists }, roster)
+}
+
+// Also checks the applicants' rankings.
+fn find_shortlists(
+  applicants: [List<Opening>],
+  opening_count: Size,
+  ranks: RankTable,
+  to_beat: [u16],
+  source: ProofOnly<Origin>,
+) -> BatchedRows<Choice<u16>> {
+  proved require is_table_for(source, applicants, ranks, to_beat)
+    and opening_count == source.start.size
+  claim succeeds == are_good(applicants, 0, applicants.size, opening_count)
+  claim if succeeds {
+    result.count == applicants.size and source.are_shortlists(result.lists(), 0)
+  }
+
+  work = applicants.size * opening_count
   shortlists = BatchedRows<Choice<u16>>.build(applicants.size, work, (start, end) => {
-    shortlists_of(start, end, applicants, managers.size, ranks, to_beat, source)
+    shortlists_of(start, end, applicants, opening_count, ranks, to_beat, source)
   })
 
   prove every at, batch in shortlists.batches {
     source.are_shortlists(batch.lists(), shortlists.start_of(at))
+      and are_good(applicants, shortlists.start_of(at), shortlists.start_of(at + 1), opening_count)
   }
 
   proof batched_rows.rows_are_in_batches(shortlists)
-  (Market { holders, shortlists }, roster)
+  shortlists
 }
 
 fn shortlists_of(
@@ -68,6 +94,7 @@ fn shortlists_of(
   proved require is_table_for(source, applicants, ranks, to_beat)
   proved require end <= applicants.size and opening_count == source.start.size
   claim if succeeds { source.are_shortlists(result.lists(), start) }
+  claim succeeds == are_good(applicants, start, end, opening_count)
 
   var offers = List.filled(to_beat.size, closed)
   var kept = List.filled(opening_count, Choice<u16> { opening: 0, rank: 0 })
@@ -75,6 +102,7 @@ fn shortlists_of(
   for applicant in start..end {
     invariant batch.lists().size == applicant - start and batch.open_row().is_empty()
     invariant source.are_shortlists(batch.lists(), start)
+    invariant are_good(applicants, start, applicant, opening_count)
 
     find_offers(edit offers, ranks, to_beat, applicant)
     spec offered = offers[..opening_count]
@@ -137,7 +165,8 @@ fn keep_offered(
 ) -> Size {
   spec ranking = applicants.get(Int(applicant)) else []
   require offers.size <= max_side
-  claim if succeeds { is_ranking_of_openings(ranking, offers.size) }
+  proved require not offers.has(already_listed)
+  claim succeeds == is_ranking_of_openings(ranking, offers.size)
   claim if succeeds {
     result <= kept.size and are_kept(kept[..result], ranking, ranking.size, old offers)
   }
@@ -148,7 +177,7 @@ fn keep_offered(
     invariant is_ranking_of_openings(ranking[..at], offers.size)
     invariant every earlier in 0..at { offers[Int(ranking[earlier])] == already_listed }
     invariant every other, offer in offers {
-      offer == already_listed or offer == (old offers)[other]
+      offer == (old offers)[other] or any earlier in 0..at { Int(ranking[earlier]) == other }
     }
 
     invariant count <= kept.size and are_kept(kept[..count], ranking, at, old offers)

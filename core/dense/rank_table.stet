@@ -3,7 +3,7 @@ import ../batched_rows { BatchedRows }
 import ../ids { Applicant, Opening, unranked }
 import ../rankings { RankingError }
 import ../rows { Rows }
-import ../stability { place_on }
+import ../stability { is_ranking_of_applicants, place_on }
 
 // Ids and ranks take 16 bits, and the two largest values are kept for marks.
 pub const max_side = 0xfffe
@@ -65,6 +65,10 @@ pub type Cell = [u16; tile_width]
 // Also checks the managers' rankings.
 pub fn RankTable.new(managers: [List<Applicant>], applicant_count: Size) -> RankTable {
   require applicant_count <= max_side
+  claim if fails {
+    any ranking in managers { not is_ranking_of_applicants(ranking, applicant_count) }
+  }
+
   claim if succeeds {
     result.managers == managers and result.applicant_count == applicant_count
   }
@@ -96,6 +100,10 @@ fn make_tiles(
     are_tiles(result.lists(), tile_size, applicant_count, managers, start)
   }
 
+  claim if fails {
+    any ranking in managers { not is_ranking_of_applicants(ranking, applicant_count) }
+  }
+
   var batch = Rows<Cell>.with_room((end - start) * tile_size)
   for number in start..end {
     invariant batch.lists().size == number - start and batch.open_row().is_empty()
@@ -113,6 +121,10 @@ fn make_tiles(
 
 fn fill_tile(edit tile: [Cell], managers: [List<Applicant>], first: Size) {
   proved require every cell in tile { cell == [0; tile_width] }
+  claim if fails {
+    any ranking in managers { not is_ranking_of_applicants(ranking, tile.size) }
+  }
+
   claim if succeeds { is_tile(tile, tile.size, managers, first) }
 
   for lane in 0..min(tile_width, managers.size - first) {
@@ -170,7 +182,7 @@ pub proof fn list_is_valid(table: RankTable, opening: Int) {
 
   require 0 <= opening < table.managers.size
 
-  claim stability.is_ranking_of_applicants(ranking, table.applicant_count)
+  claim is_ranking_of_applicants(ranking, table.applicant_count)
     and ranking.size <= table.applicant_count
 
   tile = table.tiles.lists()[opening / tile_width]

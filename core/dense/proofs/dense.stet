@@ -34,6 +34,12 @@ spec fn are_offers(
   }
 }
 
+spec fn are_good(applicants: [List<Opening>], start: Int, end: Int, opening_count: Int) -> Bool {
+  every owner, ranking in applicants {
+    not (start <= owner < end) or is_ranking_of_openings(ranking, opening_count)
+  }
+}
+
 spec fn index_in(ranking: [Opening], opening: Int) -> Int {
   opaque
 
