@@ -145,7 +145,6 @@ fn StablePlans.of<W: Width>(
   moves = take found.moves
   prerequisites =
     find_prerequisites(take movers.shortlists, moves, take found.spans, past, record, source)
-  prove record.course.has_graph(prerequisites.lists())
 
   StablePlans {
     applicant_count,
@@ -214,7 +213,6 @@ pub fn StablePlans.plan_with(self, placements: [Placement], favor: Side = :appli
 
   chosen = plan_at(@checkpoints, @moves_by_rotation, cut, @course)
   proof {
-    cut_has_plan(@course, asked.needed)
     cuts_give_extremes(@course, cut, chosen.pairing())
     prove makes_none(@course, chosen.pairing(), asked.undoing)
       and makes_at_least(@course, chosen.pairing(), asked.needed)
@@ -309,7 +307,6 @@ fn StablePlans.check_request(self, placements: [Placement]) -> Request fails Ref
 
   proof cut_has_plan(@course, needed)
   prove makes_none(@course, plan_of_cut(@course, needed), ends)
-  prove @rankings().honors(plan_of_cut(@course, needed), placements)
   Request { needed, undoing: ends }
 }
 
@@ -327,6 +324,7 @@ simd fn StablePlans.tenures_of(self, placements: [Placement]) -> (List<Rotation>
 
   var begins = List.filled(placements.size, no_rotation), ends = copy begins
   for at, placement in placements {
+    // Each placement so far has its two rotations, and the rest are still blank.
     invariant are_tenures(@course, placements, begins, ends, at)
 
     if @holders.position(@roster, placement) is some(position) {
@@ -351,7 +349,6 @@ fn StablePlans.needed_by(self, made: [Rotation]) -> Cut {
     }
   } by {
     plan_follows_paths(self, pairing)
-    unfold makes_all(@course, pairing, made)
   }
 
   proof theory.needs_are_paths(@course, @order.earlier.lists())
@@ -368,7 +365,6 @@ fn StablePlans.allowed_by(self, unmade: [Rotation]) -> Cut {
     }
   } by {
     plan_follows_paths(self, pairing)
-    unfold makes_none(@course, pairing, unmade)
   }
 
   proof theory.needs_are_paths(@course, @order.earlier.lists())

@@ -98,7 +98,6 @@ pub fn Bits.list(self) -> List<u32> {
       }
 
       spec bit = masks.first_set_bit(rest) + 1
-      proof lowest_bit(rest)
       numbers.push(u32(at * 64 + masks.first_set_bit(rest)))
       rest = masks.clear_first_set_bit(rest)
     }
@@ -114,17 +113,6 @@ spec fn Bits.lists_below(self, numbers: [u32], end: Int) -> Bool {
     and every number in 0..end {
       not @holds(number) or any listed in numbers { listed == number }
     }
-}
-
-proof fn lowest_bit(word: u64) {
-  spec lowest = masks.first_set_bit(word)
-
-  require word != 0
-
-  claim has_bit(word, lowest) and every bit in 0..64 { bit >= lowest or not has_bit(word, bit) }
-  claim every bit in 0..64 {
-    has_bit(masks.clear_first_set_bit(word), bit) == (bit > lowest and has_bit(word, bit))
-  }
 }
 
 // Returns the least number that isn't in the set, which may be the limit.

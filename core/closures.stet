@@ -120,22 +120,13 @@ simd fn Closure.find(
         == (goal == node or any next in @edges { leads_to(edges, Int(next), goal) })
     }
 
-    next = greatest_below(row, limit) else {
-      prove every goal: u32 {
-        if leads_to(edges, node, goal) { covers(@runs, goal) }
-      } by {
-        unfold leads_to(edges, node, goal)
-      }
-
-      return true
-    }
+    next = greatest_below(row, limit) else return true
 
     if start_of_run(@runs, next) is none {
       more = known.row(next)
       if more.is_empty() or @runs.size + more.size > max_steps { return false }
       @add(more)
       @edges.push(Rotation(next))
-      proof graph.edge_is_path(edges, node, Rotation(next))
     }
 
     limit = start_of_run(@runs, next) else panic("a node is in its own closure")
@@ -178,8 +169,6 @@ fn Closure.add(edit self, more: [Run]) {
   @runs.clear()
   var taken = 0
   for at, run in @spare {
-    invariant has_merged(@runs, @spare, at, more, taken)
-
     while taken < more.size and more[taken].start < run.start {
       invariant has_merged(@runs, @spare, at, more, taken)
 

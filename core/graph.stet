@@ -25,8 +25,6 @@ pub spec fn leads_to(graph: Graph, node: Int, goal: Int) -> Bool {
 pub proof fn edge_is_path(graph: Graph, node: Int, next: Rotation) {
   require Int(next) < node < graph.size, graph[node].has(next)
   claim leads_to(graph, node, Int(next))
-
-  unfold leads_to(graph, node, Int(next))
 }
 
 pub proof fn paths_join(graph: Graph, node: Int, middle: Int, goal: Int) {
@@ -36,8 +34,6 @@ pub proof fn paths_join(graph: Graph, node: Int, middle: Int, goal: Int) {
   about leads_to(graph, node, middle), leads_to(graph, middle, goal)
   claim leads_to(graph, node, goal)
 
-  unfold leads_to(graph, node, middle)
-  unfold leads_to(graph, node, goal)
   step = graph[node].first_where(next => Int(next) < node and leads_to(graph, Int(next), middle))
   if step is some(next) { paths_join(graph, Int(next), middle, goal) }
 }
@@ -53,10 +49,6 @@ pub spec fn can_stand_in(graph: Graph, node: Int, edges: [Rotation]) -> Bool {
 pub proof fn own_edges_stand_in(graph: Graph, node: Int) {
   require descends(graph), 0 <= node < graph.size
   claim can_stand_in(graph, node, graph[node])
-
-  prove every next in graph[node] { leads_to(graph, node, Int(next)) } by {
-    edge_is_path(graph, node, next)
-  }
 }
 
 // Whether each edge of `mirror`, which is numbered from the other end, goes back along a path.
@@ -113,7 +105,6 @@ proof fn mirror_adds_no_path(mirror: Graph, graph: Graph, node: Int, goal: Int) 
   decreases max(node, 0)
   claim leads_to(graph, graph.size - 1 - goal, graph.size - 1 - node)
 
-  unfold leads_to(mirror, node, goal)
   step = mirror[node].first_where(next => Int(next) < node and leads_to(mirror, Int(next), goal))
   if step is some(next) { mirror_adds_no_path(mirror, graph, Int(next), goal) }
 }
@@ -131,6 +122,5 @@ proof fn mirror_loses_no_path(mirror: Graph, graph: Graph, thin: Graph, node: In
   if thin[node].first_where(next => leads_to(graph, Int(next), goal)) is some(next) {
     mirror_loses_no_path(mirror, graph, thin, Int(next), goal)
     unfold leads_to(mirror, last - Int(next), last - node)
-    prove leads_to(mirror, last - Int(next), last - node)
   }
 }

@@ -79,9 +79,7 @@ fn lay_out(start: [Holder]) -> (List<u32>, u32) {
   claim is_layout(result.0, start, result.1)
 
   var first_slots = List<u32>(), slot_count: u32 = 0
-  for number, holder in start {
-    invariant is_layout(first_slots, start[..number], slot_count)
-
+  for holder in start {
     first_slots.push(slot_count)
     if holder.applicant != nobody { slot_count += holder.rank + 1 }
   }
@@ -132,8 +130,6 @@ simd fn find_handovers<W: Width>(
   moves = found.moves
   var handovers = List.filled(held.count_below(held.members.limit) + 1, no_rotation)
   for rotation in 0..moves.count() {
-    invariant are_written(handovers, held, first_slots, found, moves.starts[rotation])
-
     for at in moves.starts[rotation]..moves.starts[rotation + 1] {
       invariant are_written(handovers, held, first_slots, found, at)
 

@@ -64,10 +64,6 @@ pub fn Holders.new(
     by_opening.replace_each(number => Applicant(roster.applicants.id_of(Int(number))))
   }
 
-  prove is_by_opening(by_opening, listed, source) by {
-    unfold is_by_opening(by_opening, listed, source)
-  }
-
   contested = contested_in(by_opening, roster)
   proof the_rest_are_fixed(contested, by_opening, listed, source, course)
   Holders { contested, by_opening, positions, pairs, listed, source, course }
@@ -87,8 +83,6 @@ fn group_by_opening(
 
   var holders = Buckets<Applicant>.new(sizes, 0)
   for at, move in reverse moves {
-    invariant has_arrivals(holders.added, moves, at, source)
-
     proof one_more_arrival(holders.added, moves, at, source, course)
     holders.add(Int(move.opening), move.applicant)
   }
@@ -139,8 +133,6 @@ fn pairs_in(by_opening: Rows<Applicant>, positions: Rows<u32>) -> Subset {
   opening_count = by_opening.count()
   var keys = Bits.new(positions.count() * opening_count)
   for opening in 0..opening_count {
-    invariant are_keys(keys, listed, by_opening.starts[opening], opening_count)
-
     for at in by_opening.starts[opening]..by_opening.starts[opening + 1] {
       invariant are_keys(keys, listed, at, opening_count)
 
@@ -172,8 +164,6 @@ fn contested_in(by_opening: Rows<Applicant>, roster: Roster) -> Bits {
 
   var contested = Bits.new(roster.hired.size)
   for number in 0..by_opening.count() {
-    invariant has_long_rows(contested, by_opening.starts, ids, number)
-
     if by_opening.starts[number + 1] - by_opening.starts[number] > 1 {
       contested.add(roster.openings.id_of(number))
     }
@@ -211,7 +201,6 @@ pub fn Holders.positions_of(self, roster: Roster, opening: Opening) -> (Size, Si
       == (result is some((start, end)) and start <= at < end)
   }
 
-  proof unfold is_by_opening(@by_opening, @listed, @source)
   row = try roster.openings.number_of(Int(opening))
   (@by_opening.starts[row], @by_opening.starts[row + 1])
 }

@@ -53,11 +53,8 @@ fn mirrored(edges: BatchedRows<Rotation>, closures: Closures) -> Rows<Rotation> 
 
   for node in 0..edges.count {
     invariant if descends(all) { only_reverses(reversed.added, all) }
-    invariant reversed.added.size == all.size
-    invariant every done in 0..node { reverses_all(reversed.added, done, thin[done]) }
 
     for at, next in closures.thinned(edges, node) {
-      invariant if descends(all) { only_reverses(reversed.added, all) }
       invariant reversed.added.size == all.size
       invariant every done in 0..node { reverses_all(reversed.added, done, thin[done]) }
       invariant reverses_all(reversed.added, node, thin[node][..at])
@@ -237,7 +234,6 @@ proof fn no_path_leaves(edges: Graph, reached: Bits, node: Int, goal: Int) {
   decreases max(node, 0)
   claim reached.holds(goal)
 
-  unfold leads_to(edges, node, goal)
   step = edges[node].first_where(next => Int(next) < node and leads_to(edges, Int(next), goal))
   if step is some(next) { no_path_leaves(edges, reached, Int(next), goal) }
 }

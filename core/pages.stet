@@ -55,7 +55,6 @@ inline fn pack_page(count: Size, width: BitWidth, entry_at: pure fn(Size) -> u64
   // The spare bytes let the last entry be read as part of a whole word.
   var page = List.filled(count * width / 8 + 8, u8(0)), word: u64 = 0
   for at in 0..count {
-    invariant has_room(page, count, width)
     invariant if fit { is_unfinished_byte(page, at * width, word) }
     invariant if fit {
       every done in 0..at { entry_in(page, done * width, width) == entry_at(done) }
@@ -79,11 +78,9 @@ inline fn append_entry(edit page: [u8], edit word: u64, bit: Size, width: BitWid
   }
 
   spec fit = entry < 1 << width and is_unfinished_byte(page, bit, word)
-  proof if fit { joined_bits(word, entry, bit % 8, width) }
   word |= entry << (bit % 8)
   store_word(edit page, bit / 8, word)
   proof if fit { entry_is(page, bit, width, entry) }
-  proof shifted_bits(word, (bit % 8 + width) / 8 * 8)
   word >>= (bit % 8 + width) / 8 * 8
 }
 

@@ -138,7 +138,6 @@ pub fn Plan.placements(self) -> List<Placement> {
   placements.reserve(min(@openings.size, @holders.size))
   for index in 0..@openings.size {
     invariant is_in_order(placements)
-    invariant placements.size == @openings.ids()[..index].count(opening => opening is not none)
     invariant every held: Placement {
       placements.has(held)
         == (Int(held.applicant) < index

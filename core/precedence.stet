@@ -67,7 +67,6 @@ fn Trail.prerequisites_of(self, start: Size, end: Size, past: History) -> Rows<R
   var last_needed_by = List.filled(end, u32(0))
   for rotation in start..end {
     invariant rows.lists().size == rotation - start and rows.open_row().is_empty()
-    invariant @found.course.has_edges(rows.lists(), start)
     invariant every other in last_needed_by { other < max(rotation, 1) }
 
     @gather(rotation, edit passed)
@@ -77,9 +76,7 @@ fn Trail.prerequisites_of(self, start: Size, end: Size, past: History) -> Rows<R
     proof firsts_are_needs(self, past, passed, rotation, needed)
     prove needed.is_empty() or Int(needed[0]) < rotation
     count = drop_repeats(edit needed, edit last_needed_by, u32(rotation))
-    prove @found.course.needs_just(rotation, needed[..count]) by {
-      unfold @found.course.needs_just(rotation, needed[..count])
-    }
+    prove @found.course.needs_just(rotation, needed[..count])
 
     rows.add_row(needed[..count])
   }
@@ -96,8 +93,6 @@ inline fn Trail.gather(self, rotation: Size, edit passed: List<Choice<W>>) {
 
   passed.clear()
   for move in @starts[rotation]..@starts[rotation + 1] {
-    invariant @are_waits(passed, rotation, move - @starts[rotation])
-
     proof one_more_move(self, passed, rotation, move)
     @prefetch(Int(move) + 24)
     passed.extend(@passed_by(move))
@@ -127,14 +122,9 @@ fn drop_repeats(edit row: [Rotation], edit last_needed_by: [u32], rotation: u32)
 
   var kept: Size = 0
   for at in 0..row.size {
-    invariant kept <= at and every later in at..row.size { row[later] == (old row)[later] }
     invariant every index, other in last_needed_by {
       other == (old last_needed_by)[index]
         or (other == rotation and any done in 0..at { Int((old row)[done]) == index })
-    }
-
-    invariant if is_new {
-      every other: Rotation { row[..kept].has(other) == (old row)[..at].has(other) }
     }
 
     needed = row[at]

@@ -70,9 +70,6 @@ fn check_some_managers(managers: [List<Applicant>], start: Size, end: Size, appl
 
   var checker = Checker.new(applicant_count)
   for owner in start..end {
-    invariant checker.is_ready(applicant_count)
-      and are_good(managers, start, owner, applicant_count)
-
     id = checker.first_fault(managers, owner, id => u32(id)) else continue
     if Int(id) < applicant_count { fail RankingError.repeated_applicant(Opening(owner), id) }
     fail RankingError.unknown_applicant(Opening(owner), id)
@@ -145,7 +142,6 @@ inline fn Checker.first_fault<T: Plain>(
 
   @stamp += 1
   for at, id in rankings[owner] {
-    invariant is_good(ids, at, @listed.limit)
     invariant every earlier in 0..at { @stamps.get(ids[earlier] % stamp_count) == @stamp }
 
     if number(id) >= @listed.limit
@@ -176,7 +172,6 @@ fn look_closely<T: Plain>(edit listed: Bits, ranking: [T], number: pure fn(T) ->
   }
 
   for at, id in ranking {
-    invariant listed.limit == old listed.limit
     invariant every other: u32 {
       not listed.holds(other) or any later in at..ids.size { ids[later] == other }
     }

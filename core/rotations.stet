@@ -107,14 +107,7 @@ pub fn find_rotations<W: Width>(market: Market<W>, source: ProofOnly<Origin>) ->
     shortlists: proof_only(market.shortlists.lists()),
   }
 
-  prove search.found.is_from(source, search.shortlists) by {
-    unfold search.found.course.is_sound()
-    rows.rows_are_slices(search.found.moves)
-  }
-
-  prove every number, mover in search.movers { search.knows_way(Applicant(number), mover) } by {
-    unfold source.is_shortlist(source.applicant(Applicant(number)), mover.shortlist)
-  }
+  prove every number, mover in search.movers { search.knows_way(Applicant(number), mover) }
 
   for first in 0..market.shortlists.count {
     invariant search.is_sound()
@@ -122,14 +115,7 @@ pub fn find_rotations<W: Width>(market: Market<W>, source: ProofOnly<Origin>) ->
       and search.is_about(source, market.shortlists.lists())
     invariant every done in 0..first { search.movers[done].status == :settled }
 
-    while search.movers[first].status != :settled {
-      invariant search.is_sound()
-        and search.path.is_empty()
-        and search.is_about(source, market.shortlists.lists())
-      invariant every done in 0..first { search.movers[done].status == :settled }
-
-      search.follow(Applicant(first))
-    }
+    while search.movers[first].status != :settled { search.follow(Applicant(first)) }
   }
 
   proof settled_is_whole(search)
@@ -149,17 +135,11 @@ pub fn rotations_with_ids(
   proof rows.rows_are_slices(moves)
   if not roster.has_all() { moves.replace_each(move => roster.with_ids(move)) }
   proof rows.rows_are_slices(moves)
-  prove every at, move in (old moves).items {
-    if Int(move.applicant) < source.applicants.size and Int(move.opening) < source.openings.size {
-      moves.items[at] == source.placement(move)
-    }
-  }
 
   prove every number, row in moves.lists() {
     every at, move in row { move == source.placement((old moves).lists()[number][at]) }
   }
 
-  prove every number, row in moves.lists() { row == course.rotations[number] }
   moves
 }
 
@@ -215,11 +195,7 @@ inline fn Search.settle(edit self, end: Applicant) {
 
   prove every at, stuck in @path { @is_stuck(stuck) } by { path_is_stuck(self, end, at) }
   if end != nobody { @movers[Int(end)].status = :settled }
-  for stuck in @path {
-    invariant @is_sound() and @continues(old self)
-
-    @movers[Int(stuck)].status = :settled
-  }
+  for stuck in @path { @movers[Int(stuck)].status = :settled }
 
   @path.clear()
 }
@@ -238,8 +214,6 @@ inline fn Mover.next_choice(edit self, ranks: [u32]) -> u32? {
   }
 
   for at in Int(@passed)..@shortlist.size {
-    invariant are_closed(@shortlist, at, ranks)
-
     choice = @shortlist[at]
     if choice.rank.unpack() < ranks[choice.opening.unpack()] {
       @shortlist.prefetch(at + 16)
@@ -281,10 +255,7 @@ inline fn Search.move_all(edit self, start: Size, moves: ProofOnly<[Placement]>)
   proved require are_apart(moves) and @holders.size == @ranks.size
   claim @has_moved(old self, moves, moves.size)
 
-  for at, applicant in @path[start..] {
-    invariant @has_moved(old self, moves, at)
-
-    prove moves[at] == (old self).move_of(applicant)
+  for applicant in @path[start..] {
     edit mover = @movers[Int(applicant)]
     Choice { opening, rank } = mover.shortlist[mover.passed]
     @holders[opening.unpack()] = applicant

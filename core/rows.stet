@@ -131,7 +131,6 @@ pub proof fn even_rows<T: Plain>(rows: Rows<T>, size: Int, index: Int) {
   claim every at, item in rows.lists()[index] { identical(item, rows.items[index * size + at]) }
 
   if index > 0 { even_rows(rows, size, index - 1) }
-  unfold rows.lists()
   prove rows.lists()[index].size == size
 }
 
@@ -199,14 +198,9 @@ pub fn Buckets.into_items(take self) -> List<T> {
 
   spec added = @added
   rows = @into_rows()
-  proof rows_are_slices(rows)
   prove every position, item in rows.items {
     row = rows.row_at(position)
     identical(item, added[row][position - rows.starts[row]])
-  }
-
-  prove every row, items in added {
-    every at, item in items { identical(item, rows.items[rows.starts[row] + at]) }
   }
 
   take rows.items

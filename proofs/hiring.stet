@@ -84,7 +84,6 @@ proof fn cut_has_plan(course: Course, cut: Cut) {
     course.makes(pairing, rotation) == cut.holds(rotation)
   }
 
-  unfold plan_of_cut(course, cut)
   theory.closed_set_has_plan(
     course,
     range_list(0, course.size()).map(rotation => cut.holds(rotation)),
@@ -111,9 +110,6 @@ proof fn tenures_decide(
     } by {
       theory.tenure_decides(course, pairing, placement, begins[at], ends[at])
     }
-
-    unfold makes_all(course, pairing, begins)
-    unfold makes_none(course, pairing, ends)
   }
 }
 
@@ -143,7 +139,6 @@ proof fn conflict_is_real(
   } by {
     theory.tenure_decides(course, pairing, placements[undone], begins[undone], ends[undone])
     theory.tenure_decides(course, pairing, placements[culprit], begins[culprit], ends[culprit])
-    unfold makes_none(course, pairing, [ends[undone]])
   }
 }
 
@@ -166,8 +161,6 @@ proof fn cuts_give_extremes(course: Course, cut: Cut, pairing: Pairing) {
     if course.rankings.is_stable(other) and makes_at_most(course, other, cut) {
       course.rankings.suits_managers(pairing, other)
     }
-  } by {
-    theory.more_suits_managers(course, other, pairing)
   }
 }
 
@@ -193,15 +186,11 @@ proof fn candidates_lie_between(
   cut_has_plan(course, needed)
   cut_has_plan(course, allowed)
   if is_between {
-    pairing = course.plan_between(least, most, course.stage_with(opening, extra.applicant))
     theory.holder_fits_between(course, least, most, extra)
-    prove course.rankings.honors(pairing, placements)
-    prove course.rankings.honors(pairing, placements + [extra])
   } else {
     prove every pairing: List<Applicant> {
       not course.rankings.honors(pairing, placements + [extra])
     } by {
-      prove course.rankings.honors(pairing, placements) and has_placement(pairing, extra)
       theory.stable_holder_is_met(course, pairing, opening)
       theory.more_suits_managers(course, least, pairing)
       theory.more_suits_managers(course, pairing, most)
@@ -267,7 +256,6 @@ proof fn sole_holder_fits(
       (pairing.get(Int(opening)) else nobody) == (candidates.first() else nobody)
     }
   } by {
-    theory.plan_is_between(course, pairing, Int(opening))
     if Int(opening) < pairing.size { theory.stable_holder_is_met(course, pairing, Int(opening)) }
     if candidates.size == 1 { theory.holder_has_rank(course, Int(opening), candidates[0]) }
   }

@@ -101,8 +101,6 @@ fn shortlists_of(
   var batch = Rows<Choice<u16>>.with_room(applicants[start..end].sum(ranking => ranking.size))
   for applicant in start..end {
     invariant batch.lists().size == applicant - start and batch.open_row().is_empty()
-    invariant source.are_shortlists(batch.lists(), start)
-    invariant are_good(applicants, start, applicant, opening_count)
 
     find_offers(edit offers, ranks, to_beat, applicant)
     spec offered = offers[..opening_count]
@@ -130,9 +128,6 @@ simd fn find_offers(edit offers: [u16], ranks: RankTable, to_beat: [u16], applic
 
     cells = batch.items[applicant..]
     for tile in 0..batch.count() {
-      invariant first == tile_width * (ranks.tiles.start_of(at) + tile)
-      invariant are_offers(offers, ranks, to_beat, applicant, first)
-
       cell = cells[tile * ranks.tile_size]
       prove ranks.is_cell(cell, first, applicant) by {
         rank_table.cell_in_batch(ranks, at, tile, applicant)
@@ -174,19 +169,14 @@ fn keep_offered(
   var count: Size = 0
   next = applicants[min(Int(applicant) + 1, applicants.size - 1)][..]
   for at, opening in applicants[Int(applicant)] {
-    invariant is_ranking_of_openings(ranking[..at], offers.size)
-    invariant every earlier in 0..at { offers[Int(ranking[earlier])] == already_listed }
     invariant every other, offer in offers {
       offer == (old offers)[other] or any earlier in 0..at { Int(ranking[earlier]) == other }
     }
-
-    invariant count <= kept.size and are_kept(kept[..count], ranking, at, old offers)
 
     next.prefetch(at)
     edit offer = offers.get(Int(opening)) else fail RankingError.unknown_opening(applicant, opening)
     rank = replace(edit offer, already_listed)
     if rank == already_listed { fail RankingError.repeated_opening(applicant, opening) }
-    prove index_in(ranking, Int(opening)) == at
     kept[count] = Choice { opening: u16(opening), rank }
     count += Int(rank < closed)
   }

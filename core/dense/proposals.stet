@@ -77,7 +77,6 @@ fn Proposals.propose(edit self, preferences: Preferences, seeker: Applicant) -> 
     invariant has_passed(rankings, before, seeker, at)
 
     opening = choices[at]
-    proof stability.wish_at(rankings, seeker, at)
     holder = @holders.get(Int(opening)) else continue
     rank = preferences.ranks.rank(opening, Int(seeker))
     prove rank == rankings.rank(Int(opening), seeker)

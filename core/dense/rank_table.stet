@@ -107,13 +107,9 @@ fn make_tiles(
   var batch = Rows<Cell>.with_room((end - start) * tile_size)
   for number in start..end {
     invariant batch.lists().size == number - start and batch.open_row().is_empty()
-    invariant are_tiles(batch.lists(), tile_size, applicant_count, managers, start)
 
-    spec before = batch
     edit tile = batch.add_filled(tile_size, [0; tile_width])
     fill_tile(edit tile[..applicant_count], managers, number * tile_width)
-    spec filled = tile
-    prove batch.lists() == before.lists() + [filled]
   }
 
   batch
@@ -128,10 +124,6 @@ fn fill_tile(edit tile: [Cell], managers: [List<Applicant>], first: Size) {
   claim if succeeds { is_tile(tile, tile.size, managers, first) }
 
   for lane in 0..min(tile_width, managers.size - first) {
-    invariant every other in 0..tile_width {
-      is_lane(tile, tile.size, other, if other < lane { managers[first + other] } else { [] })
-    }
-
     opening = Opening(first + lane)
     next = managers[min(first + lane + 1, managers.size - 1)][..]
     for rank, applicant in managers[first + lane] {
@@ -187,9 +179,6 @@ pub proof fn list_is_valid(table: RankTable, opening: Int) {
 
   tile = table.tiles.lists()[opening / tile_width]
   unfold is_tile(tile, table.applicant_count, table.managers, opening / tile_width * tile_width)
-  prove is_lane(tile, table.applicant_count, opening % tile_width, ranking) by {
-    cases opening % tile_width
-  }
 
   pigeonhole_in_range(ranking, id => Int(id), 0, table.applicant_count)
 }
@@ -217,7 +206,6 @@ pub proof fn cell_in_batch(table: RankTable, batch: Int, tile: Int, applicant: I
     table.managers,
     number * tile_width,
   )
-  prove table.is_cell(tiles.lists()[tile][applicant], number * tile_width, applicant)
 }
 
 // Returns `unranked` if the manager left the applicant off.

@@ -39,8 +39,6 @@ pub proof fn rows_are_in_batches<T: Plain>(rows: BatchedRows<T>) {
       offset = index - rows.start_of(at)
       0 <= offset < batch.lists().size and identical(row, batch.lists()[offset])
     }
-  } by {
-    batch_of_row(rows, index)
   }
 }
 
@@ -50,11 +48,6 @@ proof fn batch_of_row<T: Plain>(rows: BatchedRows<T>, index: Int) {
 
   (batch, size) = (index >> rows.bits, 1 << rows.bits)
   prove batch * size <= index < (batch + 1) * size
-  prove index & (size - 1) == index - batch * size
-  unfold batch_start(batch, rows.count, rows.bits)
-  unfold batch_start(batch + 1, rows.count, rows.bits)
-  unfold batch_start(rows.batches.size, rows.count, rows.bits)
-  prove batch < rows.batches.size
 }
 
 pub proof fn row_of_batch<T: Plain>(rows: BatchedRows<T>, batch: Int, at: Int) {
@@ -64,9 +57,6 @@ pub proof fn row_of_batch<T: Plain>(rows: BatchedRows<T>, batch: Int, at: Int) {
 
   claim 0 <= index < rows.count and identical(rows.batches[batch].lists()[at], rows.lists()[index])
 
-  unfold batch_start(batch, rows.count, rows.bits)
   unfold batch_start(batch + 1, rows.count, rows.bits)
-  prove batch * (1 << rows.bits) <= index < (batch + 1) * (1 << rows.bits)
-  prove index >> rows.bits == batch
   batch_of_row(rows, index)
 }

@@ -157,7 +157,6 @@ proof fn count_finds_handover<W: Width>(
   if rank >= 0 {
     count_finds_handover(past, found, source, number, rank - 1)
     held_slot_is_holder(past, found, source, number, rank)
-    unfold found.course.ever_has_rank(source.opening(number), rank)
   } else if slot >= 0 {
     // The slot before an opening's first is another's starting holder, who has a blank.
     prove every other, holder in past.start {
@@ -202,12 +201,8 @@ proof fn record_is_true<W: Width>(past: History, found: Found<W>, source: Origin
   prove every at, move in found.moves.items {
     past.is_slot_of(Int(move.opening), slot_of(past.first_slots, found, at))
   } by {
-    unfold found.has_changes(source)
-    unfold slot_of(past.first_slots, found, at)
     prove found.is_change(source, found.moves.row_at(at), at)
   }
-
-  unfold past.tells(source, found.course)
 }
 
 spec fn History.is_slot_of(self, number: Int, slot: Int) -> Bool {
@@ -222,9 +217,6 @@ pub proof fn handover_at(past: History, source: Origin, course: Course, number: 
     source.opening(number),
     rank,
   )
-
-  unfold past.tells(source, course)
-  prove top_of(past.start[number]) == course.bar(0, source.opening(number))
 }
 
 // Whether some rotation gives the choice's opening that applicant, or someone better.
@@ -263,12 +255,10 @@ pub proof fn first_alone_shuts<W: Width>(
 
   (opening, rank, first) = (source.opening_in(choice), choice.rank.unpack(), past.first_for(choice))
   bars_only_rise(course, 0, course.size(), opening)
-  handover_at(past, source, course, choice.opening.unpack(), rank)
   prove every other: Rotation {
     if shuts(source, course, other, choice) { other == first }
   } by {
     raised_from_then_on(course, Int(first), opening, rank, Int(other))
-    raised_from_then_on(course, Int(other), opening, rank, Int(first))
   }
 }
 
@@ -306,14 +296,8 @@ pub proof fn positions_agree(past: History, listed: [Placement], source: Origin,
     (number, rank) = (Int(held.opening), rank_of(held, source))
     holder_has_rank(course, source.opening(number), source.applicant(held.applicant))
     subset.one_more_number(past.held, slots[at])
-    prove past.position(number, rank) == at and past.position(number, rank + 1) == at + 1
     handover_at(past, source, course, number, rank)
     handover_at(past, source, course, number, rank - 1)
-    unfold course.is_tenure(
-      source.placement(held),
-      past.handovers.get(at + 1) else no_rotation,
-      past.handovers.get(at) else no_rotation,
-    )
   }
 }
 
@@ -328,22 +312,18 @@ proof fn slots_are_listed(past: History, listed: [Placement], source: Origin, co
 
   claim past.held.members.is_listed_by(slots)
 
-  unfold past.tells(source, course)
-  unfold lists_holders(listed, source, course)
   prove every at, held in listed {
     past.is_slot_of(Int(held.opening), slots[at]) and past.held.members.holds(slots[at])
   } by {
     holder_has_rank(course, source.opening(Int(held.opening)), source.applicant(held.applicant))
   }
 
-  prove bits.ascends(slots)
   prove every number in 0..past.start.size {
     every slot in 0..past.held.members.limit {
       if past.is_slot_of(number, slot) and past.held.members.holds(slot) { slots.has(slot) }
     }
   } by {
     (opening, rank) = (source.opening(number), slot - past.first_slots[number])
-    prove course.ever_has_rank(opening, rank) and rank < unranked
     rank_has_holder(course, opening, rank)
     prove any held in listed {
       Int(held.opening) == number and rank_of(held, source) == rank

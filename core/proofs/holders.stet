@@ -247,12 +247,6 @@ pub proof fn moves_are_arrivals<W: Width>(found: Found<W>, source: Origin) {
   unfold found.has_changes(source)
   prove every at, move in moves {
     found.is_change(source, found.moves.row_at(at), at) and is_ever_held(move, source, found.course)
-  } by {
-    prove found.is_change(source, found.moves.row_at(at), at)
-    unfold found.course.ever_holds(
-      source.opening(Int(move.opening)),
-      source.applicant(move.applicant),
-    )
   }
 
   prove every j, move in moves {
@@ -278,8 +272,6 @@ pub proof fn moves_are_arrivals<W: Width>(found: Found<W>, source: Origin) {
     holder_has_rank(found.course, opening, applicant)
     course.raiser_brings_rank(found.course, opening, source.rankings.rank(opening, applicant))
   }
-
-  unfold are_arrivals(moves, source, found.course)
 }
 
 proof fn one_more_arrival(
@@ -303,15 +295,7 @@ proof fn one_more_arrival(
       source,
     )
 
-  unfold are_arrivals(moves, source, course)
-  unfold has_arrivals(rows, moves, at + 1, source)
   prove is_ranked(rows[number] + [moves[at].applicant], source, number)
-  unfold has_arrivals(
-    rows.with_item_at(number, rows[number] + [moves[at].applicant]),
-    moves,
-    at,
-    source,
-  )
 }
 
 proof fn starters_come_last(
@@ -326,8 +310,6 @@ proof fn starters_come_last(
   require has_arrivals(arrivals, moves, 0, source), has_starters(rows, arrivals, start, start.size)
   claim are_rows_of_holders(rows, source, course)
 
-  unfold are_arrivals(moves, source, course)
-  unfold has_arrivals(arrivals, moves, 0, source)
   prove every number, row in rows { is_row_of_holders(row, source, course, number) } by {
     opening = source.opening(number)
     prove every held in arrivals[number] {
@@ -377,8 +359,6 @@ proof fn the_rest_are_fixed(
   require has_long_rows(contested, by_opening.starts, source.openings, source.openings.size)
   claim are_contested(contested, source, course)
 
-  unfold lists_holders(listed, source, course)
-  unfold is_by_opening(by_opening, listed, source)
   prove every opening, starter in source.start {
     every applicant: Applicant {
       if course.ever_holds(opening, applicant) and not contested.holds(opening) {
@@ -400,9 +380,6 @@ proof fn keys_are_in_order(one: Placement, other: Placement, opening_count: Int)
         or (one.applicant == other.applicant and one.opening < other.opening)) {
     key_of(one, opening_count) < key_of(other, opening_count)
   }
-
-  unfold key_of(one, opening_count)
-  unfold key_of(other, opening_count)
 }
 
 // Going through the applicants' positions meets the keys in ascending order.
@@ -425,22 +402,14 @@ proof fn keys_count_positions(
       and Int(listed[position].applicant) == row
   }
 
-  prove every number, row in positions.lists() {
-    every at, position in row { position == positions.items[positions.starts[number] + at] }
-  }
-
   prove every at in 0..listed.size {
     any position in positions.items { position == at }
   }
 
   keys = positions.items.map(position => key_of(listed[position], opening_count))
-  prove bits.ascends(keys) by { unfold are_in_order(listed) }
-  prove every at, position in positions.items {
-    keys[at] == key_of(listed[position], opening_count)
-  }
+  prove bits.ascends(keys)
 
   subset.members_are_counted(pairs, keys)
-  unfold are_pairs(pairs, positions.items, listed, opening_count)
 }
 
 proof fn row_has_holders(holders: Holders, number: Int, opening: Opening) {
@@ -456,8 +425,6 @@ proof fn row_has_holders(holders: Holders, number: Int, opening: Opening) {
   claim holders.are_placed_from(holders.first_position(Int(opening)), opening, row)
 
   first = Int(holders.by_opening.starts[number])
-  rows_are_slices(holders.by_opening)
-  unfold lists_holders(holders.listed, holders.source, holders.course)
   unfold is_by_opening(holders.by_opening, holders.listed, holders.source)
   prove holders.are_placed_from(first, opening, row)
   prove every at, held in holders.listed {
@@ -487,12 +454,8 @@ proof fn lookups_agree(holders: Holders, placement: Placement) {
     holder_has_rank(holders.course, Int(placement.opening), placement.applicant)
   }
 
-  unfold lists_holders(holders.listed, source, holders.course)
   if is_known and holders.pairs is some(pairs) {
     unfold are_pairs(pairs, holders.positions.items, holders.listed, source.start.size)
-    prove every held in holders.listed {
-      source.placement(held) == held and Int(held.opening) < source.start.size
-    }
 
     prove source.openings[Int(placement.opening)] == Int(placement.opening)
   }

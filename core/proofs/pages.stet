@@ -34,24 +34,7 @@ proof fn word_bits(page: [u8], at: Int) {
     has_page_bit(page, bit) == has_bit(page.load_le64(at), bit - 8 * at)
   }
 
-  word = page.load_le64(at)
   loaded_word_has_bytes(page, at)
-  prove every bit in 0..64 {
-    has_bit(word, bit) == has_bit(byte_of(word, bit / 8), bit % 8)
-  } by bits
-}
-
-proof fn shifted_bits(word: u64, shift: Int) {
-  require 0 <= shift < 64
-  claim every bit in 0..64 { has_bit(word >> shift, bit) == has_bit(word, bit + shift) }
-}
-
-proof fn joined_bits(word: u64, entry: u64, shift: Int, width: BitWidth) {
-  require 0 <= shift < 8, entry < 1 << width
-  claim every bit in 0..64 {
-    has_bit(word | (entry << shift), bit)
-      == (has_bit(word, bit) or (bit < shift + width and has_bit(entry, bit - shift)))
-  }
 }
 
 proof fn entry_bits(page: [u8], start: Int, width: BitWidth) {
@@ -62,22 +45,6 @@ proof fn entry_bits(page: [u8], start: Int, width: BitWidth) {
   }
 
   word_bits(page, start / 8)
-  unfold entry_in(page, start, width)
-  field_bits(page.load_le64(start / 8), start % 8, width)
-}
-
-proof fn field_bits(word: u64, shift: Int, width: BitWidth) {
-  require 0 <= shift < 8
-  claim every bit in 0..32 {
-    bit >= width
-      or has_bit((word >> shift) & ((u64(1) << width) - 1), bit) == has_bit(word, shift + bit)
-  }
-}
-
-proof fn same_bits(one: u64, other: u64, width: BitWidth) {
-  require one < 1 << width, other < 1 << width
-  require every bit in 0..32 { bit >= width or has_bit(one, bit) == has_bit(other, bit) }
-  claim one == other by bits
 }
 
 proof fn entry_is(page: [u8], start: Int, width: BitWidth, entry: u64) {
@@ -86,7 +53,6 @@ proof fn entry_is(page: [u8], start: Int, width: BitWidth, entry: u64) {
   claim entry_in(page, start, width) == entry
 
   entry_bits(page, start, width)
-  same_bits(entry_in(page, start, width), entry, width)
 }
 
 proof fn other_entries_stay(before: [u8], after: [u8], count: Int, width: BitWidth, changed: Int) {
@@ -99,8 +65,6 @@ proof fn other_entries_stay(before: [u8], after: [u8], count: Int, width: BitWid
   claim every at in 0..count {
     at == changed or entry_in(after, at * width, width) == entry_in(before, at * width, width)
   } by {
-    prove 0 <= at * width and at * width + width <= count * width
-    prove at * width + width <= changed * width or changed * width + width <= at * width
     entry_bits(before, at * width, width)
     entry_is(after, at * width, width, entry_in(before, at * width, width))
   }

@@ -52,12 +52,7 @@ proof fn circle_is_shuffle(before: Pairing, moves: [Placement]) {
 
   prove every at, move in moves {
     before.get(Int(moves[previous_around(at, moves.size)].opening)) == move.applicant
-  } by {
-    rotation.neighbors(before, moves, at)
   }
-
-  unfold is_circle(before, moves)
-  unfold is_shuffle(before, moves)
 }
 
 proof fn undoing_is_shuffle(before: Pairing, moves: [Placement], after: Pairing) {
@@ -67,17 +62,10 @@ proof fn undoing_is_shuffle(before: Pairing, moves: [Placement], after: Pairing)
 
   claim is_shuffle(after, left) and is_result(before, after, left)
 
-  prove every at, held in left { has_placement(before, held) } by {
-    rotation.neighbors(before, moves, at)
-  }
-
   prove every at, move in moves {
     left[rotation.next_around(at, moves.size)].opening == move.opening
       and left[at].applicant == move.applicant
   }
-
-  prove rotation.are_apart(left)
-  unfold is_shuffle(after, left)
 }
 
 proof fn shuffle_is_in_range(plan: Plan, hires: [Placement]) {
@@ -86,16 +74,10 @@ proof fn shuffle_is_in_range(plan: Plan, hires: [Placement]) {
   claim every held in hires {
     Int(held.opening) < plan.holders.size and Int(held.applicant) < plan.openings.size
   }
-
-  unfold is_shuffle(plan.pairing(), hires)
-  unfold plan.pairing()
 }
 
 proof fn sides_agree_again(holders: Pages, openings: Pages, plan: Plan, hires: [Placement]) {
   require is_shuffle(plan.pairing(), hires), has_hired(holders, openings, plan, hires, hires.size)
   claim points_back(holders.ids(), openings.ids()) and points_back(openings.ids(), holders.ids())
   claim is_result(pairing_from(holders.ids()), plan.pairing(), hires)
-
-  unfold is_shuffle(plan.pairing(), hires)
-  unfold plan.pairing()
 }

@@ -64,7 +64,6 @@ proof fn one_move_waits<W: Width>(trail: Trail<W>, rotation: Int, at: Int) {
     course.passes(rotation, move, source.opening_in(choice)) == (start <= index < end)
   }
 
-  prove every index in start..end { identical(shortlist[index], trail.passed(at)[index - start]) }
   prove every choice in trail.passed(at) { is_ever_shut(source, course, choice) } by {
     bars_only_rise(course, rotation, course.size(), source.opening_in(choice))
   }
@@ -92,8 +91,6 @@ proof fn one_more_move<W: Width>(trail: Trail<W>, choices: [Choice<W>], rotation
   claim trail.are_waits(choices + trail.passed(at), rotation, count + 1)
 
   one_move_waits(trail, rotation, at)
-  unfold trail.are_waits(choices, rotation, count)
-  unfold trail.are_waits(choices + trail.passed(at), rotation, count + 1)
 }
 
 proof fn firsts_are_needs<W: Width>(
@@ -112,12 +109,6 @@ proof fn firsts_are_needs<W: Width>(
 
   claim every earlier: Rotation { firsts.has(earlier) == course.needs(rotation, Int(earlier)) }
 
-  count = trail.starts[rotation + 1] - trail.starts[rotation]
-  prove count == course.rotations[rotation].size by {
-    unfold trail.found.is_from(trail.source, trail.shortlists.lists())
-  }
-
-  unfold trail.are_waits(choices, rotation, count)
   prove every at, choice in choices {
     history.alone_shuts(trail.source, course, firsts[at], choice)
   } by {

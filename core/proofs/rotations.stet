@@ -197,13 +197,8 @@ proof fn no_choice_is_stuck<W: Width>(search: Search<W>, number: Applicant) {
       if stops_within(rankings, applicant, count) {
         rankings.wish(applicant, job_of(other, applicant)) < count
       }
-    } by {
-      unfold stops_within(rankings, applicant, count)
     }
   }
-
-  prove job == -1 or is_ceiling(rankings, job, applicant)
-  unfold holds_only_ceilings(rankings, now, applicant)
 }
 
 proof fn vacancies_stay(rankings: Rankings, pairing: Pairing) {
@@ -227,9 +222,6 @@ proof fn path_is_stuck<W: Width>(search: Search<W>, end: Applicant, at: Int) {
   applicant = source.applicant(search.path[at])
   next = source.opening_in(mover.shortlist[mover.passed])
   passed_are_closed(search, search.path[at], mover.passed)
-  prove holds_only_ceilings(source.rankings, now, now[next])
-  unfold holds_only_ceilings(source.rankings, now, now[next])
-  unfold holds_only_ceilings(source.rankings, now, applicant)
   if now.has(applicant) {
     opposition.ceiling_spreads(source.rankings, now, job_of(now, applicant), next)
   }
@@ -259,7 +251,7 @@ proof fn circle_is_rotation<W: Width>(search: Search<W>, start: Int, moves: [Pla
 
   prove are_apart(moves)
   prove are_apart(made)
-  prove is_circle(search.now(), made) by { unfold is_circle(search.now(), made) }
+  prove is_circle(search.now(), made)
   prove every at, move in made {
     is_next(search.source.rankings, search.now(), move.applicant, Int(move.opening))
   } by {
@@ -370,11 +362,6 @@ proof fn rest_of_path_stays<W: Width>(
   }
 
   claim every at in 0..start - 1 { moved.wants_opening_of(path[at], path[at + 1]) }
-
-  prove every at, move in moves {
-    move.applicant == path[start + at]
-      and before.holders.get(Int(move.opening)) == path[start + next_around(at, moves.size)]
-  }
 }
 
 proof fn settled_is_whole<W: Width>(search: Search<W>) {
@@ -387,7 +374,6 @@ proof fn settled_is_whole<W: Width>(search: Search<W>) {
     is_ceiling(source.rankings, opening, now[opening])
   } by {
     prove search.is_stuck(search.holders[number])
-    unfold holds_only_ceilings(source.rankings, now, now[opening])
   }
 }
 
@@ -401,9 +387,6 @@ pub proof fn rows_are_rotations<W: Width>(
 
   unfold found.is_from(source, shortlists)
   rows.rows_are_slices(found.moves)
-  prove every number, moves in found.moves.lists() {
-    found.course.rotations[number] == source.placements(moves)
-  }
 
   prove every number, moves in found.moves.lists() {
     every at, move in moves {
@@ -482,7 +465,6 @@ pub proof fn moves_are_changes<W: Width>(
     course.bars_only_rise(found.course, 0, number, source.opening(Int(move.opening)))
     course.bars_only_rise(found.course, 0, number + 1, source.opening(Int(move.opening)))
     unfold is_span(source, found.course.stage(number), shortlist, move, found.spans[at])
-    unfold source.is_shortlist(source.applicant(move.applicant), shortlist)
   }
 
   prove every number, moves in found.course.rotations {
@@ -497,6 +479,4 @@ pub proof fn moves_are_changes<W: Width>(
     index = moves.find_where(move => Int(move.opening) == opening) else 0
     prove moves[index] == source.placement(found.moves.items[found.moves.starts[number] + index])
   }
-
-  unfold found.has_changes(source)
 }

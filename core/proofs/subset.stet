@@ -41,17 +41,9 @@ pub proof fn one_more_number(subset: Subset, number: Int) {
 
   one_more_bit(subset.members.words[number / 64], number % 64)
   one_more_bit(subset.members.words[(number + 1) / 64], 0)
-  unfold count_in_words(subset.members.words, subset.before_word, number)
-  unfold count_in_words(subset.members.words, subset.before_word, number + 1)
-  unfold subset.members.holds(number)
 }
 
-pub proof fn none_below_zero(subset: Subset) {
-  claim subset.below(0) == 0
-
-  one_more_bit(subset.members.words[0], 0)
-  unfold count_in_words(subset.members.words, subset.before_word, 0)
-}
+pub proof fn none_below_zero(subset: Subset) { claim subset.below(0) == 0 }
 
 pub proof fn counts_grow(subset: Subset, member: Int, later: Int) {
   require subset.members.holds(member), member < later <= subset.members.limit
@@ -85,6 +77,5 @@ pub proof fn members_are_counted(subset: Subset, members: [Int]) {
   require subset.members.is_listed_by(members)
   claim every at, member in members { subset.below(member) == at } by {
     count_is_place(subset, members, member)
-    prove subset.below(member) <= at and members[subset.below(member)] >= member
   }
 }

@@ -142,9 +142,6 @@ pub inline fn Crowd.regroup(edit self) {
   spec before = @members
   for at, seeker in @arriving {
     invariant @members.size == before.size + at and @members[..before.size] == before
-    invariant every earlier in 0..at {
-      @members[before.size + earlier].seeker == @arriving[earlier]
-    }
 
     @members.push(Member { seeker, ranking: @applicants[Int(seeker.applicant)] })
   }

@@ -40,11 +40,9 @@ pub simd fn hear(
 
   var seekers = Crowd.new(applicants, ranks), heard: Size = 0
   var mail: Mail = List.filled(region_count, []), displaced = List<Seeker>()
-  prove if is_ready { overlay(board, first, hires) == board }
   while heard < inbox.size or not seekers.is_empty() {
     spec now = overlay(board, first, hires)
 
-    invariant seekers.applicants == applicants and mail.size == region_count and heard <= inbox.size
     invariant if is_ready {
       is_provisional(rankings, now)
         and improves_on(rankings, now, board)
@@ -73,9 +71,6 @@ inline fn admit_more(edit seekers: Crowd, inbox: [Proposal], edit heard: Size) {
   claim has_admitted(seekers, old seekers, inbox, old heard, heard)
 
   while heard < inbox.size and seekers.has_room() {
-    invariant old heard <= heard <= inbox.size and seekers.applicants == old seekers.applicants
-    invariant has_admitted(seekers, old seekers, inbox, old heard, heard)
-
     seekers.admit(Seeker { applicant: inbox[heard].applicant, at: inbox[heard].at })
     heard += 1
   }
@@ -98,10 +93,6 @@ inline fn send_on(
   claim has_sent_on(rankings, now, old seekers, old mail, seekers, mail)
 
   while seekers.next_up() is some(Seeker { applicant, at, .. }) {
-    invariant seekers.applicants == old seekers.applicants
-    invariant mail.size == old mail.size
-    invariant has_sent_on(rankings, now, old seekers, old mail, seekers, mail)
-
     var is_here = false
     if seekers.aim() is some(opening) {
       is_here = 0 <= opening - first < hires.size
@@ -152,7 +143,6 @@ inline fn propose(
   displaced.clear()
   seekers.start_asking()
   while seekers.next_up() is some(seeker) {
-    invariant seekers.applicants == old seekers.applicants
     invariant if is_ready {
       are_hires(rankings, hires, first)
         and has_proposed(
@@ -182,7 +172,6 @@ inline fn propose(
   seekers.regroup()
   spec stayed = seekers
   for at, seeker in displaced {
-    invariant seekers.applicants == old seekers.applicants
     invariant every other: Seeker {
       seekers.has(other) == (stayed.has(other) or displaced[..at].has(other))
     }
@@ -253,10 +242,7 @@ inline fn consider(
   }
 
   hires[opening - first] = Hire { applicant: seeker.applicant, rank, at: seeker.at }
-  proof if is_ready {
-    prove overlay(board, first, hires) == before.with_item_at(opening, seeker.applicant)
-    hiring_is_safe(rankings, before, seeker.applicant, opening)
-  }
+  proof if is_ready { hiring_is_safe(rankings, before, seeker.applicant, opening) }
 
   true
 }

@@ -49,7 +49,6 @@ pub fn Ranks.new(managers: [List<Applicant>]) -> Ranks {
 
   work = long.sum(opening => managers[opening].size)
   indexes = map_each(long, work, opening => index_of(managers[opening]))
-  prove every at, opening in long { is_index(indexes[at], managers[opening]) }
   counted = Subset.of(indexed)
   proof subset.members_are_counted(counted, long)
   Ranks { managers, indexed: counted, indexes }
@@ -61,8 +60,6 @@ fn index_of(ranking: [Applicant]) -> List<Entry> {
 
   var index = List.filled(ranking.size * 3 / 2, Entry {})
   for rank, applicant in ranking {
-    invariant if is_checked { has_ranks(index, ranking, rank) and has_no_gaps(index) }
-
     index[slot_of(index, applicant)] = Entry { applicant, rank: u32(rank) }
   }
 
@@ -119,7 +116,6 @@ pub inline fn Ranks.rank(self, opening: Size, applicant: Applicant, to_beat: u32
 
     start = min(8 * block, ranking.size - 8)
     lanes = matches(ranking, start, applicant)
-    proof joined_bits(found, lanes, start)
     found |= u64(lanes) << start
   }
 
@@ -144,11 +140,8 @@ simd fn Ranks.rank_in_any_list(self, opening: Size, applicant: Applicant, to_bea
   }
 
   for block in 0..count by 8 {
-    invariant every at, other in ranking { at >= block or other != applicant }
-
     start = min(block, ranking.size - 8)
     found = matches(ranking, start, applicant)
-    proof lowest_bit_of_half(found)
     prove every at in start..start + 8 { has_bit(found, at - start) == (ranking[at] == applicant) }
     if found != 0 { return u32(start + found.trailing_zeros()) }
   }

@@ -146,6 +146,7 @@ fn run_round(
     )
   })
 
+  // Each region has done its part, knowing only how the others stood when the round began.
   prove every region, mail in next {
     mail.size == region_count
       and is_done(

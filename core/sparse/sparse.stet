@@ -45,10 +45,6 @@ pub fn market_of(
     shortlists_of(movers[..end], start, applicants, lookup, hires, roster.openings, source)
   })
 
-  prove every at, batch in shortlists.batches {
-    source.are_shortlists(batch.lists(), shortlists.start_of(at))
-  }
-
   proof batched_rows.rows_are_in_batches(shortlists)
   (Market { holders, shortlists }, roster)
 }
@@ -89,7 +85,6 @@ fn renumbered(
   var holders = List<Holder>(), movers = List.filled(roster.applicants.size, Hire {})
   for number in 0..roster.openings.size {
     hire = hires[roster.openings.id_of(number)]
-    proof unsettled.nothing_better_is_open(source.rankings, hires, source.opening(number))
     mover = roster.applicants.number_of(Int(hire.applicant)) else panic("a holder is on the roster")
     holders.push(Holder { applicant: Applicant(mover), rank: hire.rank })
     movers[mover] = hire
@@ -115,7 +110,6 @@ simd fn shortlists_of(
   var shortlists = Rows<Choice<u32>>.new()
   for turn in first..movers.size {
     invariant shortlists.lists().size == turn - first and shortlists.open_row().is_empty()
-    invariant source.are_shortlists(shortlists.lists(), first)
 
     if movers.get(turn + 2) is some(later) { applicants.prefetch(Int(later.applicant)) }
     if movers.get(turn + 1) is some(soon) { prefetch_ranking(applicants[Int(soon.applicant)]) }
@@ -150,7 +144,6 @@ inline fn push_shortlist(
 
   proof stability.wishes_are_places(source.rankings, mover.applicant)
   for at, opening in rest {
-    invariant shortlists.lists() == (old shortlists).lists()
     invariant source.lists_open(mover.applicant, shortlists.open_row(), mover.at + 1 + at)
 
     to_beat = hires[Int(opening)].rank
@@ -170,7 +163,4 @@ inline fn push_shortlist(
 
     shortlists.push(Choice { opening: u32(number), rank })
   }
-
-  prove source.lists_open(mover.applicant, shortlists.open_row(), unranked)
-    and stops_within(source.rankings, mover.applicant, unranked)
 }

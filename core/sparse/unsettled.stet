@@ -31,14 +31,6 @@ fn next_choices(applicants: [List<Opening>], lookup: Ranks, hires: [Hire]) -> Li
 
   var next = List.filled(hires.size, nowhere)
   next.parallel_chunks(batch_size(hires.size, 10 * hires.size), (first, edit batch) => {
-    invariant every opening, choice in next {
-      if opening < first {
-        is_next_choice(rankings, hires, opening, choice)
-      } else {
-        choice == nowhere
-      }
-    }
-
     fill_next_choices(edit batch, first, applicants, lookup, hires)
   })
 
@@ -132,9 +124,6 @@ fn unsettled_openings(take ahead: List<Opening>) -> List<u32> {
 
   var unsettled = List.filled_by(ahead.size, opening => u32(opening))
   loop {
-    invariant looks_further(ahead, old ahead)
-    invariant every opening, far in ahead { far == nowhere or is_among(unsettled, opening) }
-
     var kept: Size = 0
     for at in 0..unsettled.size {
       invariant kept <= at and looks_further(ahead, old ahead)

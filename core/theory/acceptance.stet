@@ -74,6 +74,8 @@ pub proof fn accept(rankings: Rankings, pairing: Pairing, seeker: Applicant, ope
   claim is_provisional(rankings, after)
   claim has_passed(rankings, after, pairing[opening], rankings.wish(pairing[opening], opening) + 1)
 
+  // No stable plan gives the seeker a choice that they've passed, so they would upset one that gave
+  // this manager someone worse.
   prove every other: List<Applicant> {
     if rankings.is_stable(other) { not rankings.manager_would_rather(other, seeker, opening) }
   } by {

@@ -60,18 +60,11 @@ pub spec fn with_moves(pairing: Pairing, moves: [Placement]) -> Pairing {
 pub proof fn moves_apply(pairing: Pairing, moves: [Placement]) {
   require rotation.is_circle(pairing, moves)
   claim is_result(with_moves(pairing, moves), pairing, moves)
-
-  unfold with_moves(pairing, moves)
-  unfold rotation.is_circle(pairing, moves)
 }
 
 pub proof fn one_more_rotation(course: Course, moves: [Placement]) {
   require course.is_sound(), is_rotation(course.rankings, course.last(), moves)
   claim course.then(moves).is_sound() and is_result(course.then(moves).last(), course.last(), moves)
-
-  moves_apply(course.last(), moves)
-  unfold course.is_sound()
-  unfold course.then(moves).is_sound()
 }
 
 pub proof fn stage_is_stable(course: Course, made: Int) {
@@ -79,7 +72,6 @@ pub proof fn stage_is_stable(course: Course, made: Int) {
   decreases made
   claim course.rankings.is_stable(course.stage(made))
 
-  unfold course.is_sound()
   if made > 0 {
     stage_is_stable(course, made - 1)
     rotation.rotation_keeps_stable(

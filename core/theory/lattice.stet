@@ -75,7 +75,6 @@ pub proof fn one_step(course: Course, number: Int) {
     and is_result(after, before, course.rotations[number])
   claim before.size == course.rankings.managers.size
 
-  unfold course.is_sound()
   stage_is_stable(course, number)
 }
 
@@ -97,14 +96,6 @@ pub proof fn plan_is_between(course: Course, pairing: Pairing, opening: Int) {
   claim course.bar(course.size(), opening)
     <= course.rank_in(pairing, opening)
     <= course.bar(0, opening)
-
-  unfold course.is_whole()
-  unfold course.is_sound()
-  stage_is_stable(course, course.size())
-  if 0 <= opening < pairing.size {
-    unfold is_floor(course.rankings, opening, course.stage(0)[opening])
-    unfold is_ceiling(course.rankings, opening, course.last()[opening])
-  }
 }
 
 // Any opening that a rotation changes shows whether a stable plan has made it.
@@ -123,9 +114,7 @@ pub proof fn any_opening_tells(
   (before, moves) = (course.stage(number), course.rotations[number])
   one_step(course, number)
   stage_is_stable(course, number)
-  unfold course.makes(pairing, number)
   at = moves.find_where(move => Int(move.opening) == opening) else 0
-  prove Int(moves[at].opening) == opening
   if course.makes(pairing, number) {
     rotation.all_or_nothing(course.rankings, before, moves, pairing, 0)
   }
@@ -172,10 +161,8 @@ pub proof fn stage_makes_the_first(course: Course, made: Int) {
   prove every number in 0..course.size() {
     course.makes(course.stage(made), number) == (number < made)
   } by {
-    one_step(course, number)
     opening = Int(course.rotations[number][0].opening)
     raised_from_then_on(course, number, opening, course.bar(number, opening) - 1, made)
-    unfold course.makes(course.stage(made), number)
   }
 }
 
@@ -193,10 +180,8 @@ pub proof fn more_suits_managers(course: Course, fewer: Pairing, more: Pairing) 
   } by {
     rank = course.rank_in(fewer, opening)
     plan_is_between(course, fewer, opening)
-    plan_is_between(course, more, opening)
     number = course.raiser(opening, rank, course.size())
     any_opening_tells(course, fewer, number, opening, rank)
-    any_opening_tells(course, more, number, opening, rank)
   }
 }
 
@@ -204,9 +189,6 @@ pub proof fn start_suits_applicants(course: Course) {
   require course.is_whole()
   claim every other: List<Applicant> {
     if course.rankings.is_stable(other) { course.rankings.suits_applicants(course.stage(0), other) }
-  } by {
-    stage_makes_the_first(course, 0)
-    more_suits_managers(course, course.stage(0), other)
   }
 }
 
@@ -217,12 +199,10 @@ pub proof fn needs_are_real(course: Course, pairing: Pairing, number: Int, earli
     course.needs(number, earlier)
   claim course.makes(pairing, earlier)
 
-  unfold course.needs(number, earlier)
   prove every at, move in course.rotations[number] {
     if course.waits_for(number, move, earlier) { course.makes(pairing, earlier) }
   } by {
     mover_stays_past(course, pairing, number, at)
-    unfold course.waits_for(number, move, earlier)
     prove every opening in 0..pairing.size {
       not (course.passes(number, move, opening)
         and course.raises(earlier, opening, course.rankings.rank(opening, move.applicant)))
@@ -331,7 +311,6 @@ proof fn passed_is_shut(course: Course, pairing: Pairing, number: Int, at: Int, 
     earlier = course.raiser(opening, rank, number)
     any_opening_tells(course, pairing, earlier, opening, rank)
     unfold course.waits_for(number, move, earlier)
-    unfold course.needs(number, earlier)
   }
 }
 
@@ -350,14 +329,8 @@ pub proof fn needs_are_enough(course: Course, pairing: Pairing, number: Int) {
   stage_is_stable(course, number)
   prove every at, move in moves { pairing[Int(move.opening)] == before[Int(move.opening)] } by {
     opening = Int(move.opening)
-    neighbors(before, moves, at)
     any_opening_tells(course, pairing, number, opening, course.bar(number, opening) - 1)
     passed_is_shut(course, pairing, number, rotation.next_around(at, moves.size), opening)
-  }
-
-  prove is_circle(pairing, moves) by {
-    unfold is_circle(pairing, moves)
-    unfold is_circle(before, moves)
   }
 
   prove every at, move in moves {
@@ -369,8 +342,6 @@ pub proof fn needs_are_enough(course: Course, pairing: Pairing, number: Int) {
       if course.passes(number, move, opening) {
         course.rank_in(pairing, opening) <= course.rankings.rank(opening, move.applicant)
       }
-    } by {
-      passed_is_shut(course, pairing, number, at, opening)
     }
   }
 }
@@ -384,21 +355,14 @@ pub proof fn making_one(course: Course, before: Pairing, number: Int, after: Pai
   needs_are_enough(course, before, number)
   rotation.rotation_keeps_stable(course.rankings, before, course.rotations[number], after)
   one_step(course, number)
-  unfold course.makes(after, number)
   prove every other in 0..course.size() {
     other == number or course.makes(after, other) == course.makes(before, other)
   } by {
-    prove course.rotations[other].size > 0 by { one_step(course, other) }
     prove course.makes(course.stage(number), other)
         == course.makes(course.stage(number + 1), other) by {
       stage_makes_the_first(course, number)
       stage_makes_the_first(course, number + 1)
     }
-
-    unfold course.makes(before, other)
-    unfold course.makes(after, other)
-    unfold course.makes(course.stage(number), other)
-    unfold course.makes(course.stage(number + 1), other)
   }
 }
 
@@ -427,13 +391,13 @@ pub proof fn closed_set_has_plan(course: Course, chosen: [Bool], count: Int) {
 
   unfold course.plan_for(chosen, count)
   if count == 0 {
+    // The starting plan has made none.
     stage_makes_the_first(course, 0)
   } else {
     before = course.plan_for(chosen, count - 1)
     closed_set_has_plan(course, chosen, count - 1)
     if chosen[count - 1] {
       needs_are_enough(course, before, count - 1)
-      moves_apply(before, course.rotations[count - 1])
       making_one(course, before, count - 1, pairing)
     }
   }
@@ -477,5 +441,4 @@ pub proof fn undoing_one(course: Course, after: Pairing, number: Int) {
   making_one(course, before, number, again)
   more_suits_managers(course, again, after)
   more_suits_managers(course, after, again)
-  prove again == after
 }

@@ -70,10 +70,13 @@ pub proof fn holder_moves_down(rankings: Rankings, pairing: Pairing, other: Pair
   claim is_open(rankings, pairing, pairing[opening], job_of(other, pairing[opening]))
 
   gainers = gainers_below(rankings, pairing, other, pairing.size)
+
+  // Sources are gainers too.
   prove every each in gainers { gainers.has(source_of(pairing, other, each)) } by {
     gain_has_source(rankings, pairing, other, each)
   }
 
+  // No two gainers have the same source.
   prove every j, each in gainers {
     every i in 0..j {
       source_of(pairing, other, gainers[i]) != source_of(pairing, other, each)

@@ -22,7 +22,6 @@ pub proof fn raiser_brings_rank(course: Course, opening: Int, rank: Int) {
 
   claim course.raises(number, opening, rank) and course.bar(number + 1, opening) == rank
 
-  unfold course.ever_has_rank(opening, rank)
   prove every made in 0..course.size() + 1 {
     if course.bar(made, opening) == rank {
       course.raises(number, opening, rank) and course.bar(number + 1, opening) == rank
@@ -52,19 +51,6 @@ pub proof fn needs_are_paths(course: Course, edges: Graph) {
   }
 
   unfold course.has_graph(edges)
-  prove every number, row in edges {
-    every earlier: Rotation { row.has(earlier) == course.needs(number, Int(earlier)) }
-  } by {
-    unfold course.needs_just(number, row)
-  }
-
-  prove every number in 0..edges.size {
-    every earlier in 0..edges.size {
-      not course.needs(number, earlier) or leads_to(edges, number, earlier)
-    }
-  } by {
-    graph.edge_is_path(edges, number, Rotation(earlier))
-  }
 }
 
 // The first stage at which the applicant has the opening, or -1.
@@ -99,22 +85,15 @@ pub proof fn holder_has_rank(course: Course, opening: Int, applicant: Applicant)
   claim course.ever_has_rank(opening, rank)
     and course.bar(course.size(), opening) <= rank <= course.bar(0, opening) < unranked
 
-  unfold course.ever_holds(opening, applicant)
   stage_is_stable(course, made)
   bars_only_rise(course, 0, made, opening)
   bars_only_rise(course, made, course.size(), opening)
-  unfold course.ever_has_rank(opening, rank)
 }
 
 pub proof fn rank_has_holder(course: Course, opening: Int, rank: Int) {
   require course.ever_has_rank(opening, rank), rank < unranked
   claim any applicant: Applicant {
     course.ever_holds(opening, applicant) and course.rankings.rank(opening, applicant) == rank
-  }
-
-  unfold course.ever_has_rank(opening, rank)
-  prove every stage in course.stages {
-    course.rank_in(stage, opening) != rank or course.ever_holds(opening, stage[opening])
   }
 }
 
@@ -127,9 +106,7 @@ pub proof fn stable_holder_is_met(course: Course, pairing: Pairing, opening: Int
   plan_is_between(course, pairing, opening)
   if rank < course.bar(0, opening) {
     number = course.raiser(opening, rank, course.size())
-    any_opening_tells(course, pairing, number, opening, rank)
     any_opening_tells(course, pairing, number, opening, course.bar(number + 1, opening))
-    unfold course.ever_holds(opening, pairing[opening])
   }
 }
 
@@ -141,11 +118,7 @@ pub proof fn holders_are_candidates(course: Course, placement: Placement) {
   claim course.ever_holds(opening, placement.applicant) == course.rankings.allow([placement])
 
   if course.ever_holds(opening, placement.applicant) {
-    holder_has_rank(course, opening, placement.applicant)
     stage_is_stable(course, course.stage_with(opening, placement.applicant))
-    prove course.rankings.honors(course.stage(course.stage_with(opening, placement.applicant)), [
-      placement,
-    ])
   } else {
     prove every pairing: List<Applicant> { not course.rankings.honors(pairing, [placement]) } by {
       stable_holder_is_met(course, pairing, opening)
@@ -167,11 +140,8 @@ pub proof fn paths_are_needed(
   decreases max(number, 0)
   claim course.makes(pairing, goal)
 
-  unfold leads_to(edges, number, goal)
   step = edges[number].first_where(next => Int(next) < number and leads_to(edges, Int(next), goal))
   if step is some(next) {
-    unfold course.has_graph(edges)
-    unfold course.needs_just(number, edges[number])
     needs_are_real(course, pairing, number, Int(next))
     paths_are_needed(course, edges, pairing, Int(next), goal)
   }
@@ -211,15 +181,10 @@ pub proof fn tenure_decides(
 
   opening = Int(placement.opening)
   rank = course.rankings.rank(opening, placement.applicant)
-  unfold course.is_tenure(placement, begin, end)
   holder_has_rank(course, opening, placement.applicant)
   plan_is_between(course, pairing, opening)
   if begin != no_rotation {
     any_opening_tells(course, pairing, Int(begin), opening, rank)
-  }
-
-  if end != no_rotation {
-    any_opening_tells(course, pairing, Int(end), opening, rank - 1)
   }
 }
 
@@ -233,7 +198,6 @@ pub proof fn fixed_holder_stays(course: Course, placement: Placement) {
   claim course.is_tenure(placement, no_rotation, no_rotation)
 
   extremes_are_held(course, opening, placement.applicant)
-  unfold course.is_tenure(placement, no_rotation, no_rotation)
 }
 
 // An opening that's ever filled is filled at the start, and at the end.
@@ -243,7 +207,6 @@ pub proof fn extremes_are_held(course: Course, opening: Int, applicant: Applican
   claim course.ever_holds(opening, course.last().get(opening) else nobody)
 
   holder_has_rank(course, opening, applicant)
-  unfold course.ever_holds(opening, course.last().get(opening) else nobody)
 }
 
 // Only an opening's first holder has no beginning, and only its last has no end.
@@ -277,9 +240,6 @@ pub proof fn tenure_has_neighbors(
   } by {
     holder_has_rank(course, opening, other)
   }
-
-  if begin != no_rotation { bars_only_rise(course, 0, Int(begin), opening) }
-  if end != no_rotation { bars_only_rise(course, Int(end) + 1, course.size(), opening) }
 }
 
 // Makes all that `least` does, and those of the first `count` that `most` does.

@@ -61,8 +61,6 @@ pub proof fn neighbors(pairing: Pairing, moves: [Placement], at: Int) {
   require is_circle(pairing, moves), 0 <= at < moves.size
   claim pairing.get(Int(moves[at].opening)) == moves[next_around(at, moves.size)].applicant
   claim pairing.get(Int(moves[previous_around(at, moves.size)].opening)) == moves[at].applicant
-
-  unfold is_circle(pairing, moves)
 }
 
 pub proof fn rotation_keeps_stable(
@@ -140,7 +138,6 @@ proof fn reach_spreads(
   claim reaches(rankings, other, moves[next_around(at, moves.size)])
 
   if at > begun { reach_spreads(rankings, before, moves, other, begun, at - 1) }
-  neighbors(before, moves, at)
   opposition.gain_spreads(
     rankings,
     before,

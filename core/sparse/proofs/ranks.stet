@@ -46,26 +46,9 @@ proof fn search_finds_rank(index: [Entry], ranking: [Applicant], applicant: Appl
   require is_index(index, ranking), is_within_reach(index, applicant, slot), 0 <= slot < index.size
   require index[slot].applicant == applicant or index[slot].applicant == nobody
   claim index[slot].rank == place_on(ranking, applicant)
-
-  unfold is_index(index, ranking)
-  prove index[slot].applicant != nobody or not ranking.has(applicant)
-}
-
-proof fn joined_bits(found: u64, lanes: u32, start: Int) {
-  require 0 <= start <= 32
-  claim every at in 0..64 {
-    has_bit(found | (u64(lanes) << start), at) == (has_bit(found, at) or has_bit(lanes, at - start))
-  }
 }
 
 proof fn lowest_bit(found: u64) {
-  claim found == 0 or has_bit(found, found.trailing_zeros())
-  claim every at in 0..64 {
-    if has_bit(found, at) { found != 0 and at >= found.trailing_zeros() }
-  }
-}
-
-proof fn lowest_bit_of_half(found: u32) {
   claim found == 0 or has_bit(found, found.trailing_zeros())
   claim every at in 0..64 {
     if has_bit(found, at) { found != 0 and at >= found.trailing_zeros() }

@@ -160,11 +160,6 @@ proof fn regions_combine(
     view[opening] == hire.applicant
       and is_hire_of(rankings, view, board, opening, hire)
       and is_dealt_with(rankings, view, next[region], board[opening])
-  } by {
-    region = region_of(bounds, opening)
-    own = hires[bounds[region]..bounds[region + 1]]
-    unfold is_done(rankings, board, sent, region, bounds[region], own, next[region])
-    prove own[opening - bounds[region]] == hire
   }
 
   prove improves_on(rankings, now, board)
@@ -190,7 +185,6 @@ proof fn regions_combine(
     region = region_of(bounds, opening)
     view = view_from(region, bounds, board, hires)
     unfold is_resting(rankings, view, holder)
-    unfold is_resting(rankings, now, holder)
     prove every other, held in view { holder == nobody or held != holder or now[other] == holder }
   }
 
@@ -202,7 +196,6 @@ proof fn regions_combine(
     }
   } by {
     unfold is_resting(rankings, view_from(region, bounds, board, hires), applicant)
-    unfold is_resting(rankings, now, applicant)
   }
 
   prove every mail in sent {
@@ -227,10 +220,7 @@ proof fn regions_combine(
     )
   }
 
-  prove every applicant: Applicant { is_accounted_for(rankings, now, next, applicant) } by {
-    unfold is_resting(rankings, board, applicant)
-    unfold is_resting(rankings, now, applicant)
-  }
+  prove every applicant: Applicant { is_accounted_for(rankings, now, next, applicant) }
 }
 
 spec fn is_hire_of(
@@ -283,10 +273,7 @@ proof fn last_round(
   now = holders_of(hires)
   prove overlay(board, 0, hires) == now
   prove every proposal: Proposal { not is_posted(mail, proposal) }
-  prove every applicant: Applicant { acceptance.is_at_rest(rankings, now, applicant) } by {
-    unfold is_resting(rankings, board, applicant)
-    unfold is_resting(rankings, now, applicant)
-  }
+  prove every applicant: Applicant { acceptance.is_at_rest(rankings, now, applicant) }
 
   acceptance.rest_is_start(rankings, now)
 }

@@ -62,8 +62,6 @@ spec fn ceilings(rankings: Rankings, hires: [Hire]) -> [Bool] {
 pub proof fn nothing_better_is_open(rankings: Rankings, hires: [Hire], opening: Int) {
   require are_stable(rankings, hires), 0 <= opening < hires.size
   claim has_none_open(rankings, holders_of(hires), hires[opening].applicant, hires[opening].at + 1)
-
-  prove holders_of(hires)[opening] == hires[opening].applicant
 }
 
 proof fn ceilings_spread_back(rankings: Rankings, hires: [Hire], next: [Opening]) {
