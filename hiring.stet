@@ -40,11 +40,15 @@ pub type Side = applicants | managers
 // enough to show it.
 pub type Refusal = never_stable(Placement) | conflict(Placement, Placement)
 
-// Whether it names only placements that were asked for, and no stable plan has all that it names.
+// Whether it names the first placement that no stable plan has, or if there's none, two that no
+// stable plan has together, in the order that they were asked for.
 pub spec fn Refusal.is_true(self, given: Rankings, asked: [Placement]) -> Bool {
   match self {
-    :never_stable(one) => asked.has(one) and not given.allow([one])
-    :conflict(one, other) => asked.has(one) and asked.has(other) and not given.allow([one, other])
+    :never_stable(one) => not given.allow([one])
+      and any at, placement in asked { placement == one and given.allow_each(asked[..at]) }
+    :conflict(one, other) => not given.allow([one, other])
+      and given.allow_each(asked)
+      and any at, placement in asked { placement == other and asked[..at].has(one) }
   }
 }
 
@@ -74,6 +78,7 @@ pub type StablePlans {
   checkpoints: List<Checkpoint>,
   course: ProofOnly<Course>,
 }
+  // The starting plan is stable, and no stable plan is better for any applicant.
   claim @rankings().is_stable(@starting_plan.pairing())
   claim every other: List<Applicant> {
     if @rankings().is_stable(other) {
@@ -82,6 +87,7 @@ pub type StablePlans {
   }
   claim @applicant_count == @rankings().applicants.size
     and @opening_count == @rankings().managers.size
+  // Every table records the same course of rotations.
   claim @course.has_graph(@order.earlier.lists())
     and @moves_by_rotation.lists() == @course.rotations
   claim are_stages(@checkpoints, @course)
@@ -190,8 +196,7 @@ pub fn StablePlans.plan_with(self, placements: [Placement], favor: Side = :appli
   // It's refused just when no stable plan has them all.
   claim succeeds == @rankings().allow(placements)
 
-  // The plan is stable, hires nobody twice, pairs only people who list each other, and has them
-  // all.
+  // The plan has them all, is stable, hires nobody twice and pairs only people who list each other.
   claim if succeeds { @rankings().honors(result.pairing(), placements) }
   claim every other: List<Applicant> {
     if succeeds and @rankings().honors(other, placements) {
@@ -326,7 +331,9 @@ simd fn StablePlans.tenures_of(self, placements: [Placement]) -> (List<Rotation>
   for at, placement in placements {
     // Each placement so far has its two rotations, and the rest are still blank.
     invariant are_tenures(@course, placements, begins, ends, at)
+    invariant @rankings().allow_each(placements[..at])
 
+    proof theory.holders_are_candidates(@course, placement)
     if @holders.position(@roster, placement) is some(position) {
       (ends[at], begins[at]) = (@handovers[position], @handovers[position + 1])
     } else if @could_fill(placement.applicant, placement.opening) {

@@ -143,3 +143,41 @@ pub spec fn Rankings.honors(self, pairing: Pairing, placements: [Placement]) -> 
 pub spec fn Rankings.allow(self, placements: [Placement]) -> Bool {
   any pairing: List<Applicant> { @honors(pairing, placements) }
 }
+
+pub spec fn Rankings.allow_each(self, placements: [Placement]) -> Bool {
+  every placement in placements { @allow([placement]) }
+}
+
+// The harms that `is_stable` rules out, read straight from the lists. A slip in `rank`, `wish` or
+// `job_of` would show here.
+pub proof fn stable_plan_does_no_harm(
+  rankings: Rankings,
+  pairing: Pairing,
+  applicant: Applicant,
+  opening: Opening,
+) {
+  spec choices = rankings.applicants[Int(applicant)]
+  spec favorites = rankings.managers[Int(opening)]
+  spec holder = pairing[Int(opening)]
+
+  require rankings.is_stable(pairing), Int(opening) < rankings.managers.size
+  require Int(applicant) < rankings.applicants.size < unranked,
+    choices.size < unranked,
+    favorites.size < unranked
+
+  // Whoever is hired is on both lists, and has no other opening.
+  claim if holder == applicant { choices.has(opening) and favorites.has(applicant) }
+  claim if holder == applicant {
+    every other, hired in pairing { hired != applicant or other == Int(opening) }
+  }
+
+  // If they list each other, one of them has the other, or a choice that they put earlier.
+  claim every wished, choice in choices {
+    every ranked, favorite in favorites {
+      if choice == opening and favorite == applicant {
+        favorites[..=ranked].has(holder)
+          or any better in choices[..=wished] { pairing.get(Int(better)) == applicant }
+      }
+    }
+  }
+}
