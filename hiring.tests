@@ -1,3 +1,6 @@
+import sim
+import tasks
+
 fn place(applicant: Applicant, opening: Opening) -> Placement { Placement { applicant, opening } }
 
 test "a plan reads the same from both sides" {
@@ -100,4 +103,18 @@ test "a placement narrows another opening's candidates" {
   plans = three_in_a_circle()
   expect plans.candidates_with(0, []) == [1, 2, 0]
   expect plans.candidates_with(0, [place(0, 1)]) == [2]
+}
+
+test "any other question about an id that doesn't exist panics" {
+  plans = three_in_a_circle()
+  sim.allow_panics(1)
+  question = each(0..6)
+  expect tasks.isolated(() => match question {
+    0 => plans.candidates(3).is_empty()
+    1 => plans.candidates_with(3, []).is_empty()
+    2 => plans.moves(2).is_empty()
+    3 => plans.prerequisites(2).is_empty()
+    4 => plans.starting_plan.opening_of(3) is none
+    else => plans.starting_plan.applicant_in(3) is none
+  }) fails tasks.StopReport { .. }
 }
