@@ -43,7 +43,7 @@ If no stable plan has all the placements, `plan_with` and `candidates_with` fail
 
 ## Speed
 
-bench/main.stet runs the three seasons of TICKET.md: `stet build bench/main.stet -o tmp/bench && tmp/bench 20`. A request there is five calls of `candidates_with` and one of `plan_with`. These times are from four shared cores, and vary by a third from run to run.
+bench/main.stet runs three hiring seasons: `stet build bench/main.stet -o tmp/bench && tmp/bench 20`. A request there is five calls of `candidates_with` and one of `plan_with`. These times are from four shared cores, and vary by a third from run to run.
 
 | Season | Rotations | `new` | A million `could_fill` | 500 requests | In all | On one core | Memory that's kept |
 |-|-:|-:|-:|-:|-:|-:|-:|
@@ -55,18 +55,39 @@ Requests are slower if many rotations are independent of each other and still ha
 
 ## What's proved, checked and tested
 
-**Proved,** for calls that return:
-- If the lists are mostly full, the search for the starting plan leaves no applicant and manager who would both rather have each other, going by its table of the managers' ranks. Filling that table, and copying the result into a plan, are only tested. So is the other search, which is used if managers list under a quarter of the applicants on average, or a side has over 65,534 people.
-- A plan's `placements` lists exactly the hires that its `opening_of` gives, in order of applicant.
+**Proved,** for all rankings, of the code that ships. The claims are in hiring.stet and core/plan.stet. They speak of the caller's own lists, in words that core/stability.stet defines.
+- Every plan that's returned is stable, gives no applicant two openings and no opening two people, and pairs nobody with a choice that they left off.
+- `plan_with` returns a plan with all the requested placements, and no other such stable plan is better for anyone on the favored side. No stable plan is better for any applicant than `starting_plan`.
+- Placements are refused exactly when no stable plan has them all. The refusal names the first that no stable plan has, or else two that none has together, in the order that they were asked for.
+- `candidates`, `candidates_with` and `could_fill` are exact, and both lists are in the manager's order.
+- A plan's `opening_of`, `applicant_in` and `placements` all give the same hires, and `placements` is in order of applicant.
+- Unless it fails with `:too_large`, `new` accepts rankings exactly when no list has an unknown or repeated id.
 
-**Only tested:** that every returned plan is stable, gives no applicant two openings and no opening two people, has the requested placements and pairs nobody with a choice they left off; that placements are refused only when no stable plan has them all; that candidates are exact; that a walk of the graph misses no prerequisite; and that the graph holds each stable plan once.
+**Where the proofs stop.** They cover calls that return or fail. They don't show that a call ends, how long it takes, or that it doesn't panic.
 
-These are compared with a search that lists every plan, on generated rankings of up to nine a side (tests/). Every kind of answer and error is also compared with the untuned package's (tests/plain/), on generated rankings, and on ones large enough to use every core (test/against_plain.stet). test/large.stet checks the plans that are returned for large rankings.
+**Checked at run time.** No finished plan or refusal is checked, but the proofs rely on guards, which would panic. Besides indexes and conversions, those are that a packed row or batch has the size it was given room for, that an id fits its table, and, when lists are short, that nobody proposes to an opening they hold and that each holder who may move has a number.
+
+**Only tested:**
+- That calls end without a panic, except on a question about an unknown id, and that there's no wait for the plans to be listed. test/large.stet asks about 2^62,500 of them.
+- The graph as `rotation_count`, `moves` and `prerequisites` show it, and that it holds each stable plan once. The tables behind them are proved, but those three calls have no claims.
+- Which fault a `RankingError` names, the limit behind `:too_large`, the messages, and comparing plans with `==`.
+
+The tests compare answers with three references:
+
+| Reference | How it works | On what |
+|-|-|-|
+| tests/model.tests | It lists every plan. | Generated rankings of up to nine a side |
+| tests/direct.stet | It answers each request from the rankings, with no rotations. | Plans and refusals, at up to 125,000 a side (test/against_direct.stet, test/large.stet) |
+| tests/plain/ | It's the untuned package. | Every kind of answer and error, up to sizes that use every core (test/against_plain.stet) |
 
 ## The code
 
-hiring.stet is the interface, and the rest is in core/.
+hiring.stet is the interface, and the rest is in core/. `stet doc FILE --code` prints a file without its proofs.
 - `dense/` or `sparse/` checks the rankings, finds the starting plan and leaves a `market` of the choices that still matter.
 - `rotations` finds the graph's nodes, and `precedence` its edges, from each opening's `history`.
 - Questions are answered from `holders`, from `order` and its `closures`, and from `checkpoints`, which are some of the plans.
 - `rows`, `batched_rows`, `pages`, `bits`, `subset` and `numbering` pack them all, and `batches` shares out the work.
+
+Nothing in `stability`, `graph`, `theory/` or a `proofs/` folder is built, and nor is a `ProofOnly` value.
+- `theory/` has the mathematics. Read `acceptance`, `opposition`, `rotation`, `course`, `lattice` and `requests` in that order. `origin` ties a market's numbers to the caller's ids.
+- Each `proofs/` file has the invariants and lemmas of the module with its name.

@@ -1,10 +1,10 @@
-// Times the three hiring seasons of TICKET.md, as an ordinary caller would use the package.
+// Times three hiring seasons, as an ordinary caller would use the package.
 // The arguments are how many times to repeat each season, and optionally the name of just one.
 import hiring { Applicant, Opening, Placement, Side, StablePlans }
 import random
 import ../tests/samples { Rankings }
 
-// The last two aren't in the ticket. They show what happens on either side of `opposed`.
+// The last two only run by name. They show what happens on either side of `opposed`.
 type Season = chain | fair | opposed | exactly_opposed | loosely_opposed
 
 fn Season.rankings(self, edit rng: random.Rng) -> Rankings {
