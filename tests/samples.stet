@@ -92,6 +92,33 @@ pub fn short_lists(edit rng: random.Rng, n: Size, length: Size) -> Rankings {
   Rankings { applicants, managers }
 }
 
+// Each of n applicants lists all the openings at their own store, whose managers list them all.
+pub fn stores(
+  edit rng: random.Rng,
+  n: Size,
+  store_count: Size,
+  seats: Size,
+  store_of: fn(Int) -> Int,
+) -> Rankings {
+  var applicants = List.filled(n, List<Opening>())
+  var managers = List.filled(store_count * seats, List<Applicant>())
+  for a, edit list in applicants {
+    first = store_of(a) * seats
+    for o in first..first + seats {
+      list.push(Opening(o))
+      managers[o].push(Applicant(a))
+    }
+
+    rng.shuffle(edit list)
+  }
+
+  for edit list in managers { rng.shuffle(edit list) }
+  Rankings { applicants, managers }
+}
+
+// Shares ids among four stores by the usual multiplicative hash.
+pub fn hashed_store(id: Int) -> Int { Int((u32(id) *% 2_654_435_769) >> 30) }
+
 // Separate circles of people that can each swap once, which makes 2^count plans. Applicant a starts
 // in opening a, and the swap moves them to the next opening of their circle.
 pub fn circles(count: Size, size: Size) -> Rankings {
