@@ -1,4 +1,5 @@
 // Looks ranks up in the managers' own lists. Few of them are ever needed, so that beats a table.
+import cost
 import ../batches { map_each }
 import ../bits { Bits, ascends }
 import ../ids { Applicant, nobody, unranked }
@@ -77,6 +78,7 @@ inline fn slot_of(index: [Entry], applicant: Applicant) -> Size {
   claim result < index.size
     and (index[result].applicant == applicant or index[result].applicant == nobody)
   claim is_within_reach(index, applicant, result)
+  claim cost.steps() <= 100
 
   var slot = first_slot(index, applicant)
   while index[slot].applicant != applicant and index[slot].applicant != nobody {
@@ -103,6 +105,9 @@ pub inline fn Ranks.rank(self, opening: Size, applicant: Applicant, to_beat: u32
   claim if applicant != nobody {
     min(result, to_beat) == min(place_on(@managers[opening], applicant), to_beat)
   }
+
+  // It's quick however long the list is, and whoever is on it.
+  claim cost.steps() <= 200
 
   ranking = @managers[opening][..]
   if not (8 <= ranking.size <= usual_size) { return @rank_in_any_list(opening, applicant, to_beat) }
