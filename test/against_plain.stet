@@ -7,6 +7,7 @@ fn main() {
   var rng = random.new(1)
   compare_variants(edit rng, samples.chain(edit rng, 70_000))
   compare_variants(edit rng, samples.circles(40_000, 2))
+  compare_variants(edit rng, samples.stores(edit rng, 70_000, 4, 4, samples.hashed_store))
   compare_variants(edit rng, samples.shuffled(edit rng, 1100, 1100))
   compare_variants(edit rng, samples.opposed(edit rng, 501, 501))
   compare_variants(edit rng, samples.opposed(edit rng, 700, 699, taste: 0.1))

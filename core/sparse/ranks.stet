@@ -12,8 +12,11 @@ part proofs/ranks
 // A list up to this long is searched without a loop.
 const usual_size = 40
 
-// A longer list gets an index, so that a lookup takes constant time.
+// A longer list gets an index.
 const max_searched = 256
+
+// A search of an index's hash table reads at most this many slots.
+const max_probes = 32
 
 const golden_ratio: u64 = 0x9e37_79b9_7f4a_7c15
 
@@ -21,8 +24,8 @@ pub type Ranks {
   pub readonly managers: [List<Applicant>],
   indexed: Subset,
 
-  // For each of those openings, a hash table of ranks that's keyed by applicant.
-  indexes: List<List<Entry>>,
+  // One for each of those openings.
+  indexes: List<Index>,
 }
   claim every opening, ranking in @managers {
     ranking.size <= max_searched
@@ -30,6 +33,15 @@ pub type Ranks {
   }
 
 type Entry { applicant: Applicant = nobody, rank: u32 = unranked }
+
+type Index {
+  // A hash table of ranks that's keyed by applicant.
+  slots: List<Entry>,
+
+  // Those who found no free slot, in order of applicant. The caller chooses the ids, so any number
+  // of them may hash alike.
+  crowded_out: List<Entry>,
+}
 
 pub fn Ranks.new(managers: [List<Applicant>]) -> Ranks {
   proved require every ranking in managers { is_ranking_of_applicants(ranking, unranked) }
@@ -55,47 +67,71 @@ pub fn Ranks.new(managers: [List<Applicant>]) -> Ranks {
   Ranks { managers, indexed: counted, indexes }
 }
 
-fn index_of(ranking: [Applicant]) -> List<Entry> {
+fn index_of(ranking: [Applicant]) -> Index {
   spec is_checked = is_ranking_of_applicants(ranking, unranked)
   claim if is_checked { is_index(result, ranking) }
 
-  var index = List.filled(ranking.size * 3 / 2, Entry {})
+  var slots = List.filled(ranking.size * 3 / 2 + max_probes, Entry {}), crowded_out = List<Entry>()
   for rank, applicant in ranking {
-    index[slot_of(index, applicant)] = Entry { applicant, rank: u32(rank) }
+    invariant if is_checked {
+      has_ranks(slots, crowded_out, ranking, rank) and has_no_gaps(slots, crowded_out)
+    }
+
+    entry = Entry { applicant, rank: u32(rank) }
+    if slot_of(slots, applicant) is some(slot) {
+      slots[slot] = entry
+    } else {
+      crowded_out.push(entry)
+    }
   }
 
-  index
+  crowded_out.sort_by_int(entry => Int(entry.applicant))
+  Index { slots, crowded_out }
 }
 
-inline fn first_slot(index: [Entry], applicant: Applicant) -> Size {
-  claim result == home_of(index.size, applicant)
+inline fn first_slot(slots: [Entry], applicant: Applicant) -> Size {
+  claim result == home_of(slots.size, applicant)
 
-  Int((u64(applicant) *% golden_ratio).mul_high(u64(index.size)))
+  Int((u64(applicant) *% golden_ratio).mul_high(u64(slots.size - max_probes)))
 }
 
-// Returns the slot that has the applicant, or else the free one that they would go in.
-inline fn slot_of(index: [Entry], applicant: Applicant) -> Size {
-  claim result < index.size
-    and (index[result].applicant == applicant or index[result].applicant == nobody)
-  claim is_within_reach(index, applicant, result)
+// Returns the slot that has the applicant, or else the free one that they would go in. It's none if
+// others have all the slots that they could be in.
+inline fn slot_of(slots: [Entry], applicant: Applicant) -> Size? {
+  claim if result is some(slot) {
+    slot < slots.size
+      and is_within_reach(slots, applicant, slot)
+      and (slots[slot].applicant == applicant or slots[slot].applicant == nobody)
+  } else {
+    is_crowded_out(slots, applicant)
+  }
+
   claim cost.steps() <= 100
 
-  var slot = first_slot(index, applicant)
-  while index[slot].applicant != applicant and index[slot].applicant != nobody {
-    invariant slot == home_of(index.size, applicant) or is_within_reach(index, applicant, slot)
-
-    slot = if slot + 1 == index.size { 0 } else { slot + 1 }
+  first = first_slot(slots, applicant)
+  for slot in first..first + max_probes {
+    if slots[slot].applicant == applicant or slots[slot].applicant == nobody { return slot }
   }
 
-  slot
+  none
+}
+
+inline fn Index.rank(self, applicant: Applicant) -> u32 {
+  if slot_of(@slots, applicant) is some(slot) { return @slots[slot].rank }
+  at = @crowded_out.partition_point(entry => entry.applicant < applicant)
+  if @crowded_out.get(at) is some(entry) and entry.applicant == applicant {
+    entry.rank
+  } else {
+    unranked
+  }
 }
 
 pub inline fn Ranks.prefetch(self, opening: Size, applicant: Applicant) {
   ranking = @managers[opening][..]
   prefetch_ranking(ranking.first_items(usual_size))
   if ranking.size > max_searched {
-    index = @indexes[@indexed.count_below(opening)][..]
-    index.prefetch(first_slot(index, applicant))
+    slots = @indexes[@indexed.count_below(opening)].slots[..]
+    slots.prefetch(first_slot(slots, applicant))
   }
 }
 
@@ -138,10 +174,7 @@ simd fn Ranks.rank_in_any_list(self, opening: Size, applicant: Applicant, to_bea
   if ranking.size < 8 { return u32(ranking.find(applicant) else return unranked) }
   count = min(ranking.size, to_beat)
   if count > max_searched {
-    index = @indexes[@indexed.count_below(opening)][..]
-    slot = slot_of(index, applicant)
-    proof search_finds_rank(index, ranking, applicant, slot)
-    return index[slot].rank
+    return @indexes[@indexed.count_below(opening)].rank(applicant)
   }
 
   for block in 0..count by 8 {
