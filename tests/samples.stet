@@ -135,6 +135,21 @@ fn around(member: Int, steps: Int, size: Int) -> Int {
   member / size * size + (member + steps) % size
 }
 
+// Applicant 0 swaps with each of the others in turn, so each rotation needs the one before it.
+pub fn ladder(n: Size) -> Rankings {
+  require n >= 2
+
+  var applicants: List<List<Opening>> = [List.filled_by(n, o => Opening(o))]
+  var managers: List<List<Applicant>> = [[1, 0]]
+  for rung in 1..n {
+    applicants.push([Opening(rung), Opening(rung - 1)])
+    managers.push([0, Applicant(rung)])
+    if rung + 1 < n { managers[rung].insert(0, Applicant(rung + 1)) }
+  }
+
+  Rankings { applicants, managers }
+}
+
 // Rankings that are small enough for their plans to be listed. Purely random ones seldom have more
 // than two plans, so most of these are a richer shape that has been disturbed.
 pub fn small(seed: Int) -> Rankings {
