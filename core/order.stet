@@ -1,4 +1,5 @@
 // The graph of rotations, packed so that it can be walked in either direction.
+import cost
 import ./batched_rows { BatchedRows }
 import ./bits { Bits }
 import ./closures { Closures, covers, find_closures }
@@ -153,6 +154,9 @@ fn reach(edges: BatchedRows<Rotation>, closures: Closures, seeds: [Rotation]) ->
   claim if descends(all) {
     every node in 0..edges.count { result.holds(node) == any_leads_to(all, seeds, node) }
   }
+
+  // Its work is linear, whatever the graph's shape and the seeds' order.
+  claim cost.steps() <= 20 * (all.size + all.sum(row => row.size) + seeds.size) + 1000
 
   prove every node, row in all {
     every next in row {
