@@ -2,7 +2,7 @@
 import cost
 import ./batched_rows { BatchedRows }
 import ./bits { Bits }
-import ./closures { Closures, covers, find_closures }
+import ./closures { Closures, covers, find_closures, max_steps }
 import ./graph { Graph, descends, is_mirror, leads_to, only_reverses, reverses_all }
 import ./ids { Rotation, no_rotation }
 import ./rows { Buckets, Rows }
@@ -168,9 +168,16 @@ fn reach(edges: BatchedRows<Rotation>, closures: Closures, seeds: [Rotation]) ->
 
   var reached = Bits.new(edges.count), pending = copy seeds
 
+  // Closures can overlap, so they may only mark about this many words. The rest goes edge by edge.
+  var allowance: Int = edges.count
+
   // The greatest seed goes first, since its closure tends to have most of the others.
   if pending.find_max_by(seed => seed) is some(at) { pending.swap(at, pending.size - 1) }
+
+  // How many of each node's edges may still be followed.
+  spec var unwalked = all.map(row => row.size)
   while pending.pop() is some(rotation) {
+    decreases pending.size + unwalked.sum()
     invariant reached.limit == edges.count
     invariant every seed in seeds { reached.holds(Int(seed)) or pending.has(seed) }
     invariant if descends(all) {
@@ -182,13 +189,24 @@ fn reach(edges: BatchedRows<Rotation>, closures: Closures, seeds: [Rotation]) ->
     }
 
     invariant if descends(all) { is_closed(all, reached, pending) }
+    invariant unwalked.size == all.size and every node, row in all {
+      unwalked[node] == row.size or (unwalked[node] == 0 and reached.holds(node))
+    }
+
+    invariant allowance >= -(all.size + max_steps)
+    invariant cost.steps() + 5 * (allowance + pending.size) + 10 * unwalked.sum()
+      <= 10 * (all.size + all.sum(row => row.size) + seeds.size) + 100
 
     node = Int(rotation)
     if reached.has(node) { continue }
     reached.add(node)
-    runs = closures.of(node)
+    runs = if allowance > 0 { closures.of(node) } else { [] }
     spec before = reached
+    spec paid = cost.steps() + 5 * allowance
+    spec allowed = allowance
     for at, run in runs {
+      invariant cost.steps() + 5 * allowance <= paid
+      invariant allowance >= allowed - at * (1 + all.size / 64)
       invariant reached.limit == edges.count
       invariant every other: u32 {
         reached.holds(other) == (before.holds(other) or covers(runs[..at], other))
@@ -197,11 +215,15 @@ fn reach(edges: BatchedRows<Rotation>, closures: Closures, seeds: [Rotation]) ->
       invariant every other in 1 << 32..all.size { reached.holds(other) == before.holds(other) }
 
       reached.add_range(run.start, run.end)
+      allowance -= 1 + (run.end - run.start) / 64
     }
 
     if runs.is_empty() {
       spec waiting = pending
+      spec unwalked = unwalked.with_item_at(node, 0)
       for at, next in edges.row(node) {
+        invariant pending.size <= waiting.size + at
+          and cost.steps() + 5 * allowance <= paid + 5 * at
         invariant every other in waiting { pending.has(other) }
         invariant every other in pending { waiting.has(other) or all[node].has(other) }
         invariant every other in all[node][..at] { reached.holds(Int(other)) or pending.has(other) }

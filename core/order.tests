@@ -21,7 +21,9 @@ test "a walk finds everything that its edges lead to, and nothing else" (seed: I
   edges = any_graph(edit rng)
   order = Order.new(BatchedRows.of(edges))
   count = edges.count()
-  seeds = List.filled_by(rng.below(4), _ => Rotation(rng.below(count)))
+
+  // With many seeds, the walk may have to stop using closures partway.
+  seeds = List.filled_by(rng.below(each(4, 100)), _ => Rotation(rng.below(count)))
   var needed = List.filled_by(count, node => seeds.has(Rotation(node)))
   var barred = copy needed
   for node in reverse 0..count {
