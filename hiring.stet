@@ -103,7 +103,8 @@ pub fn StablePlans.new(applicants: [List<Opening>], managers: [List<Applicant>])
     fails RankingError {
   spec lists = Rankings { applicants, managers }
   claim if succeeds { result.rankings() == lists }
-  claim fails :too_large or succeeds == lists.are_valid()
+  claim succeeds == (lists.are_valid() and not lists.are_too_large())
+  claim if fails fault { fault.is_true(lists) }
 
   if not fits(applicants, max_count) or not fits(managers, max_count) { fail :too_large }
   given: ProofOnly<Rankings> = proof_only(Rankings { applicants, managers })

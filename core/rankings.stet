@@ -2,7 +2,7 @@
 import ./batches { batch_start, map_batches }
 import ./bits { Bits }
 import ./ids { Applicant, Opening }
-import ./stability { is_ranking_of_applicants, is_ranking_of_openings }
+import ./stability { Rankings, is_ranking_of_applicants, is_ranking_of_openings }
 
 // Ids, ranks and positions are packed into 32 bits, and the largest value stands for "none".
 pub const max_count = 0xffff_fffe
@@ -14,6 +14,43 @@ pub type RankingError =
   | unknown_applicant(Opening, Applicant)
   | repeated_applicant(Opening, Applicant)
   | too_large
+
+// Whether the rankings really have this fault.
+pub spec fn RankingError.is_true(self, given: Rankings) -> Bool {
+  (self == :too_large and given.are_too_large())
+    or @is_in_applicants(given.applicants, given.managers.size)
+    or @is_in_managers(given.managers, given.applicants.size)
+}
+
+pub spec fn RankingError.is_in_applicants(
+  self,
+  applicants: [List<Opening>],
+  opening_count: Int,
+) -> Bool {
+  match self {
+    :unknown_opening(owner, id) =>
+      Int(id) >= opening_count and (applicants.get(Int(owner)) else []).has(id)
+    :repeated_opening(owner, id) => has_twice(applicants.get(Int(owner)) else [], id)
+    else => false
+  }
+}
+
+pub spec fn RankingError.is_in_managers(
+  self,
+  managers: [List<Applicant>],
+  applicant_count: Int,
+) -> Bool {
+  match self {
+    :unknown_applicant(owner, id) =>
+      Int(id) >= applicant_count and (managers.get(Int(owner)) else []).has(id)
+    :repeated_applicant(owner, id) => has_twice(managers.get(Int(owner)) else [], id)
+    else => false
+  }
+}
+
+spec fn has_twice<T: Plain + Equal>(ranking: [T], id: T) -> Bool {
+  any at, each in ranking { each == id and ranking[..at].has(id) }
+}
 
 RankingError is Shown {
   fn text(self) -> Text {
@@ -28,11 +65,31 @@ RankingError is Shown {
 }
 
 pub fn entry_count<T: Plain>(rankings: [List<T>]) -> Int {
-  map_batches(
+  claim result == rankings.sum(each => each.size)
+
+  counts = map_batches(
     rankings.size,
     rankings.size,
     (start, end) => rankings[start..end].sum(each => each.size),
-  ).sum()
+  )
+  proof batches_add_up(rankings, counts, counts.size)
+  counts.sum()
+}
+
+proof fn batches_add_up<T: Plain>(rankings: [List<T>], counts: [Int], done: Int) {
+  spec size = rankings.size
+
+  require 0 <= done <= counts.size, size <= Size.largest()
+  require every at, count in counts {
+    (start, end) = (batch_start(at, size, size), batch_start(at + 1, size, size))
+    0 <= start <= end <= size and count == rankings[start..end].sum(each => each.size)
+  }
+
+  decreases done
+
+  claim counts[..done].sum() == rankings[..batch_start(done, size, size)].sum(each => each.size)
+
+  if done > 0 { batches_add_up(rankings, counts, done - 1) }
 }
 
 pub fn fits<T: Plain>(rankings: [List<T>], limit: Int) -> Bool {
@@ -42,6 +99,7 @@ pub fn fits<T: Plain>(rankings: [List<T>], limit: Int) -> Bool {
 // Fails with the first fault in the managers' rankings.
 pub fn check_managers(managers: [List<Applicant>], applicant_count: Size) {
   claim succeeds == every ranking in managers { is_ranking_of_applicants(ranking, applicant_count) }
+  claim if fails fault { fault.is_in_managers(managers, applicant_count) }
 
   work = 10 * managers.size
   _checked = map_batches(managers.size, work, (start, end) => {
@@ -67,6 +125,7 @@ spec fn are_good(managers: [List<Applicant>], start: Int, end: Int, applicant_co
 
 fn check_some_managers(managers: [List<Applicant>], start: Size, end: Size, applicant_count: Size) {
   claim succeeds == are_good(managers, start, end, applicant_count)
+  claim if fails fault { fault.is_in_managers(managers, applicant_count) }
 
   var checker = Checker.new(applicant_count)
   for owner in start..end {
@@ -87,6 +146,7 @@ pub inline fn Checker.check_applicant(
   claim owner < applicants.size
     and succeeds == is_ranking_of_openings(applicants[owner], opening_count)
   claim if succeeds { @is_ready(opening_count) }
+  claim if fails fault { fault.is_in_applicants(applicants, opening_count) }
 
   id = @first_fault(applicants, owner, id => u32(id)) else return
   if Int(id) < opening_count { fail RankingError.repeated_opening(Applicant(owner), id) }
@@ -114,6 +174,10 @@ spec fn is_good(ids: [u32], count: Int, limit: Int) -> Bool {
   }
 }
 
+spec fn is_at_fault(ids: [u32], id: u32, limit: Int) -> Bool {
+  if id < limit { has_twice(ids, id) } else { ids.has(id) }
+}
+
 pub fn Checker.new(id_count: Size) -> Checker {
   claim result.is_ready(id_count)
 
@@ -131,7 +195,11 @@ inline fn Checker.first_fault<T: Plain>(
   proved require is_clear(@listed)
   claim owner < rankings.size and @listed.limit == old @listed.limit
   claim (result is none) == is_good(ids, ids.size, @listed.limit)
-  claim if result is none { is_clear(@listed) }
+  claim if result is some(id) {
+    is_at_fault(ids, number(id), @listed.limit)
+  } else {
+    is_clear(@listed)
+  }
 
   rankings.prefetch(owner + 48)
   if rankings.get(owner + 12) is some(soon) { prefetch_ranking(soon) }
@@ -159,7 +227,11 @@ fn look_closely<T: Plain>(edit listed: Bits, ranking: [T], number: pure fn(T) ->
   proved require is_clear(listed)
   claim listed.limit == old listed.limit
     and (result is none) == is_good(ids, ids.size, listed.limit)
-  claim if result is none { is_clear(listed) }
+  claim if result is some(id) {
+    is_at_fault(ids, number(id), listed.limit)
+  } else {
+    is_clear(listed)
+  }
 
   for at, id in ranking {
     invariant listed.limit == old listed.limit and is_good(ids, at, listed.limit)

@@ -11,6 +11,17 @@ pub spec fn Rankings.are_valid(self) -> Bool {
     and every ranking in @managers { is_ranking_of_applicants(ranking, @applicants.size) }
 }
 
+// Whether a side has more than 2^32 - 2 lists, or entries in them.
+pub spec fn Rankings.are_too_large(self) -> Bool {
+  counts = [
+    @applicants.size,
+    @managers.size,
+    @applicants.sum(ranking => ranking.size),
+    @managers.sum(ranking => ranking.size),
+  ]
+  any count in counts { count > (1 << 32) - 2 }
+}
+
 pub spec fn is_ranking_of_openings(ranking: [Opening], count: Int) -> Bool {
   has_no_repeats(ranking) and every id in ranking { Int(id) < count }
 }

@@ -28,6 +28,7 @@ pub fn market_of(
   spec rankings = Rankings { applicants, managers }
   require managers.size <= max_side
   claim succeeds == rankings.are_valid()
+  claim if fails fault { fault.is_true(rankings) }
   claim if succeeds { Origin.of(rankings, result.1).gave(result.0) }
   claim if succeeds { result.1.has_all() and result.1.is_for(rankings) }
 
@@ -64,6 +65,7 @@ fn find_shortlists(
   proved require is_table_for(source, applicants, ranks, to_beat)
     and opening_count == source.start.size
   claim succeeds == are_good(applicants, 0, applicants.size, opening_count)
+  claim if fails fault { fault.is_in_applicants(applicants, opening_count) }
   claim if succeeds {
     result.count == applicants.size and source.are_shortlists(result.lists(), 0)
   }
@@ -95,6 +97,7 @@ fn shortlists_of(
   proved require end <= applicants.size and opening_count == source.start.size
   claim if succeeds { source.are_shortlists(result.lists(), start) }
   claim succeeds == are_good(applicants, start, end, opening_count)
+  claim if fails fault { fault.is_in_applicants(applicants, opening_count) }
 
   var offers = List.filled(to_beat.size, closed)
   var kept = List.filled(opening_count, Choice<u16> { opening: 0, rank: 0 })
@@ -162,6 +165,7 @@ fn keep_offered(
   require offers.size <= max_side
   proved require not offers.has(already_listed)
   claim succeeds == is_ranking_of_openings(ranking, offers.size)
+  claim if fails fault { fault.is_in_applicants(applicants, offers.size) }
   claim if succeeds {
     result <= kept.size and are_kept(kept[..result], ranking, ranking.size, old offers)
   }

@@ -65,9 +65,7 @@ pub type Cell = [u16; tile_width]
 // Also checks the managers' rankings.
 pub fn RankTable.new(managers: [List<Applicant>], applicant_count: Size) -> RankTable {
   require applicant_count <= max_side
-  claim if fails {
-    any ranking in managers { not is_ranking_of_applicants(ranking, applicant_count) }
-  }
+  claim if fails fault { fault.is_in_managers(managers, applicant_count) }
 
   claim if succeeds {
     result.managers == managers and result.applicant_count == applicant_count
@@ -100,9 +98,7 @@ fn make_tiles(
     are_tiles(result.lists(), tile_size, applicant_count, managers, start)
   }
 
-  claim if fails {
-    any ranking in managers { not is_ranking_of_applicants(ranking, applicant_count) }
-  }
+  claim if fails fault { fault.is_in_managers(managers, applicant_count) }
 
   var batch = Rows<Cell>.with_room((end - start) * tile_size)
   for number in start..end {
@@ -117,9 +113,7 @@ fn make_tiles(
 
 fn fill_tile(edit tile: [Cell], managers: [List<Applicant>], first: Size) {
   proved require every cell in tile { cell == [0; tile_width] }
-  claim if fails {
-    any ranking in managers { not is_ranking_of_applicants(ranking, tile.size) }
-  }
+  claim if fails fault { fault.is_in_managers(managers, tile.size) }
 
   claim if succeeds { is_tile(tile, tile.size, managers, first) }
 

@@ -37,6 +37,7 @@ pub fn propose_in_rounds(
   }
 
   claim succeeds == rankings.are_valid()
+  claim if fails fault { fault.is_in_applicants(applicants, ranks.managers.size) }
   claim if succeeds {
     is_start(rankings, holders_of(result)) and are_hires(rankings, result, 0)
   }
@@ -67,6 +68,7 @@ fn first_mail(
 ) -> List<Mail> {
   proved require applicants.size < unranked
   claim succeeds == every ranking in applicants { is_ranking_of_openings(ranking, opening_count) }
+  claim if fails fault { fault.is_in_applicants(applicants, opening_count) }
   claim if succeeds { is_first_mail(applicants, result, region_count) }
 
   work = 10 * applicants.size
@@ -98,9 +100,7 @@ fn first_proposals(
       and has_first_choices(result, applicants, start, end, opening_count)
   }
 
-  claim if fails {
-    any ranking in applicants { not is_ranking_of_openings(ranking, opening_count) }
-  }
+  claim if fails fault { fault.is_in_applicants(applicants, opening_count) }
 
   var mail: Mail = List.filled(region_count, []), checker = Checker.new(opening_count)
   for owner in start..end {

@@ -29,6 +29,7 @@ pub fn market_of(
   spec given = Rankings { applicants, managers }
   require applicants.size <= max_count, managers.size <= max_count
   claim succeeds == given.are_valid()
+  claim if fails fault { fault.is_true(given) }
   claim if succeeds {
     Origin.of(given, result.1).gave(result.0) and result.1.is_for(given)
   }
