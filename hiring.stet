@@ -19,7 +19,7 @@ import ./core/rotations { Found, find_rotations, rotations_with_ids }
 import ./core/rows { Rows }
 import ./core/sparse/sparse
 import ./core/stability { Pairing, has_placement }
-import ./core/theory/course as theory { Course }
+import ./core/theory/course as theory { Course, with_moves }
 import ./core/theory/origin { Origin }
 
 part proofs/hiring
@@ -88,6 +88,7 @@ pub type StablePlans {
   claim @applicant_count == @rankings().applicants.size
     and @opening_count == @rankings().managers.size
   // Every table records the same course of rotations.
+  claim @starting_plan.pairing() == @course.stage(0)
   claim @course.has_graph(@order.earlier.lists())
     and @moves_by_rotation.lists() == @course.rotations
   claim are_stages(@checkpoints, @course)
@@ -396,4 +397,47 @@ pub fn StablePlans.prerequisites(self, rotation: Rotation) -> [Rotation] {
   require Int(rotation) < @rotation_count()
 
   @order.earlier.row(Int(rotation))
+}
+
+// `chosen` says which rotations to make. This is whether it has its members' prerequisites.
+pub spec fn StablePlans.can_make(self, chosen: [Bool]) -> Bool {
+  chosen.size == @rotation_count() < unranked and every rotation, is_chosen in chosen {
+    not is_chosen
+      or every needed in @prerequisites(Rotation(rotation)) { chosen.get(Int(needed)) == true }
+  }
+}
+
+// The starting plan, once the chosen rotations' moves have been made in order.
+pub spec fn StablePlans.after(self, chosen: [Bool]) -> Pairing {
+  is_chosen = chosen.last() else return @starting_plan.pairing()
+  last = chosen.size - 1
+  before = @after(chosen[..last])
+  if is_chosen and last < min(@rotation_count(), unranked) {
+    with_moves(before, @moves(Rotation(last)))
+  } else {
+    before
+  }
+}
+
+// These three say that the graph, as a caller reads it, holds each stable plan once and no other.
+pub proof fn graph_holds_only_stable_plans(plans: StablePlans, chosen: [Bool]) {
+  require plans.can_make(chosen)
+  claim plans.rankings().is_stable(plans.after(chosen))
+
+  choice_has_plan(plans, chosen)
+}
+
+pub proof fn graph_holds_every_stable_plan(plans: StablePlans, pairing: Pairing) {
+  require plans.rankings().is_stable(pairing)
+  claim any chosen: List<Bool> { plans.can_make(chosen) and plans.after(chosen) == pairing }
+
+  plan_has_choice(plans, pairing)
+}
+
+pub proof fn graph_holds_no_plan_twice(plans: StablePlans, one: [Bool], other: [Bool]) {
+  require plans.can_make(one), plans.can_make(other), one != other
+  claim plans.after(one) != plans.after(other)
+
+  choice_has_plan(plans, one)
+  choice_has_plan(plans, other)
 }

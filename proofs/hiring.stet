@@ -276,3 +276,45 @@ proof fn plan_follows_paths(plans: StablePlans, pairing: Pairing) {
     theory.paths_are_needed(plans.course, edges, pairing, later, earlier)
   }
 }
+
+proof fn graph_is_course(plans: StablePlans, chosen: [Bool]) {
+  claim plans.can_make(chosen) == plans.course.is_closed(chosen)
+
+  unfold plans.course.has_graph(plans.order.earlier.lists())
+}
+
+proof fn moves_follow_course(plans: StablePlans, chosen: [Bool], count: Int) {
+  require 0 <= count <= chosen.size, chosen.size == plans.course.size()
+  decreases count
+  claim plans.after(chosen[..count]) == plans.course.plan_for(chosen, count)
+
+  unfold plans.course.plan_for(chosen, count)
+  if count > 0 { moves_follow_course(plans, chosen, count - 1) }
+}
+
+proof fn choice_has_plan(plans: StablePlans, chosen: [Bool]) {
+  require plans.can_make(chosen)
+  claim plans.rankings().is_stable(plans.after(chosen))
+  claim every rotation, is_chosen in chosen {
+    plans.course.makes(plans.after(chosen), rotation) == is_chosen
+  }
+
+  graph_is_course(plans, chosen)
+  moves_follow_course(plans, chosen, chosen.size)
+  theory.closed_set_has_plan(plans.course, chosen, chosen.size)
+}
+
+proof fn plan_has_choice(plans: StablePlans, pairing: Pairing) {
+  spec chosen =
+    range_list(0, plans.course.size()).map(rotation => plans.course.makes(pairing, rotation))
+
+  require plans.rankings().is_stable(pairing)
+
+  claim plans.can_make(chosen) and plans.after(chosen) == pairing
+
+  theory.plan_is_closed(plans.course, pairing)
+  graph_is_course(plans, chosen)
+  choice_has_plan(plans, chosen)
+  theory.more_suits_managers(plans.course, pairing, plans.after(chosen))
+  theory.more_suits_managers(plans.course, plans.after(chosen), pairing)
+}

@@ -218,7 +218,7 @@ pub proof fn needs_are_real(course: Course, pairing: Pairing, number: Int, earli
   }
 }
 
-proof fn plan_is_closed(course: Course, pairing: Pairing) {
+pub proof fn plan_is_closed(course: Course, pairing: Pairing) {
   require course.is_sound(), course.rankings.is_stable(pairing)
   claim every later in 0..course.size() {
     every earlier in 0..course.size() {
