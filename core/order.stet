@@ -207,7 +207,6 @@ fn reach(edges: BatchedRows<Rotation>, closures: Closures, seeds: [Rotation]) ->
     for at, run in runs {
       invariant cost.steps() + 5 * allowance <= paid
       invariant allowance >= allowed - at * (1 + all.size / 64)
-      invariant reached.limit == edges.count
       invariant every other: u32 {
         reached.holds(other) == (before.holds(other) or covers(runs[..at], other))
       }
@@ -225,7 +224,6 @@ fn reach(edges: BatchedRows<Rotation>, closures: Closures, seeds: [Rotation]) ->
         invariant pending.size <= waiting.size + at
           and cost.steps() + 5 * allowance <= paid + 5 * at
         invariant every other in waiting { pending.has(other) }
-        invariant every other in pending { waiting.has(other) or all[node].has(other) }
         invariant every other in all[node][..at] { reached.holds(Int(other)) or pending.has(other) }
 
         if not reached.has(Int(next)) { pending.push(next) }

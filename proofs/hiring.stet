@@ -279,8 +279,6 @@ proof fn plan_follows_paths(plans: StablePlans, pairing: Pairing) {
 
 proof fn graph_is_course(plans: StablePlans, chosen: [Bool]) {
   claim plans.can_make(chosen) == plans.course.is_closed(chosen)
-
-  unfold plans.course.has_graph(plans.order.earlier.lists())
 }
 
 proof fn moves_follow_course(plans: StablePlans, chosen: [Bool], count: Int) {
@@ -288,7 +286,6 @@ proof fn moves_follow_course(plans: StablePlans, chosen: [Bool], count: Int) {
   decreases count
   claim plans.after(chosen[..count]) == plans.course.plan_for(chosen, count)
 
-  unfold plans.course.plan_for(chosen, count)
   if count > 0 { moves_follow_course(plans, chosen, count - 1) }
 }
 

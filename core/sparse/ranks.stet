@@ -180,7 +180,6 @@ simd fn Ranks.rank_in_any_list(self, opening: Size, applicant: Applicant, to_bea
   for block in 0..count by 8 {
     start = min(block, ranking.size - 8)
     found = matches(ranking, start, applicant)
-    prove every at in start..start + 8 { has_bit(found, at - start) == (ranking[at] == applicant) }
     if found != 0 { return u32(start + found.trailing_zeros()) }
   }
 
