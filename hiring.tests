@@ -62,10 +62,16 @@ test "one placement brings along the swaps that it needs" {
   expect plans.plan_with([place(1, 0), place(1, 0)]) == plans.plan_with([place(1, 0)])
 }
 
-test "plans are compared and hashed by their placements, wherever they came from" {
+test "plans for the same people are compared and hashed by their placements" {
   plans = three_in_a_circle()
   same = StablePlans.new([[2], [0], [1]], [[1], [2], [0]]).starting_plan
   expect Set.of([plans.starting_plan, plans.plan_with([], favor: :managers), same]).size == 2
+}
+
+test "plans for different numbers of people aren't equal, though their placements may be" {
+  (one, other) = (StablePlans.new([[0]], [[0]]), StablePlans.new([[0], []], [[0]]))
+  expect one.starting_plan != other.starting_plan
+  expect one.starting_plan.placements() == other.starting_plan.placements()
 }
 
 const built_early: StablePlans = three_in_a_circle() catch _ { panic("its rankings are good") }
