@@ -64,13 +64,13 @@ Requests are slower if many rotations are independent of each other and still ha
 - The graph holds each stable plan once, and no other plan. To get one, choose rotations along with their `prerequisites`, and make their `moves` in order from `starting_plan`.
 - `new` accepts rankings exactly when no list has an unknown or repeated id, and neither side has more than 2^32 - 2 lists or entries. Otherwise its error names a fault that they really have.
 
-**Where the proofs stop.** They cover calls that return or fail. They don't show that a call ends, how long it takes, or that it doesn't panic. Only two inner steps have a proved limit on their work: looking up a rank when lists are short, and a request's walk of the graph.
+**Where the proofs stop.** They cover calls that return or fail. They don't show that a call ends, how long it takes, or that it doesn't panic.
 
 **Checked at run time.** No finished plan or refusal is checked, but the proofs rely on guards, which would panic. Besides indexes and conversions, those are that a packed row or batch has the size it was given room for, that an id fits its table, and, when lists are short, that nobody proposes to an opening they hold and that each holder who may move has a number.
 
 **Only tested:**
 - That calls end without a panic, except on a question about an unknown id, and that there's no wait for the plans to be listed. test/large.stet asks about 2^62,500 of them.
-- That a call takes about as long however people are numbered or placements are ordered. test/any_order.stet times one hard case of each.
+- That a call takes about as long however people are numbered or placements are ordered. test/any_order.stet times some hard cases of each.
 - The order of a rotation's `moves`, and that its `prerequisites` have no repeats.
 - Which of several faults a `RankingError` names, the messages, and comparing plans with `==`.
 

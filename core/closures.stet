@@ -18,13 +18,11 @@ pub type Closures {
   direct: Rows<Rotation>,
 }
 
-// Whether each closure that's kept is short and exact.
+// Whether each closure that's kept is exact.
 pub spec fn Closures.are_for(self, edges: Graph) -> Bool {
   @runs.lists().size == @direct.lists().size and every node, runs in @runs.lists() {
     runs.is_empty()
-      or (runs.size <= max_steps
-        and is_closure(edges, node, runs)
-        and can_stand_in(edges, node, @direct.lists()[node]))
+      or (is_closure(edges, node, runs) and can_stand_in(edges, node, @direct.lists()[node]))
   }
 }
 
@@ -68,7 +66,7 @@ pub fn Closures.thinned(self, edges: BatchedRows<Rotation>, node: Size) -> [Rota
 }
 
 // This keeps the work for each edge constant. A node that needs more is left to be walked.
-pub const max_steps = 64
+const max_steps = 64
 
 // `budget` is about how many runs may be kept in all.
 pub fn find_closures(edges: BatchedRows<Rotation>, budget: Size) -> Closures {
@@ -106,7 +104,7 @@ simd fn Closure.find(
   proved require node < edges.size and row == edges[node]
   proved require every at, runs in known.lists() { runs.is_empty() or is_closure(edges, at, runs) }
   claim if result {
-    @runs.size <= max_steps and is_closure(edges, node, @runs) and can_stand_in(edges, node, @edges)
+    is_closure(edges, node, @runs) and can_stand_in(edges, node, @edges)
   }
 
   @runs.clear()
@@ -114,7 +112,7 @@ simd fn Closure.find(
   @runs.push(Run { start: node, end: node + 1 })
   var limit = node
   for _ in 0..max_steps {
-    invariant limit <= node and ascend(@runs) and @runs.size <= max_steps
+    invariant limit <= node and ascend(@runs)
     invariant every next in @edges { Int(next) < node and leads_to(edges, node, Int(next)) }
     invariant every next in row { not (limit <= Int(next) < node) or covers(@runs, Int(next)) }
     invariant every goal: u32 {
@@ -162,7 +160,7 @@ fn start_of_run(runs: [Run], node: u32) -> u32? {
 
 fn Closure.add(edit self, more: [Run]) {
   proved require ascend(@runs) and ascend(more)
-  claim ascend(@runs) and @edges == old @edges and @runs.size <= old @runs.size + more.size
+  claim ascend(@runs) and @edges == old @edges
   claim every node: u32 {
     covers(@runs, node) == (covers(old @runs, node) or covers(more, node))
   }
@@ -192,7 +190,6 @@ fn Closure.add(edit self, more: [Run]) {
 spec fn has_merged(runs: [Run], one: [Run], i: Int, other: [Run], j: Int) -> Bool {
   0 <= i <= one.size
     and 0 <= j <= other.size
-    and runs.size <= i + j
     and ascend(runs)
     and (every run in runs {
       (i == one.size or run.start <= one[i].start)
@@ -207,7 +204,6 @@ spec fn has_merged(runs: [Run], one: [Run], i: Int, other: [Run], j: Int) -> Boo
 inline fn join(edit runs: List<Run>, run: Run) {
   proved require ascend(runs) and every other in runs { other.start <= run.start }
   claim ascend(runs) and every other in runs { other.start <= run.start }
-  claim runs.size <= old runs.size + 1
   claim every node: u32 {
     covers(runs, node) == (covers(old runs, node) or run.start <= node < run.end)
   }

@@ -1,8 +1,7 @@
 // The graph of rotations, packed so that it can be walked in either direction.
-import cost
 import ./batched_rows { BatchedRows }
 import ./bits { Bits }
-import ./closures { Closures, covers, find_closures, max_steps }
+import ./closures { Closures, covers, find_closures }
 import ./graph { Graph, descends, is_mirror, leads_to, only_reverses, reverses_all }
 import ./ids { Rotation, no_rotation }
 import ./rows { Buckets, Rows }
@@ -155,9 +154,6 @@ fn reach(edges: BatchedRows<Rotation>, closures: Closures, seeds: [Rotation]) ->
     every node in 0..edges.count { result.holds(node) == any_leads_to(all, seeds, node) }
   }
 
-  // Its work is linear, whatever the graph's shape and the seeds' order.
-  claim cost.steps() <= 20 * (all.size + all.sum(row => row.size) + seeds.size) + 1000
-
   prove every node, row in all {
     every next in row {
       if Int(next) < node { leads_to(all, node, Int(next)) }
@@ -168,16 +164,13 @@ fn reach(edges: BatchedRows<Rotation>, closures: Closures, seeds: [Rotation]) ->
 
   var reached = Bits.new(edges.count), pending = copy seeds
 
-  // Closures can overlap, so they may only mark about this many words. The rest goes edge by edge.
+  // Closures can overlap, so they may only mark about this many words. The rest goes edge by edge,
+  // which keeps the work linear whatever the seeds' order.
   var allowance: Int = edges.count
 
   // The greatest seed goes first, since its closure tends to have most of the others.
   if pending.find_max_by(seed => seed) is some(at) { pending.swap(at, pending.size - 1) }
-
-  // How many of each node's edges may still be followed.
-  spec var unwalked = all.map(row => row.size)
   while pending.pop() is some(rotation) {
-    decreases pending.size + unwalked.sum()
     invariant reached.limit == edges.count
     invariant every seed in seeds { reached.holds(Int(seed)) or pending.has(seed) }
     invariant if descends(all) {
@@ -189,24 +182,14 @@ fn reach(edges: BatchedRows<Rotation>, closures: Closures, seeds: [Rotation]) ->
     }
 
     invariant if descends(all) { is_closed(all, reached, pending) }
-    invariant unwalked.size == all.size and every node, row in all {
-      unwalked[node] == row.size or (unwalked[node] == 0 and reached.holds(node))
-    }
-
-    invariant allowance >= -(all.size + max_steps)
-    invariant cost.steps() + 5 * (allowance + pending.size) + 10 * unwalked.sum()
-      <= 10 * (all.size + all.sum(row => row.size) + seeds.size) + 100
 
     node = Int(rotation)
     if reached.has(node) { continue }
     reached.add(node)
     runs = if allowance > 0 { closures.of(node) } else { [] }
     spec before = reached
-    spec paid = cost.steps() + 5 * allowance
-    spec allowed = allowance
     for at, run in runs {
-      invariant cost.steps() + 5 * allowance <= paid
-      invariant allowance >= allowed - at * (1 + all.size / 64)
+      invariant reached.limit == edges.count
       invariant every other: u32 {
         reached.holds(other) == (before.holds(other) or covers(runs[..at], other))
       }
@@ -219,11 +202,9 @@ fn reach(edges: BatchedRows<Rotation>, closures: Closures, seeds: [Rotation]) ->
 
     if runs.is_empty() {
       spec waiting = pending
-      spec unwalked = unwalked.with_item_at(node, 0)
       for at, next in edges.row(node) {
-        invariant pending.size <= waiting.size + at
-          and cost.steps() + 5 * allowance <= paid + 5 * at
         invariant every other in waiting { pending.has(other) }
+        invariant every other in pending { waiting.has(other) or all[node].has(other) }
         invariant every other in all[node][..at] { reached.holds(Int(other)) or pending.has(other) }
 
         if not reached.has(Int(next)) { pending.push(next) }

@@ -1,26 +1,46 @@
 // Checks that a call doesn't take far longer just because of how its input is numbered or ordered.
-import hiring { Applicant, Placement, StablePlans }
+import hiring { Placement, StablePlans }
 import random
 import ../tests/samples { Rankings }
 
 // Times are noisy, but work that grows with the square of the input is well over this.
 const max_ratio = 20
+const people = 100_000
 
 fn main() {
-  var rng = random.new(1)
-  hashed = samples.stores(edit rng, 100_000, 4, 4, samples.hashed_store)
-  compare("new", time_to_build(hashed), time_to_build(hashed.renumbered(edit rng)))
+  try_numberings()
+  try_orders()
+}
 
-  // The longer ladder's edges pay for the shorter one's closures. The request leaves it alone.
-  (short, long) = (400_000, 2_800_000)
-  var ladders = samples.ladder(short)
-  ladders.add_market(samples.ladder(long))
-  ladders.add_market(samples.ladder(2))
+// These are the usual ways to share ids out, each of which is the worst case for some hash.
+fn try_numberings() {
+  try_stores("by hash", 4, samples.hashed_store)
+  try_stores("by 64-bit hash", 4, id => Int((u64(id) *% 0x9e37_79b9_7f4a_7c15) >> 62))
+  try_stores("in blocks", 4, id => id * 4 / people)
+  for count in [4, 233, 256] { try_stores("in turn to {count}", count, id => id % count) }
+}
+
+fn try_stores(name: Str, store_count: Size, store_of: fn(Int) -> Int) {
+  var rng = random.new(1)
+  rankings = samples.stores(edit rng, people, store_count, 4, store_of)
+  compare("new, {name}", time_to_build(rankings), time_to_build(rankings.renumbered(edit rng)))
+}
+
+// The ladder in the middle has the edges that pay for its neighbors' closures. Each request has one
+// of those neighbors, and a swap at the far end, so that its greatest seed is no help.
+fn try_orders() {
+  (short, long) = (400_000, 2_400_000)
+  var ladders = samples.ladder(2)
+  for size in [short, long, short, 2] { ladders.add_market(samples.ladder(size)) }
   plans = StablePlans.new(ladders.applicants, ladders.managers)
-  request = plans.plan_with([], favor: :managers)
-    .placements()
-    .filter(held => not (Applicant(short) <= held.applicant < Applicant(short + long)))
-  compare("a request", time_to_answer(plans, request), time_to_answer(plans, request.reversed()))
+  first = plans.starting_plan.placements()
+  last = plans.plan_with([], favor: :managers).placements()
+  try_request("needing rotations", plans, last[2..2 + short] + last.last_items(2))
+  try_request("barring rotations", plans, first[..2] + first.last_items(short + 2)[..short])
+}
+
+fn try_request(name: Str, plans: StablePlans, request: [Placement]) {
+  compare(name, time_to_answer(plans, request), time_to_answer(plans, request.reversed()))
 }
 
 fn compare(name: Str, one: Duration, other: Duration) {

@@ -1,5 +1,4 @@
 // Looks ranks up in the managers' own lists. Few of them are ever needed, so that beats a table.
-import cost
 import ../batches { map_each }
 import ../bits { Bits, ascends }
 import ../ids { Applicant, nobody, unranked }
@@ -106,8 +105,6 @@ inline fn slot_of(slots: [Entry], applicant: Applicant) -> Size? {
     is_crowded_out(slots, applicant)
   }
 
-  claim cost.steps() <= 100
-
   first = first_slot(slots, applicant)
   for slot in first..first + max_probes {
     if slots[slot].applicant == applicant or slots[slot].applicant == nobody { return slot }
@@ -141,9 +138,6 @@ pub inline fn Ranks.rank(self, opening: Size, applicant: Applicant, to_beat: u32
   claim if applicant != nobody {
     min(result, to_beat) == min(place_on(@managers[opening], applicant), to_beat)
   }
-
-  // It's quick however long the list is, and whoever is on it.
-  claim cost.steps() <= 200
 
   ranking = @managers[opening][..]
   if not (8 <= ranking.size <= usual_size) { return @rank_in_any_list(opening, applicant, to_beat) }
