@@ -261,6 +261,25 @@ pub fn StablePlans.candidates_with(self, opening: Opening, placements: [Placemen
   candidates[best..worst + 1]
 }
 
+// Returns who fills the opening in every stable plan that has all these placements, if anyone does.
+pub fn StablePlans.sure_hires(self, opening: Opening, placements: [Placement]) -> [Applicant]
+    fails Refusal {
+  from self
+  require Int(opening) < @opening_count
+  claim succeeds == @rankings().allow(placements)
+  claim if succeeds {
+    result.size <= 1 and every applicant: Applicant {
+      result.has(applicant) == @rankings().ensure(placements, Placement { applicant, opening })
+    }
+  }
+
+  claim if fails refusal { refusal.is_true(@rankings(), placements) }
+
+  // Every stable plan fills the same openings, so an only candidate can't lose it to a vacancy.
+  candidates = @candidates_with(opening, placements)
+  if candidates.size == 1 { candidates } else { candidates[..0] }
+}
+
 // Returns which of an opening's several candidates has it in the cut's plan.
 inline fn StablePlans.holder_at(self, cut: Cut, opening: Opening, candidates: [Applicant]) -> Size {
   proved require cut.is_closed(@course)

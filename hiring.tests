@@ -111,16 +111,25 @@ test "a placement narrows another opening's candidates" {
   expect plans.candidates_with(0, [place(0, 1)]) == [2]
 }
 
+test "someone is sure of an opening once the placements leave nobody else" {
+  plans = three_in_a_circle()
+  expect plans.sure_hires(0, []).is_empty()
+  expect plans.sure_hires(0, [place(0, 1)]) == [2]
+  expect plans.sure_hires(0, [place(3, 0)]) fails Refusal.never_stable(place(3, 0))
+  expect StablePlans.new([[]], [[0]]).sure_hires(0, []).is_empty()
+}
+
 test "any other question about an id that doesn't exist panics" {
   plans = three_in_a_circle()
   sim.allow_panics(1)
-  question = each(0..6)
+  question = each(0..7)
   expect tasks.isolated(() => match question {
     0 => plans.candidates(3).is_empty()
     1 => plans.candidates_with(3, []).is_empty()
     2 => plans.moves(2).is_empty()
     3 => plans.prerequisites(2).is_empty()
     4 => plans.starting_plan.opening_of(3) is none
+    5 => plans.sure_hires(3, []).is_empty()
     else => plans.starting_plan.applicant_in(3) is none
   }) fails tasks.StopReport { .. }
 }

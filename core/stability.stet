@@ -155,6 +155,13 @@ pub spec fn Rankings.allow(self, placements: [Placement]) -> Bool {
   any pairing: List<Applicant> { @honors(pairing, placements) }
 }
 
+// Whether every stable plan that has all these placements has the other one too.
+pub spec fn Rankings.ensure(self, placements: [Placement], other: Placement) -> Bool {
+  every pairing: List<Applicant> {
+    not @honors(pairing, placements) or has_placement(pairing, other)
+  }
+}
+
 pub spec fn Rankings.allow_each(self, placements: [Placement]) -> Bool {
   every placement in placements { @allow([placement]) }
 }

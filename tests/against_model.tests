@@ -144,7 +144,7 @@ test "placements are honored if any stable plan has them, or refused for a true 
   }
 }
 
-test "the candidates that placements leave are those of the plans that have them" (seed: Int) {
+test "the candidates and sure hires that placements leave are those of their plans" (seed: Int) {
   rankings = samples.small(seed)
   plans = StablePlans.new(rankings.applicants, rankings.managers)
   listed = model.stable_plans(rankings)
@@ -156,9 +156,11 @@ test "the candidates that placements leave are those of the plans that have them
       opening = Opening(index)
       if fitting.is_empty() {
         expect plans.candidates_with(opening, request) fails _
+        expect plans.sure_hires(opening, request) fails _
       } else {
         expect plans.candidates_with(opening, request)
           == model.candidates(rankings, fitting, opening)
+        expect plans.sure_hires(opening, request) == model.sure_hires(rankings, fitting, opening)
       }
     }
   }

@@ -66,6 +66,16 @@ pub fn candidates(
   ranking.filter(applicant => plans.any(plan => plan.has(Placement { applicant, opening })))
 }
 
+// Who fills the opening in all of these plans, in its manager's order.
+pub fn sure_hires(
+  rankings: Rankings,
+  plans: [List<Placement>],
+  opening: Opening,
+) -> List<Applicant> {
+  ranking = rankings.managers[Int(opening)]
+  ranking.filter(applicant => plans.all(plan => plan.has(Placement { applicant, opening })))
+}
+
 // Each plan's placements are in order of applicant.
 pub fn stable_plans(rankings: Rankings) -> List<List<Placement>> {
   var plan = List<Placement>(), found = List<List<Placement>>()
