@@ -36,7 +36,7 @@ fn unanimous(n: Size) -> Rankings {
 }
 
 fn time_both(name: Str, rankings: Rankings, repeats: Int) {
-  Rankings { applicants, managers } = rankings
+  Rankings { applicants, managers, given_seats: _ } = rankings
   (before, after) =
     (plain.StablePlans.new(applicants, managers), StablePlans.new(applicants, managers))
   old_new = mean_time(repeats, () => plain.StablePlans.new(applicants, managers).rotation_count())

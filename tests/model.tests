@@ -17,6 +17,15 @@ pub fn applicant_in(plan: [Placement], opening: Opening) -> Applicant? {
   plan.first_where(placement => placement.opening == opening)?.applicant
 }
 
+// In the manager's order.
+pub fn hires(rankings: Rankings, plan: [Placement], opening: Opening) -> List<Applicant> {
+  rankings.managers[Int(opening)].filter(applicant => plan.has(Placement { applicant, opening }))
+}
+
+fn empty_seats(rankings: Rankings, plan: [Placement], opening: Opening) -> Int {
+  rankings.seats_in(opening) - plan.count(placement => placement.opening == opening)
+}
+
 pub fn all_placements(rankings: Rankings) -> List<Placement> {
   var placements = List<Placement>()
   for a in 0..rankings.applicants.size {
@@ -29,8 +38,16 @@ pub fn all_placements(rankings: Rankings) -> List<Placement> {
 }
 
 fn both_would_rather(rankings: Rankings, plan: [Placement], a: Applicant, o: Opening) -> Bool {
-  prefers(rankings.applicants[Int(a)], o, opening_of(plan, a))
-    and prefers(rankings.managers[Int(o)], a, applicant_in(plan, o))
+  plan.any(held => held.opening == o and would_displace(rankings, plan, a, held))
+    or (empty_seats(rankings, plan, o) > 0
+      and rankings.managers[Int(o)].has(a)
+      and prefers(rankings.applicants[Int(a)], o, opening_of(plan, a)))
+}
+
+// Whether the applicant would rather have this seat, and its manager ranks them above its holder.
+fn would_displace(rankings: Rankings, plan: [Placement], a: Applicant, held: Placement) -> Bool {
+  prefers(rankings.applicants[Int(a)], held.opening, opening_of(plan, a))
+    and prefers(rankings.managers[Int(held.opening)], a, held.applicant)
 }
 
 fn is_on_both_lists(rankings: Rankings, placement: Placement) -> Bool {
@@ -42,7 +59,7 @@ pub fn is_stable(rankings: Rankings, plan: [Placement]) -> Bool {
   for placement in plan {
     if not is_on_both_lists(rankings, placement) { return false }
     if plan.count(other => other.applicant == placement.applicant) > 1 { return false }
-    if plan.count(other => other.opening == placement.opening) > 1 { return false }
+    if empty_seats(rankings, plan, placement.opening) < 0 { return false }
   }
 
   for a, ranking in rankings.applicants {
@@ -92,7 +109,7 @@ fn complete(
 ) {
   // Later placements can't mend a pair whose fates are both decided.
   for a in 0..next {
-    if plan.any(made => both_would_rather(rankings, plan, Applicant(a), made.opening)) { return }
+    if plan.any(made => would_displace(rankings, plan, Applicant(a), made)) { return }
   }
 
   if next == rankings.applicants.size {
@@ -103,7 +120,7 @@ fn complete(
   complete(rankings, edit plan, next + 1, edit found)
   for opening in rankings.applicants[next] {
     placement = Placement { applicant: Applicant(next), opening }
-    if applicant_in(plan, opening) is none and is_on_both_lists(rankings, placement) {
+    if empty_seats(rankings, plan, opening) > 0 and is_on_both_lists(rankings, placement) {
       plan.push(placement)
       complete(rankings, edit plan, next + 1, edit found)
       _ = plan.pop()
@@ -113,4 +130,22 @@ fn complete(
 
 test "the model finds as many plans as Irving and Leather did" {
   expect [1, 2, 4, 8].map(n => stable_plans(samples.tangled(n)).size) == [1, 2, 10, 268]
+}
+
+test "two openings that want each other's hires have a plan for each number of swaps" {
+  rankings = Rankings {
+    applicants: [[0, 1], [0, 1], [0, 1], [1, 0], [1, 0], [1, 0]],
+    managers: [[3, 4, 5, 0, 1, 2], [0, 1, 2, 3, 4, 5]],
+    given_seats: [3, 3],
+  }
+
+  expect Set.of(stable_plans(rankings).map(plan => hires(rankings, plan, 0)))
+    == Set<List<Applicant>>.of([[0, 1, 2], [5, 0, 1], [4, 5, 0], [3, 4, 5]])
+}
+
+test "many small samples with seats have several plans" {
+  expect List
+      .filled_by(60, seed => stable_plans(samples.small_with_seats(seed)).size)
+      .count(count => count >= 3)
+    >= 20
 }

@@ -2,7 +2,20 @@
 import hiring { Applicant, Opening }
 import random
 
-pub data Rankings { applicants: List<List<Opening>>, managers: List<List<Applicant>> }
+// Seats are given last, since the methods that add or renumber openings leave them alone.
+pub data Rankings {
+  applicants: List<List<Opening>>,
+  managers: List<List<Applicant>>,
+  given_seats: List<Size>? = none,
+}
+
+pub fn Rankings.seats_in(self, opening: Opening) -> Size {
+  if @given_seats is some(seats) { seats[Int(opening)] } else { 1 }
+}
+
+pub fn Rankings.seats(self) -> List<Size> {
+  List.filled_by(@managers.size, o => @seats_in(Opening(o)))
+}
 
 // Irving and Leather's family, which has the most rotations possible: n (n - 1) / 2.
 pub fn tangled(n: Size) -> Rankings {
@@ -193,6 +206,38 @@ pub fn medium(seed: Int) -> Rankings {
   for edit list in rankings.applicants { disturb(edit rng, edit list, rate) }
   for edit list in rankings.managers { disturb(edit rng, edit list, rate) }
   if rng.chance(0.5) { rankings.renumbered(edit rng) } else { rankings }
+}
+
+// Like `small`, but with about as many seats as applicants, in fewer openings.
+pub fn small_with_seats(seed: Int) -> Rankings {
+  var rng = random.new(seed)
+  var rankings = match rng.below(8) {
+    0 => shuffled(edit rng, rng.below(8), rng.below(5))
+    1 => small(seed)
+    else => opposed(edit rng, rng.between(8, 11), rng.between(2, 5))
+  }
+
+  rate = rng.float() * 0.4
+  for edit list in rankings.applicants { disturb(edit rng, edit list, rate) }
+  for edit list in rankings.managers { disturb(edit rng, edit list, rate) }
+  rankings.deal_seats(edit rng)
+  rankings
+}
+
+// Deals out a seat for each applicant, and may then change a few counts.
+pub fn Rankings.deal_seats(edit self, edit rng: random.Rng) {
+  if @managers.is_empty() { return }
+  var seats = List<Size>.filled(@managers.size, 0)
+  for turn in 0..@applicants.size {
+    seats[if rng.chance(0.9) { turn % seats.size } else { rng.below(seats.size) }] += 1
+  }
+
+  while rng.chance(0.3) {
+    edit count = seats[rng.below(seats.size)]
+    count = [0, max(count - 1, 0), count + 1, 1 << 40][rng.below(4)]
+  }
+
+  @given_seats = seats
 }
 
 // Adds another market's people, with new numbers.
