@@ -17,12 +17,15 @@ import ./core/precedence { find_prerequisites }
 import ./core/rankings { fits, max_count }
 import ./core/rotations { Found, find_rotations, rotations_with_ids }
 import ./core/rows { Rows }
+import ./core/seats/plan as seated_plan
+import ./core/seats/proposals { Preferences, propose_all }
+import ./core/sparse/ranks { Ranks }
 import ./core/sparse/sparse
 import ./core/stability { Pairing, has_placement }
 import ./core/theory/course as theory { Course, with_moves }
 import ./core/theory/origin { Origin }
 
-part proofs/hiring
+part seated, proofs/hiring
 
 pub type Applicant = ids.Applicant
 pub type Opening = ids.Opening

@@ -135,6 +135,15 @@ fn check_some_managers(managers: [List<Applicant>], start: Size, end: Size, appl
   }
 }
 
+// Fails with the first fault in the applicants' rankings.
+pub fn check_applicants(applicants: [List<Opening>], opening_count: Size) {
+  claim succeeds == every ranking in applicants { is_ranking_of_openings(ranking, opening_count) }
+  claim if fails fault { fault.is_in_applicants(applicants, opening_count) }
+
+  var checker = Checker.new(opening_count)
+  for owner in 0..applicants.size { checker.check_applicant(applicants, owner, opening_count) }
+}
+
 // Fails with the first fault in one applicant's ranking. Call it for each of them in order.
 pub inline fn Checker.check_applicant(
   edit self,

@@ -4,16 +4,6 @@ import random
 import ./model
 import ./samples { Rankings }
 
-fn no_applicant_prefers(rankings: Rankings, other: [Placement], chosen: [Placement]) -> Bool {
-  not other.any(
-    offer => model.prefers(
-      rankings.applicants[Int(offer.applicant)],
-      offer.opening,
-      model.opening_of(chosen, offer.applicant),
-    )
-  )
-}
-
 fn no_manager_prefers(rankings: Rankings, other: [Placement], chosen: [Placement]) -> Bool {
   not other.any(
     offer => model.prefers(
@@ -28,7 +18,8 @@ test "the starting plan is stable, and the best for every applicant" (seed: Int)
   rankings = samples.small(seed)
   start = StablePlans.new(rankings.applicants, rankings.managers).starting_plan.placements()
   expect model.is_stable(rankings, start)
-  expect model.stable_plans(rankings).all(other => no_applicant_prefers(rankings, other, start))
+  expect model.stable_plans(rankings)
+    .all(other => model.no_applicant_prefers(rankings, other, start))
 }
 
 fn rotated(plan: [Placement], moves: [Placement]) -> List<Placement> {
@@ -136,7 +127,7 @@ test "placements are honored if any stable plan has them, or refused for a true 
     }
 
     expect fitting.has(chosen)
-    expect fitting.all(other => no_applicant_prefers(rankings, other, chosen))
+    expect fitting.all(other => model.no_applicant_prefers(rankings, other, chosen))
 
     for_managers = plans.plan_with(request, favor: :managers).placements()
     expect fitting.has(for_managers)

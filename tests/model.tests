@@ -69,6 +69,16 @@ pub fn is_stable(rankings: Rankings, plan: [Placement]) -> Bool {
   true
 }
 
+pub fn no_applicant_prefers(rankings: Rankings, other: [Placement], chosen: [Placement]) -> Bool {
+  not other.any(
+    offer => prefers(
+      rankings.applicants[Int(offer.applicant)],
+      offer.opening,
+      opening_of(chosen, offer.applicant),
+    )
+  )
+}
+
 pub fn plans_with(plans: [List<Placement>], request: [Placement]) -> List<List<Placement>> {
   plans.filter(plan => request.all(placement => plan.has(placement)))
 }

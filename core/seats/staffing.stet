@@ -1,0 +1,22 @@
+// Who works where, while a search moves people among openings that have several seats.
+//
+// The searches call an opening's least favorite hire its holder, since that's whom a newcomer has
+// to beat. Until all its seats are taken it has no holder, and so counts as vacant.
+import ../ids { Applicant, Opening }
+import ../market { Holder }
+
+// `jobs` has each applicant's opening, or `nowhere`.
+pub data Staffing { managers: [List<Applicant>], jobs: List<Opening> }
+
+// Returns who holds a full opening once the newcomer has replaced the holder with this rank, or has
+// taken its last seat. Holders only get better, so a search reads each entry of a list once.
+pub fn Staffing.next_holder(self, opening: Opening, newcomer: Holder, old_rank: u32) -> Holder {
+  ranking = @managers[Int(opening)][..]
+  for rank in reverse Int(newcomer.rank) + 1..min(ranking.size, old_rank) {
+    if @jobs[Int(ranking[rank])] == opening {
+      return Holder { applicant: ranking[rank], rank: u32(rank) }
+    }
+  }
+
+  newcomer
+}

@@ -1,0 +1,33 @@
+// Compares the answers for openings with seats to a list of all the stable plans.
+import hiring { Opening, Placement, SeatedPlan, SeatedPlans }
+import ./model
+import ./samples { Rankings }
+
+fn plans_for(rankings: Rankings) -> SeatedPlans {
+  SeatedPlans.new(rankings.applicants, rankings.managers, rankings.seats())
+}
+
+fn all_openings(rankings: Rankings) -> List<Opening> {
+  List.filled_by(rankings.managers.size, index => Opening(index))
+}
+
+// Returns a plan's placements, once it's clear that each way to read it agrees with them.
+fn read_plan(rankings: Rankings, plan: SeatedPlan) -> List<Placement> {
+  hired = plan.placements()
+  for Placement { applicant, opening } in model.all_placements(rankings) {
+    expect plan.opening_of(applicant) == model.opening_of(hired, applicant)
+    expect plan.hires(opening) == model.hires(rankings, hired, opening)
+    expect plan.applicant_in(opening) == plan.hires(opening).first()
+  }
+
+  hired
+}
+
+test "the starting plan is stable, and the best for every applicant" (seed: Int) {
+  rankings = samples.small_with_seats(seed)
+  start = read_plan(rankings, plans_for(rankings).starting_plan)
+  expect model.is_stable(rankings, start)
+  for other in model.stable_plans(rankings) {
+    expect model.no_applicant_prefers(rankings, other, start)
+  }
+}
