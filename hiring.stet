@@ -18,8 +18,8 @@ import ./core/rankings { fits, max_count }
 import ./core/rotations { Found, find_rotations, rotations_with_ids }
 import ./core/rows { Rows }
 import ./core/seats/plan as seated_plan
-import ./core/seats/proposals { Preferences, propose_all }
-import ./core/sparse/ranks { Ranks }
+import ./core/seats/seats as seating
+import ./core/seats/staffing { Staffing }
 import ./core/sparse/sparse
 import ./core/stability { Pairing, has_placement }
 import ./core/theory/course as theory { Course, with_moves }
@@ -133,7 +133,7 @@ fn StablePlans.of<W: Width>(
 
   source: ProofOnly<Origin> = proof_only(Origin.of(given, roster))
   (applicant_count, opening_count) = (roster.applicants.id_count, roster.openings.id_count)
-  found = find_rotations(movers, source)
+  found = find_rotations(movers, none, source)
   proof rotations.rows_are_rotations(found, source, movers.shortlists.lists())
   proof rotations.moves_are_changes(found, source, movers.shortlists.lists())
   proof moves_are_arrivals(found, source)

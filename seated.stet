@@ -20,6 +20,8 @@ pub type SeatedPlans {
 
   // The stable plan that is best for every applicant.
   pub readonly starting_plan: SeatedPlan,
+  moves_by_rotation: Rows<Placement>,
+  order: Order,
 }
 
 // The lists are as for `StablePlans.new`, and `seats[o]` is how many people opening o may hire.
@@ -36,16 +38,40 @@ pub fn SeatedPlans.new(
     fail SeatCountError { counts: seats.size, openings: managers.size }
   }
 
-  rankings.check_managers(managers, applicants.size)
-  rankings.check_applicants(applicants, managers.size)
-  ranks = Ranks.new(managers)
-  start = propose_all(Preferences { applicants, ranks, seats })
+  (movers, roster, jobs) = seating.market_of(applicants, managers, seats)
+  source: ProofOnly<Origin> = proof_only(Origin.of(Rankings { applicants, managers }, roster))
+  found = find_rotations(movers, Staffing { managers, jobs }, source)
+  past = History.new(movers.holders, found, source)
+  record: ProofOnly<Found<u32>> = proof_only(found)
+  moves = take found.moves
+  prerequisites =
+    find_prerequisites(take movers.shortlists, moves, take found.spans, past, record, source)
+
   var listed = Rows<Applicant>.new()
   for ranking in managers { listed.add_row(ranking) }
 
   SeatedPlans {
     applicant_count: applicants.size,
     opening_count: managers.size,
-    starting_plan: seated_plan.plan_of(start.staffing.jobs, listed),
+    starting_plan: seated_plan.plan_of(jobs, listed),
+    moves_by_rotation: moves,
+    order: Order.new(prerequisites),
   }
+}
+
+pub fn SeatedPlans.rotation_count(self) -> Size { @moves_by_rotation.count() }
+
+// Returns the placements that a rotation makes. Each applicant takes the opening that the one after
+// them leaves, and the last takes the first's. Everyone else stays in their opening.
+pub fn SeatedPlans.moves(self, rotation: Rotation) -> [Placement] {
+  require Int(rotation) < @rotation_count()
+
+  @moves_by_rotation.row(Int(rotation))
+}
+
+// Returns rotations that have to be made before this one, as `StablePlans.prerequisites` does.
+pub fn SeatedPlans.prerequisites(self, rotation: Rotation) -> [Rotation] {
+  require Int(rotation) < @rotation_count()
+
+  @order.earlier.row(Int(rotation))
 }

@@ -55,3 +55,16 @@ test "the counts of seats are checked first, then the managers' lists, then the 
   expect SeatedPlans.new([[7]], [[0, 0], []], [0, 2]) fails RankingError.repeated_applicant(0, 0)
   expect SeatedPlans.new([[7]], [[0], []], [3, 2]) fails RankingError.unknown_opening(0, 7)
 }
+
+test "a rotation names only those who change opening" {
+  plans = store_with([3, 2])
+  expect plans.rotation_count() == 2
+  expect Set.of(plans.moves(0)) == Set.of([place(1, 1), place(3, 0)])
+  expect Set.of(plans.moves(1)) == Set.of([place(0, 1), place(2, 0)])
+  expect plans.prerequisites(0).is_empty() and plans.prerequisites(1) == [0]
+}
+
+test "too few seats, or too many, leave only one plan" {
+  seats = each<List<Size>>([0, 2], [1, 1], [1_000_000_000, 2])
+  expect store_with(seats).rotation_count() == 0
+}

@@ -23,7 +23,9 @@ pub u32 is Width {
 // An opening on an applicant's list, and where its manager ranks that applicant, with 0 for best.
 pub data Choice<W: Width> { opening: W, rank: W }
 
-// Who holds an opening, and how its manager ranks them. The defaults are a vacant opening.
+// Who holds an opening, and how its manager ranks them. The defaults are a vacant opening. If it
+// has several seats, its holder is its least favorite hire, and it's vacant until they're all
+// taken.
 pub data Holder { applicant: Applicant = nobody, rank: u32 = unranked }
 
 pub spec fn pairing_of(holders: [Holder]) -> [Applicant] { holders.map(holder => holder.applicant) }

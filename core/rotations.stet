@@ -4,9 +4,13 @@
 // rather have them. Following each applicant to the holder of their next choice leads either to a
 // circle, which is a rotation, or to someone who can't move. Making rotations until nobody can move
 // meets each rotation once, whatever their order.
+//
+// With seats it's the same, since only an opening's holder, its least favorite hire, ever leaves.
+// Any other hire's next choice is their own opening, so they wait there until they're its holder.
 import ./ids { Applicant, Opening, Placement, nobody, nowhere, unranked }
 import ./market { Choice, Holder, Market, Roster, Width }
 import ./rows { Rows }
+import ./seats/staffing { Staffing, make_moves }
 import ./stability { Pairing, Rankings, job_of }
 import ./theory/course { Course }
 import ./theory/opposition { is_ceiling, is_next, stops_within }
@@ -55,7 +59,7 @@ pub spec fn Found.is_from(self, source: Origin, shortlists: [List<Choice<W>>]) -
     }
 }
 
-// A move takes an applicant down their shortlist, to an opening whose manager gives them `rank`.
+// A move takes an applicant down their shortlist, to an opening whose holder then has `rank`.
 // `from` is where their last move took them, or 0.
 pub data Span<W: Width> { from: W, to: W, rank: W }
 
@@ -78,6 +82,7 @@ type Search<W: Width> {
   holders: List<Applicant>,
   ranks: List<u32>,
   movers: List<Mover<W>>,
+  staffing: Staffing?,
 
   // Each one's next choice is held by the one after them.
   path: List<Applicant> = [],
@@ -86,7 +91,13 @@ type Search<W: Width> {
   shortlists: ProofOnly<[List<Choice<W>>]>,
 }
 
-pub fn find_rotations<W: Width>(market: Market<W>, source: ProofOnly<Origin>) -> Found<W> {
+// `staffing` is the starting plan, if openings may have several seats. Everyone's number is then
+// their id.
+pub fn find_rotations<W: Width>(
+  market: Market<W>,
+  take staffing: Staffing?,
+  source: ProofOnly<Origin>,
+) -> Found<W> {
   proved require source.gave(market)
   claim result.is_from(source, market.shortlists.lists()) and result.course.is_whole()
 
@@ -96,6 +107,7 @@ pub fn find_rotations<W: Width>(market: Market<W>, source: ProofOnly<Origin>) ->
     movers: List.filled_by(market.shortlists.count, at => Mover {
       shortlist: market.shortlists.row(at),
     }),
+    staffing,
     found: Found<W> {
       moves: Rows.new(),
       spans: [],
@@ -243,6 +255,10 @@ fn Search.rotate(edit self, first: Applicant) {
   @move_all(start, proof_only(moves))
   spec moved = self
   @found.moves.end_row()
+  if edit @staffing is some(staffing) {
+    make_moves(edit staffing.jobs, @found.moves.row(@found.moves.count() - 1))
+  }
+
   @found.course = proof_only(@found.course.then(@source.placements(moves)))
   @path.truncate(start)
   proof rotation_keeps_sound(old self, moved, self, moves)
@@ -258,12 +274,22 @@ inline fn Search.move_all(edit self, start: Size, moves: ProofOnly<[Placement]>)
   for applicant in @path[start..] {
     edit mover = @movers[Int(applicant)]
     Choice { opening, rank } = mover.shortlist[mover.passed]
-    @holders[opening.unpack()] = applicant
-    @ranks[opening.unpack()] = rank.unpack()
+    var holder = Holder { applicant, rank: rank.unpack() }
+    if @staffing is some(staffing) {
+      holder = staffing.next_holder(Opening(opening.unpack()), holder, @ranks[opening.unpack()])
+    }
+
+    @holders[opening.unpack()] = holder.applicant
+    @ranks[opening.unpack()] = holder.rank
     @found.moves.push(Placement { applicant, opening: Opening(opening.unpack()) })
-    @found.spans.push(Span { from: W.pack(mover.held), to: W.pack(mover.passed), rank })
+    @found.spans.push(Span {
+      from: W.pack(mover.held),
+      to: W.pack(mover.passed),
+      rank: W.pack(holder.rank),
+    })
+
     mover.held = mover.passed
-    mover.passed += 1
+    mover.passed += u32(holder.applicant == applicant)
     mover.status = :waiting
   }
 }

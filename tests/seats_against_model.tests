@@ -1,5 +1,5 @@
 // Compares the answers for openings with seats to a list of all the stable plans.
-import hiring { Opening, Placement, SeatedPlan, SeatedPlans }
+import hiring { Opening, Placement, Rotation, SeatedPlan, SeatedPlans }
 import ./model
 import ./samples { Rankings }
 
@@ -30,4 +30,35 @@ test "the starting plan is stable, and the best for every applicant" (seed: Int)
   for other in model.stable_plans(rankings) {
     expect model.no_applicant_prefers(rankings, other, start)
   }
+}
+
+fn rotated(plan: [Placement], moves: [Placement]) -> List<Placement> {
+  expect moves.size >= 2
+  for at, move in moves {
+    expect model.opening_of(plan, move.applicant) != move.opening
+    expect model.opening_of(plan, moves[(at + 1) % moves.size].applicant) == move.opening
+  }
+
+  plan.map(held => moves.first_where(move => move.applicant == held.applicant) else held)
+}
+
+data Reached { made: List<Rotation>, plan: List<Placement> }
+
+test "the graph holds every stable plan once, and no other plan" (seed: Int) {
+  rankings = samples.small_with_seats(seed)
+  plans = plans_for(rankings)
+  var reached: List<Reached> = [Reached { made: [], plan: plans.starting_plan.placements() }]
+  for index in 0..plans.rotation_count() {
+    rotation = Rotation(index)
+    needed = plans.prerequisites(rotation)
+    expect Set.of(needed).size == needed.size
+    for ready in reached.filter(each => needed.all(other => each.made.has(other))) {
+      plan = rotated(ready.plan, plans.moves(rotation))
+      reached.push(Reached { made: ready.made + [rotation], plan })
+    }
+  }
+
+  listed = model.stable_plans(rankings)
+  expect reached.size == listed.size
+  expect Set.of(reached.map(each => each.plan)) == Set.of(listed)
 }

@@ -1,8 +1,5 @@
 // Who works where, while a search moves people among openings that have several seats.
-//
-// The searches call an opening's least favorite hire its holder, since that's whom a newcomer has
-// to beat. Until all its seats are taken it has no holder, and so counts as vacant.
-import ../ids { Applicant, Opening }
+import ../ids { Applicant, Opening, Placement }
 import ../market { Holder }
 
 // `jobs` has each applicant's opening, or `nowhere`.
@@ -19,4 +16,8 @@ pub fn Staffing.next_holder(self, opening: Opening, newcomer: Holder, old_rank: 
   }
 
   newcomer
+}
+
+pub fn make_moves(edit jobs: [Opening], moves: [Placement]) {
+  for move in moves { jobs[Int(move.applicant)] = move.opening }
 }
