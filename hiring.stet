@@ -6,7 +6,7 @@ pub module
 import ./core/batches { run_both }
 import ./core/checkpoints { Checkpoint, are_stages, find_checkpoints, plan_at }
 import ./core/dense/dense
-import ./core/graph { leads_to }
+import ./core/graph { Graph, leads_to }
 import ./core/history { History, are_handovers }
 import ./core/holders { Holders, moves_are_arrivals }
 import ./core/ids { no_rotation, nobody, unranked }
@@ -218,7 +218,7 @@ pub fn StablePlans.plan_with(self, placements: [Placement], favor: Side = :appli
   spec asked = request
   cut = match favor {
     :applicants => request.needed
-    :managers => @allowed_by(request.undoing)
+    :managers => allowed_by(@order, request.undoing, @course)
   }
 
   chosen = plan_at(@checkpoints, @moves_by_rotation, cut, @course)
@@ -254,7 +254,7 @@ pub fn StablePlans.candidates_with(self, opening: Opening, placements: [Placemen
     return candidates
   }
 
-  allowed = @allowed_by(request.undoing)
+  allowed = allowed_by(@order, request.undoing, @course)
   best = @holder_at(allowed, opening, candidates)
   worst = @holder_at(request.needed, opening, candidates)
   proof cut_has_plan(@course, request.needed)
@@ -325,17 +325,29 @@ fn StablePlans.check_request(self, placements: [Placement]) -> Request fails Ref
 
   (begins, ends) = @tenures_of(placements)
   proof tenures_decide(@course, placements, begins, ends)
-  needed = @needed_by(begins)
+  request_of(@order, placements, begins, ends, @course)
+}
+
+// Each placement lasts from its rotation in `begins` until its rotation in `ends`. This fails if
+// one of them has to end before another can begin.
+fn request_of(
+  order: Order,
+  placements: [Placement],
+  begins: [Rotation],
+  take ends: List<Rotation>,
+  course: ProofOnly<Course>,
+) -> Request fails Refusal {
+  needed = needed_by(order, begins, course)
   if ends.find_where(end => end != no_rotation and needed.has(end)) is some(undone) {
-    allowed = @allowed_by([ends[undone]])
+    allowed = allowed_by(order, [ends[undone]], course)
     culprit = begins.find_where(start => start != no_rotation and not allowed.has(start))
       else panic("a rotation is only needed because some placement needs it")
-    proof conflict_is_real(@course, placements, begins, ends, undone, culprit, allowed)
+    proof conflict_is_real(course, placements, begins, ends, undone, culprit, allowed)
     fail :conflict(placements[min(undone, culprit)], placements[max(undone, culprit)])
   }
 
-  proof cut_has_plan(@course, needed)
-  prove makes_none(@course, plan_of_cut(@course, needed), ends)
+  proof cut_has_plan(course, needed)
+  prove makes_none(course, plan_of_cut(course, needed), ends)
   Request { needed, undoing: ends }
 }
 
@@ -371,35 +383,35 @@ simd fn StablePlans.tenures_of(self, placements: [Placement]) -> (List<Rotation>
 }
 
 // Returns the rotations that a stable plan has to make, if it makes these.
-fn StablePlans.needed_by(self, made: [Rotation]) -> Cut {
-  proved require are_known(@course, made)
-  claim result.is_closed(@course)
+fn needed_by(order: Order, made: [Rotation], course: ProofOnly<Course>) -> Cut {
+  proved require course.has_graph(order.earlier.lists()) and are_known(course, made)
+  claim result.is_closed(course)
   claim every pairing: List<Applicant> {
-    if @rankings().is_stable(pairing) {
-      makes_at_least(@course, pairing, result) == makes_all(@course, pairing, made)
+    if course.rankings.is_stable(pairing) {
+      makes_at_least(course, pairing, result) == makes_all(course, pairing, made)
     }
   } by {
-    plan_follows_paths(self, pairing)
+    plan_follows_paths(course, order.earlier.lists(), pairing)
   }
 
-  proof theory.needs_are_paths(@course, @order.earlier.lists())
-  @order.least_with(made)
+  proof theory.needs_are_paths(course, order.earlier.lists())
+  order.least_with(made)
 }
 
 // Returns the rotations that a stable plan can make, if it makes none of these.
-fn StablePlans.allowed_by(self, unmade: [Rotation]) -> Cut {
-  proved require are_known(@course, unmade)
-  claim result.is_closed(@course)
+fn allowed_by(order: Order, unmade: [Rotation], course: ProofOnly<Course>) -> Cut {
+  proved require course.has_graph(order.earlier.lists()) and are_known(course, unmade)
+  claim result.is_closed(course)
   claim every pairing: List<Applicant> {
-    if @rankings().is_stable(pairing) {
-      makes_at_most(@course, pairing, result) == makes_none(@course, pairing, unmade)
+    if course.rankings.is_stable(pairing) {
+      makes_at_most(course, pairing, result) == makes_none(course, pairing, unmade)
     }
   } by {
-    plan_follows_paths(self, pairing)
+    plan_follows_paths(course, order.earlier.lists(), pairing)
   }
 
-  proof theory.needs_are_paths(@course, @order.earlier.lists())
-  @order.most_without(unmade)
+  proof theory.needs_are_paths(course, order.earlier.lists())
+  order.most_without(unmade)
 }
 
 pub fn StablePlans.rotation_count(self) -> Size { @moves_by_rotation.count() }

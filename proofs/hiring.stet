@@ -261,19 +261,17 @@ proof fn sole_holder_fits(
   }
 }
 
-proof fn plan_follows_paths(plans: StablePlans, pairing: Pairing) {
-  spec edges = plans.order.earlier.lists()
-
-  require plans.rankings().is_stable(pairing)
+proof fn plan_follows_paths(course: Course, edges: Graph, pairing: Pairing) {
+  require course.has_graph(edges), course.rankings.is_stable(pairing)
 
   claim every later in 0..edges.size {
     every earlier in 0..edges.size {
-      if plans.course.makes(pairing, later) and leads_to(edges, later, earlier) {
-        plans.course.makes(pairing, earlier)
+      if course.makes(pairing, later) and leads_to(edges, later, earlier) {
+        course.makes(pairing, earlier)
       }
     }
   } by {
-    theory.paths_are_needed(plans.course, edges, pairing, later, earlier)
+    theory.paths_are_needed(course, edges, pairing, later, earlier)
   }
 }
 
