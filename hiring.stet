@@ -20,6 +20,7 @@ import ./core/rows { Rows }
 import ./core/seats/plan as seated_plan
 import ./core/seats/seats as seating
 import ./core/seats/staffing { Staffing }
+import ./core/seats/stays { Stay, find_candidates, find_stays }
 import ./core/sparse/sparse
 import ./core/stability { Pairing, has_placement }
 import ./core/theory/course as theory { Course, with_moves }

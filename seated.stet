@@ -22,6 +22,9 @@ pub type SeatedPlans {
   pub readonly starting_plan: SeatedPlan,
   moves_by_rotation: Rows<Placement>,
   order: Order,
+  stays: Map<Placement, Stay>,
+  candidates_by_opening: Rows<Applicant>,
+  course: ProofOnly<Course>,
 }
 
 // The lists are as for `StablePlans.new`, and `seats[o]` is how many people opening o may hire.
@@ -47,16 +50,32 @@ pub fn SeatedPlans.new(
   prerequisites =
     find_prerequisites(take movers.shortlists, moves, take found.spans, past, record, source)
 
-  var listed = Rows<Applicant>.new()
-  for ranking in managers { listed.add_row(ranking) }
+  stays = find_stays(jobs, moves)
+  candidates_by_opening = find_candidates(stays, managers)
 
   SeatedPlans {
     applicant_count: applicants.size,
     opening_count: managers.size,
-    starting_plan: seated_plan.plan_of(jobs, listed),
+    starting_plan: seated_plan.plan_of(jobs, candidates_by_opening),
     moves_by_rotation: moves,
     order: Order.new(prerequisites),
+    stays,
+    candidates_by_opening,
+    course: proof_only(record.course),
   }
+}
+
+// Returns everyone who has a seat in the opening in some stable plan, with the manager's favorite
+// first.
+pub fn SeatedPlans.candidates(self, opening: Opening) -> [Applicant] {
+  require Int(opening) < @opening_count
+
+  @candidates_by_opening.row(Int(opening))
+}
+
+// Whether some stable plan gives this applicant a seat in this opening.
+pub fn SeatedPlans.could_fill(self, applicant: Applicant, opening: Opening) -> Bool {
+  @stays.has(Placement { applicant, opening })
 }
 
 pub fn SeatedPlans.rotation_count(self) -> Size { @moves_by_rotation.count() }

@@ -68,3 +68,11 @@ test "too few seats, or too many, leave only one plan" {
   seats = each<List<Size>>([0, 2], [1, 1], [1_000_000_000, 2])
   expect store_with(seats).rotation_count() == 0
 }
+
+test "an opening's candidates are all who ever have a seat there" {
+  plans = store_with([3, 2])
+  expect plans.candidates(0) == [2, 4, 3, 0, 1] and plans.candidates(1) == [0, 1, 2, 3]
+  expect plans.could_fill(3, 0) and not plans.could_fill(5, 0) and not plans.could_fill(4, 1)
+  expect not plans.could_fill(6, 0) and not plans.could_fill(0xffff_ffff, 0xffff_ffff)
+  expect store_with([0, 2]).candidates(0).is_empty()
+}

@@ -62,3 +62,17 @@ test "the graph holds every stable plan once, and no other plan" (seed: Int) {
   expect reached.size == listed.size
   expect Set.of(reached.map(each => each.plan)) == Set.of(listed)
 }
+
+test "an opening's candidates are those who have a seat there in some stable plan" (seed: Int) {
+  rankings = samples.small_with_seats(seed)
+  plans = plans_for(rankings)
+  listed = model.stable_plans(rankings)
+  for opening in all_openings(rankings) {
+    expect plans.candidates(opening) == model.candidates(rankings, listed, opening)
+  }
+
+  for placement in model.all_placements(rankings) {
+    is_possible = listed.any(plan => plan.has(placement))
+    expect plans.could_fill(placement.applicant, placement.opening) == is_possible
+  }
+}
