@@ -78,6 +78,66 @@ pub fn SeatedPlans.could_fill(self, applicant: Applicant, opening: Opening) -> B
   @stays.has(Placement { applicant, opening })
 }
 
+// Returns a stable plan that has all these placements. No other such plan is better for any
+// applicant, or if managers are favored, has a better first hire in any opening, or second, and so
+// on.
+pub fn SeatedPlans.plan_with(self, placements: [Placement], favor: Side = :applicants) -> SeatedPlan
+    fails Refusal {
+  request = @check_request(placements)
+  cut = match favor {
+    :applicants => request.needed
+    :managers => allowed_by(@order, request.undoing, @course)
+  }
+
+  seated_plan.plan_at(@starting_plan, @moves_by_rotation, cut, @candidates_by_opening)
+}
+
+// Returns everyone who has a seat in the opening in some stable plan that has all these placements,
+// with the manager's favorite first.
+pub fn SeatedPlans.candidates_with(
+  self,
+  opening: Opening,
+  placements: [Placement],
+) -> List<Applicant> fails Refusal {
+  require Int(opening) < @opening_count
+
+  request = @check_request(placements)
+  allowed = allowed_by(@order, request.undoing, @course)
+  @candidates_spanning(opening, begun_in: allowed, unended_in: request.needed)
+}
+
+// Returns everyone who has a seat in the opening in every stable plan that has all these
+// placements, with the manager's favorite first.
+pub fn SeatedPlans.sure_hires(self, opening: Opening, placements: [Placement]) -> List<Applicant>
+    fails Refusal {
+  require Int(opening) < @opening_count
+
+  request = @check_request(placements)
+  allowed = allowed_by(@order, request.undoing, @course)
+  @candidates_spanning(opening, begun_in: request.needed, unended_in: allowed)
+}
+
+fn SeatedPlans.candidates_spanning(
+  self,
+  opening: Opening,
+  begun_in: Cut,
+  unended_in: Cut,
+) -> List<Applicant> {
+  @candidates(opening)
+    .filter(applicant => @stays[Placement { applicant, opening }].spans(begun_in, unended_in))
+}
+
+fn SeatedPlans.check_request(self, placements: [Placement]) -> Request fails Refusal {
+  var begins = List<Rotation>(), ends = List<Rotation>()
+  for placement in placements {
+    stay = @stays.get(placement) else fail :never_stable(placement)
+    begins.push(stay.begin)
+    ends.push(stay.end)
+  }
+
+  request_of(@order, placements, begins, ends, @course)
+}
+
 pub fn SeatedPlans.rotation_count(self) -> Size { @moves_by_rotation.count() }
 
 // Returns the placements that a rotation makes. Each applicant takes the opening that the one after

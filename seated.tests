@@ -1,3 +1,6 @@
+import sim
+import tasks
+
 // Six applicants for two openings.
 const choices: List<List<Opening>> = [[0, 1], [0, 1], [1, 0], [1, 0], [0], [0, 1]]
 const favorites: List<List<Applicant>> = [[2, 4, 3, 0, 1, 5], [0, 1, 2, 3, 5]]
@@ -75,4 +78,81 @@ test "an opening's candidates are all who ever have a seat there" {
   expect plans.could_fill(3, 0) and not plans.could_fill(5, 0) and not plans.could_fill(4, 1)
   expect not plans.could_fill(6, 0) and not plans.could_fill(0xffff_ffff, 0xffff_ffff)
   expect store_with([0, 2]).candidates(0).is_empty()
+}
+
+fn left_by(plans: SeatedPlans, request: [Placement]) -> List<List<Applicant>> {
+  [plans.candidates_with(0, request), plans.candidates_with(1, request)]
+}
+
+fn sure_with(plans: SeatedPlans, request: [Placement]) -> List<List<Applicant>> {
+  [plans.sure_hires(0, request), plans.sure_hires(1, request)]
+}
+
+test "with no placements, either side may be favored, and few are sure of a seat" {
+  plans = store_with([3, 2])
+  expect plans.plan_with([]) == plans.starting_plan
+  for_managers = plans.plan_with([], favor: :managers)
+  expect teams(for_managers) == [[2, 4, 3], [0, 1]] and for_managers.opening_of(5) is none
+  expect left_by(plans, []) == [[2, 4, 3, 0, 1], [0, 1, 2, 3]]
+  expect sure_with(plans, []) == [[4], []]
+}
+
+test "a placement leaves fewer candidates, and makes more of them sure" {
+  plans = store_with([3, 2])
+  expect teams(plans.plan_with([place(1, 1)])) == [[4, 3, 0], [1, 2]]
+  expect left_by(plans, [place(1, 1)]) == [[2, 4, 3, 0], [0, 1, 2]]
+  expect sure_with(plans, [place(1, 1)]) == [[4, 3], [1]]
+  expect left_by(plans, [place(1, 0)]) == [[4, 0, 1], [2, 3]]
+}
+
+test "a request may place several people in one opening" {
+  plans = store_with([3, 2])
+  request = [place(0, 0), place(3, 0)]
+  expect teams(plans.plan_with(request, each(Side.all))) == [[4, 3, 0], [1, 2]]
+  expect sure_with(plans, request) == [[4, 3, 0], [1, 2]]
+}
+
+test "every question refuses alike, even a request for more people than seats" {
+  plans = store_with([3, 2])
+  (request, refusal) = each<(List<Placement>, Refusal)>(
+    ([place(4, 0), place(0, 0), place(1, 0), place(3, 0)], :conflict(place(1, 0), place(3, 0))),
+    ([place(3, 0), place(1, 0)], :conflict(place(3, 0), place(1, 0))),
+    ([place(1, 0), place(2, 0), place(5, 1)], :never_stable(place(5, 1))),
+    ([place(6, 0), place(0, 2)], :never_stable(place(6, 0))),
+  )
+
+  expect plans.plan_with(request) fails refusal
+  expect plans.candidates_with(0, request) fails refusal
+  expect plans.sure_hires(0, request) fails refusal
+  expect store_with([0, 2]).plan_with([place(4, 0)]) fails Refusal.never_stable(place(4, 0))
+}
+
+test "one seat each is the same as giving no seats" {
+  (seated, single) = (store_with([1, 1]), StablePlans.new(choices, favorites))
+  expect teams(seated.starting_plan) == [[2], [0]] and sure_with(seated, []) == [[2], [0]]
+  expect single.starting_plan.placements() == seated.starting_plan.placements()
+  expect single.rotation_count() == 0
+  expect single.sure_hires(0, []) == [2] and single.sure_hires(1, []) == [0]
+}
+
+const seated_early: SeatedPlans = store_with([3, 2]) catch _ { panic("its rankings are good") }
+
+test "a constant can hold the plans with seats" {
+  expect seated_early.plan_with([place(1, 1)]).hires(0) == [4, 3, 0]
+}
+
+test "with seats too, a question about an id that doesn't exist panics" {
+  plans = store_with([3, 2])
+  sim.allow_panics(1)
+  question = each(0..8)
+  expect tasks.isolated(() => match question {
+    0 => plans.candidates(2).is_empty()
+    1 => plans.candidates_with(2, [place(5, 1)]).is_empty()
+    2 => plans.sure_hires(2, [place(5, 1)]).is_empty()
+    3 => plans.moves(2).is_empty()
+    4 => plans.prerequisites(2).is_empty()
+    5 => plans.starting_plan.opening_of(6) is none
+    6 => plans.starting_plan.hires(2).is_empty()
+    else => plans.starting_plan.applicant_in(2) is none
+  }) fails tasks.StopReport { .. }
 }

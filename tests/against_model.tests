@@ -81,26 +81,6 @@ test "the graph holds every stable plan once, and no other plan" (seed: Int) {
   expect Set.of(reached.map(each => each.plan)) == Set.of(listed)
 }
 
-// Most placements are drawn from stable plans, so that only their combination is in question.
-fn draw_request(
-  edit rng: random.Rng,
-  rankings: Rankings,
-  listed: [List<Placement>],
-) -> List<Placement> {
-  var request = List<Placement>()
-  for _ in 0..rng.below(5) {
-    pool = if rng.chance(0.1) {
-      model.all_placements(rankings)
-    } else {
-      listed[rng.below(listed.size)]
-    }
-
-    if rng.choice(pool) is some(placement) { request.push(placement) }
-  }
-
-  request
-}
-
 test "placements are honored if any stable plan has them, or refused for a true reason" (
   seed: Int,
 ) {
@@ -109,7 +89,7 @@ test "placements are honored if any stable plan has them, or refused for a true 
   listed = model.stable_plans(rankings)
   var rng = random.stream(seed, 1)
   for _ in 0..30 {
-    request = draw_request(edit rng, rankings, listed)
+    request = model.draw_request(edit rng, rankings, listed)
     fitting = model.plans_with(listed, request)
     chosen = plans.plan_with(request).placements() catch refusal {
       expect fitting.is_empty()
@@ -141,7 +121,7 @@ test "the candidates and sure hires that placements leave are those of their pla
   listed = model.stable_plans(rankings)
   var rng = random.stream(seed, 1)
   for _ in 0..10 {
-    request = draw_request(edit rng, rankings, listed)
+    request = model.draw_request(edit rng, rankings, listed)
     fitting = model.plans_with(listed, request)
     for index in 0..rankings.managers.size {
       opening = Opening(index)

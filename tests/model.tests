@@ -1,5 +1,6 @@
 // The spec's words as slow, plain code. It lists every stable plan, and calls none of the package.
 import hiring { Applicant, Opening, Placement }
+import random
 import ./samples { Rankings }
 
 // Whether the owner of a ranking would rather have `other` than what they have.
@@ -136,6 +137,22 @@ fn complete(
       _ = plan.pop()
     }
   }
+}
+
+// Most placements are drawn from stable plans, so that only their combination is in question.
+pub fn draw_request(
+  edit rng: random.Rng,
+  rankings: Rankings,
+  listed: [List<Placement>],
+) -> List<Placement> {
+  var request = List<Placement>()
+  for _ in 0..rng.below(5) {
+    pool = if rng.chance(0.1) { all_placements(rankings) } else { listed[rng.below(listed.size)] }
+
+    if rng.choice(pool) is some(placement) { request.push(placement) }
+  }
+
+  request
 }
 
 test "the model finds as many plans as Irving and Leather did" {

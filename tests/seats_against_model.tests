@@ -1,5 +1,6 @@
 // Compares the answers for openings with seats to a list of all the stable plans.
-import hiring { Opening, Placement, Rotation, SeatedPlan, SeatedPlans }
+import hiring { Opening, Placement, Refusal, Rotation, SeatedPlan, SeatedPlans }
+import random
 import ./model
 import ./samples { Rankings }
 
@@ -74,5 +75,55 @@ test "an opening's candidates are those who have a seat there in some stable pla
   for placement in model.all_placements(rankings) {
     is_possible = listed.any(plan => plan.has(placement))
     expect plans.could_fill(placement.applicant, placement.opening) == is_possible
+  }
+}
+
+// Whether each opening's first hire, its second, and so on, rank at least as high as in `other`.
+fn suits_managers(rankings: Rankings, chosen: [Placement], other: [Placement]) -> Bool {
+  for opening in all_openings(rankings) {
+    hires = model.hires(rankings, chosen, opening)
+    for at, rival in model.hires(rankings, other, opening) {
+      if model.prefers(rankings.managers[Int(opening)], rival, hires.get(at)) { return false }
+    }
+  }
+
+  true
+}
+
+fn is_true(refusal: Refusal, listed: [List<Placement>], request: [Placement]) -> Bool {
+  first_impossible = request.first_where(one => model.plans_with(listed, [one]).is_empty())
+  match refusal {
+    :never_stable(one) => first_impossible == one
+    :conflict(one, other) => first_impossible is none
+      and model.plans_with(listed, [one, other]).is_empty()
+      and request.find(one) is some(at)
+      and request[at + 1..].has(other)
+  }
+}
+
+test "a request gets the answers of the plans that have it, or a true refusal" (seed: Int) {
+  rankings = samples.small_with_seats(seed)
+  plans = plans_for(rankings)
+  listed = model.stable_plans(rankings)
+  var rng = random.stream(seed, 1)
+  for _ in 0..20 {
+    request = model.draw_request(edit rng, rankings, listed)
+    fitting = model.plans_with(listed, request)
+    plan = plans.plan_with(request) catch refusal {
+      expect is_true(refusal, listed, request)
+      expect plans.candidates_with(0, request) fails refusal
+      expect plans.sure_hires(0, request) fails refusal
+      continue
+    }
+
+    for_applicants = read_plan(rankings, plan)
+    for_managers = read_plan(rankings, plans.plan_with(request, favor: :managers))
+    expect fitting.has(for_applicants) and fitting.has(for_managers)
+    expect fitting.all(other => model.no_applicant_prefers(rankings, other, for_applicants))
+    expect fitting.all(other => suits_managers(rankings, for_managers, other))
+    for opening in all_openings(rankings) {
+      expect plans.candidates_with(opening, request) == model.candidates(rankings, fitting, opening)
+      expect plans.sure_hires(opening, request) == model.sure_hires(rankings, fitting, opening)
+    }
   }
 }

@@ -1,6 +1,8 @@
 // One hiring plan for openings that have seats, which can be read from either side.
-import ../ids { Applicant, Opening, Placement, nowhere }
+import ../ids { Applicant, Opening, Placement, Rotation, nowhere }
+import ../order { Cut }
 import ../rows { Rows }
+import ./staffing { make_moves }
 
 pub type SeatedPlan {
   // Each applicant's opening, or `nowhere`.
@@ -16,8 +18,8 @@ pub SeatedPlan is Equal {
   }
 }
 
-// Each row of `candidates` has at least an opening's hires, in its manager's order. This isn't a
-// method, so that the package's users can't make a plan.
+// Each row of `candidates` has at least an opening's hires, in its manager's order. These two
+// aren't methods, so that the package's users can't make a plan.
 pub fn plan_of(take openings: List<Opening>, candidates: Rows<Applicant>) -> SeatedPlan {
   var hires_by_opening = Rows<Applicant>.with_room(openings.size)
   for index in 0..candidates.count() {
@@ -29,6 +31,21 @@ pub fn plan_of(take openings: List<Opening>, candidates: Rows<Applicant>) -> Sea
   }
 
   SeatedPlan { openings, hires_by_opening }
+}
+
+// Returns the stable plan that makes just the cut's rotations.
+pub fn plan_at(
+  start: SeatedPlan,
+  moves: Rows<Placement>,
+  cut: Cut,
+  candidates: Rows<Applicant>,
+) -> SeatedPlan {
+  var openings = copy start.openings
+  for rotation in 0..moves.count() {
+    if cut.has(Rotation(rotation)) { make_moves(edit openings, moves.row(rotation)) }
+  }
+
+  plan_of(openings, candidates)
 }
 
 // Returns none if the applicant isn't hired.

@@ -1,10 +1,17 @@
 // Every placement that some stable plan has, when openings have seats, and how long it lasts.
 import ../ids { Applicant, Opening, Placement, Rotation, no_rotation, nowhere }
+import ../order { Cut }
 import ../rows { Rows }
 import ./staffing { make_moves }
 
 // The rotations that begin and end a placement. It may be there from the start, or to the last.
 pub data Stay { begin: Rotation = no_rotation, end: Rotation = no_rotation }
+
+// Whether it has begun in one cut's plan, and hasn't ended in the other's.
+pub fn Stay.spans(self, begun_in: Cut, unended_in: Cut) -> Bool {
+  (@begin == no_rotation or begun_in.has(@begin))
+    and (@end == no_rotation or not unended_in.has(@end))
+}
 
 // `jobs` has each applicant's opening in the starting plan.
 pub fn find_stays(take jobs: List<Opening>, moves: Rows<Placement>) -> Map<Placement, Stay> {
