@@ -93,16 +93,26 @@ pub fn shuffled(edit rng: random.Rng, applicant_count: Size, opening_count: Size
 
 // Each of n applicants lists a few of n openings, whose managers rank just those who applied.
 pub fn short_lists(edit rng: random.Rng, n: Size, length: Size) -> Rankings {
-  require length <= n
+  Rankings { ..warehouses(edit rng, n, n, length), given_seats: none }
+}
 
-  var applicants = List.filled(n, List<Opening>()), managers = List.filled(n, List<Applicant>())
+// The same, but with `opening_count` openings that share n seats evenly.
+pub fn warehouses(edit rng: random.Rng, n: Size, opening_count: Size, length: Size) -> Rankings {
+  require length <= opening_count
+
+  var applicants = List.filled(n, List<Opening>())
+  var managers = List.filled(opening_count, List<Applicant>())
   for a, edit list in applicants {
-    while list.size < length { list.push_unique(Opening(rng.below(n))) }
+    while list.size < length { list.push_unique(Opening(rng.below(opening_count))) }
     for opening in list { managers[Int(opening)].push(Applicant(a)) }
   }
 
   for edit list in managers { rng.shuffle(edit list) }
-  Rankings { applicants, managers }
+  Rankings {
+    applicants,
+    managers,
+    given_seats: List<Size>.filled(opening_count, n / opening_count),
+  }
 }
 
 // Each of n applicants lists all the openings at their own store, whose managers list them all.
