@@ -24,6 +24,7 @@ import ./core/seats/stays { Stay, find_candidates, find_stays }
 import ./core/sparse/sparse
 import ./core/stability { Pairing, has_placement }
 import ./core/theory/course as theory { Course, with_moves }
+import ./core/theory/opposition
 import ./core/theory/origin { Origin }
 
 part seated, proofs/hiring
@@ -89,6 +90,7 @@ pub type StablePlans {
       @rankings().suits_applicants(@starting_plan.pairing(), other)
     }
   }
+  claim @rankings().has_single_seats()
   claim @applicant_count == @rankings().applicants.size
     and @opening_count == @rankings().managers.size
   // Every table records the same course of rotations.
@@ -129,7 +131,7 @@ fn StablePlans.of<W: Width>(
   given: ProofOnly<Rankings>,
 ) -> StablePlans {
   proved require Origin.of(given, roster).gave(movers) and roster.is_for(given)
-  proved require roster.has_all() or not is_dense
+  proved require given.has_single_seats() and (roster.has_all() or not is_dense)
   claim result.rankings() == given
 
   source: ProofOnly<Origin> = proof_only(Origin.of(given, roster))
@@ -281,6 +283,7 @@ pub fn StablePlans.sure_hires(self, opening: Opening, placements: [Placement]) -
 
   // Every stable plan fills the same openings, so an only candidate can't lose it to a vacancy.
   candidates = @candidates_with(opening, placements)
+  proof only_candidate_is_sure(@course, placements, opening, candidates)
   if candidates.size == 1 { candidates } else { candidates[..0] }
 }
 
@@ -326,6 +329,7 @@ fn StablePlans.check_request(self, placements: [Placement]) -> Request fails Ref
 
   (begins, ends) = @tenures_of(placements)
   proof tenures_decide(@course, placements, begins, ends)
+  proof conflicts_are_true(@course, placements, begins, ends)
   request_of(@order, placements, begins, ends, @course)
 }
 
@@ -338,12 +342,25 @@ fn request_of(
   take ends: List<Rotation>,
   course: ProofOnly<Course>,
 ) -> Request fails Refusal {
+  proved require course.has_graph(order.earlier.lists())
+    and begins.size == ends.size == placements.size
+  proved require are_known(course, begins) and are_known(course, ends)
+  claim if succeeds { result.is_for(course, begins, old ends) }
+  claim if fails refusal {
+    any undone in 0..placements.size {
+      any culprit in 0..placements.size {
+        refusal == :conflict(placements[min(undone, culprit)], placements[max(undone, culprit)])
+          and rules_out(course, (old ends)[undone], begins[culprit])
+      }
+    }
+  }
+
   needed = needed_by(order, begins, course)
   if ends.find_where(end => end != no_rotation and needed.has(end)) is some(undone) {
     allowed = allowed_by(order, [ends[undone]], course)
     culprit = begins.find_where(start => start != no_rotation and not allowed.has(start))
       else panic("a rotation is only needed because some placement needs it")
-    proof conflict_is_real(course, placements, begins, ends, undone, culprit, allowed)
+    proof conflict_is_real(course, ends[undone], begins[culprit], allowed)
     fail :conflict(placements[min(undone, culprit)], placements[max(undone, culprit)])
   }
 

@@ -27,6 +27,7 @@ pub fn find_checkpoints(
 ) -> List<Checkpoint> {
   spec source = Origin.of(course.rankings, roster)
   proved require source.is_sound()
+    and course.rankings.has_single_seats()
     and roster.is_for(course.rankings)
     and source.numbers(course, moves.lists())
   claim are_stages(result, course) and result.first()?.made == 0
@@ -73,6 +74,7 @@ pub fn plan_at(
   course: ProofOnly<Course>,
 ) -> Plan {
   proved require course.is_whole()
+    and course.rankings.has_single_seats()
     and are_stages(checkpoints, course)
     and moves.lists() == course.rotations
   proved require cut.is_closed(course)

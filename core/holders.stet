@@ -35,7 +35,7 @@ pub type Holders {
   claim are_positions(@positions.lists(), @listed, @listed.size)
   claim are_contested(@contested, @source, @course)
   claim if @pairs is some(pairs) {
-    has_everyone(@source) and are_pairs(pairs, @positions.items, @listed, @source.start.size)
+    @source.has_everyone() and are_pairs(pairs, @positions.items, @listed, @source.start.size)
   }
 
 pub spec fn Holders.is_for(self, roster: Roster) -> Bool {

@@ -2,7 +2,7 @@
 import ./ids { Applicant, Opening, Placement, nobody, nowhere, unranked }
 import ./pages { Pages }
 import ./stability { Pairing, has_placement, hires_nobody_twice, job_of }
-import ./theory/rotation { is_circle, is_result, is_shuffle, previous_around }
+import ./theory/rotation { circle_is_shuffle, is_circle, is_result, is_shuffle, previous_around }
 
 part proofs/plan
 

@@ -10,12 +10,12 @@
 import ./ids { Applicant, Opening, Placement, nobody, nowhere, unranked }
 import ./market { Choice, Holder, Market, Roster, Width }
 import ./rows { Rows }
-import ./seats/staffing { Staffing, make_moves }
-import ./stability { Pairing, Rankings, job_of }
+import ./seats/staffing { Staffing, as_jobs, make_moves }
+import ./stability { Pairing, Rankings, job_is_best_offer }
 import ./theory/course { Course }
 import ./theory/opposition { is_ceiling, is_next, stops_within }
 import ./theory/origin { Origin }
-import ./theory/rotation { are_apart, is_circle, is_rotation, next_around }
+import ./theory/rotation { are_apart, is_circle, is_rotation, next_around, successor }
 
 part proofs/rotations
 
@@ -98,7 +98,7 @@ pub fn find_rotations<W: Width>(
   take staffing: Staffing?,
   source: ProofOnly<Origin>,
 ) -> Found<W> {
-  proved require source.gave(market)
+  proved require source.gave(market) and has_jobs(staffing, source, source.start)
   claim result.is_from(source, market.shortlists.lists()) and result.course.is_whole()
 
   var search = Search {
@@ -252,11 +252,12 @@ fn Search.rotate(edit self, first: Applicant) {
   start = @path.find_last(first) else panic("first is on the path")
   spec moves = @path[start..].map(applicant => @move_of(applicant))
   proof circle_is_rotation(self, start, moves)
+  first_move = @found.moves.items.size
   @move_all(start, proof_only(moves))
   spec moved = self
   @found.moves.end_row()
   if edit @staffing is some(staffing) {
-    make_moves(edit staffing.jobs, @found.moves.row(@found.moves.count() - 1))
+    make_moves(edit staffing.jobs, @found.moves.items[first_move..])
   }
 
   @found.course = proof_only(@found.course.then(@source.placements(moves)))
@@ -271,7 +272,9 @@ inline fn Search.move_all(edit self, start: Size, moves: ProofOnly<[Placement]>)
   proved require are_apart(moves) and @holders.size == @ranks.size
   claim @has_moved(old self, moves, moves.size)
 
-  for applicant in @path[start..] {
+  for at, applicant in @path[start..] {
+    invariant @has_moved(old self, moves, at)
+
     edit mover = @movers[Int(applicant)]
     Choice { opening, rank } = mover.shortlist[mover.passed]
     var holder = Holder { applicant, rank: rank.unpack() }

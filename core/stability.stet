@@ -3,7 +3,18 @@ import ./ids { Applicant, Opening, Placement, nobody, unranked }
 
 part proofs/stability
 
-pub spec data Rankings { applicants: [List<Opening>], managers: [List<Applicant>] }
+// Without `seats`, every opening has one.
+pub spec data Rankings {
+  applicants: [List<Opening>],
+  managers: [List<Applicant>],
+  seats: [Size]? = none,
+}
+
+pub spec fn Rankings.has_single_seats(self) -> Bool { @seats is none }
+
+pub spec fn Rankings.seats_in(self, opening: Int) -> Int {
+  if @seats is some(counts) { Int(counts.get(opening) else 0) } else { 1 }
+}
 
 // Whether no list has an unknown or repeated id.
 pub spec fn Rankings.are_valid(self) -> Bool {
@@ -36,7 +47,8 @@ pub spec fn has_no_repeats<T: Plain + Equal>(ranking: [T]) -> Bool {
   }
 }
 
-// Who fills each opening, or `nobody`.
+// Who holds each opening, or `nobody`. With several seats, that's its least favorite hire, or
+// `nobody` while any seat is empty. The holders decide who has the other seats.
 pub type Pairing = [Applicant]
 
 // Where an id is on a list, with 0 for the favorite. Whatever is left off is `unranked`.
@@ -44,14 +56,16 @@ pub spec fn place_on<T: Plain + Equal>(ranking: [T], id: T) -> Int {
   min(ranking.find(id) else Int(unranked), Int(unranked))
 }
 
-// Where an opening's manager puts an applicant.
+// Where an opening's manager puts an applicant. One who has no seats might as well list nobody.
 pub spec fn Rankings.rank(self, opening: Int, applicant: Applicant) -> Int {
   opaque
 
   claim 0 <= result <= unranked
-  claim if result < unranked { applicant != nobody and 0 <= opening < @managers.size }
+  claim if result < unranked {
+    applicant != nobody and 0 <= opening < @managers.size and @seats_in(opening) > 0
+  }
 
-  if applicant == nobody { return unranked }
+  if applicant == nobody or @seats_in(opening) == 0 { return unranked }
   place_on(@managers.get(opening) else [], applicant)
 }
 
@@ -72,7 +86,7 @@ pub spec fn Rankings.wish(self, applicant: Applicant, opening: Int) -> Int {
   place_on(@applicants.get(Int(applicant)) else [], Opening(id))
 }
 
-// Returns -1, which nobody wishes for, if the applicant isn't hired.
+// The opening that an applicant holds, or else -1, which nobody wishes for.
 pub spec fn job_of(pairing: Pairing, applicant: Applicant) -> Int {
   opaque
 
@@ -93,13 +107,84 @@ pub spec fn Rankings.list_each_other(self, applicant: Applicant, opening: Int) -
   @wish(applicant, opening) < unranked and @rank(opening, applicant) < unranked
 }
 
+// Whether they list each other, and the applicant ranks at least as high as the opening's holder.
+pub spec fn Rankings.admits(self, pairing: Pairing, applicant: Applicant, opening: Int) -> Bool {
+  0 <= opening < pairing.size
+    and @list_each_other(applicant, opening)
+    and @rank(opening, applicant) <= @rank(opening, pairing[opening])
+}
+
+// Whether `job` is the applicant's favorite of the openings that admit them, or -1 if none does.
+pub spec fn Rankings.is_best_offer(self, pairing: Pairing, applicant: Applicant, job: Int) -> Bool {
+  (job == -1 or @admits(pairing, applicant, job)) and every opening in 0..pairing.size {
+    not @admits(pairing, applicant, opening) or @wish(applicant, job) <= @wish(applicant, opening)
+  }
+}
+
+// Where an applicant works, or -1. With seats, whoever isn't a holder takes their best offer.
+pub spec fn Rankings.job(self, pairing: Pairing, applicant: Applicant) -> Int {
+  opaque
+
+  claim -1 <= result < pairing.size
+  claim if applicant == nobody {
+    result == -1
+  } else if @has_single_seats() or job_of(pairing, applicant) != -1 {
+    result == job_of(pairing, applicant)
+  } else {
+    @is_best_offer(pairing, applicant, result)
+  }
+
+  if applicant == nobody { return -1 }
+  held = job_of(pairing, applicant)
+  if @has_single_seats() or held != -1 {
+    held
+  } else {
+    @best_offer(pairing, applicant, pairing.size)
+  }
+}
+
+// Each applicant's opening, or -1.
+pub type Jobs = [Int]
+
+pub spec fn job_in(jobs: Jobs, applicant: Applicant) -> Int { jobs.get(Int(applicant)) else -1 }
+
+pub spec fn headcount(jobs: Jobs, opening: Int) -> Int {
+  opaque
+
+  claim result >= 0 and (result > 0) == jobs.has(opening)
+
+  jobs.count(job => job == opening)
+}
+
+pub spec fn Rankings.jobs(self, pairing: Pairing) -> Jobs {
+  opaque
+
+  claim result.size == min(@applicants.size, unranked)
+  claim every index, job in result { job == @job(pairing, Applicant(index)) }
+
+  range_list(0, min(@applicants.size, unranked)).map(index => @job(pairing, Applicant(index)))
+}
+
+// Whether each opening with a holder is exactly full, and each other has an empty seat, or no
+// seats.
+pub spec fn Rankings.fills_seats(self, pairing: Pairing, jobs: Jobs) -> Bool {
+  opaque
+  every opening, holder in pairing {
+    if holder == nobody {
+      headcount(jobs, opening) < max(@seats_in(opening), 1)
+    } else {
+      headcount(jobs, opening) == @seats_in(opening)
+    }
+  }
+}
+
 pub spec fn Rankings.applicant_would_rather(
   self,
   pairing: Pairing,
   applicant: Applicant,
   opening: Int,
 ) -> Bool {
-  @wish(applicant, opening) < @wish(applicant, job_of(pairing, applicant))
+  @wish(applicant, opening) < @wish(applicant, @job(pairing, applicant))
 }
 
 pub spec fn Rankings.manager_would_rather(
@@ -116,6 +201,7 @@ pub spec fn Rankings.manager_would_rather(
 pub spec fn Rankings.is_stable(self, pairing: Pairing) -> Bool {
   pairing.size == @managers.size
     and hires_nobody_twice(pairing)
+    and (@has_single_seats() or @fills_seats(pairing, @jobs(pairing)))
     and (every opening, holder in pairing { holder == nobody or @list_each_other(holder, opening) })
     and every applicant: Applicant {
       every opening in 0..pairing.size {
@@ -178,7 +264,8 @@ pub proof fn stable_plan_does_no_harm(
   spec favorites = rankings.managers[Int(opening)]
   spec holder = pairing[Int(opening)]
 
-  require rankings.is_stable(pairing), Int(opening) < rankings.managers.size
+  require rankings.has_single_seats(), rankings.is_stable(pairing)
+  require Int(opening) < rankings.managers.size
   require Int(applicant) < rankings.applicants.size < unranked,
     choices.size < unranked,
     favorites.size < unranked

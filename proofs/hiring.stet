@@ -44,6 +44,21 @@ spec fn are_known(course: Course, rotations: [Rotation]) -> Bool {
   every rotation in rotations { rotation == no_rotation or Int(rotation) < course.size() }
 }
 
+// Whether it stands for the plans that make all of `begins` and none of `ends`, and there are some.
+spec fn Request.is_for(self, course: Course, begins: [Rotation], ends: [Rotation]) -> Bool {
+  @needed.is_closed(course)
+    and @undoing == ends
+    and course.rankings.is_stable(plan_of_cut(course, @needed))
+    and plan_of_cut(course, @needed).size < unranked
+    and makes_all(course, plan_of_cut(course, @needed), begins)
+    and makes_none(course, plan_of_cut(course, @needed), @undoing)
+    and every pairing: List<Applicant> {
+      if course.rankings.is_stable(pairing) {
+        makes_at_least(course, pairing, @needed) == makes_all(course, pairing, begins)
+      }
+    }
+}
+
 spec fn Request.stands_for(self, course: Course, placements: [Placement]) -> Bool {
   @needed.is_closed(course)
     and are_known(course, @undoing)
@@ -113,32 +128,52 @@ proof fn tenures_decide(
   }
 }
 
-proof fn conflict_is_real(
+// Whether no stable plan makes `begin` without also making `end`.
+spec fn rules_out(course: Course, end: Rotation, begin: Rotation) -> Bool {
+  opaque
+  every pairing: List<Applicant> {
+    not (course.rankings.is_stable(pairing) and course.is_during(pairing, begin, end))
+  }
+}
+
+proof fn conflict_is_real(course: Course, end: Rotation, begin: Rotation, allowed: Cut) {
+  require Int(begin) < course.size(), begin != no_rotation, not allowed.holds(Int(begin))
+  require every pairing: List<Applicant> {
+    if course.rankings.is_stable(pairing) {
+      makes_at_most(course, pairing, allowed) == makes_none(course, pairing, [end])
+    }
+  }
+
+  claim rules_out(course, end, begin)
+}
+
+proof fn conflicts_are_true(
   course: Course,
   placements: [Placement],
   begins: [Rotation],
   ends: [Rotation],
-  undone: Int,
-  culprit: Int,
-  allowed: Cut,
 ) {
   require course.is_whole(), are_tenures(course, placements, begins, ends, placements.size)
-  require 0 <= undone < placements.size, 0 <= culprit < placements.size
-  require begins[culprit] != no_rotation, not allowed.holds(Int(begins[culprit]))
-  require every pairing: List<Applicant> {
-    if course.rankings.is_stable(pairing) {
-      makes_at_most(course, pairing, allowed) == makes_none(course, pairing, [ends[undone]])
-    }
-  }
-
-  claim every pairing: List<Applicant> {
-    if course.rankings.is_stable(pairing) {
-      not (has_placement(pairing, placements[undone])
-        and has_placement(pairing, placements[culprit]))
+  claim every undone, one in placements {
+    every culprit, other in placements {
+      if rules_out(course, ends[undone], begins[culprit]) {
+        every pairing: List<Applicant> {
+          not (course.rankings.is_stable(pairing)
+            and has_placement(pairing, one)
+            and has_placement(pairing, other))
+        }
+      }
     }
   } by {
-    theory.tenure_decides(course, pairing, placements[undone], begins[undone], ends[undone])
-    theory.tenure_decides(course, pairing, placements[culprit], begins[culprit], ends[culprit])
+    prove every pairing: List<Applicant> {
+      not (course.rankings.is_stable(pairing)
+        and has_placement(pairing, one)
+        and has_placement(pairing, other))
+    } by {
+      theory.tenure_decides(course, pairing, one, begins[undone], ends[undone])
+      theory.tenure_decides(course, pairing, other, begins[culprit], ends[culprit])
+      unfold rules_out(course, ends[undone], begins[culprit])
+    }
   }
 }
 
@@ -261,6 +296,49 @@ proof fn sole_holder_fits(
   }
 }
 
+proof fn only_candidate_is_sure(
+  course: Course,
+  placements: [Placement],
+  opening: Opening,
+  candidates: [Applicant],
+) {
+  spec rankings = course.rankings
+
+  require rankings.allow(placements), rankings.are_best_first(Int(opening), candidates)
+  require every applicant: Applicant {
+    candidates.has(applicant) == rankings.allow(placements + [Placement { applicant, opening }])
+  }
+
+  claim every applicant: Applicant {
+    rankings.ensure(placements, Placement { applicant, opening }) == (candidates == [applicant])
+  } by {
+    placement = Placement { applicant, opening }
+    if candidates == [applicant] {
+      prove rankings.allow(placements + [placement])
+      prove every pairing: List<Applicant> {
+        if rankings.honors(pairing, placements) { has_placement(pairing, placement) }
+      } by {
+        prove every other: List<Applicant> {
+          if rankings.honors(other, placements + [placement]) { pairing[Int(opening)] != nobody }
+        } by {
+          opposition.headcounts_stay(rankings, pairing, other, Int(opening))
+        }
+
+        held = Placement { applicant: pairing[Int(opening)], opening }
+        prove rankings.honors(pairing, placements + [held])
+        prove candidates.has(held.applicant)
+      }
+    } else if rankings.ensure(placements, placement) {
+      prove rankings.allow(placements + [placement])
+      prove every other in candidates { other == applicant } by {
+        prove rankings.allow(placements + [Placement { applicant: other, opening }])
+      }
+
+      prove candidates.size == 1 by { prove candidates.size < 2 or candidates[0] != candidates[1] }
+    }
+  }
+}
+
 proof fn plan_follows_paths(course: Course, edges: Graph, pairing: Pairing) {
   require course.has_graph(edges), course.rankings.is_stable(pairing)
 
@@ -284,7 +362,11 @@ proof fn moves_follow_course(plans: StablePlans, chosen: [Bool], count: Int) {
   decreases count
   claim plans.after(chosen[..count]) == plans.course.plan_for(chosen, count)
 
-  if count > 0 { moves_follow_course(plans, chosen, count - 1) }
+  if count > 0 {
+    moves_follow_course(plans, chosen, count - 1)
+    before = plans.course.plan_for(chosen, count - 1)
+    theory.movers_become_holders(plans.rankings(), before, plans.course.rotations[count - 1])
+  }
 }
 
 proof fn choice_has_plan(plans: StablePlans, chosen: [Bool]) {

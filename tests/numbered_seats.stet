@@ -26,6 +26,9 @@ fn Numbered.hires(self, opening: Opening, favor: Side) -> List<Applicant> {
 
 // Whether the applicants can all be given seats, in any way that agrees with those already chosen.
 fn Numbered.allows(self, request: [Placement], chosen: [Placement] = []) -> Bool {
+  // allow(deep-input): it goes one level down for each placement, and there are at most three.
+  decreases request.size
+
   _ = @plans.plan_with(chosen) catch _ { return false }
   Placement { applicant, opening } = request.first() else return true
   @seats_of[Int(opening)].any(seat => {
@@ -72,7 +75,10 @@ fn compare_request(edit rng: random.Rng, plans: SeatedPlans, numbered: Numbered)
     return
   }
 
-  expected = plans.candidates(opening)
-    .filter(applicant => numbered.allows(request + [Placement { applicant, opening }]))
+  expected = plans.candidates(opening).filter(applicant => numbered.allows([
+    request[0],
+    request[1],
+    Placement { applicant, opening },
+  ]))
   check(left == expected, "the candidates that are left")
 }

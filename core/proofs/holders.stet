@@ -189,13 +189,6 @@ spec fn are_contested(contested: Bits, source: Origin, course: Course) -> Bool {
   }
 }
 
-spec fn has_everyone(source: Origin) -> Bool {
-  source.applicants.size == source.rankings.applicants.size
-    and source.openings.size == source.start.size
-    and (every number, id in source.applicants { id == number })
-    and every number, id in source.openings { id == number }
-}
-
 spec fn key_of(placement: Placement, opening_count: Int) -> Int {
   opaque
   Int(placement.applicant) * opening_count + Int(placement.opening)
@@ -240,7 +233,7 @@ pub spec fn Holders.are_placed_from(
 pub proof fn moves_are_arrivals<W: Width>(found: Found<W>, source: Origin) {
   spec moves = found.moves.items
 
-  require source.is_sound(), found.has_changes(source)
+  require source.is_sound(), source.rankings.has_single_seats(), found.has_changes(source)
 
   claim are_arrivals(moves, source, found.course)
 

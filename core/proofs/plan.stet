@@ -46,15 +46,6 @@ spec fn left_by(moves: [Placement]) -> [Placement] {
   })
 }
 
-proof fn circle_is_shuffle(before: Pairing, moves: [Placement]) {
-  require is_circle(before, moves)
-  claim is_shuffle(before, moves)
-
-  prove every at, move in moves {
-    before.get(Int(moves[previous_around(at, moves.size)].opening)) == move.applicant
-  }
-}
-
 proof fn undoing_is_shuffle(before: Pairing, moves: [Placement], after: Pairing) {
   spec left = left_by(moves)
 

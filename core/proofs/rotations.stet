@@ -12,7 +12,10 @@ pub spec fn is_span<W: Width>(
   opaque
   shortlist.get(span.to.unpack()) is some(choice)
     and choice.opening.unpack() == u32(move.opening)
-    and choice.rank.unpack() == span.rank.unpack()
+    and span.rank.unpack() == source.rankings.rank(
+      source.opening_in(choice),
+      successor(source.rankings, before, source.placement(move)),
+    )
     and has_left_behind(source, before, move.applicant, shortlist, span.from.unpack())
 }
 
@@ -31,6 +34,17 @@ pub spec fn has_left_behind<W: Width>(
       source.applicant(number),
       source.opening_in(choice),
     )
+  }
+}
+
+// Whether there's a staffing just when it's needed, and it has the pairing's jobs.
+pub spec fn has_jobs(staffing: Staffing?, source: Origin, pairing: Pairing) -> Bool {
+  if staffing is some(known) {
+    source.has_everyone()
+      and known.is_for(source.rankings)
+      and as_jobs(known.jobs) == source.rankings.jobs(pairing)
+  } else {
+    source.rankings.has_single_seats()
   }
 }
 
@@ -55,6 +69,7 @@ spec fn Search.is_sound(self) -> Bool {
     and @source.has_all_unsettled(@now())
     and @source.rankings.is_stable(@now())
     and @source.rankings.suits_managers(@now(), @source.start)
+    and has_jobs(@staffing, @source, @now())
     and @holders.size == @ranks.size == @source.openings.size
     and @movers.size == @shortlists.size == @source.applicants.size
     and (every number, holder in @holders {
@@ -73,12 +88,16 @@ spec fn Search.knows_way(self, number: Applicant, mover: Mover<W>) -> Bool {
 }
 
 spec fn Search.is_stuck(self, number: Applicant) -> Bool {
-  holds_only_ceilings(@source.rankings, @now(), @source.applicant(number))
+  is_at_ceiling(@source.rankings, @now(), @source.applicant(number))
 }
 
-spec fn holds_only_ceilings(rankings: Rankings, pairing: Pairing, applicant: Applicant) -> Bool {
+// Whether the applicant's opening can do no better, or for `nobody`, whether no vacant one can.
+spec fn is_at_ceiling(rankings: Rankings, pairing: Pairing, applicant: Applicant) -> Bool {
   opaque
-  every opening, holder in pairing { holder != applicant or is_ceiling(rankings, opening, holder) }
+  every opening, holder in pairing {
+    (holder != applicant and rankings.job(pairing, applicant) != opening)
+      or is_ceiling(rankings, opening, holder)
+  }
 }
 
 spec fn is_closed<W: Width>(choice: Choice<W>, ranks: [u32]) -> Bool {
@@ -148,13 +167,30 @@ spec fn Search.has_made(self, before: Search<W>, move: Placement, span: Span<W>)
     and was.shortlist.get(was.passed) is some(choice)
     and identical(mover.shortlist, was.shortlist)
     and mover.held == was.passed
-    and mover.passed == was.passed + 1
     and mover.status == :waiting
-    and @holders.get(Int(move.opening)) == move.applicant
-    and @ranks.get(Int(move.opening)) == choice.rank.unpack()
+    and @holders.get(Int(move.opening)) is some(applicant)
+    and @ranks.get(Int(move.opening)) is some(rank)
+    and mover.passed == was.passed + Int(applicant == move.applicant)
+    and before.brings_in(move, choice.rank.unpack(), Holder { applicant, rank })
     and span.from.unpack() == was.held
     and span.to.unpack() == was.passed
-    and span.rank.unpack() == choice.rank.unpack()
+    and span.rank.unpack() == rank
+}
+
+// Whether this is who holds the opening after a move by someone with that rank there.
+spec fn Search.brings_in(self, move: Placement, rank: u32, holder: Holder) -> Bool {
+  newcomer = Holder { applicant: move.applicant, rank }
+  known = @staffing else return holder == newcomer
+  @ranks.get(Int(move.opening)) is some(old_rank)
+    and known.is_next_holder(move.opening, newcomer, old_rank, holder)
+}
+
+// Whether `after` is `before` with these moves made.
+spec fn has_restaffed(after: Staffing?, before: Staffing?, moves: [Placement]) -> Bool {
+  was = before else return after is none
+  after is some(now)
+    and now.managers == was.managers
+    and as_jobs(now.jobs) == rotation.moved(as_jobs(was.jobs), moves)
 }
 
 proof fn passed_are_closed<W: Width>(search: Search<W>, number: Applicant, at: Int) {
@@ -187,15 +223,26 @@ proof fn no_choice_is_stuck<W: Width>(search: Search<W>, number: Applicant) {
 
   (rankings, now, applicant) =
     (search.source.rankings, search.now(), search.source.applicant(number))
-  job = job_of(now, applicant)
+  job = rankings.job(now, applicant)
   unfold search.source.is_shortlist(applicant, shortlist)
+
+  // Someone who isn't a holder would still have their own opening as a choice.
+  job_is_best_offer(rankings, now, applicant)
+  prove every count: u32 {
+    if stops_within(rankings, applicant, count) {
+      job == -1 or rankings.wish(applicant, job) < count
+    }
+  }
+
+  prove not opposition.is_open(rankings, now, applicant, job)
+  prove job == -1 or now[job] == applicant
   prove every other: List<Applicant> {
     if rankings.is_stable(other) { not opposition.gains(rankings, now, other, job) }
   } by {
     opposition.holder_moves_down(rankings, now, other, job)
     prove every count: u32 {
       if stops_within(rankings, applicant, count) {
-        rankings.wish(applicant, job_of(other, applicant)) < count
+        rankings.wish(applicant, rankings.job(other, applicant)) < count
       }
     }
   }
@@ -203,7 +250,7 @@ proof fn no_choice_is_stuck<W: Width>(search: Search<W>, number: Applicant) {
 
 proof fn vacancies_stay(rankings: Rankings, pairing: Pairing) {
   require rankings.is_stable(pairing)
-  claim holds_only_ceilings(rankings, pairing, nobody)
+  claim is_at_ceiling(rankings, pairing, nobody)
 
   prove every opening, holder in pairing {
     if holder == nobody { is_ceiling(rankings, opening, holder) }
@@ -222,8 +269,13 @@ proof fn path_is_stuck<W: Width>(search: Search<W>, end: Applicant, at: Int) {
   applicant = source.applicant(search.path[at])
   next = source.opening_in(mover.shortlist[mover.passed])
   passed_are_closed(search, search.path[at], mover.passed)
-  if now.has(applicant) {
-    opposition.ceiling_spreads(source.rankings, now, job_of(now, applicant), next)
+  job = source.rankings.job(now, applicant)
+  job_is_best_offer(source.rankings, now, applicant)
+  prove job >= 0 and is_ceiling(source.rankings, next, now[next])
+  if now[job] == applicant {
+    opposition.ceiling_spreads(source.rankings, now, job, next)
+  } else {
+    prove next == job
   }
 }
 
@@ -259,6 +311,39 @@ proof fn circle_is_rotation<W: Width>(search: Search<W>, start: Int, moves: [Pla
   }
 }
 
+proof fn holder_is_successor<W: Width>(before: Search<W>, move: Placement, holder: Holder) {
+  spec source = before.source
+  spec made = source.placement(move)
+  spec opening = source.opening(Int(move.opening))
+  spec rank = source.rankings.rank(opening, made.applicant)
+
+  require before.is_sound(),
+    Int(move.opening) < before.holders.size,
+    Int(move.applicant) < before.movers.size
+  require source.rankings.manager_would_rather(before.now(), made.applicant, opening)
+  require before.brings_in(move, u32(rank), holder)
+
+  claim Int(holder.applicant) < before.movers.size
+  claim source.applicant(holder.applicant) == successor(source.rankings, before.now(), made)
+  claim holder.rank == source.rankings.rank(opening, source.applicant(holder.applicant))
+
+  if before.staffing is some(known) {
+    prove made == move
+    newcomer = Holder { applicant: move.applicant, rank: u32(rank) }
+    old_rank = before.ranks[Int(move.opening)]
+    prove source.is_holder(
+      before.now(),
+      Int(move.opening),
+      before.holders[Int(move.opening)],
+      old_rank,
+    )
+    staffing.next_holder_succeeds(source.rankings, known, move.opening, newcomer, old_rank, holder)
+    next = successor(source.rankings, before.now(), made)
+    prove holder.rank == source.rankings.rank(opening, next)
+    prove holder.applicant == next
+  }
+}
+
 // `moved` has made the moves, and `after` has also recorded them as a rotation.
 proof fn rotation_keeps_sound<W: Width>(
   before: Search<W>,
@@ -272,7 +357,14 @@ proof fn rotation_keeps_sound<W: Width>(
   require before.is_sound(), moved.has_moved(before, moves, moves.size)
   require is_rotation(source.rankings, before.now(), made),
     every move in moves { move == before.move_of(move.applicant) }
-  require identical(after, Search { ..moved, found: after.found, path: after.path })
+  require identical(after, Search {
+    ..moved,
+    found: after.found,
+    path: after.path,
+    staffing: after.staffing,
+  })
+
+  require has_restaffed(after.staffing, before.staffing, moves)
   require identical(after.found.spans, moved.found.spans),
     after.found.moves.items == moved.found.moves.items
   require after.found.moves.starts.size == before.found.moves.starts.size + 1
@@ -290,12 +382,19 @@ proof fn rotation_keeps_sound<W: Width>(
   course.one_more_rotation(before.found.course, made)
   rotation.rotation_keeps_stable(rankings, was, made, now)
   prove every at, move in moves {
-    now[Int(made[at].opening)] == made[at].applicant
-      and Int(made[at].opening) == source.opening(Int(move.opening))
-      and after.ranks[Int(move.opening)] == rankings.rank(Int(made[at].opening), made[at].applicant)
+    number = Int(move.opening)
+    Int(made[at].opening) == source.opening(number)
+      and source.is_holder(now, number, after.holders[number], after.ranks[number])
   } by {
     unfold source.is_shortlist(made[at].applicant, before.movers[Int(move.applicant)].shortlist)
+    number = Int(move.opening)
+    holder_is_successor(before, move, Holder {
+      applicant: after.holders[number],
+      rank: after.ranks[number],
+    })
   }
+
+  prove has_jobs(after.staffing, source, now) by { prove before.staffing is none or made == moves }
 
   prove rankings.suits_managers(now, was)
   prove source.has_all_unsettled(now)
@@ -308,24 +407,23 @@ proof fn rotation_keeps_sound<W: Width>(
     after.knows_way(move.applicant, after.movers[Int(move.applicant)])
   } by {
     unfold source.is_shortlist(made[at].applicant, before.movers[Int(move.applicant)].shortlist)
-    prove job_of(now, made[at].applicant) == Int(made[at].opening)
+    rotation.job_after(rankings, was, made, now, made[at].applicant)
+    prove rankings.job(now, made[at].applicant) == Int(made[at].opening)
   }
 
   // Everyone else is where they were.
-  prove every at, move in made {
-    was[Int(move.opening)] == made[next_around(at, made.size)].applicant
-  } by {
-    rotation.neighbors(was, made, at)
-  }
-
   prove every number, mover in after.movers { after.knows_way(Applicant(number), mover) } by {
     applicant = source.applicant(Applicant(number))
     prove every move in moves { Int(move.applicant) != number }
     prove every move in made { move.applicant != applicant }
-    prove every opening, holder in now { (holder == applicant) == (was[opening] == applicant) }
-    prove job_of(now, applicant) == job_of(was, applicant)
-    unfold holds_only_ceilings(rankings, was, applicant)
-    unfold holds_only_ceilings(rankings, now, applicant)
+    rotation.job_after(rankings, was, made, now, applicant)
+    job = rankings.job(now, applicant)
+    prove job == rankings.job(was, applicant)
+    prove job == -1
+      or not is_ceiling(rankings, job, was[job])
+      or is_ceiling(rankings, job, now[job])
+    unfold is_at_ceiling(rankings, was, applicant)
+    unfold is_at_ceiling(rankings, now, applicant)
   }
 
   first = before.found.spans.size
@@ -403,7 +501,8 @@ pub spec fn Found.is_change(self, source: Origin, number: Int, at: Int) -> Bool 
   move = @moves.items.get(at) else return false
   span = @spans.get(at) else return false
   opening = source.opening(Int(move.opening))
-  @course.stage(number + 1).get(opening) == source.applicant(move.applicant)
+  (not source.rankings.has_single_seats()
+      or @course.stage(number + 1).get(opening) == source.applicant(move.applicant))
     and (every other in 0..at {
       not @moves.is_in_row(other, number) or @moves.items[other].opening != move.opening
     })

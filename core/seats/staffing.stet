@@ -1,6 +1,10 @@
 // Who works where, while a search moves people among openings that have several seats.
-import ../ids { Applicant, Opening, Placement }
+import ../ids { Applicant, Opening, Placement, nowhere, unranked }
 import ../market { Holder }
+import ../stability { Jobs, Rankings, job_in }
+import ../theory/rotation { are_apart, is_successor, moved }
+
+part proofs/staffing
 
 // `jobs` has each applicant's opening, or `nowhere`.
 pub data Staffing { managers: [List<Applicant>], jobs: List<Opening> }
@@ -8,6 +12,8 @@ pub data Staffing { managers: [List<Applicant>], jobs: List<Opening> }
 // Returns who holds a full opening once the newcomer has replaced the holder with this rank, or has
 // taken its last seat. Holders only get better, so a search reads each entry of a list once.
 pub fn Staffing.next_holder(self, opening: Opening, newcomer: Holder, old_rank: u32) -> Holder {
+  claim @is_next_holder(opening, newcomer, old_rank, result)
+
   ranking = @managers[Int(opening)][..]
   for rank in reverse Int(newcomer.rank) + 1..min(ranking.size, old_rank) {
     if @jobs[Int(ranking[rank])] == opening {
@@ -19,5 +25,18 @@ pub fn Staffing.next_holder(self, opening: Opening, newcomer: Holder, old_rank: 
 }
 
 pub fn make_moves(edit jobs: [Opening], moves: [Placement]) {
-  for move in moves { jobs[Int(move.applicant)] = move.opening }
+  claim if are_apart(moves) and every move in moves { move.opening != nowhere } {
+    as_jobs(jobs) == moved(as_jobs(old jobs), moves)
+  }
+
+  for at, move in moves {
+    invariant every index, job in jobs {
+      (job == (old jobs)[index] and every done in 0..at { Int(moves[done].applicant) != index })
+        or any done in 0..at {
+          Int(moves[done].applicant) == index and moves[done].opening == job
+        }
+    }
+
+    jobs[Int(move.applicant)] = move.opening
+  }
 }

@@ -41,11 +41,13 @@ pub spec fn has_passed(
   }
 }
 
-// What's true of the hires that have been made, at any point of the search.
+// What's true of the hires that have been made, at any point of a search with single seats.
 pub spec fn is_provisional(rankings: Rankings, pairing: Pairing) -> Bool {
-  pairing.size == rankings.managers.size and every opening, holder in pairing {
-    holder == nobody or is_earned(rankings, pairing, opening, holder)
-  }
+  rankings.has_single_seats()
+    and pairing.size == rankings.managers.size
+    and every opening, holder in pairing {
+      holder == nobody or is_earned(rankings, pairing, opening, holder)
+    }
 }
 
 pub spec fn is_earned(

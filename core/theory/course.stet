@@ -2,10 +2,12 @@
 // for proofs, and is never built.
 import ../graph { Graph, descends, leads_to }
 import ../ids { Applicant, Placement, Rotation, no_rotation, nobody, unranked }
-import ../stability { Pairing, Rankings, has_placement, job_of }
+import ../stability { Pairing, Rankings, has_placement, job_is_best_offer }
 import ./acceptance { is_floor, is_start }
 import ./opposition { is_ceiling, is_next }
-import ./rotation { is_circle, is_result, is_rotation, neighbors, previous_around }
+import ./rotation {
+  is_circle, is_outcome, is_result, is_rotation, neighbors, outcome, previous_around, successor,
+}
 
 part lattice, requests
 
@@ -29,7 +31,8 @@ pub spec fn Course.is_sound(self) -> Bool {
     and @rankings.managers.size < unranked
     and is_start(@rankings, @stage(0))
     and every at, moves in @rotations {
-      is_rotation(@rankings, @stage(at), moves) and is_result(@stage(at + 1), @stage(at), moves)
+      is_rotation(@rankings, @stage(at), moves)
+        and is_outcome(@rankings, @stage(at + 1), @stage(at), moves)
     }
 }
 
@@ -45,7 +48,7 @@ pub spec fn Course.is_whole(self) -> Bool {
 pub spec fn Course.then(self, moves: [Placement]) -> Course {
   Course {
     rankings: @rankings,
-    stages: @stages + [with_moves(@last(), moves)],
+    stages: @stages + [outcome(@rankings, @last(), moves)],
     rotations: @rotations + [moves],
   }
 }
@@ -57,14 +60,15 @@ pub spec fn with_moves(pairing: Pairing, moves: [Placement]) -> Pairing {
   })
 }
 
-pub proof fn moves_apply(pairing: Pairing, moves: [Placement]) {
-  require rotation.is_circle(pairing, moves)
-  claim is_result(with_moves(pairing, moves), pairing, moves)
+pub proof fn movers_become_holders(rankings: Rankings, pairing: Pairing, moves: [Placement]) {
+  require rankings.has_single_seats()
+  claim outcome(rankings, pairing, moves) == with_moves(pairing, moves)
 }
 
 pub proof fn one_more_rotation(course: Course, moves: [Placement]) {
   require course.is_sound(), is_rotation(course.rankings, course.last(), moves)
-  claim course.then(moves).is_sound() and is_result(course.then(moves).last(), course.last(), moves)
+  claim course.then(moves).is_sound()
+    and is_outcome(course.rankings, course.then(moves).last(), course.last(), moves)
 }
 
 pub proof fn stage_is_stable(course: Course, made: Int) {

@@ -72,7 +72,7 @@ pub proof fn one_step(course: Course, number: Int) {
   require course.is_sound(), 0 <= number < course.size()
 
   claim is_rotation(course.rankings, before, course.rotations[number])
-    and is_result(after, before, course.rotations[number])
+    and is_outcome(course.rankings, after, before, course.rotations[number])
   claim before.size == course.rankings.managers.size
 
   stage_is_stable(course, number)
@@ -239,7 +239,7 @@ proof fn mover_stays_past(course: Course, pairing: Pairing, number: Int, at: Int
   require 0 <= number < course.size(), 0 <= at < moves.size
 
   claim course.rankings.wish(mover, Int(moves[at].opening))
-    <= course.rankings.wish(mover, job_of(pairing, mover))
+    <= course.rankings.wish(mover, course.rankings.job(pairing, mover))
 
   one_step(course, number)
   stage_is_stable(course, number)
@@ -337,7 +337,8 @@ pub proof fn needs_are_enough(course: Course, pairing: Pairing, number: Int) {
     is_next(course.rankings, pairing, move.applicant, Int(move.opening))
   } by {
     neighbors(before, moves, at)
-    prove job_of(pairing, move.applicant) == job_of(before, move.applicant)
+    prove course.rankings.job(pairing, move.applicant)
+      == course.rankings.job(before, move.applicant)
     prove every opening in 0..pairing.size {
       if course.passes(number, move, opening) {
         course.rank_in(pairing, opening) <= course.rankings.rank(opening, move.applicant)
@@ -349,10 +350,18 @@ pub proof fn needs_are_enough(course: Course, pairing: Pairing, number: Int) {
 pub proof fn making_one(course: Course, before: Pairing, number: Int, after: Pairing) {
   require course.is_whole(),
     course.is_ready(before, number),
-    is_result(after, before, course.rotations[number])
+    is_outcome(course.rankings, after, before, course.rotations[number])
   claim course.differ_by(before, number, after)
 
   needs_are_enough(course, before, number)
+  prove every move in course.rotations[number] {
+    after[Int(move.opening)] == course.stage(number + 1)[Int(move.opening)]
+  } by {
+    one_step(course, number)
+    stage_is_stable(course, number)
+    rotation.same_successor(course.rankings, before, course.stage(number), move)
+  }
+
   rotation.rotation_keeps_stable(course.rankings, before, course.rotations[number], after)
   one_step(course, number)
   prove every other in 0..course.size() {
@@ -372,7 +381,7 @@ pub spec fn Course.plan_for(self, chosen: [Bool], count: Int) -> Pairing {
   if count <= 0 { return @stage(0) }
   before = @plan_for(chosen, count - 1)
   if chosen.get(count - 1) == true {
-    with_moves(before, @rotations.get(count - 1) else [])
+    outcome(@rankings, before, @rotations.get(count - 1) else [])
   } else {
     before
   }
@@ -425,7 +434,7 @@ pub proof fn undoing_one(course: Course, after: Pairing, number: Int) {
 
   claim course.differ_by(before, number, after)
   claim is_circle(before, course.rotations[number])
-    and is_result(after, before, course.rotations[number])
+    and is_outcome(course.rankings, after, before, course.rotations[number])
 
   plan_is_closed(course, after)
   closed_set_has_plan(course, course.made_except(after, number), course.size())
@@ -436,8 +445,7 @@ pub proof fn undoing_one(course: Course, after: Pairing, number: Int) {
   needs_are_enough(course, before, number)
 
   // Making it again gives a plan with the same rotations, and so the same plan.
-  again = with_moves(before, course.rotations[number])
-  moves_apply(before, course.rotations[number])
+  again = outcome(course.rankings, before, course.rotations[number])
   making_one(course, before, number, again)
   more_suits_managers(course, again, after)
   more_suits_managers(course, after, again)

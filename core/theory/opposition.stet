@@ -1,7 +1,8 @@
 // From one stable plan to another, a manager only gains where their holder loses (Knuth, 1976). So
 // an opening can only change hands if its holder's next choice can.
 import ../ids { Applicant, nobody, unranked }
-import ../stability { Pairing, Rankings, job_of }
+import ../stability { Jobs, Pairing, Rankings, headcount, job_is_best_offer }
+import ./headcounts { hires_all_of, holder_shows_count, is_part_of, part_is_smaller }
 
 // Whether the applicant would take the opening, and its manager would rather have them.
 pub spec fn is_open(
@@ -55,69 +56,168 @@ pub spec fn is_ceiling(rankings: Rankings, opening: Int, holder: Applicant) -> B
 pub spec fn stops_within(rankings: Rankings, applicant: Applicant, count: Int) -> Bool {
   opaque
   every other: List<Applicant> {
-    not rankings.is_stable(other) or every opening, holder in other {
-      holder == nobody or holder != applicant or rankings.wish(applicant, opening) < count
-    }
+    job = rankings.job(other, applicant)
+    not rankings.is_stable(other) or job == -1 or rankings.wish(applicant, job) < count
   }
 }
 
-// Each gainer's new holder came from another gainer. There are only so many of those, so each
-// gainer's old holder went to one too.
-pub proof fn holder_moves_down(rankings: Rankings, pairing: Pairing, other: Pairing, opening: Int) {
-  require rankings.is_stable(pairing),
-    rankings.is_stable(other),
-    gains(rankings, pairing, other, opening)
-  claim is_open(rankings, pairing, pairing[opening], job_of(other, pairing[opening]))
-
-  gainers = gainers_below(rankings, pairing, other, pairing.size)
-
-  // Sources are gainers too.
-  prove every each in gainers { gainers.has(source_of(pairing, other, each)) } by {
-    gain_has_source(rankings, pairing, other, each)
+// Whether `better` gives each applicant whichever of their two jobs they like better.
+spec fn is_better_of(rankings: Rankings, better: Jobs, pairing: Pairing, other: Pairing) -> Bool {
+  better.size == min(rankings.applicants.size, unranked) and every index, job in better {
+    applicant = Applicant(index)
+    (one, two) = (rankings.job(pairing, applicant), rankings.job(other, applicant))
+    (job == one or job == two)
+      and rankings.wish(applicant, job) <= rankings.wish(applicant, one)
+      and rankings.wish(applicant, job) <= rankings.wish(applicant, two)
   }
-
-  // No two gainers have the same source.
-  prove every j, each in gainers {
-    every i in 0..j {
-      source_of(pairing, other, gainers[i]) != source_of(pairing, other, each)
-    }
-  } by {
-    gain_has_source(rankings, pairing, other, each)
-  }
-
-  pigeonhole(gainers, each => source_of(pairing, other, each), gainers)
-  prove gainers.has(opening)
 }
 
-spec fn gainers_below(rankings: Rankings, pairing: Pairing, other: Pairing, end: Int) -> [Int] {
+spec fn better_of(rankings: Rankings, pairing: Pairing, other: Pairing) -> Jobs {
   opaque
 
-  claim every j, each in result {
-    each < end and gains(rankings, pairing, other, each) and every i in 0..j { result[i] < each }
-  }
+  claim is_better_of(rankings, result, pairing, other)
 
-  claim every each in 0..end {
-    not gains(rankings, pairing, other, each) or result.has(each)
-  }
-
-  if end <= 0 { return [] }
-  earlier = gainers_below(rankings, pairing, other, end - 1)
-  if gains(rankings, pairing, other, end - 1) { earlier + [end - 1] } else { earlier }
+  range_list(0, min(rankings.applicants.size, unranked)).map(index => {
+    applicant = Applicant(index)
+    one = rankings.job(pairing, applicant)
+    if rankings.applicant_would_rather(other, applicant, one) {
+      one
+    } else {
+      rankings.job(other, applicant)
+    }
+  })
 }
 
-// Where an opening's holder in `other` works in `pairing`.
-spec fn source_of(pairing: Pairing, other: Pairing, opening: Int) -> Int {
-  job_of(pairing, other.get(opening) else nobody)
+// Whoever works at an opening in `better` does in the plan where its holder is no better.
+proof fn better_is_part(
+  rankings: Rankings,
+  better: Jobs,
+  pairing: Pairing,
+  other: Pairing,
+  opening: Int,
+) {
+  require rankings.is_stable(pairing), rankings.is_stable(other), 0 <= opening < other.size
+  require is_better_of(rankings, better, pairing, other),
+    not gains(rankings, pairing, other, opening)
+  claim is_part_of(better, rankings.jobs(other), opening)
+
+  prove every index, job in better {
+    if job == opening { rankings.jobs(other)[index] == opening }
+  } by {
+    applicant = Applicant(index)
+    job_is_best_offer(rankings, pairing, applicant)
+    job_is_best_offer(rankings, other, applicant)
+    prove rankings.admits(other, applicant, opening)
+    stability.wishes_differ(rankings, applicant, opening, rankings.job(other, applicant))
+  }
 }
 
-proof fn gain_has_source(rankings: Rankings, pairing: Pairing, other: Pairing, opening: Int) {
+// So no opening has more people in `better`. But nobody is left out of it, so each has as many.
+proof fn better_fills_alike(rankings: Rankings, better: Jobs, pairing: Pairing, other: Pairing) {
+  spec jobs = rankings.jobs(other)
+
+  require rankings.is_stable(pairing), rankings.is_stable(other)
+  require is_better_of(rankings, better, pairing, other)
+
+  claim every opening in 0..other.size { headcount(better, opening) == headcount(jobs, opening) }
+  claim hires_all_of(jobs, better, other.size)
+
+  prove every opening in 0..other.size {
+    headcount(better, opening) <= headcount(jobs, opening)
+  } by {
+    if gains(rankings, pairing, other, opening) {
+      better_is_part(rankings, better, other, pairing, opening)
+      part_is_smaller(better, rankings.jobs(pairing), opening)
+      holder_shows_count(rankings, pairing, opening)
+      holder_shows_count(rankings, other, opening)
+    } else {
+      better_is_part(rankings, better, pairing, other, opening)
+      part_is_smaller(better, jobs, opening)
+    }
+  }
+
+  prove every index, job in jobs { job == -1 or 0 <= better[index] < other.size } by {
+    job_is_best_offer(rankings, other, Applicant(index))
+  }
+
+  headcounts.counts_agree(better, jobs, other.size)
+}
+
+// Every stable plan fills as many of an opening's seats (Roth, 1984).
+pub proof fn headcounts_stay(rankings: Rankings, pairing: Pairing, other: Pairing, opening: Int) {
+  require rankings.is_stable(pairing), rankings.is_stable(other), 0 <= opening < other.size
+  claim headcount(rankings.jobs(pairing), opening) == headcount(rankings.jobs(other), opening)
+  claim (pairing[opening] == nobody) == (other[opening] == nobody)
+
+  better = better_of(rankings, pairing, other)
+  better_fills_alike(rankings, better, pairing, other)
+  better_fills_alike(rankings, better, other, pairing)
+  holder_shows_count(rankings, pairing, opening)
+  holder_shows_count(rankings, other, opening)
+}
+
+// Whoever does worse in `other` is still hired there, by a manager who does better.
+pub proof fn loss_is_gain(rankings: Rankings, pairing: Pairing, other: Pairing, loser: Applicant) {
+  spec job = rankings.job(other, loser)
+
+  require rankings.is_stable(pairing), rankings.is_stable(other)
+  require rankings.applicant_would_rather(other, loser, rankings.job(pairing, loser))
+
+  claim gains(rankings, pairing, other, job) and is_open(rankings, pairing, loser, job)
+
+  better = better_of(rankings, pairing, other)
+  better_fills_alike(rankings, better, pairing, other)
+  prove better[Int(loser)] == rankings.job(pairing, loser)
+  prove rankings.jobs(other)[Int(loser)] == job and job >= 0
+  if not gains(rankings, pairing, other, job) {
+    better_is_part(rankings, better, pairing, other, job)
+    part_is_smaller(better, rankings.jobs(other), job)
+  }
+
+  job_is_best_offer(rankings, other, loser)
+}
+
+pub proof fn holder_moves_down(rankings: Rankings, pairing: Pairing, other: Pairing, opening: Int) {
+  spec holder = pairing[opening]
+
   require rankings.is_stable(pairing),
     rankings.is_stable(other),
     gains(rankings, pairing, other, opening)
-  claim gains(rankings, pairing, other, source_of(pairing, other, opening))
 
-  prove not rankings.applicant_would_rather(pairing, other[opening], opening)
-  prove rankings.applicant_would_rather(other, other[opening], source_of(pairing, other, opening))
+  claim is_open(rankings, pairing, holder, rankings.job(other, holder))
+  claim gains(rankings, pairing, other, rankings.job(other, holder))
+
+  headcounts_stay(rankings, pairing, other, opening)
+  job_is_best_offer(rankings, other, holder)
+  prove rankings.job(pairing, holder) == opening and rankings.job(other, holder) != opening
+  if rankings.applicant_would_rather(other, holder, opening) {
+    loss_is_gain(rankings, pairing, other, holder)
+  } else {
+    stability.wishes_differ(rankings, holder, opening, rankings.job(other, holder))
+    loss_is_gain(rankings, other, pairing, holder)
+  }
+}
+
+// An opening that has the same holder in two stable plans has the same hires.
+pub proof fn holder_decides_hires(
+  rankings: Rankings,
+  pairing: Pairing,
+  other: Pairing,
+  applicant: Applicant,
+) {
+  spec job = rankings.job(other, applicant)
+
+  require rankings.is_stable(pairing), rankings.is_stable(other)
+  require job >= 0, pairing[job] == other[job]
+
+  claim rankings.job(pairing, applicant) == job
+
+  job_is_best_offer(rankings, other, applicant)
+  job_is_best_offer(rankings, pairing, applicant)
+  stability.wishes_differ(rankings, applicant, job, rankings.job(pairing, applicant))
+  if rankings.applicant_would_rather(other, applicant, rankings.job(pairing, applicant)) {
+    loss_is_gain(rankings, pairing, other, applicant)
+  }
 }
 
 pub proof fn gain_spreads(
@@ -131,11 +231,13 @@ pub proof fn gain_spreads(
     rankings.is_stable(other),
     gains(rankings, pairing, other, opening)
   require is_next(rankings, pairing, pairing[opening], next)
-  claim not rankings.manager_would_rather(other, pairing[opening], next)
+  claim gains(rankings, pairing, other, next)
   claim rankings.wish(pairing[opening], next)
-    <= rankings.wish(pairing[opening], job_of(other, pairing[opening]))
+    <= rankings.wish(pairing[opening], rankings.job(other, pairing[opening]))
 
   holder_moves_down(rankings, pairing, other, opening)
+  job_is_best_offer(rankings, other, pairing[opening])
+  stability.wishes_differ(rankings, pairing[opening], next, rankings.job(other, pairing[opening]))
 }
 
 pub proof fn dead_end_is_ceiling(rankings: Rankings, pairing: Pairing, opening: Int) {
@@ -170,6 +272,7 @@ pub proof fn nobody_passes_ceiling(
   applicant: Applicant,
   opening: Int,
 ) {
+  require rankings.has_single_seats()
   require is_open(rankings, pairing, applicant, opening),
     is_ceiling(rankings, opening, pairing[opening])
   claim stops_within(rankings, applicant, rankings.wish(applicant, opening))

@@ -48,6 +48,14 @@ pub spec fn Origin.is_sound(self) -> Bool {
     and every id in @openings { 0 <= id < @start.size }
 }
 
+// Whether everyone's number is their id.
+pub spec fn Origin.has_everyone(self) -> Bool {
+  @applicants.size == @rankings.applicants.size
+    and @openings.size == @start.size
+    and (every number, id in @applicants { id == number })
+    and every number, id in @openings { id == number }
+}
+
 // Whether the openings that aren't on the roster can do no better than in this pairing.
 pub spec fn Origin.has_all_unsettled(self, pairing: Pairing) -> Bool {
   every opening, holder in pairing {

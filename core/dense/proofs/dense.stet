@@ -7,8 +7,7 @@ spec fn is_table_for(
   ranks: RankTable,
   to_beat: [u16],
 ) -> Bool {
-  source.rankings.applicants == applicants
-    and source.rankings.managers == ranks.managers
+  source.rankings == Rankings { applicants, managers: ranks.managers }
     and ranks.applicant_count == applicants.size <= max_side
     and source.start.size == ranks.managers.size <= min(to_beat.size, max_side)
     and source.applicants.size == applicants.size

@@ -2,7 +2,10 @@
 part of hearing
 
 pub spec fn are_checked(rankings: Rankings) -> Bool {
-  rankings.are_valid() and rankings.applicants.size < unranked and rankings.managers.size < unranked
+  rankings.has_single_seats()
+    and rankings.are_valid()
+    and rankings.applicants.size < unranked
+    and rankings.managers.size < unranked
 }
 
 // The board, with one region's holders brought up to date.
