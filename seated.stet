@@ -42,7 +42,8 @@ pub fn SeatedPlans.new(
   }
 
   (movers, roster, jobs) = seating.market_of(applicants, managers, seats)
-  source: ProofOnly<Origin> = proof_only(Origin.of(Rankings { applicants, managers }, roster))
+  source: ProofOnly<Origin> =
+    proof_only(Origin.of(Rankings { applicants, managers, seats }, roster))
   found = find_rotations(movers, Staffing { managers, jobs }, source)
   past = History.new(movers.holders, found, source)
   record: ProofOnly<Found<u32>> = proof_only(found)

@@ -26,14 +26,15 @@ fn Numbered.hires(self, opening: Opening, favor: Side) -> List<Applicant> {
 
 // Whether the applicants can all be given seats, in any way that agrees with those already chosen.
 fn Numbered.allows(self, request: [Placement], chosen: [Placement] = []) -> Bool {
-  // allow(deep-input): it goes one level down for each placement, and there are at most three.
   decreases request.size
 
   _ = @plans.plan_with(chosen) catch _ { return false }
   Placement { applicant, opening } = request.first() else return true
   @seats_of[Int(opening)].any(seat => {
-    @plans.could_fill(applicant, seat)
-      and @allows(request[1..], chosen + [Placement { applicant, opening: seat }])
+    more = chosen + [Placement { applicant, opening: seat }]
+
+    // allow(deep-input): there's a level for each placement, and at most three of those.
+    @plans.could_fill(applicant, seat) and @allows(request[1..], more)
   })
 }
 

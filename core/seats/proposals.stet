@@ -1,9 +1,15 @@
 // Finds the starting plan by deferred acceptance, in which a manager fills every seat before
 // letting anyone go.
-import ../ids { Applicant, Opening, nobody, nowhere }
-import ../market { Holder }
+import ../ids { Applicant, Opening, Placement, nobody, nowhere, unranked }
+import ../market { Holder, pairing_of }
 import ../sparse/ranks { Ranks }
-import ./staffing { Staffing }
+import ../stability { Rankings, headcount, job_in }
+import ../theory/acceptance { has_passed, is_floor, is_start }
+import ../theory/opposition { is_open }
+import ../theory/seating { are_provisional, with_newcomer }
+import ./staffing { Staffing, as_jobs }
+
+part proofs/proposals
 
 pub data Preferences { applicants: [List<Opening>], ranks: read Ranks, seats: [Size] }
 
@@ -14,6 +20,11 @@ pub inline fn Preferences.offer(
   opening: Opening,
   holder: Holder,
 ) -> u32? {
+  claim if applicant != nobody {
+    known = @rankings().rank(Int(opening), applicant)
+    if result is some(rank) { rank == known < holder.rank } else { known >= holder.rank }
+  }
+
   if @seats[Int(opening)] == 0 { return none }
   rank = @ranks.rank(Int(opening), applicant, holder.rank)
   if rank < holder.rank { rank } else { none }
@@ -30,6 +41,11 @@ pub data Proposals {
 
 // Returns the stable plan that is best for every applicant.
 pub fn propose_all(preferences: Preferences) -> Proposals {
+  spec rankings = preferences.rankings()
+  proved require preferences.are_checked()
+  claim result.is_sound(rankings) and is_start(rankings, pairing_of(result.holders))
+  claim as_jobs(result.staffing.jobs) == rankings.jobs(pairing_of(result.holders))
+
   applicant_count = preferences.applicants.size
   var proposals = Proposals {
     staffing: Staffing {
@@ -41,19 +57,48 @@ pub fn propose_all(preferences: Preferences) -> Proposals {
     passed: List.filled(applicant_count, u32(0)),
   }
 
+  proof nobody_is_hired_yet(proposals, rankings)
   for newcomer in 0..applicant_count {
+    invariant proposals.is_sound(rankings) and proposals.has_heard(rankings, newcomer, but: nobody)
+
     var seeker = Applicant(newcomer)
-    while seeker != nobody { seeker = proposals.propose(preferences, seeker) }
+    while seeker != nobody {
+      invariant proposals.is_sound(rankings)
+        and proposals.has_heard(rankings, newcomer + 1, but: seeker)
+      invariant seeker == nobody
+        or (Int(seeker) <= newcomer and proposals.staffing.jobs[Int(seeker)] == nowhere)
+
+      seeker = proposals.propose(preferences, seeker)
+    }
   }
 
+  proof all_are_at_rest(proposals, rankings)
   proposals
 }
 
 // Has the seeker try their next choice, and returns who is then looking for a job.
 fn Proposals.propose(edit self, preferences: Preferences, seeker: Applicant) -> Applicant {
+  spec rankings = preferences.rankings()
+  proved require preferences.are_checked() and @is_sound(rankings)
+  proved require @staffing.jobs.get(Int(seeker)) == nowhere
+  claim @is_sound(rankings)
+  claim result == seeker or @is_at_rest(rankings, Int(seeker))
+  claim result == nobody
+    or (@staffing.jobs.get(Int(result)) == nowhere
+      and (result == seeker or (old @staffing.jobs)[Int(result)] != nowhere))
+  claim every other, job in @staffing.jobs {
+    other == Int(seeker)
+      or other == Int(result)
+      or (job == (old @staffing.jobs)[other] and @passed[other] == (old @passed)[other])
+  }
+
+  proof stability.wishes_are_places(rankings, seeker)
   opening = preferences.applicants[Int(seeker)].get(@passed[Int(seeker)]) else return nobody
   if preferences.offer(seeker, opening, @holders[Int(opening)]) is some(rank) {
-    return @hire(opening, Holder { applicant: seeker, rank })
+    newcomer = Holder { applicant: seeker, rank }
+    displaced = @hire(opening, newcomer)
+    proof hiring_keeps_sound(old self, self, rankings, opening, newcomer)
+    return displaced
   }
 
   @passed[Int(seeker)] += 1
@@ -62,6 +107,8 @@ fn Proposals.propose(edit self, preferences: Preferences, seeker: Applicant) -> 
 
 // Returns who had to leave to make room, or `nobody`.
 fn Proposals.hire(edit self, opening: Opening, newcomer: Holder) -> Applicant {
+  claim @has_hired(old self, opening, newcomer) and result == (old @holders)[Int(opening)].applicant
+
   displaced = @holders[Int(opening)]
   if displaced.applicant == nobody { @empty_seats[Int(opening)] -= 1 }
   if @empty_seats[Int(opening)] == 0 {

@@ -1,12 +1,16 @@
 // Finds the starting plan and the shortlists, for openings that have any number of seats.
 import ../batched_rows { BatchedRows }
-import ../ids { Applicant, Opening }
-import ../market { Choice, Market, Roster }
+import ../ids { Applicant, Opening, unranked }
+import ../market { Choice, Market, Roster, pairing_of }
 import ../numbering { Numbering }
-import ../rankings { check_applicants, check_managers }
+import ../rankings { check_applicants, check_managers, max_count }
 import ../rows { Rows }
 import ../sparse/ranks { Ranks }
+import ../stability { Rankings }
+import ../theory/opposition { stops_within }
+import ../theory/origin { Origin }
 import ./proposals { Preferences, Proposals, propose_all }
+import ./staffing { as_jobs }
 
 // Also checks both sides' rankings, and returns each applicant's opening in the starting plan.
 pub fn market_of(
@@ -14,6 +18,17 @@ pub fn market_of(
   managers: [List<Applicant>],
   seats: [Size],
 ) -> (Market<u32>, Roster, List<Opening>) {
+  spec given = Rankings { applicants, managers, seats }
+  require applicants.size <= max_count, managers.size <= max_count, seats.size == managers.size
+  claim succeeds == given.are_valid()
+  claim if fails fault { fault.is_true(given) }
+  claim if succeeds {
+    source = Origin.of(given, result.1)
+    source.gave(result.0)
+      and source.has_everyone()
+      and as_jobs(result.2) == given.jobs(source.start)
+  }
+
   check_managers(managers, applicants.size)
   check_applicants(applicants, managers.size)
   ranks = Ranks.new(managers)
@@ -25,11 +40,13 @@ pub fn market_of(
     hired: proposals.holders.map(holder => holder.applicant),
   }
 
+  source: ProofOnly<Origin> = proof_only(Origin.of(given, roster))
   work = 100 * applicants.size
   shortlists = BatchedRows<Choice<u32>>.build(applicants.size, work, (start, end) => {
-    shortlists_of(start, end, preferences, proposals)
+    shortlists_of(start, end, preferences, proposals, source)
   })
 
+  proof batched_rows.rows_are_in_batches(shortlists)
   (Market { holders: proposals.holders, shortlists }, roster, proposals.staffing.jobs)
 }
 
@@ -39,15 +56,35 @@ fn shortlists_of(
   end: Size,
   preferences: Preferences,
   proposals: Proposals,
+  source: ProofOnly<Origin>,
 ) -> Rows<Choice<u32>> {
+  proved require preferences.are_checked() and source.rankings == preferences.rankings()
+  proved require proposals.is_sound(source.rankings)
+    and source.start == pairing_of(proposals.holders)
+  proved require source.has_everyone()
+  claim source.are_shortlists(result.lists(), start)
+
   var shortlists = Rows<Choice<u32>>.new()
-  for applicant in start..end {
-    for opening in preferences.applicants[applicant][proposals.passed[applicant]..] {
-      holder = proposals.holders[Int(opening)]
-      rank = preferences.offer(Applicant(applicant), opening, holder) else continue
+  for index in start..end {
+    invariant shortlists.lists().size == index - start and shortlists.open_row().is_empty()
+    invariant source.are_shortlists(shortlists.lists(), start)
+
+    (applicant, passed) = (Applicant(index), Int(proposals.passed[index]))
+    proof stability.wishes_are_places(source.rankings, applicant)
+    spec done = shortlists.lists()
+    for at, opening in preferences.applicants[index][passed..] {
+      invariant shortlists.lists() == done
+      invariant source.lists_open(applicant, shortlists.open_row(), passed + at)
+
+      prove source.rankings.wish(applicant, Int(opening)) == passed + at
+      rank = preferences.offer(applicant, opening, proposals.holders[Int(opening)]) else continue
+      prove source.opening(Int(opening)) == Int(opening)
       shortlists.push(Choice { opening: u32(opening), rank })
     }
 
+    prove source.lists_open(applicant, shortlists.open_row(), unranked)
+      and stops_within(source.rankings, applicant, unranked)
+    prove source.is_shortlist(applicant, shortlists.open_row())
     shortlists.end_row()
   }
 
