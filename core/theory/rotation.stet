@@ -81,7 +81,7 @@ pub spec fn successor(rankings: Rankings, before: Pairing, move: Placement) -> A
 }
 
 // The successor, if only the first `count` applicants are looked at.
-spec fn least_favorite(
+pub spec fn least_favorite(
   rankings: Rankings,
   jobs: Jobs,
   newcomer: Placement,
