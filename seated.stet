@@ -51,7 +51,7 @@ pub fn SeatedPlans.new(
   prerequisites =
     find_prerequisites(take movers.shortlists, moves, take found.spans, past, record, source)
 
-  stays = find_stays(jobs, moves)
+  stays = find_stays(jobs, moves, proof_only(record.course))
   candidates_by_opening = find_candidates(stays, managers)
 
   SeatedPlans {

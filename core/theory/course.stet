@@ -1,15 +1,16 @@
 // The rotations in the order that they're found, and the plans that they lead through. This is only
 // for proofs, and is never built.
 import ../graph { Graph, descends, leads_to }
-import ../ids { Applicant, Placement, Rotation, no_rotation, nobody, unranked }
+import ../ids { Applicant, Placement, Rotation, no_rotation, nobody, nowhere, unranked }
 import ../stability { Pairing, Rankings, has_placement, job_is_best_offer }
 import ./acceptance { is_floor, is_start }
 import ./opposition { is_ceiling, is_next }
 import ./rotation {
-  is_circle, is_outcome, is_result, is_rotation, neighbors, outcome, previous_around, successor,
+  is_circle, is_outcome, is_result, is_rotation, moved, neighbors, outcome, previous_around,
+  successor,
 }
 
-part lattice, requests
+part lattice, requests, stays
 
 // `rotations[r]` leads from `stages[r]` to `stages[r + 1]`.
 pub spec data Course { rankings: Rankings, stages: [List<Applicant>], rotations: [List<Placement>] }
