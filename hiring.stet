@@ -19,15 +19,17 @@ import ./core/rotations { Found, find_rotations, rotations_with_ids }
 import ./core/rows { Rows }
 import ./core/seats/plan as seated_plan
 import ./core/seats/seats as seating
+import ./core/seats/stability as seated_stability { has_seat }
 import ./core/seats/staffing { Staffing }
-import ./core/seats/stays { Stay, find_candidates, find_stays }
+import ./core/seats/stays { Stay, are_stays, find_candidates, find_stays, staying_at }
 import ./core/sparse/sparse
-import ./core/stability { Pairing, has_placement }
+import ./core/stability { Jobs, Pairing, has_placement, job_in }
 import ./core/theory/course as theory { Course, with_moves }
 import ./core/theory/opposition
 import ./core/theory/origin { Origin }
+import ./core/theory/rotation as circles { moved, next_around }
 
-part seated, proofs/hiring
+part seated, proofs/hiring, proofs/seated
 
 pub type Applicant = ids.Applicant
 pub type Opening = ids.Opening

@@ -3,6 +3,9 @@ part of hiring
 
 pub type SeatedPlan = seated_plan.SeatedPlan
 
+// This one is only for claims. core/seats/stability.stet defines the words that they use.
+pub type SeatedRankings = seated_stability.SeatedRankings
+
 // There wasn't exactly one count of seats for each opening.
 pub data SeatCountError { counts: Size, openings: Size }
 
@@ -10,6 +13,17 @@ SeatCountError is Shown {
   fn text(self) -> Text {
     counts = @counts.with_noun("count", "counts")
     "{counts} of seats for {@openings.with_noun("opening", "openings")}"
+  }
+}
+
+// `is_true`, for openings with seats.
+pub spec fn Refusal.is_true_of_seats(self, given: SeatedRankings, asked: [Placement]) -> Bool {
+  match self {
+    :never_stable(one) => not given.allow([one])
+      and any at, placement in asked { placement == one and given.allow_each(asked[..at]) }
+    :conflict(one, other) => not given.allow([one, other])
+      and given.allow_each(asked)
+      and any at, placement in asked { placement == other and asked[..at].has(one) }
   }
 }
 
@@ -26,6 +40,22 @@ pub type SeatedPlans {
   candidates_by_opening: Rows<Applicant>,
   course: ProofOnly<Course>,
 }
+  // The starting plan is stable, and no stable plan is better for any applicant.
+  claim @rankings().is_stable(@starting_plan.jobs())
+    and @starting_plan.is_in_order_of(@rankings().given)
+  claim every other: List<Int> {
+    if @rankings().is_stable(other) { @rankings().suits_applicants(@starting_plan.jobs(), other) }
+  }
+  claim @applicant_count == @rankings().given.applicants.size
+    and @opening_count == @rankings().given.managers.size
+  // Every table records the same course of rotations.
+  claim @starting_plan.jobs() == @course.rankings.jobs(@course.stage(0))
+  claim @course.has_graph(@order.earlier.lists())
+    and @moves_by_rotation.lists() == @course.rotations
+  claim are_tables(@course, @stays, @candidates_by_opening.lists())
+
+// The rankings and the seats that it was made from, for claims.
+pub spec fn SeatedPlans.rankings(self) -> SeatedRankings { seated_in(@course) }
 
 // The lists are as for `StablePlans.new`, and `seats[o]` is how many people opening o may hire.
 pub fn SeatedPlans.new(
@@ -33,6 +63,22 @@ pub fn SeatedPlans.new(
   managers: [List<Applicant>],
   seats: [Size],
 ) -> SeatedPlans fails RankingError | SeatCountError {
+  spec lists = Rankings { applicants, managers, seats }
+  claim if succeeds { result.rankings().given == lists }
+  claim succeeds
+    == (not lists.are_too_large() and seats.size == managers.size and lists.are_valid())
+  claim if fails fault {
+    match fault {
+      RankingError(error) => error.is_true(lists)
+        and (error == :too_large) == lists.are_too_large()
+        and (error == :too_large or seats.size == managers.size)
+      SeatCountError(error) => not lists.are_too_large()
+        and error.counts == seats.size
+        and error.openings == managers.size
+        and error.counts != error.openings
+    }
+  }
+
   if not fits(applicants, max_count) or not fits(managers, max_count) {
     fail RankingError.too_large
   }
@@ -45,6 +91,8 @@ pub fn SeatedPlans.new(
   source: ProofOnly<Origin> =
     proof_only(Origin.of(Rankings { applicants, managers, seats }, roster))
   found = find_rotations(movers, Staffing { managers, jobs }, source)
+  proof numbers_are_ids(found, source, movers.shortlists.lists())
+  proof rotations.moves_are_changes(found, source, movers.shortlists.lists())
   past = History.new(movers.holders, found, source)
   record: ProofOnly<Found<u32>> = proof_only(found)
   moves = take found.moves
@@ -53,11 +101,21 @@ pub fn SeatedPlans.new(
 
   stays = find_stays(jobs, moves, proof_only(record.course))
   candidates_by_opening = find_candidates(stays, managers)
+  proof rows_are_candidates(record.course, stays, candidates_by_opening.lists())
+  proof start_is_favorite(record.course)
+  proof plan_is_drawable(
+    record.course,
+    stays,
+    candidates_by_opening.lists(),
+    record.course.stage(0),
+  )
+  starting_plan = seated_plan.plan_of(jobs, candidates_by_opening)
+  proof teams_are_in_order(record.course, stays, candidates_by_opening.lists(), starting_plan)
 
   SeatedPlans {
     applicant_count: applicants.size,
     opening_count: managers.size,
-    starting_plan: seated_plan.plan_of(jobs, candidates_by_opening),
+    starting_plan,
     moves_by_rotation: moves,
     order: Order.new(prerequisites),
     stays,
@@ -70,12 +128,22 @@ pub fn SeatedPlans.new(
 // first.
 pub fn SeatedPlans.candidates(self, opening: Opening) -> [Applicant] {
   require Int(opening) < @opening_count
+  claim every applicant: Applicant {
+    result.has(applicant) == @rankings().allow([Placement { applicant, opening }])
+  } by {
+    stays_are_allowed(@course, @stays, Placement { applicant, opening })
+  }
+
+  claim @rankings().given.are_best_first(Int(opening), result)
 
   @candidates_by_opening.row(Int(opening))
 }
 
 // Whether some stable plan gives this applicant a seat in this opening.
 pub fn SeatedPlans.could_fill(self, applicant: Applicant, opening: Opening) -> Bool {
+  claim result == @rankings().allow([Placement { applicant, opening }])
+
+  proof stays_are_allowed(@course, @stays, Placement { applicant, opening })
   @stays.has(Placement { applicant, opening })
 }
 
@@ -84,13 +152,46 @@ pub fn SeatedPlans.could_fill(self, applicant: Applicant, opening: Opening) -> B
 // on.
 pub fn SeatedPlans.plan_with(self, placements: [Placement], favor: Side = :applicants) -> SeatedPlan
     fails Refusal {
+  // It's refused just when no stable plan has them all.
+  claim succeeds == @rankings().allow(placements)
+
+  // The plan has them all, is stable, fits the seats and pairs only people who list each other.
+  claim if succeeds {
+    @rankings().honors(result.jobs(), placements) and result.is_in_order_of(@rankings().given)
+  }
+
+  claim every other: List<Int> {
+    if succeeds and @rankings().honors(other, placements) {
+      match favor {
+        :applicants => @rankings().suits_applicants(result.jobs(), other)
+        :managers => @rankings().suits_managers(result.jobs(), other)
+      }
+    }
+  }
+
+  claim if fails refusal { refusal.is_true_of_seats(@rankings(), placements) }
+
   request = @check_request(placements)
+  spec asked = request
   cut = match favor {
     :applicants => request.needed
     :managers => allowed_by(@order, request.undoing, @course)
   }
 
-  seated_plan.plan_at(@starting_plan, @moves_by_rotation, cut, @candidates_by_opening)
+  proof cut_has_plan(@course, cut)
+  proof unfold plan_of_cut(@course, cut)
+  proof plan_is_drawable(@course, @stays, @candidates_by_opening.lists(), plan_of_cut(@course, cut))
+  chosen =
+    seated_plan.plan_at(@starting_plan, @moves_by_rotation, cut, @candidates_by_opening, @course)
+  proof {
+    teams_are_in_order(@course, @stays, @candidates_by_opening.lists(), chosen)
+    match favor {
+      :applicants => least_suits_applicants(@course, asked, placements)
+      :managers => most_suits_managers(@course, asked, cut, placements)
+    }
+  }
+
+  chosen
 }
 
 // Returns everyone who has a seat in the opening in some stable plan that has all these placements,
@@ -101,9 +202,28 @@ pub fn SeatedPlans.candidates_with(
   placements: [Placement],
 ) -> List<Applicant> fails Refusal {
   require Int(opening) < @opening_count
+  claim succeeds == @rankings().allow(placements)
+  claim if succeeds {
+    every applicant: Applicant {
+      result.has(applicant) == @rankings().allow(placements + [Placement { applicant, opening }])
+    }
+  }
+
+  claim if succeeds { @rankings().given.are_best_first(Int(opening), result) }
+  claim if fails refusal { refusal.is_true_of_seats(@rankings(), placements) }
 
   request = @check_request(placements)
   allowed = allowed_by(@order, request.undoing, @course)
+  prove every applicant: Applicant {
+    placement = Placement { applicant, opening }
+    @rankings().allow(placements + [placement]) == spans(@stays, placement, allowed, request.needed)
+  } by {
+    stay_shows_candidate(@course, @stays, request, allowed, placements, Placement {
+      applicant,
+      opening,
+    })
+  }
+
   @candidates_spanning(opening, begun_in: allowed, unended_in: request.needed)
 }
 
@@ -112,9 +232,28 @@ pub fn SeatedPlans.candidates_with(
 pub fn SeatedPlans.sure_hires(self, opening: Opening, placements: [Placement]) -> List<Applicant>
     fails Refusal {
   require Int(opening) < @opening_count
+  claim succeeds == @rankings().allow(placements)
+  claim if succeeds {
+    every applicant: Applicant {
+      result.has(applicant) == @rankings().ensure(placements, Placement { applicant, opening })
+    }
+  }
+
+  claim if succeeds { @rankings().given.are_best_first(Int(opening), result) }
+  claim if fails refusal { refusal.is_true_of_seats(@rankings(), placements) }
 
   request = @check_request(placements)
   allowed = allowed_by(@order, request.undoing, @course)
+  prove every applicant: Applicant {
+    placement = Placement { applicant, opening }
+    @rankings().ensure(placements, placement) == spans(@stays, placement, request.needed, allowed)
+  } by {
+    stay_shows_sure_hire(@course, @stays, request, allowed, placements, Placement {
+      applicant,
+      opening,
+    })
+  }
+
   @candidates_spanning(opening, begun_in: request.needed, unended_in: allowed)
 }
 
@@ -124,19 +263,53 @@ fn SeatedPlans.candidates_spanning(
   begun_in: Cut,
   unended_in: Cut,
 ) -> List<Applicant> {
-  @candidates(opening)
-    .filter(applicant => @stays[Placement { applicant, opening }].spans(begun_in, unended_in))
+  proved require Int(opening) < @opening_count
+  claim every applicant: Applicant {
+    result.has(applicant) == spans(@stays, Placement { applicant, opening }, begun_in, unended_in)
+  }
+
+  claim @course.rankings.are_best_first(Int(opening), result)
+
+  var found = List<Applicant>()
+  candidates = @candidates_by_opening.row(Int(opening))
+  for at, applicant in candidates {
+    invariant @course.rankings.are_best_first(Int(opening), found)
+    invariant every other: Applicant {
+      found.has(other)
+        == (candidates[..at].has(other)
+          and spans(@stays, Placement { applicant: other, opening }, begun_in, unended_in))
+    }
+
+    if @stays[Placement { applicant, opening }].spans(begun_in, unended_in) {
+      found.push(applicant)
+    }
+  }
+
+  found
 }
 
 fn SeatedPlans.check_request(self, placements: [Placement]) -> Request fails Refusal {
+  claim succeeds == @rankings().allow(placements)
+  claim if succeeds { result.stands_for_seats(@course, placements) }
+  claim if fails refusal { refusal.is_true_of_seats(@rankings(), placements) }
+
   var begins = List<Rotation>(), ends = List<Rotation>()
-  for placement in placements {
+  for at, placement in placements {
+    invariant have_stays(@course, placements[..at], begins, ends)
+    invariant @rankings().allow_each(placements[..at])
+
+    proof stays_are_allowed(@course, @stays, placement)
     stay = @stays.get(placement) else fail :never_stable(placement)
     begins.push(stay.begin)
     ends.push(stay.end)
   }
 
-  request_of(@order, placements, begins, ends, @course)
+  proof stays_decide(@course, placements, begins, ends)
+  proof seat_conflicts_are_true(@course, placements, begins, ends)
+  spec undoing = ends
+  request = request_of(@order, placements, begins, ends, @course)
+  proof request_has_plan(@course, request, placements, begins, undoing)
+  request
 }
 
 pub fn SeatedPlans.rotation_count(self) -> Size { @moves_by_rotation.count() }
@@ -154,4 +327,72 @@ pub fn SeatedPlans.prerequisites(self, rotation: Rotation) -> [Rotation] {
   require Int(rotation) < @rotation_count()
 
   @order.earlier.row(Int(rotation))
+}
+
+// `chosen` says which rotations to make. This is whether it has its members' prerequisites.
+pub spec fn SeatedPlans.can_make(self, chosen: [Bool]) -> Bool {
+  chosen.size == @rotation_count() < unranked and every rotation, is_chosen in chosen {
+    not is_chosen
+      or every needed in @prerequisites(Rotation(rotation)) { chosen.get(Int(needed)) == true }
+  }
+}
+
+// The starting plan, once the chosen rotations' moves have been made in order.
+pub spec fn SeatedPlans.after(self, chosen: [Bool]) -> Jobs {
+  is_chosen = chosen.last() else return @starting_plan.jobs()
+  last = chosen.size - 1
+  before = @after(chosen[..last])
+  if is_chosen and last < min(@rotation_count(), unranked) {
+    moved(before, @moves(Rotation(last)))
+  } else {
+    before
+  }
+}
+
+// These three say that the graph, as a caller reads it, holds each stable plan once and no other.
+pub proof fn seated_graph_holds_only_stable_plans(plans: SeatedPlans, chosen: [Bool]) {
+  require plans.can_make(chosen)
+  claim plans.rankings().is_stable(plans.after(chosen))
+
+  choice_has_jobs(plans, chosen)
+}
+
+pub proof fn seated_graph_holds_every_stable_plan(plans: SeatedPlans, jobs: Jobs) {
+  require plans.rankings().is_stable(jobs)
+  claim any chosen: List<Bool> { plans.can_make(chosen) and plans.after(chosen) == jobs }
+
+  jobs_have_choice(plans, jobs)
+}
+
+pub proof fn seated_graph_holds_no_plan_twice(plans: SeatedPlans, one: [Bool], other: [Bool]) {
+  require plans.can_make(one), plans.can_make(other), one != other
+  claim plans.after(one) != plans.after(other)
+
+  choice_has_jobs(plans, one)
+  choice_has_jobs(plans, other)
+  jobs_decide_holders(
+    plans.course,
+    plans.course.plan_for(one, one.size),
+    plans.course.plan_for(other, other.size),
+  )
+}
+
+// At any plan that's ready for a rotation, each mover changes opening, and takes the one that the
+// next mover leaves.
+pub proof fn movers_change_opening(plans: SeatedPlans, chosen: [Bool], rotation: Rotation) {
+  spec moves = plans.moves(rotation)
+  spec jobs = plans.after(chosen)
+
+  require plans.can_make(chosen), chosen.get(Int(rotation)) == false
+  require every needed in plans.prerequisites(rotation) { chosen.get(Int(needed)) == true }
+
+  claim every at, move in moves {
+    next = moves[next_around(at, moves.size)]
+    not has_seat(jobs, move) and job_in(jobs, next.applicant) == Int(move.opening)
+  }
+
+  choice_has_jobs(plans, chosen)
+  unfold plans.course.has_graph(plans.order.earlier.lists())
+  unfold plans.course.needs_just(Int(rotation), plans.order.earlier.lists()[Int(rotation)])
+  theory.jobs_follow_moves(plans.course, plans.course.plan_for(chosen, chosen.size), Int(rotation))
 }

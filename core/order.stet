@@ -81,6 +81,9 @@ pub spec fn Cut.holds(self, rotation: Int) -> Bool {
   if @is_mirrored { not @reached.holds(@limit() - 1 - rotation) } else { @reached.holds(rotation) }
 }
 
+// Whether it has each rotation.
+pub spec fn Cut.chosen(self) -> [Bool] { range_list(0, @limit()).map(rotation => @holds(rotation)) }
+
 pub spec fn Cut.is_closed(self, course: Course) -> Bool {
   @limit() == course.size() and every rotation in 0..course.size() {
     every earlier in 0..course.size() {

@@ -154,7 +154,7 @@ pub fn Plan.placements(self) -> List<Placement> {
 spec fn Plan.hired_count(self) -> Int { @openings.ids().count(opening => opening is not none) }
 
 // Whether the applicants ascend, so that none appears twice.
-spec fn is_in_order(placements: [Placement]) -> Bool {
+pub spec fn is_in_order(placements: [Placement]) -> Bool {
   every j in 0..placements.size {
     every i in 0..j { placements[i].applicant < placements[j].applicant }
   }

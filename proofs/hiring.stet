@@ -86,7 +86,7 @@ spec fn is_range(course: Course, needed: Cut, allowed: Cut, placements: [Placeme
 
 spec fn plan_of_cut(course: Course, cut: Cut) -> Pairing {
   opaque
-  course.plan_for(range_list(0, course.size()).map(rotation => cut.holds(rotation)), course.size())
+  course.plan_for(cut.chosen(), course.size())
 }
 
 proof fn cut_has_plan(course: Course, cut: Cut) {
@@ -99,11 +99,7 @@ proof fn cut_has_plan(course: Course, cut: Cut) {
     course.makes(pairing, rotation) == cut.holds(rotation)
   }
 
-  theory.closed_set_has_plan(
-    course,
-    range_list(0, course.size()).map(rotation => cut.holds(rotation)),
-    course.size(),
-  )
+  theory.closed_set_has_plan(course, cut.chosen(), course.size())
 }
 
 proof fn tenures_decide(

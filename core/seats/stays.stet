@@ -14,6 +14,8 @@ pub data Stay { begin: Rotation = no_rotation, end: Rotation = no_rotation }
 
 // Whether it has begun in one cut's plan, and hasn't ended in the other's.
 pub fn Stay.spans(self, begun_in: Cut, unended_in: Cut) -> Bool {
+  claim result == @is_between(begun_in, unended_in)
+
   (@begin == no_rotation or begun_in.has(@begin))
     and (@end == no_rotation or not unended_in.has(@end))
 }

@@ -5,6 +5,12 @@ pub spec fn Stay.is_of(self, course: Course, placement: Placement) -> Bool {
   course.begins(placement, @begin) and course.ends(placement, @end)
 }
 
+// `spans` for claims.
+pub spec fn Stay.is_between(self, begun_in: Cut, unended_in: Cut) -> Bool {
+  (@begin == no_rotation or begun_in.holds(Int(@begin)))
+    and (@end == no_rotation or not unended_in.holds(Int(@end)))
+}
+
 // Whether these are the stays of all the placements that the course meets.
 pub spec fn are_stays(stays: Map<Placement, Stay>, course: Course) -> Bool {
   opaque

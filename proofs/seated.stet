@@ -1,0 +1,548 @@
+// Why a request for seats also comes down to two cuts of the graph.
+part of hiring
+
+spec fn seated_in(course: Course) -> SeatedRankings { SeatedRankings { given: course.rankings } }
+
+spec fn is_checked(course: Course) -> Bool { course.is_whole() and seated_in(course).are_checked() }
+
+// Whether each row has those who have a stay at its opening, in its manager's order.
+spec fn are_tables(course: Course, stays: Map<Placement, Stay>, rows: [List<Applicant>]) -> Bool {
+  is_checked(course)
+    and are_stays(stays, course)
+    and rows.size == course.rankings.managers.size
+    and every index, row in rows {
+      course.rankings.are_best_first(index, row) and every applicant: Applicant {
+        row.has(applicant) == stays.has(Placement { applicant, opening: Opening(index) })
+      }
+    }
+}
+
+proof fn numbers_are_ids(
+  found: Found<u32>,
+  source: Origin,
+  shortlists: [List<market.Choice<u32>>],
+) {
+  require source.is_sound(), source.has_everyone(), found.is_from(source, shortlists)
+  claim found.moves.lists() == found.course.rotations
+
+  rotations.rows_are_rotations(found, source, shortlists)
+  prove every number, moves in found.moves.lists() { found.course.rotations[number] == moves } by {
+    prove every move in moves { source.placement(move) == move }
+  }
+}
+
+proof fn stays_are_allowed(course: Course, stays: Map<Placement, Stay>, placement: Placement) {
+  spec seated = seated_in(course)
+
+  require is_checked(course), are_stays(stays, course)
+
+  claim stays.has(placement) == seated.allow([placement])
+  claim if stays.get(placement) is some(stay) {
+    stay.is_of(course, placement)
+      and course.rankings.list_each_other(placement.applicant, Int(placement.opening))
+  }
+
+  unfold are_stays(stays, course)
+  if stays.get(placement) is some(stay) {
+    first = course.stage(theory.stage_after(stay.begin))
+    theory.stage_is_stable(course, theory.stage_after(stay.begin))
+    seated_stability.pairing_has_plan(seated, first)
+    stability.job_is_best_offer(course.rankings, first, placement.applicant)
+    prove seated.honors(course.rankings.jobs(first), [placement])
+  } else {
+    prove every jobs: List<Int> { not seated.honors(jobs, [placement]) } by {
+      seated_stability.plan_has_pairing(seated, jobs)
+      theory.seat_is_met(course, seated.holders_in(jobs), placement)
+    }
+  }
+}
+
+proof fn rows_are_candidates(course: Course, stays: Map<Placement, Stay>, rows: [List<Applicant>]) {
+  spec given = course.rankings
+
+  require is_checked(course), are_stays(stays, course), rows.size == given.managers.size
+  require every index, row in rows {
+    row == staying_at(stays, Opening(index), given.managers[index])
+  }
+
+  claim are_tables(course, stays, rows)
+
+  prove every index, row in rows {
+    given.are_best_first(index, row) and every applicant: Applicant {
+      row.has(applicant) == stays.has(Placement { applicant, opening: Opening(index) })
+    }
+  } by {
+    (opening, ranking) = (Opening(index), given.managers[index])
+    stability.ranks_are_places(given, index)
+    prove every applicant: Applicant {
+      not stays.has(Placement { applicant, opening }) or given.rank(index, applicant) < unranked
+    } by {
+      stays_are_allowed(course, stays, Placement { applicant, opening })
+    }
+
+    filter_is(ranking, applicant => stays.has(Placement { applicant, opening }))
+    if given.seats_in(index) > 0 {
+      seated_stability.filter_keeps_order(given, index, ranking, applicant => stays.has(Placement {
+        applicant,
+        opening,
+      }))
+    } else {
+      prove row.is_empty()
+    }
+  }
+}
+
+proof fn start_is_favorite(course: Course) {
+  spec seated = seated_in(course)
+  spec start = course.rankings.jobs(course.stage(0))
+
+  require is_checked(course)
+
+  claim course.rankings.is_stable(course.stage(0)) and seated.is_stable(start)
+  claim every other: List<Int> {
+    if seated.is_stable(other) { seated.suits_applicants(start, other) }
+  } by {
+    pairing = seated.holders_in(other)
+    seated_stability.plan_has_pairing(seated, other)
+    theory.stage_makes_the_first(course, 0)
+    theory.more_suits_managers(course, course.stage(0), pairing)
+    seated_stability.holders_decide_favor(seated, course.stage(0), pairing)
+  }
+
+  theory.stage_is_stable(course, 0)
+  seated_stability.pairing_has_plan(seated, course.stage(0))
+}
+
+proof fn plan_is_drawable(
+  course: Course,
+  stays: Map<Placement, Stay>,
+  rows: [List<Applicant>],
+  pairing: Pairing,
+) {
+  spec jobs = course.rankings.jobs(pairing)
+
+  require are_tables(course, stays, rows), course.rankings.is_stable(pairing)
+
+  claim seated_plan.have_all_hires(rows, jobs)
+
+  prove every index, job in jobs {
+    if job != -1 { rows[job].has(Applicant(index)) }
+  } by {
+    placement = Placement { applicant: Applicant(index), opening: Opening(job) }
+    theory.seat_is_met(course, pairing, placement)
+    unfold are_stays(stays, course)
+    prove stays.has(placement)
+  }
+}
+
+proof fn teams_are_in_order(
+  course: Course,
+  stays: Map<Placement, Stay>,
+  rows: [List<Applicant>],
+  chosen: SeatedPlan,
+) {
+  require are_tables(course, stays, rows), chosen.is_drawn_from(rows)
+  claim chosen.is_in_order_of(course.rankings)
+
+  prove every opening, team in chosen.teams() { course.rankings.are_best_first(opening, team) } by {
+    seated_stability.filter_keeps_order(
+      course.rankings,
+      opening,
+      rows[opening],
+      applicant => job_in(chosen.jobs(), applicant) == opening,
+    )
+  }
+}
+
+// Whether each placement lasts from its rotation in `begins` to its rotation in `ends`.
+spec fn have_stays(
+  course: Course,
+  placements: [Placement],
+  begins: [Rotation],
+  ends: [Rotation],
+) -> Bool {
+  begins.size == ends.size == placements.size and every at, placement in placements {
+    course.begins(placement, begins[at]) and course.ends(placement, ends[at])
+  }
+}
+
+// Whether the pairing's plan has all the placements.
+spec fn seats_all(course: Course, pairing: Pairing, placements: [Placement]) -> Bool {
+  opaque
+  every placement in placements { course.is_seated(pairing, placement) }
+}
+
+proof fn pairing_honors(course: Course, pairing: Pairing, placements: [Placement]) {
+  spec seated = seated_in(course)
+
+  require is_checked(course),
+    course.rankings.is_stable(pairing),
+    seats_all(course, pairing, placements)
+
+  claim seated.honors(course.rankings.jobs(pairing), placements) and seated.allow(placements)
+
+  seated_stability.pairing_has_plan(seated, pairing)
+  prove seated.honors(course.rankings.jobs(pairing), placements)
+}
+
+proof fn jobs_have_pairing(course: Course, jobs: Jobs, placements: [Placement]) {
+  spec pairing = seated_in(course).holders_in(jobs)
+
+  require is_checked(course), seated_in(course).honors(jobs, placements)
+
+  claim course.rankings.is_stable(pairing) and pairing.size < unranked
+  claim course.rankings.jobs(pairing) == jobs and seats_all(course, pairing, placements)
+  claim every applicant: Applicant {
+    job_in(jobs, applicant) == course.rankings.job(pairing, applicant)
+  }
+
+  seated_stability.plan_has_pairing(seated_in(course), jobs)
+}
+
+proof fn stays_decide(
+  course: Course,
+  placements: [Placement],
+  begins: [Rotation],
+  ends: [Rotation],
+) {
+  require course.is_whole(), have_stays(course, placements, begins, ends)
+  claim are_known(course, begins) and are_known(course, ends)
+  claim every pairing: List<Applicant> {
+    if course.rankings.is_stable(pairing) {
+      seats_all(course, pairing, placements)
+        == (makes_all(course, pairing, begins) and makes_none(course, pairing, ends))
+    }
+  } by {
+    prove every at, placement in placements {
+      course.is_seated(pairing, placement) == course.is_during(pairing, begins[at], ends[at])
+    } by {
+      theory.stay_decides(course, pairing, placement, begins[at], ends[at])
+    }
+  }
+}
+
+proof fn seat_conflicts_are_true(
+  course: Course,
+  placements: [Placement],
+  begins: [Rotation],
+  ends: [Rotation],
+) {
+  spec seated = seated_in(course)
+
+  require is_checked(course), have_stays(course, placements, begins, ends)
+
+  claim every undone, one in placements {
+    every culprit, other in placements {
+      if rules_out(course, ends[undone], begins[culprit]) {
+        every jobs: List<Int> {
+          not (seated.is_stable(jobs) and has_seat(jobs, one) and has_seat(jobs, other))
+        }
+      }
+    }
+  } by {
+    prove every jobs: List<Int> {
+      not (seated.is_stable(jobs) and has_seat(jobs, one) and has_seat(jobs, other))
+    } by {
+      pairing = seated.holders_in(jobs)
+      seated_stability.plan_has_pairing(seated, jobs)
+      theory.stay_decides(course, pairing, one, begins[undone], ends[undone])
+      theory.stay_decides(course, pairing, other, begins[culprit], ends[culprit])
+      unfold rules_out(course, ends[undone], begins[culprit])
+    }
+  }
+}
+
+spec fn Request.stands_for_seats(self, course: Course, placements: [Placement]) -> Bool {
+  @needed.is_closed(course)
+    and are_known(course, @undoing)
+    and makes_none(course, plan_of_cut(course, @needed), @undoing)
+    and every pairing: List<Applicant> {
+      if course.rankings.is_stable(pairing) {
+        seats_all(course, pairing, placements)
+          == (makes_at_least(course, pairing, @needed) and makes_none(course, pairing, @undoing))
+      }
+    }
+}
+
+proof fn request_has_plan(
+  course: Course,
+  request: Request,
+  placements: [Placement],
+  begins: [Rotation],
+  ends: [Rotation],
+) {
+  require is_checked(course), have_stays(course, placements, begins, ends)
+  require request.is_for(course, begins, ends)
+  claim request.stands_for_seats(course, placements) and seated_in(course).allow(placements)
+
+  stays_decide(course, placements, begins, ends)
+  pairing_honors(course, plan_of_cut(course, request.needed), placements)
+}
+
+// Whether the cut has just the rotations that a stable plan can make, if it undoes no placement.
+spec fn Request.allows(self, course: Course, allowed: Cut) -> Bool {
+  allowed.is_closed(course) and every pairing: List<Applicant> {
+    if course.rankings.is_stable(pairing) {
+      makes_at_most(course, pairing, allowed) == makes_none(course, pairing, @undoing)
+    }
+  }
+}
+
+proof fn extremes_seat_all(
+  course: Course,
+  request: Request,
+  allowed: Cut,
+  placements: [Placement],
+) {
+  spec least = plan_of_cut(course, request.needed)
+  spec most = plan_of_cut(course, allowed)
+
+  require is_checked(course),
+    request.stands_for_seats(course, placements),
+    request.allows(course, allowed)
+
+  claim makes_at_most(course, least, allowed)
+  claim seats_all(course, least, placements) and seats_all(course, most, placements)
+
+  cut_has_plan(course, request.needed)
+  cut_has_plan(course, allowed)
+  prove makes_at_most(course, least, allowed) and makes_at_most(course, most, allowed)
+}
+
+proof fn least_suits_applicants(course: Course, request: Request, placements: [Placement]) {
+  spec seated = seated_in(course)
+  spec least = plan_of_cut(course, request.needed)
+
+  require is_checked(course), request.stands_for_seats(course, placements)
+
+  claim seated.honors(course.rankings.jobs(least), placements)
+  claim every other: List<Int> {
+    if seated.honors(other, placements) {
+      seated.suits_applicants(course.rankings.jobs(least), other)
+    }
+  } by {
+    pairing = seated.holders_in(other)
+    cut_has_plan(course, request.needed)
+    jobs_have_pairing(course, other, placements)
+    prove makes_at_least(course, pairing, request.needed)
+    theory.more_suits_managers(course, least, pairing)
+    seated_stability.holders_decide_favor(seated, least, pairing)
+  }
+
+  cut_has_plan(course, request.needed)
+  pairing_honors(course, least, placements)
+}
+
+proof fn most_suits_managers(
+  course: Course,
+  request: Request,
+  allowed: Cut,
+  placements: [Placement],
+) {
+  spec seated = seated_in(course)
+  spec most = plan_of_cut(course, allowed)
+
+  require is_checked(course),
+    request.stands_for_seats(course, placements),
+    request.allows(course, allowed)
+
+  claim seated.honors(course.rankings.jobs(most), placements)
+  claim every other: List<Int> {
+    if seated.honors(other, placements) { seated.suits_managers(course.rankings.jobs(most), other) }
+  } by {
+    pairing = seated.holders_in(other)
+    cut_has_plan(course, allowed)
+    jobs_have_pairing(course, other, placements)
+    prove makes_at_most(course, pairing, allowed)
+    theory.more_suits_managers(course, pairing, most)
+    seated_stability.holders_decide_favor(seated, pairing, most)
+  }
+
+  cut_has_plan(course, allowed)
+  extremes_seat_all(course, request, allowed, placements)
+  pairing_honors(course, most, placements)
+}
+
+spec fn spans(
+  stays: Map<Placement, Stay>,
+  placement: Placement,
+  begun_in: Cut,
+  unended_in: Cut,
+) -> Bool {
+  stays.get(placement) is some(stay) and stay.is_between(begun_in, unended_in)
+}
+
+proof fn stay_shows_candidate(
+  course: Course,
+  stays: Map<Placement, Stay>,
+  request: Request,
+  allowed: Cut,
+  placements: [Placement],
+  extra: Placement,
+) {
+  spec seated = seated_in(course)
+
+  require is_checked(course), are_stays(stays, course)
+  require request.stands_for_seats(course, placements), request.allows(course, allowed)
+
+  claim seated.allow(placements + [extra]) == spans(stays, extra, allowed, request.needed)
+
+  stays_are_allowed(course, stays, extra)
+  if stays.get(extra) is some(stay) {
+    if stay.is_between(allowed, request.needed) {
+      (least, most) = (plan_of_cut(course, request.needed), plan_of_cut(course, allowed))
+      cut_has_plan(course, request.needed)
+      cut_has_plan(course, allowed)
+      extremes_seat_all(course, request, allowed, placements)
+      theory.stay_fits_between(course, least, most, extra, stay.begin, stay.end)
+      pairing = course.plan_between(least, most, theory.stage_after(stay.begin))
+      prove makes_at_least(course, pairing, request.needed)
+        and makes_at_most(course, pairing, allowed)
+      prove seats_all(course, pairing, placements)
+      pairing_honors(course, pairing, placements + [extra])
+    } else {
+      prove every jobs: List<Int> { not seated.honors(jobs, placements + [extra]) } by {
+        pairing = seated.holders_in(jobs)
+        prove has_seat(jobs, extra)
+        jobs_have_pairing(course, jobs, placements)
+        prove makes_at_least(course, pairing, request.needed)
+          and makes_at_most(course, pairing, allowed)
+        theory.stay_decides(course, pairing, extra, stay.begin, stay.end)
+      }
+    }
+  } else {
+    prove every jobs: List<Int> { not seated.honors(jobs, placements + [extra]) } by {
+      prove seated.honors(jobs, [extra])
+    }
+  }
+}
+
+proof fn stay_shows_sure_hire(
+  course: Course,
+  stays: Map<Placement, Stay>,
+  request: Request,
+  allowed: Cut,
+  placements: [Placement],
+  extra: Placement,
+) {
+  spec seated = seated_in(course)
+
+  require is_checked(course), are_stays(stays, course)
+  require request.stands_for_seats(course, placements), request.allows(course, allowed)
+
+  claim seated.ensure(placements, extra) == spans(stays, extra, request.needed, allowed)
+
+  stays_are_allowed(course, stays, extra)
+  if stays.get(extra) is some(stay) and stay.is_between(request.needed, allowed) {
+    prove every jobs: List<Int> {
+      if seated.honors(jobs, placements) { has_seat(jobs, extra) }
+    } by {
+      pairing = seated.holders_in(jobs)
+      jobs_have_pairing(course, jobs, placements)
+      prove makes_at_least(course, pairing, request.needed)
+        and makes_at_most(course, pairing, allowed)
+      theory.stay_decides(course, pairing, extra, stay.begin, stay.end)
+    }
+  } else {
+    // One of the two extreme plans doesn't have it.
+    (least, most) = (plan_of_cut(course, request.needed), plan_of_cut(course, allowed))
+    cut_has_plan(course, request.needed)
+    cut_has_plan(course, allowed)
+    extremes_seat_all(course, request, allowed, placements)
+    pairing_honors(course, least, placements)
+    pairing_honors(course, most, placements)
+    seated_stability.pairing_has_plan(seated, least)
+    seated_stability.pairing_has_plan(seated, most)
+    if stays.get(extra) is some(stay) {
+      theory.stay_decides(course, least, extra, stay.begin, stay.end)
+      theory.stay_decides(course, most, extra, stay.begin, stay.end)
+    } else {
+      prove not seated.honors(course.rankings.jobs(least), [extra])
+    }
+
+    prove not (has_seat(course.rankings.jobs(least), extra)
+      and has_seat(course.rankings.jobs(most), extra))
+  }
+}
+
+proof fn seated_graph_is_course(plans: SeatedPlans, chosen: [Bool]) {
+  claim plans.can_make(chosen) == plans.course.is_closed(chosen)
+
+  edges = plans.order.earlier.lists()
+  unfold plans.course.has_graph(edges)
+  prove every number, row in edges {
+    every earlier: Rotation { row.has(earlier) == plans.course.needs(number, Int(earlier)) }
+  } by {
+    unfold plans.course.needs_just(number, row)
+  }
+}
+
+proof fn jobs_follow_course(plans: SeatedPlans, chosen: [Bool], count: Int) {
+  require 0 <= count <= chosen.size, plans.course.is_closed(chosen)
+  decreases count
+  claim plans.after(chosen[..count])
+    == plans.course.rankings.jobs(plans.course.plan_for(chosen, count))
+
+  if count > 0 {
+    jobs_follow_course(plans, chosen, count - 1)
+    theory.jobs_follow_choice(plans.course, chosen, count - 1)
+  }
+}
+
+proof fn choice_has_jobs(plans: SeatedPlans, chosen: [Bool]) {
+  spec course = plans.course
+  spec pairing = course.plan_for(chosen, chosen.size)
+
+  require plans.can_make(chosen)
+
+  claim course.rankings.is_stable(pairing) and plans.after(chosen) == course.rankings.jobs(pairing)
+  claim plans.rankings().is_stable(plans.after(chosen))
+  claim every applicant: Applicant {
+    job_in(plans.after(chosen), applicant) == course.rankings.job(pairing, applicant)
+  }
+
+  claim every rotation, is_chosen in chosen { course.makes(pairing, rotation) == is_chosen }
+
+  seated_graph_is_course(plans, chosen)
+  jobs_follow_course(plans, chosen, chosen.size)
+  theory.closed_set_has_plan(course, chosen, chosen.size)
+  seated_stability.pairing_has_plan(plans.rankings(), pairing)
+}
+
+proof fn jobs_decide_holders(course: Course, one: Pairing, other: Pairing) {
+  spec given = course.rankings
+
+  require is_checked(course), given.is_stable(one), given.is_stable(other)
+
+  claim given.jobs(one) != given.jobs(other) or one == other
+
+  if given.jobs(one) == given.jobs(other) {
+    seated_stability.pairing_has_plan(seated_in(course), one)
+    seated_stability.pairing_has_plan(seated_in(course), other)
+    prove every opening, holder in one { holder == other[opening] } by {
+      opposition.headcounts_stay(given, one, other, opening)
+      stability.job_is_best_offer(given, other, holder)
+      stability.job_is_best_offer(given, one, other[opening])
+      prove given.rank(opening, holder) == given.rank(opening, other[opening])
+    }
+  }
+}
+
+proof fn jobs_have_choice(plans: SeatedPlans, jobs: Jobs) {
+  spec course = plans.course
+  spec pairing = plans.rankings().holders_in(jobs)
+  spec chosen = range_list(0, course.size()).map(rotation => course.makes(pairing, rotation))
+
+  require plans.rankings().is_stable(jobs)
+
+  claim plans.can_make(chosen) and plans.after(chosen) == jobs
+
+  seated_stability.plan_has_pairing(plans.rankings(), jobs)
+  theory.plan_is_closed(course, pairing)
+  seated_graph_is_course(plans, chosen)
+  choice_has_jobs(plans, chosen)
+  again = course.plan_for(chosen, chosen.size)
+  theory.more_suits_managers(course, pairing, again)
+  theory.more_suits_managers(course, again, pairing)
+  prove again == pairing
+}
