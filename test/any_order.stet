@@ -1,5 +1,5 @@
 // Checks that a call doesn't take far longer just because of how its input is numbered or ordered.
-import hiring { Placement, StablePlans }
+import hiring { Placement, SeatedPlans, StablePlans }
 import random
 import ../tests/samples { Rankings }
 
@@ -24,6 +24,7 @@ fn try_stores(name: Str, store_count: Size, store_of: fn(Int) -> Int) {
   var rng = random.new(1)
   rankings = samples.stores(edit rng, people, store_count, 4, store_of)
   compare("new, {name}", time_to_build(rankings), time_to_build(rankings.renumbered(edit rng)))
+  compare("with seats, {name}", time_to_seat(rankings), time_to_seat(rankings.renumbered(edit rng)))
 }
 
 // The ladder in the middle has the edges that pay for its neighbors' closures. Each request has one
@@ -50,6 +51,12 @@ fn compare(name: Str, one: Duration, other: Duration) {
 
 fn time_to_build(rankings: Rankings) -> Duration {
   least_time(() => StablePlans.new(rankings.applicants, rankings.managers).rotation_count())
+}
+
+// There's a seat for everyone.
+fn time_to_seat(rankings: Rankings) -> Duration {
+  seats = List<Size>.filled(rankings.managers.size, people.ceil_div(rankings.managers.size))
+  least_time(() => SeatedPlans.new(rankings.applicants, rankings.managers, seats).rotation_count())
 }
 
 fn time_to_answer(plans: StablePlans, request: [Placement]) -> Duration {

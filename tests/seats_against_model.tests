@@ -127,3 +127,15 @@ test "a request gets the answers of the plans that have it, or a true refusal" (
     }
   }
 }
+
+fn error_of<T: Owned, E: Shown>(build: fn() -> T fails E) -> Text? {
+  _ = build() catch error { return "{error}" }
+  none
+}
+
+test "a fault in a list gets the same error as it does without seats" (seed: Int) {
+  var rankings = samples.small_with_seats(seed), rng = random.stream(seed, 1)
+  for _ in 0..rng.between(1, 3) { rankings.spoil(edit rng) }
+  expected = error_of(() => hiring.StablePlans.new(rankings.applicants, rankings.managers))
+  expect error_of(() => plans_for(rankings)) == expected
+}
