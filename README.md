@@ -28,7 +28,7 @@ fn main() {
 }
 ```
 
-Each opening takes one person, and rankings have no ties. Lists may be short or empty, and the sides may differ in size. demo/main.stet is a longer example, with names and refusals: `stet build demo/main.stet -o tmp/demo && tmp/demo`.
+Here each opening takes one person, and [Seats](#seats) shows how to hire more. Rankings have no ties. Lists may be short or empty, and the sides may differ in size. demo/main.stet is a longer example, with names and refusals: `stet build demo/main.stet -o tmp/demo && tmp/demo`.
 
 | Call | What it returns |
 |-|-|
@@ -37,9 +37,41 @@ Each opening takes one person, and rankings have no ties. Lists may be short or 
 | `could_fill(applicant, opening)` | Whether some stable plan has that placement, by one lookup, or at worst a binary search. |
 | `plan_with(placements, favor)` | The stable plan with those placements that's best for `:applicants` (the default) or `:managers`. Read it with `opening_of`, `applicant_in` or `placements`. |
 | `candidates_with(opening, placements)` | Who could still fill the opening, given those placements. |
+| `sure_hires(opening, placements)` | Who has a seat there in every stable plan with those placements, and so can be sent an offer early. |
 | `starting_plan`, `rotation_count()`, `moves(rotation)`, `prerequisites(rotation)` | The graph itself. |
 
-If no stable plan has all the placements, `plan_with` and `candidates_with` fail with a `Refusal`. That names one that is `:never_stable`, or two that `:conflict`.
+If no stable plan has all the placements, `plan_with`, `candidates_with` and `sure_hires` fail with a `Refusal`. That names one that is `:never_stable`, or two that `:conflict`.
+
+### Seats
+
+To hire several people from one ranking, use `SeatedPlans`, and give each opening's number of seats, from zero up.
+
+```stet
+import store/hiring { Placement, SeatedPlans }
+
+fn main() {
+  plans = SeatedPlans.new(
+    applicants: [[0, 1], [0, 1], [1, 0], [1, 0], [0], [0, 1]],
+    managers: [[2, 4, 3, 0, 1, 5], [0, 1, 2, 3, 5]],
+    seats: [3, 2],  // A list that you build has to be a List<Size>.
+  )
+
+  Console.print("{plans.starting_plan.hires(0)}")  // [4, 0, 1]
+  Console.print("{plans.candidates(0)}")  // [2, 4, 3, 0, 1]
+  Console.print("{plans.sure_hires(0, [])}")  // [4]
+
+  request = [Placement { applicant: 1, opening: 1 }]
+  Console.print("{plans.plan_with(request).hires(0)}")  // [4, 3, 0]
+  Console.print("{plans.sure_hires(0, request)}")  // [4, 3]
+}
+```
+
+It has all the calls above, with these differences:
+- Seats aren't numbered, and a request may place several people in one opening.
+- `new` also fails, with a `SeatCountError`, unless there's one count for each opening.
+- A plan is a `SeatedPlan`. Its `hires(opening)` has the manager's favorite first, and `applicant_in` is the first of those.
+- Favoring `:managers` gives each opening its best first hire, its best second, and so on.
+- Two plans are `==` if they have the same placements, and the same numbers of applicants and openings. Unlike a `Plan`, a `SeatedPlan` can't be a key, and the two types can't be compared. For either job, use `placements()`.
 
 ## Speed
 
@@ -53,43 +85,48 @@ bench/main.stet runs three hiring seasons: `stet build bench/main.stet -o tmp/be
 
 Requests are slower if many rotations are independent of each other and still have many prerequisites. With the most rotations that 4,096 a side can have, 8,386,560, `new` takes under 2 s and a plan up to about 120 ms. To time such shapes, build test/large.stet and pass it 8, or build bench/unusual.stet.
 
+With seats, `new` takes time and memory in proportion to the rankings, however many seats there are. For 200,000 applicants who each rank 8 of 200 openings with 1,000 seats, it takes about 0.2 s, a question 0.1 ms and a plan 1.5 ms. A plan takes time in proportion to all the openings' candidates. test/large_seats.stet times that and two harder shapes. If every opening has one seat, `StablePlans` is several times faster.
+
 ## What's proved, checked and tested
 
-**Proved,** for all rankings, of the code that ships. The claims are in hiring.stet and core/plan.stet. They speak of the caller's own lists, in words that core/stability.stet defines.
-- Every plan that's returned is stable, gives no applicant two openings and no opening two people, and pairs nobody with a choice that they left off.
-- `plan_with` returns a plan with all the requested placements, and no other such stable plan is better for anyone on the favored side. No stable plan is better for any applicant than `starting_plan`.
+**Proved,** for all rankings, with seats or without, of the code that ships. The claims are in hiring.stet, seated.stet, core/plan.stet and core/seats/plan.stet. They speak of the caller's own lists and seats, in words that core/stability.stet and core/seats/stability.stet define.
+- Every plan that's returned is stable, gives no applicant two openings and no opening more people than seats, and pairs nobody with a choice that they left off. No seat stays empty while someone on its manager's list would rather have it.
+- `plan_with` returns a plan with all the requested placements, and no other such stable plan is better for anyone on the favored side. For managers, that goes for the first hire, the second, and so on. No stable plan is better for any applicant than `starting_plan`.
 - Placements are refused exactly when no stable plan has them all. The refusal names the first that no stable plan has, or else two that none has together, in the order that they were asked for.
 - `candidates`, `candidates_with` and `could_fill` are exact, and both lists are in the manager's order.
-- A plan's `opening_of`, `applicant_in` and `placements` all give the same hires, and `placements` is in order of applicant.
-- The graph holds each stable plan once, and no other plan. To get one, choose rotations along with their `prerequisites`, and make their `moves` in order from `starting_plan`.
-- `new` accepts rankings exactly when no list has an unknown or repeated id, and neither side has more than 2^32 - 2 lists or entries. Otherwise its error names a fault that they really have.
+- `sure_hires` has everyone who has a seat there in every stable plan with the placements, and nobody else, in the manager's order.
+- A plan's `opening_of`, `applicant_in` and `placements` all give the same hires, and `placements` is in order of applicant. With seats, so does `hires`, which is in the manager's order, and `applicant_in` is its first. Two such plans are `==` just when they have the same placements and the same numbers of applicants and openings.
+- The graph holds each stable plan once, and no other plan. To get one, choose rotations along with their `prerequisites`, and make their `moves` in order from `starting_plan`. With seats, each move changes someone's opening, and takes the one that the next mover leaves.
+- `new` accepts rankings exactly when no list has an unknown or repeated id, neither side has more than 2^32 - 2 lists or entries, and any seats have one count for each opening. Otherwise its error names a fault that they really have. With seats, being too large comes first, and the wrong number of counts next.
 
 **Where the proofs stop.** They cover calls that return or fail. They don't show that a call ends, how long it takes, or that it doesn't panic.
 
-**Checked at run time.** No finished plan or refusal is checked, but the proofs rely on guards, which would panic. Besides indexes and conversions, those are that a packed row or batch has the size it was given room for, that an id fits its table, and, when lists are short, that nobody proposes to an opening they hold and that each holder who may move has a number.
+**Checked at run time.** No finished plan or refusal is checked, but the proofs rely on guards, which would panic. Besides indexes and conversions, those are that a packed row or batch has the size it was given room for, that an id fits its table, and, when lists are short, that nobody proposes to an opening they hold and that each holder who may move has a number. With seats, they're that each candidate, and each placement that a move leaves, is in the table of placements.
 
 **Only tested:**
 - That calls end without a panic, except on a question about an unknown id, and that there's no wait for the plans to be listed. test/large.stet asks about 2^62,500 of them.
+- That time doesn't grow with the number of seats. test/large_seats.stet limits it for up to 100,000 seats in an opening. Memory was only measured by hand.
 - That a call takes about as long however people are numbered or placements are ordered. test/any_order.stet times some hard cases of each.
-- The order of a rotation's `moves`, and that its `prerequisites` have no repeats.
-- Which of several faults a `RankingError` names, the messages, and comparing plans with `==`.
+- The order of a rotation's `moves` in `StablePlans`, and that `prerequisites` have no repeats.
+- Which of several faults a `RankingError` names, the messages, and comparing two `Plan`s with `==`.
 
-The tests compare answers with three references:
+The tests compare answers with four references:
 
 | Reference | How it works | On what |
 |-|-|-|
-| tests/model.tests | It lists every plan. | Generated rankings of up to nine a side |
+| tests/model.tests | It lists every plan. | Generated rankings of up to nine a side, or with seats up to 11 applicants |
 | tests/direct.stet | It answers each request from the rankings, with no rotations. | Plans and refusals, at up to 125,000 a side (test/against_direct.stet, test/large.stet) |
 | tests/plain/ | It's the untuned package. | Every kind of answer and error, up to sizes that use every core (test/against_plain.stet) |
+| tests/numbered_seats.stet | It gives `StablePlans` an opening for each seat. | Plans, candidates and refusals with seats, at up to 600 applicants (test/large_seats.stet) |
 
 ## The code
 
-hiring.stet is the interface, and the rest is in core/. `stet doc FILE --code` prints a file without its proofs.
-- `dense/` or `sparse/` checks the rankings, finds the starting plan and leaves a `market` of the choices that still matter.
-- `rotations` finds the graph's nodes, and `precedence` its edges, from each opening's `history`.
-- Questions are answered from `holders`, from `order` and its `closures`, and from `checkpoints`, which are some of the plans.
+hiring.stet and its part seated.stet are the interface, and the rest is in core/. `stet doc FILE --code` prints a file without its proofs.
+- `dense/`, `sparse/` or `seats/` checks the rankings, finds the starting plan and leaves a `market` of the choices that still matter.
+- `rotations` finds the graph's nodes, and `precedence` its edges, from each opening's `history`. With seats, they treat an opening's least favorite hire as its holder.
+- Questions are answered from `holders`, from `order` and its `closures`, and from `checkpoints`, which are some of the plans. With seats, `seats/stays` and `seats/plan` take the place of `holders` and `checkpoints`.
 - `rows`, `batched_rows`, `pages`, `bits`, `subset` and `numbering` pack them all, and `batches` shares out the work.
 
-Nothing in `stability`, `graph`, `theory/` or a `proofs/` folder is built, and nor is a `ProofOnly` value.
-- `theory/` has the mathematics. Read `acceptance`, `opposition`, `rotation`, `course`, `lattice` and `requests` in that order. `origin` ties a market's numbers to the caller's ids.
+Nothing in either `stability`, `graph`, `theory/` or a `proofs/` folder is built, and nor is a `ProofOnly` value.
+- `theory/` has the mathematics. Read `acceptance`, `headcounts`, `opposition`, `rotation`, `course`, `lattice` and `requests` in that order, and then `seating` and `stays` for seats. `origin` ties a market's numbers to the caller's ids.
 - Each `proofs/` file has the invariants and lemmas of the module with its name.
