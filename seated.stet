@@ -179,7 +179,6 @@ pub fn SeatedPlans.plan_with(self, placements: [Placement], favor: Side = :appli
   }
 
   proof cut_has_plan(@course, cut)
-  proof unfold plan_of_cut(@course, cut)
   proof plan_is_drawable(@course, @stays, @candidates_by_opening.lists(), plan_of_cut(@course, cut))
   chosen =
     seated_plan.plan_at(@starting_plan, @moves_by_rotation, cut, @candidates_by_opening, @course)
@@ -392,7 +391,6 @@ pub proof fn movers_change_opening(plans: SeatedPlans, chosen: [Bool], rotation:
   }
 
   choice_has_jobs(plans, chosen)
-  unfold plans.course.has_graph(plans.order.earlier.lists())
   unfold plans.course.needs_just(Int(rotation), plans.order.earlier.lists()[Int(rotation)])
   theory.jobs_follow_moves(plans.course, plans.course.plan_for(chosen, chosen.size), Int(rotation))
 }

@@ -13,7 +13,7 @@ import ./rows { Rows }
 import ./seats/staffing { Staffing, as_jobs, make_moves }
 import ./stability { Pairing, Rankings, job_is_best_offer }
 import ./theory/course { Course }
-import ./theory/opposition { is_ceiling, is_next, stops_within }
+import ./theory/opposition { is_ceiling, is_next }
 import ./theory/origin { Origin }
 import ./theory/rotation { are_apart, is_circle, is_rotation, next_around, successor }
 
@@ -272,9 +272,7 @@ inline fn Search.move_all(edit self, start: Size, moves: ProofOnly<[Placement]>)
   proved require are_apart(moves) and @holders.size == @ranks.size
   claim @has_moved(old self, moves, moves.size)
 
-  for at, applicant in @path[start..] {
-    invariant @has_moved(old self, moves, at)
-
+  for applicant in @path[start..] {
     edit mover = @movers[Int(applicant)]
     Choice { opening, rank } = mover.shortlist[mover.passed]
     var holder = Holder { applicant, rank: rank.unpack() }

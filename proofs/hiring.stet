@@ -168,7 +168,6 @@ proof fn conflicts_are_true(
     } by {
       theory.tenure_decides(course, pairing, one, begins[undone], ends[undone])
       theory.tenure_decides(course, pairing, other, begins[culprit], ends[culprit])
-      unfold rules_out(course, ends[undone], begins[culprit])
     }
   }
 }
@@ -321,16 +320,8 @@ proof fn only_candidate_is_sure(
         }
 
         held = Placement { applicant: pairing[Int(opening)], opening }
-        prove rankings.honors(pairing, placements + [held])
         prove candidates.has(held.applicant)
       }
-    } else if rankings.ensure(placements, placement) {
-      prove rankings.allow(placements + [placement])
-      prove every other in candidates { other == applicant } by {
-        prove rankings.allow(placements + [Placement { applicant: other, opening }])
-      }
-
-      prove candidates.size == 1 by { prove candidates.size < 2 or candidates[0] != candidates[1] }
     }
   }
 }

@@ -24,11 +24,6 @@ proof fn numbers_are_ids(
 ) {
   require source.is_sound(), source.has_everyone(), found.is_from(source, shortlists)
   claim found.moves.lists() == found.course.rotations
-
-  rotations.rows_are_rotations(found, source, shortlists)
-  prove every number, moves in found.moves.lists() { found.course.rotations[number] == moves } by {
-    prove every move in moves { source.placement(move) == move }
-  }
 }
 
 proof fn stays_are_allowed(course: Course, stays: Map<Placement, Stay>, placement: Placement) {
@@ -42,13 +37,10 @@ proof fn stays_are_allowed(course: Course, stays: Map<Placement, Stay>, placemen
       and course.rankings.list_each_other(placement.applicant, Int(placement.opening))
   }
 
-  unfold are_stays(stays, course)
   if stays.get(placement) is some(stay) {
     first = course.stage(theory.stage_after(stay.begin))
     theory.stage_is_stable(course, theory.stage_after(stay.begin))
     seated_stability.pairing_has_plan(seated, first)
-    stability.job_is_best_offer(course.rankings, first, placement.applicant)
-    prove seated.honors(course.rankings.jobs(first), [placement])
   } else {
     prove every jobs: List<Int> { not seated.honors(jobs, [placement]) } by {
       seated_stability.plan_has_pairing(seated, jobs)
@@ -73,7 +65,6 @@ proof fn rows_are_candidates(course: Course, stays: Map<Placement, Stay>, rows: 
     }
   } by {
     (opening, ranking) = (Opening(index), given.managers[index])
-    stability.ranks_are_places(given, index)
     prove every applicant: Applicant {
       not stays.has(Placement { applicant, opening }) or given.rank(index, applicant) < unranked
     } by {
@@ -81,14 +72,6 @@ proof fn rows_are_candidates(course: Course, stays: Map<Placement, Stay>, rows: 
     }
 
     filter_is(ranking, applicant => stays.has(Placement { applicant, opening }))
-    if given.seats_in(index) > 0 {
-      seated_stability.filter_keeps_order(given, index, ranking, applicant => stays.has(Placement {
-        applicant,
-        opening,
-      }))
-    } else {
-      prove row.is_empty()
-    }
   }
 }
 
@@ -106,10 +89,8 @@ proof fn start_is_favorite(course: Course) {
     seated_stability.plan_has_pairing(seated, other)
     theory.stage_makes_the_first(course, 0)
     theory.more_suits_managers(course, course.stage(0), pairing)
-    seated_stability.holders_decide_favor(seated, course.stage(0), pairing)
   }
 
-  theory.stage_is_stable(course, 0)
   seated_stability.pairing_has_plan(seated, course.stage(0))
 }
 
@@ -130,8 +111,6 @@ proof fn plan_is_drawable(
   } by {
     placement = Placement { applicant: Applicant(index), opening: Opening(job) }
     theory.seat_is_met(course, pairing, placement)
-    unfold are_stays(stays, course)
-    prove stays.has(placement)
   }
 }
 
@@ -182,7 +161,6 @@ proof fn pairing_honors(course: Course, pairing: Pairing, placements: [Placement
   claim seated.honors(course.rankings.jobs(pairing), placements) and seated.allow(placements)
 
   seated_stability.pairing_has_plan(seated, pairing)
-  prove seated.honors(course.rankings.jobs(pairing), placements)
 }
 
 proof fn jobs_have_pairing(course: Course, jobs: Jobs, placements: [Placement]) {
@@ -247,7 +225,6 @@ proof fn seat_conflicts_are_true(
       seated_stability.plan_has_pairing(seated, jobs)
       theory.stay_decides(course, pairing, one, begins[undone], ends[undone])
       theory.stay_decides(course, pairing, other, begins[culprit], ends[culprit])
-      unfold rules_out(course, ends[undone], begins[culprit])
     }
   }
 }
@@ -306,7 +283,6 @@ proof fn extremes_seat_all(
 
   cut_has_plan(course, request.needed)
   cut_has_plan(course, allowed)
-  prove makes_at_most(course, least, allowed) and makes_at_most(course, most, allowed)
 }
 
 proof fn least_suits_applicants(course: Course, request: Request, placements: [Placement]) {
@@ -322,11 +298,8 @@ proof fn least_suits_applicants(course: Course, request: Request, placements: [P
     }
   } by {
     pairing = seated.holders_in(other)
-    cut_has_plan(course, request.needed)
     jobs_have_pairing(course, other, placements)
-    prove makes_at_least(course, pairing, request.needed)
     theory.more_suits_managers(course, least, pairing)
-    seated_stability.holders_decide_favor(seated, least, pairing)
   }
 
   cut_has_plan(course, request.needed)
@@ -351,9 +324,7 @@ proof fn most_suits_managers(
     if seated.honors(other, placements) { seated.suits_managers(course.rankings.jobs(most), other) }
   } by {
     pairing = seated.holders_in(other)
-    cut_has_plan(course, allowed)
     jobs_have_pairing(course, other, placements)
-    prove makes_at_most(course, pairing, allowed)
     theory.more_suits_managers(course, pairing, most)
     seated_stability.holders_decide_favor(seated, pairing, most)
   }
@@ -393,26 +364,16 @@ proof fn stay_shows_candidate(
       (least, most) = (plan_of_cut(course, request.needed), plan_of_cut(course, allowed))
       cut_has_plan(course, request.needed)
       cut_has_plan(course, allowed)
-      extremes_seat_all(course, request, allowed, placements)
       theory.stay_fits_between(course, least, most, extra, stay.begin, stay.end)
       pairing = course.plan_between(least, most, theory.stage_after(stay.begin))
-      prove makes_at_least(course, pairing, request.needed)
-        and makes_at_most(course, pairing, allowed)
       prove seats_all(course, pairing, placements)
       pairing_honors(course, pairing, placements + [extra])
     } else {
       prove every jobs: List<Int> { not seated.honors(jobs, placements + [extra]) } by {
         pairing = seated.holders_in(jobs)
-        prove has_seat(jobs, extra)
         jobs_have_pairing(course, jobs, placements)
-        prove makes_at_least(course, pairing, request.needed)
-          and makes_at_most(course, pairing, allowed)
         theory.stay_decides(course, pairing, extra, stay.begin, stay.end)
       }
-    }
-  } else {
-    prove every jobs: List<Int> { not seated.honors(jobs, placements + [extra]) } by {
-      prove seated.honors(jobs, [extra])
     }
   }
 }
@@ -439,8 +400,6 @@ proof fn stay_shows_sure_hire(
     } by {
       pairing = seated.holders_in(jobs)
       jobs_have_pairing(course, jobs, placements)
-      prove makes_at_least(course, pairing, request.needed)
-        and makes_at_most(course, pairing, allowed)
       theory.stay_decides(course, pairing, extra, stay.begin, stay.end)
     }
   } else {
@@ -450,18 +409,12 @@ proof fn stay_shows_sure_hire(
     cut_has_plan(course, allowed)
     extremes_seat_all(course, request, allowed, placements)
     pairing_honors(course, least, placements)
-    pairing_honors(course, most, placements)
     seated_stability.pairing_has_plan(seated, least)
     seated_stability.pairing_has_plan(seated, most)
     if stays.get(extra) is some(stay) {
       theory.stay_decides(course, least, extra, stay.begin, stay.end)
       theory.stay_decides(course, most, extra, stay.begin, stay.end)
-    } else {
-      prove not seated.honors(course.rankings.jobs(least), [extra])
     }
-
-    prove not (has_seat(course.rankings.jobs(least), extra)
-      and has_seat(course.rankings.jobs(most), extra))
   }
 }
 
@@ -517,13 +470,9 @@ proof fn jobs_decide_holders(course: Course, one: Pairing, other: Pairing) {
   claim given.jobs(one) != given.jobs(other) or one == other
 
   if given.jobs(one) == given.jobs(other) {
-    seated_stability.pairing_has_plan(seated_in(course), one)
-    seated_stability.pairing_has_plan(seated_in(course), other)
     prove every opening, holder in one { holder == other[opening] } by {
-      opposition.headcounts_stay(given, one, other, opening)
       stability.job_is_best_offer(given, other, holder)
       stability.job_is_best_offer(given, one, other[opening])
-      prove given.rank(opening, holder) == given.rank(opening, other[opening])
     }
   }
 }
@@ -544,5 +493,4 @@ proof fn jobs_have_choice(plans: SeatedPlans, jobs: Jobs) {
   again = course.plan_for(chosen, chosen.size)
   theory.more_suits_managers(course, pairing, again)
   theory.more_suits_managers(course, again, pairing)
-  prove again == pairing
 }

@@ -363,6 +363,20 @@ proof fn the_rest_are_fixed(
     prove course.ever_holds(opening, starter)
     stage_is_stable(course, course.stage_with(opening, applicant))
     unfold is_ceiling(source.rankings, opening, starter)
+    if source.openings.find(opening) is some(number) {
+      // Both would be in the opening's row, which has room for only one.
+      unfold lists_holders(listed, source, course)
+      prove is_listed(listed, source, opening, applicant)
+        and is_listed(listed, source, opening, starter)
+      prove by_opening.starts[number + 1] - by_opening.starts[number] <= 1
+      unfold is_by_opening(by_opening, listed, source)
+      prove every at, held in listed {
+        source.opening(Int(held.opening)) != opening or at == by_opening.starts[number]
+      }
+    } else {
+      prove is_ceiling(source.rankings, opening, starter)
+      prove source.rankings.rank(opening, applicant) == source.rankings.rank(opening, starter)
+    }
   }
 }
 

@@ -228,11 +228,6 @@ proof fn no_choice_is_stuck<W: Width>(search: Search<W>, number: Applicant) {
 
   // Someone who isn't a holder would still have their own opening as a choice.
   job_is_best_offer(rankings, now, applicant)
-  prove every count: u32 {
-    if stops_within(rankings, applicant, count) {
-      job == -1 or rankings.wish(applicant, job) < count
-    }
-  }
 
   prove not opposition.is_open(rankings, now, applicant, job)
   prove job == -1 or now[job] == applicant
@@ -240,11 +235,6 @@ proof fn no_choice_is_stuck<W: Width>(search: Search<W>, number: Applicant) {
     if rankings.is_stable(other) { not opposition.gains(rankings, now, other, job) }
   } by {
     opposition.holder_moves_down(rankings, now, other, job)
-    prove every count: u32 {
-      if stops_within(rankings, applicant, count) {
-        rankings.wish(applicant, rankings.job(other, applicant)) < count
-      }
-    }
   }
 }
 
@@ -270,13 +260,7 @@ proof fn path_is_stuck<W: Width>(search: Search<W>, end: Applicant, at: Int) {
   next = source.opening_in(mover.shortlist[mover.passed])
   passed_are_closed(search, search.path[at], mover.passed)
   job = source.rankings.job(now, applicant)
-  job_is_best_offer(source.rankings, now, applicant)
-  prove job >= 0 and is_ceiling(source.rankings, next, now[next])
-  if now[job] == applicant {
-    opposition.ceiling_spreads(source.rankings, now, job, next)
-  } else {
-    prove next == job
-  }
+  if now[job] == applicant { opposition.ceiling_spreads(source.rankings, now, job, next) }
 }
 
 proof fn circle_is_rotation<W: Width>(search: Search<W>, start: Int, moves: [Placement]) {
@@ -328,19 +312,9 @@ proof fn holder_is_successor<W: Width>(before: Search<W>, move: Placement, holde
   claim holder.rank == source.rankings.rank(opening, source.applicant(holder.applicant))
 
   if before.staffing is some(known) {
-    prove made == move
     newcomer = Holder { applicant: move.applicant, rank: u32(rank) }
     old_rank = before.ranks[Int(move.opening)]
-    prove source.is_holder(
-      before.now(),
-      Int(move.opening),
-      before.holders[Int(move.opening)],
-      old_rank,
-    )
     staffing.next_holder_succeeds(source.rankings, known, move.opening, newcomer, old_rank, holder)
-    next = successor(source.rankings, before.now(), made)
-    prove holder.rank == source.rankings.rank(opening, next)
-    prove holder.applicant == next
   }
 }
 
@@ -484,7 +458,6 @@ pub proof fn rows_are_rotations<W: Width>(
   claim source.numbers(found.course, found.moves.lists())
 
   unfold found.is_from(source, shortlists)
-  rows.rows_are_slices(found.moves)
 
   prove every number, moves in found.moves.lists() {
     every at, move in moves {

@@ -70,9 +70,7 @@ pub fn plan_of(take openings: List<Opening>, candidates: Rows<Applicant>) -> Sea
       team == working_at(jobs, opening, candidates.lists()[opening])
     }
 
-    spec done = hires_by_opening.lists()
     for at, applicant in candidates.row(index) {
-      invariant hires_by_opening.lists() == done
       invariant hires_by_opening.open_row()
         == working_at(jobs, index, candidates.lists()[index][..at])
 
@@ -148,11 +146,6 @@ pub fn SeatedPlan.placements(self) -> List<Placement> {
   var placements = List<Placement>()
   placements.reserve(@hires_by_opening.items.size)
   for index, opening in @openings {
-    invariant is_in_order(placements)
-    invariant every held: Placement {
-      placements.has(held) == (Int(held.applicant) < index and has_seat(@jobs(), held))
-    }
-
     if opening != nowhere {
       placements.push(Placement { applicant: Applicant(index), opening })
     }

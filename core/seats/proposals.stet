@@ -4,7 +4,7 @@ import ../ids { Applicant, Opening, Placement, nobody, nowhere, unranked }
 import ../market { Holder, pairing_of }
 import ../sparse/ranks { Ranks }
 import ../stability { Rankings, headcount, job_in }
-import ../theory/acceptance { has_passed, is_floor, is_start }
+import ../theory/acceptance { has_passed, is_start }
 import ../theory/opposition { is_open }
 import ../theory/seating { are_provisional, with_newcomer }
 import ./staffing { Staffing, as_jobs }
@@ -57,7 +57,6 @@ pub fn propose_all(preferences: Preferences) -> Proposals {
     passed: List.filled(applicant_count, u32(0)),
   }
 
-  proof nobody_is_hired_yet(proposals, rankings)
   for newcomer in 0..applicant_count {
     invariant proposals.is_sound(rankings) and proposals.has_heard(rankings, newcomer, but: nobody)
 

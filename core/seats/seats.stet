@@ -1,13 +1,12 @@
 // Finds the starting plan and the shortlists, for openings that have any number of seats.
 import ../batched_rows { BatchedRows }
-import ../ids { Applicant, Opening, unranked }
+import ../ids { Applicant, Opening }
 import ../market { Choice, Market, Roster, pairing_of }
 import ../numbering { Numbering }
 import ../rankings { check_applicants, check_managers, max_count }
 import ../rows { Rows }
 import ../sparse/ranks { Ranks }
 import ../stability { Rankings }
-import ../theory/opposition { stops_within }
 import ../theory/origin { Origin }
 import ./proposals { Preferences, Proposals, propose_all }
 import ./staffing { as_jobs }
@@ -67,7 +66,6 @@ fn shortlists_of(
   var shortlists = Rows<Choice<u32>>.new()
   for index in start..end {
     invariant shortlists.lists().size == index - start and shortlists.open_row().is_empty()
-    invariant source.are_shortlists(shortlists.lists(), start)
 
     (applicant, passed) = (Applicant(index), Int(proposals.passed[index]))
     proof stability.wishes_are_places(source.rankings, applicant)
@@ -82,9 +80,6 @@ fn shortlists_of(
       shortlists.push(Choice { opening: u32(opening), rank })
     }
 
-    prove source.lists_open(applicant, shortlists.open_row(), unranked)
-      and stops_within(source.rankings, applicant, unranked)
-    prove source.is_shortlist(applicant, shortlists.open_row())
     shortlists.end_row()
   }
 

@@ -139,10 +139,6 @@ pub proof fn stable_plan_does_no_harm(
   }
 
   seated = SeatedRankings { given: Rankings { applicants, managers, seats } }
-  unfold seated.is_stable(jobs)
-  prove headcount(jobs, opening) == taken
-  prove not (seated.applicant_would_rather(jobs, applicant, opening)
-    and seated.manager_would_rather(jobs, applicant, opening))
   prove every hire, job in jobs {
     job != opening
       or (job_in(jobs, Applicant(hire)) == opening

@@ -1,7 +1,7 @@
 // Who works where, while a search moves people among openings that have several seats.
 import ../ids { Applicant, Opening, Placement, nowhere, unranked }
 import ../market { Holder }
-import ../stability { Jobs, Rankings, job_in }
+import ../stability { Jobs, Rankings }
 import ../theory/rotation { are_apart, is_successor, moved }
 
 part proofs/staffing
@@ -29,14 +29,5 @@ pub fn make_moves(edit jobs: [Opening], moves: [Placement]) {
     as_jobs(jobs) == moved(as_jobs(old jobs), moves)
   }
 
-  for at, move in moves {
-    invariant every index, job in jobs {
-      (job == (old jobs)[index] and every done in 0..at { Int(moves[done].applicant) != index })
-        or any done in 0..at {
-          Int(moves[done].applicant) == index and moves[done].opening == job
-        }
-    }
-
-    jobs[Int(move.applicant)] = move.opening
-  }
+  for move in moves { jobs[Int(move.applicant)] = move.opening }
 }

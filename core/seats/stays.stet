@@ -62,7 +62,6 @@ pub fn find_stays(
     make_moves(edit jobs, moves.row(rotation))
   }
 
-  proof last_stays_last(stays, course)
   stays
 }
 

@@ -5,10 +5,7 @@ import ../ids { Applicant, Placement, Rotation, no_rotation, nobody, nowhere, un
 import ../stability { Pairing, Rankings, has_placement, job_is_best_offer }
 import ./acceptance { is_floor, is_start }
 import ./opposition { is_ceiling, is_next }
-import ./rotation {
-  is_circle, is_outcome, is_result, is_rotation, moved, neighbors, outcome, previous_around,
-  successor,
-}
+import ./rotation { is_circle, is_outcome, is_rotation, moved, neighbors, outcome, previous_around }
 
 part lattice, requests, stays
 

@@ -1,15 +1,11 @@
 // How a plan's holders stand for all its hires, and what can be learned by counting those.
 import ../ids { Applicant, nobody, unranked }
-import ../stability {
-  Jobs, Pairing, Rankings, headcount, hires_nobody_twice, job_in, job_is_best_offer,
-}
+import ../stability { Jobs, Pairing, Rankings, headcount, job_in }
 
 pub proof fn one_count_changes(jobs: Jobs, index: Int, job: Int, opening: Int) {
   require 0 <= index < jobs.size
   claim headcount(jobs.with_item_at(index, job), opening)
     == headcount(jobs, opening) - Int(jobs[index] == opening) + Int(job == opening)
-
-  count_with(jobs, index, job, each => each == opening)
 }
 
 // Whether all who work at the opening in `fewer` do in `more` too.
@@ -26,9 +22,6 @@ pub proof fn part_is_smaller(fewer: Jobs, more: Jobs, opening: Int) {
   if fewer.size > 0 {
     last = fewer.size - 1
     part_is_smaller(fewer[..last], more[..last], opening)
-    prove headcount(fewer, opening)
-      == headcount(fewer[..last], opening) + Int(fewer[last] == opening)
-    prove headcount(more, opening) == headcount(more[..last], opening) + Int(more[last] == opening)
   }
 }
 
@@ -56,9 +49,6 @@ proof fn counts_add_up(fewer: Jobs, more: Jobs, count: Int) {
   if count > 0 {
     counts_add_up(fewer, more, count - 1)
     one_more_opening(fewer, count - 1)
-    one_more_opening(more, count - 1)
-  } else {
-    prove hired_below(fewer, 0) == 0 and hired_below(more, 0) == 0
   }
 }
 
@@ -66,22 +56,6 @@ proof fn counts_add_up(fewer: Jobs, more: Jobs, count: Int) {
 pub spec fn hires_all_of(other: Jobs, one: Jobs, count: Int) -> Bool {
   one.size == other.size
     and every index, job in one { not (0 <= job < count) or 0 <= other[index] < count }
-}
-
-proof fn totals_compare(fewer: Jobs, more: Jobs, count: Int) {
-  require hires_all_of(more, fewer, count)
-  decreases fewer.size
-  claim hired_below(fewer, count) <= hired_below(more, count)
-  claim hired_below(fewer, count) < hired_below(more, count) or hires_all_of(fewer, more, count)
-
-  if fewer.size > 0 {
-    last = fewer.size - 1
-    totals_compare(fewer[..last], more[..last], count)
-    prove hired_below(fewer, count)
-      == hired_below(fewer[..last], count) + Int(0 <= fewer[last] < count)
-    prove hired_below(more, count)
-      == hired_below(more[..last], count) + Int(0 <= more[last] < count)
-  }
 }
 
 // If no opening has more people, and yet nobody is left out, then each has just as many.
@@ -92,7 +66,6 @@ pub proof fn counts_agree(one: Jobs, other: Jobs, count: Int) {
   claim hires_all_of(other, one, count)
 
   counts_add_up(one, other, count)
-  totals_compare(other, one, count)
 }
 
 // Whether everyone has their best offer, and these are the openings' holders.
@@ -111,36 +84,9 @@ pub proof fn stable_is_described(rankings: Rankings, pairing: Pairing) {
 
   require rankings.is_stable(pairing)
 
-  claim every applicant: Applicant {
-    job_in(jobs, applicant) == rankings.job(pairing, applicant)
-  } by {
-    job_is_best_offer(rankings, pairing, applicant)
-  }
+  claim every applicant: Applicant { job_in(jobs, applicant) == rankings.job(pairing, applicant) }
 
   claim describes(rankings, pairing, jobs)
-
-  prove every applicant: Applicant {
-    job_in(jobs, applicant) == rankings.job(pairing, applicant)
-      and rankings.is_best_offer(pairing, applicant, job_in(jobs, applicant))
-  } by {
-    job_is_best_offer(rankings, pairing, applicant)
-  }
-
-  if rankings.has_single_seats() {
-    prove every opening, holder in pairing {
-      headcount(jobs, opening) == Int(holder != nobody)
-    } by {
-      if holder != nobody {
-        prove job_in(jobs, holder) == opening
-        one_count_changes(jobs, Int(holder), -1, opening)
-        prove not jobs.with_item_at(Int(holder), -1).has(opening)
-      } else {
-        prove not jobs.has(opening)
-      }
-    }
-
-    unfold rankings.fills_seats(pairing, jobs)
-  }
 }
 
 pub proof fn holder_shows_count(rankings: Rankings, pairing: Pairing, opening: Int) {
@@ -150,9 +96,6 @@ pub proof fn holder_shows_count(rankings: Rankings, pairing: Pairing, opening: I
 
   claim count <= rankings.seats_in(opening)
   claim (pairing[opening] != nobody) == (0 < count == rankings.seats_in(opening))
-
-  stable_is_described(rankings, pairing)
-  unfold rankings.fills_seats(pairing, rankings.jobs(pairing))
 }
 
 pub proof fn described_is_stable(rankings: Rankings, pairing: Pairing, jobs: Jobs) {
@@ -160,29 +103,13 @@ pub proof fn described_is_stable(rankings: Rankings, pairing: Pairing, jobs: Job
   claim rankings.is_stable(pairing) and rankings.jobs(pairing) == jobs
   claim every applicant: Applicant { job_in(jobs, applicant) == rankings.job(pairing, applicant) }
 
-  prove hires_nobody_twice(pairing)
   prove every applicant: Applicant {
     job_in(jobs, applicant) == rankings.job(pairing, applicant)
   } by {
     job = job_in(jobs, applicant)
-    prove rankings.is_best_offer(pairing, applicant, job)
     if rankings.has_single_seats() and job != -1 {
       // The only seat is the holder's.
       unfold rankings.fills_seats(pairing, jobs)
-      one_count_changes(jobs, Int(applicant), -1, job)
-      prove not jobs.with_item_at(Int(applicant), -1).has(job)
-      prove pairing[job] != nobody
-      prove job_in(jobs.with_item_at(Int(applicant), -1), pairing[job]) != job
-      prove pairing[job] == applicant
     }
-
-    stability.wishes_differ(rankings, applicant, job, rankings.job(pairing, applicant))
-  }
-
-  prove rankings.jobs(pairing) == jobs
-  prove every opening, holder in pairing {
-    holder == nobody or rankings.list_each_other(holder, opening)
-  } by {
-    prove rankings.is_best_offer(pairing, holder, job_in(jobs, holder))
   }
 }

@@ -1,7 +1,7 @@
 // From one stable plan to another, a manager only gains where their holder loses (Knuth, 1976). So
 // an opening can only change hands if its holder's next choice can.
 import ../ids { Applicant, nobody, unranked }
-import ../stability { Jobs, Pairing, Rankings, headcount, job_is_best_offer }
+import ../stability { Jobs, Pairing, Rankings, headcount }
 import ./headcounts { hires_all_of, holder_shows_count, is_part_of, part_is_smaller }
 
 // Whether the applicant would take the opening, and its manager would rather have them.
@@ -100,16 +100,6 @@ proof fn better_is_part(
   require is_better_of(rankings, better, pairing, other),
     not gains(rankings, pairing, other, opening)
   claim is_part_of(better, rankings.jobs(other), opening)
-
-  prove every index, job in better {
-    if job == opening { rankings.jobs(other)[index] == opening }
-  } by {
-    applicant = Applicant(index)
-    job_is_best_offer(rankings, pairing, applicant)
-    job_is_best_offer(rankings, other, applicant)
-    prove rankings.admits(other, applicant, opening)
-    stability.wishes_differ(rankings, applicant, opening, rankings.job(other, applicant))
-  }
 }
 
 // So no opening has more people in `better`. But nobody is left out of it, so each has as many.
@@ -126,18 +116,12 @@ proof fn better_fills_alike(rankings: Rankings, better: Jobs, pairing: Pairing, 
     headcount(better, opening) <= headcount(jobs, opening)
   } by {
     if gains(rankings, pairing, other, opening) {
-      better_is_part(rankings, better, other, pairing, opening)
       part_is_smaller(better, rankings.jobs(pairing), opening)
       holder_shows_count(rankings, pairing, opening)
       holder_shows_count(rankings, other, opening)
     } else {
       better_is_part(rankings, better, pairing, other, opening)
-      part_is_smaller(better, jobs, opening)
     }
-  }
-
-  prove every index, job in jobs { job == -1 or 0 <= better[index] < other.size } by {
-    job_is_best_offer(rankings, other, Applicant(index))
   }
 
   headcounts.counts_agree(better, jobs, other.size)
@@ -152,8 +136,6 @@ pub proof fn headcounts_stay(rankings: Rankings, pairing: Pairing, other: Pairin
   better = better_of(rankings, pairing, other)
   better_fills_alike(rankings, better, pairing, other)
   better_fills_alike(rankings, better, other, pairing)
-  holder_shows_count(rankings, pairing, opening)
-  holder_shows_count(rankings, other, opening)
 }
 
 // Whoever does worse in `other` is still hired there, by a manager who does better.
@@ -167,14 +149,11 @@ pub proof fn loss_is_gain(rankings: Rankings, pairing: Pairing, other: Pairing, 
 
   better = better_of(rankings, pairing, other)
   better_fills_alike(rankings, better, pairing, other)
-  prove better[Int(loser)] == rankings.job(pairing, loser)
-  prove rankings.jobs(other)[Int(loser)] == job and job >= 0
   if not gains(rankings, pairing, other, job) {
+    // Then `better` would have only the opening's other hires, and so too few.
     better_is_part(rankings, better, pairing, other, job)
     part_is_smaller(better, rankings.jobs(other), job)
   }
-
-  job_is_best_offer(rankings, other, loser)
 }
 
 pub proof fn holder_moves_down(rankings: Rankings, pairing: Pairing, other: Pairing, opening: Int) {
@@ -188,12 +167,11 @@ pub proof fn holder_moves_down(rankings: Rankings, pairing: Pairing, other: Pair
   claim gains(rankings, pairing, other, rankings.job(other, holder))
 
   headcounts_stay(rankings, pairing, other, opening)
-  job_is_best_offer(rankings, other, holder)
-  prove rankings.job(pairing, holder) == opening and rankings.job(other, holder) != opening
   if rankings.applicant_would_rather(other, holder, opening) {
+    // The holder did worse, so another manager gained them.
     loss_is_gain(rankings, pairing, other, holder)
   } else {
-    stability.wishes_differ(rankings, holder, opening, rankings.job(other, holder))
+    // Had they done better, this manager would have done worse.
     loss_is_gain(rankings, other, pairing, holder)
   }
 }
@@ -212,9 +190,6 @@ pub proof fn holder_decides_hires(
 
   claim rankings.job(pairing, applicant) == job
 
-  job_is_best_offer(rankings, other, applicant)
-  job_is_best_offer(rankings, pairing, applicant)
-  stability.wishes_differ(rankings, applicant, job, rankings.job(pairing, applicant))
   if rankings.applicant_would_rather(other, applicant, rankings.job(pairing, applicant)) {
     loss_is_gain(rankings, pairing, other, applicant)
   }
@@ -236,8 +211,6 @@ pub proof fn gain_spreads(
     <= rankings.wish(pairing[opening], rankings.job(other, pairing[opening]))
 
   holder_moves_down(rankings, pairing, other, opening)
-  job_is_best_offer(rankings, other, pairing[opening])
-  stability.wishes_differ(rankings, pairing[opening], next, rankings.job(other, pairing[opening]))
 }
 
 pub proof fn dead_end_is_ceiling(rankings: Rankings, pairing: Pairing, opening: Int) {
@@ -262,7 +235,6 @@ pub proof fn ceiling_spreads(rankings: Rankings, pairing: Pairing, opening: Int,
     if rankings.is_stable(other) { not gains(rankings, pairing, other, opening) }
   } by {
     gain_spreads(rankings, pairing, other, opening, next)
-    unfold is_ceiling(rankings, next, pairing[next])
   }
 }
 
@@ -276,6 +248,4 @@ pub proof fn nobody_passes_ceiling(
   require is_open(rankings, pairing, applicant, opening),
     is_ceiling(rankings, opening, pairing[opening])
   claim stops_within(rankings, applicant, rankings.wish(applicant, opening))
-
-  unfold is_ceiling(rankings, opening, pairing[opening])
 }

@@ -1,7 +1,7 @@
 // What a rotation is, and why making one keeps a plan stable (Irving and Leather, 1986).
 import ../ids { Applicant, Placement, nobody, unranked }
-import ../stability { Jobs, Pairing, Rankings, has_placement, headcount, job_in, job_is_best_offer }
-import ./headcounts { one_count_changes, part_is_smaller }
+import ../stability { Jobs, Pairing, Rankings, has_placement, headcount, job_in }
+import ./headcounts { one_count_changes }
 import ./opposition { gains, is_next, is_open }
 
 // The place after this one, in a circle of `size`.
@@ -221,21 +221,14 @@ proof fn only_holders_move(
   claim next == job or any move in moves { move.applicant == applicant }
   claim (next != job) == (job >= 0 and before[job] == applicant and after[job] != applicant)
 
-  headcounts.stable_is_described(rankings, before)
   prove every at, move in moves {
     move.applicant != applicant or job == Int(moves[previous_around(at, moves.size)].opening)
-  } by {
-    neighbors(before, moves, at)
   }
 
   prove every at, move in moves {
     before[Int(move.opening)] == moves[next_around(at, moves.size)].applicant
       and gains(rankings, before, after, Int(move.opening))
-  } by {
-    neighbors(before, moves, at)
   }
-
-  prove every move in moves { move.applicant != applicant or Int(move.opening) == next }
 }
 
 proof fn offer_stays_best(
@@ -252,20 +245,7 @@ proof fn offer_stays_best(
   claim rankings.is_best_offer(after, applicant, next)
 
   only_holders_move(rankings, before, moves, after, applicant)
-  job_is_best_offer(rankings, before, applicant)
-  job = rankings.job(before, applicant)
   prove rankings.suits_managers(after, before)
-  if next == job {
-    prove job == -1 or rankings.admits(after, applicant, job)
-  } else {
-    prove is_next(rankings, before, applicant, next) and rankings.admits(after, applicant, next)
-    prove not rankings.admits(after, applicant, job)
-    prove every opening in 0..after.size {
-      if rankings.admits(after, applicant, opening) {
-        is_open(rankings, before, applicant, opening)
-      }
-    }
-  }
 }
 
 proof fn seats_stay_filled(
@@ -284,7 +264,6 @@ proof fn seats_stay_filled(
   claim (after[opening] == nobody) == (before[opening] == nobody)
   claim after[opening] == nobody or job_in(now, after[opening]) == opening
 
-  only_holders_move(rankings, before, moves, after, before[opening])
   only_holders_move(rankings, before, moves, after, after[opening])
   if moves.find_where(move => Int(move.opening) == opening) is some(at) {
     (leaver, newcomer) = (Int(before[opening]), Int(moves[at].applicant))
@@ -293,21 +272,12 @@ proof fn seats_stay_filled(
     prove was[leaver] == opening and now[leaver] != opening
     prove was[newcomer] != opening and now[newcomer] == opening
     (stayed, stay) = (was.with_item_at(leaver, -1), now.with_item_at(newcomer, -1))
-    prove every index, job in stayed { (job == opening) == (stay[index] == opening) } by {
-      only_holders_move(rankings, before, moves, after, Applicant(index))
-    }
+    prove every index, job in stayed { (job == opening) == (stay[index] == opening) }
 
     one_count_changes(was, leaver, -1, opening)
     one_count_changes(now, newcomer, -1, opening)
-    part_is_smaller(stayed, stay, opening)
-    part_is_smaller(stay, stayed, opening)
   } else {
-    prove every index, job in was { (job == opening) == (now[index] == opening) } by {
-      only_holders_move(rankings, before, moves, after, Applicant(index))
-    }
-
-    part_is_smaller(was, now, opening)
-    part_is_smaller(now, was, opening)
+    prove every index, job in was { (job == opening) == (now[index] == opening) }
   }
 }
 
@@ -338,8 +308,6 @@ pub proof fn rotation_keeps_stable(
   }
 
   headcounts.stable_is_described(rankings, before)
-  unfold rankings.fills_seats(before, rankings.jobs(before))
-  unfold rankings.fills_seats(after, now)
   headcounts.described_is_stable(rankings, after, now)
 }
 
@@ -365,7 +333,6 @@ pub proof fn job_after(
 
   only_holders_move(rankings, before, moves, after, applicant)
   rotation_keeps_stable(rankings, before, moves, after)
-  headcounts.stable_is_described(rankings, after)
 }
 
 pub proof fn same_successor(rankings: Rankings, one: Pairing, other: Pairing, move: Placement) {
@@ -378,14 +345,12 @@ pub proof fn same_successor(rankings: Rankings, one: Pairing, other: Pairing, mo
   claim successor(rankings, one, move) == successor(rankings, other, move)
 
   (first, second) = (successor(rankings, one, move), successor(rankings, other, move))
-  headcounts.stable_is_described(rankings, one)
-  headcounts.stable_is_described(rankings, other)
   if first != move.applicant { opposition.holder_decides_hires(rankings, other, one, first) }
+
+  // The same goes the other way, so neither ranks below the other.
   if second != move.applicant {
     opposition.holder_decides_hires(rankings, one, other, second)
   }
-
-  prove rankings.rank(opening, first) == rankings.rank(opening, second)
 }
 
 // Whether the plan gives the move's opening the holder that the move does, or someone better.
@@ -419,11 +384,8 @@ proof fn gain_reaches(
     between = other[opening]
     opposition.holder_moves_down(rankings, other, after, opening)
     job_after(rankings, before, moves, after, between)
-    job_is_best_offer(rankings, before, between)
     prove is_open(rankings, before, between, opening)
     prove rankings.wish(between, opening) <= rankings.wish(between, rankings.job(after, between))
-    prove rankings.wish(between, opening) >= rankings.wish(between, rankings.job(after, between))
-    job_is_best_offer(rankings, after, between)
   }
 }
 
@@ -467,7 +429,6 @@ proof fn gain_goes_around(
     gain_goes_around(rankings, before, moves, other, begun, at - 1)
   }
 
-  neighbors(before, moves, at)
   opposition.gain_spreads(
     rankings,
     before,

@@ -2,7 +2,7 @@
 import ../ids { Applicant, Placement, nobody, unranked }
 import ../stability { Jobs, Pairing, Rankings, headcount, job_in, job_is_best_offer }
 import ./acceptance { has_passed, is_floor, is_start }
-import ./headcounts { one_count_changes }
+import ./headcounts
 import ./opposition { is_open }
 import ./rotation { is_successor }
 
@@ -58,32 +58,14 @@ proof fn full_is_floor(
         if job == opening { rankings.jobs(other)[index] == opening }
       } by {
         hire = Applicant(index)
-        rival = rankings.job(other, hire)
         prove rankings.is_best_offer(before, hire, opening)
           and rankings.admits(other, hire, opening)
         job_is_best_offer(rankings, other, hire)
-        unfold is_floor(rankings, rival, before[rival])
-        prove rankings.admits(before, hire, rival)
-        stability.wishes_differ(rankings, hire, rival, opening)
       }
 
       headcounts.part_is_smaller(jobs, rankings.jobs(other), opening)
-      headcounts.holder_shows_count(rankings, other, opening)
-      headcounts.stable_is_described(rankings, other)
-      prove job_in(jobs, other[opening]) == opening
     }
   }
-}
-
-proof fn newcomer_is_counted(jobs: Jobs, holder: Applicant, newcomer: Placement, opening: Int) {
-  require Int(newcomer.applicant) < jobs.size < unranked, job_in(jobs, newcomer.applicant) == -1
-  require holder == nobody or job_in(jobs, holder) == Int(newcomer.opening), opening >= 0
-  claim headcount(with_newcomer(jobs, holder, newcomer), opening)
-    == headcount(jobs, opening) + Int(holder == nobody and opening == Int(newcomer.opening))
-
-  joined = jobs.with_item_at(Int(newcomer.applicant), Int(newcomer.opening))
-  one_count_changes(jobs, Int(newcomer.applicant), Int(newcomer.opening), opening)
-  if holder != nobody { one_count_changes(joined, Int(holder), -1, opening) }
 }
 
 pub proof fn give_seat(
@@ -114,31 +96,12 @@ pub proof fn give_seat(
       == headcount(jobs, other) + Int(before[opening] == nobody and other == opening)
   }
 
-  unfold rankings.fills_seats(before, jobs)
   prove every other in 0..before.size {
     headcount(now, other)
       == headcount(jobs, other) + Int(before[opening] == nobody and other == opening)
-  } by {
-    newcomer_is_counted(jobs, before[opening], newcomer, other)
-  }
-
-  prove rankings.fills_seats(after, now) by { unfold rankings.fills_seats(after, now) }
-  prove every applicant: Applicant {
-    job = job_in(now, applicant)
-    job == -1 or rankings.is_best_offer(before, applicant, job)
-  }
-
-  prove every hire: Applicant {
-    job_in(now, hire) != opening or rankings.rank(opening, hire) <= rankings.rank(opening, holder)
-  }
-
-  prove every applicant: Applicant {
-    job = job_in(now, applicant)
-    job == -1 or rankings.is_best_offer(after, applicant, job)
   }
 
   if holder != nobody { full_is_floor(rankings, before, now, opening, holder) }
-  prove is_floor(rankings, opening, holder)
 }
 
 pub proof fn rest_is_start(rankings: Rankings, pairing: Pairing, jobs: Jobs) {

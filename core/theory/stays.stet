@@ -58,7 +58,6 @@ pub proof fn jobs_follow_moves(course: Course, before: Pairing, number: Int) {
         == Int(move.opening)
   } by {
     neighbors(before, moves, at)
-    rotation.job_after(rankings, before, moves, after, move.applicant)
   }
 }
 
@@ -71,7 +70,6 @@ pub proof fn stage_follows_moves(course: Course, number: Int) {
   claim rankings.jobs(course.stage(number + 1)) == moved(rankings.jobs(course.stage(number)), moves)
   claim rotation.are_apart(moves) and every move in moves { move.opening != nowhere }
 
-  one_step(course, number)
   stage_is_stable(course, number)
   rotation.rotation_keeps_stable(rankings, course.stage(number), moves, course.stage(number + 1))
 }
@@ -89,7 +87,6 @@ pub proof fn only_movers_move(course: Course, number: Int, applicant: Applicant)
   claim next == job or any move in course.rotations[number] { move.applicant == applicant }
   claim next == job or (job >= 0 and course.stage(number)[job] == applicant)
 
-  one_step(course, number)
   stage_is_stable(course, number)
   rotation.job_after(
     course.rankings,
@@ -148,10 +145,6 @@ proof fn job_is_between(course: Course, pairing: Pairing, applicant: Applicant) 
     <= rankings.wish(applicant, last)
 
   stage_is_stable(course, 0)
-  stage_is_stable(course, course.size())
-  job_is_best_offer(rankings, pairing, applicant)
-  job_is_best_offer(rankings, course.stage(0), applicant)
-  job_is_best_offer(rankings, course.last(), applicant)
   plan_is_between(course, pairing, job)
   plan_is_between(course, pairing, last)
 }
@@ -169,15 +162,9 @@ pub proof fn stay_decides(
 
   (rankings, applicant, opening) = (course.rankings, placement.applicant, Int(placement.opening))
   job_is_between(course, pairing, applicant)
-  if begin != no_rotation {
-    any_mover_tells(course, pairing, Int(begin), applicant)
-  } else {
-    stage_is_stable(course, 0)
-    job_is_best_offer(rankings, course.stage(0), applicant)
-  }
+  if begin != no_rotation { any_mover_tells(course, pairing, Int(begin), applicant) }
 
   if end != no_rotation { any_mover_tells(course, pairing, Int(end), applicant) }
-  stability.wishes_differ(rankings, applicant, opening, rankings.job(pairing, applicant))
 }
 
 // The course meets every placement of every stable plan, by the stage that's no better for its
@@ -195,13 +182,6 @@ proof fn seat_is_met_by(course: Course, pairing: Pairing, placement: Placement, 
 
   claim course.meets(placement, course.size())
 
-  job_is_best_offer(rankings, pairing, applicant)
-  stability.wishes_differ(
-    rankings,
-    applicant,
-    Int(placement.opening),
-    course.job_at(made, applicant),
-  )
   if made == 0 {
     job_is_between(course, pairing, applicant)
   } else if wish <= rankings.wish(applicant, course.job_at(made - 1, applicant)) {
@@ -209,7 +189,6 @@ proof fn seat_is_met_by(course: Course, pairing: Pairing, placement: Placement, 
   } else {
     any_mover_tells(course, pairing, made - 1, applicant)
     only_movers_move(course, made - 1, applicant)
-    prove course.rotations[made - 1].has(placement)
   }
 }
 
@@ -219,7 +198,6 @@ pub proof fn seat_is_met(course: Course, pairing: Pairing, placement: Placement)
     course.is_seated(pairing, placement)
   claim course.meets(placement, course.size())
 
-  job_is_between(course, pairing, placement.applicant)
   seat_is_met_by(course, pairing, placement, course.size())
 }
 
@@ -250,7 +228,6 @@ pub proof fn stay_fits_between(
   }
 
   plan_is_closed(course, least)
-  plan_is_closed(course, most)
   closed_set_has_plan(course, course.made_between(least, most, made), course.size())
   stage_makes_the_first(course, made)
   stay_decides(course, course.stage(made), placement, begin, end)
@@ -268,9 +245,7 @@ pub proof fn jobs_follow_choice(course: Course, chosen: [Bool], number: Int) {
     == if chosen[number] { moved(before, moves) } else { before }
   claim rotation.are_apart(moves) and every move in moves { move.opening != nowhere }
 
-  stage_follows_moves(course, number)
   closed_set_has_plan(course, chosen, number)
-  unfold course.plan_for(chosen, number + 1)
   if chosen[number] {
     jobs_follow_moves(course, course.plan_for(chosen, number), number)
   }

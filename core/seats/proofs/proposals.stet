@@ -72,27 +72,6 @@ spec fn Proposals.has_hired(self, before: Proposals, opening: Opening, newcomer:
     }
 }
 
-proof fn nobody_is_hired_yet(proposals: Proposals, rankings: Rankings) {
-  require proposals.staffing.is_for(rankings),
-    every job in proposals.staffing.jobs { job == nowhere }
-  require proposals.holders.size == proposals.empty_seats.size == rankings.managers.size
-  require every opening, holder in proposals.holders {
-    holder == Holder {} and proposals.empty_seats[opening] == rankings.seats_in(opening)
-  }
-
-  require proposals.passed.size == rankings.applicants.size,
-    every count in proposals.passed { count == 0 }
-
-  claim proposals.is_sound(rankings)
-
-  (pairing, jobs) = (pairing_of(proposals.holders), as_jobs(proposals.staffing.jobs))
-  prove every opening in 0..pairing.size {
-    headcount(jobs, opening) == 0 and is_floor(rankings, opening, nobody)
-  }
-
-  unfold rankings.fills_seats(pairing, jobs)
-}
-
 proof fn hiring_keeps_sound(
   before: Proposals,
   after: Proposals,
@@ -113,7 +92,6 @@ proof fn hiring_keeps_sound(
 
   (was, holder) = (before.holders[Int(opening)], after.holders[Int(opening)])
   move = Placement { applicant: seeker, opening }
-  unfold rankings.fills_seats(pairing, jobs)
   if after.empty_seats[Int(opening)] == 0 {
     staffing.next_holder_succeeds(rankings, before.staffing, opening, newcomer, was.rank, holder)
   }
@@ -131,15 +109,6 @@ proof fn all_are_at_rest(proposals: Proposals, rankings: Rankings) {
   require proposals.has_heard(rankings, rankings.applicants.size, but: nobody)
 
   claim is_start(rankings, pairing) and rankings.jobs(pairing) == jobs
-
-  prove every applicant: Applicant {
-    job_in(jobs, applicant) != -1 or has_passed(rankings, pairing, applicant, unranked)
-  } by {
-    if Int(applicant) < jobs.size {
-      prove proposals.is_at_rest(rankings, Int(applicant))
-      prove has_passed(rankings, pairing, applicant, proposals.passed[Int(applicant)])
-    }
-  }
 
   seating.rest_is_start(rankings, pairing, jobs)
 }

@@ -17,16 +17,6 @@ pub proof fn pairing_has_plan(seated: SeatedRankings, pairing: Pairing) {
 
   given = seated.given
   headcounts.stable_is_described(given, pairing)
-  prove every opening in 0..pairing.size {
-    headcount(jobs, opening) <= given.seats_in(opening) and every applicant: Applicant {
-      not seated.manager_would_rather(jobs, applicant, opening)
-        or given.manager_would_rather(pairing, applicant, opening)
-    }
-  } by {
-    headcounts.holder_shows_count(given, pairing, opening)
-  }
-
-  unfold seated.is_stable(jobs)
 }
 
 // The least favorite hire of an opening that's full, or else `nobody`.
@@ -46,26 +36,6 @@ pub spec fn SeatedRankings.holders_in(self, jobs: Jobs) -> Pairing {
   range_list(0, @given.managers.size).map(opening => @holder_in(jobs, opening))
 }
 
-proof fn holder_is_least_favorite(seated: SeatedRankings, jobs: Jobs, opening: Int) {
-  spec given = seated.given
-  spec holder = seated.holders_in(jobs)[opening]
-
-  require seated.are_checked(), seated.is_stable(jobs), 0 <= opening < given.managers.size
-
-  claim if holder == nobody {
-    headcount(jobs, opening) < max(given.seats_in(opening), 1)
-  } else {
-    headcount(jobs, opening) == given.seats_in(opening) and job_in(jobs, holder) == opening
-  }
-
-  claim every hire: Applicant {
-    job_in(jobs, hire) != opening or given.rank(opening, hire) <= given.rank(opening, holder)
-  }
-
-  unfold seated.is_stable(jobs)
-  prove holder == seated.holder_in(jobs, opening)
-}
-
 pub proof fn plan_has_pairing(seated: SeatedRankings, jobs: Jobs) {
   spec given = seated.given
   spec pairing = seated.holders_in(jobs)
@@ -75,30 +45,6 @@ pub proof fn plan_has_pairing(seated: SeatedRankings, jobs: Jobs) {
   claim given.is_stable(pairing) and given.jobs(pairing) == jobs
   claim every applicant: Applicant { job_in(jobs, applicant) == given.job(pairing, applicant) }
 
-  prove every opening, holder in pairing {
-    if holder == nobody {
-      headcount(jobs, opening) < max(given.seats_in(opening), 1)
-    } else {
-      headcount(jobs, opening) == given.seats_in(opening) and job_in(jobs, holder) == opening
-    }
-  } by {
-    holder_is_least_favorite(seated, jobs, opening)
-  }
-
-  prove every applicant: Applicant {
-    given.is_best_offer(pairing, applicant, job_in(jobs, applicant))
-  } by {
-    job = job_in(jobs, applicant)
-    unfold seated.is_stable(jobs)
-    if job != -1 { holder_is_least_favorite(seated, jobs, job) }
-    prove every opening, holder in pairing {
-      if given.admits(pairing, applicant, opening) and holder != applicant {
-        seated.manager_would_rather(jobs, applicant, opening)
-      }
-    }
-  }
-
-  unfold given.fills_seats(pairing, jobs)
   headcounts.described_is_stable(given, pairing, jobs)
 }
 
@@ -115,8 +61,6 @@ pub proof fn filter_keeps_order(
   if list.size > 0 {
     rest = list[..list.size - 1]
     filter_keeps_order(given, opening, rest, keep)
-    filter_is(rest, keep)
-    prove list.filter(keep) == rest.filter(keep) + list[list.size - 1..].filter(keep)
   }
 }
 
@@ -132,13 +76,7 @@ pub proof fn hires_are_counted(given: Rankings, jobs: Jobs, opening: Int, hires:
   claim hires.size == headcount(jobs, opening)
 
   if hires.last() is some(last) {
-    prove job_in(jobs, last) == opening
-    headcounts.one_count_changes(jobs, Int(last), -1, opening)
     hires_are_counted(given, jobs.with_item_at(Int(last), -1), opening, hires[..hires.size - 1])
-  } else {
-    prove every index, job in jobs { job != opening } by {
-      prove job_in(jobs, Applicant(index)) == job
-    }
   }
 }
 
@@ -151,18 +89,6 @@ proof fn list_has_hires(seated: SeatedRankings, jobs: Jobs, opening: Int) {
   claim are_hires(seated.given, jobs, opening, hires) and hires.size == headcount(jobs, opening)
 
   lists.ranks_are_places(seated.given, opening)
-  unfold seated.is_stable(jobs)
-  filter_is(ranking, applicant => job_in(jobs, applicant) == opening)
-  if seated.given.seats_in(opening) > 0 {
-    filter_keeps_order(
-      seated.given,
-      opening,
-      ranking,
-      applicant => job_in(jobs, applicant) == opening,
-    )
-  } else {
-    prove hires.is_empty()
-  }
 
   hires_are_counted(seated.given, jobs, opening, hires)
 }
@@ -201,12 +127,6 @@ pub proof fn holders_decide_favor(seated: SeatedRankings, fewer: Pairing, more: 
 
   pairing_has_plan(seated, fewer)
   pairing_has_plan(seated, more)
-  prove every applicant: Applicant {
-    not seated.applicant_would_rather(early, applicant, job_in(late, applicant))
-  } by {
-    job_is_best_offer(given, fewer, applicant)
-    job_is_best_offer(given, more, applicant)
-  }
 
   prove every opening, ranking in given.managers {
     every at, rival in working_at(early, opening, ranking) {
@@ -216,7 +136,6 @@ pub proof fn holders_decide_favor(seated: SeatedRankings, fewer: Pairing, more: 
   } by {
     (hires, rivals) = (working_at(late, opening, ranking), working_at(early, opening, ranking))
     list_has_hires(seated, early, opening)
-    list_has_hires(seated, late, opening)
     opposition.headcounts_stay(given, fewer, more, opening)
     prove every hire in hires { given.admits(more, hire, opening) } by {
       job_is_best_offer(given, more, hire)

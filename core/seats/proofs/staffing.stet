@@ -52,7 +52,4 @@ pub proof fn next_holder_succeeds(
 
   claim holder.rank == rankings.rank(Int(opening), holder.applicant)
   claim is_successor(rankings, as_jobs(staffing.jobs), move, old_rank, holder.applicant)
-
-  unfold staffing.is_next_holder(opening, newcomer, old_rank, holder)
-  stability.ranks_are_places(rankings, Int(opening))
 }

@@ -66,12 +66,6 @@ proof fn starters_are_stays(stays: Map<Placement, Stay>, jobs: [Opening], course
   require course.is_sound(), as_jobs(jobs) == course.rankings.jobs(course.stage(0))
   require has_starters(stays, jobs, jobs.size)
   claim are_stays_so_far(stays, course, 0, [])
-
-  theory.stage_is_stable(course, 0)
-  headcounts.stable_is_described(course.rankings, course.stage(0))
-  prove every placement: Placement {
-    is_stay_so_far(stays.get(placement), placement, course, 0, [])
-  }
 }
 
 proof fn one_more_move(
@@ -103,12 +97,6 @@ proof fn one_more_move(
   claim are_stays_so_far(after, course, number, moves[..at + 1])
 
   theory.only_movers_move(course, number, move.applicant)
-  unfold are_stays_so_far(before, course, number, moves[..at])
-  prove every placement: Placement {
-    is_stay_so_far(after.get(placement), placement, course, number, moves[..at + 1])
-  } by {
-    prove is_stay_so_far(before.get(placement), placement, course, number, moves[..at])
-  }
 }
 
 proof fn one_more_rotation(stays: Map<Placement, Stay>, course: Course, number: Int) {
@@ -116,18 +104,11 @@ proof fn one_more_rotation(stays: Map<Placement, Stay>, course: Course, number: 
   require are_stays_so_far(stays, course, number, course.rotations[number])
   claim are_stays_so_far(stays, course, number + 1, [])
 
-  unfold are_stays_so_far(stays, course, number, course.rotations[number])
   prove every placement: Placement {
     is_stay_so_far(stays.get(placement), placement, course, number + 1, [])
   } by {
-    prove is_stay_so_far(stays.get(placement), placement, course, number, course.rotations[number])
     theory.only_movers_move(course, number, placement.applicant)
   }
-}
-
-proof fn last_stays_last(stays: Map<Placement, Stay>, course: Course) {
-  require are_stays_so_far(stays, course, course.size(), [])
-  claim are_stays(stays, course)
 }
 
 // Those on a list who have a stay at the opening.
