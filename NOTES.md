@@ -1,7 +1,7 @@
 # Notes
 
 ## Open questions
-- May today's plans stop being keys of a Set or a Map? A plan with seats keeps its managers' order, which `==` has to ignore, and Stet doesn't let such a type be a key. We assume that today's programs may rely on that, so seats have types of their own: `SeatedPlans` and `SeatedPlan`. The price is that `==` can't compare a `Plan` with a `SeatedPlan`. If the answer is yes, `StablePlans.new` could take the seats. Its `candidates_with` would then return a list and not a slice, since the answer is no longer a run of the candidates.
+- May an opening that isn't named change its hires, when stability needs it to? The ticket on favoring chosen openings says that the others keep the hires that they have when applicants are favored. That can break rules 1 to 3. With the rankings of its case 1, naming only opening 0 gives it applicant 1, whom opening 1 would also keep. We assume that those rules come first, along with rules 11 and 12, so an unnamed opening changes just when no stable plan lets it keep its hires. That example gives [1, 2, 0, 3, 4, 5]. The price is that naming one store can give people at other stores a worse choice. The other ways out are to refuse, which breaks rule 12, or to give the named opening less, which breaks rule 11.
 
 ## Rules that must always hold
 1. In a plan that I'm given, no applicant and manager would both rather have each other. A manager would rather have an applicant on their list if the opening has an empty seat, or holds someone whom they rank lower.
@@ -14,10 +14,14 @@
 8. Someone who I'm told is sure of a seat has it in every stable plan with my placements, and nobody who has is left out.
 9. The graph holds each stable plan once, and no other plan.
 10. I never wait for the plans to be listed, however many there are. Building and keeping them takes time and memory about in proportion to the rankings, however many seats there are.
+11. Each opening that I name gets just the hires that it would get if every manager were favored, given the same placements.
+12. Naming openings never changes whether my placements are refused, or why.
 
 ## Other rules
 - Rankings have no ties.
 - If several plans honor the placements, the applicants' favorite is returned, unless the caller asks for the managers'. There each opening's first hire, its second, and so on, are each ranked at least as high as in any other.
+- If the caller names openings to favor, the plan is the applicants' favorite of the stable plans that have the placements and meet rule 11. The order of the names doesn't matter, and nor do repeats.
+- A plan without seats can be a key of a Set or a Map. Plans with seats are a kind of their own, and only plans of the same kind can be compared.
 - A caller may keep the plans, or one plan, in a `const`.
 - A rotation's `prerequisites` may leave out those that the others imply.
 - A rotation's `moves` name only people who change opening, and each takes the opening that the next one leaves.
@@ -25,7 +29,7 @@
 - An opening with no seats hires nobody and upsets no plan, though its list is still checked.
 - Someone who lists a choice that doesn't list them back is never paired with it, and that isn't an error.
 - Asking for the same placement twice is the same as asking once.
-- A placement with an unknown id is refused as never stable, and `could_fill` is false for it. Anywhere else, asking about an unknown id is the caller's bug, and panics as an index would.
+- A placement with an unknown id is refused as never stable, and `could_fill` is false for it. Anywhere else, asking about an unknown id is the caller's bug, and panics as an index would. That includes naming an unknown opening to favor, even with placements that would be refused.
 - If several things are wrong with a request, the refusal names its first placement that's never stable, or else one conflict, with its two placements in the order they were asked for. That includes a request with more people than seats.
 - If several things are wrong with the rankings, being too large comes first, then not having one count of seats for each opening, then the first fault in the managers' lists, and then the first in the applicants'.
 - Ids are packed into 32 bits, so a side with more than 2^32 - 2 lists, or entries in them, is refused as too large. Seats don't count toward that.
