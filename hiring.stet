@@ -236,6 +236,25 @@ pub fn StablePlans.plan_with(self, placements: [Placement], favor: Side = :appli
   chosen
 }
 
+// Returns a stable plan that has all these placements, and gives each of these openings the hire
+// that it has when managers are favored. Any other opening keeps the hire that it has when
+// applicants are favored, unless no such plan lets it.
+pub fn StablePlans.plan_favoring(self, openings: [Opening], placements: [Placement]) -> Plan
+    fails Refusal {
+  require every opening in openings { Int(opening) < @opening_count }
+
+  // Just mixing the two sides' favorite plans could hire someone twice, or be unstable.
+  for_managers = @plan_with(placements, favor: :managers)
+  var wanted = copy placements
+  for opening in openings {
+    if for_managers.applicant_in(opening) is some(applicant) {
+      wanted.push(Placement { applicant, opening })
+    }
+  }
+
+  @plan_with(wanted)
+}
+
 // Returns everyone who fills the opening in some stable plan that has all these placements, with
 // the manager's favorite first.
 pub fn StablePlans.candidates_with(self, opening: Opening, placements: [Placement]) -> [Applicant]

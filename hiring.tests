@@ -119,6 +119,76 @@ test "someone is sure of an opening once the placements leave nobody else" {
   expect StablePlans.new([[]], [[0]]).sure_hires(0, []).is_empty()
 }
 
+// Openings 0 to 2 have three stable plans, 3 and 4 have two, and 5 has one.
+fn three_towns() -> StablePlans {
+  StablePlans.new(
+    [[0, 1, 2], [1, 2, 0], [2, 0, 1], [3, 4], [4, 3], [5]],
+    [[1, 2, 0], [2, 0, 1], [0, 1, 2], [4, 3], [3, 4], [5]],
+  )
+}
+
+fn favored(plans: StablePlans, named: [Opening], request: [Placement] = []) -> List<Applicant?> {
+  plan = plans.plan_favoring(named, request)
+  List.filled_by(plans.opening_count, index => plan.applicant_in(Opening(index)))
+}
+
+test "one town's managers can be favored, in any order and with repeats" {
+  plans = three_towns()
+  expect favored(plans, [0, 1, 2]) == [1, 2, 0, 3, 4, 5]
+  expect favored(plans, [3, 4]) == [0, 1, 2, 4, 3, 5]
+  expect favored(plans, [4, 5, 3, 4]) == [0, 1, 2, 4, 3, 5]
+  expect plans.plan_favoring([3, 4], []) == plans.plan_with([place(4, 3)])
+  expect Set.of([plans.plan_favoring([4, 5, 3, 4], []), plans.plan_with([place(4, 3)])]).size == 1
+}
+
+test "naming no openings favors the applicants, and naming them all favors the managers" {
+  plans = three_towns()
+  expect favored(plans, []) == [0, 1, 2, 3, 4, 5] and favored(plans, [5]) == [0, 1, 2, 3, 4, 5]
+  expect favored(plans, [0, 1, 2, 3, 4, 5]) == [1, 2, 0, 4, 3, 5]
+}
+
+test "placements come before a favored manager's wishes" {
+  plans = three_towns()
+  expect favored(plans, [3, 4], [place(2, 0)]) == [2, 0, 1, 4, 3, 5]
+  expect favored(plans, [0, 1, 2], [place(2, 0)]) == [2, 0, 1, 3, 4, 5]
+  expect favored(plans, [3, 4], [place(3, 3)]) == [0, 1, 2, 3, 4, 5]
+}
+
+test "naming openings doesn't change a refusal" {
+  plans = three_towns()
+  expect plans.plan_favoring([3, 4], [place(0, 0), place(0, 1)]) fails Refusal.conflict(
+    place(0, 0),
+    place(0, 1),
+  )
+  expect plans.plan_favoring([3, 4], [place(3, 3), place(5, 0)]) fails Refusal.never_stable(
+    place(5, 0)
+  )
+}
+
+test "an opening that isn't named gives up a hire whom a named one takes" {
+  expect favored(three_towns(), [0]) == [1, 2, 0, 3, 4, 5]
+  expect favored(three_towns(), [4]) == [0, 1, 2, 4, 3, 5]
+}
+
+test "an opening that isn't named changes its hire if keeping them would be unstable" {
+  // If only 0 and 1 swapped, applicant 0 and manager 2 would both rather have each other.
+  plans = StablePlans.new([[0, 2, 1], [1, 0], [2, 3], [3, 2]], [[1, 0], [0, 1], [3, 0, 2], [2, 3]])
+  expect favored(plans, [0, 1]) == [1, 0, 3, 2]
+  expect favored(plans, [2, 3]) == [0, 1, 3, 2]
+}
+
+test "a vacant opening can be named" {
+  expect favored(StablePlans.new([[0]], [[0], [0]]), [1]) == [0, none]
+}
+
+test "naming an opening that doesn't exist panics, whatever the placements" {
+  plans = three_towns()
+  sim.allow_panics(1)
+  named = each<List<Opening>>([6], [3, 0xffff_ffff])
+  request = each<List<Placement>>([], [place(5, 0)])
+  expect tasks.isolated(() => plans.plan_favoring(named, request)) fails tasks.StopReport { .. }
+}
+
 test "any other question about an id that doesn't exist panics" {
   plans = three_in_a_circle()
   sim.allow_panics(1)

@@ -137,6 +137,32 @@ test "the candidates and sure hires that placements leave are those of their pla
   }
 }
 
+test "named openings get their managers' favorites, and others change only if they must" (
+  seed: Int,
+) {
+  rankings = samples.small(seed)
+  plans = StablePlans.new(rankings.applicants, rankings.managers)
+  listed = model.stable_plans(rankings)
+  var rng = random.stream(seed, 1)
+  for _ in 0..10 {
+    request = model.draw_request(edit rng, rankings, listed)
+    named = model.draw_openings(edit rng, rankings)
+    for_applicants = plans.plan_with(request).placements() catch refusal {
+      expect plans.plan_favoring(named, request) fails refusal
+      continue
+    }
+
+    model.expect_favors(
+      rankings,
+      named,
+      chosen: plans.plan_favoring(named, request).placements(),
+      fitting: model.plans_with(listed, request),
+      for_applicants: for_applicants,
+      for_managers: plans.plan_with(request, favor: :managers).placements(),
+    )
+  }
+}
+
 test "a plan's two sides agree, so nobody is hired twice and no opening is shared" (seed: Int) {
   rankings = samples.medium(seed)
   plans = StablePlans.new(rankings.applicants, rankings.managers)

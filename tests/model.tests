@@ -104,6 +104,43 @@ pub fn sure_hires(
   ranking.filter(applicant => plans.all(plan => plan.has(Placement { applicant, opening })))
 }
 
+// Expects `chosen` to be the plan for a request that names openings. `fitting` has the stable plans
+// with its placements, of which the other two are the sides' favorites.
+pub fn expect_favors(
+  rankings: Rankings,
+  named: [Opening],
+  chosen: List<Placement>,
+  fitting: [List<Placement>],
+  for_applicants: [Placement],
+  for_managers: [Placement],
+) {
+  favoring = fitting.filter(
+    plan => named.all(o => hires(rankings, plan, o) == hires(rankings, for_managers, o))
+  )
+  expect favoring.has(chosen)
+  expect favoring.all(other => no_applicant_prefers(rankings, other, chosen))
+  for index in 0..rankings.managers.size {
+    opening = Opening(index)
+    kept = hires(rankings, for_applicants, opening)
+    can_keep = favoring.any(plan => hires(rankings, plan, opening) == kept)
+    expect (hires(rankings, chosen, opening) == kept) == can_keep
+  }
+
+  // The ticket's own plan, wherever that's stable.
+  mixed = for_managers.filter(held => named.has(held.opening))
+    + for_applicants.filter(held => not named.has(held.opening))
+  if is_stable(rankings, mixed) { expect Set.of(chosen) == Set.of(mixed) }
+}
+
+// These come in any order, and may repeat.
+pub fn draw_openings(edit rng: random.Rng, rankings: Rankings) -> List<Opening> {
+  count = rankings.managers.size
+  List.filled_by(
+    rng.below(min(count, [2, count][rng.below(2)]) + 1),
+    _ => Opening(rng.below(count)),
+  )
+}
+
 // Each plan's placements are in order of applicant.
 pub fn stable_plans(rankings: Rankings) -> List<List<Placement>> {
   var plan = List<Placement>(), found = List<List<Placement>>()
