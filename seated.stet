@@ -193,6 +193,24 @@ pub fn SeatedPlans.plan_with(self, placements: [Placement], favor: Side = :appli
   chosen
 }
 
+// Returns a stable plan that has all these placements, and gives each of these openings the hires
+// that it has when managers are favored. Any other opening keeps the hires that it has when
+// applicants are favored, unless no such plan lets it.
+pub fn SeatedPlans.plan_favoring(self, openings: [Opening], placements: [Placement]) -> SeatedPlan
+    fails Refusal {
+  require every opening in openings { Int(opening) < @opening_count }
+
+  for_managers = @plan_with(placements, favor: :managers)
+  var wanted = copy placements
+
+  // Without the Set, each repeat of a name would cost as much as the opening has hires.
+  for opening in Set.of(openings) {
+    wanted.extend(for_managers.hires(opening).map(applicant => Placement { applicant, opening }))
+  }
+
+  @plan_with(wanted)
+}
+
 // Returns everyone who has a seat in the opening in some stable plan that has all these placements,
 // with the manager's favorite first.
 pub fn SeatedPlans.candidates_with(

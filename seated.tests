@@ -122,6 +122,7 @@ test "every question refuses alike, even a request for more people than seats" {
   )
 
   expect plans.plan_with(request) fails refusal
+  expect plans.plan_favoring([1], request) fails refusal
   expect plans.candidates_with(0, request) fails refusal
   expect plans.sure_hires(0, request) fails refusal
   expect store_with([0, 2]).plan_with([place(4, 0)]) fails Refusal.never_stable(place(4, 0))
@@ -135,6 +136,36 @@ test "one seat each is the same as giving no seats" {
   expect single.sure_hires(0, []) == [2] and single.sure_hires(1, []) == [0]
 }
 
+// The store above, and a second town with three openings.
+fn two_towns() -> SeatedPlans {
+  SeatedPlans.new(choices + [[2, 3], [3, 2], [4, 2]], favorites + [[8, 7, 6], [6, 7], [8]], [
+    3, 2, 2, 1, 0,
+  ])
+}
+
+fn favored_teams(named: [Opening], request: [Placement] = []) -> List<List<Applicant>> {
+  plan = two_towns().plan_favoring(named, request)
+  List.filled_by(5, index => copy plan.hires(Opening(index)))
+}
+
+test "one town's managers can be favored, with seats" {
+  expect favored_teams([0, 1]) == [[2, 4, 3], [0, 1], [8, 6], [7], []]
+  expect favored_teams([2, 3, 4]) == [[4, 0, 1], [2, 3], [8, 7], [6], []]
+  expect favored_teams([0, 1], [place(0, 0)]) == [[4, 3, 0], [1, 2], [8, 6], [7], []]
+}
+
+test "with seats, naming none or all gives a side's favorite, and repeats don't count" {
+  plans = two_towns()
+  expect plans.plan_favoring([], []) == plans.starting_plan
+  expect plans.plan_favoring([4, 3, 2, 1, 0], []) == plans.plan_with([], favor: :managers)
+  expect favored_teams([1, 0, 1]) == favored_teams([0, 1])
+}
+
+test "an opening that isn't named gives up the hires whom a named one takes" {
+  expect favored_teams([0]) == [[2, 4, 3], [0, 1], [8, 6], [7], []]
+  expect favored_teams([3]) == [[4, 0, 1], [2, 3], [8, 7], [6], []]
+}
+
 const seated_early: SeatedPlans = store_with([3, 2]) catch _ { panic("its rankings are good") }
 
 test "a constant can hold the plans with seats" {
@@ -144,7 +175,7 @@ test "a constant can hold the plans with seats" {
 test "with seats too, a question about an id that doesn't exist panics" {
   plans = store_with([3, 2])
   sim.allow_panics(1)
-  question = each(0..8)
+  question = each(0..10)
   expect tasks.isolated(() => match question {
     0 => plans.candidates(2).is_empty()
     1 => plans.candidates_with(2, [place(5, 1)]).is_empty()
@@ -153,6 +184,8 @@ test "with seats too, a question about an id that doesn't exist panics" {
     4 => plans.prerequisites(2).is_empty()
     5 => plans.starting_plan.opening_of(6) is none
     6 => plans.starting_plan.hires(2).is_empty()
+    7 => plans.plan_favoring([0, 2], []) == plans.starting_plan
+    8 => plans.plan_favoring([2], [place(5, 1)]) == plans.starting_plan
     else => plans.starting_plan.applicant_in(2) is none
   }) fails tasks.StopReport { .. }
 }

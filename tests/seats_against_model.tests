@@ -128,6 +128,32 @@ test "a request gets the answers of the plans that have it, or a true refusal" (
   }
 }
 
+test "named openings get their managers' favorites, and others change only if they must" (
+  seed: Int,
+) {
+  rankings = samples.small_with_seats(seed)
+  plans = plans_for(rankings)
+  listed = model.stable_plans(rankings)
+  var rng = random.stream(seed, 1)
+  for _ in 0..10 {
+    request = model.draw_request(edit rng, rankings, listed)
+    named = model.draw_openings(edit rng, rankings)
+    for_applicants = plans.plan_with(request).placements() catch refusal {
+      expect plans.plan_favoring(named, request) fails refusal
+      continue
+    }
+
+    model.expect_favors(
+      rankings,
+      named,
+      chosen: read_plan(rankings, plans.plan_favoring(named, request)),
+      fitting: model.plans_with(listed, request),
+      for_applicants: for_applicants,
+      for_managers: plans.plan_with(request, favor: :managers).placements(),
+    )
+  }
+}
+
 fn error_of<T: Owned, E: Shown>(build: fn() -> T fails E) -> Text? {
   _ = build() catch error { return "{error}" }
   none
