@@ -41,6 +41,7 @@ fn exercise(name: Str, rankings: Rankings, rotations: Int? = none) {
     exercise_request(rankings, plans, request)
   }
 
+  exercise_favoring(rankings, plans, halfway[..3])
   exercise_refusals(rankings, plans, halfway)
 }
 
@@ -72,6 +73,25 @@ fn exercise_request(rankings: Rankings, plans: StablePlans, request: [Placement]
   }
 
   Console.print(line)
+}
+
+fn exercise_favoring(rankings: Rankings, plans: StablePlans, request: [Placement]) {
+  for_managers = plans.plan_with(request, favor: :managers)
+  all = List.filled_by(plans.opening_count, index => Opening(index))
+  for named in [all.last_items(1), all[..]] {
+    start = Clock.monotonic()
+    plan = plans.plan_favoring(named, request)
+    Console.print("  favoring {named.size.with_commas()}: {Clock.monotonic() - start}")
+
+    hires = named.filter_map(opening => Placement {
+      applicant: try for_managers.applicant_in(opening),
+      opening,
+    })
+
+    if direct.plan_with(rankings, request + hires) != plan.placements() {
+      panic("a direct search favors them differently")
+    }
+  }
 }
 
 // Returns the placements of the plan that the first half of the rotations lead to.
