@@ -23,7 +23,7 @@ import ./core/seats/stability as seated_stability { has_seat }
 import ./core/seats/staffing { Staffing }
 import ./core/seats/stays { Stay, are_stays, find_candidates, find_stays, staying_at }
 import ./core/sparse/sparse
-import ./core/stability { Jobs, Pairing, has_placement, job_in }
+import ./core/stability { Jobs, Pairing, agree_on, has_placement, job_in, spares_as_many }
 import ./core/theory/course as theory { Course, with_moves }
 import ./core/theory/opposition
 import ./core/theory/origin { Origin }
@@ -243,16 +243,44 @@ pub fn StablePlans.plan_favoring(self, openings: [Opening], placements: [Placeme
     fails Refusal {
   require every opening in openings { Int(opening) < @opening_count }
 
+  // It's refused just when `plan_with` is, and for the same reason.
+  claim succeeds == @rankings().allow(placements)
+  claim if fails refusal {
+    @plan_with(placements) fails refusal and @plan_with(placements, favor: :managers) fails refusal
+  }
+
+  claim if succeeds {
+    @rankings().honors(result.pairing(), placements)
+      and agree_on(result.pairing(), @plan_with(placements, favor: :managers).pairing(), openings)
+  }
+
+  // No other such plan is better for any applicant, or spares an opening that this one changes.
+  claim every other: List<Applicant> {
+    if @plan_with(placements) returns for_applicants {
+      if succeeds
+          and @rankings().honors(other, placements)
+          and agree_on(other, result.pairing(), openings) {
+        @rankings().suits_applicants(result.pairing(), other)
+          and spares_as_many(result.pairing(), other, for_applicants.pairing())
+      }
+    }
+  }
+
   // Just mixing the two sides' favorite plans could hire someone twice, or be unstable.
   for_managers = @plan_with(placements, favor: :managers)
   var wanted = copy placements
-  for opening in openings {
+  for at, opening in openings {
+    invariant adds_hires(wanted, placements, for_managers.pairing(), openings[..at])
+
     if for_managers.applicant_in(opening) is some(applicant) {
       wanted.push(Placement { applicant, opening })
     }
   }
 
-  @plan_with(wanted)
+  proof hires_fix_openings(@rankings(), wanted, placements, for_managers.pairing(), openings)
+  chosen = @plan_with(wanted)
+  proof middle_spares(@rankings(), chosen.pairing())
+  chosen
 }
 
 // Returns everyone who fills the opening in some stable plan that has all these placements, with

@@ -225,6 +225,18 @@ pub spec fn has_placement(pairing: Pairing, placement: Placement) -> Bool {
   placement.applicant != nobody and pairing.get(Int(placement.opening)) == placement.applicant
 }
 
+// Whether both plans give each of these openings the same holder, or leave it vacant.
+pub spec fn agree_on(one: Pairing, other: Pairing, openings: [Opening]) -> Bool {
+  every opening in openings { one.get(Int(opening)) == other.get(Int(opening)) }
+}
+
+// Whether it leaves an opening as it is in `base` wherever `other` does.
+pub spec fn spares_as_many(pairing: Pairing, other: Pairing, base: Pairing) -> Bool {
+  every opening, holder in base {
+    other.get(opening) != holder or pairing.get(opening) == holder
+  }
+}
+
 pub spec fn Rankings.are_best_first(self, opening: Int, applicants: [Applicant]) -> Bool {
   every j, later in applicants {
     every i in 0..j { @rank(opening, applicants[i]) < @rank(opening, later) }

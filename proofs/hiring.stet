@@ -326,6 +326,73 @@ proof fn only_candidate_is_sure(
   }
 }
 
+// Whether `wanted` has just the placements, and the pairing's hires in these openings.
+spec fn adds_hires(
+  wanted: [Placement],
+  placements: [Placement],
+  pairing: Pairing,
+  openings: [Opening],
+) -> Bool {
+  every held: Placement {
+    wanted.has(held)
+      == (placements.has(held) or (openings.has(held.opening) and has_placement(pairing, held)))
+  }
+}
+
+// A vacant opening adds no placement, but it's vacant in every stable plan.
+proof fn hires_fix_openings(
+  rankings: Rankings,
+  wanted: [Placement],
+  placements: [Placement],
+  pairing: Pairing,
+  openings: [Opening],
+) {
+  require rankings.honors(pairing, placements), adds_hires(wanted, placements, pairing, openings)
+  claim rankings.honors(pairing, wanted) by {
+    prove every held in wanted { wanted.has(held) and has_placement(pairing, held) }
+  }
+
+  claim every other: List<Applicant> {
+    rankings.honors(other, wanted)
+      == (rankings.honors(other, placements) and agree_on(other, pairing, openings))
+  } by {
+    if rankings.honors(other, wanted) {
+      prove every opening in openings { other.get(Int(opening)) == pairing.get(Int(opening)) } by {
+        if pairing.get(Int(opening)) is some(applicant) {
+          opposition.headcounts_stay(rankings, pairing, other, Int(opening))
+          prove applicant == nobody or wanted.has(Placement { applicant, opening })
+        }
+      }
+    }
+  }
+}
+
+// Someone who has the same opening in a better plan and in a worse one has it in between.
+proof fn middle_spares(rankings: Rankings, middle: Pairing) {
+  require rankings.has_single_seats(), rankings.is_stable(middle)
+  claim every base: List<Applicant> {
+    every other: List<Applicant> {
+      if rankings.is_stable(base)
+          and rankings.is_stable(other)
+          and rankings.suits_applicants(base, middle)
+          and rankings.suits_applicants(middle, other) {
+        spares_as_many(middle, other, base)
+      }
+    }
+  } by {
+    prove every opening, holder in base {
+      if other[opening] == holder { middle[opening] == holder }
+    } by {
+      opposition.headcounts_stay(rankings, base, middle, opening)
+      if holder != nobody {
+        job = rankings.job(middle, holder)
+        prove rankings.wish(holder, job) <= rankings.wish(holder, opening)
+        prove rankings.wish(holder, opening) <= rankings.wish(holder, job)
+      }
+    }
+  }
+}
+
 proof fn plan_follows_paths(course: Course, edges: Graph, pairing: Pairing) {
   require course.has_graph(edges), course.rankings.is_stable(pairing)
 
