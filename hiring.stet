@@ -19,7 +19,7 @@ import ./core/rotations { Found, find_rotations, rotations_with_ids }
 import ./core/rows { Rows }
 import ./core/seats/plan as seated_plan
 import ./core/seats/seats as seating
-import ./core/seats/stability as seated_stability { has_seat }
+import ./core/seats/stability as seated_stability { has_seat, have_same_team, hire_alike }
 import ./core/seats/staffing { Staffing }
 import ./core/seats/stays { Stay, are_stays, find_candidates, find_stays, staying_at }
 import ./core/sparse/sparse

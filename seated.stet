@@ -200,15 +200,46 @@ pub fn SeatedPlans.plan_favoring(self, openings: [Opening], placements: [Placeme
     fails Refusal {
   require every opening in openings { Int(opening) < @opening_count }
 
+  // It's refused just when `plan_with` is, and for the same reason.
+  claim succeeds == @rankings().allow(placements)
+  claim if fails refusal {
+    @plan_with(placements) fails refusal and @plan_with(placements, favor: :managers) fails refusal
+  }
+
+  claim if succeeds {
+    @rankings().honors(result.jobs(), placements)
+      and result.is_in_order_of(@rankings().given)
+      and hire_alike(result.jobs(), @plan_with(placements, favor: :managers).jobs(), openings)
+  }
+
+  // No other such plan is better for any applicant, or spares an opening that this one changes.
+  claim every other: List<Int> {
+    if @plan_with(placements) returns for_applicants {
+      if succeeds
+          and @rankings().honors(other, placements)
+          and hire_alike(other, result.jobs(), openings) {
+        @rankings().suits_applicants(result.jobs(), other)
+          and @rankings().spares_as_many(result.jobs(), other, for_applicants.jobs())
+      }
+    }
+  }
+
   for_managers = @plan_with(placements, favor: :managers)
   var wanted = copy placements
 
-  // Without the Set, each repeat of a name would cost as much as the opening has hires.
-  for opening in Set.of(openings) {
+  // A repeated name would otherwise cost as much as the opening has hires.
+  distinct_openings = Set.of(openings).keys()
+  for at, opening in distinct_openings {
+    invariant adds_teams(wanted, placements, for_managers.jobs(), distinct_openings[..at])
+
     wanted.extend(for_managers.hires(opening).map(applicant => Placement { applicant, opening }))
   }
 
-  @plan_with(wanted)
+  prove adds_teams(wanted, placements, for_managers.jobs(), openings)
+  proof teams_fix_openings(@rankings(), wanted, placements, for_managers.jobs(), openings)
+  chosen = @plan_with(wanted)
+  proof middle_spares_teams(@rankings(), chosen.jobs())
+  chosen
 }
 
 // Returns everyone who has a seat in the opening in some stable plan that has all these placements,

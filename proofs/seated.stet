@@ -334,6 +334,82 @@ proof fn most_suits_managers(
   pairing_honors(course, most, placements)
 }
 
+// Whether `wanted` has just the placements, and the plan's hires in these openings.
+spec fn adds_teams(
+  wanted: [Placement],
+  placements: [Placement],
+  jobs: Jobs,
+  openings: [Opening],
+) -> Bool {
+  every held: Placement {
+    wanted.has(held)
+      == (placements.has(held) or (openings.has(held.opening) and has_seat(jobs, held)))
+  }
+}
+
+proof fn teams_fix_openings(
+  seated: SeatedRankings,
+  wanted: [Placement],
+  placements: [Placement],
+  jobs: Jobs,
+  openings: [Opening],
+) {
+  require seated.are_checked(), seated.honors(jobs, placements)
+  require adds_teams(wanted, placements, jobs, openings)
+  require every opening in openings { Int(opening) < seated.given.managers.size }
+  claim seated.honors(jobs, wanted) by {
+    prove every held in wanted { wanted.has(held) and has_seat(jobs, held) }
+  }
+
+  claim every other: List<Int> {
+    seated.honors(other, wanted)
+      == (seated.honors(other, placements) and hire_alike(other, jobs, openings))
+  } by {
+    if seated.honors(other, wanted) {
+      prove every held in placements { wanted.has(held) }
+      prove every opening in openings { have_same_team(other, jobs, Int(opening)) } by {
+        prove every applicant: Applicant {
+          job_in(jobs, applicant) != Int(opening) or wanted.has(Placement { applicant, opening })
+        }
+
+        seated_stability.team_is_whole(seated, jobs, other, Int(opening))
+      }
+    } else if seated.honors(other, placements) and hire_alike(other, jobs, openings) {
+      prove every held in wanted { wanted.has(held) and has_seat(other, held) }
+    }
+  }
+}
+
+// Someone who has the same opening in a better plan and in a worse one has it in between.
+proof fn middle_spares_teams(seated: SeatedRankings, middle: Jobs) {
+  spec given = seated.given
+
+  require seated.are_checked(), seated.is_stable(middle)
+
+  claim every base: List<Int> {
+    every other: List<Int> {
+      if seated.is_stable(base)
+          and seated.suits_applicants(base, middle)
+          and seated.suits_applicants(middle, other) {
+        seated.spares_as_many(middle, other, base)
+      }
+    }
+  } by {
+    prove every opening in 0..given.managers.size {
+      if have_same_team(other, base, opening) { have_same_team(middle, base, opening) }
+    } by {
+      prove every hire: Applicant {
+        if job_in(base, hire) == opening { job_in(middle, hire) == opening }
+      } by {
+        prove given.wish(hire, opening) < unranked
+        prove given.wish(hire, job_in(middle, hire)) == given.wish(hire, opening)
+      }
+
+      seated_stability.team_is_whole(seated, base, middle, opening)
+    }
+  }
+}
+
 spec fn spans(
   stays: Map<Placement, Stay>,
   placement: Placement,

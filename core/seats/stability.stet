@@ -78,6 +78,24 @@ pub spec fn SeatedRankings.ensure(self, placements: [Placement], other: Placemen
   every jobs: List<Int> { not @honors(jobs, placements) or has_seat(jobs, other) }
 }
 
+// Whether the same people work at the opening in both plans.
+pub spec fn have_same_team(one: Jobs, other: Jobs, opening: Int) -> Bool {
+  every applicant: Applicant {
+    (job_in(one, applicant) == opening) == (job_in(other, applicant) == opening)
+  }
+}
+
+pub spec fn hire_alike(one: Jobs, other: Jobs, openings: [Opening]) -> Bool {
+  every opening in openings { have_same_team(one, other, Int(opening)) }
+}
+
+// Whether it leaves an opening as it is in `base` wherever `other` does.
+pub spec fn SeatedRankings.spares_as_many(self, jobs: Jobs, other: Jobs, base: Jobs) -> Bool {
+  every opening in 0..@given.managers.size {
+    not have_same_team(other, base, opening) or have_same_team(jobs, base, opening)
+  }
+}
+
 // Those on a list who work at the opening, in the list's order.
 pub spec fn working_at(jobs: Jobs, opening: Int, list: [Applicant]) -> [Applicant] {
   list.filter(applicant => job_in(jobs, applicant) == opening)

@@ -154,3 +154,25 @@ pub proof fn holders_decide_favor(seated: SeatedRankings, fewer: Pairing, more: 
     rivals_trail(given, opening, hires, rivals, at)
   }
 }
+
+// Every stable plan gives an opening as many people, so one that has another's team has no more.
+pub proof fn team_is_whole(seated: SeatedRankings, jobs: Jobs, other: Jobs, opening: Int) {
+  require seated.are_checked(), seated.is_stable(jobs), seated.is_stable(other)
+  require 0 <= opening < seated.given.managers.size
+  require every hire: Applicant {
+    job_in(jobs, hire) != opening or job_in(other, hire) == opening
+  }
+
+  claim have_same_team(other, jobs, opening)
+
+  plan_has_pairing(seated, jobs)
+  plan_has_pairing(seated, other)
+  opposition.headcounts_stay(
+    seated.given,
+    seated.holders_in(jobs),
+    seated.holders_in(other),
+    opening,
+  )
+  prove every index, job in jobs { job == job_in(jobs, Applicant(index)) }
+  headcounts.part_is_smaller(jobs, other, opening)
+}
