@@ -269,9 +269,7 @@ pub fn StablePlans.plan_favoring(self, openings: [Opening], placements: [Placeme
   // Just mixing the two sides' favorite plans could hire someone twice, or be unstable.
   for_managers = @plan_with(placements, favor: :managers)
   var wanted = copy placements
-  for at, opening in openings {
-    invariant adds_hires(wanted, placements, for_managers.pairing(), openings[..at])
-
+  for opening in openings {
     if for_managers.applicant_in(opening) is some(applicant) {
       wanted.push(Placement { applicant, opening })
     }

@@ -348,9 +348,7 @@ proof fn hires_fix_openings(
   openings: [Opening],
 ) {
   require rankings.honors(pairing, placements), adds_hires(wanted, placements, pairing, openings)
-  claim rankings.honors(pairing, wanted) by {
-    prove every held in wanted { wanted.has(held) and has_placement(pairing, held) }
-  }
+  claim rankings.honors(pairing, wanted)
 
   claim every other: List<Applicant> {
     rankings.honors(other, wanted)
@@ -377,17 +375,6 @@ proof fn middle_spares(rankings: Rankings, middle: Pairing) {
           and rankings.suits_applicants(base, middle)
           and rankings.suits_applicants(middle, other) {
         spares_as_many(middle, other, base)
-      }
-    }
-  } by {
-    prove every opening, holder in base {
-      if other[opening] == holder { middle[opening] == holder }
-    } by {
-      opposition.headcounts_stay(rankings, base, middle, opening)
-      if holder != nobody {
-        job = rankings.job(middle, holder)
-        prove rankings.wish(holder, job) <= rankings.wish(holder, opening)
-        prove rankings.wish(holder, opening) <= rankings.wish(holder, job)
       }
     }
   }

@@ -357,16 +357,13 @@ proof fn teams_fix_openings(
   require seated.are_checked(), seated.honors(jobs, placements)
   require adds_teams(wanted, placements, jobs, openings)
   require every opening in openings { Int(opening) < seated.given.managers.size }
-  claim seated.honors(jobs, wanted) by {
-    prove every held in wanted { wanted.has(held) and has_seat(jobs, held) }
-  }
+  claim seated.honors(jobs, wanted)
 
   claim every other: List<Int> {
     seated.honors(other, wanted)
       == (seated.honors(other, placements) and hire_alike(other, jobs, openings))
   } by {
     if seated.honors(other, wanted) {
-      prove every held in placements { wanted.has(held) }
       prove every opening in openings { have_same_team(other, jobs, Int(opening)) } by {
         prove every applicant: Applicant {
           job_in(jobs, applicant) != Int(opening) or wanted.has(Placement { applicant, opening })
@@ -374,8 +371,6 @@ proof fn teams_fix_openings(
 
         seated_stability.team_is_whole(seated, jobs, other, Int(opening))
       }
-    } else if seated.honors(other, placements) and hire_alike(other, jobs, openings) {
-      prove every held in wanted { wanted.has(held) and has_seat(other, held) }
     }
   }
 }
@@ -398,13 +393,6 @@ proof fn middle_spares_teams(seated: SeatedRankings, middle: Jobs) {
     prove every opening in 0..given.managers.size {
       if have_same_team(other, base, opening) { have_same_team(middle, base, opening) }
     } by {
-      prove every hire: Applicant {
-        if job_in(base, hire) == opening { job_in(middle, hire) == opening }
-      } by {
-        prove given.wish(hire, opening) < unranked
-        prove given.wish(hire, job_in(middle, hire)) == given.wish(hire, opening)
-      }
-
       seated_stability.team_is_whole(seated, base, middle, opening)
     }
   }

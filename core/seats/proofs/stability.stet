@@ -173,6 +173,5 @@ pub proof fn team_is_whole(seated: SeatedRankings, jobs: Jobs, other: Jobs, open
     seated.holders_in(other),
     opening,
   )
-  prove every index, job in jobs { job == job_in(jobs, Applicant(index)) }
   headcounts.part_is_smaller(jobs, other, opening)
 }
