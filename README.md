@@ -36,11 +36,40 @@ Here each opening takes one person, and [Seats](#seats) shows how to hire more. 
 | `candidates(opening)` | Everyone who fills the opening in some stable plan, with the manager's favorite first, in constant time. |
 | `could_fill(applicant, opening)` | Whether some stable plan has that placement, by one lookup, or at worst a binary search. |
 | `plan_with(placements, favor)` | The stable plan with those placements that's best for `:applicants` (the default) or `:managers`. Read it with `opening_of`, `applicant_in` or `placements`. |
+| `plan_favoring(openings, placements)` | The stable plan with those placements that [favors just those openings' managers](#favoring-some-managers). |
 | `candidates_with(opening, placements)` | Who could still fill the opening, given those placements. |
 | `sure_hires(opening, placements)` | Who has a seat there in every stable plan with those placements, and so can be sent an offer early. |
 | `starting_plan`, `rotation_count()`, `moves(rotation)`, `prerequisites(rotation)` | The graph itself. |
 
-If no stable plan has all the placements, `plan_with`, `candidates_with` and `sure_hires` fail with a `Refusal`. That names one that is `:never_stable`, or two that `:conflict`.
+If no stable plan has all the placements, `plan_with`, `plan_favoring`, `candidates_with` and `sure_hires` fail with a `Refusal`. That names one that is `:never_stable`, or two that `:conflict`.
+
+### Favoring some managers
+
+To give one store or town the strongest team that it can have, name its openings. Each gets the hires that it has when all managers are favored, given the same placements.
+
+```stet
+import store/hiring { Placement, StablePlans }
+
+fn main() {
+  // Openings 0 to 2 are in one town, and 3 and 4 in another.
+  plans = StablePlans.new(
+    applicants: [[0, 1, 2], [1, 2, 0], [2, 0, 1], [3, 4], [4, 3]],
+    managers: [[1, 2, 0], [2, 0, 1], [0, 1, 2], [4, 3], [3, 4]],
+  )
+
+  plan = plans.plan_favoring([3, 4], [])
+  Console.print("{plan.placements().map(held => held.opening)}")  // [0, 1, 2, 4, 3]
+  Console.print("{plan == plans.plan_with([Placement { applicant: 4, opening: 3 }])}")  // true
+
+  // Opening 0 takes applicant 1 from opening 1, so the rest of its town has to change too.
+  other = plans.plan_favoring([0], [])
+  Console.print("{other.placements().map(held => held.opening)}")  // [2, 0, 1, 3, 4]
+}
+```
+
+Any other opening keeps the hires that it has when applicants are favored, **unless no stable plan lets it.** It may lose a hire to a named opening, or have a manager who would rather have someone who has been displaced. Then as few openings change as can, and applicants do as well as they can.
+
+The names may repeat, and come in any order. They never change a refusal, but an unknown one panics, whatever the placements.
 
 ### Seats
 
@@ -85,6 +114,8 @@ bench/main.stet runs three hiring seasons: `stet build bench/main.stet -o tmp/be
 
 Requests are slower if many rotations are independent of each other and still have many prerequisites. With the most rotations that 4,096 a side can have, 8,386,560, `new` takes under 2 s and a plan up to about 120 ms. To time such shapes, build test/large.stet and pass it 8, or build bench/unusual.stet.
 
+`plan_favoring` takes about as long as two plans, one of which has a placement for each hire of a named opening. With 200,000 a side, that's up to about 7 ms, or 20 ms with seats, whether one opening is named or all (test/large_favoring.stet).
+
 With seats, `new` takes time and memory in proportion to the rankings, however many seats there are. For 200,000 applicants who each rank 8 of 200 openings with 1,000 seats, it takes about 0.2 s, a question 0.1 ms and a plan 1.5 ms. A plan takes time in proportion to all the openings' candidates. test/large_seats.stet times that and two harder shapes. If every opening has one seat, `StablePlans` is several times faster.
 
 ## What's proved, checked and tested
@@ -92,6 +123,7 @@ With seats, `new` takes time and memory in proportion to the rankings, however m
 **Proved,** for all rankings, with seats or without, of the code that ships. The claims are in hiring.stet, seated.stet, core/plan.stet and core/seats/plan.stet. They speak of the caller's own lists and seats, in words that core/stability.stet and core/seats/stability.stet define.
 - Every plan that's returned is stable, gives no applicant two openings and no opening more people than seats, and pairs nobody with a choice that they left off. No seat stays empty while someone on its manager's list would rather have it.
 - `plan_with` returns a plan with all the requested placements, and no other such stable plan is better for anyone on the favored side. For managers, that goes for the first hire, the second, and so on. No stable plan is better for any applicant than `starting_plan`.
+- `plan_favoring` returns a plan with all the requested placements, in which each named opening has just the hires that `plan_with` gives it for `:managers`. No other such stable plan is better for any applicant. An opening has the hires that `plan_with` gives it for `:applicants` if it does in any such plan. It refuses just when `plan_with` does, and with the same refusal.
 - Placements are refused exactly when no stable plan has them all. The refusal names the first that no stable plan has, or else two that none has together, in the order that they were asked for.
 - `candidates`, `candidates_with` and `could_fill` are exact, and both lists are in the manager's order.
 - `sure_hires` has everyone who has a seat there in every stable plan with the placements, and nobody else, in the manager's order.
@@ -106,6 +138,7 @@ With seats, `new` takes time and memory in proportion to the rankings, however m
 **Only tested:**
 - That calls end without a panic, except on a question about an unknown id, and that there's no wait for the plans to be listed. test/large.stet asks about 2^62,500 of them.
 - That time doesn't grow with the number of seats. test/large_seats.stet limits it for up to 100,000 seats in an opening. Memory was only measured by hand.
+- That `plan_favoring` is quick however many openings are named, and however often. test/large_favoring.stet limits its time.
 - That a call takes about as long however people are numbered or placements are ordered. test/any_order.stet times some hard cases of each.
 - The order of a rotation's `moves` in `StablePlans`, and that `prerequisites` have no repeats.
 - Which of several faults a `RankingError` names, the messages, and comparing two `Plan`s with `==`.
