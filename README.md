@@ -114,7 +114,7 @@ bench/main.stet runs three hiring seasons: `stet build bench/main.stet -o tmp/be
 
 Requests are slower if many rotations are independent of each other and still have many prerequisites. With the most rotations that 4,096 a side can have, 8,386,560, `new` takes under 2 s and a plan up to about 120 ms. To time such shapes, build test/large.stet and pass it 8, or build bench/unusual.stet.
 
-`plan_favoring` takes about as long as two plans, one of which has a placement for each hire of a named opening. With 200,000 a side, that's up to about 7 ms, or 20 ms with seats, whether one opening is named or all (test/large_favoring.stet).
+`plan_favoring` takes about as long as two plans, one of which has a placement for each hire of a named opening. On the short lists of test/large_favoring.stet, with 200,000 a side, that's up to about 7 ms, or 20 ms with seats, whether one opening is named or all.
 
 With seats, `new` takes time and memory in proportion to the rankings, however many seats there are. For 200,000 applicants who each rank 8 of 200 openings with 1,000 seats, it takes about 0.2 s, a question 0.1 ms and a plan 1.5 ms. A plan takes time in proportion to all the openings' candidates. test/large_seats.stet times that and two harder shapes. If every opening has one seat, `StablePlans` is several times faster.
 
