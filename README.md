@@ -122,18 +122,20 @@ With seats, `new` takes time and memory in proportion to the rankings, however m
 
 **Proved,** for all rankings, with seats or without, of the code that ships. The claims are in hiring.stet, seated.stet, core/plan.stet and core/seats/plan.stet. They speak of the caller's own lists and seats, in words that core/stability.stet and core/seats/stability.stet define.
 - Every plan that's returned is stable, gives no applicant two openings and no opening more people than seats, and pairs nobody with a choice that they left off. No seat stays empty while someone on its manager's list would rather have it.
-- `plan_with` returns a plan with all the requested placements, and no other such stable plan is better for anyone on the favored side. For managers, that goes for the first hire, the second, and so on. No stable plan is better for any applicant than `starting_plan`.
-- `plan_favoring` returns a plan with all the requested placements, in which each named opening has just the hires that `plan_with` gives it for `:managers`. No other such stable plan is better for any applicant. An opening has the hires that `plan_with` gives it for `:applicants` if it does in any such plan. It refuses just when `plan_with` does, and with the same refusal.
-- Placements are refused exactly when no stable plan has them all. The refusal names the first that no stable plan has, or else two that none has together, in the order that they were asked for.
-- `candidates`, `candidates_with` and `could_fill` are exact, and both lists are in the manager's order.
-- `sure_hires` has everyone who has a seat there in every stable plan with the placements, and nobody else, in the manager's order.
-- A plan's `opening_of`, `applicant_in` and `placements` all give the same hires, and `placements` is in order of applicant. With seats, so does `hires`, which is in the manager's order, and `applicant_in` is its first. Two such plans are `==` just when they have the same placements and the same numbers of applicants and openings.
-- The graph holds each stable plan once, and no other plan. To get one, choose rotations along with their `prerequisites`, and make their `moves` in order from `starting_plan`. With seats, each move changes someone's opening, and takes the one that the next mover leaves.
+- `plan_with` and `plan_favoring` return a plan with all the requested placements.
+- No stable plan with those placements is better than `plan_with`'s for anyone on the favored side. For a manager with several seats, that goes for the first hire, the second, and so on. No stable plan is better for any applicant than `starting_plan`.
+- `plan_favoring` gives each named opening just the hires that `plan_with` gives it for `:managers`. Of the stable plans that do so and have the placements, it returns the best for every applicant.
+- An opening that isn't named keeps the hires that `plan_with` gives it for `:applicants`, if any of those plans lets it. **That puts no limit on how many change.** Where people apply all over the chain, naming one store can move nearly as many as favoring every manager.
+- Placements are refused exactly when no stable plan has them all. The refusal names the first that no stable plan has, or else two that none has together, in the order that they were asked for. Naming openings never changes whether they're refused, or why.
+- `candidates` lists just those who have a seat in the opening in some stable plan, and `could_fill` is true of just those. `candidates_with` lists those who have one in some stable plan with the placements, and `sure_hires` those who have one in every such plan. All three lists are in the manager's order.
+- A plan's `opening_of`, `applicant_in` and `placements` agree, and `placements` is in order of applicant. With seats, `hires` agrees too and is in the manager's order, and `applicant_in` is its first.
+- Two `SeatedPlan`s are `==` just when they have the same placements and the same numbers of applicants and openings. For `Plan`s, that's only tested.
+- The graph holds each stable plan once, and no other plan. To get one, choose rotations, along with all that their `prerequisites` lead to. Then make their `moves` from `starting_plan`, with the lowest-numbered rotation first. With seats, each move changes someone's opening, and takes the one that the next mover leaves.
 - `new` accepts rankings exactly when no list has an unknown or repeated id, neither side has more than 2^32 - 2 lists or entries, and any seats have one count for each opening. Otherwise its error names a fault that they really have. With seats, being too large comes first, and the wrong number of counts next.
 
 **Where the proofs stop.** They cover calls that return or fail. They don't show that a call ends, how long it takes, or that it doesn't panic.
 
-**Checked at run time.** No finished plan or refusal is checked, but the proofs rely on guards, which would panic. Besides indexes and conversions, those are that a packed row or batch has the size it was given room for, that an id fits its table, and, when lists are short, that nobody proposes to an opening they hold and that each holder who may move has a number. With seats, they're that each candidate, and each placement that a move leaves, is in the table of placements.
+**Checked at run time.** No finished plan or refusal is checked. But the proofs rely on checks along the way, such as that an index is in range, that a table has the size it was given room for, and that both placements of a conflict are found. If one failed, the call would panic, and not give a wrong answer.
 
 **Only tested:**
 - That calls end without a panic, except on a question about an unknown id, and that there's no wait for the plans to be listed. test/large.stet asks about 2^62,500 of them.
@@ -141,7 +143,7 @@ With seats, `new` takes time and memory in proportion to the rankings, however m
 - That `plan_favoring` is quick however many openings are named, and however often. test/large_favoring.stet limits its time.
 - That a call takes about as long however people are numbered or placements are ordered. test/any_order.stet times some hard cases of each.
 - The order of a rotation's `moves` in `StablePlans`, and that `prerequisites` have no repeats.
-- Which of several faults a `RankingError` names, the messages, and comparing two `Plan`s with `==`.
+- Which of several faults a `RankingError` names, the messages, and comparing `Plan`s or using them as keys.
 
 The tests compare answers with four references:
 
