@@ -1,7 +1,7 @@
 # Notes
 
 ## Open questions
-- May an opening that isn't named change its hires, when stability needs it to? The ticket on favoring chosen openings says that the others keep the hires that they have when applicants are favored. That can break rules 1 to 3. With the rankings of its case 1, naming only opening 0 gives it applicant 1, whom opening 1 would also keep. We assume that those rules come first, along with rules 11 and 12, so an unnamed opening changes just when no stable plan lets it keep its hires. That example gives [1, 2, 0, 3, 4, 5]. The price is that naming one store can give people at other stores a worse choice. The other ways out are to refuse, which breaks rule 12, or to give the named opening less, which breaks rule 11.
+There are none.
 
 ## Rules that must always hold
 1. In a plan that I'm given, no applicant and manager would both rather have each other. A manager would rather have an applicant on their list if the opening has an empty seat, or holds someone whom they rank lower.
@@ -16,11 +16,14 @@
 10. I never wait for the plans to be listed, however many there are. Building and keeping them takes time and memory about in proportion to the rankings, however many seats there are.
 11. Each opening that I name gets just the hires that it would get if every manager were favored, given the same placements.
 12. Naming openings never changes whether my placements are refused, or why.
+13. The package never stops my program from being proved and released, whichever of its requests I use.
+14. The season's early offers are exactly the sure hires of all its openings, given the same placements.
 
 ## Other rules
 - Rankings have no ties.
 - If several plans honor the placements, the applicants' favorite is returned, unless the caller asks for the managers'. There each opening's first hire, its second, and so on, are each ranked at least as high as in any other.
 - If the caller names openings to favor, the plan is the applicants' favorite of the stable plans that have the placements and meet rule 11. The order of the names doesn't matter, and nor do repeats.
+- An opening that isn't named changes its hires just when no stable plan that has the placements, and favors the named openings, lets it keep them. There's no limit on how many change.
 - A plan without seats can be a key of a Set or a Map. Plans with seats are a kind of their own, and only plans of the same kind can be compared.
 - A caller may keep the plans, or one plan, in a `const`.
 - A rotation's `prerequisites` may leave out those that the others imply.
