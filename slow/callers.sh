@@ -4,8 +4,11 @@
 . tests/callers/helpers.sh
 export STET_CACHE=$work/cache
 
+# One program grows. Stet only searches briefly after an edit, so that's harder than a new one.
 new_caller
-expect_release "$package/tests/callers/one_opening.stet"
+for source in one_opening every_request own_claims; do
+  expect_release "$package/tests/callers/$source.stet"
+done
 
 awk -v folder="$work" '
   /^```$/ { file = "" }
