@@ -48,6 +48,10 @@ fn batches_needed(count: Size, work: Int) -> Size {
 }
 
 // Calls `run(start, end)` for each batch of 0..count.
+//
+// A program that adds this package may fail to prove that `run` meets a `proved require` about what
+// it captured, though the package's own proof passes. That's likeliest if `run` can fail. A plain
+// `require` or a `claim if` is safe.
 pub inline fn map_batches<T: Owned, E>(
   count: Size,
   work: Int,

@@ -50,29 +50,28 @@ pub fn market_of(
   for opening, holder in holders { to_beat[opening] = u16(min(holder.rank, closed)) }
 
   source: ProofOnly<Origin> = proof_only(Origin.of(rankings, roster))
-  shortlists = find_shortlists(applicants, managers.size, ranks, to_beat, source)
+  shortlists = find_shortlists(applicants, ranks, to_beat, source)
   (Market { holders, shortlists }, roster)
 }
 
 // Also checks the applicants' rankings.
 fn find_shortlists(
   applicants: [List<Opening>],
-  opening_count: Size,
   ranks: RankTable,
   to_beat: [u16],
   source: ProofOnly<Origin>,
 ) -> BatchedRows<Choice<u16>> {
+  spec opening_count = ranks.opening_count
   proved require is_table_for(source, applicants, ranks, to_beat)
-    and opening_count == source.start.size
   claim succeeds == are_good(applicants, 0, applicants.size, opening_count)
   claim if fails fault { fault.is_in_applicants(applicants, opening_count) }
   claim if succeeds {
     result.count == applicants.size and source.are_shortlists(result.lists(), 0)
   }
 
-  work = applicants.size * opening_count
+  work = applicants.size * ranks.opening_count
   shortlists = BatchedRows<Choice<u16>>.build(applicants.size, work, (start, end) => {
-    shortlists_of(start, end, applicants, opening_count, ranks, to_beat, source)
+    shortlists_of(start, end, applicants, ranks, to_beat, source)
   })
 
   prove every at, batch in shortlists.batches {
@@ -88,17 +87,18 @@ fn shortlists_of(
   start: Size,
   end: Size,
   applicants: [List<Opening>],
-  opening_count: Size,
   ranks: RankTable,
   to_beat: [u16],
   source: ProofOnly<Origin>,
 ) -> Rows<Choice<u16>> {
-  proved require is_table_for(source, applicants, ranks, to_beat)
-  proved require end <= applicants.size and opening_count == source.start.size
-  claim if succeeds { source.are_shortlists(result.lists(), start) }
-  claim succeeds == are_good(applicants, start, end, opening_count)
-  claim if fails fault { fault.is_in_applicants(applicants, opening_count) }
+  spec is_right_table = is_table_for(source, applicants, ranks, to_beat)
+  require end <= applicants.size <= max_side, applicants.size == ranks.applicant_count
+  require ranks.opening_count <= to_beat.size
+  claim if succeeds and is_right_table { source.are_shortlists(result.lists(), start) }
+  claim succeeds == are_good(applicants, start, end, ranks.opening_count)
+  claim if fails fault { fault.is_in_applicants(applicants, ranks.opening_count) }
 
+  opening_count = ranks.opening_count
   var offers = List.filled(to_beat.size, closed)
   var kept = List.filled(opening_count, Choice<u16> { opening: 0, rank: 0 })
   var batch = Rows<Choice<u16>>.with_room(applicants[start..end].sum(ranking => ranking.size))
@@ -108,7 +108,10 @@ fn shortlists_of(
     find_offers(edit offers, ranks, to_beat, applicant)
     spec offered = offers[..opening_count]
     count = keep_offered(edit kept, edit offers[..opening_count], applicants, Applicant(applicant))
-    proof offers_are_shortlist(source, ranks, to_beat, Applicant(applicant), offered, kept[..count])
+    proof if is_right_table {
+      offers_are_shortlist(source, ranks, to_beat, Applicant(applicant), offered, kept[..count])
+    }
+
     batch.add_row(kept[..count])
   }
 

@@ -17,8 +17,10 @@ pub type RankTable {
   pub readonly tiles: BatchedRows<Cell>,
   pub readonly tile_size: Size,
   pub readonly applicant_count: Size,
+  pub readonly opening_count: Size,
   pub readonly managers: ProofOnly<[List<Applicant>]>,
 }
+  claim @opening_count == @managers.size
   claim @tiles.count == @managers.size.ceil_div(tile_width) and @applicant_count <= @tile_size
   claim are_tiles(@tiles.lists(), @tile_size, @applicant_count, @managers, 0)
 
@@ -84,7 +86,13 @@ pub fn RankTable.new(managers: [List<Applicant>], applicant_count: Size) -> Rank
   }
 
   proof batched_rows.rows_are_in_batches(tiles)
-  RankTable { tiles, tile_size, applicant_count, managers: proof_only(managers) }
+  RankTable {
+    tiles,
+    tile_size,
+    applicant_count,
+    opening_count: managers.size,
+    managers: proof_only(managers),
+  }
 }
 
 fn make_tiles(

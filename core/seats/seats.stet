@@ -57,26 +57,29 @@ fn shortlists_of(
   proposals: Proposals,
   source: ProofOnly<Origin>,
 ) -> Rows<Choice<u32>> {
-  proved require preferences.are_checked() and source.rankings == preferences.rankings()
-  proved require proposals.is_sound(source.rankings)
+  spec is_ready = preferences.are_checked()
+    and source.rankings == preferences.rankings()
+    and proposals.is_sound(source.rankings)
     and source.start == pairing_of(proposals.holders)
-  proved require source.has_everyone()
-  claim source.are_shortlists(result.lists(), start)
+    and source.has_everyone()
+  claim if is_ready { source.are_shortlists(result.lists(), start) }
 
   var shortlists = Rows<Choice<u32>>.new()
   for index in start..end {
     invariant shortlists.lists().size == index - start and shortlists.open_row().is_empty()
 
     (applicant, passed) = (Applicant(index), Int(proposals.passed[index]))
-    proof stability.wishes_are_places(source.rankings, applicant)
+    proof if is_ready { stability.wishes_are_places(source.rankings, applicant) }
     spec done = shortlists.lists()
     for at, opening in preferences.applicants[index][passed..] {
       invariant shortlists.lists() == done
-      invariant source.lists_open(applicant, shortlists.open_row(), passed + at)
+      invariant if is_ready {
+        source.lists_open(applicant, shortlists.open_row(), passed + at)
+      }
 
-      prove source.rankings.wish(applicant, Int(opening)) == passed + at
+      prove if is_ready { source.rankings.wish(applicant, Int(opening)) == passed + at }
       rank = preferences.offer(applicant, opening, proposals.holders[Int(opening)]) else continue
-      prove source.opening(Int(opening)) == Int(opening)
+      prove if is_ready { source.opening(Int(opening)) == Int(opening) }
       shortlists.push(Choice { opening: u32(opening), rank })
     }
 

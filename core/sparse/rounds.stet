@@ -94,7 +94,7 @@ fn first_proposals(
   region_count: Size,
   region_size: u32,
 ) -> Mail {
-  proved require applicants.size < unranked
+  require applicants.size < unranked
   claim if succeeds {
     is_fresh(result, region_count)
       and has_first_choices(result, applicants, start, end, opening_count)
