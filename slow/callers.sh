@@ -6,7 +6,7 @@ export STET_CACHE=$work/cache
 
 # One program grows. Stet only searches briefly after an edit, so that's harder than a new one.
 new_caller
-for source in one_opening every_request own_claims; do
+for source in one_opening every_request own_claims constants; do
   expect_release "$package/tests/callers/$source.stet"
 done
 
