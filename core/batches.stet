@@ -1,4 +1,8 @@
 // Shares work among the cores, but only if there's enough of it to be worth waking them.
+//
+// Give the result of any parallel pass that can't fail a type that has a `where`. Otherwise
+// `parallel` stores it by code that proofs don't cover, and a program that keeps plans in a
+// constant can't be released.
 import parallel
 
 // `work` counts steps of about a nanosecond, such as reading one entry of a ranking.

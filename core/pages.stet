@@ -9,8 +9,11 @@ const page_size = 1 << 15
 
 type BitWidth = Int where 0 <= it <= 32
 
+// core/batches.stet says why this has a `where`.
+type Page = List<u8> where it.size >= 8
+
 // Each entry has one more than its id, or 0 for none.
-pub type Pages { pub readonly size: Size, width: BitWidth, pages: List<List<u8>> }
+pub type Pages { pub readonly size: Size, width: BitWidth, pages: List<Page> }
   claim @pages.size == @size.ceil_div(page_size)
   claim every number, page in @pages {
     has_room(page, min(page_size, @size - number * page_size), @width)
@@ -45,7 +48,7 @@ pub fn Pages.filled_by(size: Size, id_count: u32, id_at: pure fn(Size) -> u32?) 
   Pages { size, width, pages }
 }
 
-inline fn pack_page(count: Size, width: BitWidth, entry_at: pure fn(Size) -> u64) -> List<u8> {
+inline fn pack_page(count: Size, width: BitWidth, entry_at: pure fn(Size) -> u64) -> Page {
   spec fit = every at in 0..count { entry_at(at) < 1 << width }
   claim has_room(result, count, width)
   claim if fit {

@@ -64,14 +64,17 @@ RankingError is Shown {
   }
 }
 
+// core/batches.stet says why this isn't just an Int.
+type Tally { entries: Int } where entries >= 0
+
 pub fn entry_count<T: Plain>(rankings: [List<T>]) -> Int {
   claim result == rankings.sum(each => each.size)
 
-  counts = map_batches(
-    rankings.size,
-    rankings.size,
-    (start, end) => rankings[start..end].sum(each => each.size),
-  )
+  tallies = map_batches(rankings.size, rankings.size, (start, end) => {
+    Tally { entries: rankings[start..end].sum(each => each.size) }
+  })
+
+  counts = tallies.map(tally => tally.entries)
   proof batches_add_up(rankings, counts, counts.size)
   counts.sum()
 }

@@ -33,6 +33,7 @@ pub type Ranks {
 
 type Entry { applicant: Applicant = nobody, rank: u32 = unranked }
 
+// core/batches.stet says why this has a `where`.
 type Index {
   // A hash table of ranks that's keyed by applicant.
   slots: List<Entry>,
@@ -40,7 +41,7 @@ type Index {
   // Those who found no free slot, in order of applicant. The caller chooses the ids, so any number
   // of them may hash alike.
   crowded_out: List<Entry>,
-}
+} where slots.size >= max_probes
 
 pub fn Ranks.new(managers: [List<Applicant>]) -> Ranks {
   proved require every ranking in managers { is_ranking_of_applicants(ranking, unranked) }
@@ -165,7 +166,11 @@ simd fn Ranks.rank_in_any_list(self, opening: Size, applicant: Applicant, to_bea
   }
 
   ranking = @managers[opening][..]
-  if ranking.size < 8 { return u32(ranking.find(applicant) else return unranked) }
+  if ranking.size < 8 {
+    // A constant that could reach `find` can't be proved.
+    return u32(ranking.find_where(id => id == applicant) else return unranked)
+  }
+
   count = min(ranking.size, to_beat)
   if count > max_searched {
     return @indexes[@indexed.count_below(opening)].rank(applicant)
