@@ -9,11 +9,11 @@ const page_size = 1 << 15
 
 type BitWidth = Int where 0 <= it <= 32
 
-// core/batches.stet says why this has a `where`.
-type Page = List<u8> where it.size >= 8
+// A page as a parallel pass returns it. core/batches.stet says why it has a `where`.
+type NewPage = List<u8> where it.size >= 8
 
 // Each entry has one more than its id, or 0 for none.
-pub type Pages { pub readonly size: Size, width: BitWidth, pages: List<Page> }
+pub type Pages { pub readonly size: Size, width: BitWidth, pages: List<List<u8>> }
   claim @pages.size == @size.ceil_div(page_size)
   claim every number, page in @pages {
     has_room(page, min(page_size, @size - number * page_size), @width)
@@ -45,10 +45,19 @@ pub fn Pages.filled_by(size: Size, id_count: u32, id_at: pure fn(Size) -> u32?) 
     pack_page(min(page_size, size - first), width, at => entry_for(id_at(first + at)))
   })
 
-  Pages { size, width, pages }
+  Pages { size, width, pages: plain_pages(pages) }
 }
 
-inline fn pack_page(count: Size, width: BitWidth, entry_at: pure fn(Size) -> u64) -> Page {
+// Keeping the `where` would slow every write.
+fn plain_pages(take pages: List<NewPage>) -> List<List<u8>> {
+  claim result == old pages
+
+  var plain = List<List<u8>>()
+  for page in take pages { plain.push(page) }
+  plain
+}
+
+inline fn pack_page(count: Size, width: BitWidth, entry_at: pure fn(Size) -> u64) -> NewPage {
   spec fit = every at in 0..count { entry_at(at) < 1 << width }
   claim has_room(result, count, width)
   claim if fit {
@@ -112,7 +121,8 @@ pub fn Pages.copied(self) -> Pages {
   claim result == self
 
   if @pages.size <= 1 { return self }
-  Pages { size: @size, width: @width, pages: parallel.map(@pages, page => copy page) }
+  copies = parallel.map(@pages, page => NewPage(copy page))
+  Pages { size: @size, width: @width, pages: plain_pages(copies) }
 }
 
 pub fn Pages.at(self, index: Size) -> u32? {

@@ -71,7 +71,7 @@ fn find_shortlists(
 
   work = applicants.size * ranks.opening_count
   shortlists = BatchedRows<Choice<u16>>.build(applicants.size, work, (start, end) => {
-    shortlists_of(start, end, applicants, ranks, to_beat, source)
+    shortlists_of(start, end, applicants, ranks.opening_count, ranks, to_beat, source)
   })
 
   prove every at, batch in shortlists.batches {
@@ -83,22 +83,23 @@ fn find_shortlists(
   shortlists
 }
 
+// Reading `opening_count` from the table would add an instruction to the inner loop.
 fn shortlists_of(
   start: Size,
   end: Size,
   applicants: [List<Opening>],
+  opening_count: Size,
   ranks: RankTable,
   to_beat: [u16],
   source: ProofOnly<Origin>,
 ) -> Rows<Choice<u16>> {
   spec is_right_table = is_table_for(source, applicants, ranks, to_beat)
   require end <= applicants.size <= max_side, applicants.size == ranks.applicant_count
-  require ranks.opening_count <= to_beat.size
+  require opening_count == ranks.opening_count, opening_count <= to_beat.size
   claim if succeeds and is_right_table { source.are_shortlists(result.lists(), start) }
-  claim succeeds == are_good(applicants, start, end, ranks.opening_count)
-  claim if fails fault { fault.is_in_applicants(applicants, ranks.opening_count) }
+  claim succeeds == are_good(applicants, start, end, opening_count)
+  claim if fails fault { fault.is_in_applicants(applicants, opening_count) }
 
-  opening_count = ranks.opening_count
   var offers = List.filled(to_beat.size, closed)
   var kept = List.filled(opening_count, Choice<u16> { opening: 0, rank: 0 })
   var batch = Rows<Choice<u16>>.with_room(applicants[start..end].sum(ranking => ranking.size))
