@@ -1,7 +1,8 @@
 // Checks and times the search for a whole season's early offers, with many placements fixed.
 // An argument multiplies the number of people.
 import hiring { Applicant, Opening, Placement, SeatedPlans, StablePlans }
-import ../tests/samples
+import random
+import ../tests/samples { Rankings }
 
 // Each search takes a small part of this, and would take many seconds if it went through the
 // placements once for each opening.
@@ -13,7 +14,42 @@ fn main() {
     else => 1
   }
 
-  fix_even_towns(100_000 * scale)
+  size = 100_000 * scale
+  var rng = random.new(1)
+  fill_season("a chain", samples.chain(edit rng, size), edit rng)
+  fill_season("a ladder", samples.ladder(size), edit rng)
+  fill_season("circles", samples.circles(size / 10, 10), edit rng)
+  fill_season("warehouses", samples.warehouses(edit rng, size, size / 100, 8), edit rng)
+  fix_even_towns(size)
+}
+
+// Fixes more and more of one stable plan's placements, in no order.
+fn fill_season(name: Str, rankings: Rankings, edit rng: random.Rng) {
+  seated = SeatedPlans.new(rankings.applicants, rankings.managers, rankings.seats())
+  single = StablePlans.new(rankings.applicants, rankings.managers)
+  var hires = seated.plan_favoring([draw_opening(edit rng, rankings)], []).placements()
+  rng.shuffle(edit hires)
+  for count in [0, 50, hires.size / 2, hires.size] {
+    fixed = hires[..count]
+    offers = timed("{name}, {count} fixed, with seats", () => seated_offers_of(seated, fixed))
+    if not Set.of(offers).has_all(Set.of(fixed)) { panic("a fixed placement isn't offered") }
+    for _ in 0..20 {
+      opening = draw_opening(edit rng, rankings)
+      offered = offers.filter(offer => offer.opening == opening).map(offer => offer.applicant)
+      if offered != seated.sure_hires(opening, fixed).sorted() {
+        panic("opening {opening}'s offers aren't its sure hires")
+      }
+    }
+
+    if rankings.given_seats is none
+        and timed("{name}, {count} fixed", () => offers_of(single, fixed)) != offers {
+      panic("one seat each isn't the same as none")
+    }
+  }
+}
+
+fn draw_opening(edit rng: random.Rng, rankings: Rankings) -> Opening {
+  Opening(rng.below(rankings.managers.size))
 }
 
 // Each town has two openings, whose applicants may swap. Fixing one of them settles the other.
