@@ -24,6 +24,7 @@ There are none.
 - If several plans honor the placements, the applicants' favorite is returned, unless the caller asks for the managers'. There each opening's first hire, its second, and so on, are each ranked at least as high as in any other.
 - If the caller names openings to favor, the plan is the applicants' favorite of the stable plans that have the placements and meet rule 11. The order of the names doesn't matter, and nor do repeats.
 - An opening that isn't named changes its hires just when no stable plan that has the placements, and favors the named openings, lets it keep them. There's no limit on how many change.
+- Early offers come in order of applicant, and are refused for the same reason as a plan with those placements.
 - A plan without seats can be a key of a Set or a Map. Plans with seats are a kind of their own, and only plans of the same kind can be compared.
 - A caller may keep the plans, or one plan, in a `const`.
 - A rotation's `prerequisites` may leave out those that the others imply.

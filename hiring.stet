@@ -12,7 +12,7 @@ import ./core/holders { Holders, moves_are_arrivals }
 import ./core/ids { no_rotation, nobody, unranked }
 import ./core/market { Market, Roster, Width }
 import ./core/order { Cut, Order }
-import ./core/plan
+import ./core/plan { is_in_order }
 import ./core/precedence { find_prerequisites }
 import ./core/rankings { fits, max_count }
 import ./core/rotations { Found, find_rotations, rotations_with_ids }
@@ -315,6 +315,7 @@ pub fn StablePlans.candidates_with(self, opening: Opening, placements: [Placemen
 }
 
 // Returns who fills the opening in every stable plan that has all these placements, if anyone does.
+// Each call goes through all the placements, so to ask about every opening, use `early_offers`.
 pub fn StablePlans.sure_hires(self, opening: Opening, placements: [Placement]) -> [Applicant]
     fails Refusal {
   from self
@@ -332,6 +333,31 @@ pub fn StablePlans.sure_hires(self, opening: Opening, placements: [Placement]) -
   candidates = @candidates_with(opening, placements)
   proof only_candidate_is_sure(@course, placements, opening, candidates)
   if candidates.size == 1 { candidates } else { candidates[..0] }
+}
+
+// Returns every opening's sure hires, in order of applicant. Those are the placements that are in
+// every stable plan that has these ones.
+pub fn StablePlans.early_offers(self, placements: [Placement]) -> List<Placement> fails Refusal {
+  claim if succeeds {
+    is_in_order(result)
+      and every offer: Placement { result.has(offer) == @rankings().ensure(placements, offer) }
+  }
+
+  // It's refused just when `plan_with` is, and for the same reason.
+  claim succeeds == @rankings().allow(placements)
+  claim if fails refusal { @plan_with(placements) fails refusal }
+
+  // Whoever has the same opening in both sides' favorite plans has it in all those between.
+  for_applicants = @plan_with(placements)
+  for_managers = @plan_with(placements, favor: :managers)
+  proof extremes_share_sure_hires(
+    @rankings(),
+    placements,
+    for_applicants.pairing(),
+    for_managers.pairing(),
+  )
+  for_applicants.placements()
+    .filter(held => for_managers.opening_of(held.applicant) == held.opening)
 }
 
 // Returns which of an opening's several candidates has it in the cut's plan.

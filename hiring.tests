@@ -127,6 +127,25 @@ fn three_towns() -> StablePlans {
   )
 }
 
+test "a season's early offers are all its sure hires, each with its opening" {
+  plans = StablePlans.new(
+    [[0, 1, 2], [1, 2, 0], [2, 0, 1], [3, 4], [4, 3]],
+    [[1, 2, 0], [2, 0, 1], [0, 1, 2], [4, 3], [3, 4]],
+  )
+
+  expect plans.early_offers([]).is_empty()
+  expect plans.early_offers([place(4, 3)]) == [place(3, 4), place(4, 3)]
+  expect plans.early_offers([place(0, 0), place(0, 1)]) fails Refusal.conflict(
+    place(0, 0),
+    place(0, 1),
+  )
+}
+
+test "a vacant opening, or an applicant who isn't hired, has no early offer" {
+  expect StablePlans.new([[0], [0]], [[1, 0], [0]]).early_offers([]) == [place(1, 0)]
+  expect StablePlans.new([], []).early_offers([]).is_empty()
+}
+
 fn favored(plans: StablePlans, named: [Opening], request: [Placement] = []) -> List<Applicant?> {
   plan = plans.plan_favoring(named, request)
   List.filled_by(plans.opening_count, index => plan.applicant_in(Opening(index)))

@@ -276,7 +276,8 @@ pub fn SeatedPlans.candidates_with(
 }
 
 // Returns everyone who has a seat in the opening in every stable plan that has all these
-// placements, with the manager's favorite first.
+// placements, with the manager's favorite first. Each call goes through all the placements, so to
+// ask about every opening, use `early_offers`.
 pub fn SeatedPlans.sure_hires(self, opening: Opening, placements: [Placement]) -> List<Applicant>
     fails Refusal {
   require Int(opening) < @opening_count
@@ -303,6 +304,30 @@ pub fn SeatedPlans.sure_hires(self, opening: Opening, placements: [Placement]) -
   }
 
   @candidates_spanning(opening, begun_in: request.needed, unended_in: allowed)
+}
+
+// Returns every opening's sure hires, in order of applicant. Those are the placements that are in
+// every stable plan that has these ones.
+pub fn SeatedPlans.early_offers(self, placements: [Placement]) -> List<Placement> fails Refusal {
+  claim if succeeds {
+    is_in_order(result)
+      and every offer: Placement { result.has(offer) == @rankings().ensure(placements, offer) }
+  }
+
+  // It's refused just when `plan_with` is, and for the same reason.
+  claim succeeds == @rankings().allow(placements)
+  claim if fails refusal { @plan_with(placements) fails refusal }
+
+  hires = @plan_with(placements).placements()
+  request = @check_request(placements)
+  allowed = allowed_by(@order, request.undoing, @course)
+  prove every offer: Placement {
+    @rankings().ensure(placements, offer) == spans(@stays, offer, request.needed, allowed)
+  } by {
+    stay_shows_sure_hire(@course, @stays, request, allowed, placements, offer)
+  }
+
+  hires.filter(held => @stays[held].spans(request.needed, allowed))
 }
 
 fn SeatedPlans.candidates_spanning(

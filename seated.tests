@@ -112,6 +112,14 @@ test "a request may place several people in one opening" {
   expect sure_with(plans, request) == [[4, 3, 0], [1, 2]]
 }
 
+test "early offers go to everyone who is sure of a seat, however many share an opening" {
+  plans = store_with([3, 2])
+  expect plans.early_offers([]) == [place(4, 0)]
+  expect plans.early_offers([place(1, 1)]) == [place(1, 1), place(3, 0), place(4, 0)]
+  expect plans.early_offers([place(5, 0)]) fails Refusal.never_stable(place(5, 0))
+  expect store_with([0, 0]).early_offers([]).is_empty()
+}
+
 test "every question refuses alike, even a request for more people than seats" {
   plans = store_with([3, 2])
   (request, refusal) = each<(List<Placement>, Refusal)>(
@@ -125,6 +133,7 @@ test "every question refuses alike, even a request for more people than seats" {
   expect plans.plan_favoring([1], request) fails refusal
   expect plans.candidates_with(0, request) fails refusal
   expect plans.sure_hires(0, request) fails refusal
+  expect plans.early_offers(request) fails refusal
   expect store_with([0, 2]).plan_with([place(4, 0)]) fails Refusal.never_stable(place(4, 0))
 }
 

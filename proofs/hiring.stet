@@ -326,6 +326,28 @@ proof fn only_candidate_is_sure(
   }
 }
 
+// If a plan between them parted such a pair, those two would both rather have each other.
+proof fn extremes_share_sure_hires(
+  rankings: Rankings,
+  placements: [Placement],
+  for_applicants: Pairing,
+  for_managers: Pairing,
+) {
+  require rankings.has_single_seats()
+  require rankings.honors(for_applicants, placements), rankings.honors(for_managers, placements)
+  require every other: List<Applicant> {
+    if rankings.honors(other, placements) {
+      rankings.suits_applicants(for_applicants, other)
+        and rankings.suits_managers(for_managers, other)
+    }
+  }
+
+  claim every offer: Placement {
+    rankings.ensure(placements, offer)
+      == (has_placement(for_applicants, offer) and has_placement(for_managers, offer))
+  }
+}
+
 // Whether `wanted` has just the placements, and the pairing's hires in these openings.
 spec fn adds_hires(
   wanted: [Placement],

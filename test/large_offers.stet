@@ -31,7 +31,7 @@ fn fill_season(name: Str, rankings: Rankings, edit rng: random.Rng) {
   rng.shuffle(edit hires)
   for count in [0, 50, hires.size / 2, hires.size] {
     fixed = hires[..count]
-    offers = timed("{name}, {count} fixed, with seats", () => seated_offers_of(seated, fixed))
+    offers = timed("{name}, {count} fixed, with seats", () => seated.early_offers(fixed))
     if not Set.of(offers).has_all(Set.of(fixed)) { panic("a fixed placement isn't offered") }
     for _ in 0..20 {
       opening = draw_opening(edit rng, rankings)
@@ -42,7 +42,7 @@ fn fill_season(name: Str, rankings: Rankings, edit rng: random.Rng) {
     }
 
     if rankings.given_seats is none
-        and timed("{name}, {count} fixed", () => offers_of(single, fixed)) != offers {
+        and timed("{name}, {count} fixed", () => single.early_offers(fixed)) != offers {
       panic("one seat each isn't the same as none")
     }
   }
@@ -62,35 +62,10 @@ fn fix_even_towns(count: Size) {
 
   single = StablePlans.new(rankings.applicants, rankings.managers)
   seated = SeatedPlans.new(rankings.applicants, rankings.managers, rankings.seats())
-  if timed("even towns", () => offers_of(single, fixed)) != expected
-      or timed("even towns, with seats", () => seated_offers_of(seated, fixed)) != expected {
+  if timed("even towns", () => single.early_offers(fixed)) != expected
+      or timed("even towns, with seats", () => seated.early_offers(fixed)) != expected {
     panic("those aren't the even towns' swaps")
   }
-}
-
-// These two do as README.md says.
-fn offers_of(plans: StablePlans, fixed: [Placement]) -> List<Placement> {
-  var offers = List<Placement>()
-  for index in 0..plans.opening_count {
-    opening = Opening(index)
-    for applicant in plans.sure_hires(opening, fixed) {
-      offers.push(Placement { applicant, opening })
-    }
-  }
-
-  offers.sorted_by(offer => offer.applicant)
-}
-
-fn seated_offers_of(plans: SeatedPlans, fixed: [Placement]) -> List<Placement> {
-  var offers = List<Placement>()
-  for index in 0..plans.opening_count {
-    opening = Opening(index)
-    for applicant in plans.sure_hires(opening, fixed) {
-      offers.push(Placement { applicant, opening })
-    }
-  }
-
-  offers.sorted_by(offer => offer.applicant)
 }
 
 fn timed<T: Owned, E>(name: Str, request: fn() -> T fails E) -> T fails E {

@@ -93,6 +93,7 @@ test "placements are honored if any stable plan has them, or refused for a true 
     fitting = model.plans_with(listed, request)
     chosen = plans.plan_with(request).placements() catch refusal {
       expect fitting.is_empty()
+      expect plans.early_offers(request) fails refusal
       match refusal {
         :never_stable(one) => expect request.has(one) and model.plans_with(listed, [one]).is_empty()
         :conflict(one, other) => {
@@ -112,6 +113,7 @@ test "placements are honored if any stable plan has them, or refused for a true 
     for_managers = plans.plan_with(request, favor: :managers).placements()
     expect fitting.has(for_managers)
     expect fitting.all(other => no_manager_prefers(rankings, other, for_managers))
+    expect plans.early_offers(request) == model.early_offers(rankings, fitting)
   }
 }
 

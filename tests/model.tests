@@ -104,6 +104,12 @@ pub fn sure_hires(
   ranking.filter(applicant => plans.all(plan => plan.has(Placement { applicant, opening })))
 }
 
+// The sure hires of all the openings, in order of applicant.
+pub fn early_offers(rankings: Rankings, plans: [List<Placement>]) -> List<Placement> {
+  all_placements(rankings)
+    .filter(offer => sure_hires(rankings, plans, offer.opening).has(offer.applicant))
+}
+
 // Expects `chosen` to be the plan for a request that names openings. `fitting` has the stable plans
 // with its placements, of which the other two are the sides' favorites.
 pub fn expect_favors(

@@ -113,6 +113,7 @@ test "a request gets the answers of the plans that have it, or a true refusal" (
       expect is_true(refusal, listed, request)
       expect plans.candidates_with(0, request) fails refusal
       expect plans.sure_hires(0, request) fails refusal
+      expect plans.early_offers(request) fails refusal
       continue
     }
 
@@ -121,6 +122,7 @@ test "a request gets the answers of the plans that have it, or a true refusal" (
     expect fitting.has(for_applicants) and fitting.has(for_managers)
     expect fitting.all(other => model.no_applicant_prefers(rankings, other, for_applicants))
     expect fitting.all(other => suits_managers(rankings, for_managers, other))
+    expect plans.early_offers(request) == model.early_offers(rankings, fitting)
     for opening in all_openings(rankings) {
       expect plans.candidates_with(opening, request) == model.candidates(rankings, fitting, opening)
       expect plans.sure_hires(opening, request) == model.sure_hires(rankings, fitting, opening)

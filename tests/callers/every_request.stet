@@ -17,6 +17,7 @@ fn ask_without_seats() {
 
   Console.print("{plans.candidates(0)} {plans.could_fill(1, 0)}")  // [1, 2, 0] true
   Console.print("{plans.candidates_with(0, request)} {plans.sure_hires(2, request)}")  // [0] [2]
+  Console.print("{plans.early_offers(request).map(offer => offer.opening)}")  // [0, 1, 2]
   Console.print("{plans.rotation_count()} {plans.prerequisites(1)}")  // 2 [0]
   Console.print("{plans.moves(0)[0]}")  // applicant 0 in opening 1
 
@@ -37,11 +38,12 @@ fn ask_with_seats() {
     seats: [3, 2],
   )
 
-  Console.print("{seated.candidates(0)} {seated.could_fill(5, 0)}")     // [2, 4, 3, 0, 1] false
-  Console.print("{seated.candidates_with(1, request)}")                 // [0, 1, 2]
-  Console.print("{seated.sure_hires(0, request)}")                      // [4, 3]
+  Console.print("{seated.candidates(0)} {seated.could_fill(5, 0)}")  // [2, 4, 3, 0, 1] false
+  Console.print("{seated.candidates_with(1, request)}")  // [0, 1, 2]
+  Console.print("{seated.sure_hires(0, request)}")  // [4, 3]
+  Console.print("{seated.early_offers([])}")  // [applicant 4 in opening 0]
   Console.print("{seated.rotation_count()} {seated.prerequisites(1)}")  // 2 [0]
-  Console.print("{seated.moves(0).has(request[0])}")                    // true
+  Console.print("{seated.moves(0).has(request[0])}")  // true
 
   teams = seated.plan_with([], favor: :managers)
   Console.print("{teams.hires(0)} {teams.placements().size}")               // [2, 4, 3] 5

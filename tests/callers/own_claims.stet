@@ -7,6 +7,7 @@ fn main() {
   seated = SeatedPlans.new([[0]], [[0]], [1])
   Console.print("{favor_all(plans, [placement]).placements()}")  // [applicant 0 in opening 0]
   Console.print("{is_sure(seated, placement)}")                  // true
+  Console.print("{is_offered(plans, seated, placement)}")        // true
 }
 
 fn favor_all(plans: StablePlans, request: [Placement]) -> Plan {
@@ -20,4 +21,12 @@ fn is_sure(plans: SeatedPlans, placement: Placement) -> Bool {
   claim if succeeds { result == plans.rankings().ensure([], placement) }
 
   plans.sure_hires(placement.opening, []).has(placement.applicant)
+}
+
+fn is_offered(plans: StablePlans, seated: SeatedPlans, placement: Placement) -> Bool {
+  claim if succeeds {
+    result == (plans.rankings().ensure([], placement) and seated.rankings().ensure([], placement))
+  }
+
+  plans.early_offers([]).has(placement) and seated.early_offers([]).has(placement)
 }
