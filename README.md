@@ -6,7 +6,7 @@ A plan is *stable* when no applicant and manager would both rather have each oth
 
 ## Using it
 
-Add this folder to your program with `stet add DIR store/hiring`.
+Add this folder to your program with `stet add DIR store/hiring`. Your first `stet prove` or `stet release` then takes about a minute, since it proves the parts of the package that you rely on.
 
 ```stet
 import store/hiring { Placement, StablePlans }
@@ -39,9 +39,34 @@ Here each opening takes one person, and [Seats](#seats) shows how to hire more. 
 | `plan_favoring(openings, placements)` | The stable plan with those placements that [favors just those openings' managers](#favoring-some-managers). |
 | `candidates_with(opening, placements)` | Who could still fill the opening, given those placements. |
 | `sure_hires(opening, placements)` | Who has a seat there in every stable plan with those placements, and so can be sent an offer early. |
+| `early_offers(placements)` | [Every opening's sure hires](#early-offers) at once, each with its opening, in order of applicant. |
 | `starting_plan`, `rotation_count()`, `moves(rotation)`, `prerequisites(rotation)` | The graph itself. |
 
-If no stable plan has all the placements, `plan_with`, `plan_favoring`, `candidates_with` and `sure_hires` fail with a `Refusal`. That names one that is `:never_stable`, or two that `:conflict`.
+If no stable plan has all the placements, `plan_with`, `plan_favoring`, `candidates_with`, `sure_hires` and `early_offers` fail with a `Refusal`. That names one that is `:never_stable`, or two that `:conflict`.
+
+### Early offers
+
+To find everyone in the season who can be sent an offer, ask once for `early_offers`. They include the placements that you've fixed.
+
+```stet
+import store/hiring { Placement, StablePlans }
+
+fn main() {
+  plans = StablePlans.new(
+    applicants: [[0, 1, 2], [1, 2, 0], [2, 0, 1], [3, 4], [4, 3]],
+    managers: [[1, 2, 0], [2, 0, 1], [0, 1, 2], [4, 3], [3, 4]],
+  )
+
+  Console.print("{plans.early_offers([])}")  // []
+
+  fixed = [Placement { applicant: 4, opening: 3 }]
+  for offer in plans.early_offers(fixed) { Console.print("{offer}") }
+  // applicant 3 in opening 4
+  // applicant 4 in opening 3
+}
+```
+
+**Each question about one opening, given placements, takes longer the more placements there are,** because `sure_hires` and `candidates_with` go through them all on every call. With 50,000 fixed, asking about each of 100,000 openings in turn takes from ten seconds to minutes, where `early_offers` takes milliseconds.
 
 ### Favoring some managers
 
@@ -116,6 +141,8 @@ Requests are slower if many rotations are independent of each other and still ha
 
 `plan_favoring` takes about as long as two plans, one of which has a placement for each hire of a named opening. On the short lists of test/large_favoring.stet, with 200,000 a side, that's up to about 7 ms, or 20 ms with seats, whether one opening is named or all.
 
+`early_offers` takes about as long as two plans and a list of placements. In test/large_offers.stet, with up to 200,000 a side and 100,000 placements, that's up to about 12 ms, or 20 ms with seats.
+
 With seats, `new` takes time and memory in proportion to the rankings, however many seats there are. For 200,000 applicants who each rank 8 of 200 openings with 1,000 seats, it takes about 0.2 s, a question 0.1 ms and a plan 1.5 ms. A plan takes time in proportion to all the openings' candidates. test/large_seats.stet times that and two harder shapes. If every opening has one seat, `StablePlans` is several times faster.
 
 ## What's proved, checked and tested
@@ -128,6 +155,7 @@ With seats, `new` takes time and memory in proportion to the rankings, however m
 - An opening that isn't named keeps the hires that `plan_with` gives it for `:applicants`, if any of those plans lets it. **That puts no limit on how many change.** Where people apply all over the chain, naming one store can move nearly as many as favoring every manager.
 - Placements are refused exactly when no stable plan has them all. The refusal names the first that no stable plan has, or else two that none has together, in the order that they were asked for. Naming openings never changes whether they're refused, or why.
 - `candidates` lists just those who have a seat in the opening in some stable plan, and `could_fill` is true of just those. `candidates_with` lists those who have one in some stable plan with the placements, and `sure_hires` those who have one in every such plan. All three lists are in the manager's order.
+- `early_offers` lists just the placements that every stable plan with the requested ones has, once each and in order of applicant. So they're exactly the sure hires of all the openings.
 - A plan's `opening_of`, `applicant_in` and `placements` agree, and `placements` is in order of applicant. With seats, `hires` agrees too and is in the manager's order, and `applicant_in` is its first.
 - Two `SeatedPlan`s are `==` just when they have the same placements and the same numbers of applicants and openings. For `Plan`s, that's only tested.
 - The graph holds each stable plan once, and no other plan. To get one, choose rotations, along with all that their `prerequisites` lead to. Then make their `moves` from `starting_plan`, with the lowest-numbered rotation first. With seats, each move changes someone's opening, and takes the one that the next mover leaves.
@@ -141,6 +169,8 @@ With seats, `new` takes time and memory in proportion to the rankings, however m
 - That calls end without a panic, except on a question about an unknown id, and that there's no wait for the plans to be listed. test/large.stet asks about 2^62,500 of them.
 - That time doesn't grow with the number of seats. test/large_seats.stet limits it for up to 100,000 seats in an opening. Memory was only measured by hand.
 - That `plan_favoring` is quick however many openings are named, and however often. test/large_favoring.stet limits its time.
+- That `early_offers` is quick however many placements there are. test/large_offers.stet limits its time.
+- That a program which adds the package can be proved and released. test/caller.sh releases one that makes every request. slow/callers.sh, which takes a few minutes and is run by hand, releases the examples above, the demo, and callers that have claims or constants of their own.
 - That a call takes about as long however people are numbered or placements are ordered. test/any_order.stet times some hard cases of each.
 - The order of a rotation's `moves` in `StablePlans`, and that `prerequisites` have no repeats.
 - Which of several faults a `RankingError` names, the messages, and comparing `Plan`s or using them as keys.
