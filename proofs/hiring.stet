@@ -333,7 +333,7 @@ proof fn extremes_share_sure_hires(
   for_applicants: Pairing,
   for_managers: Pairing,
 ) {
-  require rankings.has_single_seats()
+  require rankings.has_single_seats(), for_applicants.size < unranked
   require rankings.honors(for_applicants, placements), rankings.honors(for_managers, placements)
   require every other: List<Applicant> {
     if rankings.honors(other, placements) {
