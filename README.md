@@ -6,7 +6,7 @@ A plan is *stable* when no applicant and manager would both rather have each oth
 
 ## Using it
 
-Add this folder to your program with `stet add DIR store/hiring`. Your first `stet prove` or `stet release` then takes about a minute, since it proves the parts of the package that you rely on.
+Add this folder to your program with `stet add DIR store/hiring`. Your first `stet prove` or `stet release` then takes a minute or two, since it proves the parts of the package that you rely on.
 
 ```stet
 import store/hiring { Placement, StablePlans }
@@ -170,7 +170,7 @@ With seats, `new` takes time and memory in proportion to the rankings, however m
 - That time doesn't grow with the number of seats. test/large_seats.stet limits it for up to 100,000 seats in an opening. Memory was only measured by hand.
 - That `plan_favoring` is quick however many openings are named, and however often. test/large_favoring.stet limits its time.
 - That `early_offers` is quick however many placements there are. test/large_offers.stet limits its time.
-- That a program which adds the package can be proved and released. test/caller.sh releases one that makes every request. slow/callers.sh, which takes a few minutes and is run by hand, releases the examples above, the demo, and callers that have claims or constants of their own.
+- That a program which adds the package can be proved and released. slow/callers.sh releases the examples above, the demo, a program that makes every request, and others with claims or constants of their own. It takes minutes, so the gate doesn't run it.
 - That a call takes about as long however people are numbered or placements are ordered. test/any_order.stet times some hard cases of each.
 - The order of a rotation's `moves` in `StablePlans`, and that `prerequisites` have no repeats.
 - Which of several faults a `RankingError` names, the messages, and comparing `Plan`s or using them as keys.

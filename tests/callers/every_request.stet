@@ -1,4 +1,4 @@
-// Makes every request, with seats and without. test/caller.sh checks that none is left out.
+// Makes every request, with seats and without. slow/callers.sh checks that none is left out.
 import hiring { Placement, SeatedPlans, StablePlans }
 
 const request: List<Placement> = [Placement { applicant: 1, opening: 1 }]
