@@ -21,6 +21,20 @@ test "either side may be empty" {
   expect StablePlans.new([], [[]]).starting_plan.applicant_in(0) is none
 }
 
+test "an error names the first fault in the managers' lists, or else in the applicants'" {
+  (choices_of_one, favorites_of_one, message) = each<(List<Opening>, List<Applicant>, Text)>(
+    ([7], [0, 0], "opening 0 ranks applicant 0 twice"),
+    ([0, 7, 0], [0], "applicant 0 ranks opening 7, which doesn't exist"),
+  )
+
+  _ = StablePlans.new([choices_of_one], [favorites_of_one]) catch error {
+    expect "{error}" == message
+    return
+  }
+
+  panic("bad rankings were accepted")
+}
+
 // This has three stable plans, in which every applicant gets their first, second or third choice.
 fn three_in_a_circle() -> StablePlans {
   StablePlans.new([[0, 1, 2], [1, 2, 0], [2, 0, 1]], [[1, 2, 0], [2, 0, 1], [0, 1, 2]])
@@ -146,6 +160,31 @@ test "a vacant opening, or an applicant who isn't hired, has no early offer" {
   expect StablePlans.new([], []).early_offers([]).is_empty()
 }
 
+// Like `three_towns`, but two applicants want opening 5, and none wants opening 6.
+fn uneven_towns() -> StablePlans {
+  StablePlans.new(
+    [[0, 1, 2], [1, 2, 0], [2, 0, 1], [3, 4], [4, 3], [5], [5]],
+    [[1, 2, 0], [2, 0, 1], [0, 1, 2], [4, 3], [3, 4], [6, 5], [0]],
+  )
+}
+
+test "early offers come once each and in order of applicant, however they were asked for" {
+  plans = uneven_towns()
+  expect plans.early_offers([]) == [place(6, 5)]
+  expect plans.early_offers([place(4, 3), place(0, 1), place(4, 3)])
+    == [place(0, 1), place(1, 2), place(2, 0), place(3, 4), place(4, 3), place(6, 5)]
+}
+
+test "early offers are refused for the first impossible placement, or else for a conflict" {
+  (request, refusal) = each<(List<Placement>, Refusal)>(
+    ([place(0, 0), place(0, 1), place(5, 5)], :never_stable(place(5, 5))),
+    ([place(7, 0), place(5, 5)], :never_stable(place(7, 0))),
+    ([place(3, 3), place(0, 0), place(4, 3)], :conflict(place(3, 3), place(4, 3))),
+  )
+
+  expect uneven_towns().early_offers(request) fails refusal
+}
+
 fn favored(plans: StablePlans, named: [Opening], request: [Placement] = []) -> List<Applicant?> {
   plan = plans.plan_favoring(named, request)
   List.filled_by(plans.opening_count, index => plan.applicant_in(Opening(index)))
@@ -198,6 +237,11 @@ test "an opening that isn't named changes its hire if keeping them would be unst
 
 test "a vacant opening can be named" {
   expect favored(StablePlans.new([[0]], [[0], [0]]), [1]) == [0, none]
+
+  plan = uneven_towns().plan_favoring([6, 5, 4], [])
+  expect plan.placements()
+    == [place(0, 0), place(1, 1), place(2, 2), place(3, 4), place(4, 3), place(6, 5)]
+  expect plan.opening_of(5) is none and plan.applicant_in(6) is none
 }
 
 test "naming an opening that doesn't exist panics, whatever the placements" {

@@ -120,6 +120,20 @@ test "early offers go to everyone who is sure of a seat, however many share an o
   expect store_with([0, 0]).early_offers([]).is_empty()
 }
 
+test "a placement's early offers are the sure hires of every opening" {
+  plans = store_with([3, 2])
+  expect plans.early_offers([place(0, 0)]) == [place(0, 0), place(2, 1), place(4, 0)]
+  expect sure_with(plans, [place(0, 0)]) == [[4, 0], [2]]
+}
+
+test "with no seats in an opening, or far too many, every hire gets an early offer" {
+  closed = store_with([0, 2])
+  expect closed.early_offers([]) == [place(0, 1), place(1, 1)]
+  expect closed.plan_favoring([0], []).placements() == [place(0, 1), place(1, 1)]
+  expect store_with([1_000_000_000, 2]).early_offers([])
+    == [place(0, 0), place(1, 0), place(2, 1), place(3, 1), place(4, 0), place(5, 0)]
+}
+
 test "every question refuses alike, even a request for more people than seats" {
   plans = store_with([3, 2])
   (request, refusal) = each<(List<Placement>, Refusal)>(
