@@ -147,7 +147,7 @@ With seats, `new` takes time and memory in proportion to the rankings, however m
 
 ## What's proved, checked and tested
 
-**Proved,** for all rankings, with seats or without, of the code that ships. The claims are in hiring.stet, seated.stet, core/plan.stet and core/seats/plan.stet. They speak of the caller's own lists and seats, in words that core/stability.stet and core/seats/stability.stet define.
+**Proved,** for all rankings, with seats or without, of the code that ships. The claims are in single.stet, seated.stet, core/plan.stet and core/seats/plan.stet. They speak of the caller's own lists and seats, in words that core/stability.stet and core/seats/stability.stet define.
 - Every plan that's returned is stable, gives no applicant two openings and no opening more people than seats, and pairs nobody with a choice that they left off. No seat stays empty while someone on its manager's list would rather have it.
 - `plan_with` and `plan_favoring` return a plan with all the requested placements.
 - No stable plan with those placements is better than `plan_with`'s for anyone on the favored side. For a manager with several seats, that goes for the first hire, the second, and so on. No stable plan is better for any applicant than `starting_plan`.
@@ -186,7 +186,7 @@ The tests compare answers with four references:
 
 ## The code
 
-hiring.stet and its part seated.stet are the interface, and the rest is in core/. `stet doc FILE --code` prints a file without its proofs.
+hiring.stet and its parts single.stet, seated.stet and requests.stet are the interface, and the rest is in core/. `stet doc FILE --code` prints a file without its proofs.
 - `dense/`, `sparse/` or `seats/` checks the rankings, finds the starting plan and leaves a `market` of the choices that still matter.
 - `rotations` finds the graph's nodes, and `precedence` its edges, from each opening's `history`. With seats, they treat an opening's least favorite hire as its holder.
 - Questions are answered from `holders`, from `order` and its `closures`, and from `checkpoints`, which are some of the plans. With seats, `seats/stays` and `seats/plan` take the place of `holders` and `checkpoints`.

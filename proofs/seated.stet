@@ -1,4 +1,4 @@
-// Why a request for seats also comes down to two cuts of the graph.
+// Why `SeatedPlans`' answers follow from a request's two cuts.
 part of hiring
 
 spec fn seated_in(course: Course) -> SeatedRankings { SeatedRankings { given: course.rankings } }
@@ -254,15 +254,6 @@ proof fn request_has_plan(
 
   stays_decide(course, placements, begins, ends)
   pairing_honors(course, plan_of_cut(course, request.needed), placements)
-}
-
-// Whether the cut has just the rotations that a stable plan can make, if it undoes no placement.
-spec fn Request.allows(self, course: Course, allowed: Cut) -> Bool {
-  allowed.is_closed(course) and every pairing: List<Applicant> {
-    if course.rankings.is_stable(pairing) {
-      makes_at_most(course, pairing, allowed) == makes_none(course, pairing, @undoing)
-    }
-  }
 }
 
 proof fn extremes_seat_all(

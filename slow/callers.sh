@@ -51,7 +51,7 @@ expect_calls() {
   done
 }
 
-expect_calls StablePlans plans hiring.stet
+expect_calls StablePlans plans single.stet
 expect_calls Plan plan core/plan.stet
 expect_calls SeatedPlans seated seated.stet
 expect_calls SeatedPlan teams core/seats/plan.stet
