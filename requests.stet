@@ -4,12 +4,13 @@ part of hiring
 
 // Placements that some stable plan has together. The plans that have them are those that make every
 // rotation in `needed` and none in `undoing`.
-type Request { needed: Cut, undoing: List<Rotation> }
+type Request { needed: Cut, undoing: List<Rotation>, order: read Order, course: ProofOnly<Course> }
+  claim @course.has_graph(@order.earlier.lists()) and are_known(@course, @undoing)
 
 // Each placement lasts from its rotation in `begins` until its rotation in `ends`. This fails if
 // one of them has to end before another can begin.
-fn request_of(
-  order: Order,
+fn Request.new(
+  order: read Order,
   placements: [Placement],
   begins: [Rotation],
   take ends: List<Rotation>,
@@ -39,7 +40,23 @@ fn request_of(
 
   proof cut_has_plan(course, needed)
   prove makes_none(course, plan_of_cut(course, needed), ends)
-  Request { needed, undoing: ends }
+  Request { needed, undoing: ends, order, course }
+}
+
+// Returns the rotations that a plan with the placements may make. That takes a walk of the graph,
+// which many questions can do without, so it isn't kept beside `needed`.
+fn Request.allowed(self) -> Cut {
+  claim @allows(@course, result)
+
+  allowed_by(@order, @undoing, @course)
+}
+
+// Each rotation is better for managers and worse for applicants, so their favorites are the ends.
+inline fn Request.favorite_cut(take self, favor: Side) -> Cut {
+  match favor {
+    :applicants => take @needed
+    :managers => @allowed()
+  }
 }
 
 // Returns the rotations that a stable plan has to make, if it makes these.

@@ -173,11 +173,7 @@ pub fn SeatedPlans.plan_with(self, placements: [Placement], favor: Side = :appli
 
   request = @check_request(placements)
   spec asked = request
-  cut = match favor {
-    :applicants => request.needed
-    :managers => allowed_by(@order, request.undoing, @course)
-  }
-
+  cut = request.favorite_cut(favor)
   proof cut_has_plan(@course, cut)
   proof plan_is_drawable(@course, @stays, @candidates_by_opening.lists(), plan_of_cut(@course, cut))
   chosen =
@@ -261,7 +257,7 @@ pub fn SeatedPlans.candidates_with(
   claim if fails refusal { refusal.is_true_of_seats(@rankings(), placements) }
 
   request = @check_request(placements)
-  allowed = allowed_by(@order, request.undoing, @course)
+  allowed = request.allowed()
   prove every applicant: Applicant {
     placement = Placement { applicant, opening }
     @rankings().allow(placements + [placement]) == spans(@stays, placement, allowed, request.needed)
@@ -292,7 +288,7 @@ pub fn SeatedPlans.sure_hires(self, opening: Opening, placements: [Placement]) -
   claim if fails refusal { refusal.is_true_of_seats(@rankings(), placements) }
 
   request = @check_request(placements)
-  allowed = allowed_by(@order, request.undoing, @course)
+  allowed = request.allowed()
   prove every applicant: Applicant {
     placement = Placement { applicant, opening }
     @rankings().ensure(placements, placement) == spans(@stays, placement, request.needed, allowed)
@@ -320,7 +316,7 @@ pub fn SeatedPlans.early_offers(self, placements: [Placement]) -> List<Placement
 
   hires = @plan_with(placements).placements()
   request = @check_request(placements)
-  allowed = allowed_by(@order, request.undoing, @course)
+  allowed = request.allowed()
   prove every offer: Placement {
     @rankings().ensure(placements, offer) == spans(@stays, offer, request.needed, allowed)
   } by {
@@ -380,7 +376,7 @@ fn SeatedPlans.check_request(self, placements: [Placement]) -> Request fails Ref
   proof stays_decide(@course, placements, begins, ends)
   proof seat_conflicts_are_true(@course, placements, begins, ends)
   spec undoing = ends
-  request = request_of(@order, placements, begins, ends, @course)
+  request = Request.new(@order, placements, begins, ends, @course)
   proof request_has_plan(@course, request, placements, begins, undoing)
   request
 }

@@ -154,11 +154,7 @@ pub fn StablePlans.plan_with(self, placements: [Placement], favor: Side = :appli
 
   request = @check_request(placements)
   spec asked = request
-  cut = match favor {
-    :applicants => request.needed
-    :managers => allowed_by(@order, request.undoing, @course)
-  }
-
+  cut = request.favorite_cut(favor)
   chosen = plan_at(@checkpoints, @moves_by_rotation, cut, @course)
   proof {
     cuts_give_extremes(@course, cut, chosen.pairing())
@@ -237,7 +233,7 @@ pub fn StablePlans.candidates_with(self, opening: Opening, placements: [Placemen
     return candidates
   }
 
-  allowed = allowed_by(@order, request.undoing, @course)
+  allowed = request.allowed()
   best = @holder_at(allowed, opening, candidates)
   worst = @holder_at(request.needed, opening, candidates)
   proof cut_has_plan(@course, request.needed)
@@ -332,7 +328,7 @@ fn StablePlans.check_request(self, placements: [Placement]) -> Request fails Ref
   (begins, ends) = @tenures_of(placements)
   proof tenures_decide(@course, placements, begins, ends)
   proof conflicts_are_true(@course, placements, begins, ends)
-  request_of(@order, placements, begins, ends, @course)
+  Request.new(@order, placements, begins, ends, @course)
 }
 
 // A plan has a placement from the rotation that begins it until the one that ends it. This returns

@@ -29,7 +29,8 @@ spec fn are_known(course: Course, rotations: [Rotation]) -> Bool {
 
 // Whether it stands for the plans that make all of `begins` and none of `ends`, and there are some.
 spec fn Request.is_for(self, course: Course, begins: [Rotation], ends: [Rotation]) -> Bool {
-  @needed.is_closed(course)
+  @course == course
+    and @needed.is_closed(course)
     and @undoing == ends
     and course.rankings.is_stable(plan_of_cut(course, @needed))
     and plan_of_cut(course, @needed).size < unranked

@@ -19,8 +19,8 @@ spec fn are_tenures(
 }
 
 spec fn Request.stands_for(self, course: Course, placements: [Placement]) -> Bool {
-  @needed.is_closed(course)
-    and are_known(course, @undoing)
+  @course == course
+    and @needed.is_closed(course)
     and makes_none(course, plan_of_cut(course, @needed), @undoing)
     and every pairing: List<Applicant> {
       if course.rankings.is_stable(pairing) {
