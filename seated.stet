@@ -174,10 +174,7 @@ pub fn SeatedPlans.plan_with(self, placements: [Placement], favor: Side = :appli
   request = @check_request(placements)
   spec asked = request
   cut = request.favorite_cut(favor)
-  proof cut_has_plan(@course, cut)
-  proof plan_is_drawable(@course, @stays, @candidates_by_opening.lists(), plan_of_cut(@course, cut))
-  chosen =
-    seated_plan.plan_at(@starting_plan, @moves_by_rotation, cut, @candidates_by_opening, @course)
+  chosen = @plan_at(cut)
   proof {
     teams_are_in_order(@course, @stays, @candidates_by_opening.lists(), chosen)
     match favor {
@@ -314,9 +311,13 @@ pub fn SeatedPlans.early_offers(self, placements: [Placement]) -> List<Placement
   claim succeeds == @rankings().allow(placements)
   claim if fails refusal { @plan_with(placements) fails refusal }
 
-  hires = @plan_with(placements).placements()
+  // `StablePlans` compares the two sides' favorite plans. With seats, the managers' would take time
+  // for every move and candidate, and those can far outnumber the hires. So this asks of each hire
+  // in the applicants' plan whether it would last until the managers'.
   request = @check_request(placements)
   allowed = request.allowed()
+  hires = @plan_at(request.needed).placements()
+  proof least_suits_applicants(@course, request, placements)
   prove every offer: Placement {
     @rankings().ensure(placements, offer) == spans(@stays, offer, request.needed, allowed)
   } by {
@@ -324,6 +325,16 @@ pub fn SeatedPlans.early_offers(self, placements: [Placement]) -> List<Placement
   }
 
   hires.filter(held => @stays[held].spans(request.needed, allowed))
+}
+
+inline fn SeatedPlans.plan_at(self, cut: Cut) -> SeatedPlan {
+  proved require cut.is_closed(@course)
+  claim result.jobs() == @course.rankings.jobs(plan_of_cut(@course, cut))
+  claim result.is_drawn_from(@candidates_by_opening.lists())
+
+  proof cut_has_plan(@course, cut)
+  proof plan_is_drawable(@course, @stays, @candidates_by_opening.lists(), plan_of_cut(@course, cut))
+  seated_plan.plan_at(@starting_plan, @moves_by_rotation, cut, @candidates_by_opening, @course)
 }
 
 fn SeatedPlans.candidates_spanning(

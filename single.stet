@@ -155,7 +155,7 @@ pub fn StablePlans.plan_with(self, placements: [Placement], favor: Side = :appli
   request = @check_request(placements)
   spec asked = request
   cut = request.favorite_cut(favor)
-  chosen = plan_at(@checkpoints, @moves_by_rotation, cut, @course)
+  chosen = @plan_at(cut)
   proof {
     cuts_give_extremes(@course, cut, chosen.pairing())
     prove makes_none(@course, chosen.pairing(), asked.undoing)
@@ -277,8 +277,12 @@ pub fn StablePlans.early_offers(self, placements: [Placement]) -> List<Placement
   claim if fails refusal { @plan_with(placements) fails refusal }
 
   // Whoever has the same opening in both sides' favorite plans has it in all those between.
-  for_applicants = @plan_with(placements)
-  for_managers = @plan_with(placements, favor: :managers)
+  request = @check_request(placements)
+  allowed = request.allowed()
+  for_applicants = @plan_at(request.needed)
+  for_managers = @plan_at(allowed)
+  proof cuts_give_extremes(@course, request.needed, for_applicants.pairing())
+  proof cuts_give_extremes(@course, allowed, for_managers.pairing())
   proof extremes_share_sure_hires(
     @rankings(),
     placements,
@@ -287,6 +291,12 @@ pub fn StablePlans.early_offers(self, placements: [Placement]) -> List<Placement
   )
   for_applicants.placements()
     .filter(held => for_managers.opening_of(held.applicant) == held.opening)
+}
+
+inline fn StablePlans.plan_at(self, cut: Cut) -> Plan {
+  proved require cut.is_closed(@course)
+
+  plan_at(@checkpoints, @moves_by_rotation, cut, @course)
 }
 
 // Returns which of an opening's several candidates has it in the cut's plan.
