@@ -24,7 +24,7 @@ pub spec fn BatchedRows.lists(self) -> [List<T>] {
   range_list(0, @count).map(index => row_in(@batches, index >> @bits, index & ((1 << @bits) - 1)))
 }
 
-// `build(start, end)` returns those rows. The warning on `map_batches` applies to it too.
+// `build(start, end)` returns those rows.
 pub inline fn BatchedRows.build<T: Plain, E>(
   count: Size,
   work: Int,

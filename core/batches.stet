@@ -1,8 +1,6 @@
 // Shares work among the cores, but only if there's enough of it to be worth waking them.
 //
-// Give the result of any parallel pass that can't fail a type that has a `where`. Otherwise
-// `parallel` stores it by code that proofs don't cover, and a program that keeps plans in a
-// constant can't be released.
+// Read RELEASABLE.md before you write or change a parallel pass.
 import parallel
 
 // `work` counts steps of about a nanosecond, such as reading one entry of a ranking.
@@ -52,10 +50,6 @@ fn batches_needed(count: Size, work: Int) -> Size {
 }
 
 // Calls `run(start, end)` for each batch of 0..count.
-//
-// A program that adds this package may fail to prove that `run` meets a `proved require` about what
-// it captured, though the package's own proof passes. That's likeliest if `run` can fail. A plain
-// `require` or a `claim if` is safe.
 pub inline fn map_batches<T: Owned, E>(
   count: Size,
   work: Int,

@@ -9,7 +9,8 @@ const page_size = 1 << 15
 
 type BitWidth = Int where 0 <= it <= 32
 
-// A page as a parallel pass returns it. core/batches.stet says why it has a `where`.
+// A page as a parallel pass returns it.
+// The `where` keeps callers releasable (RELEASABLE.md, rule 2).
 type NewPage = List<u8> where it.size >= 8
 
 // Each entry has one more than its id, or 0 for none.

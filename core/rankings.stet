@@ -64,7 +64,7 @@ RankingError is Shown {
   }
 }
 
-// core/batches.stet says why this isn't just an Int.
+// This isn't just an Int, since the `where` keeps callers releasable (RELEASABLE.md, rule 2).
 type Tally { entries: Int } where entries >= 0
 
 pub fn entry_count<T: Plain>(rankings: [List<T>]) -> Int {

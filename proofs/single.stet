@@ -255,6 +255,7 @@ proof fn extremes_share_sure_hires(
   for_applicants: Pairing,
   for_managers: Pairing,
 ) {
+  // The limit on the size keeps callers releasable (RELEASABLE.md, rule 4).
   require rankings.has_single_seats(), for_applicants.size < unranked
   require rankings.honors(for_applicants, placements), rankings.honors(for_managers, placements)
   require every other: List<Applicant> {

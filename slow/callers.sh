@@ -1,7 +1,7 @@
 #!/usr/bin/env bash
 # Proves and releases programs that have added the package, as if on a machine that has never seen
 # it. Stet proves a package again for each caller, and not in the same way as it does here.
-# It takes a few minutes. Run it from the project's top.
+# It takes a few minutes. Run it from the project's top, and if it fails, read RELEASABLE.md.
 set -eu
 
 package=$PWD

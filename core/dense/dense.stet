@@ -93,6 +93,7 @@ fn shortlists_of(
   to_beat: [u16],
   source: ProofOnly<Origin>,
 ) -> Rows<Choice<u16>> {
+  // Not making these `proved require`s keeps callers releasable (RELEASABLE.md, rule 1).
   spec is_right_table = is_table_for(source, applicants, ranks, to_beat)
   require end <= applicants.size <= max_side, applicants.size == ranks.applicant_count
   require opening_count == ranks.opening_count, opening_count <= to_beat.size

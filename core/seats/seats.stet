@@ -57,6 +57,7 @@ fn shortlists_of(
   proposals: Proposals,
   source: ProofOnly<Origin>,
 ) -> Rows<Choice<u32>> {
+  // Not making this a `proved require` keeps callers releasable (RELEASABLE.md, rule 1).
   spec is_ready = preferences.are_checked()
     and source.rankings == preferences.rankings()
     and proposals.is_sound(source.rankings)

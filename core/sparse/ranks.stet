@@ -33,7 +33,7 @@ pub type Ranks {
 
 type Entry { applicant: Applicant = nobody, rank: u32 = unranked }
 
-// core/batches.stet says why this has a `where`.
+// The `where` keeps callers releasable (RELEASABLE.md, rule 2).
 type Index {
   // A hash table of ranks that's keyed by applicant.
   slots: List<Entry>,
@@ -167,7 +167,7 @@ simd fn Ranks.rank_in_any_list(self, opening: Size, applicant: Applicant, to_bea
 
   ranking = @managers[opening][..]
   if ranking.size < 8 {
-    // A constant that could reach `find` can't be proved.
+    // Not calling `find` keeps callers releasable (RELEASABLE.md, rule 3).
     return u32(ranking.find_where(id => id == applicant) else return unranked)
   }
 

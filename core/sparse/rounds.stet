@@ -94,6 +94,7 @@ fn first_proposals(
   region_count: Size,
   region_size: u32,
 ) -> Mail {
+  // Not making this a `proved require` keeps callers releasable (RELEASABLE.md, rule 1).
   require applicants.size < unranked
   claim if succeeds {
     is_fresh(result, region_count)
