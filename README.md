@@ -193,5 +193,5 @@ hiring.stet and its parts single.stet, seated.stet and requests.stet are the int
 - `rows`, `batched_rows`, `pages`, `bits`, `subset` and `numbering` pack them all, and `batches` shares out the work.
 
 Nothing in either `stability`, `graph`, `theory/` or a `proofs/` folder is built, and nor is a `ProofOnly` value.
-- `theory/` has the mathematics. Read `acceptance`, `headcounts`, `opposition`, `rotation`, `course`, `lattice` and `requests` in that order, and then `seating` and `stays` for seats. `origin` ties a market's numbers to the caller's ids.
+- `theory/` has the mathematics. Read `acceptance`, `headcounts`, `opposition`, `rotation`, `course`, `lattice` and `requests` in that order, and then `seating` and `seated_requests` for seats. `origin` ties a market's numbers to the caller's ids.
 - Each `proofs/` file has the invariants and lemmas of the module with its name.

@@ -375,7 +375,7 @@ fn SeatedPlans.check_request(self, placements: [Placement]) -> Request fails Ref
 
   var begins = List<Rotation>(), ends = List<Rotation>()
   for at, placement in placements {
-    invariant have_stays(@course, placements[..at], begins, ends)
+    invariant seated_stays_match(@course, placements[..at], begins, ends)
     invariant @rankings().allow_each(placements[..at])
 
     proof stays_are_allowed(@course, @stays, placement)
@@ -384,7 +384,7 @@ fn SeatedPlans.check_request(self, placements: [Placement]) -> Request fails Ref
     ends.push(stay.end)
   }
 
-  proof stays_decide(@course, placements, begins, ends)
+  proof seated_stays_decide(@course, placements, begins, ends)
   proof seat_conflicts_are_true(@course, placements, begins, ends)
   spec undoing = ends
   request = Request.new(@order, placements, begins, ends, @course)

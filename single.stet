@@ -321,10 +321,10 @@ inline fn StablePlans.holder_at(self, cut: Cut, opening: Opening, candidates: [A
     held = Placement { applicant: candidates[at], opening }
     (begin, end) =
       (@handovers.get(start + at + 1) else no_rotation, @handovers.get(start + at) else no_rotation)
-    prove @course.is_tenure(held, begin, end)
+    prove @course.is_stay(held, begin, end)
     cut_has_plan(@course, cut)
-    theory.tenure_has_neighbors(@course, held, begin, end)
-    theory.tenure_decides(@course, plan_of_cut(@course, cut), held, begin, end)
+    theory.stay_has_neighbors(@course, held, begin, end)
+    theory.stay_decides(@course, plan_of_cut(@course, cut), held, begin, end)
   }
 
   at
@@ -335,18 +335,18 @@ fn StablePlans.check_request(self, placements: [Placement]) -> Request fails Ref
   claim if succeeds { result.stands_for(@course, placements) }
   claim if fails refusal { refusal.is_true(@rankings(), placements) }
 
-  (begins, ends) = @tenures_of(placements)
-  proof tenures_decide(@course, placements, begins, ends)
+  (begins, ends) = @stays_of(placements)
+  proof stays_decide(@course, placements, begins, ends)
   proof conflicts_are_true(@course, placements, begins, ends)
   Request.new(@order, placements, begins, ends, @course)
 }
 
-// A plan has a placement from the rotation that begins it until the one that ends it. This returns
-// the beginnings, and then the ends.
-simd fn StablePlans.tenures_of(self, placements: [Placement]) -> (List<Rotation>, List<Rotation>)
+// A placement's stay is the rotation that begins it, and the one that ends it. This returns the
+// beginnings, and then the ends.
+simd fn StablePlans.stays_of(self, placements: [Placement]) -> (List<Rotation>, List<Rotation>)
     fails Refusal {
   claim if succeeds {
-    are_tenures(@course, placements, result.0, result.1, placements.size)
+    stays_match(@course, placements, result.0, result.1, placements.size)
   }
 
   claim if fails refusal {
@@ -356,14 +356,14 @@ simd fn StablePlans.tenures_of(self, placements: [Placement]) -> (List<Rotation>
   var begins = List.filled(placements.size, no_rotation), ends = copy begins
   for at, placement in placements {
     // Each placement so far has its two rotations, and the rest are still blank.
-    invariant are_tenures(@course, placements, begins, ends, at)
+    invariant stays_match(@course, placements, begins, ends, at)
     invariant @rankings().allow_each(placements[..at])
 
     proof theory.holders_are_candidates(@course, placement)
     if @holders.position(@roster, placement) is some(position) {
       (ends[at], begins[at]) = (@handovers[position], @handovers[position + 1])
     } else if @could_fill(placement.applicant, placement.opening) {
-      proof theory.fixed_holder_stays(@course, placement)
+      proof theory.fixed_holder_has_stay(@course, placement)
     } else {
       fail :never_stable(placement)
     }

@@ -134,7 +134,7 @@ proof fn teams_are_in_order(
 }
 
 // Whether each placement lasts from its rotation in `begins` to its rotation in `ends`.
-spec fn have_stays(
+spec fn seated_stays_match(
   course: Course,
   placements: [Placement],
   begins: [Rotation],
@@ -177,13 +177,13 @@ proof fn jobs_have_pairing(course: Course, jobs: Jobs, placements: [Placement]) 
   seated_stability.plan_has_pairing(seated_in(course), jobs)
 }
 
-proof fn stays_decide(
+proof fn seated_stays_decide(
   course: Course,
   placements: [Placement],
   begins: [Rotation],
   ends: [Rotation],
 ) {
-  require course.is_whole(), have_stays(course, placements, begins, ends)
+  require course.is_whole(), seated_stays_match(course, placements, begins, ends)
   claim are_known(course, begins) and are_known(course, ends)
   claim every pairing: List<Applicant> {
     if course.rankings.is_stable(pairing) {
@@ -194,7 +194,7 @@ proof fn stays_decide(
     prove every at, placement in placements {
       course.is_seated(pairing, placement) == course.is_during(pairing, begins[at], ends[at])
     } by {
-      theory.stay_decides(course, pairing, placement, begins[at], ends[at])
+      theory.seated_stay_decides(course, pairing, placement, begins[at], ends[at])
     }
   }
 }
@@ -207,7 +207,7 @@ proof fn seat_conflicts_are_true(
 ) {
   spec seated = seated_in(course)
 
-  require is_checked(course), have_stays(course, placements, begins, ends)
+  require is_checked(course), seated_stays_match(course, placements, begins, ends)
 
   claim every undone, one in placements {
     every culprit, other in placements {
@@ -223,8 +223,8 @@ proof fn seat_conflicts_are_true(
     } by {
       pairing = seated.holders_in(jobs)
       seated_stability.plan_has_pairing(seated, jobs)
-      theory.stay_decides(course, pairing, one, begins[undone], ends[undone])
-      theory.stay_decides(course, pairing, other, begins[culprit], ends[culprit])
+      theory.seated_stay_decides(course, pairing, one, begins[undone], ends[undone])
+      theory.seated_stay_decides(course, pairing, other, begins[culprit], ends[culprit])
     }
   }
 }
@@ -248,11 +248,11 @@ proof fn request_has_plan(
   begins: [Rotation],
   ends: [Rotation],
 ) {
-  require is_checked(course), have_stays(course, placements, begins, ends)
+  require is_checked(course), seated_stays_match(course, placements, begins, ends)
   require request.is_for(course, begins, ends)
   claim request.stands_for_seats(course, placements) and seated_in(course).allow(placements)
 
-  stays_decide(course, placements, begins, ends)
+  seated_stays_decide(course, placements, begins, ends)
   pairing_honors(course, plan_of_cut(course, request.needed), placements)
 }
 
@@ -427,7 +427,7 @@ proof fn stay_shows_candidate(
       prove every jobs: List<Int> { not seated.honors(jobs, placements + [extra]) } by {
         pairing = seated.holders_in(jobs)
         jobs_have_pairing(course, jobs, placements)
-        theory.stay_decides(course, pairing, extra, stay.begin, stay.end)
+        theory.seated_stay_decides(course, pairing, extra, stay.begin, stay.end)
       }
     }
   }
@@ -455,7 +455,7 @@ proof fn stay_shows_sure_hire(
     } by {
       pairing = seated.holders_in(jobs)
       jobs_have_pairing(course, jobs, placements)
-      theory.stay_decides(course, pairing, extra, stay.begin, stay.end)
+      theory.seated_stay_decides(course, pairing, extra, stay.begin, stay.end)
     }
   } else {
     // One of the two extreme plans doesn't have it.
@@ -467,8 +467,8 @@ proof fn stay_shows_sure_hire(
     seated_stability.pairing_has_plan(seated, least)
     seated_stability.pairing_has_plan(seated, most)
     if stays.get(extra) is some(stay) {
-      theory.stay_decides(course, least, extra, stay.begin, stay.end)
-      theory.stay_decides(course, most, extra, stay.begin, stay.end)
+      theory.seated_stay_decides(course, least, extra, stay.begin, stay.end)
+      theory.seated_stay_decides(course, most, extra, stay.begin, stay.end)
     }
   }
 }

@@ -2,7 +2,7 @@
 part of hiring
 
 // Whether each placement lasts from its rotation in `begins` to its rotation in `ends`.
-spec fn are_tenures(
+spec fn stays_match(
   course: Course,
   placements: [Placement],
   begins: [Rotation],
@@ -11,7 +11,7 @@ spec fn are_tenures(
 ) -> Bool {
   begins.size == ends.size == placements.size and every at, placement in placements {
     if at < count {
-      course.is_tenure(placement, begins[at], ends[at])
+      course.is_stay(placement, begins[at], ends[at])
     } else {
       begins[at] == no_rotation and ends[at] == no_rotation
     }
@@ -43,13 +43,13 @@ spec fn is_range(course: Course, needed: Cut, allowed: Cut, placements: [Placeme
     }
 }
 
-proof fn tenures_decide(
+proof fn stays_decide(
   course: Course,
   placements: [Placement],
   begins: [Rotation],
   ends: [Rotation],
 ) {
-  require course.is_whole(), are_tenures(course, placements, begins, ends, placements.size)
+  require course.is_whole(), stays_match(course, placements, begins, ends, placements.size)
   claim are_known(course, begins) and are_known(course, ends)
   claim every pairing: List<Applicant> {
     if course.rankings.is_stable(pairing) {
@@ -60,7 +60,7 @@ proof fn tenures_decide(
     prove every at, placement in placements {
       has_placement(pairing, placement) == course.is_during(pairing, begins[at], ends[at])
     } by {
-      theory.tenure_decides(course, pairing, placement, begins[at], ends[at])
+      theory.stay_decides(course, pairing, placement, begins[at], ends[at])
     }
   }
 }
@@ -71,7 +71,7 @@ proof fn conflicts_are_true(
   begins: [Rotation],
   ends: [Rotation],
 ) {
-  require course.is_whole(), are_tenures(course, placements, begins, ends, placements.size)
+  require course.is_whole(), stays_match(course, placements, begins, ends, placements.size)
   claim every undone, one in placements {
     every culprit, other in placements {
       if rules_out(course, ends[undone], begins[culprit]) {
@@ -88,8 +88,8 @@ proof fn conflicts_are_true(
         and has_placement(pairing, one)
         and has_placement(pairing, other))
     } by {
-      theory.tenure_decides(course, pairing, one, begins[undone], ends[undone])
-      theory.tenure_decides(course, pairing, other, begins[culprit], ends[culprit])
+      theory.stay_decides(course, pairing, one, begins[undone], ends[undone])
+      theory.stay_decides(course, pairing, other, begins[culprit], ends[culprit])
     }
   }
 }

@@ -270,7 +270,7 @@ pub spec fn are_handovers(
   course: Course,
 ) -> Bool {
   every at, held in listed {
-    course.is_tenure(
+    course.is_stay(
       source.placement(held),
       handovers.get(at + 1) else no_rotation,
       handovers.get(at) else no_rotation,
@@ -287,7 +287,7 @@ pub proof fn positions_agree(past: History, listed: [Placement], source: Origin,
   slots_are_listed(past, listed, source, course)
   subset.members_are_counted(past.held, slots)
   prove every at, held in listed {
-    course.is_tenure(
+    course.is_stay(
       source.placement(held),
       past.handovers.get(at + 1) else no_rotation,
       past.handovers.get(at) else no_rotation,

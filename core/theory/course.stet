@@ -7,7 +7,7 @@ import ./acceptance { is_floor, is_start }
 import ./opposition { is_ceiling, is_next }
 import ./rotation { is_circle, is_outcome, is_rotation, moved, neighbors, outcome, previous_around }
 
-part lattice, requests, stays
+part lattice, requests, seated_requests
 
 // `rotations[r]` leads from `stages[r]` to `stages[r + 1]`.
 pub spec data Course { rankings: Rankings, stages: [List<Applicant>], rotations: [List<Placement>] }

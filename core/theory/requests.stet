@@ -147,8 +147,9 @@ pub proof fn paths_are_needed(
   }
 }
 
-// Whether these rotations begin and end a placement. Either may be `no_rotation`.
-pub spec fn Course.is_tenure(self, placement: Placement, begin: Rotation, end: Rotation) -> Bool {
+// Whether these rotations are a placement's stay, which means that they begin and end it. Either
+// may be `no_rotation`.
+pub spec fn Course.is_stay(self, placement: Placement, begin: Rotation, end: Rotation) -> Bool {
   opaque
 
   claim if result {
@@ -167,7 +168,7 @@ pub spec fn Course.is_during(self, pairing: Pairing, begin: Rotation, end: Rotat
     and (end == no_rotation or not @makes(pairing, Int(end)))
 }
 
-pub proof fn tenure_decides(
+pub proof fn stay_decides(
   course: Course,
   pairing: Pairing,
   placement: Placement,
@@ -176,7 +177,7 @@ pub proof fn tenure_decides(
 ) {
   require course.is_whole(),
     course.rankings.is_stable(pairing),
-    course.is_tenure(placement, begin, end)
+    course.is_stay(placement, begin, end)
   claim has_placement(pairing, placement) == course.is_during(pairing, begin, end)
 
   opening = Int(placement.opening)
@@ -188,14 +189,14 @@ pub proof fn tenure_decides(
   }
 }
 
-pub proof fn fixed_holder_stays(course: Course, placement: Placement) {
+pub proof fn fixed_holder_has_stay(course: Course, placement: Placement) {
   spec opening = Int(placement.opening)
 
   require course.is_sound(),
     course.is_fixed(opening),
     course.ever_holds(opening, placement.applicant)
 
-  claim course.is_tenure(placement, no_rotation, no_rotation)
+  claim course.is_stay(placement, no_rotation, no_rotation)
 
   extremes_are_held(course, opening, placement.applicant)
 }
@@ -210,7 +211,7 @@ pub proof fn extremes_are_held(course: Course, opening: Int, applicant: Applican
 }
 
 // Only an opening's first holder has no beginning, and only its last has no end.
-pub proof fn tenure_has_neighbors(
+pub proof fn stay_has_neighbors(
   course: Course,
   placement: Placement,
   begin: Rotation,
@@ -219,7 +220,7 @@ pub proof fn tenure_has_neighbors(
   spec opening = Int(placement.opening)
   spec rank = course.rankings.rank(opening, placement.applicant)
 
-  require course.is_sound(), course.is_tenure(placement, begin, end)
+  require course.is_sound(), course.is_stay(placement, begin, end)
 
   claim (begin != no_rotation) == any other: Applicant {
     course.ever_holds(opening, other) and course.rankings.rank(opening, other) > rank
@@ -229,7 +230,7 @@ pub proof fn tenure_has_neighbors(
     course.ever_holds(opening, other) and course.rankings.rank(opening, other) < rank
   }
 
-  unfold course.is_tenure(placement, begin, end)
+  unfold course.is_stay(placement, begin, end)
   extremes_are_held(course, opening, placement.applicant)
   prove every other: Applicant {
     if course.ever_holds(opening, other) {

@@ -15,7 +15,7 @@ pub type Holders {
 
 // A placement is in the plans that have made the rotation `begins`, and not the rotation `ends`.
 // `begins` is none for a placement of the starting plan, and `ends` for one that is never undone.
-pub data Tenure { begins: Rotation?, ends: Rotation? }
+pub data Stay { begins: Rotation?, ends: Rotation? }
 
 pub fn Holders.new(
   start: [Placement],
@@ -53,7 +53,7 @@ fn positions_by_applicant(applicants: [Applicant], applicant_count: Size) -> Row
 pub fn Holders.of(self, opening: Opening) -> [Applicant] { @by_opening.row(Int(opening)) }
 
 // Returns none if no stable plan has the placement, which includes one with an unknown id.
-pub fn Holders.tenure(self, placement: Placement) -> Tenure? {
+pub fn Holders.stay(self, placement: Placement) -> Stay? {
   (applicant, opening) = (Int(placement.applicant), Int(placement.opening))
   if applicant >= @positions.count() or opening >= @by_opening.count() { return none }
 
@@ -64,7 +64,7 @@ pub fn Holders.tenure(self, placement: Placement) -> Tenure? {
 
   at = Int(position - row_start)
   handovers = @handovers.row(opening)
-  Tenure { begins: handovers.get(at), ends: handovers.get(at - 1) }
+  Stay { begins: handovers.get(at), ends: handovers.get(at - 1) }
 }
 
 // Returns where an opening's holder is in `of(opening)`, once some rotations have been made. Those

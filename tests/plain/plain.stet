@@ -1,7 +1,7 @@
 // The package as it was before it was tuned, without its claims. Tests expect the same answers from
 // both, so this folder shares nothing with core/ but the types of ids.
 import bitset { BitSet }
-import ./holders { Holders, Tenure }
+import ./holders { Holders, Stay }
 import /core/ids { Applicant, Opening, Placement, Rotation, nobody }
 import ./market { Market, RankingError }
 import ./order { Order }
@@ -77,7 +77,7 @@ pub fn StablePlans.candidates(self, opening: Opening) -> [Applicant] {
 
 // Whether some stable plan gives this applicant this opening.
 pub fn StablePlans.could_fill(self, applicant: Applicant, opening: Opening) -> Bool {
-  @holders.tenure(Placement { applicant, opening }) is not none
+  @holders.stay(Placement { applicant, opening }) is not none
 }
 
 // Returns a stable plan that has all these placements. No other such plan is better for anyone on
@@ -116,23 +116,22 @@ pub fn StablePlans.candidates_with(self, opening: Opening, placements: [Placemen
 type Request { needed: BitSet, undoing: List<Rotation> }
 
 fn StablePlans.check_request(self, placements: [Placement]) -> Request fails Refusal {
-  var tenures = List<Tenure>()
+  var stays = List<Stay>()
   for placement in placements {
-    tenures.push(@holders.tenure(placement) else fail :never_stable(placement))
+    stays.push(@holders.stay(placement) else fail :never_stable(placement))
   }
 
-  needed = @order.up_to(tenures.filter_map(tenure => tenure.begins))
-  for undone, tenure in tenures {
-    if tenure.ends is some(end) and needed.has(Int(end)) {
+  needed = @order.up_to(stays.filter_map(stay => stay.begins))
+  for undone, stay in stays {
+    if stay.ends is some(end) and needed.has(Int(end)) {
       too_late = @order.onward_from([end])
-      culprit = tenures.find_where(
-        other => other.begins is some(start) and too_late.has(Int(start))
-      ) else panic("a rotation is only needed because some placement needs it")
+      culprit = stays.find_where(other => other.begins is some(start) and too_late.has(Int(start)))
+        else panic("a rotation is only needed because some placement needs it")
       fail :conflict(placements[min(undone, culprit)], placements[max(undone, culprit)])
     }
   }
 
-  Request { needed, undoing: tenures.filter_map(tenure => tenure.ends) }
+  Request { needed, undoing: stays.filter_map(stay => stay.ends) }
 }
 
 fn StablePlans.plan_after(self, is_made: fn(Rotation) -> Bool) -> Plan {

@@ -149,7 +149,7 @@ proof fn job_is_between(course: Course, pairing: Pairing, applicant: Applicant) 
   plan_is_between(course, pairing, last)
 }
 
-pub proof fn stay_decides(
+pub proof fn seated_stay_decides(
   course: Course,
   pairing: Pairing,
   placement: Placement,
@@ -230,8 +230,8 @@ pub proof fn stay_fits_between(
   plan_is_closed(course, least)
   closed_set_has_plan(course, course.made_between(least, most, made), course.size())
   stage_makes_the_first(course, made)
-  stay_decides(course, course.stage(made), placement, begin, end)
-  stay_decides(course, pairing, placement, begin, end)
+  seated_stay_decides(course, course.stage(made), placement, begin, end)
+  seated_stay_decides(course, pairing, placement, begin, end)
 }
 
 // Making the chosen rotations' moves in order gives the jobs of the plan that makes just those.
