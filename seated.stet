@@ -102,7 +102,7 @@ pub fn SeatedPlans.new(
   stays = find_stays(jobs, moves, proof_only(record.course))
   candidates_by_opening = find_candidates(stays, managers)
   proof rows_are_candidates(record.course, stays, candidates_by_opening.lists())
-  proof start_is_favorite(record.course)
+  proof seated_start_suits_applicants(record.course)
   proof plan_is_drawable(
     record.course,
     stays,
@@ -131,7 +131,7 @@ pub fn SeatedPlans.candidates(self, opening: Opening) -> [Applicant] {
   claim every applicant: Applicant {
     result.has(applicant) == @rankings().allow([Placement { applicant, opening }])
   } by {
-    stays_are_allowed(@course, @stays, Placement { applicant, opening })
+    seated_candidates_are_allowed(@course, @stays, Placement { applicant, opening })
   }
 
   claim @rankings().given.are_best_first(Int(opening), result)
@@ -143,7 +143,7 @@ pub fn SeatedPlans.candidates(self, opening: Opening) -> [Applicant] {
 pub fn SeatedPlans.could_fill(self, applicant: Applicant, opening: Opening) -> Bool {
   claim result == @rankings().allow([Placement { applicant, opening }])
 
-  proof stays_are_allowed(@course, @stays, Placement { applicant, opening })
+  proof seated_candidates_are_allowed(@course, @stays, Placement { applicant, opening })
   @stays.has(Placement { applicant, opening })
 }
 
@@ -223,15 +223,15 @@ pub fn SeatedPlans.plan_favoring(self, openings: [Opening], placements: [Placeme
   // A repeated name would otherwise cost as much as the opening has hires.
   distinct_openings = Set.of(openings).keys()
   for at, opening in distinct_openings {
-    invariant adds_teams(wanted, placements, for_managers.jobs(), distinct_openings[..at])
+    invariant seated_adds_hires(wanted, placements, for_managers.jobs(), distinct_openings[..at])
 
     wanted.extend(for_managers.hires(opening).map(applicant => Placement { applicant, opening }))
   }
 
-  prove adds_teams(wanted, placements, for_managers.jobs(), openings)
-  proof teams_fix_openings(@rankings(), wanted, placements, for_managers.jobs(), openings)
+  prove seated_adds_hires(wanted, placements, for_managers.jobs(), openings)
+  proof seated_hires_fix_openings(@rankings(), wanted, placements, for_managers.jobs(), openings)
   chosen = @plan_with(wanted)
-  proof middle_spares_teams(@rankings(), chosen.jobs())
+  proof seated_middle_spares(@rankings(), chosen.jobs())
   chosen
 }
 
@@ -259,7 +259,7 @@ pub fn SeatedPlans.candidates_with(
     placement = Placement { applicant, opening }
     @rankings().allow(placements + [placement]) == spans(@stays, placement, allowed, request.needed)
   } by {
-    stay_shows_candidate(@course, @stays, request, allowed, placements, Placement {
+    seated_candidates_lie_between(@course, @stays, request, allowed, placements, Placement {
       applicant,
       opening,
     })
@@ -370,7 +370,7 @@ fn SeatedPlans.candidates_spanning(
 
 fn SeatedPlans.check_request(self, placements: [Placement]) -> Request fails Refusal {
   claim succeeds == @rankings().allow(placements)
-  claim if succeeds { result.stands_for_seats(@course, placements) }
+  claim if succeeds { result.seated_stands_for(@course, placements) }
   claim if fails refusal { refusal.is_true_of_seats(@rankings(), placements) }
 
   var begins = List<Rotation>(), ends = List<Rotation>()
@@ -378,14 +378,14 @@ fn SeatedPlans.check_request(self, placements: [Placement]) -> Request fails Ref
     invariant seated_stays_match(@course, placements[..at], begins, ends)
     invariant @rankings().allow_each(placements[..at])
 
-    proof stays_are_allowed(@course, @stays, placement)
+    proof seated_candidates_are_allowed(@course, @stays, placement)
     stay = @stays.get(placement) else fail :never_stable(placement)
     begins.push(stay.begin)
     ends.push(stay.end)
   }
 
   proof seated_stays_decide(@course, placements, begins, ends)
-  proof seat_conflicts_are_true(@course, placements, begins, ends)
+  proof seated_conflicts_are_true(@course, placements, begins, ends)
   spec undoing = ends
   request = Request.new(@order, placements, begins, ends, @course)
   proof request_has_plan(@course, request, placements, begins, undoing)
@@ -434,22 +434,22 @@ pub proof fn seated_graph_holds_only_stable_plans(plans: SeatedPlans, chosen: [B
   require plans.can_make(chosen)
   claim plans.rankings().is_stable(plans.after(chosen))
 
-  choice_has_jobs(plans, chosen)
+  seated_choice_has_plan(plans, chosen)
 }
 
 pub proof fn seated_graph_holds_every_stable_plan(plans: SeatedPlans, jobs: Jobs) {
   require plans.rankings().is_stable(jobs)
   claim any chosen: List<Bool> { plans.can_make(chosen) and plans.after(chosen) == jobs }
 
-  jobs_have_choice(plans, jobs)
+  seated_plan_has_choice(plans, jobs)
 }
 
 pub proof fn seated_graph_holds_no_plan_twice(plans: SeatedPlans, one: [Bool], other: [Bool]) {
   require plans.can_make(one), plans.can_make(other), one != other
   claim plans.after(one) != plans.after(other)
 
-  choice_has_jobs(plans, one)
-  choice_has_jobs(plans, other)
+  seated_choice_has_plan(plans, one)
+  seated_choice_has_plan(plans, other)
   jobs_decide_holders(
     plans.course,
     plans.course.plan_for(one, one.size),
@@ -471,7 +471,7 @@ pub proof fn movers_change_opening(plans: SeatedPlans, chosen: [Bool], rotation:
     not has_seat(jobs, move) and job_in(jobs, next.applicant) == Int(move.opening)
   }
 
-  choice_has_jobs(plans, chosen)
+  seated_choice_has_plan(plans, chosen)
   unfold plans.course.needs_just(Int(rotation), plans.order.earlier.lists()[Int(rotation)])
   theory.jobs_follow_moves(plans.course, plans.course.plan_for(chosen, chosen.size), Int(rotation))
 }

@@ -116,7 +116,7 @@ pub fn StablePlans.candidates(self, opening: Opening) -> [Applicant] {
   claim every applicant: Applicant {
     result.has(applicant) == @rankings().allow([Placement { applicant, opening }])
   } by {
-    theory.holders_are_candidates(@course, Placement { applicant, opening })
+    theory.candidates_are_allowed(@course, Placement { applicant, opening })
   }
 
   claim @rankings().are_best_first(Int(opening), result)
@@ -128,7 +128,7 @@ pub fn StablePlans.candidates(self, opening: Opening) -> [Applicant] {
 pub fn StablePlans.could_fill(self, applicant: Applicant, opening: Opening) -> Bool {
   claim result == @rankings().allow([Placement { applicant, opening }])
 
-  proof theory.holders_are_candidates(@course, Placement { applicant, opening })
+  proof theory.candidates_are_allowed(@course, Placement { applicant, opening })
   @holders.has(@roster, Placement { applicant, opening })
 }
 
@@ -359,7 +359,7 @@ simd fn StablePlans.stays_of(self, placements: [Placement]) -> (List<Rotation>, 
     invariant stays_match(@course, placements, begins, ends, at)
     invariant @rankings().allow_each(placements[..at])
 
-    proof theory.holders_are_candidates(@course, placement)
+    proof theory.candidates_are_allowed(@course, placement)
     if @holders.position(@roster, placement) is some(position) {
       (ends[at], begins[at]) = (@handovers[position], @handovers[position + 1])
     } else if @could_fill(placement.applicant, placement.opening) {

@@ -1,4 +1,13 @@
 // Why `SeatedPlans`' answers follow from a request's two cuts.
+//
+// `seated_x` is the twin of `x`, which is in proofs/single.stet or core/theory. Twins say the same
+// thing, but without seats a plan is a `Pairing`, of each opening's holder, and here it's `Jobs`,
+// of each applicant's opening. So `has_seat` and `hire_alike` stand for `has_placement` and
+// `agree_on`.
+//
+// What has no twin comes from two real differences. The graph is still about holders, so a proof
+// here has to go from a plan's jobs to its pairing and back. And several candidates can have seats
+// at once, so an answer is found by testing their stays, where without seats it's a slice of them.
 part of hiring
 
 spec fn seated_in(course: Course) -> SeatedRankings { SeatedRankings { given: course.rankings } }
@@ -26,7 +35,11 @@ proof fn numbers_are_ids(
   claim found.moves.lists() == found.course.rotations
 }
 
-proof fn stays_are_allowed(course: Course, stays: Map<Placement, Stay>, placement: Placement) {
+proof fn seated_candidates_are_allowed(
+  course: Course,
+  stays: Map<Placement, Stay>,
+  placement: Placement,
+) {
   spec seated = seated_in(course)
 
   require is_checked(course), are_stays(stays, course)
@@ -44,7 +57,7 @@ proof fn stays_are_allowed(course: Course, stays: Map<Placement, Stay>, placemen
   } else {
     prove every jobs: List<Int> { not seated.honors(jobs, [placement]) } by {
       seated_stability.plan_has_pairing(seated, jobs)
-      theory.seat_is_met(course, seated.holders_in(jobs), placement)
+      theory.seated_placement_is_met(course, seated.holders_in(jobs), placement)
     }
   }
 }
@@ -68,14 +81,14 @@ proof fn rows_are_candidates(course: Course, stays: Map<Placement, Stay>, rows: 
     prove every applicant: Applicant {
       not stays.has(Placement { applicant, opening }) or given.rank(index, applicant) < unranked
     } by {
-      stays_are_allowed(course, stays, Placement { applicant, opening })
+      seated_candidates_are_allowed(course, stays, Placement { applicant, opening })
     }
 
     filter_is(ranking, applicant => stays.has(Placement { applicant, opening }))
   }
 }
 
-proof fn start_is_favorite(course: Course) {
+proof fn seated_start_suits_applicants(course: Course) {
   spec seated = seated_in(course)
   spec start = course.rankings.jobs(course.stage(0))
 
@@ -110,7 +123,7 @@ proof fn plan_is_drawable(
     if job != -1 { rows[job].has(Applicant(index)) }
   } by {
     placement = Placement { applicant: Applicant(index), opening: Opening(job) }
-    theory.seat_is_met(course, pairing, placement)
+    theory.seated_placement_is_met(course, pairing, placement)
   }
 }
 
@@ -199,7 +212,7 @@ proof fn seated_stays_decide(
   }
 }
 
-proof fn seat_conflicts_are_true(
+proof fn seated_conflicts_are_true(
   course: Course,
   placements: [Placement],
   begins: [Rotation],
@@ -229,7 +242,7 @@ proof fn seat_conflicts_are_true(
   }
 }
 
-spec fn Request.stands_for_seats(self, course: Course, placements: [Placement]) -> Bool {
+spec fn Request.seated_stands_for(self, course: Course, placements: [Placement]) -> Bool {
   @course == course
     and @needed.is_closed(course)
     and makes_none(course, plan_of_cut(course, @needed), @undoing)
@@ -250,7 +263,7 @@ proof fn request_has_plan(
 ) {
   require is_checked(course), seated_stays_match(course, placements, begins, ends)
   require request.is_for(course, begins, ends)
-  claim request.stands_for_seats(course, placements) and seated_in(course).allow(placements)
+  claim request.seated_stands_for(course, placements) and seated_in(course).allow(placements)
 
   seated_stays_decide(course, placements, begins, ends)
   pairing_honors(course, plan_of_cut(course, request.needed), placements)
@@ -266,7 +279,7 @@ proof fn extremes_seat_all(
   spec most = plan_of_cut(course, allowed)
 
   require is_checked(course),
-    request.stands_for_seats(course, placements),
+    request.seated_stands_for(course, placements),
     request.allows(course, allowed)
 
   claim makes_at_most(course, least, allowed)
@@ -280,7 +293,7 @@ proof fn least_suits_applicants(course: Course, request: Request, placements: [P
   spec seated = seated_in(course)
   spec least = plan_of_cut(course, request.needed)
 
-  require is_checked(course), request.stands_for_seats(course, placements)
+  require is_checked(course), request.seated_stands_for(course, placements)
 
   claim seated.honors(course.rankings.jobs(least), placements)
   claim every other: List<Int> {
@@ -307,7 +320,7 @@ proof fn most_suits_managers(
   spec most = plan_of_cut(course, allowed)
 
   require is_checked(course),
-    request.stands_for_seats(course, placements),
+    request.seated_stands_for(course, placements),
     request.allows(course, allowed)
 
   claim seated.honors(course.rankings.jobs(most), placements)
@@ -326,7 +339,7 @@ proof fn most_suits_managers(
 }
 
 // Whether `wanted` has just the placements, and the plan's hires in these openings.
-spec fn adds_teams(
+spec fn seated_adds_hires(
   wanted: [Placement],
   placements: [Placement],
   jobs: Jobs,
@@ -338,7 +351,7 @@ spec fn adds_teams(
   }
 }
 
-proof fn teams_fix_openings(
+proof fn seated_hires_fix_openings(
   seated: SeatedRankings,
   wanted: [Placement],
   placements: [Placement],
@@ -346,7 +359,7 @@ proof fn teams_fix_openings(
   openings: [Opening],
 ) {
   require seated.are_checked(), seated.honors(jobs, placements)
-  require adds_teams(wanted, placements, jobs, openings)
+  require seated_adds_hires(wanted, placements, jobs, openings)
   require every opening in openings { Int(opening) < seated.given.managers.size }
   claim seated.honors(jobs, wanted)
 
@@ -367,7 +380,7 @@ proof fn teams_fix_openings(
 }
 
 // Someone who has the same opening in a better plan and in a worse one has it in between.
-proof fn middle_spares_teams(seated: SeatedRankings, middle: Jobs) {
+proof fn seated_middle_spares(seated: SeatedRankings, middle: Jobs) {
   spec given = seated.given
 
   require seated.are_checked(), seated.is_stable(middle)
@@ -398,7 +411,7 @@ spec fn spans(
   stays.get(placement) is some(stay) and stay.is_between(begun_in, unended_in)
 }
 
-proof fn stay_shows_candidate(
+proof fn seated_candidates_lie_between(
   course: Course,
   stays: Map<Placement, Stay>,
   request: Request,
@@ -409,17 +422,17 @@ proof fn stay_shows_candidate(
   spec seated = seated_in(course)
 
   require is_checked(course), are_stays(stays, course)
-  require request.stands_for_seats(course, placements), request.allows(course, allowed)
+  require request.seated_stands_for(course, placements), request.allows(course, allowed)
 
   claim seated.allow(placements + [extra]) == spans(stays, extra, allowed, request.needed)
 
-  stays_are_allowed(course, stays, extra)
+  seated_candidates_are_allowed(course, stays, extra)
   if stays.get(extra) is some(stay) {
     if stay.is_between(allowed, request.needed) {
       (least, most) = (plan_of_cut(course, request.needed), plan_of_cut(course, allowed))
       cut_has_plan(course, request.needed)
       cut_has_plan(course, allowed)
-      theory.stay_fits_between(course, least, most, extra, stay.begin, stay.end)
+      theory.seated_placement_fits_between(course, least, most, extra, stay.begin, stay.end)
       pairing = course.plan_between(least, most, theory.stage_after(stay.begin))
       prove seats_all(course, pairing, placements)
       pairing_honors(course, pairing, placements + [extra])
@@ -444,11 +457,11 @@ proof fn stay_shows_sure_hire(
   spec seated = seated_in(course)
 
   require is_checked(course), are_stays(stays, course)
-  require request.stands_for_seats(course, placements), request.allows(course, allowed)
+  require request.seated_stands_for(course, placements), request.allows(course, allowed)
 
   claim seated.ensure(placements, extra) == spans(stays, extra, request.needed, allowed)
 
-  stays_are_allowed(course, stays, extra)
+  seated_candidates_are_allowed(course, stays, extra)
   if stays.get(extra) is some(stay) and stay.is_between(request.needed, allowed) {
     prove every jobs: List<Int> {
       if seated.honors(jobs, placements) { has_seat(jobs, extra) }
@@ -485,19 +498,19 @@ proof fn seated_graph_is_course(plans: SeatedPlans, chosen: [Bool]) {
   }
 }
 
-proof fn jobs_follow_course(plans: SeatedPlans, chosen: [Bool], count: Int) {
+proof fn seated_moves_follow_course(plans: SeatedPlans, chosen: [Bool], count: Int) {
   require 0 <= count <= chosen.size, plans.course.is_closed(chosen)
   decreases count
   claim plans.after(chosen[..count])
     == plans.course.rankings.jobs(plans.course.plan_for(chosen, count))
 
   if count > 0 {
-    jobs_follow_course(plans, chosen, count - 1)
+    seated_moves_follow_course(plans, chosen, count - 1)
     theory.jobs_follow_choice(plans.course, chosen, count - 1)
   }
 }
 
-proof fn choice_has_jobs(plans: SeatedPlans, chosen: [Bool]) {
+proof fn seated_choice_has_plan(plans: SeatedPlans, chosen: [Bool]) {
   spec course = plans.course
   spec pairing = course.plan_for(chosen, chosen.size)
 
@@ -512,7 +525,7 @@ proof fn choice_has_jobs(plans: SeatedPlans, chosen: [Bool]) {
   claim every rotation, is_chosen in chosen { course.makes(pairing, rotation) == is_chosen }
 
   seated_graph_is_course(plans, chosen)
-  jobs_follow_course(plans, chosen, chosen.size)
+  seated_moves_follow_course(plans, chosen, chosen.size)
   theory.closed_set_has_plan(course, chosen, chosen.size)
   seated_stability.pairing_has_plan(plans.rankings(), pairing)
 }
@@ -532,7 +545,7 @@ proof fn jobs_decide_holders(course: Course, one: Pairing, other: Pairing) {
   }
 }
 
-proof fn jobs_have_choice(plans: SeatedPlans, jobs: Jobs) {
+proof fn seated_plan_has_choice(plans: SeatedPlans, jobs: Jobs) {
   spec course = plans.course
   spec pairing = plans.rankings().holders_in(jobs)
   spec chosen = range_list(0, course.size()).map(rotation => course.makes(pairing, rotation))
@@ -544,7 +557,7 @@ proof fn jobs_have_choice(plans: SeatedPlans, jobs: Jobs) {
   seated_stability.plan_has_pairing(plans.rankings(), jobs)
   theory.plan_is_closed(course, pairing)
   seated_graph_is_course(plans, chosen)
-  choice_has_jobs(plans, chosen)
+  seated_choice_has_plan(plans, chosen)
   again = course.plan_for(chosen, chosen.size)
   theory.more_suits_managers(course, pairing, again)
   theory.more_suits_managers(course, again, pairing)

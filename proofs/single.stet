@@ -1,4 +1,5 @@
-// Why `StablePlans`' answers follow from a request's two cuts.
+// Why `StablePlans`' answers follow from a request's two cuts. If `x` has a twin for seats, it's
+// `seated_x`, in proofs/seated.stet.
 part of hiring
 
 // Whether each placement lasts from its rotation in `begins` to its rotation in `ends`.
@@ -138,12 +139,12 @@ proof fn candidates_lie_between(
   cut_has_plan(course, needed)
   cut_has_plan(course, allowed)
   if is_between {
-    theory.holder_fits_between(course, least, most, extra)
+    theory.placement_fits_between(course, least, most, extra)
   } else {
     prove every pairing: List<Applicant> {
       not course.rankings.honors(pairing, placements + [extra])
     } by {
-      theory.stable_holder_is_met(course, pairing, opening)
+      theory.placement_is_met(course, pairing, opening)
       theory.more_suits_managers(course, least, pairing)
       theory.more_suits_managers(course, pairing, most)
     }
@@ -208,7 +209,7 @@ proof fn sole_holder_fits(
       (pairing.get(Int(opening)) else nobody) == (candidates.first() else nobody)
     }
   } by {
-    if Int(opening) < pairing.size { theory.stable_holder_is_met(course, pairing, Int(opening)) }
+    if Int(opening) < pairing.size { theory.placement_is_met(course, pairing, Int(opening)) }
     if candidates.size == 1 { theory.holder_has_rank(course, Int(opening), candidates[0]) }
   }
 }

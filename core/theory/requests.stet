@@ -98,7 +98,7 @@ pub proof fn rank_has_holder(course: Course, opening: Int, rank: Int) {
 }
 
 // The course meets every placement of every stable plan.
-pub proof fn stable_holder_is_met(course: Course, pairing: Pairing, opening: Int) {
+pub proof fn placement_is_met(course: Course, pairing: Pairing, opening: Int) {
   require course.is_whole(), course.rankings.is_stable(pairing), 0 <= opening < pairing.size
   claim pairing[opening] == nobody or course.ever_holds(opening, pairing[opening])
 
@@ -110,7 +110,7 @@ pub proof fn stable_holder_is_met(course: Course, pairing: Pairing, opening: Int
   }
 }
 
-pub proof fn holders_are_candidates(course: Course, placement: Placement) {
+pub proof fn candidates_are_allowed(course: Course, placement: Placement) {
   spec opening = Int(placement.opening)
 
   require course.is_whole()
@@ -121,7 +121,7 @@ pub proof fn holders_are_candidates(course: Course, placement: Placement) {
     stage_is_stable(course, course.stage_with(opening, placement.applicant))
   } else {
     prove every pairing: List<Applicant> { not course.rankings.honors(pairing, [placement]) } by {
-      stable_holder_is_met(course, pairing, opening)
+      placement_is_met(course, pairing, opening)
     }
   }
 }
@@ -253,7 +253,7 @@ pub spec fn Course.plan_between(self, least: Pairing, most: Pairing, count: Int)
   @plan_for(@made_between(least, most, count), @size())
 }
 
-pub proof fn holder_fits_between(
+pub proof fn placement_fits_between(
   course: Course,
   least: Pairing,
   most: Pairing,

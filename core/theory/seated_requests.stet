@@ -1,5 +1,9 @@
 // What the rotations say about who has a seat where. An applicant only moves down their list, so a
 // placement lasts from the rotation that makes it until the next one that moves them.
+//
+// `seated_x` is the twin of `x` in requests.stet. Those tell a stay from the rank of the opening's
+// holder, which says too little when it has other hires, so these follow the applicant instead.
+// `begins` and `ends` together are the twin of `is_stay`.
 part of course
 
 pub spec fn Course.job_at(self, made: Int, applicant: Applicant) -> Int {
@@ -169,7 +173,12 @@ pub proof fn seated_stay_decides(
 
 // The course meets every placement of every stable plan, by the stage that's no better for its
 // applicant.
-proof fn seat_is_met_by(course: Course, pairing: Pairing, placement: Placement, made: Int) {
+proof fn seated_placement_is_met_by(
+  course: Course,
+  pairing: Pairing,
+  placement: Placement,
+  made: Int,
+) {
   spec rankings = course.rankings
   spec applicant = placement.applicant
   spec wish = rankings.wish(applicant, Int(placement.opening))
@@ -185,20 +194,20 @@ proof fn seat_is_met_by(course: Course, pairing: Pairing, placement: Placement, 
   if made == 0 {
     job_is_between(course, pairing, applicant)
   } else if wish <= rankings.wish(applicant, course.job_at(made - 1, applicant)) {
-    seat_is_met_by(course, pairing, placement, made - 1)
+    seated_placement_is_met_by(course, pairing, placement, made - 1)
   } else {
     any_mover_tells(course, pairing, made - 1, applicant)
     only_movers_move(course, made - 1, applicant)
   }
 }
 
-pub proof fn seat_is_met(course: Course, pairing: Pairing, placement: Placement) {
+pub proof fn seated_placement_is_met(course: Course, pairing: Pairing, placement: Placement) {
   require course.is_whole(),
     course.rankings.is_stable(pairing),
     course.is_seated(pairing, placement)
   claim course.meets(placement, course.size())
 
-  seat_is_met_by(course, pairing, placement, course.size())
+  seated_placement_is_met_by(course, pairing, placement, course.size())
 }
 
 // The first stage that has a placement.
@@ -206,7 +215,7 @@ pub spec fn stage_after(begin: Rotation) -> Int {
   if begin == no_rotation { 0 } else { Int(begin) + 1 }
 }
 
-pub proof fn stay_fits_between(
+pub proof fn seated_placement_fits_between(
   course: Course,
   least: Pairing,
   most: Pairing,
