@@ -32,16 +32,16 @@ pub inline fn BatchedRows.build<T: Plain, E>(
 ) -> BatchedRows<T> fails E {
   bits = batch_bits(count, work)
   batches = parallel.filled_by(count.ceil_div(1 << bits), at => {
-    (start, end) = bounds_of(at, count, bits)
+    (start, end) = row_range(at, count, bits)
     build(start, end)
   })
 
   joined(batches, count, bits)
 }
 
-fn bounds_of(batch: Size, count: Size, bits: BitCount) -> (Size, Size) {
-  claim result.0 == batch_start(batch, count, bits)
-    and result.1 == batch_start(batch + 1, count, bits)
+fn row_range(batch: Size, count: Size, bits: BitCount) -> (Size, Size) {
+  claim result.0 == rows_before(batch, count, bits)
+    and result.1 == rows_before(batch + 1, count, bits)
   claim result.0 <= result.1 <= count
 
   (min(batch << bits, count), min((batch + 1) << bits, count))

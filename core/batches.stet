@@ -23,7 +23,7 @@ pub spec fn batch_start(batch: Int, count: Size, work: Int) -> Int {
   min(batch * max(count.ceil_div((work / min_batch_work).clamp(1, max_batches)), 1), count)
 }
 
-fn bounds_of(batch: Size, count: Size, work: Int) -> (Size, Size) {
+fn batch_bounds(batch: Size, count: Size, work: Int) -> (Size, Size) {
   claim result.0 == batch_start(batch, count, work)
     and result.1 == batch_start(batch + 1, count, work)
   claim result.0 <= result.1 <= count
@@ -56,7 +56,7 @@ pub inline fn map_batches<T: Owned, E>(
   run: pure fn(Size, Size) -> T fails E,
 ) -> List<T> fails E {
   parallel.filled_by(batches_needed(count, work), at => {
-    (start, end) = bounds_of(at, count, work)
+    (start, end) = batch_bounds(at, count, work)
     run(start, end)
   })
 }

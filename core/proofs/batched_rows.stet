@@ -1,7 +1,8 @@
 // Which rows are in which batch.
 part of batched_rows
 
-spec fn batch_start(batch: Int, count: Int, bits: BitCount) -> Int {
+// How many rows the earlier batches have.
+spec fn rows_before(batch: Int, count: Int, bits: BitCount) -> Int {
   opaque
 
   claim if batch == 0 { result == min(0, count) }
@@ -10,11 +11,11 @@ spec fn batch_start(batch: Int, count: Int, bits: BitCount) -> Int {
 }
 
 // The index of a batch's first row.
-pub spec fn BatchedRows.start_of(self, batch: Int) -> Int { batch_start(batch, @count, @bits) }
+pub spec fn BatchedRows.start_of(self, batch: Int) -> Int { rows_before(batch, @count, @bits) }
 
 spec fn are_batches<T: Plain>(batches: [Rows<T>], count: Int, bits: BitCount) -> Bool {
-  batch_start(batches.size, count, bits) == count and every at, batch in batches {
-    batch.lists().size == batch_start(at + 1, count, bits) - batch_start(at, count, bits)
+  rows_before(batches.size, count, bits) == count and every at, batch in batches {
+    batch.lists().size == rows_before(at + 1, count, bits) - rows_before(at, count, bits)
   }
 }
 
@@ -57,6 +58,6 @@ pub proof fn row_of_batch<T: Plain>(rows: BatchedRows<T>, batch: Int, at: Int) {
 
   claim 0 <= index < rows.count and identical(rows.batches[batch].lists()[at], rows.lists()[index])
 
-  unfold batch_start(batch + 1, rows.count, rows.bits)
+  unfold rows_before(batch + 1, rows.count, rows.bits)
   batch_of_row(rows, index)
 }

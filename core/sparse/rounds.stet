@@ -131,7 +131,7 @@ fn run_round(
   claim is_between_rounds(rankings, hires, result, region_count)
 
   board: ProofOnly<Pairing> = proof_only(holders_of(hires))
-  bounds = bounds_of(hires.size, region_size)
+  bounds = region_bounds(hires.size, region_size)
   proof regions_are_ready(rankings, hires, sent, bounds)
   next = parallel.map_parts(edit hires, bounds, (region, edit own) => {
     hear_region(
@@ -165,7 +165,7 @@ fn run_round(
   next
 }
 
-fn bounds_of(opening_count: Size, region_size: u32) -> List<Int> {
+fn region_bounds(opening_count: Size, region_size: u32) -> List<Int> {
   require region_size > 0
   claim result.size == opening_count.ceil_div(region_size) + 1 and are_bounds(result, opening_count)
 

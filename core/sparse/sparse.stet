@@ -35,15 +35,15 @@ pub fn market_of(
   }
 
   check_managers(managers, applicants.size)
-  lookup = Ranks.new(managers)
+  ranks = Ranks.new(managers)
   region_count = min(batch_count(10 * applicants.size), max_regions)
-  hires = propose_in_rounds(applicants, lookup, u32(max(managers.size.ceil_div(region_count), 1)))
-  roster = roster_of(hires, find_unsettled(applicants, lookup, hires), applicants.size)
+  hires = propose_in_rounds(applicants, ranks, u32(max(managers.size.ceil_div(region_count), 1)))
+  roster = roster_of(hires, find_unsettled(applicants, ranks, hires), applicants.size)
   source: ProofOnly<Origin> = proof_only(Origin.of(given, roster))
-  prove is_origin_of(source, applicants, lookup, hires, roster.openings)
+  prove is_origin_of(source, applicants, ranks, hires, roster.openings)
   (holders, movers) = renumbered(hires, roster, source)
   shortlists = BatchedRows<Choice<u32>>.build(movers.size, 100 * movers.size, (start, end) => {
-    shortlists_of(movers[..end], start, applicants, lookup, hires, roster.openings, source)
+    shortlists_of(movers[..end], start, applicants, ranks, hires, roster.openings, source)
   })
 
   proof batched_rows.rows_are_in_batches(shortlists)
@@ -99,12 +99,12 @@ simd fn shortlists_of(
   movers: [Hire],
   first: Size,
   applicants: [List<Opening>],
-  lookup: Ranks,
+  ranks: Ranks,
   hires: [Hire],
   openings: Numbering,
   source: ProofOnly<Origin>,
 ) -> Rows<Choice<u32>> {
-  proved require is_origin_of(source, applicants, lookup, hires, openings)
+  proved require is_origin_of(source, applicants, ranks, hires, openings)
     and are_movers(source, movers)
   claim source.are_shortlists(result.lists(), first)
 
@@ -114,7 +114,7 @@ simd fn shortlists_of(
 
     if movers.get(turn + 2) is some(later) { applicants.prefetch(Int(later.applicant)) }
     if movers.get(turn + 1) is some(soon) { prefetch_ranking(applicants[Int(soon.applicant)]) }
-    push_shortlist(edit shortlists, movers[turn], applicants, lookup, hires, openings, source)
+    push_shortlist(edit shortlists, movers[turn], applicants, ranks, hires, openings, source)
     shortlists.end_row()
   }
 
@@ -126,12 +126,12 @@ inline fn push_shortlist(
   edit shortlists: Rows<Choice<u32>>,
   mover: Hire,
   applicants: [List<Opening>],
-  lookup: Ranks,
+  ranks: Ranks,
   hires: [Hire],
   openings: Numbering,
   source: ProofOnly<Origin>,
 ) {
-  proved require is_origin_of(source, applicants, lookup, hires, openings)
+  proved require is_origin_of(source, applicants, ranks, hires, openings)
     and shortlists.open_row().is_empty()
   proved require has_none_open(source.rankings, source.start, mover.applicant, mover.at + 1)
   claim shortlists.lists() == (old shortlists).lists()
@@ -140,7 +140,7 @@ inline fn push_shortlist(
   rest = applicants[Int(mover.applicant)][mover.at + 1..]
   for opening in rest {
     hires.prefetch(Int(opening))
-    lookup.prefetch(Int(opening), mover.applicant)
+    ranks.prefetch(Int(opening), mover.applicant)
   }
 
   proof stability.wishes_are_places(source.rankings, mover.applicant)
@@ -148,7 +148,7 @@ inline fn push_shortlist(
     invariant source.lists_open(mover.applicant, shortlists.open_row(), mover.at + 1 + at)
 
     to_beat = hires[Int(opening)].rank
-    rank = lookup.rank(Int(opening), mover.applicant, to_beat)
+    rank = ranks.rank(Int(opening), mover.applicant, to_beat)
     prove source.rankings.wish(mover.applicant, Int(opening)) == mover.at + 1 + at
     prove min(rank, to_beat) == min(source.rankings.rank(Int(opening), mover.applicant), to_beat)
     if rank >= to_beat { continue }

@@ -10,28 +10,28 @@ import ./rounds { holders_of }
 
 part proofs/unsettled
 
-pub fn find_unsettled(applicants: [List<Opening>], lookup: Ranks, hires: [Hire]) -> List<u32> {
-  spec rankings = Rankings { applicants, managers: lookup.managers }
+pub fn find_unsettled(applicants: [List<Opening>], ranks: Ranks, hires: [Hire]) -> List<u32> {
+  spec rankings = Rankings { applicants, managers: ranks.managers }
   proved require are_stable(rankings, hires)
   claim every opening, hire in hires {
     is_among(result, opening) or is_ceiling(rankings, opening, hire.applicant)
   }
 
-  next = next_choices(applicants, lookup, hires)
+  next = next_choices(applicants, ranks, hires)
   proof ceilings_spread_back(rankings, hires, next)
   unsettled_openings(next)
 }
 
 // Returns the next choice of each opening's holder, or `nowhere`.
-fn next_choices(applicants: [List<Opening>], lookup: Ranks, hires: [Hire]) -> List<Opening> {
-  spec rankings = Rankings { applicants, managers: lookup.managers }
+fn next_choices(applicants: [List<Opening>], ranks: Ranks, hires: [Hire]) -> List<Opening> {
+  spec rankings = Rankings { applicants, managers: ranks.managers }
   proved require are_stable(rankings, hires)
   claim result.size == hires.size
     and every opening, choice in result { is_next_choice(rankings, hires, opening, choice) }
 
   var next = List.filled(hires.size, nowhere)
   next.parallel_chunks(batch_size(hires.size, 10 * hires.size), (first, edit batch) => {
-    fill_next_choices(edit batch, first, applicants, lookup, hires)
+    fill_next_choices(edit batch, first, applicants, ranks, hires)
   })
 
   next
@@ -41,17 +41,17 @@ simd fn fill_next_choices(
   edit next: [Opening],
   first: Size,
   applicants: [List<Opening>],
-  lookup: Ranks,
+  ranks: Ranks,
   hires: [Hire],
 ) {
-  spec rankings = Rankings { applicants, managers: lookup.managers }
+  spec rankings = Rankings { applicants, managers: ranks.managers }
   spec is_blank = every choice in old next { choice == nowhere }
   proved require are_stable(rankings, hires)
   claim if is_blank {
     every at, choice in next { is_next_choice(rankings, hires, first + at, choice) }
   }
 
-  var seekers = Crowd.new(applicants, lookup), admitted: Size = 0
+  var seekers = Crowd.new(applicants, ranks), admitted: Size = 0
   while admitted < next.size or not seekers.is_empty() {
     invariant seekers.applicants == applicants
     invariant if is_blank {
@@ -82,7 +82,7 @@ simd fn fill_next_choices(
       aimed = seekers.aim()
       if aimed is some(opening) {
         hires.prefetch(opening)
-        lookup.managers.prefetch(opening)
+        ranks.managers.prefetch(opening)
       }
 
       seekers.end_turn(stays: aimed is not none)
@@ -98,7 +98,7 @@ simd fn fill_next_choices(
       opening = seekers.ask()
       proof if is_blank { stability.wishes_are_places(rankings, seeker.applicant) }
       to_beat = hires[opening].rank
-      is_refused = lookup.rank(opening, seeker.applicant, to_beat) >= to_beat
+      is_refused = ranks.rank(opening, seeker.applicant, to_beat) >= to_beat
       prove if is_blank {
         rankings.wish(seeker.applicant, opening) == seeker.at
           and is_refused

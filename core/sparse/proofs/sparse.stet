@@ -4,11 +4,11 @@ part of sparse
 spec fn is_origin_of(
   source: Origin,
   applicants: [List<Opening>],
-  lookup: Ranks,
+  ranks: Ranks,
   hires: [Hire],
   openings: Numbering,
 ) -> Bool {
-  source.rankings == Rankings { applicants, managers: lookup.managers }
+  source.rankings == Rankings { applicants, managers: ranks.managers }
     and source.start == holders_of(hires)
     and source.openings == openings.all()
     and source.is_sound()
