@@ -266,6 +266,7 @@ fn Search.rotate(edit self, first: Applicant) {
   proof rest_of_path_stays(old self, moved, start, moves)
 }
 
+// Makes and records the moves of everyone on the path from `start` on.
 inline fn Search.move_all(edit self, start: Size, moves: ProofOnly<[Placement]>) {
   proved require start <= @path.size
     and moves == @path[start..].map(applicant => @move_of(applicant))
@@ -275,22 +276,30 @@ inline fn Search.move_all(edit self, start: Size, moves: ProofOnly<[Placement]>)
   for applicant in @path[start..] {
     edit mover = @movers[Int(applicant)]
     Choice { opening, rank } = mover.shortlist[mover.passed]
-    var holder = Holder { applicant, rank: rank.unpack() }
-    if @staffing is some(staffing) {
-      holder = staffing.next_holder(Opening(opening.unpack()), holder, @ranks[opening.unpack()])
-    }
-
+    move = Placement { applicant, opening: Opening(opening.unpack()) }
+    holder = holder_after(move, rank.unpack(), @ranks, @staffing)
     @holders[opening.unpack()] = holder.applicant
     @ranks[opening.unpack()] = holder.rank
-    @found.moves.push(Placement { applicant, opening: Opening(opening.unpack()) })
+    @found.moves.push(move)
     @found.spans.push(Span {
       from: W.pack(mover.held),
       to: W.pack(mover.passed),
       rank: W.pack(holder.rank),
     })
 
+    // Only a holder looks further down their list. Any other hire keeps this opening as their next
+    // choice, which leads the search to its holder, who has to leave first.
+    is_holder = holder.applicant == applicant
     mover.held = mover.passed
-    mover.passed += u32(holder.applicant == applicant)
+    mover.passed += u32(is_holder)
     mover.status = :waiting
   }
+}
+
+// Returns who holds an opening once someone with this rank there has replaced its holder. That's
+// the newcomer, unless it has other seats, and one of their hires is ranked lower.
+inline fn holder_after(move: Placement, rank: u32, ranks: [u32], staffing: Staffing?) -> Holder {
+  newcomer = Holder { applicant: move.applicant, rank }
+  seated = staffing else return newcomer
+  seated.next_holder(move.opening, newcomer, old_rank: ranks[Int(move.opening)])
 }
