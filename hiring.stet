@@ -6,7 +6,7 @@
 
 pub module
 
-import ./core/batches { run_both }
+import ./core/batches { run_both, work_per_visit }
 import ./core/checkpoints { Checkpoint, are_stages, find_checkpoints, plan_at }
 import ./core/dense/dense
 import ./core/graph { Graph, leads_to }

@@ -75,7 +75,7 @@ fn StablePlans.of<W: Width>(
   proof rotations.rows_are_rotations(found, source, movers.shortlists.lists())
   proof rotations.moves_are_changes(found, source, movers.shortlists.lists())
   proof moves_are_arrivals(found, source)
-  work = 10 * (found.moves.items.size + opening_count)
+  work = work_per_visit * (found.moves.items.size + opening_count)
   (holders, (past, checkpoints)) = run_both(
     work,
     () => Holders.new(roster, movers.holders, found.moves.items, is_dense, found.course),

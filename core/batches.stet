@@ -3,7 +3,15 @@
 // Read RELEASABLE.md before you write or change a parallel pass.
 import parallel
 
-// `work` counts steps of about a nanosecond, such as reading one entry of a ranking.
+// `work` counts steps of about a nanosecond, such as reading one entry of a ranking. These
+// rough weights only decide how many batches there are, and never change an answer.
+//
+// A visit goes to one person's list, or to their place in a large table, and may miss the cache.
+pub const work_per_visit = 10
+
+// A shortlist takes about a visit for each choice on its applicant's list.
+pub const work_per_shortlist = 100
+
 const min_batch_work = 50_000
 const max_batches = 16
 

@@ -1,5 +1,5 @@
 // What can be wrong with the rankings.
-import ./batches { batch_start, map_batches }
+import ./batches { batch_start, map_batches, work_per_visit }
 import ./bits { Bits }
 import ./ids { Applicant, Opening }
 import ./stability { Rankings, is_ranking_of_applicants, is_ranking_of_openings }
@@ -104,7 +104,7 @@ pub fn check_managers(managers: [List<Applicant>], applicant_count: Size) {
   claim succeeds == every ranking in managers { is_ranking_of_applicants(ranking, applicant_count) }
   claim if fails fault { fault.is_in_managers(managers, applicant_count) }
 
-  work = 10 * managers.size
+  work = work_per_visit * managers.size
   _checked = map_batches(managers.size, work, (start, end) => {
     check_some_managers(managers, start, end, applicant_count)
   })

@@ -1,5 +1,6 @@
 // Finds the starting plan and the shortlists, for openings that have any number of seats.
 import ../batched_rows { BatchedRows }
+import ../batches { work_per_shortlist }
 import ../ids { Applicant, Opening }
 import ../market { Choice, Market, Roster, pairing_of }
 import ../numbering { Numbering }
@@ -40,7 +41,7 @@ pub fn market_of(
   }
 
   source: ProofOnly<Origin> = proof_only(Origin.of(given, roster))
-  work = 100 * applicants.size
+  work = work_per_shortlist * applicants.size
   shortlists = BatchedRows<Choice<u32>>.build(applicants.size, work, (start, end) => {
     shortlists_of(start, end, preferences, proposals, source)
   })

@@ -4,7 +4,7 @@
 // The openings are split into regions. In a round, each region hears the proposals that were sent
 // to it in order of opening, and sends on those who next want an opening elsewhere.
 import parallel
-import ../batches { batch_start, map_batches }
+import ../batches { batch_start, map_batches, work_per_visit }
 import ../ids { Applicant, Opening, nobody, unranked }
 import ../rankings { Checker }
 import ../rows { Buckets }
@@ -71,7 +71,7 @@ fn first_mail(
   claim if fails fault { fault.is_in_applicants(applicants, opening_count) }
   claim if succeeds { is_first_mail(applicants, result, region_count) }
 
-  work = 10 * applicants.size
+  work = work_per_visit * applicants.size
   sent = map_batches(applicants.size, work, (start, end) => {
     first_proposals(applicants, start, end, opening_count, region_count, region_size)
   })

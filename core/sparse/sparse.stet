@@ -1,7 +1,7 @@
 // Finds the starting plan and the shortlists without a table of every rank. In a large market with
 // short lists few people can ever move, so only they get a shortlist.
 import ../batched_rows { BatchedRows }
-import ../batches { batch_count }
+import ../batches { batch_count, work_per_shortlist, work_per_visit }
 import ../bits { Bits }
 import ../ids { Applicant, Opening, nobody, unranked }
 import ../market { Choice, Holder, Market, Roster }
@@ -36,13 +36,14 @@ pub fn market_of(
 
   check_managers(managers, applicants.size)
   ranks = Ranks.new(managers)
-  region_count = min(batch_count(10 * applicants.size), max_regions)
+  region_count = min(batch_count(work_per_visit * applicants.size), max_regions)
   hires = propose_in_rounds(applicants, ranks, u32(max(managers.size.ceil_div(region_count), 1)))
   roster = roster_of(hires, find_unsettled(applicants, ranks, hires), applicants.size)
   source: ProofOnly<Origin> = proof_only(Origin.of(given, roster))
   prove is_origin_of(source, applicants, ranks, hires, roster.openings)
   (holders, movers) = renumbered(hires, roster, source)
-  shortlists = BatchedRows<Choice<u32>>.build(movers.size, 100 * movers.size, (start, end) => {
+  work = work_per_shortlist * movers.size
+  shortlists = BatchedRows<Choice<u32>>.build(movers.size, work, (start, end) => {
     shortlists_of(movers[..end], start, applicants, ranks, hires, roster.openings, source)
   })
 

@@ -1,5 +1,5 @@
 // Finds the few openings that may change hands after the starting plan.
-import ../batches { batch_size }
+import ../batches { batch_size, work_per_visit }
 import ../ids { Opening, nobody, nowhere, unranked }
 import ../stability { Rankings }
 import ../theory/opposition { has_none_open, is_ceiling, is_next }
@@ -30,7 +30,7 @@ fn next_choices(applicants: [List<Opening>], ranks: Ranks, hires: [Hire]) -> Lis
     and every opening, choice in result { is_next_choice(rankings, hires, opening, choice) }
 
   var next = List.filled(hires.size, nowhere)
-  next.parallel_chunks(batch_size(hires.size, 10 * hires.size), (first, edit batch) => {
+  next.parallel_chunks(batch_size(hires.size, work_per_visit * hires.size), (first, edit batch) => {
     fill_next_choices(edit batch, first, applicants, ranks, hires)
   })
 
