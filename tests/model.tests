@@ -132,7 +132,8 @@ pub fn expect_favors(
     expect (hires(rankings, chosen, opening) == kept) == can_keep
   }
 
-  // The ticket's own plan, wherever that's stable.
+  // If it's stable to give the named openings the managers' plan, and the rest the applicants',
+  // then that has to be the answer.
   mixed = for_managers.filter(held => named.has(held.opening))
     + for_applicants.filter(held => not named.has(held.opening))
   if is_stable(rankings, mixed) { expect Set.of(chosen) == Set.of(mixed) }

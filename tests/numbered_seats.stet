@@ -1,4 +1,4 @@
-// Checks the answers for seats against the old way, in which each seat is an opening of its own.
+// Checks the answers for seats against `StablePlans`, by making each seat an opening of its own.
 // Applicants rank an opening's seats in order, so the manager's favorite hire has its first.
 import hiring { Applicant, Opening, Placement, Rotation, SeatedPlans, Side, StablePlans }
 import random

@@ -40,18 +40,6 @@ pub proof fn job_is_best_offer(rankings: Rankings, pairing: Pairing, applicant: 
   }
 }
 
-// What one entry of an applicant's list says about their wishes, even if the list has repeats.
-pub proof fn wish_at(rankings: Rankings, applicant: Applicant, at: Int) {
-  spec choices = rankings.applicants[Int(applicant)]
-
-  require applicant != nobody, Int(applicant) < rankings.applicants.size, 0 <= at < choices.size
-
-  claim rankings.wish(applicant, Int(choices[at])) <= at
-  claim every opening in 0..rankings.managers.size {
-    if rankings.wish(applicant, opening) == at < unranked { opening == Int(choices[at]) }
-  }
-}
-
 pub proof fn wishes_are_places(rankings: Rankings, applicant: Applicant) {
   spec choices = rankings.applicants[Int(applicant)]
 
