@@ -27,6 +27,14 @@ fn empty_seats(rankings: Rankings, plan: [Placement], opening: Opening) -> Int {
   rankings.seats_in(opening) - plan.count(placement => placement.opening == opening)
 }
 
+pub fn all_applicants(rankings: Rankings) -> List<Applicant> {
+  List.filled_by(rankings.applicants.size, index => Applicant(index))
+}
+
+pub fn all_openings(rankings: Rankings) -> List<Opening> {
+  List.filled_by(rankings.managers.size, index => Opening(index))
+}
+
 pub fn all_placements(rankings: Rankings) -> List<Placement> {
   var placements = List<Placement>()
   for a in 0..rankings.applicants.size {
@@ -78,6 +86,18 @@ pub fn no_applicant_prefers(rankings: Rankings, other: [Placement], chosen: [Pla
       opening_of(chosen, offer.applicant),
     )
   )
+}
+
+// Whether each opening's first hire, its second, and so on, rank at least as high as in `other`.
+pub fn no_manager_prefers(rankings: Rankings, other: [Placement], chosen: [Placement]) -> Bool {
+  for opening in all_openings(rankings) {
+    hired = hires(rankings, chosen, opening)
+    for at, rival in hires(rankings, other, opening) {
+      if prefers(rankings.managers[Int(opening)], rival, hired.get(at)) { return false }
+    }
+  }
+
+  true
 }
 
 pub fn plans_with(plans: [List<Placement>], request: [Placement]) -> List<List<Placement>> {
