@@ -4,13 +4,10 @@ import hiring { Applicant, Opening, Placement, Rotation, StablePlans }
 import random
 import ../tests/direct
 import ../tests/samples { Rankings }
+import ../tests/scripts { scale_from_args }
 
 fn main() {
-  scale = match Env.args() {
-    [arg] => arg.to_int() else panic("the scale has to be a number")
-    else => 1
-  }
-
+  scale = scale_from_args()
   var rng = random.new(1)
   (few, many) = (512 * scale, 125_000 * scale)
   exercise("lists of 10", samples.short_lists(edit rng, many, 10))

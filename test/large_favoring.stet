@@ -2,17 +2,14 @@
 // An argument multiplies the number of people.
 import hiring { Applicant, Opening, SeatedPlans, StablePlans }
 import ../tests/samples { Rankings }
+import ../tests/scripts { scale_from_args, timed }
 
 // Each request takes a small part of this, and would take minutes if it walked the graph, or an
 // opening's hires, once for each name.
 const time_limit = 5s
 
 fn main() {
-  scale = match Env.args() {
-    [arg] => arg.to_int() else panic("the scale has to be a number")
-    else => 1
-  }
-
+  scale = scale_from_args()
   favor_towns(100_000 * scale)
   favor_rungs(200_000 * scale)
   favor_team(100_000 * scale)
@@ -47,8 +44,8 @@ fn holder_of_rung(rung: Int, reached: Int) -> Int {
 fn try_names(name: Str, rankings: Rankings, named: [Opening], holder_of: fn(Int) -> Int) {
   single = StablePlans.new(rankings.applicants, rankings.managers)
   seated = SeatedPlans.new(rankings.applicants, rankings.managers, rankings.seats())
-  plan = timed(name, () => single.plan_favoring(named, []))
-  seated_plan = timed("{name}, with seats", () => seated.plan_favoring(named, []))
+  plan = timed(name, time_limit, () => single.plan_favoring(named, []))
+  seated_plan = timed("{name}, with seats", time_limit, () => seated.plan_favoring(named, []))
   for index in 0..single.opening_count {
     (opening, holder) = (Opening(index), Applicant(holder_of(index)))
     if plan.applicant_in(opening) != holder or seated_plan.hires(opening) != [holder] {
@@ -57,27 +54,14 @@ fn try_names(name: Str, rankings: Rankings, named: [Opening], holder_of: fn(Int)
   }
 }
 
-// Each of two managers would rather have everyone whom the other starts with.
+// Favoring either manager swaps both whole teams.
 fn favor_team(size: Size) {
   everyone = List.filled_by(2 * size, a => Applicant(a))
-  plans = SeatedPlans.new(
-    applicants: List.filled_by(2 * size, a => [Opening(a / size), Opening(1 - a / size)]),
-    managers: [everyone[size..] + everyone[..size], everyone],
-    seats: [size, size],
-  )
-
+  rankings = samples.two_teams(size)
+  plans = SeatedPlans.new(rankings.applicants, rankings.managers, rankings.seats())
   named = List<Opening>.filled(size, 0)
-  plan = timed("one team, named over and over", () => plans.plan_favoring(named, []))
+  plan = timed("one team, named over and over", time_limit, () => plans.plan_favoring(named, []))
   if plan.hires(0) != everyone[size..] or plan.hires(1) != everyone[..size] {
     panic("the teams didn't swap")
   }
-}
-
-fn timed<T: Owned, E>(name: Str, request: fn() -> T fails E) -> T fails E {
-  start = Clock.monotonic()
-  plan = request()
-  took = Clock.monotonic() - start
-  Console.print("{name}: {took}")
-  if took > time_limit { panic("it took too long") }
-  plan
 }

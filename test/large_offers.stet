@@ -3,18 +3,14 @@
 import hiring { Applicant, Opening, Placement, SeatedPlans, StablePlans }
 import random
 import ../tests/samples { Rankings }
+import ../tests/scripts { scale_from_args, timed }
 
 // Each search takes a small part of this, and would take many seconds if it went through the
 // placements once for each opening.
 const time_limit = 1s
 
 fn main() {
-  scale = match Env.args() {
-    [arg] => arg.to_int() else panic("the scale has to be a number")
-    else => 1
-  }
-
-  size = 100_000 * scale
+  size = 100_000 * scale_from_args()
   var rng = random.new(1)
   fill_season("a chain", samples.chain(edit rng, size), edit rng)
   fill_season("a ladder", samples.ladder(size), edit rng)
@@ -31,7 +27,8 @@ fn fill_season(name: Str, rankings: Rankings, edit rng: random.Rng) {
   rng.shuffle(edit hires)
   for count in [0, 50, hires.size / 2, hires.size] {
     fixed = hires[..count]
-    offers = timed("{name}, {count} fixed, with seats", () => seated.early_offers(fixed))
+    offers =
+      timed("{name}, {count} fixed, with seats", time_limit, () => seated.early_offers(fixed))
     if not Set.of(offers).has_all(Set.of(fixed)) { panic("a fixed placement isn't offered") }
     for _ in 0..20 {
       opening = draw_opening(edit rng, rankings)
@@ -42,7 +39,7 @@ fn fill_season(name: Str, rankings: Rankings, edit rng: random.Rng) {
     }
 
     if rankings.given_seats is none
-        and timed("{name}, {count} fixed", () => single.early_offers(fixed)) != offers {
+        and timed("{name}, {count} fixed", time_limit, () => single.early_offers(fixed)) != offers {
       panic("one seat each isn't the same as none")
     }
   }
@@ -62,17 +59,8 @@ fn fix_even_towns(count: Size) {
 
   single = StablePlans.new(rankings.applicants, rankings.managers)
   seated = SeatedPlans.new(rankings.applicants, rankings.managers, rankings.seats())
-  if timed("even towns", () => single.early_offers(fixed)) != expected
-      or timed("even towns, with seats", () => seated.early_offers(fixed)) != expected {
+  if timed("even towns", time_limit, () => single.early_offers(fixed)) != expected
+      or timed("even towns, with seats", time_limit, () => seated.early_offers(fixed)) != expected {
     panic("those aren't the even towns' swaps")
   }
-}
-
-fn timed<T: Owned, E>(name: Str, request: fn() -> T fails E) -> T fails E {
-  start = Clock.monotonic()
-  offers = request()
-  took = Clock.monotonic() - start
-  Console.print("{name}: {took}")
-  if took > time_limit { panic("it took too long") }
-  offers
 }

@@ -4,24 +4,22 @@ import hiring { Applicant, Opening, Placement, Rotation, SeatedPlan, SeatedPlans
 import random
 import ../tests/numbered_seats { compare_with_numbered }
 import ../tests/samples { Rankings }
+import ../tests/scripts { check, scale_from_args, timed }
 
 // Each case takes under a second, and would take minutes if its work grew with the seats.
 const time_limit = 10s
 
 fn main() {
-  scale = match Env.args() {
-    [arg] => arg.to_int() else panic("the scale has to be a number")
-    else => 1
-  }
-
+  scale = scale_from_args()
   var rng = random.new(1)
   compare_many(edit rng)
-  timed("two teams that swap", scale, () => swap_teams(100_000 * scale))
+  (total, limit) = ("  in all, with checks", time_limit * scale)
+  timed(total, limit, () => swap_teams(100_000 * scale))
   ordinary = samples.warehouses(edit rng, 200_000 * scale, 200, 8)
-  timed("200 warehouses", scale, () => exercise(ordinary))
+  timed(total, limit, () => exercise("200 warehouses", ordinary))
   var opposed = samples.opposed(edit rng, 40_000 * scale, 40)
   opposed.given_seats = List<Size>.filled(40, 1000 * scale)
-  timed("40 opposed warehouses", scale, () => exercise(opposed))
+  timed(total, limit, () => exercise("40 opposed warehouses", opposed))
 }
 
 fn compare_many(edit rng: random.Rng) {
@@ -41,20 +39,8 @@ fn compare_many(edit rng: random.Rng) {
   check(rotations >= 4000, "the samples have too few rotations")
 }
 
-fn timed<E>(name: Str, scale: Int, work: fn() fails E) fails E {
+fn build(name: Str, rankings: Rankings) -> SeatedPlans {
   Console.print(name)
-  start = Clock.monotonic()
-  work()
-  took = Clock.monotonic() - start
-  Console.print("  in all, with checks: {took}")
-  check(took < time_limit * scale, "it took too long")
-}
-
-fn check(is_right: Bool, fault: Str) {
-  if not is_right { panic("{fault}") }
-}
-
-fn build(rankings: Rankings) -> SeatedPlans {
   start = Clock.monotonic()
   plans = SeatedPlans.new(rankings.applicants, rankings.managers, rankings.seats())
   took = Clock.monotonic() - start
@@ -66,14 +52,9 @@ fn ids(start: Int, end: Int) -> List<Applicant> {
   List.filled_by(end - start, at => Applicant(start + at))
 }
 
-// Each manager would rather have everyone whom the other starts with.
+// The teams swap one pair at a time.
 fn swap_teams(size: Size) {
-  plans = build(Rankings {
-    applicants: List.filled_by(2 * size, a => [Opening(a / size), Opening(1 - a / size)]),
-    managers: [ids(size, 2 * size) + ids(0, size), ids(0, 2 * size)],
-    given_seats: [size, size],
-  })
-
+  plans = build("two teams that swap", samples.two_teams(size))
   check(plans.rotation_count() == size, "wrong rotation count")
   for index in 0..size { check(plans.moves(Rotation(index)).size == 2, "wrong moves") }
   check(plans.sure_hires(0, []).is_empty() and plans.sure_hires(1, []).is_empty(), "nobody is sure")
@@ -85,8 +66,8 @@ fn swap_teams(size: Size) {
   check(plans.sure_hires(0, request) == arrivals, "wrong sure hires")
 }
 
-fn exercise(rankings: Rankings) {
-  plans = build(rankings)
+fn exercise(name: Str, rankings: Rankings) {
+  plans = build(name, rankings)
   halfway = if plans.rotation_count() == 0 {
     plans.starting_plan.placements()
   } else {

@@ -3,11 +3,12 @@ import hiring { Applicant, Opening, Placement, Rotation, StablePlans }
 import random
 import ./plain/plain
 import ./samples { Rankings }
+import ./scripts { check }
 
 pub fn compare_with_plain(edit rng: random.Rng, rankings: Rankings) {
   expected = plain.StablePlans.new(rankings.applicants, rankings.managers) catch expected_error {
     _ = StablePlans.new(rankings.applicants, rankings.managers) catch error {
-      check("{error}" == "{expected_error}", "the error")
+      check("{error}" == "{expected_error}", "the errors differ")
       return
     }
 
@@ -22,17 +23,19 @@ pub fn compare_with_plain(edit rng: random.Rng, rankings: Rankings) {
   }
 }
 
-fn check(is_same: Bool, what: Str) {
-  if not is_same { panic("the plain version disagrees about {what}") }
-}
-
 fn compare_graphs(plans: StablePlans, expected: plain.StablePlans) {
-  check(plans.starting_plan.placements() == expected.starting_plan.placements(), "the start")
-  check(plans.rotation_count() == expected.rotation_count(), "the number of rotations")
+  check(
+    plans.starting_plan.placements() == expected.starting_plan.placements(),
+    "the starts differ",
+  )
+  check(plans.rotation_count() == expected.rotation_count(), "the rotation counts differ")
   for index in 0..plans.rotation_count() {
     rotation = Rotation(index)
-    check(plans.moves(rotation) == expected.moves(rotation), "moves")
-    check(plans.prerequisites(rotation) == expected.prerequisites(rotation), "prerequisites")
+    check(plans.moves(rotation) == expected.moves(rotation), "the moves differ")
+    check(
+      plans.prerequisites(rotation) == expected.prerequisites(rotation),
+      "the prerequisites differ",
+    )
   }
 }
 
@@ -44,12 +47,12 @@ fn compare_candidates(
 ) {
   for index, ranking in rankings.managers {
     opening = Opening(index)
-    check(plans.candidates(opening) == expected.candidates(opening), "candidates")
+    check(plans.candidates(opening) == expected.candidates(opening), "the candidates differ")
     others: List<Applicant> = [Applicant(rng.below(plans.applicant_count + 2)), 0xffff_ffff]
     for applicant in ranking + others {
       check(
         plans.could_fill(applicant, opening) == expected.could_fill(applicant, opening),
-        "could_fill",
+        "could_fill differs",
       )
     }
   }
@@ -86,7 +89,7 @@ fn compare_answers(
 ) {
   for_applicants = expected.plan_with(request) catch expected_refusal {
     _ = plans.plan_with(request) catch refusal {
-      check("{refusal}" == "{expected_refusal}", "a refusal")
+      check("{refusal}" == "{expected_refusal}", "the refusals differ")
       return
     }
 
@@ -99,16 +102,16 @@ fn compare_answers(
     (hiring.Side.managers, for_managers),
   ] {
     plan = plans.plan_with(request, favor)
-    check(plan.placements() == wanted.placements(), "a plan")
+    check(plan.placements() == wanted.placements(), "the plans differ")
     for index in 0..plans.opening_count {
       opening = Opening(index)
-      check(plan.applicant_in(opening) == wanted.applicant_in(opening), "a holder")
+      check(plan.applicant_in(opening) == wanted.applicant_in(opening), "the holders differ")
     }
   }
 
   for _ in 0..min(plans.opening_count, 8) {
     opening = Opening(rng.below(plans.opening_count))
     left = plans.candidates_with(opening, request)
-    check(left == expected.candidates_with(opening, request), "the candidates that are left")
+    check(left == expected.candidates_with(opening, request), "the candidates left differ")
   }
 }

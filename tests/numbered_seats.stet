@@ -3,6 +3,7 @@
 import hiring { Applicant, Opening, Placement, Rotation, SeatedPlans, Side, StablePlans }
 import random
 import ./samples { Rankings }
+import ./scripts { check }
 
 type Numbered { plans: StablePlans, seats_of: List<List<Opening>> }
 
@@ -38,23 +39,22 @@ fn Numbered.allows(self, request: [Placement], chosen: [Placement] = []) -> Bool
   })
 }
 
-fn check(is_same: Bool, what: Str) {
-  if not is_same { panic("numbered seats disagree about {what}") }
-}
-
 // Returns how many rotations there were.
 pub fn compare_with_numbered(edit rng: random.Rng, rankings: Rankings) -> Size {
   plans = SeatedPlans.new(rankings.applicants, rankings.managers, rankings.seats())
   numbered = Numbered.new(rankings)
-  check(plans.rotation_count() == numbered.plans.rotation_count(), "the number of rotations")
+  check(plans.rotation_count() == numbered.plans.rotation_count(), "the rotation counts differ")
   for index, ranking in rankings.managers {
     opening = Opening(index)
     for favor in Side.all {
-      check(plans.plan_with([], favor).hires(opening) == numbered.hires(opening, favor), "a plan")
+      check(
+        plans.plan_with([], favor).hires(opening) == numbered.hires(opening, favor),
+        "the plans differ",
+      )
     }
 
     candidates = ranking.filter(applicant => numbered.allows([Placement { applicant, opening }]))
-    check(plans.candidates(opening) == candidates, "candidates")
+    check(plans.candidates(opening) == candidates, "the candidates differ")
   }
 
   if plans.rotation_count() > 0 {
@@ -72,7 +72,7 @@ fn compare_request(edit rng: random.Rng, plans: SeatedPlans, numbered: Numbered)
 
   opening = request[0].opening
   left = plans.candidates_with(opening, request) catch _ {
-    check(not numbered.allows(request), "a refusal")
+    check(not numbered.allows(request), "only seats refuse the request")
     return
   }
 
@@ -81,5 +81,5 @@ fn compare_request(edit rng: random.Rng, plans: SeatedPlans, numbered: Numbered)
     request[1],
     Placement { applicant, opening },
   ]))
-  check(left == expected, "the candidates that are left")
+  check(left == expected, "the candidates left differ")
 }

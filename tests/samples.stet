@@ -173,6 +173,17 @@ pub fn ladder(n: Size) -> Rankings {
   Rankings { applicants, managers }
 }
 
+// Two openings with `size` seats each. The first `size` applicants start in opening 0, and the rest
+// in opening 1, but each manager would rather have everyone whom the other starts with.
+pub fn two_teams(size: Size) -> Rankings {
+  everyone = List.filled_by(2 * size, a => Applicant(a))
+  Rankings {
+    applicants: List.filled_by(2 * size, a => [Opening(a / size), Opening(1 - a / size)]),
+    managers: [everyone[size..] + everyone[..size], everyone],
+    given_seats: [size, size],
+  }
+}
+
 // Rankings that are small enough for their plans to be listed. Purely random ones seldom have more
 // than two plans, so most of these are a richer shape that has been disturbed.
 pub fn small(seed: Int) -> Rankings {
