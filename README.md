@@ -1,12 +1,16 @@
 # hiring
 
-A Stet package that holds every stable pairing of applicants and openings, and answers questions about them without listing them.
+This Stet package helps you to fill seasonal jobs. Applicants rank the openings that they would take, and each opening's manager ranks the applicants. A hiring plan is *stable* when no applicant and manager would both rather have each other than what the plan gives them, so nobody has a reason to make a deal on the side.
 
-A plan is *stable* when no applicant and manager would both rather have each other. There can be exponentially many. The package keeps one starting plan and a packed graph of *rotations*, the circular swaps that lead from plan to plan. Its size is at worst proportional to the rankings.
+The same rankings can have far too many stable plans to list. The package holds them all in memory that's at worst proportional to the rankings, and quickly answers a manager's questions. It can say who could fill an opening, find a stable plan that puts chosen people in chosen openings, and tell you who can safely be sent an offer now.
 
-## Using it
+Its plans, refusals and lists of people are proved to be right for all rankings. Its speed, and that it always answers without a panic, are only tested. [What's proved, and what's only tested](#whats-proved-and-whats-only-tested) gives the details.
+
+## Finding a plan
 
 Add this folder to your program with `stet add DIR store/hiring`. Your first `stet prove` or `stet release` then takes a minute or two, since it proves the parts of the package that you rely on.
+
+Give the rankings to `StablePlans.new`, and then ask your questions. A *placement* is one applicant in one opening.
 
 ```stet
 import store/hiring { Placement, StablePlans }
@@ -18,31 +22,42 @@ fn main() {
     managers: [[1, 2, 0], [2, 0, 1], [0, 1, 2]],  // The applicants that each manager would hire.
   )
 
-  Console.print("{plans.candidates(0)}")  // [1, 2, 0]
+  Console.print("opening 0 could go to applicants {plans.candidates(0)}")
+  // opening 0 could go to applicants [1, 2, 0]
 
-  plan = plans.plan_with([Placement { applicant: 2, opening: 0 }])
-  for placement in plan.placements() { Console.print("{placement}") }
+  // Ask for a stable plan in which applicant 2 has opening 0.
+  wanted = Placement { applicant: 2, opening: 0 }
+  for placement in plans.plan_with([wanted]).placements() { Console.print("{placement}") }
   // applicant 0 in opening 1
   // applicant 1 in opening 2
   // applicant 2 in opening 0
+
+  // If no stable plan has all your placements, the refusal says which are at fault.
+  _ = plans.plan_with([wanted, Placement { applicant: 1, opening: 1 }]) catch refusal {
+    Console.print("{refusal}")
+    // no stable plan has both applicant 2 in opening 0 and applicant 1 in opening 1
+  }
 }
 ```
 
-Here each opening takes one person, and [Seats](#seats) shows how to hire more. Rankings have no ties. Lists may be short or empty, and the sides may differ in size. demo/main.stet is a longer example, with names and refusals: `stet build demo/main.stet -o tmp/demo && tmp/demo`.
+Here each opening takes one person, and [Seats](#seats) shows how to hire more. Rankings have no ties. Lists may be short or empty, and the sides may differ in size. demo/main.stet is a longer example, with people's names, which you can run with `stet run demo/main.stet`.
 
-| Call | What it returns |
+## What you can ask
+
+| Call | What it does |
 |-|-|
-| `StablePlans.new(applicants, managers)` | All the stable plans, in time about linear in the rankings, using every core if they're large. It fails with a `RankingError` if a list has an unknown or repeated id. |
-| `candidates(opening)` | Everyone who fills the opening in some stable plan, with the manager's favorite first, in constant time. |
-| `could_fill(applicant, opening)` | Whether some stable plan has that placement, by one lookup, or at worst a binary search. |
-| `plan_with(placements, favor)` | The stable plan with those placements that's best for `:applicants` (the default) or `:managers`. Read it with `opening_of`, `applicant_in` or `placements`. |
-| `plan_favoring(openings, placements)` | The stable plan with those placements that [favors just those openings' managers](#favoring-some-managers). |
-| `candidates_with(opening, placements)` | Who could still fill the opening, given those placements. |
-| `sure_hires(opening, placements)` | Who has a seat there in every stable plan with those placements, and so can be sent an offer early. |
-| `early_offers(placements)` | [Every opening's sure hires](#early-offers) at once, each with its opening, in order of applicant. |
-| `starting_plan`, `rotation_count()`, `moves(rotation)`, `prerequisites(rotation)` | The graph itself. |
+| `StablePlans.new(applicants, managers)` | It finds all the stable plans, or fails with a `RankingError` if a list has an unknown or repeated id. |
+| `candidates(opening)` | It lists everyone who fills the opening in some stable plan, with the manager's favorite first. |
+| `could_fill(applicant, opening)` | It says whether some stable plan has that placement. |
+| `plan_with(placements, favor)` | It returns the stable plan with those placements that's best for `:applicants` (the default) or `:managers`. Read the plan with `opening_of`, `applicant_in` or `placements`. |
+| `plan_favoring(openings, placements)` | It returns the stable plan with those placements that [favors just those openings' managers](#favoring-some-managers). |
+| `candidates_with(opening, placements)` | It lists who could still fill the opening, given those placements. |
+| `sure_hires(opening, placements)` | It lists who has the opening in every stable plan with those placements, and so can be sent an offer early. |
+| `early_offers(placements)` | It lists [every opening's sure hires](#early-offers) at once, as placements in order of applicant. |
 
-If no stable plan has all the placements, `plan_with`, `plan_favoring`, `candidates_with`, `sure_hires` and `early_offers` fail with a `Refusal`. That names one that is `:never_stable`, or two that `:conflict`.
+If no stable plan has all the placements, each call that takes them fails with the same `Refusal`. That names one that is `:never_stable`, or two that `:conflict`. Asking about an opening that doesn't exist panics, except in `could_fill` or in a placement.
+
+You can also read how the plans are stored. `starting_plan` is the applicants' favorite, and every other is reached from it by *rotations*, which are circular swaps of openings. They form a graph, which `rotation_count()`, `moves(rotation)` and `prerequisites(rotation)` describe.
 
 ### Early offers
 
@@ -57,8 +72,10 @@ fn main() {
     managers: [[1, 2, 0], [2, 0, 1], [0, 1, 2], [4, 3], [3, 4]],
   )
 
-  Console.print("{plans.early_offers([])}")  // []
+  Console.print("{plans.early_offers([]).size} offers are safe at first")
+  // 0 offers are safe at first
 
+  // Fixing applicant 4's opening settles applicant 3's too.
   fixed = [Placement { applicant: 4, opening: 3 }]
   for offer in plans.early_offers(fixed) { Console.print("{offer}") }
   // applicant 3 in opening 4
@@ -73,7 +90,7 @@ fn main() {
 To give one store or town the strongest team that it can have, name its openings. Each gets the hires that it has when all managers are favored, given the same placements.
 
 ```stet
-import store/hiring { Placement, StablePlans }
+import store/hiring { Opening, StablePlans }
 
 fn main() {
   // Openings 0 to 2 are in one town, and 3 and 4 in another.
@@ -82,19 +99,26 @@ fn main() {
     managers: [[1, 2, 0], [2, 0, 1], [0, 1, 2], [4, 3], [3, 4]],
   )
 
-  plan = plans.plan_favoring([3, 4], [])
-  Console.print("{plan.placements().map(held => held.opening)}")  // [0, 1, 2, 4, 3]
-  Console.print("{plan == plans.plan_with([Placement { applicant: 4, opening: 3 }])}")  // true
+  // Naming an opening that doesn't exist would panic, so check the names first.
+  town: List<Opening> = [3, 4]
+  if town.any(opening => Int(opening) >= plans.opening_count) {
+    Log.line("there's no such opening")
+    return
+  }
 
-  // Opening 0 takes applicant 1 from opening 1, so the rest of its town has to change too.
-  other = plans.plan_favoring([0], [])
-  Console.print("{other.placements().map(held => held.opening)}")  // [2, 0, 1, 3, 4]
+  // The first town's applicants keep their first choices, and the second's managers get theirs.
+  for placement in plans.plan_favoring(town, []).placements() { Console.print("{placement}") }
+  // applicant 0 in opening 0
+  // applicant 1 in opening 1
+  // applicant 2 in opening 2
+  // applicant 3 in opening 4
+  // applicant 4 in opening 3
 }
 ```
 
-Any other opening keeps the hires that it has when applicants are favored, **unless no stable plan lets it.** It may lose a hire to a named opening, or have a manager who would rather have someone who has been displaced. Then as few openings change as can, and applicants do as well as they can.
+Any other opening keeps the hires that it has when applicants are favored, **unless no stable plan lets it.** It may lose a hire to a named opening, or have a manager who would rather have someone who has been displaced. Then as few openings change as can, and applicants do as well as they can. In the example, naming just opening 0 would take applicant 1 from opening 1, and so change the whole of the first town.
 
-The names may repeat, and come in any order. They never change a refusal, but an unknown one panics, whatever the placements.
+The names may repeat, and come in any order. They never change a refusal, but an unknown one panics, whatever the placements. If your code doesn't check them first, Stet gives a slow-guard warning for the call, which then checks them itself.
 
 ### Seats
 
@@ -110,13 +134,14 @@ fn main() {
     seats: [3, 2],  // A list that you build has to be a List<Size>.
   )
 
-  Console.print("{plans.starting_plan.hires(0)}")  // [4, 0, 1]
-  Console.print("{plans.candidates(0)}")  // [2, 4, 3, 0, 1]
-  Console.print("{plans.sure_hires(0, [])}")  // [4]
+  // Each of these is a list of applicants for opening 0, with its manager's favorite first.
+  Console.print("hired: {plans.starting_plan.hires(0)}")  // hired: [4, 0, 1]
+  Console.print("possible: {plans.candidates(0)}")        // possible: [2, 4, 3, 0, 1]
+  Console.print("sure: {plans.sure_hires(0, [])}")        // sure: [4]
 
   request = [Placement { applicant: 1, opening: 1 }]
-  Console.print("{plans.plan_with(request).hires(0)}")  // [4, 3, 0]
-  Console.print("{plans.sure_hires(0, request)}")  // [4, 3]
+  Console.print("now hired: {plans.plan_with(request).hires(0)}")  // now hired: [4, 3, 0]
+  Console.print("now sure: {plans.sure_hires(0, request)}")        // now sure: [4, 3]
 }
 ```
 
@@ -125,9 +150,53 @@ It has all the calls above, with these differences:
 - `new` also fails, with a `SeatCountError`, unless there's one count for each opening.
 - A plan is a `SeatedPlan`. Its `hires(opening)` has the manager's favorite first, and `applicant_in` is the first of those.
 - Favoring `:managers` gives each opening its best first hire, its best second, and so on.
-- Two plans are `==` if they have the same placements, and the same numbers of applicants and openings. Unlike a `Plan`, a `SeatedPlan` can't be a key, and the two types can't be compared. For either job, use `placements()`.
+- Unlike a `Plan`, a `SeatedPlan` can't be a key of a Set or a Map, and the two types can't be compared. For either job, use `placements()`. Two plans of the same type are `==` just when they have the same placements, and the same numbers of applicants and openings.
+
+## What's proved, and what's only tested
+
+**These rules are proved** of the code that ships, for all rankings, with seats or without.
+- Every plan that's returned is stable, gives no applicant two openings and no opening more people than seats, and pairs nobody with a choice that they left off. No seat stays empty while someone on its manager's list would rather have it.
+- `plan_with` and `plan_favoring` return a plan with all the requested placements.
+- No stable plan with those placements is better than `plan_with`'s for anyone on the favored side. For a manager with several seats, that goes for the first hire, the second, and so on. No stable plan is better for any applicant than `starting_plan`.
+- `plan_favoring` gives each named opening just the hires that `plan_with` gives it for `:managers`. Of the stable plans that do so and have the placements, it returns the best for every applicant.
+- An opening that isn't named keeps the hires that `plan_with` gives it for `:applicants`, if any of those plans lets it. **That puts no limit on how many change.** Where people apply all over the chain, naming one store can move nearly as many as favoring every manager.
+- Placements are refused exactly when no stable plan has them all. The refusal names the first that no stable plan has, or else two that none has together, in the order that they were asked for. Naming openings never changes whether they're refused, or why.
+- `candidates` lists just those who have a seat in the opening in some stable plan, and `could_fill` is true of just those. `candidates_with` lists those who have one in some stable plan with the placements, and `sure_hires` those who have one in every such plan. All three lists are in the manager's order.
+- `early_offers` lists just the placements that every stable plan with the requested ones has, once each and in order of applicant. So they're exactly the sure hires of all the openings.
+- A plan's `opening_of`, `applicant_in` and `placements` agree, and `placements` is in order of applicant. With seats, `hires` agrees too and is in the manager's order, and `applicant_in` is its first.
+- Two `SeatedPlan`s are `==` just when they have the same placements and the same numbers of applicants and openings. For `Plan`s, that's only tested.
+- The graph holds each stable plan once, and no other plan. To get one, choose rotations, along with all that their `prerequisites` lead to. Then make their `moves` from `starting_plan`, with the lowest-numbered rotation first. With seats, each move changes someone's opening, and takes the one that the next mover leaves.
+- `new` accepts rankings exactly when no list has an unknown or repeated id, neither side has more than 2^32 - 2 lists or entries, and any seats have one count for each opening. Otherwise its error names a fault that they really have. With seats, being too large comes first, and the wrong number of counts next.
+
+The claims are in single.stet, seated.stet, core/plan.stet and core/seats/plan.stet. They speak of your own lists and seats, in words that core/stability.stet and core/seats/stability.stet define.
+
+**The proofs only cover calls that return or fail.** They don't show that a call ends, how long it takes, or that it doesn't panic.
+
+**Some things are checked at run time.** No finished plan or refusal is checked. But the proofs rely on checks along the way, such as that an index is in range, that a table has the size it was given room for, and that both placements of a conflict are found. If one failed, the call would panic, and not give a wrong answer.
+
+**These are only tested:**
+- Calls end without a panic, except on a question about an unknown id, and never wait for the plans to be listed. test/large.stet asks about 2^62,500 of them.
+- Time doesn't grow with the number of seats. test/large_seats.stet limits it for up to 100,000 seats in an opening. Memory was only measured by hand.
+- `plan_favoring` is quick however many openings are named, and however often. test/large_favoring.stet limits its time.
+- `early_offers` is quick however many placements there are. test/large_offers.stet limits its time.
+- A call takes about as long however people are numbered or placements are ordered. test/any_order.stet times some hard cases of each.
+- A program that adds the package can be proved and released. slow/callers.sh releases the examples above, the demo, a program that makes every request, and others with claims or constants of their own. It takes minutes, so the gate doesn't run it.
+- If a request has several conflicts, `candidates_with` and `sure_hires` name the same one as `plan_with`.
+- A rotation's `moves` in `StablePlans` are in the order of their circle, and its `prerequisites` have no repeats.
+- A `RankingError` names the first of several faults, the messages read as they should, and `Plan`s can be compared and used as keys.
+
+The tests compare the package's answers with four references.
+
+| Reference | How it works | What is compared |
+|-|-|-|
+| tests/model.tests | It lists every plan. | Every question is asked of generated rankings, with up to nine a side, or with seats up to 11 applicants. |
+| tests/direct.stet | It answers each request from the rankings, with no rotations. | test/against_direct.stet and test/large.stet compare plans and refusals without seats, at up to 125,000 a side. |
+| tests/plain/ | It's an untuned `StablePlans`, with no sure hires, favoring of named openings or early offers. | test/against_plain.stet compares the graph, `candidates`, `could_fill`, `candidates_with`, `plan_with`, refusals and errors, up to sizes that use every core. |
+| tests/numbered_seats.stet | It gives `StablePlans` an opening for each seat. | test/large_seats.stet compares plans, candidates and refusals with seats, at up to 600 applicants. |
 
 ## Speed
+
+`StablePlans.new` takes time about in proportion to the rankings, and uses every core if they're large. `candidates` takes constant time, and `could_fill` takes one lookup, or at worst a binary search.
 
 bench/main.stet runs three hiring seasons: `stet build bench/main.stet -o tmp/bench && tmp/bench 20`. A request there is five calls of `candidates_with` and one of `plan_with`. These times are from four shared cores, and vary by a third from run to run.
 
@@ -145,53 +214,22 @@ Requests are slower if many rotations are independent of each other and still ha
 
 With seats, `new` takes time and memory in proportion to the rankings, however many seats there are. For 200,000 applicants who each rank 8 of 200 openings with 1,000 seats, it takes about 0.2 s, a question 0.1 ms and a plan 1.5 ms. A plan takes time in proportion to all the openings' candidates. test/large_seats.stet times that and two harder shapes. If every opening has one seat, `StablePlans` is several times faster.
 
-## What's proved, checked and tested
-
-**Proved,** for all rankings, with seats or without, of the code that ships. The claims are in single.stet, seated.stet, core/plan.stet and core/seats/plan.stet. They speak of the caller's own lists and seats, in words that core/stability.stet and core/seats/stability.stet define.
-- Every plan that's returned is stable, gives no applicant two openings and no opening more people than seats, and pairs nobody with a choice that they left off. No seat stays empty while someone on its manager's list would rather have it.
-- `plan_with` and `plan_favoring` return a plan with all the requested placements.
-- No stable plan with those placements is better than `plan_with`'s for anyone on the favored side. For a manager with several seats, that goes for the first hire, the second, and so on. No stable plan is better for any applicant than `starting_plan`.
-- `plan_favoring` gives each named opening just the hires that `plan_with` gives it for `:managers`. Of the stable plans that do so and have the placements, it returns the best for every applicant.
-- An opening that isn't named keeps the hires that `plan_with` gives it for `:applicants`, if any of those plans lets it. **That puts no limit on how many change.** Where people apply all over the chain, naming one store can move nearly as many as favoring every manager.
-- Placements are refused exactly when no stable plan has them all. The refusal names the first that no stable plan has, or else two that none has together, in the order that they were asked for. Naming openings never changes whether they're refused, or why.
-- `candidates` lists just those who have a seat in the opening in some stable plan, and `could_fill` is true of just those. `candidates_with` lists those who have one in some stable plan with the placements, and `sure_hires` those who have one in every such plan. All three lists are in the manager's order.
-- `early_offers` lists just the placements that every stable plan with the requested ones has, once each and in order of applicant. So they're exactly the sure hires of all the openings.
-- A plan's `opening_of`, `applicant_in` and `placements` agree, and `placements` is in order of applicant. With seats, `hires` agrees too and is in the manager's order, and `applicant_in` is its first.
-- Two `SeatedPlan`s are `==` just when they have the same placements and the same numbers of applicants and openings. For `Plan`s, that's only tested.
-- The graph holds each stable plan once, and no other plan. To get one, choose rotations, along with all that their `prerequisites` lead to. Then make their `moves` from `starting_plan`, with the lowest-numbered rotation first. With seats, each move changes someone's opening, and takes the one that the next mover leaves.
-- `new` accepts rankings exactly when no list has an unknown or repeated id, neither side has more than 2^32 - 2 lists or entries, and any seats have one count for each opening. Otherwise its error names a fault that they really have. With seats, being too large comes first, and the wrong number of counts next.
-
-**Where the proofs stop.** They cover calls that return or fail. They don't show that a call ends, how long it takes, or that it doesn't panic.
-
-**Checked at run time.** No finished plan or refusal is checked. But the proofs rely on checks along the way, such as that an index is in range, that a table has the size it was given room for, and that both placements of a conflict are found. If one failed, the call would panic, and not give a wrong answer.
-
-**Only tested:**
-- That calls end without a panic, except on a question about an unknown id, and that there's no wait for the plans to be listed. test/large.stet asks about 2^62,500 of them.
-- That time doesn't grow with the number of seats. test/large_seats.stet limits it for up to 100,000 seats in an opening. Memory was only measured by hand.
-- That `plan_favoring` is quick however many openings are named, and however often. test/large_favoring.stet limits its time.
-- That `early_offers` is quick however many placements there are. test/large_offers.stet limits its time.
-- That a program which adds the package can be proved and released. slow/callers.sh releases the examples above, the demo, a program that makes every request, and others with claims or constants of their own. It takes minutes, so the gate doesn't run it.
-- That a call takes about as long however people are numbered or placements are ordered. test/any_order.stet times some hard cases of each.
-- The order of a rotation's `moves` in `StablePlans`, and that `prerequisites` have no repeats.
-- Which of several faults a `RankingError` names, the messages, and comparing `Plan`s or using them as keys.
-
-The tests compare answers with four references:
-
-| Reference | How it works | On what |
-|-|-|-|
-| tests/model.tests | It lists every plan. | Generated rankings of up to nine a side, or with seats up to 11 applicants |
-| tests/direct.stet | It answers each request from the rankings, with no rotations. | Plans and refusals, at up to 125,000 a side (test/against_direct.stet, test/large.stet) |
-| tests/plain/ | It's the untuned package. | Every kind of answer and error, up to sizes that use every core (test/against_plain.stet) |
-| tests/numbered_seats.stet | It gives `StablePlans` an opening for each seat. | Plans, candidates and refusals with seats, at up to 600 applicants (test/large_seats.stet) |
-
 ## The code
 
-hiring.stet and its parts single.stet, seated.stet and requests.stet are the interface, and the rest is in core/. `stet doc FILE --code` prints a file without its proofs.
+The interface is hiring.stet and its three parts. hiring.stet has the types that all callers share, single.stet has `StablePlans`, seated.stet has `SeatedPlans`, and requests.stet has what both do with a caller's placements. `stet doc FILE --code` prints a file without its proofs.
+
+The rest of the package is in core/.
 - `dense/`, `sparse/` or `seats/` checks the rankings, finds the starting plan and leaves a `market` of the choices that still matter.
 - `rotations` finds the graph's nodes, and `precedence` its edges, from each opening's `history`. With seats, they treat an opening's least favorite hire as its holder.
+- A placement's *stay* is the rotation that begins it and the one that ends it, and a *cut* is a set of rotations that makes one stable plan. A request's stays give the two cuts that its plans lie between.
 - Questions are answered from `holders`, from `order` and its `closures`, and from `checkpoints`, which are some of the plans. With seats, `seats/stays` and `seats/plan` take the place of `holders` and `checkpoints`.
 - `rows`, `batched_rows`, `pages`, `bits`, `subset` and `numbering` pack them all, and `batches` shares out the work.
 
 Nothing in either `stability`, `graph`, `theory/` or a `proofs/` folder is built, and nor is a `ProofOnly` value.
 - `theory/` has the mathematics. Read `acceptance`, `headcounts`, `opposition`, `rotation`, `course`, `lattice` and `requests` in that order, and then `seating` and `seated_requests` for seats. `origin` ties a market's numbers to the caller's ids.
-- Each `proofs/` file has the invariants and lemmas of the module with its name.
+- Each `proofs/` file has the invariants and lemmas of the module with its name. A lemma called `seated_x` is the twin of `x` for seats, and the top of proofs/seated.stet says how they differ.
+
+The checks are in three folders, because they're run in three ways.
+- `stet test` runs the .tests files, which are in tests/ or beside the code. tests/ also has the samples, references and helpers that the other checks share.
+- `stet test --scripts` also runs each program in test/, which is the folder where Stet looks for scripts. They need a real clock, every core or a large input.
+- You run slow/callers.sh by hand, after any change to the code or the proofs. Read RELEASABLE.md before you simplify code that mentions it.

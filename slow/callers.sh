@@ -42,6 +42,12 @@ expect_release() {
   diff <(echo "$expected") "$work/printed"
 }
 
+# People copy the examples, so theirs have to build cleanly.
+expect_no_warnings() {
+  quietly stet check
+  if grep -i warning "$work/log"; then exit 1; fi
+}
+
 # Expects every_request.stet to use each of a type's methods, on the variable with this name.
 expect_calls() {
   local type=$1 variable=$2 file=$3
@@ -73,6 +79,7 @@ awk -v folder="$work" '
 for example in "$work"/example_*.stet; do
   new_caller
   expect_release "$example"
+  expect_no_warnings
 done
 
 cd "$package"

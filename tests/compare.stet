@@ -1,4 +1,5 @@
 // Asks the package and its plain version the same questions, and panics if an answer differs.
+// The plain version has no seats, sure hires, favoring of named openings or early offers.
 import hiring { Applicant, Opening, Placement, Rotation, StablePlans }
 import random
 import ./plain/plain
